@@ -1,0 +1,71 @@
+// Where every grain's salt is. It's counted in whole measures, and one measure builds the wall of
+// one segment of tube.
+
+pub type Measures = Int where 1 <= it <= 1000
+
+// `home` is the segment that's the grain's own skin, and `total` is the salt that it began with.
+pub data Grain { home: Size, total: Measures, undissolved: Size }
+
+// One dissolved measure of a grain's salt, and the segment that it's in.
+pub data Mote { grain: Size, at: Size }
+
+// `built` has an item for each segment, which is the grain whose salt is in its wall.
+pub type Salt {
+  pub readonly grains: List<Grain> = [],
+  pub readonly motes: List<Mote> = [],
+  pub readonly built: List<Size> = [],
+}
+  // Each grain's salt is either undissolved, inside the tubes or built into walls.
+  claim every id, grain in @grains {
+    grain.total
+      == grain.undissolved
+        + @motes.count(mote => mote.grain == id)
+        + @built.count(owner => owner == id)
+  }
+  // There's no salt from anywhere else, and none outside the tubes.
+  claim every mote in @motes { mote.grain < @grains.size and mote.at < @built.size }
+  claim every owner in @built { owner < @grains.size }
+  claim every grain in @grains { grain.home < @built.size }
+
+pub data Tally { undissolved: Int, in_tubes: Int, in_walls: Int }
+
+pub fn Salt.new() -> Salt { Salt {} }
+
+pub fn Salt.tally_of(self, grain: Size) -> Tally {
+  require grain < @grains.size
+  claim result.undissolved + result.in_tubes + result.in_walls == @grains[grain].total
+
+  Tally {
+    undissolved: @grains[grain].undissolved,
+    in_tubes: @motes.count(mote => mote.grain == grain),
+    in_walls: @built.count(owner => owner == grain),
+  }
+}
+
+// A new grain spends its first measure on its skin, which is the next segment.
+pub fn Salt.add_grain(edit self, total: Measures) {
+  @grains.push(Grain { home: @built.size, total, undissolved: total - 1 })
+  @built.push(@grains.size - 1)
+}
+
+// Dissolves a measure into the grain's own segment, if it has any left.
+pub fn Salt.dissolve(edit self, grain: Size) {
+  require grain < @grains.size
+
+  if @grains[grain].undissolved == 0 { return }
+  @grains[grain].undissolved -= 1
+  @motes.push(Mote { grain, at: @grains[grain].home })
+}
+
+pub fn Salt.carry(edit self, mote: Size, to: Size) {
+  require mote < @motes.size and to < @built.size
+
+  @motes[mote].at = to
+}
+
+// Turns a mote into the wall of the next segment.
+pub fn Salt.build(edit self, mote: Size) {
+  require mote < @motes.size
+
+  @built.push(@motes.remove(mote).grain)
+}
