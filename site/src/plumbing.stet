@@ -1,0 +1,67 @@
+// Which segments are open to which. Segments are numbered in the order that they grew. A section is
+// all the segments that liquid can pass between, and it goes by the number of its oldest one.
+
+pub data Join { a: Size, b: Size }
+
+// A segment's inlet is the one that it grew from. It has none if it's a grain's skin, or if it has
+// been pinched.
+pub type Plumbing {
+  pub readonly inlets: List<Size?> = [],
+  pub readonly joins: List<Join> = [],
+  pub readonly sections: List<Size> = [],
+}
+  claim @sections.size == @inlets.size
+  claim every segment, inlet in @inlets {
+    if inlet is some(from) { from < segment }
+  }
+  claim every join in @joins { join.a < @inlets.size and join.b < @inlets.size }
+  claim every segment, section in @sections { section <= segment and @sections[section] == section }
+  // Segments that are open to each other are in the same section.
+  claim is_evenly_dyed(@inlets, @joins, @sections)
+  // No others are. If dye has spread through every opening, a section is all of one color.
+  claim every dye: List<Size> {
+    if is_evenly_dyed(@inlets, @joins, dye) {
+      every segment, section in @sections { dye[segment] == dye[section] }
+    }
+  }
+
+// Whether `dye` gives each segment a color that's the same on both sides of every opening.
+pub spec fn is_evenly_dyed(inlets: [Size?], joins: [Join], dye: [Size]) -> Bool {
+  dye.size >= inlets.size
+    and (every segment, inlet in inlets {
+      if inlet is some(from) { dye.get(from) == dye.get(segment) }
+    })
+    and (every join in joins { dye.get(join.a) == dye.get(join.b) })
+}
+
+pub fn Plumbing.new() -> Plumbing { Plumbing {} }
+
+pub fn Plumbing.add_segment(edit self, inlet: Size?) {
+  require if inlet is some(from) { from < @inlets.size }
+
+  @sections.push(if inlet is some(from) { @sections[from] } else { @sections.size })
+  @inlets.push(inlet)
+}
+
+pub fn Plumbing.join(edit self, a: Size, b: Size) {
+  require a < @inlets.size and b < @inlets.size
+
+  (older, newer) = (min(@sections[a], @sections[b]), max(@sections[a], @sections[b]))
+  @sections = @sections.map(section => if section == newer { older } else { section })
+  @joins.push(Join { a, b })
+}
+
+// Closes a segment's inlet, and works out the sections afresh from the openings that are left.
+pub fn Plumbing.pinch(edit self, pinched: Size) {
+  require pinched < @inlets.size
+  claim @inlets == (old @inlets).with_item_at(pinched, none) and @joins == old @joins
+  claim every segment, section in @sections { (old @sections)[segment] == (old @sections)[section] }
+
+  var rebuilt = Plumbing()
+  for segment, inlet in @inlets {
+    rebuilt.add_segment(if segment == pinched { none } else { inlet })
+  }
+
+  for join in @joins { rebuilt.join(join.a, join.b) }
+  self = rebuilt
+}
