@@ -1,0 +1,163 @@
+// The garden's rules, in whole numbers and with no geometry. Other modules can only change a Garden
+// through these methods, so the rules hold whatever they do.
+import ./plumbing { Plumbing }
+import ./salt { Measures, Salt }
+import ./walls { Thickness, Wall }
+
+const greatest_pressure = 2400
+const least_intake = 7
+const seepage = 12
+
+// A grain stops dissolving once its section has this much salt, and a measure more for each few
+// segments.
+const least_saturation = 3
+const segments_per_measure = 5
+
+pub type Pressure = Int where 0 <= it <= greatest_pressure
+
+// `walls` and `pressures` have an item for each segment. A section has just one pressure, which is
+// kept under the section's number.
+pub type Garden {
+  pub readonly salt: Salt = Salt(),
+  pub readonly plumbing: Plumbing = Plumbing(),
+  pub readonly walls: List<Wall> = [],
+  pressures: List<Pressure> = [],
+  pub readonly now: Size = 0,
+}
+  claim @walls.size == @pressures.size == @plumbing.inlets.size == @salt.built.size
+
+// What's left to chance about a new wall.
+pub data Skin { thickness: Thickness, has_bubble: Bool = false }
+
+pub fn Garden.new() -> Garden { Garden {} }
+
+// ## Questions
+
+pub fn Garden.section_of(self, segment: Size) -> Size { @plumbing.sections[segment] }
+
+pub fn Garden.pressure_at(self, segment: Size) -> Pressure { @pressures[@section_of(segment)] }
+
+pub fn Garden.strength_at(self, segment: Size) -> Int { @walls[segment].strength(@now) }
+
+// How many measures are dissolved in the section that a segment is part of.
+pub fn Garden.salt_around(self, segment: Size) -> Int {
+  require segment < @walls.size
+  claim never panics
+
+  section = @section_of(segment)
+  @salt.motes.count(mote => @section_of(mote.at) == section)
+}
+
+// How far the pressure in a segment is above what its wall can hold.
+pub spec fn Garden.excess_at(self, segment: Size) -> Int {
+  @pressure_at(segment) - @strength_at(segment)
+}
+
+// A tube bursts where pressure most exceeds wall strength.
+pub spec fn Garden.is_weak_spot(self, spot: Size) -> Bool {
+  spot < @walls.size and @excess_at(spot) > 0 and every other in 0..@walls.size {
+    if @section_of(other) == @section_of(spot) { @excess_at(other) <= @excess_at(spot) }
+  }
+}
+
+// The segment where a section is ready to burst, or none if all of its walls hold.
+pub fn Garden.weak_spot(self, section: Size) -> Size? {
+  claim match result {
+    some(spot) => @is_weak_spot(spot) and @section_of(spot) == section
+    none => every segment in 0..@walls.size {
+      @section_of(segment) != section or @excess_at(segment) <= 0
+    }
+  }
+
+  var weakest: Size? = none, least_strength: Int = @pressures[section]
+  for segment in section..@walls.size {
+    invariant least_strength
+      == (if weakest is some(spot) { @strength_at(spot) } else { @pressures[section] })
+    invariant every seen in 0..segment {
+      @section_of(seen) != section or @strength_at(seen) >= least_strength
+    }
+
+    if @section_of(segment) == section and @strength_at(segment) < least_strength {
+      (weakest, least_strength) = (segment, @strength_at(segment))
+    }
+  }
+
+  weakest
+}
+
+// ## Time
+
+// Walls age, and salt draws in water.
+pub fn Garden.tick(edit self) {
+  @now += 1
+  for section in 0..@walls.size {
+    if @section_of(section) != section { continue }
+    @pressures[section] = after_osmosis(@pressures[section], @salt_around(section))
+  }
+}
+
+// The more salt a section has, the faster it draws in water. With none, it goes slack.
+fn after_osmosis(pressure: Pressure, measures: Int) -> Pressure {
+  if measures == 0 { return max(pressure - seepage, 0) }
+  min(pressure + least_intake + measures, greatest_pressure)
+}
+
+// Dissolves a measure of a grain, unless the liquid around it is saturated.
+pub fn Garden.dissolve(edit self, grain: Size) {
+  section = @section_of(@salt.grains[grain].home)
+  volume = @plumbing.sections.count(other => other == section)
+  if @salt_around(section) < least_saturation + volume / segments_per_measure {
+    @salt.dissolve(grain)
+  }
+}
+
+// Moves a mote to another segment, unless that's in another section.
+pub fn Garden.carry(edit self, mote: Size, to: Size) {
+  if @section_of(to) == @section_of(@salt.motes[mote].at) { @salt.carry(mote, to) }
+}
+
+// ## Growth
+
+pub fn Garden.add_grain(edit self, total: Measures, skin: Skin) {
+  @salt.add_grain(total)
+  @plumbing.add_segment(none)
+  @walls.push(skin.formed_at(@now))
+  @pressures.push(0)
+}
+
+fn Skin.formed_at(self, now: Size) -> Wall {
+  Wall { thickness: @thickness, formed_at: now, has_bubble: @has_bubble }
+}
+
+// Splits the wall at `leak`, and a measure of the section's salt hardens into a new segment there.
+// `skin` is none if there's no room for one. Without room or salt, the split just scars over.
+pub fn Garden.burst(edit self, leak: Size, skin: Skin?) {
+  proved require @is_weak_spot(leak)
+  spec grows = skin is not none and old @salt_around(leak) > 0
+  claim @walls.size == old @walls.size + Int(grows)
+  claim if grows { @plumbing.inlets[old @walls.size] == leak }
+  claim @pressure_at(leak) < old @pressure_at(leak)
+
+  section = @section_of(leak)
+  if skin is some(fresh) and @mote_for(leak) is some(mote) {
+    @salt.build(mote)
+    @plumbing.add_segment(leak)
+    @walls.push(fresh.formed_at(@now))
+    @pressures.push(0)
+    @walls[leak] = @walls[leak].healed()
+    @pressures[section] /= 2
+  } else {
+    @walls[leak] = @walls[leak].scarred()
+    @pressures[section] = @pressures[section] * 7 / 8
+  }
+}
+
+// The mote that hardens at a leak. Salt takes most readily to a wall from its own grain, so joined
+// tubes keep their colors for as long as they can.
+fn Garden.mote_for(self, leak: Size) -> Size? {
+  claim (result is none) == (@salt_around(leak) == 0)
+
+  (section, grain) = (@section_of(leak), @salt.built[leak])
+  @salt.motes.find_where(mote => @section_of(mote.at) == section and mote.grain == grain)
+    else @salt.motes.find_where(mote => @section_of(mote.at) == section)
+}

@@ -1,0 +1,48 @@
+// Adds a grain with a skin of this thickness, and lets it dissolve as far as it will.
+fn plant(edit garden: Garden, thickness: Thickness) {
+  garden.add_grain(50, Skin { thickness })
+  for _ in 0..9 { garden.dissolve(garden.salt.grains.size - 1) }
+}
+
+// Waits for a section to burst, and returns where it did.
+fn burst_next(edit garden: Garden, section: Size, skin: Skin?) -> Size? {
+  for _ in 0..500 {
+    garden.tick()
+    leak = garden.weak_spot(section) else continue
+    garden.burst(leak, skin)
+    return leak
+  }
+
+  none
+}
+
+test "a grain dissolves until its skin is saturated, and draws in water" {
+  var garden = Garden()
+  plant(edit garden, 400)
+  for _ in 0..5 { garden.tick() }
+  expect garden.salt_around(0) == 3 and garden.pressure_at(0) == 50
+  expect garden.weak_spot(0) is none
+}
+
+test "a young tip bursts before the old skin, although it's thicker" {
+  var garden = Garden()
+  plant(edit garden, 400)
+  expect burst_next(edit garden, 0, Skin { thickness: 450 }) == 0
+  expect burst_next(edit garden, 0, Skin { thickness: 450 }) == 1
+}
+
+test "a split with no room scars over, and the next burst is elsewhere" {
+  var garden = Garden()
+  plant(edit garden, 200)
+  expect burst_next(edit garden, 0, Skin { thickness: 200 }) == 0
+  expect burst_next(edit garden, 0, none) == 1
+  expect garden.walls.size == 2 and garden.salt_around(0) == 2
+  expect burst_next(edit garden, 0, none) == 0
+}
+
+test "a tube that has used up its salt goes slack" {
+  var garden = Garden()
+  plant(edit garden, 400)
+  for _ in 0..9 { _ = burst_next(edit garden, 0, Skin { thickness: 400 }) }
+  expect garden.walls.size == 4 and garden.pressure_at(0) == 0
+}
