@@ -25,6 +25,14 @@ pub type Garden {
   pub readonly now: Size = 0,
 }
   claim @walls.size == @pressures.size == @plumbing.inlets.size == @salt.built.size
+  // Whatever happens, a section that's cut off from every grain stays so, and gets no more salt.
+  claim every method {
+    every segment in 0..old @walls.size {
+      if (old self).is_cut_off(segment) {
+        @is_cut_off(segment) and @salt_around(segment) <= (old self).salt_around(segment)
+      }
+    }
+  }
 
 // What's left to chance about a new wall.
 pub data Skin { thickness: Thickness, has_bubble: Bool = false }
@@ -39,6 +47,12 @@ pub fn Garden.pressure_at(self, segment: Size) -> Pressure { @pressures[@section
 
 pub fn Garden.strength_at(self, segment: Size) -> Int { @walls[segment].strength(@now) }
 
+// How many segments there are in the section that a segment is part of.
+fn Garden.volume_around(self, segment: Size) -> Size {
+  section = @section_of(segment)
+  @plumbing.sections.count(other => other == section)
+}
+
 // How many measures are dissolved in the section that a segment is part of.
 pub fn Garden.salt_around(self, segment: Size) -> Int {
   require segment < @walls.size
@@ -46,6 +60,14 @@ pub fn Garden.salt_around(self, segment: Size) -> Int {
 
   section = @section_of(segment)
   @salt.motes.count(mote => @section_of(mote.at) == section)
+}
+
+// Whether a pinch has left a segment with no way through to any grain.
+pub fn Garden.is_cut_off(self, segment: Size) -> Bool {
+  require segment < @walls.size
+  claim never panics
+
+  @salt.grains.all(grain => @section_of(grain.home) != @section_of(segment))
 }
 
 // How far the pressure in a segment is above what its wall can hold.
@@ -104,11 +126,9 @@ fn after_osmosis(pressure: Pressure, measures: Int) -> Pressure {
 
 // Dissolves a measure of a grain, unless the liquid around it is saturated.
 pub fn Garden.dissolve(edit self, grain: Size) {
-  section = @section_of(@salt.grains[grain].home)
-  volume = @plumbing.sections.count(other => other == section)
-  if @salt_around(section) < least_saturation + volume / segments_per_measure {
-    @salt.dissolve(grain)
-  }
+  home = @salt.grains[grain].home
+  saturation = least_saturation + @volume_around(home) / segments_per_measure
+  if @salt_around(home) < saturation { @salt.dissolve(grain) }
 }
 
 // Moves a mote to another segment, unless that's in another section.
@@ -160,4 +180,65 @@ fn Garden.mote_for(self, leak: Size) -> Size? {
   (section, grain) = (@section_of(leak), @salt.built[leak])
   @salt.motes.find_where(mote => @section_of(mote.at) == section and mote.grain == grain)
     else @salt.motes.find_where(mote => @section_of(mote.at) == section)
+}
+
+// Opens two tubes into each other, so that their pressures even out. Returns false if they're one
+// section already, or if either is cut off, since a pinch is for good.
+pub fn Garden.join(edit self, a: Size, b: Size) -> Bool {
+  require a < @walls.size and b < @walls.size
+  spec first = old @pressure_at(a)
+  spec second = old @pressure_at(b)
+  claim result
+    == old (@section_of(a) != @section_of(b) and not @is_cut_off(a) and not @is_cut_off(b))
+  claim if result {
+    @pressure_at(a) == @pressure_at(b) and @plumbing.joins.has(plumbing.Join { a, b })
+  }
+
+  claim min(first, second) <= @pressure_at(a) <= max(first, second)
+
+  if @section_of(a) == @section_of(b) or @is_cut_off(a) or @is_cut_off(b) { return false }
+  shared = evened_out(@pressure_at(a), @volume_around(a), @pressure_at(b), @volume_around(b))
+  @plumbing.join(a, b)
+  @pressures[@section_of(a)] = shared
+  true
+}
+
+// The larger section has more say in the pressure that they settle on.
+fn evened_out(
+  first: Pressure,
+  first_volume: Size,
+  second: Pressure,
+  second_volume: Size,
+) -> Pressure {
+  claim min(first, second) <= result <= max(first, second)
+
+  (first * first_volume + second * second_volume) / (first_volume + second_volume)
+}
+
+// In any garden, the pressure is the same on both sides of every opening.
+pub proof fn open_tubes_share_their_pressure(garden: Garden) {
+  claim every join in garden.plumbing.joins {
+    garden.pressure_at(join.a) == garden.pressure_at(join.b)
+  }
+
+  claim every segment, inlet in garden.plumbing.inlets {
+    if inlet is some(from) { garden.pressure_at(from) == garden.pressure_at(segment) }
+  }
+}
+
+// ## Tools
+
+pub fn Garden.prick(edit self, segment: Size) {
+  claim if @pressure_at(segment) > 0 { @is_weak_spot(segment) }
+
+  @walls[segment].is_pricked = true
+}
+
+// Closes a segment off from the one that it grew from.
+pub fn Garden.pinch(edit self, segment: Size) {
+  claim @plumbing.inlets[segment] is none
+  claim every other in 0..@walls.size { @pressure_at(other) == (old self).pressure_at(other) }
+
+  @pressures = @plumbing.sections.map(section => @pressures[section])
+  @plumbing.pinch(segment)
 }

@@ -46,3 +46,41 @@ test "a tube that has used up its salt goes slack" {
   for _ in 0..9 { _ = burst_next(edit garden, 0, Skin { thickness: 400 }) }
   expect garden.walls.size == 4 and garden.pressure_at(0) == 0
 }
+
+// One grain's tube of three segments, under some pressure and saturated with salt.
+fn short_tube() -> Garden {
+  var garden = Garden()
+  plant(edit garden, 400)
+  for _ in 0..2 {
+    _ = burst_next(edit garden, 0, Skin { thickness: 400 })
+    garden.dissolve(0)
+  }
+
+  garden
+}
+
+test "a tube that joins a new grain gives it a share of its pressure, by volume" {
+  var garden = short_tube()
+  plant(edit garden, 400)
+  before = garden.pressure_at(0)
+  expect before > 0 and garden.join(2, 3)
+  expect garden.pressure_at(0) == before * 3 / 4 and garden.pressure_at(3) == before * 3 / 4
+}
+
+test "a prick diverts the next burst from the tip to an old wall" {
+  var garden = short_tube()
+  garden.prick(0)
+  expect burst_next(edit garden, 0, Skin { thickness: 400 }) == 0
+}
+
+test "a pinched tip keeps the salt that it has, and can't get more by any route" {
+  var garden = short_tube()
+  garden.carry(0, 2)
+  garden.pinch(2)
+  expect garden.is_cut_off(2) and not garden.is_cut_off(1)
+
+  expect not garden.join(1, 2)
+  garden.dissolve(0)
+  for mote in 0..garden.salt.motes.size { garden.carry(mote, 2) }
+  expect garden.salt_around(2) == 1 and garden.salt_around(0) == 3
+}
