@@ -1,0 +1,26 @@
+// The jar's measurements. x is 0 in its middle, and y is 0 on its floor and runs downward.
+import shading { Vec2, clamp, sin }
+
+pub const surface_y: F32 = -80
+pub const rim_y: F32 = -94
+
+// Grains settle in rows, from 0 at the front. Tubes only meet others in their own row.
+pub const row_count = 3
+pub type Row = Int where 0 <= it < row_count
+
+pub data Jar { half_width: F32 }
+
+// A jar that suits a picture whose width over its height is `aspect`.
+pub fn Jar.fitting(aspect: F32) -> Jar { Jar { half_width: clamp(aspect * 52 - 5, 28, 68) } }
+
+// The sand banks up toward the back, so that every row can be seen.
+pub fn sand_y(x: F32, row: F32) -> F32 {
+  -5 - row * 3.2 + sin(x * 0.07 + row * 2.3) * 0.9 + sin(x * 0.19 + row * 4.1) * 0.35
+}
+
+// Whether a ball is in the water, clear of the glass and of a row's sand.
+pub fn Jar.holds(self, at: Vec2, radius: F32, row: Row) -> Bool {
+  at.x.abs() + radius <= @half_width
+    and surface_y <= at.y - radius * 0.5
+    and at.y + radius <= sand_y(at.x, F32(row))
+}

@@ -1,0 +1,91 @@
+// Where each segment lies, and where the next one goes when it bursts.
+import random { Rng }
+import shading { Vec2, direction, vec2 }
+import ./jar { Jar, Row }
+import ./minerals { Mineral }
+import ./walls { Wall }
+
+pub const skin_radius: F32 = 2.7
+const up = vec2(0, -1)
+
+// A tube that has tapered to less than this is too narrow to leak through.
+const least_girth: F32 = 0.5
+const least_pricked_girth: F32 = 0.85
+
+// These are distances between two segments' centers, as parts of the sum of their radii.
+const stride: F32 = 0.66
+const elbow_room: F32 = 0.85
+const reach: F32 = 1.08
+
+// `girth` is the tube's radius hereabouts, and `radius` is this segment's own, knob and all.
+// `heading` is the way that a leak from it would point.
+pub data Shape {
+  at: Vec2,
+  radius: F32,
+  girth: F32,
+  heading: Vec2,
+  row: Row,
+  parent: Size? = none,
+  has_child: Bool = false,
+}
+
+// The skin around a grain that has landed.
+pub fn Shape.skin(x: F32, row: Row, mineral: Mineral) -> Shape {
+  at = vec2(x, jar.sand_y(x, F32(row)) - skin_radius * 0.5)
+  Shape { at, radius: skin_radius, girth: mineral.girth, heading: up, row }
+}
+
+// How far a point is outside the segment.
+pub fn Shape.gap_to(self, point: Vec2) -> F32 { (@at - point).length() - @radius }
+
+pub fn Shape.touches(self, other: Shape) -> Bool { @is_within(reach, other) }
+
+fn Shape.is_within(self, part: F32, other: Shape) -> Bool {
+  @row == other.row and (@at - other.at).length() < (@radius + other.radius) * part
+}
+
+// The segment that would grow from a leak, or none if there's no room. It turns further and further
+// from its course to get around whatever is in the way.
+pub fn sprout(
+  shapes: [Shape],
+  leak: Size,
+  wall: Wall,
+  mineral: Mineral,
+  glass: Jar,
+  edit rng: Rng,
+) -> Shape? {
+  parent = shapes[leak]
+  girth = try parent.next_girth(wall, mineral)
+  radius = girth * (1 + mineral.knobs * (spread(edit rng) + F32(rng.float()).powi(8) * 1.5))
+  course = parent.course(wall)
+  for attempt in 0..10 {
+    heading = course.rotate(direction(spread(edit rng) * (mineral.wander + F32(attempt) * 0.16)))
+    at = parent.at + heading * ((parent.radius + radius) * stride)
+    shape = Shape { at, radius, girth, heading, row: parent.row, parent: leak }
+    if glass.holds(at, radius, shape.row) and not shape.is_crowded(shapes) { return shape }
+  }
+
+  none
+}
+
+// A tube tapers as it goes, and a branch is thinner than its trunk. A needle's hole is always wide
+// enough to grow from.
+fn Shape.next_girth(self, wall: Wall, mineral: Mineral) -> F32? {
+  is_branch = @has_child and @parent is not none
+  girth = @girth * (if is_branch { 0.8 } else { 1 - mineral.taper })
+  if wall.is_pricked { return max(girth, least_pricked_girth) }
+  if girth < least_girth { none } else { girth }
+}
+
+// The liquid inside is a little lighter than the water outside, and a bubble is far lighter.
+fn Shape.course(self, wall: Wall) -> Vec2 {
+  (@heading + up * (if wall.has_bubble { 0.6 } else { 0.2 })).normalize_or_zero()
+}
+
+// A new segment always overlaps its parent, and mustn't overlap any other.
+fn Shape.is_crowded(self, shapes: [Shape]) -> Bool {
+  shapes.count(other => @is_within(elbow_room, other)) > 1
+}
+
+// A random number from -1 to 1.
+pub fn spread(edit rng: Rng) -> F32 { F32(rng.float()) * 2 - 1 }

@@ -1,0 +1,90 @@
+// The garden as it lies in a jar. The Garden decides where tubes burst, and this gives each new
+// segment its place and notices when two tubes touch.
+import random { Rng }
+import ./garden { Garden, Skin }
+import ./jar { Jar, Row }
+import ./minerals { Mineral }
+import ./salt { Measures }
+import ./shapes { Shape }
+import ./walls { Wall }
+
+pub const ticks_per_second = 20
+const ticks_per_measure = 5
+
+// Something to show at a segment.
+pub type Event = grew(Size) | joined(Size) | lost_bubble(Size)
+
+// `shapes` has an item for each of the garden's segments, and `minerals` for each of its grains.
+pub type Tubes {
+  pub readonly jar: Jar,
+  pub readonly garden: Garden = Garden(),
+  pub readonly shapes: List<Shape> = [],
+  pub readonly minerals: List<Mineral> = [],
+  events: List<Event> = [],
+  rng: Rng,
+}
+
+pub fn Tubes.new(glass: Jar, seed: Int) -> Tubes { Tubes { jar: glass, rng: random.new(seed) } }
+
+// The mineral that a segment's wall is built of.
+pub fn Tubes.mineral_at(self, segment: Size) -> Mineral { @minerals[@garden.salt.built[segment]] }
+
+// What has happened since this was last called.
+pub fn Tubes.take_events(edit self) -> List<Event> { replace(edit @events, []) }
+
+pub fn Tubes.plant(edit self, mineral: Mineral, x: F32, row: Row, total: Measures) {
+  @garden.add_grain(total, Skin { thickness: 620, has_bubble: true })
+  @minerals.push(mineral)
+  @add_shape(Shape.skin(x, row, mineral))
+}
+
+pub fn Tubes.tick(edit self) {
+  @garden.tick()
+  for grain in 0..@minerals.size {
+    if (@garden.now + grain) % ticks_per_measure == 0 { @garden.dissolve(grain) }
+  }
+
+  for segment in 0..@shapes.size {
+    if @garden.section_of(segment) == segment { @burst_if_ready(segment) }
+  }
+}
+
+fn Tubes.burst_if_ready(edit self, section: Size) {
+  leak = @garden.weak_spot(section) else return
+  (wall, mineral) = (@garden.walls[leak], @mineral_at(leak))
+  some(shape) = shapes.sprout(@shapes, leak, wall, mineral, @jar, edit @rng) else {
+    @garden.burst(leak, none)
+    if wall.has_bubble { @events.push(:lost_bubble(leak)) }
+    return
+  }
+
+  skin = new_skin(wall, mineral, shape, edit @rng)
+  @garden.burst(leak, skin)
+  has_grown = @garden.walls.size > @shapes.size
+  if wall.has_bubble and not (has_grown and skin.has_bubble) { @events.push(:lost_bubble(leak)) }
+  if has_grown {
+    @shapes[leak].has_child = true
+    @events.push(:grew(@shapes.size))
+    @add_shape(shape)
+  }
+}
+
+// A bubble usually rides on to the new tip, and a needle always lets one in. The same salt makes a
+// thinner wall around a wider tube.
+fn new_skin(split: Wall, mineral: Mineral, shape: Shape, edit rng: Rng) -> Skin {
+  bubble_chance = if split.has_bubble { 1.0 - mineral.slip } else { mineral.fizz }
+  Skin {
+    thickness: rng.between(500, 740) - (shape.girth * 150).to_int_clamped(0, 300),
+    has_bubble: split.is_pricked or rng.chance(bubble_chance),
+  }
+}
+
+// Places the garden's newest segment, which joins any other tube that it touches.
+fn Tubes.add_shape(edit self, shape: Shape) {
+  newest = @shapes.size
+  for segment, other in @shapes {
+    if shape.touches(other) and @garden.join(newest, segment) { @events.push(:joined(newest)) }
+  }
+
+  @shapes.push(shape)
+}

@@ -1,0 +1,37 @@
+const small_jar = Jar { half_width: 30 }
+
+fn run(edit tubes: Tubes, seconds: Int) {
+  for _ in 0..seconds * ticks_per_second { tubes.tick() }
+}
+
+fn height(tubes: Tubes) -> F32 {
+  var highest: F32 = 0
+  for shape in tubes.shapes { highest = max(highest, -shape.at.y) }
+  highest
+}
+
+test "a grain of any mineral builds all of its salt into a tower" {
+  var tubes = Tubes(small_jar, each(1, 2, 3))
+  tubes.plant(each(Mineral.all), 0, 0, 120)
+  run(edit tubes, 150)
+  expect tubes.shapes.size == 120 and height(tubes) > 35
+}
+
+test "tubes stay in the water, however much salt there is" (seed: u8) {
+  var tubes = Tubes(small_jar, seed)
+  tubes.plant(:iron, 26, 2, 400)
+  run(edit tubes, 60)
+  expect tubes.shapes.size == tubes.garden.walls.size
+  expect tubes.shapes.all(shape => shape.at.x.abs() < 30 and -80 < shape.at.y < -9)
+}
+
+test "tubes that touch join, but only within a row" {
+  var tubes = Tubes(small_jar, 1)
+  tubes.plant(:iron, -3.2, 0, 150)
+  tubes.plant(:cobalt, 3.2, 0, 150)
+  tubes.plant(:copper, 0, 1, 150)
+  expect tubes.garden.plumbing.sections == [0, 1, 2]
+  run(edit tubes, 40)
+  expect tubes.garden.plumbing.sections[..3] == [0, 0, 2]
+  expect tubes.take_events().count(event => event is :joined(_)) == 1
+}
