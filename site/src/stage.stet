@@ -1,0 +1,24 @@
+// What every shader needs to know about the frame that's being drawn.
+import shading { Camera2d, Rgb, Vec2, rgb, smoothstep, vec2 }
+import ./jar { Jar }
+
+// `pixel` is the size of one of the picture's pixels, and `time` is in seconds.
+pub data Stage { jar: Jar, camera: Camera2d, pixel: F32, time: F32 }
+
+pub const lamplight = rgb(1, 0.93, 0.8)
+const haze = rgb(0.008, 0.034, 0.05)
+
+// The smallest view of this shape that shows the whole jar and a little of the bench.
+pub fn framing(glass: Jar, aspect: F32) -> Camera2d {
+  height = max(112, (glass.half_width + 5) * 2 / aspect)
+  size = vec2(height * aspect, height)
+  Camera2d { top_left: vec2(0, -44) - size / 2, size }
+}
+
+// How much of a pixel a shape covers, given how far outside the shape the pixel is.
+pub fn Stage.coverage(self, distance: F32) -> F32 {
+  smoothstep(@pixel * 0.7, @pixel * -0.7, distance)
+}
+
+// A color as it looks through the water that's in front of its row.
+pub fn hazed(color: Rgb, row: F32) -> Rgb { color.mix(haze, row * 0.33) }
