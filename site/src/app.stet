@@ -2,6 +2,7 @@
 import browser
 import gpu
 import graphics
+import router
 import ./jar { Jar }
 import ./picture
 import ./stage
@@ -28,7 +29,7 @@ task play {
   run while @screen is some(canvas)
 
   var last_frame = await Window.next_frame()
-  var world = World(Jar.fitting(aspect_of(canvas)), Random.below(1_000_000))
+  var world = World(Jar.fitting(aspect_of(canvas)), first_seed())
   loop {
     now = await Window.next_frame()
 
@@ -40,6 +41,11 @@ task play {
     world.step(seconds)
     picture.draw(canvas, world, stage.framing(world.tubes.jar, aspect_of(canvas)))
   }
+}
+
+// An address such as /?jar=7 starts the same garden each time, in a window of the same shape.
+fn first_seed() -> Int {
+  (router.query("jar") else "").to_int() else Random.below(1_000_000)
 }
 
 fn aspect_of(canvas: HTMLCanvasElement) -> F32 {

@@ -1,4 +1,5 @@
-import test_tabs { BrowserTab, css, open_blank_tab, open_tab, wait }
+import shading { Vec2, vec2 }
+import test_tabs { BrowserTab, TestColor, css, open_blank_tab, open_tab, wait }
 
 with test_tabs
 
@@ -9,7 +10,7 @@ fn open_jar() -> BrowserTab {
   tab.add_gpu()
   tab.resize(560, 560)
   tab.set_frame_rate(4)
-  tab.visit("/")
+  tab.visit("/?jar=1")
   tab.set_gpu_drawing(false)
   tab
 }
@@ -21,14 +22,44 @@ fn redraw(tab: BrowserTab) {
   tab.set_gpu_drawing(false)
 }
 
+// The world that `open_jar` shows after this long, which says where to look for things.
+fn twin(seconds: Int) -> World {
+  var world = World(Jar.fitting(1), 1)
+  for _ in 0..seconds * 4 { world.step(0.25) }
+  world
+}
+
+fn color_at(tab: BrowserTab, at: Vec2) -> TestColor {
+  tab.color_at(css("canvas"), F64(280 + at.x * 5), F64(500 + at.y * 5))
+}
+
+fn hue(color: TestColor) -> Str {
+  (r, g, b) = (Int(color.r), Int(color.g), Int(color.b))
+  if max(r, max(g, b)) < 105 { return "dark" }
+  if r > g + 15 and g > b { return "rust" }
+  if g > max(r, b) + 15 { return "green" }
+  if b > g and g > r + 15 { return "blue" }
+  if min(r, b) > g + 15 { "violet" } else { "white" }
+}
+
 test "the jar has glass, water and sand" {
   tab = open_jar()
   redraw(tab)
-  air = tab.color_at(css("canvas"), 280.0, 70.0)
-  water = tab.color_at(css("canvas"), 280.0, 130.0)
-  sand = tab.color_at(css("canvas"), 280.0, 479.0)
-  glass = tab.color_at(css("canvas"), 37.0, 300.0)
+  (air, water) = (color_at(tab, vec2(0, -86)), color_at(tab, vec2(0, -74)))
+  (sand, glass) = (color_at(tab, vec2(0, -4.2)), color_at(tab, vec2(-48.6, -40)))
   expect water.b > air.b + 25 and sand.r > sand.b + 10 and glass.g > air.g + 40
+}
+
+test "each grain's tubes are drawn where they grew, in its own color" {
+  set_time_limit(120s)
+  tab = open_jar()
+  wait(30s)
+  redraw(tab)
+  tubes = twin(20).tubes
+  for grain, expected in ["blue", "green", "rust", "violet", "white"] {
+    newest = tubes.garden.salt.built.find_last_where(owner => owner == grain) else panic("no wall")
+    expect hue(color_at(tab, tubes.shapes[newest].at - vec2(0.3, 0))) == expected
+  }
 }
 
 test "a browser with no GPU is told so" {

@@ -1,8 +1,11 @@
 // Draws the world, from the back of the jar to the front.
 import browser
-import graphics { Frame }
+import gpu
+import graphics { Frame, PipelineOptions, RenderPass, Texture }
 import shading { Camera2d, Rgb, black, exp, transparent }
+import ./crust { Stroke }
 import ./jar
+import ./strokes
 import ./scenery
 import ./stage { Stage }
 import ./world { World }
@@ -16,12 +19,15 @@ pub fn draw(canvas: HTMLCanvasElement, world: World, camera: Camera2d) {
     time: F32(world.time),
   }
 
+  var fields = List<List<Texture>>()
+  for row in 0..jar.row_count {
+    fields.push(draw_field(edit frame, camera, strokes.in_row(world, row)))
+  }
+
   scene = frame.render_to_texture(frame.width, frame.height, transparent, (edit pass) => {
     pass.camera = camera
     pass.fill(pixel => scenery.backdrop(stage, pixel.position_2d()))
-    for row in reverse 0..jar.row_count {
-      pass.fill_with_alpha(:alpha, pixel => scenery.sand(stage, pixel.position_2d(), F32(row)))
-    }
+    for row in reverse 0..jar.row_count { draw_row(edit pass, stage, F32(row), fields[row]) }
   })
 
   frame.render_to_screen(black, (edit pass) => {
@@ -34,3 +40,34 @@ pub fn draw(canvas: HTMLCanvasElement, world: World, camera: Camera2d) {
 
 // Lets bright colors fade gently to white.
 fn exposed(light: Rgb) -> Rgb { light.map(amount => 1 - exp(amount * -1.5)) }
+
+// Adds up one row's blobs. It takes `draw_indexed` to draw on two textures at once.
+fn draw_field(edit frame: Frame, camera: Camera2d, row_strokes: [Stroke]) -> List<Texture> {
+  buffer = gpu.Buffer.of(row_strokes)
+  options = PipelineOptions { blend: :sum, depth: :ignore, cull: :neither, smooth_edges: false }
+  (width, height) = (frame.width, frame.height)
+  frame.render_to_textures(width, height, [:rgba16_float, :rgba16_float], (edit pass) => {
+    pass.draw_indexed(
+      gpu.Buffer.of([0, 1, 2, 2, 1, 3]),
+      row_strokes.size,
+      options,
+      (corner, index) => {
+        quad = (try buffer.items().get(index)).quad()
+        at = quad.center
+          + quad.across * F32(corner % 2 * 2 - 1)
+          + quad.down * F32(corner / 2 * 2 - 1)
+        (camera.project(at), at)
+      },
+      (_, at, index) => (try buffer.items().get(index)).blob(at),
+    )
+  })
+}
+
+fn draw_row(edit pass: RenderPass, stage: Stage, row: F32, field: [Texture]) {
+  (colors, slopes) = (field[0], field[1])
+  pass.fill_with_alpha(:alpha, pixel => {
+    crust.shade(stage, pixel.position_2d(), row, colors.sample(pixel.uv), slopes.sample(pixel.uv))
+  })
+
+  pass.fill_with_alpha(:alpha, pixel => scenery.sand(stage, pixel.position_2d(), row))
+}

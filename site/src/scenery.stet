@@ -25,7 +25,7 @@ pub fn backdrop(stage: Stage, at: Vec2) -> Rgb {
 
 fn room(stage: Stage, at: Vec2) -> Rgb {
   pool = band(at.x, stage.jar.half_width * 1.3)
-  wall = rgb(0.003, 0.005, 0.009) + rgb(0.012, 0.018, 0.026) * pool * band(at.y + 75, 70)
+  wall = rgb(0.002, 0.003, 0.005) + rgb(0.006, 0.009, 0.013) * pool * band(at.y + 75, 70)
   wood_grain = noise(at * vec2(0.03, 1.4)) * 0.6 + noise(at * vec2(0.1, 5)) * 0.4
   bench = rgb(0.034, 0.018, 0.009) * (0.5 + wood_grain) * (0.15 + pool)
   wall.mix(bench, smoothstep(-9, -4, at.y))
@@ -43,7 +43,7 @@ fn water(stage: Stage, at: Vec2) -> Rgb {
   fan = (at.x + 25) / (depth * 80 + 110)
   shafts = noise(vec2(fan * 11, stage.time * 0.12)) * noise(vec2(fan * 29 + 7, stage.time * 0.2))
   light = exp(depth * -2.3) * (0.3 + band(fan, 0.55)) * (0.65 + shafts * 0.9)
-  rgb(0.002, 0.009, 0.02) + rgb(0.014, 0.075, 0.098) * light
+  rgb(0.001, 0.004, 0.01) + rgb(0.008, 0.045, 0.066) * light
 }
 
 // One row's bank of sand.

@@ -9,8 +9,8 @@ pub const skin_radius: F32 = 2.7
 const up = vec2(0, -1)
 
 // A tube that has tapered to less than this is too narrow to leak through.
-const least_girth: F32 = 0.5
-const least_pricked_girth: F32 = 0.85
+const least_girth: F32 = 0.62
+const least_pricked_girth: F32 = 1
 
 // These are distances between two segments' centers, as parts of the sum of their radii.
 const stride: F32 = 0.66
@@ -79,7 +79,7 @@ fn Shape.next_girth(self, wall: Wall, mineral: Mineral) -> F32? {
 
 // The liquid inside is a little lighter than the water outside, and a bubble is far lighter.
 fn Shape.course(self, wall: Wall) -> Vec2 {
-  (@heading + up * (if wall.has_bubble { 0.6 } else { 0.2 })).normalize_or_zero()
+  (@heading + up * (if wall.has_bubble { 1.1 } else { 0.45 })).normalize_or_zero()
 }
 
 // A new segment always overlaps its parent, and mustn't overlap any other.

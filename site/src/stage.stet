@@ -6,7 +6,7 @@ import ./jar { Jar }
 pub data Stage { jar: Jar, camera: Camera2d, pixel: F32, time: F32 }
 
 pub const lamplight = rgb(1, 0.93, 0.8)
-const haze = rgb(0.008, 0.034, 0.05)
+const haze = rgb(0.004, 0.018, 0.03)
 
 // The smallest view of this shape that shows the whole jar and a little of the bench.
 pub fn framing(glass: Jar, aspect: F32) -> Camera2d {

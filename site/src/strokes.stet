@@ -1,0 +1,48 @@
+// How each segment looks just now: its size as it swells, and its color as it ages.
+import shading { Rgb, noise, smoothstep, vec2 }
+import ./crust { Knot, Stroke }
+import ./jar { Row }
+import ./world { World }
+
+const seconds_to_emerge: F32 = 0.35
+
+pub fn in_row(world: World, row: Row) -> List<Stroke> {
+  var strokes = List<Stroke>()
+  for segment, shape in world.tubes.shapes {
+    if shape.row == row { strokes.push(stroke_to(world, segment)) }
+  }
+
+  strokes
+}
+
+// A new segment squeezes out of its parent.
+pub fn stroke_to(world: World, segment: Size) -> Stroke {
+  grown = knot_at(world, segment)
+  progress = 1 - max(1 - world.age_of(segment) / seconds_to_emerge, 0).powi(3)
+  bud = Knot { ..grown, radius: grown.radius * (0.5 + progress * 0.5) }
+  parent = world.tubes.shapes[segment].parent else return Stroke { from: bud, to: bud }
+  from = knot_at(world, parent)
+  Stroke {
+    from: Knot { ..from, radius: min(from.radius, bud.radius * 1.1) },
+    to: Knot { ..bud, at: from.at.mix(bud.at, progress) },
+  }
+}
+
+fn knot_at(world: World, segment: Size) -> Knot {
+  shape = world.tubes.shapes[segment]
+  swelling = world.strains[segment].powi(2)
+  Knot {
+    at: shape.at,
+    radius: shape.radius * (0.95 + swelling * 0.35),
+    color: color_of(world, segment),
+    glow: swelling * 0.7,
+  }
+}
+
+// Young skin is pale. It sets in bands of its mineral's deep and pale colors.
+fn color_of(world: World, segment: Size) -> Rgb {
+  (at, mineral) = (world.tubes.shapes[segment].at, world.tubes.mineral_at(segment))
+  banding = noise(at * vec2(0.1, 0.25)) * 0.6 + shading.random(segment) * 0.2 - at.y * 0.005
+  youth = smoothstep(6, 0, world.age_of(segment))
+  mineral.deep.mix(mineral.pale, max(smoothstep(0.35, 1.15, banding), youth * 0.7))
+}
