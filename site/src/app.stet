@@ -29,7 +29,7 @@ task play {
   run while @screen is some(canvas)
 
   var last_frame = await Window.next_frame()
-  var world = World(Jar.fitting(aspect_of(canvas)), first_seed())
+  var world = World.started(Jar.fitting(aspect_of(canvas)), first_seed())
   loop {
     now = await Window.next_frame()
 

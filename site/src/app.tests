@@ -1,5 +1,7 @@
 import shading { Vec2, vec2 }
 import test_tabs { BrowserTab, TestColor, css, open_blank_tab, open_tab, wait }
+import ./minerals { Mineral }
+import ./tubes { Tubes }
 
 with test_tabs
 
@@ -24,7 +26,7 @@ fn redraw(tab: BrowserTab) {
 
 // The world that `open_jar` shows after this long, which says where to look for things.
 fn twin(seconds: Int) -> World {
-  var world = World(Jar.fitting(1), 1)
+  var world = World.started(Jar.fitting(1), 1)
   for _ in 0..seconds * 4 { world.step(0.25) }
   world
 }
@@ -43,6 +45,7 @@ fn hue(color: TestColor) -> Str {
 }
 
 test "the jar has glass, water and sand" {
+  set_time_limit(120s)
   tab = open_jar()
   redraw(tab)
   (air, water) = (color_at(tab, vec2(0, -86)), color_at(tab, vec2(0, -74)))
@@ -50,16 +53,42 @@ test "the jar has glass, water and sand" {
   expect water.b > air.b + 25 and sand.r > sand.b + 10 and glass.g > air.g + 40
 }
 
-test "each grain's tubes are drawn where they grew, in its own color" {
+// Whether a segment is in plain view, with nothing of another mineral or another row near it.
+fn stands_clear(tubes: Tubes, segment: Size) -> Bool {
+  shape = tubes.shapes[segment]
+  every other, near in tubes.shapes {
+    near.gap_to(shape.at) > 3
+      or (near.row == shape.row and tubes.mineral_at(other) == tubes.mineral_at(segment))
+  }
+}
+
+const hues: List<Text> = ["blue", "green", "rust", "violet", "white"]
+
+test "each mineral's tubes are drawn where they grew, in its own color" {
   set_time_limit(120s)
   tab = open_jar()
-  wait(30s)
+  wait(70s)
   redraw(tab)
-  tubes = twin(20).tubes
-  for grain, expected in ["blue", "green", "rust", "violet", "white"] {
-    newest = tubes.garden.salt.built.find_last_where(owner => owner == grain) else panic("no wall")
-    expect hue(color_at(tab, tubes.shapes[newest].at - vec2(0.3, 0))) == expected
+  tubes = twin(60).tubes
+  in_view = List
+    .filled_by(tubes.shapes.size, segment => segment)
+    .filter(segment => stands_clear(tubes, segment))
+  for mineral in Mineral.all {
+    newest =
+      in_view.last_where(segment => tubes.mineral_at(segment) == mineral) else panic("none grew")
+    expect hue(color_at(tab, tubes.shapes[newest].at - vec2(0.3, 0))) == hues[Int(mineral)]
   }
+}
+
+test "a grain is seen as it sinks" {
+  set_time_limit(120s)
+  tab = open_jar()
+  drop = twin(1).drops.falling[0]
+  wait(500ms)
+  redraw(tab)
+  expect hue(color_at(tab, drop.at())) == hues[Int(drop.mineral)]
+  redraw(tab)
+  expect hue(color_at(tab, drop.at())) == "dark"
 }
 
 test "a browser with no GPU is told so" {

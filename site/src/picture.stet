@@ -6,6 +6,8 @@ import shading { Camera2d, Rgb, black, exp, transparent }
 import ./crust { Stroke }
 import ./jar
 import ./strokes
+import ./props
+import ./sprites { Sprite }
 import ./scenery
 import ./stage { Stage }
 import ./world { World }
@@ -27,7 +29,11 @@ pub fn draw(canvas: HTMLCanvasElement, world: World, camera: Camera2d) {
   scene = frame.render_to_texture(frame.width, frame.height, transparent, (edit pass) => {
     pass.camera = camera
     pass.fill(pixel => scenery.backdrop(stage, pixel.position_2d()))
-    for row in reverse 0..jar.row_count { draw_row(edit pass, stage, F32(row), fields[row]) }
+    for row in reverse 0..jar.row_count {
+      draw_tubes(edit pass, stage, F32(row), fields[row])
+      draw_sprites(edit pass, stage, props.in_row(world, row))
+      pass.fill_with_alpha(:alpha, pixel => scenery.sand(stage, pixel.position_2d(), F32(row)))
+    }
   })
 
   frame.render_to_screen(black, (edit pass) => {
@@ -63,11 +69,18 @@ fn draw_field(edit frame: Frame, camera: Camera2d, row_strokes: [Stroke]) -> Lis
   })
 }
 
-fn draw_row(edit pass: RenderPass, stage: Stage, row: F32, field: [Texture]) {
+fn draw_tubes(edit pass: RenderPass, stage: Stage, row: F32, field: [Texture]) {
   (colors, slopes) = (field[0], field[1])
   pass.fill_with_alpha(:alpha, pixel => {
     crust.shade(stage, pixel.position_2d(), row, colors.sample(pixel.uv), slopes.sample(pixel.uv))
   })
+}
 
-  pass.fill_with_alpha(:alpha, pixel => scenery.sand(stage, pixel.position_2d(), row))
+fn draw_sprites(edit pass: RenderPass, stage: Stage, list: [Sprite]) {
+  pass.draw_quads(
+    gpu.Buffer.of(list),
+    :premultiplied,
+    sprite => sprite.quad(),
+    (pixel, sprite) => sprite.shade(stage, pixel.position_2d()),
+  )
 }

@@ -29,10 +29,15 @@ pub data Shape {
   has_child: Bool = false,
 }
 
-// The skin around a grain that has landed.
-pub fn Shape.skin(x: F32, row: Row, mineral: Mineral) -> Shape {
-  at = vec2(x, jar.sand_y(x, F32(row)) - skin_radius * 0.5)
-  Shape { at, radius: skin_radius, girth: mineral.girth, heading: up, row }
+// Where a grain comes to rest, a little sunk in the sand.
+pub fn resting_place(x: F32, row: Row) -> Vec2 {
+  vec2(x, jar.sand_y(x, F32(row)) - skin_radius * 0.55)
+}
+
+// The skin around a grain that has landed. A larger grain starts a wider tube, which gets taller.
+pub fn Shape.skin(x: F32, row: Row, mineral: Mineral, measures: Int) -> Shape {
+  girth = mineral.girth * min(0.6 + F32(measures) * 0.004, 1.15)
+  Shape { at: resting_place(x, row), radius: skin_radius, girth, heading: up, row }
 }
 
 // How far a point is outside the segment.

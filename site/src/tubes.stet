@@ -35,7 +35,7 @@ pub fn Tubes.take_events(edit self) -> List<Event> { replace(edit @events, []) }
 pub fn Tubes.plant(edit self, mineral: Mineral, x: F32, row: Row, total: Measures) {
   @garden.add_grain(total, Skin { thickness: 620, has_bubble: true })
   @minerals.push(mineral)
-  @add_shape(Shape.skin(x, row, mineral))
+  @add_shape(Shape.skin(x, row, mineral, total))
 }
 
 pub fn Tubes.tick(edit self) {

@@ -1,26 +1,48 @@
 // The jar and everything in it, as time passes.
+import ./drops { Drops }
 import ./jar { Jar }
 import ./minerals { Mineral }
 import ./tubes { Tubes }
 
 const tick_seconds: F32 = 1 / F32(tubes.ticks_per_second)
+const ticks_between_sprinkles = 11 * tubes.ticks_per_second
+
+const sprinkled: List<Mineral> = [
+  :copper, :nickel, :iron, :iron, :copper, :nickel, :nickel, :cobalt, :calcium, :iron,
+]
 
 // `unspent` is the time since the garden's last tick. `strains` says how near each segment is to
 // bursting, from 0 to 1, and follows the garden smoothly.
 pub type World {
   pub readonly tubes: Tubes,
+  pub readonly drops: Drops,
+  pub is_sprinkling: Bool = false,
   pub readonly strains: List<F32> = [],
   pub readonly time: F64 = 0.0,
   unspent: F32 = 0,
 }
 
 pub fn World.new(glass: Jar, seed: Int) -> World {
-  var planted = Tubes(glass, seed)
-  for place, mineral in Mineral.all {
-    planted.plant(mineral, glass.half_width * F32(place - 2) * 0.35, place % jar.row_count, 150)
-  }
+  World { tubes: Tubes(glass, seed), drops: Drops(glass, seed) }
+}
 
-  World { tubes: planted }
+// A garden that's under way, so that the first picture has something to show.
+pub fn World.started(glass: Jar, seed: Int) -> World {
+  var world = World(glass, seed)
+  for _ in 0..max(world.drops.capacity() / 6, 3) { world.sprinkle() }
+  world.is_sprinkling = true
+  for _ in 0..ticks_between_sprinkles * 2 { world.step(tick_seconds) }
+  world
+}
+
+// Returns false if the jar is full.
+pub fn World.drop(edit self, mineral: Mineral, x: F32) -> Bool { @drops.add(mineral, x) }
+
+// Sprinkling stops when the jar is half full, which leaves the rest for people's own grains.
+fn World.sprinkle(edit self) {
+  if @drops.count() * 2 < @drops.capacity() {
+    @drops.sprinkle(sprinkled[@drops.count() % sprinkled.size])
+  }
 }
 
 // How many seconds ago a segment formed.
@@ -28,12 +50,23 @@ pub fn World.age_of(self, segment: Size) -> F32 {
   F32(@tubes.garden.now - @tubes.garden.walls[segment].formed_at) * tick_seconds + @unspent
 }
 
+// A long frame is taken in parts, so that nothing moves by more than a tick at once.
 pub fn World.step(edit self, seconds: F32) {
+  parts = (seconds / tick_seconds).ceil().to_int_clamped()
+  for _ in 0..parts { @advance(seconds / F32(parts)) }
+}
+
+fn World.advance(edit self, seconds: F32) {
   @time += seconds
+  for drop in @drops.step(seconds) {
+    @tubes.plant(drop.mineral, drop.spot.x, drop.spot.row, drop.total)
+  }
+
   @unspent += seconds
   while @unspent >= tick_seconds {
     @unspent -= tick_seconds
     @tubes.tick()
+    if @is_sprinkling and @tubes.garden.now % ticks_between_sprinkles == 0 { @sprinkle() }
   }
 
   @ease_strains(seconds)

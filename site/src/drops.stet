@@ -1,0 +1,91 @@
+// Grains on their way down to the sand.
+import random { Rng }
+import shading { Vec2, clamp, saturate, sin, vec2 }
+import ./jar { Jar, Row }
+import ./minerals { Mineral }
+import ./salt { Measures }
+import ./shapes { Shape }
+
+const gravity: F32 = 160
+const sinking_speed: F32 = 30
+const glass_margin: F32 = 6.5
+const least_spacing: F32 = 7
+
+pub data Spot { x: F32, row: Row }
+
+pub data Drop {
+  mineral: Mineral,
+  total: Measures,
+  spot: Spot,
+  y: F32 = jar.rim_y - 4,
+  speed: F32 = 0,
+}
+
+// `spots` has the place of every grain that has been dropped, whether or not it has landed.
+pub type Drops { jar: Jar, pub readonly falling: List<Drop> = [], spots: List<Spot> = [], rng: Rng }
+
+pub fn Drops.new(glass: Jar, seed: Int) -> Drops {
+  Drops { jar: glass, rng: random.stream(seed, 1) }
+}
+
+pub fn Drops.count(self) -> Int { @spots.size }
+
+pub fn Drops.capacity(self) -> Int { (@jar.half_width * 0.6).to_int_clamped() }
+
+// Drops a grain above `x`, and returns false if the jar is full. It lands in the nearest row that
+// has space, or else in the one with the most.
+pub fn Drops.add(edit self, mineral: Mineral, x: F32) -> Bool {
+  inside = clamp(x, -@reach(), @reach())
+  choices = List.filled_by(jar.row_count, row => Spot { x: inside, row })
+  @release(mineral, choices.min_by(spot => -min(@space_at(spot), least_spacing)) else return false)
+}
+
+// Drops a grain on one of the barer patches of sand.
+pub fn Drops.sprinkle(edit self, mineral: Mineral) {
+  var choices = List<Spot>()
+  for _ in 0..7 {
+    choices.push(Spot { x: shapes.spread(edit @rng) * @reach(), row: @count() % jar.row_count })
+  }
+
+  _ = @release(mineral, choices.max_by(spot => @bareness_at(spot)) else return)
+}
+
+fn Drops.reach(self) -> F32 { @jar.half_width - glass_margin }
+
+// How far it is to the nearest grain in the same row.
+fn Drops.space_at(self, spot: Spot) -> F32 {
+  @spots.filter(other => other.row == spot.row).map(other => (other.x - spot.x).abs()).min()
+    else 1000
+}
+
+// The same, but a grain in another row counts for something too, since it would hide this one.
+fn Drops.bareness_at(self, spot: Spot) -> F32 {
+  min(@space_at(spot), @spots.map(other => (other.x - spot.x).abs() * 2.5).min() else 1000)
+}
+
+fn Drops.release(edit self, mineral: Mineral, spot: Spot) -> Bool {
+  if @count() >= @capacity() { return false }
+  @spots.push(spot)
+  @falling.push(Drop { mineral, total: @rng.between(50, 110) + spot.row * 20, spot })
+  true
+}
+
+// Lets the grains fall, and returns those that have just landed.
+pub fn Drops.step(edit self, seconds: F32) -> List<Drop> {
+  for edit drop in @falling {
+    is_wet = drop.y > jar.surface_y
+    drop.speed += (if is_wet { (sinking_speed - drop.speed) * 4 } else { gravity }) * seconds
+    drop.y += drop.speed * seconds
+  }
+
+  landed = @falling.filter(drop => drop.height() <= 0)
+  @falling.retain(drop => drop.height() > 0)
+  landed
+}
+
+fn Drop.height(self) -> F32 { shapes.resting_place(@spot.x, @spot.row).y - @y }
+
+// A grain flutters as it sinks, and steadies as it nears its spot.
+pub fn Drop.at(self) -> Vec2 {
+  vec2(@spot.x + sin(@height() * 0.2) * saturate((@y - jar.surface_y) / 20) * 0.8, @y)
+}
