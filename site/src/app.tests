@@ -1,6 +1,7 @@
 import shading { Vec2, vec2 }
 import test_tabs { BrowserTab, TestColor, css, open_blank_tab, open_tab, wait }
 import ./minerals { Mineral }
+import ./strokes
 import ./tubes { Tubes }
 
 with test_tabs
@@ -62,6 +63,12 @@ fn stands_clear(tubes: Tubes, segment: Size) -> Bool {
   }
 }
 
+fn in_view(tubes: Tubes) -> List<Int> {
+  List
+    .filled_by(tubes.shapes.size, segment => segment)
+    .filter(segment => stands_clear(tubes, segment))
+}
+
 const hues: List<Text> = ["blue", "green", "rust", "violet", "white"]
 
 test "each mineral's tubes are drawn where they grew, in its own color" {
@@ -70,12 +77,9 @@ test "each mineral's tubes are drawn where they grew, in its own color" {
   wait(70s)
   redraw(tab)
   tubes = twin(60).tubes
-  in_view = List
-    .filled_by(tubes.shapes.size, segment => segment)
-    .filter(segment => stands_clear(tubes, segment))
   for mineral in Mineral.all {
-    newest =
-      in_view.last_where(segment => tubes.mineral_at(segment) == mineral) else panic("none grew")
+    newest = in_view(tubes).last_where(segment => tubes.mineral_at(segment) == mineral)
+      else panic("none grew")
     expect hue(color_at(tab, tubes.shapes[newest].at - vec2(0.3, 0))) == hues[Int(mineral)]
   }
 }
@@ -89,6 +93,27 @@ test "a grain is seen as it sinks" {
   expect hue(color_at(tab, drop.at())) == hues[Int(drop.mineral)]
   redraw(tab)
   expect hue(color_at(tab, drop.at())) == "dark"
+}
+
+fn brightness(tab: BrowserTab, at: Vec2) -> Int {
+  color = color_at(tab, at)
+  Int(color.r) + Int(color.g) + Int(color.b)
+}
+
+test "a growing tip has a bubble on top, and a spurt of its color above that" {
+  set_time_limit(120s)
+  tab = open_jar()
+  wait(500ms)
+  redraw(tab)
+  world = twin(1)
+  tip = in_view(world.tubes).last_where(
+    segment => world.tubes.garden.walls[segment].has_bubble
+      and world.tubes.mineral_at(segment) == :iron
+  ) else panic("no bubble")
+  knot = strokes.stroke_to(world, tip).to
+  top = knot.at - vec2(0, knot.radius)
+  expect color_at(tab, top + vec2(-0.4, -1.1)).b > 170
+  expect color_at(tab, top - vec2(0, 2.4)).r > color_at(tab, top - vec2(0, 12)).r + 20
 }
 
 test "a browser with no GPU is told so" {

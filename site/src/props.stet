@@ -1,12 +1,19 @@
 // Which small things there are to draw, and where.
 import shading { Vec2, sqrt }
+import ./effects
 import ./jar { Row }
 import ./minerals { Mineral }
+import ./shapes { Shape }
 import ./sprites { Sprite }
+import ./strokes
 import ./world { World }
 
 pub fn in_row(world: World, row: Row) -> List<Sprite> {
-  var props = grains(world, row)
+  var props = grains(world, row) + trapped_bubbles(world, row)
+  for effect in world.effects {
+    if effect.source.row == row { props.push(effect.sprite()) }
+  }
+
   for edit prop in props { prop.opacity *= 1 - F32(row) * 0.2 }
   props
 }
@@ -36,4 +43,16 @@ fn crystal(mineral: Mineral, measures: Int, at: Vec2) -> Sprite {
     color: mineral.color(),
     angle: at.y * 0.15,
   }
+}
+
+// A bubble rides on its segment as that emerges and swells.
+fn trapped_bubbles(world: World, row: Row) -> List<Sprite> {
+  var bubbles = List<Sprite>()
+  for segment, shape in world.tubes.shapes {
+    if shape.row != row or not world.tubes.garden.walls[segment].has_bubble { continue }
+    tip = strokes.stroke_to(world, segment).to
+    bubbles.push(effects.bubble_on(Shape { ..shape, at: tip.at, radius: tip.radius }))
+  }
+
+  bubbles
 }

@@ -1,9 +1,11 @@
 // Shaders for the small things. Their colors are premultiplied, so one with no alpha adds light.
 import math { tau }
-import shading { Quad, Rgb, Rgba, Vec2, direction, floor, saturate, vec2, white }
+import shading {
+  Quad, Rgb, Rgba, Vec2, abs, direction, exp, floor, noise, rgb, saturate, smoothstep, vec2, white,
+}
 import ./stage { Stage }
 
-pub type Kind = | crystal
+pub type Kind = crystal | bubble | cloud | ring
 
 // `angle` is the way that it's turned, and `opacity` fades it.
 pub data Sprite {
@@ -23,6 +25,9 @@ pub fn Sprite.shade(self, stage: Stage, at: Vec2) -> Rgba {
   lens = Stage { ..stage, pixel: stage.pixel / @radius }
   color = match @kind {
     :crystal => @crystal(lens, point)
+    :bubble => bubble(lens, point)
+    :cloud => (@color * cloud(point, at + vec2(0, stage.time * 2))).with_alpha(0)
+    :ring => @color.opaque() * lens.coverage(abs(point.length() - 1) - 0.13 / @radius)
   }
 
   color * @opacity
@@ -36,4 +41,17 @@ fn Sprite.crystal(self, lens: Stage, point: Vec2) -> Rgba {
   reach = point.dot(outward)
   light = if reach < 0.45 { 0.65 } else { saturate(outward.dot(vec2(-0.35, -0.35)) + 0.5) }
   (@color * (0.3 + light * 1.6) + light.powi(6) * 0.8).opaque() * lens.coverage(reach - 0.85)
+}
+
+fn bubble(lens: Stage, point: Vec2) -> Rgba {
+  rim = min(point.length(), 1).powi(6)
+  glints = exp((point - vec2(-0.35, -0.4)).length_squared() * -20) * 2.5
+    + exp((point - vec2(0.3, 0.5)).length_squared() * -12) * 0.35
+  (rgb(0.65, 0.9, 1) * (0.05 + rim * 0.8 + glints)).with_alpha(0.3)
+    * lens.coverage(point.length() - 1)
+}
+
+fn cloud(point: Vec2, water: Vec2) -> F32 {
+  wisps = noise(water * 0.6 + noise(water * 1.1) * 1.6)
+  smoothstep(1.2, 0, point.length()).powi(2) * (0.1 + wisps * wisps * 1.3)
 }

@@ -1,5 +1,6 @@
 // The jar and everything in it, as time passes.
 import ./drops { Drops }
+import ./effects { Effect }
 import ./jar { Jar }
 import ./minerals { Mineral }
 import ./tubes { Tubes }
@@ -17,6 +18,7 @@ pub type World {
   pub readonly tubes: Tubes,
   pub readonly drops: Drops,
   pub is_sprinkling: Bool = false,
+  pub readonly effects: List<Effect> = [],
   pub readonly strains: List<F32> = [],
   pub readonly time: F64 = 0.0,
   unspent: F32 = 0,
@@ -70,6 +72,13 @@ fn World.advance(edit self, seconds: F32) {
   }
 
   @ease_strains(seconds)
+  @age_effects(seconds)
+}
+
+fn World.age_effects(edit self, seconds: F32) {
+  for edit effect in @effects { effect.age += seconds }
+  @effects.retain(effect => not effect.is_over())
+  for event in @tubes.take_events() { @effects.push(Effect.of(event, @tubes)) }
 }
 
 fn World.ease_strains(edit self, seconds: F32) {
