@@ -1,6 +1,7 @@
 import shading { Vec2, vec2 }
 import test_tabs { BrowserTab, TestColor, css, open_blank_tab, open_tab, wait }
 import ./minerals { Mineral }
+import ./props
 import ./strokes
 import ./tubes { Tubes }
 
@@ -114,6 +115,19 @@ test "a growing tip has a bubble on top, and a spurt of its color above that" {
   top = knot.at - vec2(0, knot.radius)
   expect color_at(tab, top + vec2(-0.4, -1.1)).b > 170
   expect color_at(tab, top - vec2(0, 2.4)).r > color_at(tab, top - vec2(0, 12)).r + 20
+}
+
+test "salt shows inside the tubes, as a crystal at each foot and as motes on the move" {
+  set_time_limit(120s)
+  tab = open_jar()
+  wait(500ms)
+  redraw(tab)
+  front = props.in_row(twin(1), 0)
+  motes = front.filter(prop => prop.kind == :mote and prop.at.y < -12)
+  expect motes.size > 5 and motes.all(mote => brightness(tab, mote.at) > 600)
+
+  // The first grain is copper, whose skin has hardly any red in it.
+  expect front[0].kind == :crystal and color_at(tab, front[0].at).r > 90
 }
 
 test "a browser with no GPU is told so" {

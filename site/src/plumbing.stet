@@ -65,3 +65,20 @@ pub fn Plumbing.pinch(edit self, pinched: Size) {
   for join in @joins { rebuilt.join(join.a, join.b) }
   self = rebuilt
 }
+
+// For each segment, the segments that it opens into.
+pub fn Plumbing.neighbors(self) -> List<List<Size>> {
+  var neighbors = List.filled(@inlets.size, List<Size>())
+  for segment, inlet in @inlets {
+    from = inlet else continue
+    neighbors[segment].push(from)
+    neighbors[from].push(segment)
+  }
+
+  for join in @joins {
+    neighbors[join.a].push(join.b)
+    neighbors[join.b].push(join.a)
+  }
+
+  neighbors
+}

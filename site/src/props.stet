@@ -9,7 +9,7 @@ import ./strokes
 import ./world { World }
 
 pub fn in_row(world: World, row: Row) -> List<Sprite> {
-  var props = grains(world, row) + trapped_bubbles(world, row)
+  var props = grains(world, row) + motes(world, row) + trapped_bubbles(world, row)
   for effect in world.effects {
     if effect.source.row == row { props.push(effect.sprite()) }
   }
@@ -43,6 +43,17 @@ fn crystal(mineral: Mineral, measures: Int, at: Vec2) -> Sprite {
     color: mineral.color(),
     angle: at.y * 0.15,
   }
+}
+
+// Each measure of dissolved salt shines through the wall, in its grain's color.
+fn motes(world: World, row: Row) -> List<Sprite> {
+  placed = world.tubes.shapes
+  world.tubes.garden.salt.motes.filter(mote => placed[mote.at].row == row).map(mote => Sprite {
+    kind: :mote,
+    at: placed[mote.came_from].at.mix(placed[mote.at].at, world.hop_progress()),
+    radius: 0.62,
+    color: world.tubes.minerals[mote.grain].pale,
+  })
 }
 
 // A bubble rides on its segment as that emerges and swells.

@@ -6,8 +6,8 @@ pub type Measures = Int where 1 <= it <= 1000
 // `home` is the segment that's the grain's own skin, and `total` is the salt that it began with.
 pub data Grain { home: Size, total: Measures, undissolved: Size }
 
-// One dissolved measure of a grain's salt, and the segment that it's in.
-pub data Mote { grain: Size, at: Size }
+// One dissolved measure of a grain's salt, with the segment that it's in and the one before that.
+pub data Mote { grain: Size, at: Size, came_from: Size }
 
 // `built` has an item for each segment, which is the grain whose salt is in its wall.
 pub type Salt {
@@ -54,13 +54,14 @@ pub fn Salt.dissolve(edit self, grain: Size) {
 
   if @grains[grain].undissolved == 0 { return }
   @grains[grain].undissolved -= 1
-  @motes.push(Mote { grain, at: @grains[grain].home })
+  home = @grains[grain].home
+  @motes.push(Mote { grain, at: home, came_from: home })
 }
 
 pub fn Salt.carry(edit self, mote: Size, to: Size) {
   require mote < @motes.size and to < @built.size
 
-  @motes[mote].at = to
+  @motes[mote] = Mote { ..@motes[mote], at: to, came_from: @motes[mote].at }
 }
 
 // Turns a mote into the wall of the next segment.

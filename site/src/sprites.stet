@@ -5,7 +5,7 @@ import shading {
 }
 import ./stage { Stage }
 
-pub type Kind = crystal | bubble | cloud | ring
+pub type Kind = crystal | mote | bubble | cloud | ring
 
 // `angle` is the way that it's turned, and `opacity` fades it.
 pub data Sprite {
@@ -25,6 +25,7 @@ pub fn Sprite.shade(self, stage: Stage, at: Vec2) -> Rgba {
   lens = Stage { ..stage, pixel: stage.pixel / @radius }
   color = match @kind {
     :crystal => @crystal(lens, point)
+    :mote => ((@color + 0.25) * exp(point.length_squared() * -4.5) * 3).with_alpha(0)
     :bubble => bubble(lens, point)
     :cloud => (@color * cloud(point, at + vec2(0, stage.time * 2))).with_alpha(0)
     :ring => @color.opaque() * lens.coverage(abs(point.length() - 1) - 0.13 / @radius)

@@ -1,6 +1,7 @@
 // The garden as it lies in a jar. The Garden decides where tubes burst, and this gives each new
 // segment its place and notices when two tubes touch.
 import random { Rng }
+import ./flow
 import ./garden { Garden, Skin }
 import ./jar { Jar, Row }
 import ./minerals { Mineral }
@@ -9,6 +10,7 @@ import ./shapes { Shape }
 import ./walls { Wall }
 
 pub const ticks_per_second = 20
+pub const ticks_per_hop = 3
 const ticks_per_measure = 5
 
 // Something to show at a segment.
@@ -40,6 +42,7 @@ pub fn Tubes.plant(edit self, mineral: Mineral, x: F32, row: Row, total: Measure
 
 pub fn Tubes.tick(edit self) {
   @garden.tick()
+  if @garden.now % ticks_per_hop == 0 { flow.circulate(edit @garden, edit @rng) }
   for grain in 0..@minerals.size {
     if (@garden.now + grain) % ticks_per_measure == 0 { @garden.dissolve(grain) }
   }

@@ -35,3 +35,13 @@ test "tubes that touch join, but only within a row" {
   expect tubes.garden.plumbing.sections[..3] == [0, 0, 2]
   expect tubes.take_events().count(event => event is :joined(_)) == 1
 }
+
+test "salt flows through a join, into the other grain's tubes" {
+  var tubes = Tubes(small_jar, 1)
+  tubes.plant(:iron, -2.5, 0, 150)
+  tubes.plant(:cobalt, 2.5, 0, 150)
+  run(edit tubes, 30)
+  salt = tubes.garden.salt
+  expect salt.motes.any(mote => salt.built[mote.at] != mote.grain)
+  expect salt.motes.all(mote => tubes.shapes[mote.at].touches(tubes.shapes[mote.came_from]))
+}
