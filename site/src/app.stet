@@ -1,8 +1,15 @@
-// The page: it steps the world and draws it on each frame.
+// The page: on each frame it passes requests to the world, steps it and draws it.
 import browser
 import gpu
 import graphics
 import router
+import shading { Camera2d }
+import widgets/dialog
+import widgets/shortcuts
+import widgets/toasts
+import widgets/tooltips
+import ./controls { Request }
+import ./panel
 import ./jar { Jar }
 import ./picture
 import ./stage
@@ -29,7 +36,7 @@ task play {
   run while @screen is some(canvas)
 
   var last_frame = await Window.next_frame()
-  var world = World.started(Jar.fitting(aspect_of(canvas)), first_seed())
+  var world = World.started(Jar.fitting(aspect_of(canvas)), choose_seed())
   loop {
     now = await Window.next_frame()
 
@@ -38,13 +45,31 @@ task play {
     last_frame = now
     if @has_gpu != true { continue }
 
-    world.step(seconds)
-    picture.draw(canvas, world, stage.framing(world.tubes.jar, aspect_of(canvas)))
+    aspect = aspect_of(canvas)
+    for request in controls.take_requests() { answer(request, edit world, aspect) }
+    world.is_sprinkling = controls.is_sprinkling
+    world.step(seconds * controls.speed)
+    picture.draw(canvas, world, camera_on(world, aspect))
   }
 }
 
+fn answer(request: Request, edit world: World, aspect: F32) {
+  match request {
+    :empty_jar => world = World(Jar.fitting(aspect), choose_seed())
+    :touch(place) => {
+      camera = camera_on(world, aspect)
+      at = camera.top_left + place * camera.size
+      if not world.drop(controls.mineral, at.x) {
+        toasts.show("The jar is full. Start a new one to grow more.")
+      }
+    }
+  }
+}
+
+fn camera_on(world: World, aspect: F32) -> Camera2d { stage.framing(world.tubes.jar, aspect) }
+
 // An address such as /?jar=7 starts the same garden each time, in a window of the same shape.
-fn first_seed() -> Int {
+fn choose_seed() -> Int {
   (router.query("jar") else "").to_int() else Random.below(1_000_000)
 }
 
@@ -54,12 +79,37 @@ fn aspect_of(canvas: HTMLCanvasElement) -> F32 {
 }
 
 view Page() {
-  <main>
+  var keys = shortcuts.Listener()
+
+  <main
+    class="dark"
+    on.keydown={
+      if @keys.press(event, controls.commands()) is some(chosen) { controls.perform(chosen) }
+    }
+  >
+    <aside>
+      <hgroup>
+        <h1>"Garden in a Jar"</h1>
+        <p>"Salt draws in water until its skin splits, and a tube hardens around the leak."</p>
+      </hgroup>
+      <panel.Tools/>
+      <panel.JarControls/>
+    </aside>
+    <Picture/>
+    <dialog.ConfirmDialog/>
+    <toasts.ToastList/>
+    <tooltips.Tooltips/>
+  </main>
+}
+
+view Picture() {
+  <div class="picture">
     <canvas
       role="img"
       aria-label="A jar in which colored tubes grow from grains of salt"
       on.mount={@screen = element}
+      on.pointerup={controls.touch(event)}
     ></canvas>
-    if @has_gpu == false { <p>"This page needs WebGPU."</p> }
-  </main>
+    if @has_gpu == false { <p class="alert">"This page needs WebGPU."</p> }
+  </div>
 }

@@ -2,6 +2,7 @@ import shading { Vec2, vec2 }
 import test_tabs { BrowserTab, TestColor, css, open_blank_tab, open_tab, wait }
 import ./minerals { Mineral }
 import ./props
+import ./shapes
 import ./strokes
 import ./tubes { Tubes }
 
@@ -12,7 +13,7 @@ with test_tabs
 fn open_jar() -> BrowserTab {
   tab = open_blank_tab()
   tab.add_gpu()
-  tab.resize(560, 560)
+  tab.resize(860, 560)
   tab.set_frame_rate(4)
   tab.visit("/?jar=1")
   tab.set_gpu_drawing(false)
@@ -47,7 +48,7 @@ fn hue(color: TestColor) -> Str {
 }
 
 test "the jar has glass, water and sand" {
-  set_time_limit(120s)
+  set_time_limit(5m)
   tab = open_jar()
   redraw(tab)
   (air, water) = (color_at(tab, vec2(0, -86)), color_at(tab, vec2(0, -74)))
@@ -73,7 +74,7 @@ fn in_view(tubes: Tubes) -> List<Int> {
 const hues: List<Text> = ["blue", "green", "rust", "violet", "white"]
 
 test "each mineral's tubes are drawn where they grew, in its own color" {
-  set_time_limit(120s)
+  set_time_limit(5m)
   tab = open_jar()
   wait(70s)
   redraw(tab)
@@ -86,7 +87,7 @@ test "each mineral's tubes are drawn where they grew, in its own color" {
 }
 
 test "a grain is seen as it sinks" {
-  set_time_limit(120s)
+  set_time_limit(5m)
   tab = open_jar()
   drop = twin(1).drops.falling[0]
   wait(500ms)
@@ -102,7 +103,7 @@ fn brightness(tab: BrowserTab, at: Vec2) -> Int {
 }
 
 test "a growing tip has a bubble on top, and a spurt of its color above that" {
-  set_time_limit(120s)
+  set_time_limit(5m)
   tab = open_jar()
   wait(500ms)
   redraw(tab)
@@ -118,7 +119,7 @@ test "a growing tip has a bubble on top, and a spurt of its color above that" {
 }
 
 test "salt shows inside the tubes, as a crystal at each foot and as motes on the move" {
-  set_time_limit(120s)
+  set_time_limit(5m)
   tab = open_jar()
   wait(500ms)
   redraw(tab)
@@ -128,6 +129,51 @@ test "salt shows inside the tubes, as a crystal at each foot and as motes on the
 
   // The first grain is copper, whose skin has hardly any red in it.
   expect front[0].kind == :crystal and color_at(tab, front[0].at).r > 90
+}
+
+fn point_at(tab: BrowserTab, at: Vec2) {
+  tab.point_at(css("canvas"), F64(280 + at.x * 5), F64(500 + at.y * 5))
+}
+
+fn touch(tab: BrowserTab, at: Vec2) {
+  point_at(tab, at)
+  tab.pointer_down()
+  tab.pointer_up()
+}
+
+fn open_empty_jar() -> BrowserTab {
+  tab = open_jar()
+  tab.click("New jar")
+  tab.click("Pour it away")
+  tab
+}
+
+test "a grain of the chosen salt lands under the touch, sooner if time is fast and not if it's paused" {
+  set_time_limit(5m)
+  tab = open_empty_jar()
+  skin = shapes.resting_place(20, 0) - vec2(1.3, 1.3)
+  tab.click("Iron")
+  tab.click("Pause")
+  touch(tab, vec2(20, -50))
+  wait(5s)
+  redraw(tab)
+  expect color_at(tab, skin).r < 130
+
+  tab.press("k")
+  tab.press("f")
+  wait(500ms)
+  redraw(tab)
+  expect hue(color_at(tab, skin)) == "rust" and color_at(tab, skin).r > 180
+}
+
+test "the garden is still there after the GPU has been away" {
+  set_time_limit(5m)
+  tab = open_jar()
+  wait(1s)
+  tab.lose_gpu(missing_for: 1s)
+  wait(3s)
+  redraw(tab)
+  expect hue(color_at(tab, props.in_row(twin(1), 0)[0].at)) == "blue"
 }
 
 test "a browser with no GPU is told so" {

@@ -1,0 +1,51 @@
+// What the person has chosen, and what they've asked for since the last frame.
+import shading { Vec2, vec2 }
+import widgets/shortcuts { Command }
+import ./minerals { Mineral }
+
+// A touch runs from (0, 0) to (1, 1) across the picture.
+pub type Request = touch(Vec2) | empty_jar
+
+pub type Action = choose(Mineral) | pause | hurry | sprinkle | empty_jar
+
+pub var mineral = Mineral.copper
+pub var is_paused = false
+pub var is_hurried = false
+pub var is_sprinkling = true
+var requests: List<Request> = []
+
+// How many of the jar's seconds pass in one of ours.
+pub live speed: F32 = if @is_paused { 0 } else if @is_hurried { 4 } else { 1 }
+
+pub fn commands() -> List<Command<Action>> {
+  var all = Mineral.all.map(choice => Command {
+    id: Action.choose(choice),
+    label: choice.label,
+    keys: "{Int(choice) + 1}",
+  })
+
+  all.push(Command { id: :pause, label: "Pause", keys: "k" })
+  all.push(Command { id: :hurry, label: "Fast", keys: "f" })
+  all
+}
+
+pub fn perform(chosen: Action) {
+  match chosen {
+    :choose(choice) => @mineral = choice
+    :pause => @is_paused = not @is_paused
+    :hurry => @is_hurried = not @is_hurried
+    :sprinkle => @is_sprinkling = not @is_sprinkling
+    :empty_jar => {
+      @requests.push(:empty_jar)
+      @is_sprinkling = false
+    }
+  }
+}
+
+pub fn touch(event: PointerEvent) { @requests.push(:touch(place_of(event))) }
+
+fn place_of(event: PointerEvent) -> Vec2 {
+  vec2(F32(event.x / max(event.width, 1.0)), F32(event.y / max(event.height, 1.0)))
+}
+
+pub fn take_requests() -> List<Request> { replace(edit @requests, []) }
