@@ -26,6 +26,9 @@ aside button[aria-pressed="true"] { background: #16343e; border-color: #5fc8d8; 
 .salts { display: grid; grid-template-columns: repeat(5, minmax(0, 1fr)); gap: 3px; }
 .salts button { flex-direction: column; gap: 0.3rem; height: auto; padding: 0.55rem 0 0.4rem; font-size: 0.68rem; }
 
+.instruments { display: grid; grid-template-columns: 1fr 1fr; gap: 3px; }
+.hint { min-height: 2lh; }
+
 .grain {
   width: 1.35rem;
   height: 1.35rem;

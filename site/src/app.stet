@@ -59,9 +59,7 @@ fn answer(request: Request, edit world: World, aspect: F32) {
     :touch(place) => {
       camera = camera_on(world, aspect)
       at = camera.top_left + place * camera.size
-      if not world.drop(controls.mineral, at.x) {
-        toasts.show("The jar is full. Start a new one to grow more.")
-      }
+      if controls.tool.apply(edit world, at) is some(notice) { toasts.show(notice) }
     }
   }
 }

@@ -127,7 +127,7 @@ test "salt shows inside the tubes, as a crystal at each foot and as motes on the
   motes = front.filter(prop => prop.kind == :mote and prop.at.y < -12)
   expect motes.size > 5 and motes.all(mote => brightness(tab, mote.at) > 600)
 
-  // The first grain is copper, whose skin has hardly any red in it.
+  // The first of these is copper, whose skin has hardly any red in it.
   expect front[0].kind == :crystal and color_at(tab, front[0].at).r > 90
 }
 
@@ -164,6 +164,48 @@ test "a grain of the chosen salt lands under the touch, sooner if time is fast a
   wait(500ms)
   redraw(tab)
   expect hue(color_at(tab, skin)) == "rust" and color_at(tab, skin).r > 180
+}
+
+test "a pinch leaves a clip, and the tube above it turns chalky" {
+  set_time_limit(5m)
+  tab = open_jar()
+  tubes = twin(0).tubes
+  (below, pinched, above) = (front_tower(tubes, 2), front_tower(tubes, 4), front_tower(tubes, 9))
+  tab.click("Pinch")
+  touch(tab, pinched)
+  wait(60s)
+  redraw(tab)
+  expect hue(color_at(tab, pinched.mix(front_tower(tubes, 3), 0.5))) == "white"
+  expect blueness(tab, above) < 70 and blueness(tab, below) > 100
+}
+
+test "a prick leaves a hole, and then a ring spreads from it" {
+  set_time_limit(5m)
+  tab = open_jar()
+  wall = front_tower(twin(0).tubes, 4)
+  tab.click("Pause")
+  tab.click("Prick")
+  touch(tab, wall)
+  redraw(tab)
+  expect brightness(tab, wall) < 60 and brightness(tab, wall - vec2(4, 0)) < 200
+
+  tab.click("Pause")
+  redraw(tab)
+  expect brightness(tab, wall) > 200 and brightness(tab, wall - vec2(4, 0)) > 300
+}
+
+// Where one of the copper tower's segments is, in the front row.
+fn front_tower(tubes: Tubes, nth: Int) -> Vec2 {
+  var places = List<Vec2>()
+  for segment, shape in tubes.shapes {
+    if shape.row == 0 and tubes.mineral_at(segment) == :copper { places.push(shape.at) }
+  }
+
+  places[nth]
+}
+
+fn blueness(tab: BrowserTab, at: Vec2) -> Int {
+  Int(color_at(tab, at).b) - Int(color_at(tab, at).r)
 }
 
 test "the garden is still there after the GPU has been away" {

@@ -2,13 +2,14 @@
 import shading { Vec2, vec2 }
 import widgets/shortcuts { Command }
 import ./minerals { Mineral }
+import ./tools { Tool }
 
 // A touch runs from (0, 0) to (1, 1) across the picture.
 pub type Request = touch(Vec2) | empty_jar
 
-pub type Action = choose(Mineral) | pause | hurry | sprinkle | empty_jar
+pub type Action = choose(Tool) | pause | hurry | sprinkle | empty_jar
 
-pub var mineral = Mineral.copper
+pub var tool = Tool.grain(:copper)
 pub var is_paused = false
 pub var is_hurried = false
 pub var is_sprinkling = true
@@ -19,11 +20,13 @@ pub live speed: F32 = if @is_paused { 0 } else if @is_hurried { 4 } else { 1 }
 
 pub fn commands() -> List<Command<Action>> {
   var all = Mineral.all.map(choice => Command {
-    id: Action.choose(choice),
+    id: Action.choose(:grain(choice)),
     label: choice.label,
     keys: "{Int(choice) + 1}",
   })
 
+  all.push(Command { id: :choose(:needle), label: "Prick", keys: "n" })
+  all.push(Command { id: :choose(:tweezers), label: "Pinch", keys: "p" })
   all.push(Command { id: :pause, label: "Pause", keys: "k" })
   all.push(Command { id: :hurry, label: "Fast", keys: "f" })
   all
@@ -31,7 +34,7 @@ pub fn commands() -> List<Command<Action>> {
 
 pub fn perform(chosen: Action) {
   match chosen {
-    :choose(choice) => @mineral = choice
+    :choose(choice) => @tool = choice
     :pause => @is_paused = not @is_paused
     :hurry => @is_hurried = not @is_hurried
     :sprinkle => @is_sprinkling = not @is_sprinkling

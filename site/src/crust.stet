@@ -61,7 +61,7 @@ fn lit(color: Rgb, normal: Vec3, glow: F32) -> Rgb {
   shine = saturate(normal.dot((toward_lamp + vec3(0, 0, 1)).normalize_or_zero())).powi(40)
   color * (0.05 + facing.powi(3) * 1.15 + edge)
     + lamplight * shine * 0.25
-    + color.mix(white, 0.15) * glow * (0.4 + normal.z)
+    + color.mix(white, 0.04) * glow * (0.2 + normal.z.powi(4) * 1.6)
 }
 
 // Tiny crystals in the wall catch the light as the water moves.

@@ -1,11 +1,12 @@
 // Things that last a moment and change nothing: the spurt from a burst, a bubble that has got away,
-// and the ring that marks a join.
-import shading { Rgb, Vec2, sin, sqrt, vec2, white }
+// and the ring that marks a join or a touch.
+import shading { Rgb, Vec2, rgb, sin, sqrt, vec2, white }
 import ./jar { Row }
 import ./shapes { Shape }
 import ./sprites { Sprite }
 import ./tubes { Event, Tubes }
 
+const gold = rgb(1.6, 1.1, 0.3)
 const fade_seconds: F32 = 1.4
 const rising_speed: F32 = 13
 
@@ -21,7 +22,8 @@ pub fn Effect.of(event: Event, grown: Tubes) -> Effect {
       source: grown.shapes[segment],
       color: grown.mineral_at(segment).color(),
     }
-    :joined(segment) => Effect { motion: :spread, source: grown.shapes[segment] }
+    :joined(segment) => Effect { motion: :spread, source: grown.shapes[segment], color: gold }
+    :touched(segment) => Effect { motion: :spread, source: grown.shapes[segment] }
     :lost_bubble(segment) => Effect { motion: :rise, source: grown.shapes[segment] }
   }
 }

@@ -3,22 +3,36 @@ import icons { Icon }
 import widgets/dialog
 import ./controls { perform }
 import ./minerals { Mineral }
+import ./tools { Tool }
 
 pub view Tools() {
   <section class="stack">
     <div class="salts" role="group" aria-label="Salts">
       for mineral in Mineral.all {
-        <button
-          aria-pressed={controls.mineral == mineral}
-          data-tip={formula(mineral)}
-          on.click={perform(:choose(mineral))}
-        >
+        <ToolButton tool={:grain(mineral)} data-tip={formula(mineral)}>
           <span class="grain {mineral.name}"></span>
           {mineral.label}
-        </button>
+        </ToolButton>
       }
     </div>
+    <div class="instruments" role="group" aria-label="Instruments">
+      <ToolButton tool={:needle}><Icon name={icons.syringe}/>"Prick"</ToolButton>
+      <ToolButton tool={:tweezers}><Icon name={icons.fold_horizontal}/>"Pinch"</ToolButton>
+    </div>
+    <p class="muted hint">{hint(controls.tool)}</p>
   </section>
+}
+
+view ToolButton(tool: Tool, children: view(), ...button) {
+  <button aria-pressed={controls.tool == tool} on.click={perform(:choose(tool))} ...>
+    children()
+  </button>
+}
+
+table hint(tool: Tool) -> Str {
+  :grain(_) => "Touch the jar to drop a grain. Drop two close together, and their tubes may join."
+  :needle   => "Touch the side of a growing tube, and a branch starts from the hole."
+  :tweezers => "Touch a tube to seal off its tip. The grain's salt has to find another way out."
 }
 
 table formula(mineral: Mineral) -> Str {

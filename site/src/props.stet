@@ -9,7 +9,8 @@ import ./strokes
 import ./world { World }
 
 pub fn in_row(world: World, row: Row) -> List<Sprite> {
-  var props = grains(world, row) + motes(world, row) + trapped_bubbles(world, row)
+  var props =
+    grains(world, row) + motes(world, row) + wounds(world, row) + trapped_bubbles(world, row)
   for effect in world.effects {
     if effect.source.row == row { props.push(effect.sprite()) }
   }
@@ -54,6 +55,30 @@ fn motes(world: World, row: Row) -> List<Sprite> {
     radius: 0.62,
     color: world.tubes.minerals[mote.grain].pale,
   })
+}
+
+// A clip stays where a tube was pinched, and a needle's hole stays until something leaks from it.
+fn wounds(world: World, row: Row) -> List<Sprite> {
+  (placed, garden) = (world.tubes.shapes, world.tubes.garden)
+  var marks = List<Sprite>()
+  for segment, shape in placed {
+    if shape.row != row { continue }
+    if garden.walls[segment].is_pricked {
+      marks.push(Sprite { kind: :hole, at: shape.at, radius: 0.6 })
+    }
+
+    if shape.parent is some(parent) and garden.plumbing.inlets[segment] is none {
+      span = shape.at - placed[parent].at
+      marks.push(Sprite {
+        kind: :clip,
+        at: shape.at - span / 2,
+        radius: shape.radius + 1,
+        angle: span.y.atan2(span.x),
+      })
+    }
+  }
+
+  marks
 }
 
 // A bubble rides on its segment as that emerges and swells.

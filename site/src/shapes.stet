@@ -14,6 +14,7 @@ const least_pricked_girth: F32 = 1
 
 // These are distances between two segments' centers, as parts of the sum of their radii.
 const stride: F32 = 0.66
+const jet_stride: F32 = 0.95
 const elbow_room: F32 = 0.85
 const reach: F32 = 1.08
 
@@ -49,6 +50,14 @@ fn Shape.is_within(self, part: F32, other: Shape) -> Bool {
   @row == other.row and (@at - other.at).length() < (@radius + other.radius) * part
 }
 
+// The way straight out of a tube, on the side that a point is on.
+pub fn side_facing(shapes: [Shape], segment: Size, point: Vec2) -> Vec2 {
+  shape = shapes[segment]
+  along = if shape.parent is some(parent) { shape.at - shapes[parent].at } else { up }
+  side = along.perpendicular().normalize_or_zero()
+  if side.dot(point - shape.at) < 0 { side * -1 } else { side }
+}
+
 // The segment that would grow from a leak, or none if there's no room. It turns further and further
 // from its course to get around whatever is in the way.
 pub fn sprout(
@@ -63,9 +72,12 @@ pub fn sprout(
   girth = try parent.next_girth(wall, mineral)
   radius = girth * (1 + mineral.knobs * (spread(edit rng) + F32(rng.float()).powi(8) * 1.5))
   course = parent.course(wall)
-  for attempt in 0..10 {
+
+  // The jet from a needle's hole carries further, which gets it out from the inside of a bend.
+  (attempts, carry) = if wall.is_pricked { (40, jet_stride) } else { (10, stride) }
+  for attempt in 0..attempts {
     heading = course.rotate(direction(spread(edit rng) * (mineral.wander + F32(attempt) * 0.16)))
-    at = parent.at + heading * ((parent.radius + radius) * stride)
+    at = parent.at + heading * ((parent.radius + radius) * carry)
     shape = Shape { at, radius, girth, heading, row: parent.row, parent: leak }
     if glass.holds(at, radius, shape.row) and not shape.is_crowded(shapes) { return shape }
   }
@@ -84,6 +96,7 @@ fn Shape.next_girth(self, wall: Wall, mineral: Mineral) -> F32? {
 
 // The liquid inside is a little lighter than the water outside, and a bubble is far lighter.
 fn Shape.course(self, wall: Wall) -> Vec2 {
+  if wall.is_pricked { return @heading }
   (@heading + up * (if wall.has_bubble { 1.1 } else { 0.45 })).normalize_or_zero()
 }
 

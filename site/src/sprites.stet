@@ -5,7 +5,7 @@ import shading {
 }
 import ./stage { Stage }
 
-pub type Kind = crystal | mote | bubble | cloud | ring
+pub type Kind = crystal | mote | bubble | cloud | ring | hole | clip
 
 // `angle` is the way that it's turned, and `opacity` fades it.
 pub data Sprite {
@@ -29,6 +29,9 @@ pub fn Sprite.shade(self, stage: Stage, at: Vec2) -> Rgba {
     :bubble => bubble(lens, point)
     :cloud => (@color * cloud(point, at + vec2(0, stage.time * 2))).with_alpha(0)
     :ring => @color.opaque() * lens.coverage(abs(point.length() - 1) - 0.13 / @radius)
+    :hole =>
+      (white * smoothstep(0.6, 1, point.length())).opaque() * lens.coverage(point.length() - 1)
+    :clip => clip(lens, point.rotate(direction(-@angle)))
   }
 
   color * @opacity
@@ -55,4 +58,11 @@ fn bubble(lens: Stage, point: Vec2) -> Rgba {
 fn cloud(point: Vec2, water: Vec2) -> F32 {
   wisps = noise(water * 0.6 + noise(water * 1.1) * 1.6)
   smoothstep(1.2, 0, point.length()).powi(2) * (0.1 + wisps * wisps * 1.3)
+}
+
+// A steel band across a tube that runs along x.
+fn clip(lens: Stage, point: Vec2) -> Rgba {
+  distance = vec2(point.x, max(abs(point.y) - 0.8, 0)).length()
+  steel = rgb(1.2, 1.3, 1.4) * smoothstep(0.2, 0.04, distance) * (1.1 - abs(point.y) * 0.6)
+  steel.opaque() * lens.coverage(distance - 0.26)
 }

@@ -1,9 +1,10 @@
 // How each segment looks just now: its size as it swells, and its color as it ages.
-import shading { Rgb, noise, smoothstep, vec2 }
+import shading { Rgb, gray, noise, smoothstep, vec2 }
 import ./crust { Knot, Stroke }
 import ./jar { Row }
 import ./world { World }
 
+const chalk = gray(0.2)
 const seconds_to_emerge: F32 = 0.35
 
 pub fn in_row(world: World, row: Row) -> List<Stroke> {
@@ -30,7 +31,7 @@ pub fn stroke_to(world: World, segment: Size) -> Stroke {
 
 fn knot_at(world: World, segment: Size) -> Knot {
   shape = world.tubes.shapes[segment]
-  swelling = world.strains[segment].powi(2)
+  swelling = world.looks[segment].strain.powi(3)
   Knot {
     at: shape.at,
     radius: shape.radius * (0.95 + swelling * 0.35),
@@ -39,10 +40,12 @@ fn knot_at(world: World, segment: Size) -> Knot {
   }
 }
 
-// Young skin is pale. It sets in bands of its mineral's deep and pale colors.
+// Young skin is pale. It sets in bands of its mineral's deep and pale colors, and
+// turns chalky if it's cut off.
 fn color_of(world: World, segment: Size) -> Rgb {
   (at, mineral) = (world.tubes.shapes[segment].at, world.tubes.mineral_at(segment))
   banding = noise(at * vec2(0.1, 0.25)) * 0.6 + shading.random(segment) * 0.2 - at.y * 0.005
   youth = smoothstep(6, 0, world.age_of(segment))
-  mineral.deep.mix(mineral.pale, max(smoothstep(0.35, 1.15, banding), youth * 0.7))
+  color = mineral.deep.mix(mineral.pale, max(smoothstep(0.35, 1.15, banding), youth * 0.7))
+  color.mix(chalk, world.looks[segment].pallor * 0.72)
 }

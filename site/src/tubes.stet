@@ -1,6 +1,7 @@
 // The garden as it lies in a jar. The Garden decides where tubes burst, and this gives each new
 // segment its place and notices when two tubes touch.
 import random { Rng }
+import shading { Vec2 }
 import ./flow
 import ./garden { Garden, Skin }
 import ./jar { Jar, Row }
@@ -14,7 +15,7 @@ pub const ticks_per_hop = 3
 const ticks_per_measure = 5
 
 // Something to show at a segment.
-pub type Event = grew(Size) | joined(Size) | lost_bubble(Size)
+pub type Event = grew(Size) | joined(Size) | lost_bubble(Size) | touched(Size)
 
 // `shapes` has an item for each of the garden's segments, and `minerals` for each of its grains.
 pub type Tubes {
@@ -38,6 +39,17 @@ pub fn Tubes.plant(edit self, mineral: Mineral, x: F32, row: Row, total: Measure
   @garden.add_grain(total, Skin { thickness: 620, has_bubble: true })
   @minerals.push(mineral)
   @add_shape(Shape.skin(x, row, mineral, total))
+}
+
+pub fn Tubes.prick(edit self, segment: Size, needle: Vec2) {
+  @garden.prick(segment)
+  @shapes[segment].heading = shapes.side_facing(@shapes, segment, needle)
+  @events.push(:touched(segment))
+}
+
+pub fn Tubes.pinch(edit self, segment: Size) {
+  @garden.pinch(segment)
+  @events.push(:touched(segment))
 }
 
 pub fn Tubes.tick(edit self) {

@@ -1,4 +1,5 @@
 // The jar and everything in it, as time passes.
+import shading { Vec2, mix }
 import ./drops { Drops }
 import ./effects { Effect }
 import ./jar { Jar }
@@ -12,14 +13,17 @@ const sprinkled: List<Mineral> = [
   :copper, :nickel, :iron, :iron, :copper, :nickel, :nickel, :cobalt, :calcium, :iron,
 ]
 
-// `unspent` is the time since the garden's last tick. `strains` says how near each segment is to
-// bursting, from 0 to 1, and follows the garden smoothly.
+// These run from 0 to 1, and follow a segment smoothly. `strain` is how near it is to bursting, and
+// `pallor` is how far it has faded since it was cut off.
+pub data Look { strain: F32 = 0, pallor: F32 = 0 }
+
+// `unspent` is the time since the garden's last tick.
 pub type World {
   pub readonly tubes: Tubes,
   pub readonly drops: Drops,
   pub is_sprinkling: Bool = false,
   pub readonly effects: List<Effect> = [],
-  pub readonly strains: List<F32> = [],
+  pub readonly looks: List<Look> = [],
   pub readonly time: F64 = 0.0,
   unspent: F32 = 0,
 }
@@ -39,6 +43,10 @@ pub fn World.started(glass: Jar, seed: Int) -> World {
 
 // Returns false if the jar is full.
 pub fn World.drop(edit self, mineral: Mineral, x: F32) -> Bool { @drops.add(mineral, x) }
+
+pub fn World.prick(edit self, segment: Size, needle: Vec2) { @tubes.prick(segment, needle) }
+
+pub fn World.pinch(edit self, segment: Size) { @tubes.pinch(segment) }
 
 // Sprinkling stops when the jar is half full, which leaves the rest for people's own grains.
 fn World.sprinkle(edit self) {
@@ -62,6 +70,7 @@ pub fn World.hop_progress(self) -> F32 {
 pub fn World.step(edit self, seconds: F32) {
   parts = (seconds / tick_seconds).ceil().to_int_clamped()
   for _ in 0..parts { @advance(seconds / F32(parts)) }
+  @ease_looks(seconds)
 }
 
 fn World.advance(edit self, seconds: F32) {
@@ -77,7 +86,6 @@ fn World.advance(edit self, seconds: F32) {
     if @is_sprinkling and @tubes.garden.now % ticks_between_sprinkles == 0 { @sprinkle() }
   }
 
-  @ease_strains(seconds)
   @age_effects(seconds)
 }
 
@@ -87,11 +95,17 @@ fn World.age_effects(edit self, seconds: F32) {
   for event in @tubes.take_events() { @effects.push(Effect.of(event, @tubes)) }
 }
 
-fn World.ease_strains(edit self, seconds: F32) {
+fn World.ease_looks(edit self, seconds: F32) {
   garden = @tubes.garden
-  @strains.grow_by(garden.walls.size - @strains.size, 0)
-  for segment, edit strain in @strains {
-    actual = F32(garden.pressure_at(segment)) / F32(garden.strength_at(segment) + 1)
-    strain += (min(actual, 1) - strain) * min(seconds * 16, 1)
+  count = garden.walls.size
+  cut_off = List.filled_by(
+    count,
+    section => garden.section_of(section) == section and garden.is_cut_off(section),
+  )
+  @looks.grow_by(count - @looks.size, Look {})
+  for segment, edit look in @looks {
+    strain = F32(garden.pressure_at(segment)) / F32(garden.strength_at(segment) + 1)
+    look.strain = mix(look.strain, min(strain, 1), min(seconds * 16, 1))
+    if cut_off[garden.section_of(segment)] { look.pallor = min(look.pallor + seconds, 1) }
   }
 }

@@ -11,5 +11,5 @@ test "a bubble that gets away rises to the surface, and in the end the water is 
   }
 
   expect has_seen_one_rise and world.effects.is_empty()
-  expect world.strains.all(strain => strain < 0.01)
+  expect world.looks.all(look => look.strain < 0.01)
 }

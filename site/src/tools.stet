@@ -1,0 +1,44 @@
+// What a touch does.
+import shading { Vec2 }
+import ./jar
+import ./minerals { Mineral }
+import ./tubes { Tubes }
+import ./world { World }
+
+// A touch can miss a tube by this much.
+const leeway: F32 = 3
+
+pub type Tool = grain(Mineral) | needle | tweezers
+
+// Returns what to tell the person, if nothing much will come of it.
+pub fn Tool.apply(self, edit world: World, at: Vec2) -> Text? {
+  if self is :grain(mineral) {
+    if world.drop(mineral, at.x) { return none }
+    return "The jar is full. Start a new one to grow more."
+  }
+
+  segment = @target(world.tubes, at) else return "Touch a tube to use this tool."
+  if self == :tweezers {
+    world.pinch(segment)
+    return none
+  }
+
+  world.prick(segment, at)
+  if world.tubes.garden.salt_around(segment) > 0 { return none }
+  "That tube has no salt left to leak."
+}
+
+// The segment that a touch would land on: the one in front, or else the nearest that it just
+// missed.
+pub fn Tool.target(self, grown: Tubes, at: Vec2) -> Size? {
+  var near = List<Size>()
+  for segment, shape in grown.shapes {
+    suits_tool = self != :tweezers or grown.garden.plumbing.inlets[segment] is not none
+    if suits_tool and shape.gap_to(at) < leeway { near.push(segment) }
+  }
+
+  near.min_by(segment => {
+    shape = grown.shapes[segment]
+    (if shape.gap_to(at) < 0 { Int(shape.row) } else { jar.row_count }, shape.gap_to(at))
+  })
+}

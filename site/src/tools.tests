@@ -1,0 +1,64 @@
+import shading { vec2 }
+import ./jar { Jar }
+
+// A jar with one young tube, whose segment 5 is part of the way up.
+fn one_tube(seed: Int, mineral: Mineral = :calcium) -> World {
+  var world = World(Jar { half_width: 30 }, seed)
+  expect Tool.grain(mineral).apply(edit world, vec2(0, -50)) is none
+  world.step(18)
+  world
+}
+
+test "a prick starts a branch on the needle's side, with a bubble to lift it" {
+  var world = one_tube(each(0..8))
+  side = F32(each(-1, 1))
+  (wall, branch) = (world.tubes.shapes[5].at, world.tubes.shapes.size)
+  expect Tool.needle.apply(edit world, wall + vec2(side * 0.5, 0)) is none
+  world.step(0.06)
+  expect world.tubes.shapes[branch].parent == 5 and world.tubes.garden.walls[branch].has_bubble
+  expect (world.tubes.shapes[branch].at.x - wall.x) * side > 0
+}
+
+test "a pinched tip only uses up the salt that it had, and the rest grows from the stump" {
+  var world = one_tube(each(0..8))
+  at = world.tubes.shapes[5].at
+  expect Tool.tweezers.apply(edit world, at) is none
+  before = copy world.tubes.garden
+  expect before.is_cut_off(5) and not before.is_cut_off(0)
+
+  world.step(150)
+  after = world.tubes.garden
+  expect after.plumbing.sections.count(section => section == 5)
+    == before.plumbing.sections.count(section => section == 5) + before.salt_around(5)
+  expect after.walls.size == after.salt.grains[0].total
+}
+
+test "a touch that comes to nothing says why" {
+  var world = one_tube(1)
+  expect Tool.needle.apply(edit world, vec2(28, -90)) == "Touch a tube to use this tool."
+  world.step(150)
+  at = world.tubes.shapes[5].at
+  expect Tool.needle.apply(edit world, at) == "That tube has no salt left to leak."
+  for _ in 1..18 { expect Tool.grain(:iron).apply(edit world, at) is none }
+  expect Tool.grain(:iron).apply(edit world, at) == "The jar is full. Start a new one to grow more."
+}
+
+data Touch { tool: Tool, x: i8, height: u8, tenths_later: u8 }
+
+test "whatever people do, each segment has a shape, and openings are only where tubes touch" (
+  touches: [Touch; 6],
+) {
+  set_time_limit(120s)
+  var world = one_tube(1, :iron)
+  for touch in touches {
+    _ = touch.tool.apply(edit world, vec2(F32(touch.x) / 8, F32(touch.height) / -5))
+    world.step(F32(touch.tenths_later) / 10)
+  }
+
+  (placed, pipes) = (world.tubes.shapes, world.tubes.garden.plumbing)
+  expect placed.size == pipes.inlets.size
+  expect pipes.joins.all(join => placed[join.a].touches(placed[join.b]))
+  for segment, inlet in pipes.inlets {
+    if inlet is some(from) { expect placed[segment].touches(placed[from]) }
+  }
+}
