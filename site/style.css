@@ -26,7 +26,7 @@ aside button[aria-pressed="true"] { background: #16343e; border-color: #5fc8d8; 
 .salts { display: grid; grid-template-columns: repeat(5, minmax(0, 1fr)); gap: 3px; }
 .salts button { flex-direction: column; gap: 0.3rem; height: auto; padding: 0.55rem 0 0.4rem; font-size: 0.68rem; }
 
-.instruments { display: grid; grid-template-columns: 1fr 1fr; gap: 3px; }
+.instruments { display: grid; grid-template-columns: repeat(3, 1fr); gap: 3px; }
 .hint { min-height: 2lh; }
 
 .grain {
@@ -40,6 +40,19 @@ aside button[aria-pressed="true"] { background: #16343e; border-color: #5fc8d8; 
 .iron { --deep: #c2400e; --pale: #ffb040; }
 .cobalt { --deep: #8a2fd0; --pale: #ff80c8; }
 .calcium { --deep: #b8b4b0; --pale: #fff8e8; }
+
+aside h2, aside h3 { display: flex; justify-content: space-between; align-items: baseline; font-size: 1.05rem; font-weight: normal; }
+aside h3 { font-size: 0.95rem; }
+aside h2 small { font: 0.75rem var(--font-sans); color: var(--muted-foreground); }
+#jar, #probe { padding-top: 0.8rem; border-top: 1px solid var(--border); }
+
+.figures { display: grid; grid-template-columns: 5.4rem 1fr; gap: 0.1rem 0; margin: 0; font-size: 0.8rem; }
+.figures dt { color: var(--muted-foreground); }
+.figures dd { display: grid; grid-template-columns: 1fr 2.8rem; align-items: center; margin: 0; text-align: right; font-variant-numeric: tabular-nums; }
+.bar, .bar span { display: block; height: 5px; border-radius: 3px; background: #1c2730; }
+.bar .salt { background: #5fc8d8; }
+.bar .pressure { background: #ff9c4a; }
+.bar .strength { background: #c5ced6; }
 
 /* In an upright window, the controls go under the jar. */
 @media (orientation: portrait) {

@@ -3,20 +3,23 @@ import browser
 import gpu
 import graphics
 import router
-import shading { Camera2d }
+import shading { Camera2d, Vec2 }
 import widgets/dialog
 import widgets/shortcuts
 import widgets/toasts
 import widgets/tooltips
 import ./controls { Request }
-import ./panel
+import ./gauges { Gauges }
 import ./jar { Jar }
+import ./panel
 import ./picture
+import ./readings { Readings }
 import ./stage
 import ./world { World }
 
 var screen: HTMLCanvasElement? = none
 var has_gpu: Bool? = none
+var shown: Readings? = none
 
 // A browser may take its GPU away, as after a long sleep, and then have none for a while.
 task find_gpu {
@@ -49,22 +52,34 @@ task play {
     for request in controls.take_requests() { answer(request, edit world, aspect) }
     world.is_sprinkling = controls.is_sprinkling
     world.step(seconds * controls.speed)
-    picture.draw(canvas, world, camera_on(world, aspect))
+    show(world, canvas, camera_on(world, aspect))
   }
+}
+
+fn show(world: World, canvas: HTMLCanvasElement, camera: Camera2d) {
+  probed = if controls.pointer is some(place) {
+    controls.tool.target(world.tubes, point_in(camera, place))
+  } else {
+    none
+  }
+
+  @shown = Readings.of(world, probed)
+  picture.draw(canvas, world, camera, probed)
 }
 
 fn answer(request: Request, edit world: World, aspect: F32) {
   match request {
     :empty_jar => world = World(Jar.fitting(aspect), choose_seed())
     :touch(place) => {
-      camera = camera_on(world, aspect)
-      at = camera.top_left + place * camera.size
+      at = point_in(camera_on(world, aspect), place)
       if controls.tool.apply(edit world, at) is some(notice) { toasts.show(notice) }
     }
   }
 }
 
 fn camera_on(world: World, aspect: F32) -> Camera2d { stage.framing(world.tubes.jar, aspect) }
+
+fn point_in(camera: Camera2d, place: Vec2) -> Vec2 { camera.top_left + place * camera.size }
 
 // An address such as /?jar=7 starts the same garden each time, in a window of the same shape.
 fn choose_seed() -> Int {
@@ -91,6 +106,7 @@ view Page() {
         <p>"Salt draws in water until its skin splits, and a tube hardens around the leak."</p>
       </hgroup>
       <panel.Tools/>
+      if @shown is some(shown) { <Gauges shown={shown}/> }
       <panel.JarControls/>
     </aside>
     <Picture/>
@@ -106,6 +122,8 @@ view Picture() {
       role="img"
       aria-label="A jar in which colored tubes grow from grains of salt"
       on.mount={@screen = element}
+      on.pointermove={controls.point(event)}
+      on.pointerleave={controls.leave(event)}
       on.pointerup={controls.touch(event)}
     ></canvas>
     if @has_gpu == false { <p class="alert">"This page needs WebGPU."</p> }

@@ -2,6 +2,7 @@ import shading { Vec2, vec2 }
 import test_tabs { BrowserTab, TestColor, css, open_blank_tab, open_tab, wait }
 import ./minerals { Mineral }
 import ./props
+import ./salt { Tally }
 import ./shapes
 import ./strokes
 import ./tubes { Tubes }
@@ -139,6 +140,7 @@ fn touch(tab: BrowserTab, at: Vec2) {
   point_at(tab, at)
   tab.pointer_down()
   tab.pointer_up()
+  tab.hover(css("h1"))
 }
 
 fn open_empty_jar() -> BrowserTab {
@@ -206,6 +208,53 @@ fn front_tower(tubes: Tubes, nth: Int) -> Vec2 {
 
 fn blueness(tab: BrowserTab, at: Vec2) -> Int {
   Int(color_at(tab, at).b) - Int(color_at(tab, at).r)
+}
+
+fn figures(tally: Tally) -> List<Text> {
+  ["{tally.undissolved}", "{tally.in_tubes}", "{tally.in_walls}"]
+}
+
+test "the panel reads the jar and the tube that's pointed at, which lights up" {
+  set_time_limit(5m)
+  tab = open_jar()
+  tubes = twin(0).tubes
+  garden = tubes.garden
+  tab.click("Pause")
+  redraw(tab)
+  unlit = brightness(tab, front_tower(tubes, 9))
+  expect tab.texts(css("#jar small")) == ["6 of 28 grains"]
+  expect tab.texts(css("#jar dt")) == ["Undissolved", "In tubes", "In walls"]
+  expect tab.texts(css("#jar dd")) == figures(garden.salt.tally())
+  expect tab.count(css("#probe dd")) == 0
+
+  wall = tubes.shapes.find_where(shape => shape.at == front_tower(tubes, 4)) else panic("no wall")
+  point_at(tab, tubes.shapes[wall].at)
+  redraw(tab)
+  expect tab.has_text(css("#probe h2"), "Copper tube") and tab.is_visible("Drawing in water")
+  expect tab.texts(css("#probe dt"))[..2] == ["Pressure", "Wall strength"]
+  read = tab.texts(css("#probe dd"))
+  expect read[0] == "{garden.pressure_at(wall)}"
+    and read[1] == garden.strength_at(wall).with_commas()
+  expect read[2..] == figures(garden.salt.tally_of(garden.salt.built[wall]))
+  expect brightness(tab, front_tower(tubes, 9)) > unlit + 30
+}
+
+test "a new jar is empty, and stays so until grains are added" {
+  set_time_limit(5m)
+  tab = open_empty_jar()
+  tab.click("Look")
+  touch(tab, vec2(0, -50))
+  wait(12s)
+  expect tab.is_visible("0 of 28 grains") and tab.texts(css("#jar dd")) == ["0", "0", "0"]
+
+  tab.click("Add grains for me")
+  wait(12s)
+  expect tab.is_visible("1 of 28 grains")
+
+  tab.click("Prick")
+  touch(tab, vec2(0, -90))
+  wait(500ms)
+  expect tab.is_visible("Touch a tube to use this tool.")
 }
 
 test "the garden is still there after the GPU has been away" {

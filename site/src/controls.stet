@@ -4,7 +4,7 @@ import widgets/shortcuts { Command }
 import ./minerals { Mineral }
 import ./tools { Tool }
 
-// A touch runs from (0, 0) to (1, 1) across the picture.
+// A touch, like the pointer, runs from (0, 0) to (1, 1) across the picture.
 pub type Request = touch(Vec2) | empty_jar
 
 pub type Action = choose(Tool) | pause | hurry | sprinkle | empty_jar
@@ -13,6 +13,7 @@ pub var tool = Tool.grain(:copper)
 pub var is_paused = false
 pub var is_hurried = false
 pub var is_sprinkling = true
+pub var pointer: Vec2? = none
 var requests: List<Request> = []
 
 // How many of the jar's seconds pass in one of ours.
@@ -27,6 +28,7 @@ pub fn commands() -> List<Command<Action>> {
 
   all.push(Command { id: :choose(:needle), label: "Prick", keys: "n" })
   all.push(Command { id: :choose(:tweezers), label: "Pinch", keys: "p" })
+  all.push(Command { id: :choose(:probe), label: "Look", keys: "l" })
   all.push(Command { id: :pause, label: "Pause", keys: "k" })
   all.push(Command { id: :hurry, label: "Fast", keys: "f" })
   all
@@ -45,7 +47,17 @@ pub fn perform(chosen: Action) {
   }
 }
 
-pub fn touch(event: PointerEvent) { @requests.push(:touch(place_of(event))) }
+pub fn point(event: PointerEvent) { @pointer = place_of(event) }
+
+// A finger leaves whenever it's lifted, but what it touched should still be read.
+pub fn leave(event: PointerEvent) {
+  if not event.touch { @pointer = none }
+}
+
+pub fn touch(event: PointerEvent) {
+  @pointer = place_of(event)
+  @requests.push(:touch(place_of(event)))
+}
 
 fn place_of(event: PointerEvent) -> Vec2 {
   vec2(F32(event.x / max(event.width, 1.0)), F32(event.y / max(event.height, 1.0)))

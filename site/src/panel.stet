@@ -18,6 +18,7 @@ pub view Tools() {
     <div class="instruments" role="group" aria-label="Instruments">
       <ToolButton tool={:needle}><Icon name={icons.syringe}/>"Prick"</ToolButton>
       <ToolButton tool={:tweezers}><Icon name={icons.fold_horizontal}/>"Pinch"</ToolButton>
+      <ToolButton tool={:probe}><Icon name={icons.gauge}/>"Look"</ToolButton>
     </div>
     <p class="muted hint">{hint(controls.tool)}</p>
   </section>
@@ -33,6 +34,7 @@ table hint(tool: Tool) -> Str {
   :grain(_) => "Touch the jar to drop a grain. Drop two close together, and their tubes may join."
   :needle   => "Touch the side of a growing tube, and a branch starts from the hole."
   :tweezers => "Touch a tube to seal off its tip. The grain's salt has to find another way out."
+  :probe    => "Touch a tube to read it. Everything that shares its pressure lights up."
 }
 
 table formula(mineral: Mineral) -> Str {

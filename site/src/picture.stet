@@ -12,7 +12,8 @@ import ./scenery
 import ./stage { Stage }
 import ./world { World }
 
-pub fn draw(canvas: HTMLCanvasElement, world: World, camera: Camera2d) {
+// `probed` is the segment that's being pointed at.
+pub fn draw(canvas: HTMLCanvasElement, world: World, camera: Camera2d, probed: Size?) {
   var frame = Frame.new(canvas)
   stage = Stage {
     jar: world.tubes.jar,
@@ -23,7 +24,7 @@ pub fn draw(canvas: HTMLCanvasElement, world: World, camera: Camera2d) {
 
   var fields = List<List<Texture>>()
   for row in 0..jar.row_count {
-    fields.push(draw_field(edit frame, camera, strokes.in_row(world, row)))
+    fields.push(draw_field(edit frame, camera, strokes.in_row(world, row, probed)))
   }
 
   scene = frame.render_to_texture(frame.width, frame.height, transparent, (edit pass) => {
@@ -34,6 +35,8 @@ pub fn draw(canvas: HTMLCanvasElement, world: World, camera: Camera2d) {
       draw_sprites(edit pass, stage, props.in_row(world, row))
       pass.fill_with_alpha(:alpha, pixel => scenery.sand(stage, pixel.position_2d(), F32(row)))
     }
+
+    draw_sprites(edit pass, stage, props.cursor(world, probed))
   })
 
   frame.render_to_screen(black, (edit pass) => {

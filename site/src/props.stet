@@ -19,6 +19,11 @@ pub fn in_row(world: World, row: Row) -> List<Sprite> {
   props
 }
 
+pub fn cursor(world: World, probed: Size?) -> List<Sprite> {
+  shape = world.tubes.shapes[probed else return []]
+  [Sprite { kind: :ring, at: shape.at, radius: shape.radius + 1.3, opacity: 0.8 }]
+}
+
 // A grain shows through its skin, and shrinks as it dissolves.
 fn grains(world: World, row: Row) -> List<Sprite> {
   var crystals = List<Sprite>()

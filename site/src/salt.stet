@@ -22,6 +22,8 @@ pub type Salt {
         + @motes.count(mote => mote.grain == id)
         + @built.count(owner => owner == id)
   }
+  claim @grains.sum(grain => grain.total)
+    == @grains.sum(grain => grain.undissolved) + @motes.size + @built.size
   // There's no salt from anywhere else, and none outside the tubes.
   claim every mote in @motes { mote.grain < @grains.size and mote.at < @built.size }
   claim every owner in @built { owner < @grains.size }
@@ -39,6 +41,17 @@ pub fn Salt.tally_of(self, grain: Size) -> Tally {
     undissolved: @grains[grain].undissolved,
     in_tubes: @motes.count(mote => mote.grain == grain),
     in_walls: @built.count(owner => owner == grain),
+  }
+}
+
+// The same for all of the grains together.
+pub fn Salt.tally(self) -> Tally {
+  claim result.undissolved + result.in_tubes + result.in_walls == @grains.sum(grain => grain.total)
+
+  Tally {
+    undissolved: @grains.sum(grain => grain.undissolved),
+    in_tubes: @motes.size,
+    in_walls: @built.size,
   }
 }
 

@@ -5,12 +5,23 @@ import ./jar { Row }
 import ./world { World }
 
 const chalk = gray(0.2)
+const highlight: F32 = 0.6
 const seconds_to_emerge: F32 = 0.35
 
-pub fn in_row(world: World, row: Row) -> List<Stroke> {
+// The whole section around a probed segment lights up.
+pub fn in_row(world: World, row: Row, probed: Size?) -> List<Stroke> {
+  garden = world.tubes.garden
+  lit_section = probed.map(segment => garden.section_of(segment))
   var strokes = List<Stroke>()
   for segment, shape in world.tubes.shapes {
-    if shape.row == row { strokes.push(stroke_to(world, segment)) }
+    if shape.row != row { continue }
+    var stroke = stroke_to(world, segment)
+    if lit_section == garden.section_of(segment) {
+      stroke.from.glow += highlight
+      stroke.to.glow += highlight
+    }
+
+    strokes.push(stroke)
   }
 
   strokes

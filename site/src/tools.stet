@@ -8,10 +8,11 @@ import ./world { World }
 // A touch can miss a tube by this much.
 const leeway: F32 = 3
 
-pub type Tool = grain(Mineral) | needle | tweezers
+pub type Tool = grain(Mineral) | needle | tweezers | probe
 
 // Returns what to tell the person, if nothing much will come of it.
 pub fn Tool.apply(self, edit world: World, at: Vec2) -> Text? {
+  if self == :probe { return none }
   if self is :grain(mineral) {
     if world.drop(mineral, at.x) { return none }
     return "The jar is full. Start a new one to grow more."

@@ -1,0 +1,39 @@
+// The figures that the panel shows.
+import ./minerals { Mineral }
+import ./salt { Tally }
+import ./tubes { Tubes }
+import ./world { World }
+
+// What's known about one segment. `salt` is for the grain that its wall was built from.
+pub data Probe { mineral: Mineral, status: Text, pressure: Int, strength: Int, salt: Tally }
+
+pub data Readings { grains: Int, capacity: Int, salt: Tally, probe: Probe? }
+
+pub fn Readings.of(world: World, probed: Size?) -> Readings {
+  Readings {
+    grains: world.drops.count(),
+    capacity: world.drops.capacity(),
+    salt: world.tubes.garden.salt.tally(),
+    probe: probed.map(segment => probe(world.tubes, segment)),
+  }
+}
+
+fn probe(grown: Tubes, segment: Size) -> Probe {
+  garden = grown.garden
+  Probe {
+    mineral: grown.mineral_at(segment),
+    status: status(grown, segment),
+    pressure: garden.pressure_at(segment),
+    strength: garden.strength_at(segment),
+    salt: garden.salt.tally_of(garden.salt.built[segment]),
+  }
+}
+
+fn status(grown: Tubes, segment: Size) -> Text {
+  garden = grown.garden
+  if garden.is_cut_off(segment) { return "Pinched off" }
+  if garden.salt_around(segment) == 0 { return "No salt inside" }
+  grains =
+    garden.salt.grains.count(grain => garden.section_of(grain.home) == garden.section_of(segment))
+  if grains == 1 { "Drawing in water" } else { "{grains} grains joined" }
+}

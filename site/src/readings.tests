@@ -1,0 +1,16 @@
+import ./jar { Jar }
+
+test "a probe says whether a tube is alone, joined, pinched off or spent" {
+  var grown = Tubes(Jar { half_width: 30 }, 1)
+  grown.plant(:iron, -20, 0, 30)
+  grown.plant(:copper, 10, 0, 30)
+  grown.plant(:nickel, 14, 0, 30)
+  for _ in 0..100 { grown.tick() }
+  grown.pinch(3)
+  expect [0, 1, 3].map(segment => status(grown, segment))
+    == ["Drawing in water", "2 grains joined", "Pinched off"]
+  expect probe(grown, 1).pressure == probe(grown, 2).pressure
+
+  for _ in 0..2000 { grown.tick() }
+  expect status(grown, 0) == "No salt inside"
+}
