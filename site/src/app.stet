@@ -4,6 +4,7 @@ import gpu
 import graphics
 import router
 import shading { Camera2d, Vec2 }
+import extra/zoomable/buttons
 import widgets/dialog
 import widgets/shortcuts
 import widgets/toasts
@@ -15,6 +16,7 @@ import ./panel
 import ./picture
 import ./readings { Readings }
 import ./stage
+import ./viewpoint
 import ./world { World }
 
 var screen: HTMLCanvasElement? = none
@@ -77,7 +79,9 @@ fn answer(request: Request, edit world: World, aspect: F32) {
   }
 }
 
-fn camera_on(world: World, aspect: F32) -> Camera2d { stage.framing(world.tubes.jar, aspect) }
+fn camera_on(world: World, aspect: F32) -> Camera2d {
+  viewpoint.within(stage.framing(world.tubes.jar, aspect))
+}
 
 fn point_in(camera: Camera2d, place: Vec2) -> Vec2 { camera.top_left + place * camera.size }
 
@@ -122,10 +126,21 @@ view Picture() {
       role="img"
       aria-label="A jar in which colored tubes grow from grains of salt"
       on.mount={@screen = element}
-      on.pointermove={controls.point(event)}
+      on.pointerdown={viewpoint.press(event)}
+      on.pointermove={
+        controls.point(event)
+        viewpoint.move(event)
+      }
+      on.pointerup={if viewpoint.lift(event) { controls.touch(event) }}
+      on.pointercancel={viewpoint.cancel(event)}
       on.pointerleave={controls.leave(event)}
-      on.pointerup={controls.touch(event)}
+      on.wheel.prevent={viewpoint.turn_wheel(event)}
     ></canvas>
+    <buttons.Buttons
+      can_zoom_in={viewpoint.magnified.scale < viewpoint.greatest_scale}
+      can_zoom_out={viewpoint.magnified.scale > 1.0}
+      on.zoom={viewpoint.scale_by(value)}
+    />
     if @has_gpu == false { <p class="alert">"This page needs WebGPU."</p> }
   </div>
 }

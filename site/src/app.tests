@@ -257,6 +257,23 @@ test "a new jar is empty, and stays so until grains are added" {
   expect tab.is_visible("Touch a tube to use this tool.")
 }
 
+test "a touch lands on what's under it when the jar is magnified" {
+  set_time_limit(5m)
+  tab = open_jar()
+  (wall, middle) = (front_tower(twin(0).tubes, 7), vec2(0, -44))
+  magnified = middle + (wall - middle) * 2
+  tab.click("Pause")
+  tab.click("Zoom in")
+  tab.click("Prick")
+  touch(tab, magnified)
+  redraw(tab)
+  expect brightness(tab, magnified) < 100 and hue(color_at(tab, magnified - vec2(1.8, 0))) == "blue"
+
+  tab.click("Zoom out")
+  redraw(tab)
+  expect brightness(tab, wall) < 100
+}
+
 test "the garden is still there after the GPU has been away" {
   set_time_limit(5m)
   tab = open_jar()

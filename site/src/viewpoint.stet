@@ -1,0 +1,38 @@
+// Which part of the jar is in the picture. It follows drags, two fingers and the wheel.
+import extra/gestures { Motion, Pointers }
+import extra/zoomable/zoom { Extent, Zoom }
+import shading { Camera2d, vec2 }
+
+pub const greatest_scale = 5.0
+
+pub var magnified = Zoom()
+var pointers = Pointers()
+
+// The part of the whole view that's showing.
+pub fn within(whole: Camera2d) -> Camera2d {
+  size = whole.size / F32(@magnified.scale)
+  middle = whole.top_left + whole.size * vec2(F32(@magnified.x), F32(@magnified.y))
+  Camera2d { top_left: middle - size / 2, size }
+}
+
+pub fn press(event: PointerEvent) { @pointers.press(event) }
+
+pub fn move(event: PointerEvent) {
+  if @pointers.move(event) is some(motion) { follow(motion, event.width, event.height) }
+}
+
+// Returns true if it was a tap, and not the end of a drag.
+pub fn lift(event: PointerEvent) -> Bool { @pointers.lift(event) }
+
+pub fn cancel(event: PointerEvent) { @pointers.cancel(event) }
+
+pub fn turn_wheel(event: PointerEvent) {
+  follow(gestures.wheel(event, always_zooms: true), event.width, event.height)
+}
+
+// Zooms about the middle of the picture, for which a frame of any size will do.
+pub fn scale_by(scale: F64) { follow(Motion { x: 50.0, y: 50.0, scale }, 100.0, 100.0) }
+
+fn follow(motion: Motion, width: F64, height: F64) {
+  @magnified.follow(motion, Extent(width, width), Extent(height, height), greatest_scale)
+}
