@@ -1,11 +1,12 @@
 // Shaders for the tubes. Each segment adds a soft blob to a field, and the tubes are wherever the
 // field is over 1. So segments melt into each other, with a knuckle at each joint.
-import graphics { Output }
+import graphics { Output, Texture }
 import shading {
-  Quad, Rgb, Rgba, Vec2, Vec3, exp, ln, mix, noise, rgba, saturate, sin, smoothstep, sqrt,
+  Quad, Rgb, Rgba, Vec2, Vec3, black, exp, ln, mix, noise, rgba, saturate, sin, smoothstep, sqrt,
   transparent, vec2, vec3, white,
 }
-import ./stage { Stage, hazed, lamplight }
+import ./scenery
+import ./stage { Stage, hazed, lamplight, speck }
 
 // A blob fades to almost nothing by `blob_reach` radii from its middle.
 const blob_sharpness: F32 = 3.4
@@ -41,17 +42,46 @@ pub fn Stroke.blob(self, at: Vec2) -> Output {
   }
 }
 
-// The tube at a point, given what the blobs there have added up to.
-pub fn shade(stage: Stage, at: Vec2, row: F32, colors: Rgba, slopes: Rgba) -> Rgba {
+// A row's tubes at a point, over the shadow that they cast on whatever is behind. It's
+// premultiplied.
+pub fn shade(stage: Stage, at: Vec2, row: F32, colors: Texture, slopes: Texture) -> Rgba {
+  uv = stage.uv_of(at)
+  wall = wall_at(stage, at, row, colors.sample(uv), slopes.sample(uv))
+  shadow = black.with_alpha(shadow_at(stage, at, colors) * (0.6 - row * 0.2))
+  (wall + shadow * (1 - wall.a)) * stage.coverage(scenery.hollow_distance(stage, at))
+}
+
+fn shadow_at(stage: Stage, at: Vec2, colors: Texture) -> F32 {
+  var cover: F32 = 0
+  for k in 0..5 {
+    cover += saturate(colors.sample(stage.uv_of(at + toward_lamp.xy() * F32(k) * 0.5)).a)
+  }
+
+  cover / 5
+}
+
+fn wall_at(stage: Stage, at: Vec2, row: F32, colors: Rgba, slopes: Rgba) -> Rgba {
   weight = colors.a
   if weight < 0.02 { return transparent }
 
-  grit = vec2(noise(at * 2.3), noise(at.perpendicular() * 2.3 + 31)) - 0.5
+  // The finest grit only shows up close, where it's larger than a pixel.
+  grit = bumps(at * 2.1)
+    + bumps(at.rotate(vec2(0.8, 0.6)) * 6.5) * smoothstep(0.2, 0.05, stage.pixel) * 0.7
   depth = ln(weight) / (2 * blob_sharpness) + grit.x * 0.16
   slope = slopes.rg() / weight * 0.9 + grit * 0.35
   normal = Vec3.of(slope, sqrt(max(1 - slope.length_squared(), 0.02))).normalize_or_zero()
-  color = lit(colors.rgb() / weight, normal, slopes.b / weight) + lamplight * sparkle(stage, at)
-  hazed(color, row).with_alpha(stage.coverage(-depth))
+  color = lit(colors.rgb() / weight, normal, slopes.b / weight) * dapple(stage, at)
+    + lamplight * sparkle(stage, at)
+  hazed(color, row).opaque() * stage.coverage(-depth)
+}
+
+fn bumps(at: Vec2) -> Vec2 { vec2(noise(at), noise(at.perpendicular() + 31)) - 0.5 }
+
+// Ripples on the surface gather the light into wandering bands.
+fn dapple(stage: Stage, at: Vec2) -> F32 {
+  waves = noise(at * vec2(0.09, 0.16) + stage.time * 0.2)
+    - noise(at * vec2(0.12, 0.2) - stage.time * 0.17)
+  0.85 + exp(waves * waves * -70) * 0.55
 }
 
 // The walls are thin enough to let light through, which brightens their edges.
@@ -66,6 +96,6 @@ fn lit(color: Rgb, normal: Vec3, glow: F32) -> Rgb {
 
 // Tiny crystals in the wall catch the light as the water moves.
 fn sparkle(stage: Stage, at: Vec2) -> F32 {
-  smoothstep(0.9, 0.99, noise(at.rotate(vec2(0.8, 0.6)) * 4.3))
-    * smoothstep(0.55, 0.9, noise(at * 0.4 + stage.time * 0.35))
+  (distance, phase) = speck(at * 0.9)
+  smoothstep(0.14, 0.02, distance) * saturate(sin(stage.time * 0.7 + phase * 200)).powi(60) * 1.5
 }

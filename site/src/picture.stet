@@ -2,14 +2,15 @@
 import browser
 import gpu
 import graphics { Frame, PipelineOptions, RenderPass, Texture }
-import shading { Camera2d, Rgb, black, exp, transparent }
+import shading { Camera2d, black, transparent }
 import ./crust { Stroke }
+import ./finish
 import ./jar
-import ./strokes
 import ./props
-import ./sprites { Sprite }
 import ./scenery
+import ./sprites { Sprite }
 import ./stage { Stage }
+import ./strokes
 import ./world { World }
 
 // `probed` is the segment that's being pointed at.
@@ -39,16 +40,21 @@ pub fn draw(canvas: HTMLCanvasElement, world: World, camera: Camera2d, probed: S
     draw_sprites(edit pass, stage, props.cursor(world, probed))
   })
 
+  // A second blur smooths away the pattern that the first one's samples leave.
+  rough_glow = blur(edit frame, stage, scene, 3)
+  glow = blur(edit frame, stage, rough_glow, 1.8)
   frame.render_to_screen(black, (edit pass) => {
     pass.camera = camera
-    pass.fill(
-      pixel => exposed(scene.sample(pixel.uv).rgb() + scenery.gleam(stage, pixel.position_2d()))
-    )
+    pass.fill(pixel => finish.color_at(stage, scene, glow, pixel.position_2d()))
   })
 }
 
-// Lets bright colors fade gently to white.
-fn exposed(light: Rgb) -> Rgb { light.map(amount => 1 - exp(amount * -1.5)) }
+fn blur(edit frame: Frame, stage: Stage, picture: Texture, radius: F32) -> Texture {
+  frame.render_to_texture(256, 256, transparent, (edit pass) => {
+    pass.camera = stage.camera
+    pass.fill(pixel => finish.blurred(stage, picture, pixel.position_2d(), radius))
+  })
+}
 
 // Adds up one row's blobs. It takes `draw_indexed` to draw on two textures at once.
 fn draw_field(edit frame: Frame, camera: Camera2d, row_strokes: [Stroke]) -> List<Texture> {
@@ -74,9 +80,10 @@ fn draw_field(edit frame: Frame, camera: Camera2d, row_strokes: [Stroke]) -> Lis
 
 fn draw_tubes(edit pass: RenderPass, stage: Stage, row: F32, field: [Texture]) {
   (colors, slopes) = (field[0], field[1])
-  pass.fill_with_alpha(:alpha, pixel => {
-    crust.shade(stage, pixel.position_2d(), row, colors.sample(pixel.uv), slopes.sample(pixel.uv))
-  })
+  pass.fill_with_alpha(
+    :premultiplied,
+    pixel => crust.shade(stage, pixel.position_2d(), row, colors, slopes),
+  )
 }
 
 fn draw_sprites(edit pass: RenderPass, stage: Stage, list: [Sprite]) {

@@ -1,9 +1,10 @@
 // Shaders for the room, the glass, the water and the sand.
 import shading { Rgb, Rgba, Vec2, abs, exp, fract, noise, rgb, saturate, sin, smoothstep, vec2 }
 import ./jar { rim_y, surface_y }
-import ./stage { Stage, hazed, lamplight }
+import ./stage { Stage, hazed, lamplight, speck }
 
 const glass_thickness: F32 = 1.5
+pub const bench_y = glass_thickness
 const corner_radius: F32 = 5
 const glass_tint = rgb(0.35, 0.72, 0.72)
 
@@ -27,8 +28,9 @@ fn room(stage: Stage, at: Vec2) -> Rgb {
   pool = band(at.x, stage.jar.half_width * 1.3)
   wall = rgb(0.002, 0.003, 0.005) + rgb(0.006, 0.009, 0.013) * pool * band(at.y + 75, 70)
   wood_grain = noise(at * vec2(0.03, 1.4)) * 0.6 + noise(at * vec2(0.1, 5)) * 0.4
-  bench = rgb(0.034, 0.018, 0.009) * (0.5 + wood_grain) * (0.15 + pool)
-  wall.mix(bench, smoothstep(-9, -4, at.y))
+  bench = rgb(0.022, 0.012, 0.007) * (0.5 + wood_grain) * (0.15 + pool)
+  shadow = band(hollow_distance(stage, at) - glass_thickness, 2.5) * 0.85
+  wall.mix(bench * (1 - shadow), smoothstep(-9, -4, at.y))
 }
 
 // The surface ripples a little, and climbs the glass at each side.
@@ -43,7 +45,13 @@ fn water(stage: Stage, at: Vec2) -> Rgb {
   fan = (at.x + 25) / (depth * 80 + 110)
   shafts = noise(vec2(fan * 11, stage.time * 0.12)) * noise(vec2(fan * 29 + 7, stage.time * 0.2))
   light = exp(depth * -2.3) * (0.3 + band(fan, 0.55)) * (0.65 + shafts * 0.9)
-  rgb(0.001, 0.004, 0.01) + rgb(0.008, 0.045, 0.066) * light
+  rgb(0.001, 0.004, 0.01) + rgb(0.008, 0.045, 0.066) * light * (1 + fizz(stage, at) * 9)
+}
+
+// Bubbles too small to matter drift up through the light.
+fn fizz(stage: Stage, at: Vec2) -> F32 {
+  (distance, size) = speck((at + vec2(sin(at.y * 0.2) * 0.7, stage.time * 1.1)) / 6)
+  smoothstep(0.04, 0.01, distance) * size.powi(3)
 }
 
 // One row's bank of sand.

@@ -3,6 +3,7 @@ import math { tau }
 import shading {
   Quad, Rgb, Rgba, Vec2, abs, direction, exp, floor, noise, rgb, saturate, smoothstep, vec2, white,
 }
+import ./jar
 import ./stage { Stage }
 
 pub type Kind = crystal | mote | bubble | cloud | ring | hole | clip
@@ -25,9 +26,9 @@ pub fn Sprite.shade(self, stage: Stage, at: Vec2) -> Rgba {
   lens = Stage { ..stage, pixel: stage.pixel / @radius }
   color = match @kind {
     :crystal => @crystal(lens, point)
-    :mote => ((@color + 0.25) * exp(point.length_squared() * -4.5) * 3).with_alpha(0)
+    :mote => ((@color + 0.2) * exp(point.length_squared() * -6.5) * 3).with_alpha(0)
     :bubble => bubble(lens, point)
-    :cloud => (@color * cloud(point, at + vec2(0, stage.time * 2))).with_alpha(0)
+    :cloud => (@color * cloud(point, at, stage.time)).with_alpha(0)
     :ring => @color.opaque() * lens.coverage(abs(point.length() - 1) - 0.13 / @radius)
     :hole =>
       (white * smoothstep(0.6, 1, point.length())).opaque() * lens.coverage(point.length() - 1)
@@ -55,9 +56,11 @@ fn bubble(lens: Stage, point: Vec2) -> Rgba {
     * lens.coverage(point.length() - 1)
 }
 
-fn cloud(point: Vec2, water: Vec2) -> F32 {
+fn cloud(point: Vec2, at: Vec2, time: F32) -> F32 {
+  water = at + vec2(0, time * 2)
   wisps = noise(water * 0.6 + noise(water * 1.1) * 1.6)
-  smoothstep(1.2, 0, point.length()).powi(2) * (0.1 + wisps * wisps * 1.3)
+  wetness = saturate(at.y - jar.surface_y)
+  smoothstep(1.2, 0, point.length()).powi(2) * (0.1 + wisps * wisps * 1.7) * wetness
 }
 
 // A steel band across a tube that runs along x.

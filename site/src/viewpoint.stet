@@ -1,7 +1,7 @@
 // Which part of the jar is in the picture. It follows drags, two fingers and the wheel.
+import shading { Camera2d, vec2 }
 import extra/gestures { Motion, Pointers }
 import extra/zoomable/zoom { Extent, Zoom }
-import shading { Camera2d, vec2 }
 
 pub const greatest_scale = 5.0
 
