@@ -16,23 +16,34 @@ const segments_per_measure = 5
 pub type Pressure = Int where 0 <= it <= greatest_pressure
 
 // `walls` and `pressures` have an item for each segment. A section has just one pressure, which is
-// kept under the section's number.
+// kept under the section's number. `families` is the plumbing as it would be if nothing had been
+// pinched.
 pub type Garden {
   pub readonly salt: Salt = Salt(),
   pub readonly plumbing: Plumbing = Plumbing(),
+  families: Plumbing = Plumbing(),
   pub readonly walls: List<Wall> = [],
   pressures: List<Pressure> = [],
   pub readonly now: Size = 0,
 }
   claim @walls.size == @pressures.size == @plumbing.inlets.size == @salt.built.size
-  // Whatever happens, a section that's cut off from every grain stays so, and gets no more salt.
+  claim @families.inlets.size == @walls.size
+  claim every segment, section in @plumbing.sections { @are_related(segment, section) }
+  claim every mote in @salt.motes { @are_related(mote.at, @salt.grains[mote.grain].home) }
+  // Whatever happens, a section that's pinched off from a grain stays so, and gets no more of its
+  // salt.
   claim every method {
     every segment in 0..old @walls.size {
-      if (old self).is_cut_off(segment) {
-        @is_cut_off(segment) and @salt_around(segment) <= (old self).salt_around(segment)
+      every grain in 0..old @salt.grains.size {
+        if (old self).is_pinched_from(segment, grain) {
+          @is_pinched_from(segment, grain)
+            and @salt_from(grain, segment) <= (old self).salt_from(grain, segment)
+        }
       }
     }
   }
+  // Apart from a grain's skin, every segment comes from a burst.
+  claim every method except [add_grain, burst] { @walls.size == old @walls.size }
 
 // What's left to chance about a new wall.
 pub data Skin { thickness: Thickness, has_bubble: Bool = false }
@@ -41,7 +52,12 @@ pub fn Garden.new() -> Garden { Garden {} }
 
 // ## Questions
 
-pub fn Garden.section_of(self, segment: Size) -> Size { @plumbing.sections[segment] }
+pub fn Garden.section_of(self, segment: Size) -> Size {
+  require segment < @walls.size
+  claim never panics
+
+  @plumbing.sections[segment]
+}
 
 pub fn Garden.pressure_at(self, segment: Size) -> Pressure { @pressures[@section_of(segment)] }
 
@@ -64,10 +80,25 @@ pub fn Garden.salt_around(self, segment: Size) -> Int {
 
 // Whether a pinch has left a segment with no way through to any grain.
 pub fn Garden.is_cut_off(self, segment: Size) -> Bool {
-  require segment < @walls.size
+  @salt.grains.all(grain => @section_of(grain.home) != @section_of(segment))
+}
+
+// Whether two segments are in one section, or would be but for a pinch.
+fn Garden.are_related(self, a: Size, b: Size) -> Bool {
+  require a < @walls.size and b < @walls.size
   claim never panics
 
-  @salt.grains.all(grain => @section_of(grain.home) != @section_of(segment))
+  @families.sections[a] == @families.sections[b]
+}
+
+spec fn Garden.is_pinched_from(self, segment: Size, grain: Size) -> Bool {
+  home = @salt.grains[grain].home
+  @are_related(segment, home) and @section_of(segment) != @section_of(home)
+}
+
+// How many measures of one grain's salt are dissolved in the section that a segment is part of.
+spec fn Garden.salt_from(self, grain: Size, segment: Size) -> Int {
+  @salt.motes.count(mote => mote.grain == grain and @section_of(mote.at) == @section_of(segment))
 }
 
 // How far the pressure in a segment is above what its wall can hold.
@@ -141,6 +172,7 @@ pub fn Garden.carry(edit self, mote: Size, to: Size) {
 pub fn Garden.add_grain(edit self, total: Measures, skin: Skin) {
   @salt.add_grain(total)
   @plumbing.add_segment(none)
+  @families.add_segment(none)
   @walls.push(skin.formed_at(@now))
   @pressures.push(0)
 }
@@ -162,6 +194,7 @@ pub fn Garden.burst(edit self, leak: Size, skin: Skin?) {
   if skin is some(fresh) and @mote_for(leak) is some(mote) {
     @salt.build(mote)
     @plumbing.add_segment(leak)
+    @families.add_segment(leak)
     @walls.push(fresh.formed_at(@now))
     @pressures.push(0)
     @walls[leak] = @walls[leak].healed()
@@ -183,22 +216,22 @@ fn Garden.mote_for(self, leak: Size) -> Size? {
 }
 
 // Opens two tubes into each other, so that their pressures even out. Returns false if they're one
-// section already, or if either is cut off, since a pinch is for good.
+// section already, or if a pinch has parted them, since that's for good.
 pub fn Garden.join(edit self, a: Size, b: Size) -> Bool {
   require a < @walls.size and b < @walls.size
   spec first = old @pressure_at(a)
   spec second = old @pressure_at(b)
-  claim result
-    == old (@section_of(a) != @section_of(b) and not @is_cut_off(a) and not @is_cut_off(b))
+  claim result == not old @are_related(a, b)
   claim if result {
     @pressure_at(a) == @pressure_at(b) and @plumbing.joins.has(plumbing.Join { a, b })
   }
 
   claim min(first, second) <= @pressure_at(a) <= max(first, second)
 
-  if @section_of(a) == @section_of(b) or @is_cut_off(a) or @is_cut_off(b) { return false }
+  if @are_related(a, b) { return false }
   shared = evened_out(@pressure_at(a), @volume_around(a), @pressure_at(b), @volume_around(b))
   @plumbing.join(a, b)
+  @families.join(a, b)
   @pressures[@section_of(a)] = shared
   true
 }
@@ -236,7 +269,7 @@ pub fn Garden.prick(edit self, segment: Size) {
 
 // Closes a segment off from the one that it grew from.
 pub fn Garden.pinch(edit self, segment: Size) {
-  claim @plumbing.inlets[segment] is none
+  claim @plumbing.inlets[segment] is none and identical(@families, old @families)
   claim every other in 0..@walls.size { @pressure_at(other) == (old self).pressure_at(other) }
 
   @pressures = @plumbing.sections.map(section => @pressures[section])

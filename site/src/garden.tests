@@ -84,3 +84,12 @@ test "a pinched tip keeps the salt that it has, and can't get more by any route"
   for mote in 0..garden.salt.motes.size { garden.carry(mote, 2) }
   expect garden.salt_around(2) == 1 and garden.salt_around(0) == 3
 }
+
+test "a pinched tip can live on another grain's salt, but that gives its own grain no way back in" {
+  var garden = short_tube()
+  plant(edit garden, 400)
+  expect garden.join(2, 3)
+  garden.pinch(2)
+  expect not garden.is_cut_off(2)
+  expect not garden.join(1, 2) and not garden.join(0, 3)
+}

@@ -10,7 +10,7 @@ const leeway: F32 = 3
 
 pub type Tool = grain(Mineral) | needle | tweezers | probe
 
-// Returns what to tell the person, if nothing much will come of it.
+// Returns what to tell the person, if it won't do what they expect.
 pub fn Tool.apply(self, edit world: World, at: Vec2) -> Text? {
   if self == :probe { return none }
   if self is :grain(mineral) {
@@ -21,7 +21,8 @@ pub fn Tool.apply(self, edit world: World, at: Vec2) -> Text? {
   segment = @target(world.tubes, at) else return "Touch a tube to use this tool."
   if self == :tweezers {
     world.pinch(segment)
-    return none
+    if world.tubes.garden.is_cut_off(segment) { return none }
+    return "That part has joined another grain's tubes, so it now draws on those alone."
   }
 
   world.prick(segment, at)

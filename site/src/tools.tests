@@ -45,7 +45,7 @@ test "a touch that comes to nothing says why" {
 
 data Touch { tool: Tool, x: i8, height: u8, tenths_later: u8 }
 
-test "whatever people do, each segment has a shape, and openings are only where tubes touch" (
+test "whatever people do, openings are only where tubes touch, and there's no way around a pinch" (
   touches: [Touch; 6],
 ) {
   set_time_limit(120s)
@@ -60,5 +60,8 @@ test "whatever people do, each segment has a shape, and openings are only where 
   expect pipes.joins.all(join => placed[join.a].touches(placed[join.b]))
   for segment, inlet in pipes.inlets {
     if inlet is some(from) { expect placed[segment].touches(placed[from]) }
+    if inlet is none and placed[segment].parent is some(stump) {
+      expect pipes.sections[segment] != pipes.sections[stump]
+    }
   }
 }

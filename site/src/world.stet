@@ -1,5 +1,5 @@
 // The jar and everything in it, as time passes.
-import shading { Vec2, mix }
+import shading { Vec2, mix, saturate }
 import ./drops { Drops }
 import ./effects { Effect }
 import ./jar { Jar }
@@ -106,6 +106,7 @@ fn World.ease_looks(edit self, seconds: F32) {
   for segment, edit look in @looks {
     strain = F32(garden.pressure_at(segment)) / F32(garden.strength_at(segment) + 1)
     look.strain = mix(look.strain, min(strain, 1), min(seconds * 16, 1))
-    if cut_off[garden.section_of(segment)] { look.pallor = min(look.pallor + seconds, 1) }
+    fading = if cut_off[garden.section_of(segment)] { seconds } else { -seconds }
+    look.pallor = saturate(look.pallor + fading)
   }
 }
