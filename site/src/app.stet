@@ -9,6 +9,7 @@ import widgets/dialog
 import widgets/shortcuts
 import widgets/toasts
 import widgets/tooltips
+import ./caretaker { Caretaker }
 import ./controls { Request }
 import ./gauges { Gauges }
 import ./jar { Jar }
@@ -42,6 +43,7 @@ task play {
 
   var last_frame = await Window.next_frame()
   var world = World.started(Jar.fitting(aspect_of(canvas)), choose_seed())
+  var caretaker = Caretaker {}
   loop {
     now = await Window.next_frame()
 
@@ -51,14 +53,20 @@ task play {
     if @has_gpu != true { continue }
 
     aspect = aspect_of(canvas)
-    for request in controls.take_requests() { answer(request, edit world, aspect) }
+    for request in controls.take_requests() {
+      answer(request, edit world, aspect)
+      caretaker.is_on_duty = request == :empty_jar
+    }
+
+    if controls.is_paused { caretaker.is_on_duty = false }
+    if caretaker.watch(world, seconds) { world = World.sown(Jar.fitting(aspect), choose_seed()) }
     world.is_sprinkling = controls.is_sprinkling
     world.step(seconds * controls.speed)
-    show(world, canvas, camera_on(world, aspect))
+    show(world, canvas, camera_on(world, aspect), caretaker.lamp)
   }
 }
 
-fn show(world: World, canvas: HTMLCanvasElement, camera: Camera2d) {
+fn show(world: World, canvas: HTMLCanvasElement, camera: Camera2d, lamp: F32) {
   probed = if controls.pointer is some(place) {
     controls.tool.target(world.tubes, point_in(camera, place))
   } else {
@@ -66,7 +74,7 @@ fn show(world: World, canvas: HTMLCanvasElement, camera: Camera2d) {
   }
 
   @shown = Readings.of(world, probed)
-  picture.draw(canvas, world, camera, probed)
+  picture.draw(canvas, world, camera, probed, lamp)
 }
 
 fn answer(request: Request, edit world: World, aspect: F32) {

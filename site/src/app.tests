@@ -1,5 +1,5 @@
 import shading { Vec2, vec2 }
-import test_tabs { BrowserTab, TestColor, css, open_blank_tab, open_tab, wait }
+import test_tabs { BrowserTab, TestColor, becomes_true, css, open_blank_tab, open_tab, wait }
 import ./minerals { Mineral }
 import ./props
 import ./salt { Tally }
@@ -272,6 +272,18 @@ test "a touch lands on what's under it when the jar is magnified" {
   tab.click("Zoom out")
   redraw(tab)
   expect brightness(tab, wall) < 100
+}
+
+test "a jar that's left alone starts over, and one that has been touched is kept" {
+  set_time_limit(5m)
+  tab = open_jar()
+  is_touched = each(false, true)
+  tab.click("Look")
+  if is_touched { touch(tab, vec2(0, -50)) }
+  tab.click("Fast")
+  wait(30s)
+  expect tab.is_visible("14 of 28 grains")
+  expect becomes_true(60s, () => not tab.is_visible("14 of 28 grains")) == not is_touched
 }
 
 test "the garden is still there after the GPU has been away" {

@@ -13,8 +13,8 @@ import ./stage { Stage }
 import ./strokes
 import ./world { World }
 
-// `probed` is the segment that's being pointed at.
-pub fn draw(canvas: HTMLCanvasElement, world: World, camera: Camera2d, probed: Size?) {
+// `probed` is the segment that's being pointed at, and `lamp` dims the whole picture.
+pub fn draw(canvas: HTMLCanvasElement, world: World, camera: Camera2d, probed: Size?, lamp: F32) {
   var frame = Frame.new(canvas)
   stage = Stage {
     jar: world.tubes.jar,
@@ -45,7 +45,7 @@ pub fn draw(canvas: HTMLCanvasElement, world: World, camera: Camera2d, probed: S
   glow = blur(edit frame, stage, rough_glow, 1.8)
   frame.render_to_screen(black, (edit pass) => {
     pass.camera = camera
-    pass.fill(pixel => finish.color_at(stage, scene, glow, pixel.position_2d()))
+    pass.fill(pixel => finish.color_at(stage, scene, glow, pixel.position_2d()) * lamp * lamp)
   })
 }
 

@@ -32,11 +32,17 @@ pub fn World.new(glass: Jar, seed: Int) -> World {
   World { tubes: Tubes(glass, seed), drops: Drops(glass, seed) }
 }
 
-// A garden that's under way, so that the first picture has something to show.
-pub fn World.started(glass: Jar, seed: Int) -> World {
+// A jar whose first few grains have just been let go.
+pub fn World.sown(glass: Jar, seed: Int) -> World {
   var world = World(glass, seed)
   for _ in 0..max(world.drops.capacity() / 6, 3) { world.sprinkle() }
   world.is_sprinkling = true
+  world
+}
+
+// A garden that's under way, so that the first picture has something to show.
+pub fn World.started(glass: Jar, seed: Int) -> World {
+  var world = World.sown(glass, seed)
   for _ in 0..ticks_between_sprinkles * 2 { world.step(tick_seconds) }
   world
 }
@@ -49,10 +55,16 @@ pub fn World.prick(edit self, segment: Size, needle: Vec2) { @tubes.prick(segmen
 pub fn World.pinch(edit self, segment: Size) { @tubes.pinch(segment) }
 
 // Sprinkling stops when the jar is half full, which leaves the rest for people's own grains.
+fn World.is_half_full(self) -> Bool { @drops.count() * 2 >= @drops.capacity() }
+
 fn World.sprinkle(edit self) {
-  if @drops.count() * 2 < @drops.capacity() {
-    @drops.sprinkle(sprinkled[@drops.count() % sprinkled.size])
-  }
+  if not @is_half_full() { @drops.sprinkle(sprinkled[@drops.count() % sprinkled.size]) }
+}
+
+// How long it is since anything grew, or 0 if there are grains still to come.
+pub fn World.seconds_at_rest(self) -> F32 {
+  expects_grains = not @drops.falling.is_empty() or (@is_sprinkling and not @is_half_full())
+  if expects_grains or @tubes.shapes.is_empty() { 0 } else { @age_of(@tubes.shapes.size - 1) }
 }
 
 // How many seconds ago a segment formed.
