@@ -54,10 +54,15 @@ aside h2 small { font: 0.75rem var(--font-sans); color: var(--muted-foreground);
 .bar .pressure { background: #ff9c4a; }
 .bar .strength { background: #c5ced6; }
 
+.lesson p, .lesson ul { margin-top: 0.6rem; font-size: 0.9rem; color: inherit; }
+.lesson h2 { font-size: 1.4rem; outline: none; }
+.lesson h3 { font-size: 1.1rem; }
+
 /* In an upright window, the controls go under the jar. */
 @media (orientation: portrait) {
   main { grid-template: 60dvh 40dvh / minmax(0, 1fr); }
   aside { order: 1; gap: 0.7rem; padding: 0.7rem; }
   aside > hgroup { order: 2; }
   aside > footer { margin-top: 0; }
+  #jar { order: 1; }
 }

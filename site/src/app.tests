@@ -301,3 +301,16 @@ test "a browser with no GPU is told so" {
   wait(1s)
   expect tab.is_visible("This page needs WebGPU.")
 }
+
+test "the explanation opens, lists the keys and closes" {
+  tab = open_tab("/")
+  tab.click("Explain")
+  tab.click("Keys")
+  expect tab.is_visible("How the garden grows") and tab.has_text(css("dl.shortcuts"), "Pinch")
+  tab.click("Close")
+  expect not tab.is_visible("How the garden grows")
+
+  tab.press("p")
+  expect tab.texts(css("[aria-pressed=true]")) == ["Pinch"]
+  expect tab.has_text(css(".hint"), "seal off its tip")
+}

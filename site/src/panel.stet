@@ -2,6 +2,7 @@
 import icons { Icon }
 import widgets/dialog
 import ./controls { perform }
+import ./lesson { Lesson }
 import ./minerals { Mineral }
 import ./tools { Tool }
 
@@ -72,5 +73,6 @@ pub view JarControls() {
       />
       "Add grains for me"
     </label>
+    <Lesson/>
   </footer>
 }
