@@ -286,6 +286,52 @@ test "a jar that's left alone starts over, and one that has been touched is kept
   expect becomes_true(60s, () => not tab.is_visible("14 of 28 grains")) == not is_touched
 }
 
+test "a grain's skin swells before it first bursts" {
+  set_time_limit(5m)
+  tab = open_empty_jar()
+  beside_skin = shapes.resting_place(0, 0) - vec2(2.8, 0.6)
+  touch(tab, vec2(0, -50))
+  wait(2500ms)
+  redraw(tab)
+  expect blueness(tab, beside_skin) < 25
+  wait(500ms)
+  redraw(tab)
+  expect blueness(tab, beside_skin) > 80 and tab.texts(css("#jar dd"))[2] == "1"
+}
+
+test "a gold ring marks a join" {
+  set_time_limit(5m)
+  tab = open_empty_jar()
+
+  // There's one of these for each row, and the fourth lands on the first.
+  for _ in 0..4 { touch(tab, vec2(0, -50)) }
+  wait(2500ms)
+  redraw(tab)
+  skin = shapes.resting_place(0, 0)
+  expect any step in 10..22 {
+    hue(color_at(tab, skin + vec2(F32(step) * 0.2, 0))) == "rust"
+  }
+}
+
+test "a bubble that has got away is seen on its way up" {
+  set_time_limit(5m)
+  for seconds in 1..40 {
+    world = twin(seconds)
+    free =
+      world.effects.first_where(effect => effect.motion == :rise and effect.age > 1) else continue
+    tab = open_jar()
+    wait(1s * seconds - 500ms)
+    redraw(tab)
+    glint = free.sprite().at - free.sprite().radius * 0.37
+    expect brightness(tab, glint) > 400
+    redraw(tab)
+    expect brightness(tab, glint) < 250
+    return
+  }
+
+  panic("no bubble got away")
+}
+
 test "the garden is still there after the GPU has been away" {
   set_time_limit(5m)
   tab = open_jar()
