@@ -1,52 +1,15 @@
-import shading { Vec2, vec2 }
-import test_tabs { BrowserTab, TestColor, becomes_true, css, open_blank_tab, open_tab, wait }
+import shading { vec2 }
+import test_tabs { becomes_true, css, open_tab, wait }
+import ./helpers {
+  blueness, brightness, color_at, figures, front_tower, hue, in_view, open_empty_jar, open_jar,
+  point_at, redraw, touch, twin,
+}
 import ./minerals { Mineral }
 import ./props
-import ./salt { Tally }
 import ./shapes
 import ./strokes
-import ./tubes { Tubes }
 
 with test_tabs
-
-// The canvas is 560 pixels square. That's five to each of the world's units, with the middle of the
-// jar's floor at (280, 500) and the water's surface at a height of 100.
-fn open_jar() -> BrowserTab {
-  tab = open_blank_tab()
-  tab.add_gpu()
-  tab.resize(860, 560)
-  tab.set_frame_rate(4)
-  tab.visit("/?jar=1")
-  tab.set_gpu_drawing(false)
-  tab
-}
-
-// Drawing is slow in a test, so it's only on for the frames that are looked at.
-fn redraw(tab: BrowserTab) {
-  tab.set_gpu_drawing(true)
-  wait(500ms)
-  tab.set_gpu_drawing(false)
-}
-
-// The world that `open_jar` shows after this long, which says where to look for things.
-fn twin(seconds: Int) -> World {
-  var world = World.started(Jar.fitting(1), 1)
-  for _ in 0..seconds * 4 { world.step(0.25) }
-  world
-}
-
-fn color_at(tab: BrowserTab, at: Vec2) -> TestColor {
-  tab.color_at(css("canvas"), F64(280 + at.x * 5), F64(500 + at.y * 5))
-}
-
-fn hue(color: TestColor) -> Str {
-  (r, g, b) = (Int(color.r), Int(color.g), Int(color.b))
-  if max(r, max(g, b)) < 105 { return "dark" }
-  if r > g + 15 and g > b { return "rust" }
-  if g > max(r, b) + 15 { return "green" }
-  if b > g and g > r + 15 { return "blue" }
-  if min(r, b) > g + 15 { "violet" } else { "white" }
-}
 
 test "the jar has glass, water and sand" {
   set_time_limit(5m)
@@ -55,21 +18,6 @@ test "the jar has glass, water and sand" {
   (air, water) = (color_at(tab, vec2(0, -86)), color_at(tab, vec2(0, -74)))
   (sand, glass) = (color_at(tab, vec2(0, -4.2)), color_at(tab, vec2(-48.6, -40)))
   expect water.b > air.b + 25 and sand.r > sand.b + 10 and glass.g > air.g + 40
-}
-
-// Whether a segment is in plain view, with nothing of another mineral or another row near it.
-fn stands_clear(tubes: Tubes, segment: Size) -> Bool {
-  shape = tubes.shapes[segment]
-  every other, near in tubes.shapes {
-    near.gap_to(shape.at) > 3
-      or (near.row == shape.row and tubes.mineral_at(other) == tubes.mineral_at(segment))
-  }
-}
-
-fn in_view(tubes: Tubes) -> List<Int> {
-  List
-    .filled_by(tubes.shapes.size, segment => segment)
-    .filter(segment => stands_clear(tubes, segment))
 }
 
 const hues: List<Text> = ["blue", "green", "rust", "violet", "white"]
@@ -96,11 +44,6 @@ test "a grain is seen as it sinks" {
   expect hue(color_at(tab, drop.at())) == hues[Int(drop.mineral)]
   redraw(tab)
   expect hue(color_at(tab, drop.at())) == "dark"
-}
-
-fn brightness(tab: BrowserTab, at: Vec2) -> Int {
-  color = color_at(tab, at)
-  Int(color.r) + Int(color.g) + Int(color.b)
 }
 
 test "a growing tip has a bubble on top, and a spurt of its color above that" {
@@ -130,24 +73,6 @@ test "salt shows inside the tubes, as a crystal at each foot and as motes on the
 
   // The first of these is copper, whose skin has hardly any red in it.
   expect front[0].kind == :crystal and color_at(tab, front[0].at).r > 90
-}
-
-fn point_at(tab: BrowserTab, at: Vec2) {
-  tab.point_at(css("canvas"), F64(280 + at.x * 5), F64(500 + at.y * 5))
-}
-
-fn touch(tab: BrowserTab, at: Vec2) {
-  point_at(tab, at)
-  tab.pointer_down()
-  tab.pointer_up()
-  tab.hover(css("h1"))
-}
-
-fn open_empty_jar() -> BrowserTab {
-  tab = open_jar()
-  tab.click("New jar")
-  tab.click("Pour it away")
-  tab
 }
 
 test "a grain of the chosen salt lands under the touch, sooner if time is fast and not if it's paused" {
@@ -194,24 +119,6 @@ test "a prick leaves a hole, and then a ring spreads from it" {
   tab.click("Pause")
   redraw(tab)
   expect brightness(tab, wall) > 200 and brightness(tab, wall - vec2(4, 0)) > 300
-}
-
-// Where one of the copper tower's segments is, in the front row.
-fn front_tower(tubes: Tubes, nth: Int) -> Vec2 {
-  var places = List<Vec2>()
-  for segment, shape in tubes.shapes {
-    if shape.row == 0 and tubes.mineral_at(segment) == :copper { places.push(shape.at) }
-  }
-
-  places[nth]
-}
-
-fn blueness(tab: BrowserTab, at: Vec2) -> Int {
-  Int(color_at(tab, at).b) - Int(color_at(tab, at).r)
-}
-
-fn figures(tally: Tally) -> List<Text> {
-  ["{tally.undissolved}", "{tally.in_tubes}", "{tally.in_walls}"]
 }
 
 test "the panel reads the jar and the tube that's pointed at, which lights up" {

@@ -7,7 +7,9 @@ import ./controls
 pub view Lesson() {
   var is_open = false
 
-  <button class="ghost small" on.click={@is_open = true}><Icon name={icons.flask_conical}/>"Explain"</button>
+  <button class="ghost small" on.click={@is_open = true}>
+    <Icon name={icons.flask_conical}/>"Explain"
+  </button>
   if @is_open {
     <dialog.Dialog aria-label="How the garden grows" class="lesson" on.close={@is_open = false}>
       <h2 tabindex="-1" autofocus>"How the garden grows"</h2>
@@ -17,12 +19,20 @@ pub view Lesson() {
         "the weakest wall splits, and the leak hardens into more tube. Young skin is weakest, and a "
         "trapped bubble stretches it and pulls it upward."
       </p>
-      <p>"Each bright speck in a tube is one measure of salt, which is enough for one length of wall."</p>
+      <p>
+        "Each bright speck in a tube is one measure of salt, which is enough for one length of wall."
+      </p>
       <h3>"Things to try"</h3>
       <ul>
-        <li>"Pause, pinch a tube, and count the specks above the clip. How much more will it grow?"</li>
-        <li>"Watch the pressure below a pinch. Why does it climb so high before the next burst?"</li>
-        <li>"Grow two colors side by side. A gold ring marks a join. Where does each salt go next?"</li>
+        <li>
+          "Pause, pinch a tube, and count the specks above the clip. How much more will it grow?"
+        </li>
+        <li>
+          "Watch the pressure below a pinch. Why does it climb so high before the next burst?"
+        </li>
+        <li>
+          "Grow two colors side by side. A gold ring marks a join. Where does each salt go next?"
+        </li>
       </ul>
       <details>
         <summary>"Keys"</summary>

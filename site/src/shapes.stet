@@ -100,7 +100,7 @@ fn Shape.course(self, wall: Wall) -> Vec2 {
   (@heading + up * (if wall.has_bubble { 1.1 } else { 0.45 })).normalize_or_zero()
 }
 
-// A new segment always overlaps its parent, and mustn't overlap any other.
+// A new segment may overlap just one other, which is usually its parent.
 fn Shape.is_crowded(self, shapes: [Shape]) -> Bool {
   shapes.count(other => @is_within(elbow_room, other)) > 1
 }

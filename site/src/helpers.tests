@@ -1,0 +1,108 @@
+// Helpers for the tests that open the page and look at its picture.
+import shading { Vec2 }
+import test_tabs { BrowserTab, TestColor, css, open_blank_tab, wait }
+import ./jar { Jar }
+import ./salt { Tally }
+import ./tubes { Tubes }
+import ./world { World }
+
+// ## Steps
+
+// The canvas is 560 pixels square. That's five to each of the world's units, with the middle of the
+// jar's floor at (280, 500).
+pub fn open_jar() -> BrowserTab {
+  tab = open_blank_tab()
+  tab.add_gpu()
+  tab.resize(860, 560)
+  tab.set_frame_rate(4)
+  tab.visit("/?jar=1")
+  tab.set_gpu_drawing(false)
+  tab
+}
+
+pub fn open_empty_jar() -> BrowserTab {
+  tab = open_jar()
+  tab.click("New jar")
+  tab.click("Pour it away")
+  tab
+}
+
+// Drawing is slow in a test, so it's only on for the frames that are looked at.
+pub fn redraw(tab: BrowserTab) {
+  tab.set_gpu_drawing(true)
+  wait(500ms)
+  tab.set_gpu_drawing(false)
+}
+
+pub fn point_at(tab: BrowserTab, at: Vec2) {
+  tab.point_at(css("canvas"), F64(280 + at.x * 5), F64(500 + at.y * 5))
+}
+
+pub fn touch(tab: BrowserTab, at: Vec2) {
+  point_at(tab, at)
+  tab.pointer_down()
+  tab.pointer_up()
+  tab.hover(css("h1"))
+}
+
+// ## Where to look
+
+// The world that `open_jar` shows after this long, which says where to look for things.
+pub fn twin(seconds: Int) -> World {
+  var world = World.started(Jar.fitting(1), 1)
+  for _ in 0..seconds * 4 { world.step(0.25) }
+  world
+}
+
+// Whether a segment is in plain view, with nothing of another mineral or another row near it.
+fn stands_clear(tubes: Tubes, segment: Size) -> Bool {
+  shape = tubes.shapes[segment]
+  every other, near in tubes.shapes {
+    near.gap_to(shape.at) > 3
+      or (near.row == shape.row and tubes.mineral_at(other) == tubes.mineral_at(segment))
+  }
+}
+
+pub fn in_view(tubes: Tubes) -> List<Int> {
+  List
+    .filled_by(tubes.shapes.size, segment => segment)
+    .filter(segment => stands_clear(tubes, segment))
+}
+
+// Where one of the copper tower's segments is, in the front row.
+pub fn front_tower(tubes: Tubes, nth: Int) -> Vec2 {
+  var places = List<Vec2>()
+  for segment, shape in tubes.shapes {
+    if shape.row == 0 and tubes.mineral_at(segment) == :copper { places.push(shape.at) }
+  }
+
+  places[nth]
+}
+
+// ## What's there
+
+pub fn color_at(tab: BrowserTab, at: Vec2) -> TestColor {
+  tab.color_at(css("canvas"), F64(280 + at.x * 5), F64(500 + at.y * 5))
+}
+
+pub fn hue(color: TestColor) -> Str {
+  (r, g, b) = (Int(color.r), Int(color.g), Int(color.b))
+  if max(r, max(g, b)) < 105 { return "dark" }
+  if r > g + 15 and g > b { return "rust" }
+  if g > max(r, b) + 15 { return "green" }
+  if b > g and g > r + 15 { return "blue" }
+  if min(r, b) > g + 15 { "violet" } else { "white" }
+}
+
+pub fn brightness(tab: BrowserTab, at: Vec2) -> Int {
+  color = color_at(tab, at)
+  Int(color.r) + Int(color.g) + Int(color.b)
+}
+
+pub fn blueness(tab: BrowserTab, at: Vec2) -> Int {
+  Int(color_at(tab, at).b) - Int(color_at(tab, at).r)
+}
+
+pub fn figures(tally: Tally) -> List<Text> {
+  ["{tally.undissolved}", "{tally.in_tubes}", "{tally.in_walls}"]
+}
