@@ -42,7 +42,7 @@ task play {
   run while @screen is some(canvas)
 
   var last_frame = await Window.next_frame()
-  var world = World.started(Jar.fitting(aspect_of(canvas)), choose_seed())
+  var world = World.started(Jar.fitting(aspect_of(canvas)), first_seed())
   var caretaker = Caretaker {}
   loop {
     now = await Window.next_frame()
@@ -59,7 +59,7 @@ task play {
     }
 
     if controls.is_paused { caretaker.is_on_duty = false }
-    if caretaker.watch(world, seconds) { world = World.sown(Jar.fitting(aspect), choose_seed()) }
+    if caretaker.watch(world, seconds) { world = World.sown(Jar.fitting(aspect), any_seed()) }
     world.is_sprinkling = controls.is_sprinkling
     world.step(seconds * controls.speed)
     show(world, canvas, camera_on(world, aspect), caretaker.lamp)
@@ -79,7 +79,7 @@ fn show(world: World, canvas: HTMLCanvasElement, camera: Camera2d, lamp: F32) {
 
 fn answer(request: Request, edit world: World, aspect: F32) {
   match request {
-    :empty_jar => world = World(Jar.fitting(aspect), choose_seed())
+    :empty_jar => world = World(Jar.fitting(aspect), any_seed())
     :touch(place) => {
       at = point_in(camera_on(world, aspect), place)
       if controls.tool.apply(edit world, at) is some(notice) { toasts.show(notice) }
@@ -93,10 +93,10 @@ fn camera_on(world: World, aspect: F32) -> Camera2d {
 
 fn point_in(camera: Camera2d, place: Vec2) -> Vec2 { camera.top_left + place * camera.size }
 
-// An address such as /?jar=7 starts the same garden each time, in a window of the same shape.
-fn choose_seed() -> Int {
-  (router.query("jar") else "").to_int() else Random.below(1_000_000)
-}
+// An address such as /?jar=7 opens on the same garden each time, in a window of the same shape.
+fn first_seed() -> Int { (router.query("jar") else "").to_int() else any_seed() }
+
+fn any_seed() -> Int { Random.below(1_000_000) }
 
 fn aspect_of(canvas: HTMLCanvasElement) -> F32 {
   graphics.resize_to_display(canvas, most_pixels: 2_500_000)
