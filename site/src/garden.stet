@@ -124,6 +124,8 @@ pub fn Garden.weak_spot(self, section: Size) -> Size? {
 
   var weakest: Size? = none, least_strength: Int = @pressures[section]
   for segment in section..@walls.size {
+    // The search starts from the pressure, so it only finds a wall that's weaker than that, and it
+    // never passes over a weaker one.
     invariant least_strength
       == (if weakest is some(spot) { @strength_at(spot) } else { @pressures[section] })
     invariant every seen in 0..segment {
