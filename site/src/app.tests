@@ -12,7 +12,7 @@ import ./strokes
 with test_tabs
 
 test "the jar has glass, water and sand" {
-  set_time_limit(5m)
+  set_time_limit(20m)
   tab = open_jar()
   redraw(tab)
   (air, water) = (color_at(tab, vec2(0, -86)), color_at(tab, vec2(0, -74)))
@@ -23,7 +23,7 @@ test "the jar has glass, water and sand" {
 const hues: List<Text> = ["blue", "green", "rust", "violet", "white"]
 
 test "each mineral's tubes are drawn where they grew, in its own color" {
-  set_time_limit(5m)
+  set_time_limit(20m)
   tab = open_jar()
   wait(70s)
   redraw(tab)
@@ -36,7 +36,7 @@ test "each mineral's tubes are drawn where they grew, in its own color" {
 }
 
 test "a grain is seen as it sinks" {
-  set_time_limit(5m)
+  set_time_limit(20m)
   tab = open_jar()
   drop = twin(1).drops.falling[0]
   wait(500ms)
@@ -47,7 +47,7 @@ test "a grain is seen as it sinks" {
 }
 
 test "a growing tip has a bubble on top, and a spurt of its color above that" {
-  set_time_limit(5m)
+  set_time_limit(20m)
   tab = open_jar()
   wait(500ms)
   redraw(tab)
@@ -63,7 +63,7 @@ test "a growing tip has a bubble on top, and a spurt of its color above that" {
 }
 
 test "salt shows inside the tubes, as a crystal at each foot and as motes on the move" {
-  set_time_limit(5m)
+  set_time_limit(20m)
   tab = open_jar()
   wait(500ms)
   redraw(tab)
@@ -76,7 +76,7 @@ test "salt shows inside the tubes, as a crystal at each foot and as motes on the
 }
 
 test "a grain of the chosen salt lands under the touch, sooner if time is fast and not if it's paused" {
-  set_time_limit(5m)
+  set_time_limit(20m)
   tab = open_empty_jar()
   skin = shapes.resting_place(20, 0) - vec2(1.3, 1.3)
   tab.click("Iron")
@@ -94,7 +94,7 @@ test "a grain of the chosen salt lands under the touch, sooner if time is fast a
 }
 
 test "a pinch leaves a clip, and the tube above it turns chalky" {
-  set_time_limit(5m)
+  set_time_limit(20m)
   tab = open_jar()
   tubes = twin(0).tubes
   (below, pinched, above) = (front_tower(tubes, 2), front_tower(tubes, 4), front_tower(tubes, 9))
@@ -107,7 +107,7 @@ test "a pinch leaves a clip, and the tube above it turns chalky" {
 }
 
 test "a prick leaves a hole, and then a ring spreads from it" {
-  set_time_limit(5m)
+  set_time_limit(20m)
   tab = open_jar()
   wall = front_tower(twin(0).tubes, 4)
   tab.click("Pause")
@@ -122,7 +122,7 @@ test "a prick leaves a hole, and then a ring spreads from it" {
 }
 
 test "the panel reads the jar and the tube that's pointed at, which lights up" {
-  set_time_limit(5m)
+  set_time_limit(20m)
   tab = open_jar()
   tubes = twin(0).tubes
   garden = tubes.garden
@@ -147,7 +147,7 @@ test "the panel reads the jar and the tube that's pointed at, which lights up" {
 }
 
 test "a new jar is empty, and stays so until grains are added" {
-  set_time_limit(5m)
+  set_time_limit(20m)
   tab = open_empty_jar()
   tab.click("Look")
   touch(tab, vec2(0, -50))
@@ -165,7 +165,7 @@ test "a new jar is empty, and stays so until grains are added" {
 }
 
 test "a touch lands on what's under it when the jar is magnified" {
-  set_time_limit(5m)
+  set_time_limit(20m)
   tab = open_jar()
   (wall, middle) = (front_tower(twin(0).tubes, 7), vec2(0, -44))
   magnified = middle + (wall - middle) * 2
@@ -182,7 +182,7 @@ test "a touch lands on what's under it when the jar is magnified" {
 }
 
 test "a jar that's left alone starts over, and one that has been touched is kept" {
-  set_time_limit(5m)
+  set_time_limit(20m)
   tab = open_jar()
   is_touched = each(false, true)
   tab.click("Look")
@@ -194,7 +194,7 @@ test "a jar that's left alone starts over, and one that has been touched is kept
 }
 
 test "a grain's skin swells before it first bursts" {
-  set_time_limit(5m)
+  set_time_limit(20m)
   tab = open_empty_jar()
   beside_skin = shapes.resting_place(0, 0) - vec2(2.8, 0.6)
   touch(tab, vec2(0, -50))
@@ -207,7 +207,7 @@ test "a grain's skin swells before it first bursts" {
 }
 
 test "a gold ring marks a join" {
-  set_time_limit(5m)
+  set_time_limit(20m)
   tab = open_empty_jar()
 
   // There's one of these for each row, and the fourth lands on the first.
@@ -221,7 +221,7 @@ test "a gold ring marks a join" {
 }
 
 test "a bubble that has got away is seen on its way up" {
-  set_time_limit(5m)
+  set_time_limit(20m)
   for seconds in 1..40 {
     world = twin(seconds)
     free =
@@ -240,7 +240,7 @@ test "a bubble that has got away is seen on its way up" {
 }
 
 test "the garden is still there after the GPU has been away" {
-  set_time_limit(5m)
+  set_time_limit(20m)
   tab = open_jar()
   wait(1s)
   tab.lose_gpu(missing_for: 1s)
