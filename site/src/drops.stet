@@ -11,7 +11,14 @@ const sinking_speed: F32 = 30
 const glass_margin: F32 = 6.5
 const least_spacing: F32 = 7
 
+// Two grains in a row that are any closer than this may leave each other's tubes no way out.
+const room_to_grow: F32 = 4
+
 pub data Spot { x: F32, row: Row }
+
+fn Spot.is_clear_of(self, other: Spot) -> Bool {
+  @row != other.row or (@x - other.x).abs() >= room_to_grow
+}
 
 pub data Drop {
   mineral: Mineral,
@@ -23,6 +30,10 @@ pub data Drop {
 
 // `spots` has the place of every grain that has been dropped, whether or not it has landed.
 pub type Drops { jar: Jar, pub readonly falling: List<Drop> = [], spots: List<Spot> = [], rng: Rng }
+  // However they were dropped, every grain has room to grow.
+  claim every later in 0..@spots.size {
+    every earlier in 0..later { @spots[later].is_clear_of(@spots[earlier]) }
+  }
 
 pub fn Drops.new(glass: Jar, seed: Int) -> Drops {
   Drops { jar: glass, rng: random.stream(seed, 1) }

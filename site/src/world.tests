@@ -1,3 +1,5 @@
+import random
+import shading { vec2 }
 import ./readings { Readings }
 
 test "a bubble that gets away rises to the surface, and in the end the water is still" {
@@ -87,4 +89,43 @@ test "a grain on clear sand lands under the touch, and builds all of its salt in
   world.step(120)
   expect world.tubes.shapes[0].at.x == 12 and percent_in_walls(world) == 100
   expect world.tubes.shapes.any(shape => shape.at.y < -35)
+}
+
+// Some taps around one place, and then a rest. `place` runs from one side's glass to the other's.
+data Flurry { mineral: Mineral, taps: u8, place: i8, wobble: u8, hundredths_apart: u8, rest: u8 }
+
+// Whether a tube of its own row passes just over a grain's skin.
+fn is_roofed(grown: Tubes, skin: Size) -> Bool {
+  (overhead, row) = (grown.shapes[skin].at - vec2(0, 5), grown.shapes[skin].row)
+  grown.shapes.any(
+    tube => tube.parent is not none and tube.row == row and tube.gap_to(overhead) < 2
+  )
+}
+
+test "however grains are dropped, each one with open water above it soon has a tube" (
+  flurries: [Flurry; 3],
+  width: u8,
+  is_sprinkling: Bool,
+  seed: u8,
+) {
+  set_time_limit(5m)
+  var world = World(Jar.fitting(0.6 + F32(width) / 300), seed), hand = random.new(seed)
+  world.is_sprinkling = is_sprinkling
+  for flurry in flurries {
+    middle = world.tubes.jar.half_width * F32(flurry.place) / 127
+    for _ in 0..=flurry.taps % 12 {
+      _ = world.drop(flurry.mineral, middle + F32(hand.float()) * F32(flurry.wobble) / 25)
+      world.step(F32(flurry.hundredths_apart) / 100)
+    }
+
+    world.step(F32(flurry.rest) / 4)
+  }
+
+  world.is_sprinkling = false
+  world.step(15)
+  grains = world.tubes.garden.salt.grains
+  expect grains.size == world.drops.count()
+  expect grains.all(
+    grain => has_tube(world.tubes, grain.home) or is_roofed(world.tubes, grain.home)
+  )
 }
