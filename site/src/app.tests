@@ -4,10 +4,12 @@ import ./helpers {
   blueness, brightness, color_at, figures, front_tower, hue, in_view, open_empty_jar, open_jar,
   point_at, redraw, touch, twin,
 }
+import ./jar { Jar }
 import ./minerals { Mineral }
 import ./props
 import ./shapes
 import ./strokes
+import ./world { World }
 
 with test_tabs
 
@@ -210,14 +212,37 @@ test "a gold ring marks a join" {
   set_time_limit(20m)
   tab = open_empty_jar()
 
-  // There's one of these for each row, and the fourth lands on the first.
+  // There's one of these for each row, and the fourth settles against the first one's left side.
   for _ in 0..4 { touch(tab, vec2(0, -50)) }
   wait(2500ms)
   redraw(tab)
-  skin = shapes.resting_place(0, 0)
+  skin = shapes.resting_place(-4.1, 0)
   expect any step in 10..22 {
-    hue(color_at(tab, skin + vec2(F32(step) * 0.2, 0))) == "rust"
+    hue(color_at(tab, skin - vec2(F32(step) * 0.2, 0))) == "rust"
   }
+}
+
+test "grains that are dropped on one spot during a pause are seen to drift apart, and all grow" {
+  set_time_limit(20m)
+  tab = open_empty_jar()
+  var expected = World(Jar.fitting(1), 1)
+  tab.click("Pause")
+  for _ in 0..10 {
+    touch(tab, vec2(0, -50))
+    expect expected.drop(:copper, 0)
+  }
+
+  tab.click("Pause")
+  wait(1s)
+  redraw(tab)
+  expected.step(1.5)
+  outermost = expected.drops.falling[9].at()
+  expect -7 < outermost.x < -3 and hue(color_at(tab, outermost)) == "blue"
+  expect tab.texts(css("#jar small")) == ["10 of 28 grains"]
+
+  tab.click("Fast")
+  wait(75s)
+  expect tab.texts(css("#jar dd"))[..2] == ["0", "0"]
 }
 
 test "a bubble that has got away is seen on its way up" {

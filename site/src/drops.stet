@@ -1,6 +1,6 @@
 // Grains on their way down to the sand.
 import random { Rng }
-import shading { Vec2, clamp, saturate, sin, vec2 }
+import shading { Vec2, clamp, saturate, sin, smoothstep, vec2 }
 import ./jar { Jar, Row }
 import ./minerals { Mineral }
 import ./salt { Measures }
@@ -9,10 +9,14 @@ import ./shapes { Shape }
 const gravity: F32 = 160
 const sinking_speed: F32 = 30
 const glass_margin: F32 = 6.5
-const least_spacing: F32 = 7
+const ample_spacing: F32 = 7
 
 // Two grains in a row that are any closer than this may leave each other's tubes no way out.
 const room_to_grow: F32 = 4
+
+// A grain that makes way for another settles this far from it, which allows for rounding. Their
+// skins still touch, so they join.
+const sidestep: F32 = room_to_grow + 0.1
 
 pub data Spot { x: F32, row: Row }
 
@@ -20,9 +24,11 @@ fn Spot.is_clear_of(self, other: Spot) -> Bool {
   @row != other.row or (@x - other.x).abs() >= room_to_grow
 }
 
+// `start_x` is where it was let go, and `spot` is where it will land.
 pub data Drop {
   mineral: Mineral,
   total: Measures,
+  start_x: F32,
   spot: Spot,
   y: F32 = jar.rim_y - 4,
   speed: F32 = 0,
@@ -30,10 +36,11 @@ pub data Drop {
 
 // `spots` has the place of every grain that has been dropped, whether or not it has landed.
 pub type Drops { jar: Jar, pub readonly falling: List<Drop> = [], spots: List<Spot> = [], rng: Rng }
-  // However they were dropped, every grain has room to grow.
+  // However they were dropped, every grain has room to grow, and lies inside the glass.
   claim every later in 0..@spots.size {
     every earlier in 0..later { @spots[later].is_clear_of(@spots[earlier]) }
   }
+  claim every spot in @spots { spot.x.abs() <= @jar.half_width - glass_margin }
 
 pub fn Drops.new(glass: Jar, seed: Int) -> Drops {
   Drops { jar: glass, rng: random.stream(seed, 1) }
@@ -43,12 +50,13 @@ pub fn Drops.count(self) -> Int { @spots.size }
 
 pub fn Drops.capacity(self) -> Int { (@jar.half_width * 0.6).to_int_clamped() }
 
-// Drops a grain above `x`, and returns false if the jar is full. It lands in the nearest row that
-// has space, or else in the one with the most.
+// Drops a grain above `x`, and returns false if the jar is full. It heads for the nearest row that
+// has ample space, or else for the one with the most.
 pub fn Drops.add(edit self, mineral: Mineral, x: F32) -> Bool {
-  inside = clamp(x, -@reach(), @reach())
-  choices = List.filled_by(jar.row_count, row => Spot { x: inside, row })
-  @release(mineral, choices.min_by(spot => -min(@space_at(spot), least_spacing)) else return false)
+  claim result == (old @count() < @capacity()) and @count() == old @count() + Int(result)
+
+  choices = spots_under(clamp(x, -@reach(), @reach()))
+  @release(mineral, choices.min_by(spot => -min(@space_at(spot), ample_spacing)) else return false)
 }
 
 // Drops a grain on one of the barer patches of sand.
@@ -60,6 +68,8 @@ pub fn Drops.sprinkle(edit self, mineral: Mineral) {
 
   _ = @release(mineral, choices.max_by(spot => @bareness_at(spot)) else return)
 }
+
+fn spots_under(x: F32) -> List<Spot> { List.filled_by(jar.row_count, row => Spot { x, row }) }
 
 fn Drops.reach(self) -> F32 { @jar.half_width - glass_margin }
 
@@ -74,11 +84,27 @@ fn Drops.bareness_at(self, spot: Spot) -> F32 {
   min(@space_at(spot), @spots.map(other => (other.x - spot.x).abs() * 2.5).min() else 1000)
 }
 
-fn Drops.release(edit self, mineral: Mineral, spot: Spot) -> Bool {
+fn Drops.release(edit self, mineral: Mineral, aim: Spot) -> Bool {
   if @count() >= @capacity() { return false }
+  spot = @clear_spot_near(aim)
+  total = @rng.between(50, 110) + spot.row * 20
   @spots.push(spot)
-  @falling.push(Drop { mineral, total: @rng.between(50, 110) + spot.row * 20, spot })
+  @falling.push(Drop { mineral, total, start_x: aim.x, spot })
   true
+}
+
+// `aim` itself if it's clear, and otherwise the nearest clear sand in any row. A jar that isn't
+// full has too few grains in its emptiest row to cover it.
+fn Drops.clear_spot_near(self, aim: Spot) -> Spot {
+  var choices = [aim] + spots_under(aim.x)
+  for taken in @spots {
+    choices.push(Spot { ..taken, x: taken.x - sidestep })
+    choices.push(Spot { ..taken, x: taken.x + sidestep })
+  }
+
+  choices.retain(spot => spot.x.abs() <= @reach() and @spots.all(taken => spot.is_clear_of(taken)))
+  choices.min_by(spot => (spot.x - aim.x).abs())
+    else panic("no clear sand in a jar that isn't full")
 }
 
 // Lets the grains fall, and returns those that have just landed.
@@ -96,7 +122,9 @@ pub fn Drops.step(edit self, seconds: F32) -> List<Drop> {
 
 fn Drop.height(self) -> F32 { shapes.resting_place(@spot.x, @spot.row).y - @y }
 
-// A grain flutters as it sinks, and steadies as it nears its spot.
+// A grain flutters as it sinks, and drifts across to its spot, where it steadies.
 pub fn Drop.at(self) -> Vec2 {
-  vec2(@spot.x + sin(@height() * 0.2) * saturate((@y - jar.surface_y) / 20) * 0.8, @y)
+  still_to_drift = (@start_x - @spot.x) * smoothstep(@y + @height(), jar.surface_y, @y)
+  flutter = sin(@height() * 0.2) * saturate((@y - jar.surface_y) / 20) * 0.8
+  vec2(@spot.x + still_to_drift + flutter, @y)
 }

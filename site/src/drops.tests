@@ -11,3 +11,59 @@ test "a full jar takes no more, and every grain that it took lands once" {
   for _ in 0..40 { landed += drops.step(0.1).size }
   expect taken == 18 and landed == 18
 }
+
+test "a grain with no clear sand under it settles beside the others, as near as it can" {
+  var drops = Drops(Jar { half_width: 30 }, 1)
+  for _ in 0..10 { expect drops.add(:iron, 0) }
+  expect drops.spots.map(spot => spot.x) == [0, 0, 0, -4.1, 4.1, -4.1, 4.1, -4.1, 4.1, -8.2]
+}
+
+test "the jar's own grain finds clear sand, even if people have covered the row whose turn it is" {
+  var drops = Drops(Jar { half_width: 30 }, each(0..20))
+  for nth in 0..6 { expect drops.add(:iron, F32(nth) * 7.9 - 19.75) }
+  drops.sprinkle(:copper)
+  expect drops.spots.map(spot => spot.row) == [0, 0, 0, 0, 0, 0, 1]
+}
+
+test "a jar of any size has sand for its last grain, even if the others waste all that they can" {
+  capacity = each(16..=40)
+  var drops = Drops(Jar { half_width: max(F32(capacity) / 0.6 + 0.001, 28) }, 1)
+  gap = each(room_to_grow * 2, room_to_grow + sidestep) - 0.01
+  for nth in 0..capacity - 1 {
+    x = (F32(nth / jar.row_count) + 0.5) * gap - drops.reach()
+    expect drops.release(:iron, Spot { x, row: nth % jar.row_count })
+  }
+
+  expect drops.add(:iron, -100) and not drops.add(:iron, 100)
+}
+
+// Follows the one grain that's falling, and returns each place where it's seen.
+fn watch_it_fall(edit drops: Drops) -> List<Vec2> {
+  var path = List<Vec2>()
+  while not drops.falling.is_empty() {
+    path.push(drops.falling[0].at())
+    for drop in drops.step(0.016) { path.push(shapes.resting_place(drop.spot.x, drop.spot.row)) }
+  }
+
+  path
+}
+
+test "a grain is seen all the way from the touch to its spot, and only moves aside if it has to" (
+  touches: [i8; 16],
+  middle: i8,
+  spread: u8,
+) {
+  var drops = Drops(Jar { half_width: 28 }, 1)
+  for touch in touches {
+    x = clamp(F32(middle) / 5 + F32(touch) * F32(spread) / 1000, -21.5, 21.5)
+    is_clear = any row in 0..jar.row_count {
+      drops.spots.all(taken => taken.row != row or (taken.x - x).abs() >= 4)
+    }
+
+    expect drops.add(:iron, x)
+    path = watch_it_fall(edit drops)
+    expect (path[0].x - x).abs() < 0.001 and (path[path.size - 1].x == x) == is_clear
+    expect every frame in 1..path.size { (path[frame].x - path[frame - 1].x).abs() < 0.5 }
+    expect path.all(at => at.x.abs() + shapes.skin_radius < 28)
+  }
+}
