@@ -148,6 +148,26 @@ test "the panel reads the jar and the tube that's pointed at, which lights up" {
   expect brightness(tab, front_tower(tubes, 9)) > unlit + 30
 }
 
+test "the bars for a strong wall are in proportion to their figures" {
+  set_time_limit(20m)
+  tab = open_jar()
+  tubes = twin(30).tubes
+  garden = tubes.garden
+  wall = in_view(tubes)
+      .filter(segment => garden.pressure_at(segment) > 0)
+      .max_by(segment => garden.strength_at(segment))
+    else panic("no wall")
+  wait(30s)
+  tab.click("Pause")
+  point_at(tab, tubes.shapes[wall].at)
+  wait(500ms)
+
+  (pressure, strength) = (garden.pressure_at(wall), garden.strength_at(wall))
+  expect tab.texts(css("#probe dd"))[..2] == [pressure.with_commas(), strength.with_commas()]
+  ratio = tab.bounding_box(css(".pressure")).width / tab.bounding_box(css(".strength")).width
+  expect strength > 1700 and (ratio - F64(pressure) / F64(strength)).abs() < 0.002
+}
+
 test "a new jar is empty, and stays so until grains are added" {
   set_time_limit(20m)
   tab = open_empty_jar()
