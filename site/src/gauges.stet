@@ -1,8 +1,6 @@
 // Shows the readings.
-import ./readings { Probe, Readings }
+import ./readings { Probe, Readings, percent_of }
 import ./salt { Tally }
-
-const full_scale = 1500
 
 pub view Gauges(shown: Readings) {
   <section class="stack" id="jar">
@@ -19,10 +17,12 @@ pub view Gauges(shown: Readings) {
 }
 
 view Probed(probe: Probe) {
+  bars = readings.wall_bars(probe.pressure, probe.strength)
+
   <h2>"{probe.mineral.label} tube" <small>{probe.status}</small></h2>
   <dl class="figures">
-    <Gauge label="Pressure" amount={probe.pressure} most={full_scale} tone="pressure"/>
-    <Gauge label="Wall strength" amount={probe.strength} most={full_scale} tone="strength"/>
+    <Gauge label="Pressure" amount={probe.pressure} percent={bars.pressure} tone="pressure"/>
+    <Gauge label="Wall strength" amount={probe.strength} percent={bars.strength} tone="strength"/>
   </dl>
   <h3>"Its grain's salt"</h3>
   <Ledger tally={probe.salt}/>
@@ -32,17 +32,21 @@ view Ledger(tally: Tally) {
   total = tally.undissolved + tally.in_tubes + tally.in_walls
 
   <dl class="figures">
-    <Gauge label="Undissolved" amount={tally.undissolved} most={total} tone="salt"/>
-    <Gauge label="In tubes" amount={tally.in_tubes} most={total} tone="salt"/>
-    <Gauge label="In walls" amount={tally.in_walls} most={total} tone="salt"/>
+    <Share label="Undissolved" amount={tally.undissolved} total={total}/>
+    <Share label="In tubes" amount={tally.in_tubes} total={total}/>
+    <Share label="In walls" amount={tally.in_walls} total={total}/>
   </dl>
 }
 
-view Gauge(label: Str, amount: Int, most: Int, tone: Literal) {
+view Share(label: Str, amount: Int, total: Int) {
+  <Gauge label={label} amount={amount} percent={percent_of(amount, total)} tone="salt"/>
+}
+
+view Gauge(label: Str, amount: Int, percent: F64, tone: Literal) {
   <dt>{label}</dt>
   <dd>
     <span class="bar">
-      <span class={tone} style.width="{min(amount * 100 / max(most, 1), 100)}%"></span>
+      <span class={tone} style.width="{percent}%"></span>
     </span>
     {amount.with_commas()}
   </dd>

@@ -4,6 +4,8 @@ import ./salt { Tally }
 import ./tubes { Tubes }
 import ./world { World }
 
+const full_scale = 1500
+
 // What's known about one segment. `salt` is for the grain that its wall was built from.
 pub data Probe { mineral: Mineral, status: Text, pressure: Int, strength: Int, salt: Tally }
 
@@ -37,3 +39,15 @@ fn status(grown: Tubes, segment: Size) -> Text {
     garden.salt.grains.count(grain => garden.section_of(grain.home) == garden.section_of(segment))
   if grains == 1 { "Drawing in water" } else { "{grains} grains joined" }
 }
+
+// How long a wall's two bars are, in percent.
+pub data WallBars { pressure: F64, strength: F64 }
+
+pub fn wall_bars(pressure: Int, strength: Int) -> WallBars {
+  WallBars {
+    pressure: percent_of(pressure, full_scale),
+    strength: percent_of(strength, full_scale),
+  }
+}
+
+pub fn percent_of(amount: Int, most: Int) -> F64 { F64(min(amount * 100 / max(most, 1), 100)) }

@@ -14,3 +14,16 @@ test "a probe says whether a tube is alone, joined, pinched off or spent" {
   for _ in 0..2000 { grown.tick() }
   expect status(grown, 0) == "No salt inside"
 }
+
+test "a wall's bars fit, and are in proportion to their figures at any size" (
+  pressure: u32,
+  strength: u32,
+) {
+  bars = wall_bars(pressure, strength)
+  expect 0 <= bars.pressure <= 100 and 0 <= bars.strength <= 100
+  expect (bars.pressure > 0) == (pressure > 0) and (bars.strength > 0) == (strength > 0)
+  if strength > 0 {
+    ratio = F64(pressure) / F64(strength)
+    expect (bars.pressure / bars.strength - ratio).abs() <= ratio * 1e-9
+  }
+}
