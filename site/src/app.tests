@@ -148,7 +148,7 @@ test "the panel reads the jar and the tube that's pointed at, which lights up" {
   expect brightness(tab, front_tower(tubes, 9)) > unlit + 30
 }
 
-test "the bars for a strong wall are in proportion to their figures" {
+test "the bars for a strong wall, and for the salt, are in proportion to their figures" {
   set_time_limit(20m)
   tab = open_jar()
   tubes = twin(30).tubes
@@ -166,6 +166,13 @@ test "the bars for a strong wall are in proportion to their figures" {
   expect tab.texts(css("#probe dd"))[..2] == [pressure.with_commas(), strength.with_commas()]
   ratio = tab.bounding_box(css(".pressure")).width / tab.bounding_box(css(".strength")).width
   expect strength > 1700 and (ratio - F64(pressure) / F64(strength)).abs() < 0.002
+
+  salt = garden.salt.tally()
+  total = salt.undissolved + salt.in_tubes + salt.in_walls
+  (tracks, bars) = (tab.bounding_boxes(css("#jar .bar")), tab.bounding_boxes(css("#jar .salt")))
+  for nth, amount in [salt.undissolved, salt.in_tubes, salt.in_walls] {
+    expect (bars[nth].width / tracks[nth].width - F64(amount) / F64(total)).abs() < 0.002
+  }
 }
 
 test "a new jar is empty, and stays so until grains are added" {

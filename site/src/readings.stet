@@ -4,7 +4,7 @@ import ./salt { Tally }
 import ./tubes { Tubes }
 import ./world { World }
 
-const full_scale = 1500
+const least_wall_scale = 1500
 
 // What's known about one segment. `salt` is for the grain that its wall was built from.
 pub data Probe { mineral: Mineral, status: Text, pressure: Int, strength: Int, salt: Tally }
@@ -43,11 +43,14 @@ fn status(grown: Tubes, segment: Size) -> Text {
 // How long a wall's two bars are, in percent.
 pub data WallBars { pressure: F64, strength: F64 }
 
+// They share a scale, which holds still for most walls, and stretches to fit a larger figure.
 pub fn wall_bars(pressure: Int, strength: Int) -> WallBars {
-  WallBars {
-    pressure: percent_of(pressure, full_scale),
-    strength: percent_of(strength, full_scale),
-  }
+  scale = max(least_wall_scale, max(pressure, strength))
+  WallBars { pressure: percent_of(pressure, scale), strength: percent_of(strength, scale) }
 }
 
-pub fn percent_of(amount: Int, most: Int) -> F64 { F64(min(amount * 100 / max(most, 1), 100)) }
+pub fn percent_of(part: Int, whole: Int) -> F64 {
+  require part <= whole
+
+  if whole == 0 { 0 } else { F64(part) * 100 / F64(whole) }
+}

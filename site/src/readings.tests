@@ -27,3 +27,10 @@ test "a wall's bars fit, and are in proportion to their figures at any size" (
     expect (bars.pressure / bars.strength - ratio).abs() <= ratio * 1e-9
   }
 }
+
+test "the bars' scale only stretches for a figure that wouldn't fit" {
+  expect wall_bars(600, 1200) == WallBars { pressure: 40, strength: 80 }
+  expect wall_bars(2400, 1200) == WallBars { pressure: 100, strength: 50 }
+  strong = wall_bars(2400, 2840)
+  expect strong.pressure.round() == 85 and strong.strength == 100
+}
