@@ -129,3 +129,14 @@ test "however grains are dropped, each one with open water above it soon has a t
     grain => has_tube(world.tubes, grain.home) or is_roofed(world.tubes, grain.home)
   )
 }
+
+test "the narrowest and the widest jar can be filled from one spot, and all of it grows" {
+  set_time_limit(5m)
+  var world = World(Jar.fitting(each(0.1, 10)), 1)
+  (capacity, x) = (world.drops.capacity(), F32(each(0, -100)))
+  for nth in 0..capacity { expect world.drop(Mineral.all[nth % 5], x) }
+  world.step(30)
+  expect grains_with_tubes(world) == capacity
+  world.step(570)
+  expect percent_in_walls(world) >= 90
+}
