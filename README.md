@@ -17,7 +17,7 @@ Left alone, the jar adds its own grains until it's half full, and starts over on
 - A grain lands under the touch if any row has clear sand there, which is about three quarters of a skin's width or more from the middle of every other grain, landed or sinking. Otherwise it drifts as it sinks, to the nearest clear sand, and joins the grain beside it. So grains that are dropped on one spot all grow, however fast they come.
 - A pinch is for good: what it has parted never joins again, even where it touches. A pinched-off part may still join an unrelated tube, and live on that one's salt.
 - A split with no room to grow into, no salt to harden or too narrow a tube just scars over. A tube with no salt goes slack.
-- **A garden can stop with salt left.** Pressure never passes 2,400, and each scar makes its wall stronger. So a section stops if every wall is hemmed in, by other tubes, the glass, the sand or the surface, or is too narrow to leak. A tube is too narrow once it has tapered to about a quarter of a skin's width. A prick starts it again if there's room on the needle's side.
+- **A garden can stop with salt left.** Pressure never passes 2,400, and each scar makes its wall stronger. So a section stops if every wall is hemmed in, by other tubes, the glass, the sand or the surface, or is too narrow to leak. That goes for a grain that lands just under another tube, too. A tube is too narrow once it has tapered to about a quarter of a skin's width. A prick starts a stopped section again, if there's room on the needle's side.
 - A jar holds 16 to 40 grains, depending on its width.
 
 ## What's proved
@@ -28,12 +28,15 @@ These hold for any order of drops, bursts, joins, pricks and pinches. A *section
 - **Tubes that join share their pressure.** It's the same on both sides of every opening, and a join leaves it between the two that they had (garden.stet). The sections are exactly the parts that openings connect (plumbing.stet).
 - **A pinched-off section gets no more salt from its grain.** Once a pinch has parted them, they stay parted, and the amount of that grain's salt dissolved in the section never rises (garden.stet).
 - **Young skin is weakest,** of walls that are equally thick and have no bubble or hole, until it has fully hardened. A bubble weakens its wall, and a pricked wall holds nothing (walls.stet).
+- **No grain is given a spot on top of another, or outside the glass,** and none is refused until the jar is full (drops.stet). Each drop checks its spot, and would panic if it found no clear sand. That there always is some is only tested.
 
 ## What's only tested
 - That tubes do grow: grains dissolve, pressure builds, ready sections are burst, and a lone grain ends up as a tower.
+- That every grain with open water above it gets a tube, its own or a joined one, at any pace of dropping, and that grains from one spot build at least nine tenths of their salt into walls.
+- That a grain lands under the touch if the sand there is clear, and otherwise drifts to its spot without a jump.
 - That a pinch always parts its two sides, with no other way round.
 - All of the geometry: tubes stay in the water, join where they touch, and branch on the needle's side.
-- The page. Tests with a GPU look in the picture for the jar, each mineral's tubes, grains, dissolved salt, swelling, bursts, bubbles, joins, holes and clips, and read back the panel's figures.
+- The page. Tests with a GPU look in the picture for the jar, each mineral's tubes, grains, dissolved salt, swelling, bursts, bubbles, joins, holes and clips, read back the panel's figures, and measure its bars against them.
 
 The lighting was only judged by eye. Dragging and two-finger zoom have no test, and it has only been run on a software GPU.
 
