@@ -96,6 +96,8 @@ fn Drops.release(edit self, mineral: Mineral, aim: Spot) -> Bool {
 // `aim` itself if it's clear, and otherwise the nearest clear sand in any row. A jar that isn't
 // full has too few grains in its emptiest row to cover it.
 fn Drops.clear_spot_near(self, aim: Spot) -> Spot {
+  claim result.x.abs() <= @reach() and every taken in @spots { result.is_clear_of(taken) }
+
   var choices = [aim] + spots_under(aim.x)
   for taken in @spots {
     choices.push(Spot { ..taken, x: taken.x - sidestep })
