@@ -1,7 +1,7 @@
 // The garden's rules, in whole numbers and with no geometry. Other modules can only change a Garden
 // through these methods, so the rules hold whatever they do.
 import ./plumbing { Plumbing }
-import ./salt { Measures, Salt }
+import ./salt { Grain, Measures, Salt }
 import ./walls { Thickness, Wall }
 
 const greatest_pressure = 2400
@@ -42,6 +42,8 @@ pub type Garden {
       }
     }
   }
+  claim every method { @salt.follows(old @salt) }
+  claim every method except [add_grain] { @salt.grains.size == old @salt.grains.size }
   // Apart from a grain's skin, every segment comes from a burst.
   claim every method except [add_grain, burst] { @walls.size == old @walls.size }
 
@@ -172,6 +174,9 @@ pub fn Garden.carry(edit self, mote: Size, to: Size) {
 // ## Growth
 
 pub fn Garden.add_grain(edit self, total: Measures, skin: Skin) {
+  claim @salt.grains
+    == old @salt.grains + [Grain { home: old @walls.size, total, undissolved: total - 1 }]
+
   @salt.add_grain(total)
   @plumbing.add_segment(none)
   @families.add_segment(none)

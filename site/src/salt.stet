@@ -28,6 +28,20 @@ pub type Salt {
   claim every mote in @motes { mote.grain < @grains.size and mote.at < @built.size }
   claim every owner in @built { owner < @grains.size }
   claim every grain in @grains { grain.home < @built.size }
+  claim every method { @follows(old self) }
+
+// Salt only goes one way. Each grain keeps its place and the total that it began with, none of its
+// salt turns back into crystal, and what's in a wall stays in that wall.
+pub spec fn Salt.follows(self, earlier: Salt) -> Bool {
+  @grains.size >= earlier.grains.size
+    and @built.size >= earlier.built.size
+    and (every id, was in earlier.grains {
+      @grains[id].home == was.home
+        and @grains[id].total == was.total
+        and @grains[id].undissolved <= was.undissolved
+    })
+    and (every segment, owner in earlier.built { @built[segment] == owner })
+}
 
 pub data Tally { undissolved: Int, in_tubes: Int, in_walls: Int }
 
@@ -36,6 +50,8 @@ pub fn Salt.new() -> Salt { Salt {} }
 pub fn Salt.tally_of(self, grain: Size) -> Tally {
   require grain < @grains.size
   claim result.undissolved + result.in_tubes + result.in_walls == @grains[grain].total
+  claim result.undissolved == @grains[grain].undissolved
+  claim result.in_walls == @built.count(owner => owner == grain)
 
   Tally {
     undissolved: @grains[grain].undissolved,
@@ -47,6 +63,7 @@ pub fn Salt.tally_of(self, grain: Size) -> Tally {
 // The same for all of the grains together.
 pub fn Salt.tally(self) -> Tally {
   claim result.undissolved + result.in_tubes + result.in_walls == @grains.sum(grain => grain.total)
+  claim result.in_tubes == @motes.size and result.in_walls == @built.size
 
   Tally {
     undissolved: @grains.sum(grain => grain.undissolved),

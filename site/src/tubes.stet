@@ -26,6 +26,7 @@ pub type Tubes {
   events: List<Event> = [],
   rng: Rng,
 }
+  claim every method { @garden.salt.follows(old @garden.salt) }
 
 pub fn Tubes.new(glass: Jar, seed: Int) -> Tubes { Tubes { jar: glass, rng: random.new(seed) } }
 

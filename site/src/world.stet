@@ -27,6 +27,7 @@ pub type World {
   pub readonly time: F64 = 0.0,
   unspent: F32 = 0,
 }
+  claim every method { @tubes.garden.salt.follows(old @tubes.garden.salt) }
 
 pub fn World.new(glass: Jar, seed: Int) -> World {
   World { tubes: Tubes(glass, seed), drops: Drops(glass, seed) }
