@@ -46,6 +46,10 @@ pub type Garden {
   claim every method except [add_grain] { @salt.grains.size == old @salt.grains.size }
   // Apart from a grain's skin, every segment comes from a burst.
   claim every method except [add_grain, burst] { @walls.size == old @walls.size }
+  // Only osmosis, a burst or a join changes a pressure.
+  claim every method except [tick, burst, join] {
+    every segment in 0..old @walls.size { @pressure_at(segment) == (old self).pressure_at(segment) }
+  }
 
 // What's left to chance about a new wall.
 pub data Skin { thickness: Thickness, has_bubble: Bool = false }
@@ -103,6 +107,16 @@ spec fn Garden.salt_from(self, grain: Size, segment: Size) -> Int {
   @salt.motes.count(mote => mote.grain == grain and @section_of(mote.at) == @section_of(segment))
 }
 
+// Whether all of the tubes are as they were, but for the sections that `a` and `b` were in.
+spec fn Garden.differs_only_around(self, a: Size, b: Size, earlier: Garden) -> Bool {
+  every other in 0..earlier.walls.size {
+    section = earlier.section_of(other)
+    if section != earlier.section_of(a) and section != earlier.section_of(b) {
+      @section_of(other) == section and @pressure_at(other) == earlier.pressure_at(other)
+    }
+  }
+}
+
 // How far the pressure in a segment is above what its wall can hold.
 pub spec fn Garden.excess_at(self, segment: Size) -> Int {
   @pressure_at(segment) - @strength_at(segment)
@@ -146,6 +160,11 @@ pub fn Garden.weak_spot(self, section: Size) -> Size? {
 
 // Walls age, and salt draws in water.
 pub fn Garden.tick(edit self) {
+  claim every segment in 0..@walls.size {
+    @pressure_at(segment)
+      == after_osmosis((old self).pressure_at(segment), (old self).salt_around(segment))
+  }
+
   @now += 1
   for section in 0..@walls.size {
     if @section_of(section) != section { continue }
@@ -155,6 +174,9 @@ pub fn Garden.tick(edit self) {
 
 // The more salt a section has, the faster it draws in water. With none, it goes slack.
 fn after_osmosis(pressure: Pressure, measures: Int) -> Pressure {
+  claim if measures > 0 { result > pressure or result == greatest_pressure }
+  claim if measures == 0 { result < pressure or result == 0 }
+
   if measures == 0 { return max(pressure - seepage, 0) }
   min(pressure + least_intake + measures, greatest_pressure)
 }
@@ -196,6 +218,7 @@ pub fn Garden.burst(edit self, leak: Size, skin: Skin?) {
   claim @walls.size == old @walls.size + Int(grows)
   claim if grows { @plumbing.inlets[old @walls.size] == leak }
   claim @pressure_at(leak) < old @pressure_at(leak)
+  claim @differs_only_around(leak, leak, old self)
 
   section = @section_of(leak)
   if skin is some(fresh) and @mote_for(leak) is some(mote) {
@@ -233,7 +256,17 @@ pub fn Garden.join(edit self, a: Size, b: Size) -> Bool {
     @pressure_at(a) == @pressure_at(b) and @plumbing.joins.has(plumbing.Join { a, b })
   }
 
+  // They settle on the mean by volume, rounded down.
+  spec first_volume = old @plumbing.sections.count(section => section == @section_of(a))
+  spec second_volume = old @plumbing.sections.count(section => section == @section_of(b))
+  claim if result {
+    @pressure_at(a)
+      == (first * first_volume + second * second_volume) / (first_volume + second_volume)
+  }
+
   claim min(first, second) <= @pressure_at(a) <= max(first, second)
+  claim @differs_only_around(a, b, old self)
+  claim if not result { identical(self, old self) }
 
   if @are_related(a, b) { return false }
   shared = evened_out(@pressure_at(a), @volume_around(a), @pressure_at(b), @volume_around(b))
@@ -277,7 +310,6 @@ pub fn Garden.prick(edit self, segment: Size) {
 // Closes a segment off from the one that it grew from.
 pub fn Garden.pinch(edit self, segment: Size) {
   claim @plumbing.inlets[segment] is none and identical(@families, old @families)
-  claim every other in 0..@walls.size { @pressure_at(other) == (old self).pressure_at(other) }
 
   @pressures = @plumbing.sections.map(section => @pressures[section])
   @plumbing.pinch(segment)

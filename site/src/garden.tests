@@ -67,6 +67,23 @@ test "a tube that joins a new grain gives it a share of its pressure, by volume"
   expect garden.pressure_at(0) == before * 3 / 4 and garden.pressure_at(3) == before * 3 / 4
 }
 
+test "a join and a burst leave the pressure in another tube alone" {
+  var garden = Garden()
+  for _ in 0..3 {
+    plant(edit garden, 200)
+    for _ in 0..10 { garden.tick() }
+  }
+
+  expect [0, 1, 2].map(segment => garden.pressure_at(segment)) == [300, 200, 100]
+  expect garden.join(0, 2)
+  garden.tick()
+  expect [0, 1, 2].map(segment => garden.pressure_at(segment)) == [213, 210, 213]
+
+  garden.prick(2)
+  expect burst_next(edit garden, 0, Skin { thickness: 400 }) == 2
+  expect [0, 1, 2, 3].map(segment => garden.pressure_at(segment)) == [113, 220, 113, 113]
+}
+
 test "a prick diverts the next burst from the tip to an old wall" {
   var garden = short_tube()
   garden.prick(0)
