@@ -28,6 +28,7 @@ pub type Garden {
 }
   claim @walls.size == @pressures.size == @plumbing.inlets.size == @salt.built.size
   claim @families.inlets.size == @walls.size
+  claim every wall in @walls { wall.formed_at <= @now }
   claim every segment, section in @plumbing.sections { @are_related(segment, section) }
   claim every mote in @salt.motes { @are_related(mote.at, @salt.grains[mote.grain].home) }
   // Whatever happens, a section that's pinched off from a grain stays so, and gets no more of its
@@ -49,6 +50,15 @@ pub type Garden {
   // Only osmosis, a burst or a join changes a pressure.
   claim every method except [tick, burst, join] {
     every segment in 0..old @walls.size { @pressure_at(segment) == (old self).pressure_at(segment) }
+  }
+  // Walls all age by one clock, and nothing else changes one but a burst or a needle.
+  claim every method except [tick] { @now == old @now }
+  claim every method except [burst, prick] { @walls[..old @walls.size] == old @walls }
+  claim every method {
+    every segment, wall in @walls {
+      wall.formed_at
+        == (if segment < old @walls.size { (old @walls)[segment].formed_at } else { @now })
+    }
   }
 
 // What's left to chance about a new wall.
@@ -156,10 +166,28 @@ pub fn Garden.weak_spot(self, section: Size) -> Size? {
   weakest
 }
 
+// Of two plain walls in a section that are equally thick, the older never bursts while the younger
+// is still hardening.
+pub proof fn young_skin_bursts_first(garden: Garden, older: Size, younger: Size) {
+  require older < garden.walls.size and younger < garden.walls.size
+  require garden.section_of(older) == garden.section_of(younger)
+
+  spec first = garden.walls[older]
+  spec second = garden.walls[younger]
+
+  require first == Wall { thickness: second.thickness, formed_at: first.formed_at }
+  require second == Wall { thickness: first.thickness, formed_at: second.formed_at }
+  require first.formed_at < second.formed_at
+    and garden.now < second.formed_at + walls.ticks_to_harden
+
+  claim not garden.is_weak_spot(older)
+}
+
 // ## Time
 
 // Walls age, and salt draws in water.
 pub fn Garden.tick(edit self) {
+  claim @now == old @now + 1
   claim every segment in 0..@walls.size {
     @pressure_at(segment)
       == after_osmosis((old self).pressure_at(segment), (old self).salt_around(segment))
@@ -219,6 +247,8 @@ pub fn Garden.burst(edit self, leak: Size, skin: Skin?) {
   claim if grows { @plumbing.inlets[old @walls.size] == leak }
   claim @pressure_at(leak) < old @pressure_at(leak)
   claim @differs_only_around(leak, leak, old self)
+  claim every other, wall in old @walls { other == leak or @walls[other] == wall }
+  claim not @walls[leak].is_pricked and not @walls[leak].has_bubble
 
   section = @section_of(leak)
   if skin is some(fresh) and @mote_for(leak) is some(mote) {
@@ -303,6 +333,8 @@ pub proof fn open_tubes_share_their_pressure(garden: Garden) {
 
 pub fn Garden.prick(edit self, segment: Size) {
   claim if @pressure_at(segment) > 0 { @is_weak_spot(segment) }
+  claim @walls
+    == (old @walls).with_item_at(segment, Wall { ..(old @walls)[segment], is_pricked: true })
 
   @walls[segment].is_pricked = true
 }
