@@ -29,6 +29,20 @@ pub type Garden {
   claim @walls.size == @pressures.size == @plumbing.inlets.size == @salt.built.size
   claim @families.inlets.size == @walls.size
   claim every wall in @walls { wall.formed_at <= @now }
+  // The families have the plumbing's openings, and any others are inlets that have been pinched.
+  claim @families.joins == @plumbing.joins
+  claim every segment, inlet in @plumbing.inlets {
+    inlet is none or inlet == @families.inlets[segment]
+  }
+  // A segment grew from nothing just if it's a grain's skin, and what it grew from is never
+  // forgotten.
+  claim every segment, parent in @families.inlets {
+    (parent is none) == (@salt.grains[@salt.built[segment]].home == segment)
+  }
+  claim every method { @families.inlets[..old @walls.size] == old @families.inlets }
+  // Only a pinch closes an opening, and only a join adds one between tubes.
+  claim every method except [pinch] { @plumbing.inlets[..old @walls.size] == old @plumbing.inlets }
+  claim every method except [join] { @plumbing.joins == old @plumbing.joins }
   claim every segment, section in @plumbing.sections { @are_related(segment, section) }
   claim every mote in @salt.motes { @are_related(mote.at, @salt.grains[mote.grain].home) }
   // Whatever happens, a section that's pinched off from a grain stays so, and gets no more of its
@@ -283,7 +297,8 @@ pub fn Garden.join(edit self, a: Size, b: Size) -> Bool {
   spec second = old @pressure_at(b)
   claim result == not old @are_related(a, b)
   claim if result {
-    @pressure_at(a) == @pressure_at(b) and @plumbing.joins.has(plumbing.Join { a, b })
+    @pressure_at(a) == @pressure_at(b)
+      and @plumbing.joins == old @plumbing.joins + [plumbing.Join { a, b }]
   }
 
   // They settle on the mean by volume, rounded down.
@@ -341,7 +356,8 @@ pub fn Garden.prick(edit self, segment: Size) {
 
 // Closes a segment off from the one that it grew from.
 pub fn Garden.pinch(edit self, segment: Size) {
-  claim @plumbing.inlets[segment] is none and identical(@families, old @families)
+  claim @plumbing.inlets == (old @plumbing.inlets).with_item_at(segment, none)
+  claim identical(@families, old @families)
 
   @pressures = @plumbing.sections.map(section => @pressures[section])
   @plumbing.pinch(segment)
