@@ -40,6 +40,15 @@ pub type Garden {
     (parent is none) == (@salt.grains[@salt.built[segment]].home == segment)
   }
   claim every method { @families.inlets[..old @walls.size] == old @families.inlets }
+  // Relatives never join, so there's just one way between any two, and a pinch always parts them.
+  claim @families.has_no_loops()
+  claim every method {
+    every a in 0..old @walls.size {
+      every b in 0..old @walls.size {
+        if (old self).are_parted(a, b) { @are_parted(a, b) }
+      }
+    }
+  }
   // Only a pinch closes an opening, and only a join adds one between tubes.
   claim every method except [pinch] { @plumbing.inlets[..old @walls.size] == old @plumbing.inlets }
   claim every method except [join] { @plumbing.joins == old @plumbing.joins }
@@ -121,9 +130,13 @@ fn Garden.are_related(self, a: Size, b: Size) -> Bool {
   @families.sections[a] == @families.sections[b]
 }
 
+// Whether two segments would be in one section but for a pinch.
+spec fn Garden.are_parted(self, a: Size, b: Size) -> Bool {
+  @are_related(a, b) and @section_of(a) != @section_of(b)
+}
+
 spec fn Garden.is_pinched_from(self, segment: Size, grain: Size) -> Bool {
-  home = @salt.grains[grain].home
-  @are_related(segment, home) and @section_of(segment) != @section_of(home)
+  @are_parted(segment, @salt.grains[grain].home)
 }
 
 // How many measures of one grain's salt are dissolved in the section that a segment is part of.
@@ -259,6 +272,13 @@ pub fn Garden.burst(edit self, leak: Size, skin: Skin?) {
   spec grows = skin is not none and old @salt_around(leak) > 0
   claim @walls.size == old @walls.size + Int(grows)
   claim if grows { @plumbing.inlets[old @walls.size] == leak }
+
+  // The new wall is built of the section's own salt, so none gets past a pinch this way either.
+  claim if grows {
+    @salt_from(@salt.built[old @walls.size], leak)
+      == (old self).salt_from(@salt.built[old @walls.size], leak) - 1
+  }
+
   claim @pressure_at(leak) < old @pressure_at(leak)
   claim @differs_only_around(leak, leak, old self)
   claim every other, wall in old @walls { other == leak or @walls[other] == wall }
@@ -358,6 +378,18 @@ pub fn Garden.prick(edit self, segment: Size) {
 pub fn Garden.pinch(edit self, segment: Size) {
   claim @plumbing.inlets == (old @plumbing.inlets).with_item_at(segment, none)
   claim identical(@families, old @families)
+  claim if old @plumbing.inlets[segment] is some(stump) { @are_parted(segment, stump) }
+
+  // Whatever loses its way through to a grain counts as pinched from it, and so gets no more salt.
+  claim every other in 0..@walls.size {
+    every id, grain in @salt.grains {
+      if (old self).section_of(other) == (old self).section_of(grain.home) {
+        @section_of(other) == @section_of(grain.home) or @is_pinched_from(other, id)
+      }
+    }
+  }
+
+  claim @differs_only_around(segment, segment, old self)
 
   @pressures = @plumbing.sections.map(section => @pressures[section])
   @plumbing.pinch(segment)

@@ -19,6 +19,14 @@ test "a pinch makes a section of all that's beyond it" {
   expect plumbing.sections == [0, 1, 1, 3, 3, 3]
 }
 
+test "tubes that joined twice would have a way around a pinch, which is why a garden refuses that" {
+  var plumbing = two_tubes()
+  plumbing.join(5, 2)
+  plumbing.join(3, 0)
+  plumbing.pinch(1)
+  expect plumbing.sections == [0, 0, 0, 0, 0, 0]
+}
+
 test "a tip that's pinched from its own tube stays with the one that it has joined" {
   var plumbing = two_tubes()
   plumbing.join(5, 2)
