@@ -100,6 +100,13 @@ fn Shape.course(self, wall: Wall) -> Vec2 {
   (@heading + up * (if wall.has_bubble { 1.1 } else { 0.45 })).normalize_or_zero()
 }
 
+// Whichever way a tip was heading, even straight down, a bubble sets its course upward.
+pub proof fn a_bubble_turns_its_tip_upward(shape: Shape, wall: Wall) {
+  require shape.heading.x.abs() <= 1.01 and shape.heading.y.abs() <= 1.01
+  require wall.has_bubble and not wall.is_pricked
+  claim shape.course(wall).y < 0
+}
+
 // A new segment may overlap just one other, which is usually its parent.
 fn Shape.is_crowded(self, shapes: [Shape]) -> Bool {
   shapes.count(other => @is_within(elbow_room, other)) > 1

@@ -45,3 +45,43 @@ test "salt flows through a join, into the other grain's tubes" {
   expect salt.motes.any(mote => salt.built[mote.at] != mote.grain)
   expect salt.motes.all(mote => tubes.shapes[mote.at].touches(tubes.shapes[mote.came_from]))
 }
+
+// The wall that split, the new one, and how steeply that grew, from -1 to 1 for straight up.
+data Burst { split: Wall, fresh: Wall, climb: F32 }
+
+// All the growth of twenty lone grains, in a minute each.
+fn bursts_of(mineral: Mineral) -> List<Burst> {
+  var bursts = List<Burst>()
+  for seed in 0..20 {
+    var tubes = Tubes(small_jar, seed)
+    tubes.plant(mineral, 0, 0, 120)
+    for _ in 0..60 * ticks_per_second {
+      before = copy tubes.garden.walls
+      tubes.tick()
+      shape = tubes.shapes.get(before.size) else continue
+      parent = shape.parent else panic("a second grain")
+      bursts.push(Burst {
+        split: before[parent],
+        fresh: tubes.garden.walls[before.size],
+        climb: -shape.heading.y,
+      })
+    }
+  }
+
+  bursts
+}
+
+fn mean_climb(bursts: [Burst]) -> F32 {
+  var total: F32 = 0
+  for burst in bursts { total += burst.climb }
+  total / F32(bursts.size)
+}
+
+test "as a tower grows, a bubble rides on from tip to tip, and those tips climb more steeply" {
+  bursts = bursts_of(each(Mineral.all))
+  lifted = bursts.filter(burst => burst.split.has_bubble)
+  others = bursts.filter(burst => not burst.split.has_bubble)
+  expect mean_climb(lifted) > mean_climb(others) + 0.25
+  expect lifted.count(burst => burst.fresh.has_bubble) * 100 > lifted.size * 95
+  expect 10 * others.size < others.count(burst => burst.fresh.has_bubble) * 100 < 40 * others.size
+}
