@@ -15,6 +15,7 @@ Left alone, the jar adds its own grains until it's half full, and starts over on
 ## Where the brief was silent
 - Grains settle in three rows, one behind another. Tubes only meet others in their own row.
 - A grain lands under the touch if any row has clear sand there, which is about three quarters of a skin's width or more from the middle of every other grain, landed or sinking. Otherwise it drifts as it sinks, to the nearest clear sand, and joins the grain beside it. So grains that are dropped on one spot all grow, however fast they come.
+- A grain is in the panel from the moment that it's dropped, and its salt counts as undissolved while it sinks.
 - A pinch is for good: what it has parted never joins again, even where it touches. A pinched-off part may still join an unrelated tube, and live on that one's salt.
 - A split with no room to grow into, no salt to harden or too narrow a tube just scars over. A tube with no salt goes slack.
 - **A garden can stop with salt left.** Pressure never passes 2,400, and each scar makes its wall stronger. So a section stops if every wall is hemmed in, by other tubes, the glass, the sand or the surface, or is too narrow to leak. That goes for a grain that lands just under another tube, too. A tube is too narrow once it has tapered to about a quarter of a skin's width. A prick starts a stopped section again, if there's room on the needle's side.

@@ -7,6 +7,7 @@ import ./helpers {
 import ./jar { Jar }
 import ./minerals { Mineral }
 import ./props
+import ./salt { Tally }
 import ./shapes
 import ./strokes
 import ./world { World }
@@ -133,7 +134,10 @@ test "the panel reads the jar and the tube that's pointed at, which lights up" {
   unlit = brightness(tab, front_tower(tubes, 9))
   expect tab.texts(css("#jar small")) == ["6 of 28 grains"]
   expect tab.texts(css("#jar dt")) == ["Undissolved", "In tubes", "In walls"]
-  expect tab.texts(css("#jar dd")) == figures(garden.salt.tally())
+
+  // The sixth grain has only just been let go.
+  (landed, sinking) = (garden.salt.tally(), twin(0).drops.falling[0].total)
+  expect tab.texts(css("#jar dd")) == figures(Tally { ..landed, undissolved: landed.undissolved + sinking })
   expect tab.count(css("#probe dd")) == 0
 
   wall = tubes.shapes.find_where(shape => shape.at == front_tower(tubes, 4)) else panic("no wall")
@@ -266,10 +270,12 @@ test "grains that are dropped on one spot during a pause are seen to drift apart
   outermost = expected.drops.falling[9].at()
   expect -7 < outermost.x < -3 and hue(color_at(tab, outermost)) == "blue"
   expect tab.texts(css("#jar small")) == ["10 of 28 grains"]
+  while_sinking = tab.texts(css("#jar dd"))
+  expect while_sinking[1..] == ["0", "0"]
 
   tab.click("Fast")
   wait(75s)
-  expect tab.texts(css("#jar dd"))[..2] == ["0", "0"]
+  expect tab.texts(css("#jar dd")) == ["0", "0", while_sinking[0]]
 }
 
 test "a bubble that has got away is seen on its way up" {

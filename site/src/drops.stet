@@ -34,8 +34,23 @@ pub data Drop {
   speed: F32 = 0,
 }
 
-// `spots` has the place of every grain that has been dropped, whether or not it has landed.
-pub type Drops { jar: Jar, pub readonly falling: List<Drop> = [], spots: List<Spot> = [], rng: Rng }
+// `spots` has the place of every grain that has been dropped, whether or not it has landed, and
+// `totals` has the salt that each began with.
+pub type Drops {
+  jar: Jar,
+  pub readonly falling: List<Drop> = [],
+  spots: List<Spot> = [],
+  pub readonly totals: ProofOnly<List<Measures>> = proof_only([]),
+  rng: Rng,
+}
+  claim @totals.size == @spots.size
+  claim every method {
+    @totals.size >= old @totals.size and @totals[..old @totals.size] == old @totals
+  }
+  // Only a step takes a grain out of the water.
+  claim every method except [step] {
+    @landed_count() == (old self).landed_count() and @landed_salt() == (old self).landed_salt()
+  }
   // However they were dropped, every grain has room to grow, and lies inside the glass.
   claim every later in 0..@spots.size {
     every earlier in 0..later { @spots[later].is_clear_of(@spots[earlier]) }
@@ -47,6 +62,12 @@ pub fn Drops.new(glass: Jar, seed: Int) -> Drops {
 }
 
 pub fn Drops.count(self) -> Int { @spots.size }
+
+pub fn Drops.sinking_salt(self) -> Int { @falling.sum(drop => drop.total) }
+
+pub spec fn Drops.landed_count(self) -> Int { @spots.size - @falling.size }
+
+pub spec fn Drops.landed_salt(self) -> Int { @totals.sum() - @falling.sum(drop => drop.total) }
 
 pub fn Drops.capacity(self) -> Int { (@jar.half_width * 0.6).to_int_clamped() }
 
@@ -89,6 +110,7 @@ fn Drops.release(edit self, mineral: Mineral, aim: Spot) -> Bool {
   spot = @clear_spot_near(aim)
   total = @rng.between(50, 110) + spot.row * 20
   @spots.push(spot)
+  @totals = proof_only(@totals + [total])
   @falling.push(Drop { mineral, total, start_x: aim.x, spot })
   true
 }
@@ -111,16 +133,21 @@ fn Drops.clear_spot_near(self, aim: Spot) -> Spot {
 
 // Lets the grains fall, and returns those that have just landed.
 pub fn Drops.step(edit self, seconds: F32) -> List<Drop> {
+  claim @landed_count() == (old self).landed_count() + result.size
+  claim @landed_salt() == (old self).landed_salt() + result.sum(drop => drop.total)
+
   for edit drop in @falling {
     is_wet = drop.y > jar.surface_y
     drop.speed += (if is_wet { (sinking_speed - drop.speed) * 4 } else { gravity }) * seconds
     drop.y += drop.speed * seconds
   }
 
-  landed = @falling.filter(drop => drop.height() <= 0)
-  @falling.retain(drop => drop.height() > 0)
+  landed = @falling.filter(drop => drop.has_landed())
+  @falling.retain(drop => not drop.has_landed())
   landed
 }
+
+fn Drop.has_landed(self) -> Bool { @height() <= 0 }
 
 fn Drop.height(self) -> F32 { shapes.resting_place(@spot.x, @spot.row).y - @y }
 

@@ -67,7 +67,9 @@ pub type Garden {
     }
   }
   claim every method { @salt.follows(old @salt) }
-  claim every method except [add_grain] { @salt.grains.size == old @salt.grains.size }
+  claim every method except [add_grain] {
+    @salt.grains.size == old @salt.grains.size and @salt.total() == (old @salt).total()
+  }
   // Apart from a grain's skin, every segment comes from a burst.
   claim every method except [add_grain, burst] { @walls.size == old @walls.size }
   // Only osmosis, a burst or a join changes a pressure.

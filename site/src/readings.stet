@@ -9,13 +9,22 @@ const least_wall_scale = 1500
 // What's known about one segment. `salt` is for the grain that its wall was built from.
 pub data Probe { mineral: Mineral, status: Text, pressure: Int, strength: Int, salt: Tally }
 
+// `salt` is for the whole jar. A grain that's still sinking is all undissolved.
 pub data Readings { grains: Int, capacity: Int, salt: Tally, probe: Probe? }
 
 pub fn Readings.of(world: World, probed: Size?) -> Readings {
+  // The three figures account for all the salt of all the grains that are counted.
+  claim result.grains == world.drops.totals.size
+  claim result.salt.undissolved + result.salt.in_tubes + result.salt.in_walls
+    == world.drops.totals.sum()
+  claim result.salt.in_tubes == world.tubes.garden.salt.motes.size
+  claim result.salt.in_walls == world.tubes.garden.walls.size
+
+  landed = world.tubes.garden.salt.tally()
   Readings {
     grains: world.drops.count(),
     capacity: world.drops.capacity(),
-    salt: world.tubes.garden.salt.tally(),
+    salt: Tally { ..landed, undissolved: landed.undissolved + world.drops.sinking_salt() },
     probe: probed.map(segment => probe(world.tubes, segment)),
   }
 }

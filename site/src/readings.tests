@@ -15,6 +15,24 @@ test "a probe says whether a tube is alone, joined, pinched off or spent" {
   expect status(grown, 0) == "No salt inside"
 }
 
+test "a grain's salt counts as undissolved from the moment that it's dropped" {
+  var world = World(Jar.fitting(1), 1)
+  for _ in 0..10 { expect world.drop(:copper, 0) }
+  dropped = world.drops.falling.sum(drop => drop.total)
+  expect Readings.of(world, none).salt == Tally { undissolved: dropped, in_tubes: 0, in_walls: 0 }
+
+  var has_seen_some_landed = false
+  for _ in 0..400 {
+    world.step(0.02)
+    shown = Readings.of(world, none)
+    expect shown.grains == 10
+    expect shown.salt.undissolved + shown.salt.in_tubes + shown.salt.in_walls == dropped
+    if 0 < world.drops.falling.size < 10 { has_seen_some_landed = true }
+  }
+
+  expect has_seen_some_landed and world.drops.falling.is_empty()
+}
+
 test "a wall's bars fit, and are in proportion to their figures at any size" (
   pressure: u32,
   strength: u32,

@@ -43,6 +43,9 @@ pub spec fn Salt.follows(self, earlier: Salt) -> Bool {
     and (every segment, owner in earlier.built { @built[segment] == owner })
 }
 
+// All the salt that the grains began with.
+pub spec fn Salt.total(self) -> Int { @grains.sum(grain => grain.total) }
+
 pub data Tally { undissolved: Int, in_tubes: Int, in_walls: Int }
 
 pub fn Salt.new() -> Salt { Salt {} }

@@ -27,6 +27,10 @@ pub type Tubes {
   rng: Rng,
 }
   claim every method { @garden.salt.follows(old @garden.salt) }
+  claim every method except [plant] {
+    @garden.salt.grains.size == old @garden.salt.grains.size
+      and @garden.salt.total() == (old @garden.salt).total()
+  }
 
 pub fn Tubes.new(glass: Jar, seed: Int) -> Tubes { Tubes { jar: glass, rng: random.new(seed) } }
 
@@ -37,6 +41,9 @@ pub fn Tubes.mineral_at(self, segment: Size) -> Mineral { @minerals[@garden.salt
 pub fn Tubes.take_events(edit self) -> List<Event> { replace(edit @events, []) }
 
 pub fn Tubes.plant(edit self, mineral: Mineral, x: F32, row: Row, total: Measures) {
+  claim @garden.salt.grains.size == old @garden.salt.grains.size + 1
+  claim @garden.salt.total() == (old @garden.salt).total() + total
+
   @garden.add_grain(total, Skin { thickness: 620, has_bubble: true })
   @minerals.push(mineral)
   @add_shape(Shape.skin(x, row, mineral, total))

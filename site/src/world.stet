@@ -27,6 +27,9 @@ pub type World {
   pub readonly time: F64 = 0.0,
   unspent: F32 = 0,
 }
+  // Every grain that has been dropped is sinking or has been planted, with all of its salt.
+  claim @drops.landed_count() == @tubes.garden.salt.grains.size
+  claim @drops.landed_salt() == @tubes.garden.salt.total()
   claim every method { @tubes.garden.salt.follows(old @tubes.garden.salt) }
 
 pub fn World.new(glass: Jar, seed: Int) -> World {
