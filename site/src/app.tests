@@ -137,7 +137,8 @@ test "the panel reads the jar and the tube that's pointed at, which lights up" {
 
   // The sixth grain has only just been let go.
   (landed, sinking) = (garden.salt.tally(), twin(0).drops.falling[0].total)
-  expect tab.texts(css("#jar dd")) == figures(Tally { ..landed, undissolved: landed.undissolved + sinking })
+  expect tab.texts(css("#jar dd"))
+    == figures(Tally { ..landed, undissolved: landed.undissolved + sinking })
   expect tab.count(css("#probe dd")) == 0
 
   wall = tubes.shapes.find_where(shape => shape.at == front_tower(tubes, 4)) else panic("no wall")

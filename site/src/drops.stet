@@ -6,6 +6,8 @@ import ./minerals { Mineral }
 import ./salt { Measures }
 import ./shapes { Shape }
 
+part clear_sand
+
 const gravity: F32 = 160
 const sinking_speed: F32 = 30
 const glass_margin: F32 = 6.5
@@ -56,6 +58,11 @@ pub type Drops {
     every earlier in 0..later { @spots[later].is_clear_of(@spots[earlier]) }
   }
   claim every spot in @spots { spot.x.abs() <= @jar.half_width - glass_margin }
+  // A grain sinks to the spot that it was given, which is never given up.
+  claim every drop in @falling { @spots.has(drop.spot) }
+  claim every method {
+    @spots.size >= old @spots.size and @spots[..old @spots.size] == old @spots
+  }
 
 pub fn Drops.new(glass: Jar, seed: Int) -> Drops {
   Drops { jar: glass, rng: random.stream(seed, 1) }
@@ -74,16 +81,23 @@ pub fn Drops.capacity(self) -> Int { (@jar.half_width * 0.6).to_int_clamped() }
 // Drops a grain above `x`, and returns false if the jar is full. It heads for the nearest row that
 // has ample space, or else for the one with the most.
 pub fn Drops.add(edit self, mineral: Mineral, x: F32) -> Bool {
+  require not x.is_nan()
+  claim never panics
   claim result == (old @count() < @capacity()) and @count() == old @count() + Int(result)
 
-  choices = spots_under(clamp(x, -@reach(), @reach()))
+  choices = spots_under(@within_reach(x))
   @release(mineral, choices.min_by(spot => -min(@space_at(spot), ample_spacing)) else return false)
 }
 
 // Drops a grain on one of the barer patches of sand.
 pub fn Drops.sprinkle(edit self, mineral: Mineral) {
+  claim never panics
+  claim @count() == old @count() + Int(old @count() < @capacity())
+
   var choices = List<Spot>()
   for _ in 0..7 {
+    invariant every spot in choices { spot.x.abs() <= @reach() }
+
     choices.push(Spot { x: shapes.spread(edit @rng) * @reach(), row: @count() % jar.row_count })
   }
 
@@ -93,6 +107,8 @@ pub fn Drops.sprinkle(edit self, mineral: Mineral) {
 fn spots_under(x: F32) -> List<Spot> { List.filled_by(jar.row_count, row => Spot { x, row }) }
 
 fn Drops.reach(self) -> F32 { @jar.half_width - glass_margin }
+
+fn Drops.within_reach(self, x: F32) -> F32 { clamp(x, -@reach(), @reach()) }
 
 // How far it is to the nearest grain in the same row.
 fn Drops.space_at(self, spot: Spot) -> F32 {
@@ -118,14 +134,24 @@ fn Drops.release(edit self, mineral: Mineral, aim: Spot) -> Bool {
 // `aim` itself if it's clear, and otherwise the nearest clear sand in any row. A jar that isn't
 // full has too few grains in its emptiest row to cover it.
 fn Drops.clear_spot_near(self, aim: Spot) -> Spot {
+  require not aim.x.is_nan() and @count() < @capacity()
+  claim never panics
   claim result.x.abs() <= @reach() and every taken in @spots { result.is_clear_of(taken) }
 
-  var choices = [aim] + spots_under(aim.x)
-  for taken in @spots {
+  x = @within_reach(aim.x)
+  var choices = [aim] + spots_under(x)
+  for done, taken in @spots {
+    invariant every row in 0..jar.row_count { choices.has(Spot { x, row }) }
+    invariant every earlier in @spots[..done] {
+      choices.has(earlier.aside(false)) and choices.has(earlier.aside(true))
+    }
+
     choices.push(Spot { ..taken, x: taken.x - sidestep })
     choices.push(Spot { ..taken, x: taken.x + sidestep })
   }
 
+  proof an_unfilled_jar_has_sand(self, x)
+  prove any spot in choices { @is_free(spot) }
   choices.retain(spot => spot.x.abs() <= @reach() and @spots.all(taken => spot.is_clear_of(taken)))
   choices.min_by(spot => (spot.x - aim.x).abs())
     else panic("no clear sand in a jar that isn't full")

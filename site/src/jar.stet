@@ -3,15 +3,20 @@ import shading { Vec2, clamp, sin }
 
 pub const surface_y: F32 = -80
 pub const rim_y: F32 = -94
+const least_half_width: F32 = 28
+const greatest_half_width: F32 = 68
 
 // Grains settle in rows, from 0 at the front. Tubes only meet others in their own row.
 pub const row_count = 3
 pub type Row = Int where 0 <= it < row_count
 
-pub data Jar { half_width: F32 }
+// A narrower jar wouldn't have sand for all of its grains.
+pub data Jar { half_width: F32 } where least_half_width <= half_width <= greatest_half_width
 
 // A jar that suits a picture whose width over its height is `aspect`.
-pub fn Jar.fitting(aspect: F32) -> Jar { Jar { half_width: clamp(aspect * 52 - 5, 28, 68) } }
+pub fn Jar.fitting(aspect: F32) -> Jar {
+  Jar { half_width: clamp(aspect * 52 - 5, least_half_width, greatest_half_width) }
+}
 
 // The sand banks up toward the back, so that every row can be seen.
 pub fn sand_y(x: F32, row: F32) -> F32 {

@@ -113,4 +113,8 @@ fn Shape.is_crowded(self, shapes: [Shape]) -> Bool {
 }
 
 // A random number from -1 to 1.
-pub fn spread(edit rng: Rng) -> F32 { F32(rng.float()) * 2 - 1 }
+pub fn spread(edit rng: Rng) -> F32 {
+  claim -1 <= result <= 1
+
+  F32(rng.float()) * 2 - 1
+}
