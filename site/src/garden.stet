@@ -40,6 +40,7 @@ pub type Garden {
     (parent is none) == (@salt.grains[@salt.built[segment]].home == segment)
   }
   claim every method { @families.inlets[..old @walls.size] == old @families.inlets }
+  claim every method { @keeps_relatives(old self) }
   // Relatives never join, so there's just one way between any two, and a pinch always parts them.
   claim @families.has_no_loops()
   claim every method {
@@ -125,7 +126,7 @@ pub fn Garden.is_cut_off(self, segment: Size) -> Bool {
 }
 
 // Whether two segments are in one section, or would be but for a pinch.
-fn Garden.are_related(self, a: Size, b: Size) -> Bool {
+pub fn Garden.are_related(self, a: Size, b: Size) -> Bool {
   require a < @walls.size and b < @walls.size
   claim never panics
 
@@ -144,6 +145,21 @@ spec fn Garden.is_pinched_from(self, segment: Size, grain: Size) -> Bool {
 // How many measures of one grain's salt are dissolved in the section that a segment is part of.
 spec fn Garden.salt_from(self, grain: Size, segment: Size) -> Int {
   @salt.motes.count(mote => mote.grain == grain and @section_of(mote.at) == @section_of(segment))
+}
+
+// Whether nothing has happened since `earlier` but that tubes have joined.
+pub spec fn Garden.differs_only_by_joins(self, earlier: Garden) -> Bool {
+  identical(@salt, earlier.salt)
+    and @plumbing.inlets == earlier.plumbing.inlets
+    and @keeps_relatives(earlier)
+}
+
+pub spec fn Garden.keeps_relatives(self, earlier: Garden) -> Bool {
+  @walls.size >= earlier.walls.size and every a in 0..earlier.walls.size {
+    every b in 0..earlier.walls.size {
+      if earlier.are_related(a, b) { @are_related(a, b) }
+    }
+  }
 }
 
 // Whether all of the tubes are as they were, but for the sections that `a` and `b` were in.

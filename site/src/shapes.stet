@@ -68,6 +68,8 @@ pub fn sprout(
   glass: Jar,
   edit rng: Rng,
 ) -> Shape? {
+  claim if result is some(shape) { shape.parent == leak and shape.row == shapes[leak].row }
+
   parent = shapes[leak]
   girth = try parent.next_girth(wall, mineral)
   radius = girth * (1 + mineral.knobs * (spread(edit rng) + F32(rng.float()).powi(8) * 1.5))

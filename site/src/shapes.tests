@@ -33,3 +33,12 @@ test "a leaning tip of any mineral climbs faster with a bubble, and a drooping o
   expect mean_rise(level, bubbled, mineral) > mean_rise(level, plain, mineral) * 1.5
   expect mean_rise(drooping, bubbled, mineral) > 0 and mean_rise(drooping, plain, mineral) < 0
 }
+
+test "two segments touch if they're in one row, and at most a hair apart" {
+  first = Shape { ..tip(0), radius: 2 }
+  offsets = [vec2(0, 0), vec2(3, 0), vec2(0, -3.2), vec2(0, -3.3), vec2(-2.4, 2.4)]
+  others = offsets.map(offset => Shape { ..first, at: first.at + offset, radius: 1 })
+  expect others.map(other => first.touches(other)) == [true, true, true, false, false]
+  expect others.all(other => other.touches(first) == first.touches(other))
+  expect not first.touches(Shape { ..first, row: 1 })
+}

@@ -26,6 +26,18 @@ pub type Tubes {
   events: List<Event> = [],
   rng: Rng,
 }
+  claim @shapes.size == @garden.walls.size and @minerals.size == @garden.salt.grains.size
+  // A segment only opens into the one that it's drawn growing from, and into tubes that it touches.
+  claim every segment, inlet in @garden.plumbing.inlets {
+    inlet is none or inlet == @shapes[segment].parent
+  }
+  claim every join in @garden.plumbing.joins { @shapes[join.a].touches(@shapes[join.b]) }
+  // Any two that touch are in one section, unless a pinch has parted them.
+  claim every later, shape in @shapes {
+    every earlier in 0..later {
+      if shape.touches(@shapes[earlier]) { @garden.are_related(later, earlier) }
+    }
+  }
   claim every method { @garden.salt.follows(old @garden.salt) }
   claim every method except [plant] {
     @garden.salt.grains.size == old @garden.salt.grains.size
@@ -46,7 +58,7 @@ pub fn Tubes.plant(edit self, mineral: Mineral, x: F32, row: Row, total: Measure
 
   @garden.add_grain(total, Skin { thickness: 620, has_bubble: true })
   @minerals.push(mineral)
-  @add_shape(Shape.skin(x, row, mineral, total))
+  place(Shape.skin(x, row, mineral, total), edit @shapes, edit @garden, edit @events)
 }
 
 pub fn Tubes.prick(edit self, segment: Size, needle: Vec2) {
@@ -88,7 +100,7 @@ fn Tubes.burst_if_ready(edit self, section: Size) {
   if has_grown {
     @shapes[leak].has_child = true
     @events.push(:grew(@shapes.size))
-    @add_shape(shape)
+    place(shape, edit @shapes, edit @garden, edit @events)
   }
 }
 
@@ -103,11 +115,33 @@ fn new_skin(split: Wall, mineral: Mineral, shape: Shape, edit rng: Rng) -> Skin 
 }
 
 // Places the garden's newest segment, which joins any other tube that it touches.
-fn Tubes.add_shape(edit self, shape: Shape) {
-  newest = @shapes.size
-  for segment, other in @shapes {
-    if shape.touches(other) and @garden.join(newest, segment) { @events.push(:joined(newest)) }
+fn place(shape: Shape, edit placed: List<Shape>, edit garden: Garden, edit events: List<Event>) {
+  require garden.walls.size == placed.size + 1
+  claim identical(placed, old placed + [shape])
+  claim garden.differs_only_by_joins(old garden)
+  claim every join in garden.plumbing.joins {
+    (old garden).plumbing.joins.has(join)
+      or (join.a == old placed.size and join.b < join.a and shape.touches(placed[join.b]))
   }
 
-  @shapes.push(shape)
+  claim every segment, other in old placed {
+    if shape.touches(other) { garden.are_related(old placed.size, segment) }
+  }
+
+  newest = placed.size
+  for segment, other in placed {
+    invariant garden.differs_only_by_joins(old garden)
+    invariant every join in garden.plumbing.joins {
+      (old garden).plumbing.joins.has(join)
+        or (join.a == newest and join.b < newest and shape.touches(placed[join.b]))
+    }
+
+    invariant every seen in 0..segment {
+      if shape.touches(placed[seen]) { garden.are_related(newest, seen) }
+    }
+
+    if shape.touches(other) and garden.join(newest, segment) { events.push(:joined(newest)) }
+  }
+
+  placed.push(shape)
 }
