@@ -1,3 +1,5 @@
+import shading { vec2 }
+
 const small_jar = Jar { half_width: 30 }
 
 fn run(edit tubes: Tubes, seconds: Int) {
@@ -44,6 +46,54 @@ test "salt flows through a join, into the other grain's tubes" {
   salt = tubes.garden.salt
   expect salt.motes.any(mote => salt.built[mote.at] != mote.grain)
   expect salt.motes.all(mote => tubes.shapes[mote.at].touches(tubes.shapes[mote.came_from]))
+}
+
+// Runs one tick, and expects one split in each section that's ready, at its most overloaded wall.
+// Returns how many there were. A join can change a pressure partway through, so that's left out.
+fn expect_splits(edit tubes: Tubes) -> Int {
+  var ripe = copy tubes.garden
+  ripe.tick()
+  tubes.tick()
+  after = tubes.garden
+  if after.plumbing.joins.size > ripe.plumbing.joins.size { return 0 }
+
+  var worst = List.filled(ripe.walls.size, 0), splits = List.filled(ripe.walls.size, List<Int>())
+  for segment, wall in ripe.walls {
+    section = ripe.section_of(segment)
+    excess = ripe.pressure_at(segment) - ripe.strength_at(segment)
+    worst[section] = max(worst[section], excess)
+    has_sprouted = after.plumbing.inlets[ripe.walls.size..].has(segment)
+    if has_sprouted or after.walls[segment] != wall { splits[section].push(excess) }
+  }
+
+  for section, excess in worst {
+    expect if excess > 0 { splits[section] == [excess] } else { splits[section].is_empty() }
+  }
+
+  worst.count(excess => excess > 0)
+}
+
+type Meddling = prick(u8) | pinch(u8) | leave_alone
+
+test "whatever is pricked or pinched, each section bursts as soon as it's ready, and only then" (
+  meddlings: [Meddling; 6],
+  seed: u8,
+) {
+  set_time_limit(120s)
+  var tubes = Tubes(small_jar, seed), splits = 0
+  tubes.plant(:iron, -3.2, 0, 40)
+  tubes.plant(:cobalt, 3.2, 0, 40)
+  tubes.plant(:copper, 0, 1, 12)
+  for meddling in meddlings {
+    for _ in 0..3 * ticks_per_second { splits += expect_splits(edit tubes) }
+    match meddling {
+      :prick(nth) => tubes.prick(nth % tubes.shapes.size, vec2(0, -50))
+      :pinch(nth) => tubes.pinch(nth % tubes.shapes.size)
+      :leave_alone => {}
+    }
+  }
+
+  expect splits > 20
 }
 
 // The wall that split, the new one, and how steeply that grew, from -1 to 1 for straight up.
