@@ -1,8 +1,8 @@
 import shading { vec2 }
 import test_tabs { becomes_true, css, open_tab, wait }
 import ./helpers {
-  blueness, brightness, color_at, figures, front_tower, hue, in_view, open_empty_jar, open_jar,
-  point_at, redraw, touch, twin,
+  blueness, brightness, color_at, drag, figures, front_tower, hue, in_view, open_empty_jar,
+  open_jar, point_at, reading_at, redraw, spread_fingers, touch, twin,
 }
 import ./jar { Jar }
 import ./minerals { Mineral }
@@ -213,6 +213,70 @@ test "a touch lands on what's under it when the jar is magnified" {
   tab.click("Zoom out")
   redraw(tab)
   expect brightness(tab, wall) < 100
+}
+
+test "a drag moves a magnified jar with the pointer, as far as its edge, and drops no grain" {
+  set_time_limit(20m)
+  tab = open_jar()
+  (wall, middle, shift) = (front_tower(twin(0).tubes, 7), vec2(0, -44), vec2(-12, -18))
+  tab.click("Pause")
+  reading = reading_at(tab, wall)
+  drag(tab, middle, middle + shift)
+  expect reading.size == 5 and reading_at(tab, wall) == reading
+
+  tab.click("Zoom in")
+  moved = middle + (wall - middle) * 2 + shift
+  expect reading_at(tab, moved) != reading
+  drag(tab, middle, middle + shift)
+  expect reading_at(tab, moved) == reading
+  tab.hover(css("h1"))
+  redraw(tab)
+  expect hue(color_at(tab, moved - vec2(1.8, 0))) == "blue"
+
+  // The bottom of the whole view, which is at 12, stops at the bottom of the picture.
+  drag(tab, vec2(0, 0), vec2(0, -95))
+  expect reading_at(tab, vec2(moved.x, 12 + (wall.y - 12) * 2)) == reading
+  expect tab.is_visible("6 of 28 grains")
+}
+
+test "two fingers zoom about the point between them, within limits, and drop no grain" {
+  set_time_limit(20m)
+  tab = open_jar()
+  wall = front_tower(twin(0).tubes, 7)
+  between = wall + vec2(-4, 3)
+  tab.click("Pause")
+  reading = reading_at(tab, wall)
+  spread_fingers(tab, between, 4, 12)
+  expect reading.size == 5 and reading_at(tab, between + (wall - between) * 3) == reading
+  expect reading_at(tab, wall) != reading
+
+  spread_fingers(tab, between, 4, 12)
+  expect tab.is_disabled("Zoom in")
+  spread_fingers(tab, between, 12, 1)
+  expect tab.is_disabled("Zoom out") and reading_at(tab, wall) == reading
+  expect tab.is_visible("6 of 28 grains")
+}
+
+test "the wheel zooms in and out" {
+  set_time_limit(20m)
+  tab = open_jar()
+  tab.click("Pause")
+  tab.scroll_by(css("canvas"), 0, -300)
+  expect not tab.is_disabled("Zoom out")
+  tab.scroll_by(css("canvas"), 0, 400)
+  expect tab.is_disabled("Zoom out")
+}
+
+test "a touch that's interrupted drops no grain, and the next tap does" {
+  set_time_limit(20m)
+  tab = open_empty_jar()
+  tab.finger_down(css("canvas"), 280, 250, finger: 2)
+  tab.cancel_touch()
+  wait(500ms)
+  expect tab.is_visible("0 of 28 grains")
+  tab.tap(css("canvas"))
+  wait(500ms)
+  expect tab.is_visible("1 of 28 grains")
 }
 
 test "a jar that's left alone starts over, and one that has been touched is kept" {

@@ -34,8 +34,31 @@ pub fn redraw(tab: BrowserTab) {
   tab.set_gpu_drawing(false)
 }
 
+fn pixel_of(at: Vec2) -> (F64, F64) { (F64(280 + at.x * 5), F64(500 + at.y * 5)) }
+
 pub fn point_at(tab: BrowserTab, at: Vec2) {
-  tab.point_at(css("canvas"), F64(280 + at.x * 5), F64(500 + at.y * 5))
+  (x, y) = pixel_of(at)
+  tab.point_at(css("canvas"), x, y)
+}
+
+pub fn drag(tab: BrowserTab, from: Vec2, to: Vec2) {
+  point_at(tab, from)
+  tab.pointer_down()
+  point_at(tab, from.mix(to, 0.5))
+  point_at(tab, to)
+  tab.pointer_up()
+}
+
+// Puts two fingers on either side of `middle`, and slides each from one distance from it to
+// another.
+pub fn spread_fingers(tab: BrowserTab, middle: Vec2, from: F64, to: F64) {
+  (x, y) = pixel_of(middle)
+  tab.finger_down(css("canvas"), x - from * 5, y, finger: 1)
+  tab.finger_down(css("canvas"), x + from * 5, y, finger: 2)
+  tab.finger_move(css("canvas"), x - to * 5, y, finger: 1)
+  tab.finger_move(css("canvas"), x + to * 5, y, finger: 2)
+  tab.finger_up(finger: 1)
+  tab.finger_up(finger: 2)
 }
 
 pub fn touch(tab: BrowserTab, at: Vec2) {
@@ -82,7 +105,15 @@ pub fn front_tower(tubes: Tubes, nth: Int) -> Vec2 {
 // ## What's there
 
 pub fn color_at(tab: BrowserTab, at: Vec2) -> TestColor {
-  tab.color_at(css("canvas"), F64(280 + at.x * 5), F64(500 + at.y * 5))
+  (x, y) = pixel_of(at)
+  tab.color_at(css("canvas"), x, y)
+}
+
+// The panel's figures for the wall at a place, which tell one wall from another without drawing.
+pub fn reading_at(tab: BrowserTab, at: Vec2) -> List<Text> {
+  point_at(tab, at)
+  wait(500ms)
+  tab.texts(css("#probe dd"))
 }
 
 pub fn hue(color: TestColor) -> Str {
