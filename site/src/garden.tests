@@ -84,6 +84,18 @@ test "a join and a burst leave the pressure in another tube alone" {
   expect [0, 1, 2, 3].map(segment => garden.pressure_at(segment)) == [113, 220, 113, 113]
 }
 
+test "joined tubes each build with their own grain's salt, for as long as there's some" {
+  var garden = Garden()
+  for _ in 0..2 { plant(edit garden, 400) }
+  expect garden.join(0, 1)
+  for _ in 0..4 {
+    garden.prick(1)
+    expect burst_next(edit garden, 0, Skin { thickness: 400 }) == 1
+  }
+
+  expect garden.salt.built[2..] == [1, 1, 1, 0]
+}
+
 test "a prick diverts the next burst from the tip to an old wall" {
   var garden = short_tube()
   garden.prick(0)

@@ -15,6 +15,21 @@ test "a probe says whether a tube is alone, joined, pinched off or spent" {
   expect status(grown, 0) == "No salt inside"
 }
 
+test "a probe reads the salt of the grain that built the wall, even where tubes have joined" {
+  var grown = Tubes(Jar { half_width: 30 }, 1)
+  grown.plant(:copper, 10, 0, 30)
+  grown.plant(:nickel, 14, 0, 45)
+  for _ in 0..2000 { grown.tick() }
+  probes = List.filled_by(grown.shapes.size, segment => probe(grown, segment))
+  for (mineral, total) in [(Mineral.copper, 30), (:nickel, 45)] {
+    of_mineral = probes.filter(found => found.mineral == mineral)
+    expect of_mineral.size == total
+    expect of_mineral.all(
+      found => found.salt == Tally { undissolved: 0, in_tubes: 0, in_walls: total }
+    )
+  }
+}
+
 test "a grain's salt counts as undissolved from the moment that it's dropped" {
   var world = World(Jar.fitting(1), 1)
   for _ in 0..10 { expect world.drop(:copper, 0) }

@@ -43,6 +43,33 @@ test "a touch that comes to nothing says why" {
   expect Tool.grain(:iron).apply(edit world, at) == "The jar is full. Start a new one to grow more."
 }
 
+test "a touch lands on the tube in front, or else on the nearest that it just missed" {
+  var grown = Tubes(Jar { half_width: 30 }, 1)
+  grown.plant(:iron, 0, 1, 30)
+  grown.plant(:copper, 0, 0, 30)
+  (behind, in_front) = (grown.shapes[0].at, grown.shapes[1].at)
+  overlap = in_front - vec2(0, 2.5)
+  expect grown.shapes[0].gap_to(overlap) < grown.shapes[1].gap_to(overlap) < 0
+  places = [overlap, behind, behind + vec2(5.5, 0), in_front + vec2(5.5, 0), in_front + vec2(6, 0)]
+  expected: List<Size?> = [1, 0, 0, 1, none]
+  expect places.map(at => Tool.needle.target(grown, at)) == expected
+
+  // A skin grew from nothing, so there's nothing to pinch it from.
+  expect Tool.tweezers.target(grown, in_front) is none
+}
+
+test "a pinch says so if the part above it still has another grain to draw on" {
+  var world = World(Jar { half_width: 30 }, 1)
+  places: List<F32> = [-3.2, 3.2, 3.2, 3.2]
+  for x in places { expect world.drop(:iron, x) }
+  world.step(40)
+  pipes = world.tubes.garden.plumbing
+  joined = pipes.joins.first_where(join => pipes.inlets[join.a] is not none) else panic("no join")
+  at = world.tubes.shapes[joined.a].at
+  expect Tool.tweezers.apply(edit world, at)
+    == "That part has joined another grain's tubes, so it now draws on those alone."
+}
+
 data Touch { tool: Tool, x: i8, height: u8, tenths_later: u8 }
 
 test "whatever people do, openings are only where tubes touch, and there's no way around a pinch" (

@@ -27,6 +27,17 @@ test "tubes stay in the water, however much salt there is" (seed: u8) {
   expect tubes.shapes.all(shape => shape.at.x.abs() < 30 and -80 < shape.at.y < -9)
 }
 
+test "a prick starts a tube that's too narrow to leak by itself" {
+  var tubes = Tubes(small_jar, each(0..4))
+  tubes.plant(:nickel, 0, 0, 120)
+  tubes.shapes[0].girth = 0.5
+  run(edit tubes, 20)
+  expect tubes.shapes.size == 1 and tubes.garden.salt_around(0) > 0
+  tubes.prick(0, vec2(5, -10))
+  run(edit tubes, 20)
+  expect tubes.shapes.size > 10
+}
+
 test "tubes that touch join, but only within a row" {
   var tubes = Tubes(small_jar, 1)
   tubes.plant(:iron, -3.2, 0, 150)

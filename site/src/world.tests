@@ -18,6 +18,12 @@ test "a bubble that gets away rises to the surface, and in the end the water is 
   expect world.looks.all(look => look.strain < 0.01)
 }
 
+test "a jar of any width adds its own grains until it's half full" {
+  var world = World.sown(Jar.fitting(each(0.1, 0.8, 10)), 1)
+  world.step(200)
+  expect world.drops.count() == world.drops.capacity().ceil_div(2)
+}
+
 // ## Grains that are dropped on one spot
 
 // A new jar, 30 seconds after the first of some grains that came `seconds_apart`.
