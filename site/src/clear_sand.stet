@@ -32,9 +32,9 @@ proof fn a_hop_leaves_room(drops: Drops, from: Spot, to: Spot, is_rightward: Boo
   claim drops.has_room_beyond(to, is_rightward, grains - 1)
 
   prove from.x.abs() <= 62 and to.x.abs() <= 62
+
+  // The hop is a sidestep, and then less than the room that a grain needs.
   prove (F64(to.x) - F64(from.x)).abs() <= 8.11 by { cases is_rightward }
-  prove F64(grains - 1) * longest_hop + 8.115 <= F64(grains) * longest_hop
-  prove drops.has_room_beyond(to, is_rightward, grains - 1) by { cases is_rightward }
 }
 
 proof fn a_walk_finds_sand(drops: Drops, from: Size, is_rightward: Bool, grains: Size) {

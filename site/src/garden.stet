@@ -195,10 +195,11 @@ pub fn Garden.weak_spot(self, section: Size) -> Size? {
 
   var weakest: Size? = none, least_strength: Int = @pressures[section]
   for segment in section..@walls.size {
-    // The search starts from the pressure, so it only finds a wall that's weaker than that, and it
-    // never passes over a weaker one.
+    // The search starts from the pressure, so it only finds a wall that's weaker than that.
     invariant least_strength
       == (if weakest is some(spot) { @strength_at(spot) } else { @pressures[section] })
+
+    // It never passes over a weaker one.
     invariant every seen in 0..segment {
       @section_of(seen) != section or @strength_at(seen) >= least_strength
     }

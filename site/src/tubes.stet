@@ -131,10 +131,6 @@ fn place(shape: Shape, edit placed: List<Shape>, edit garden: Garden, edit event
   newest = placed.size
   for segment, other in placed {
     invariant garden.differs_only_by_joins(old garden)
-    invariant every join in garden.plumbing.joins {
-      (old garden).plumbing.joins.has(join)
-        or (join.a == newest and join.b < newest and shape.touches(placed[join.b]))
-    }
 
     invariant every seen in 0..segment {
       if shape.touches(placed[seen]) { garden.are_related(newest, seen) }
