@@ -151,7 +151,16 @@ fn Drops.clear_spot_near(self, aim: Spot) -> Spot {
   }
 
   proof an_unfilled_jar_has_sand(self, x)
-  prove any spot in choices { @is_free(spot) }
+  prove every row in 0..jar.row_count {
+    if @is_free(Spot { x, row }) { choices.any(spot => @is_free(spot)) }
+  }
+
+  prove every taken in @spots {
+    if @is_free(taken.aside(false)) or @is_free(taken.aside(true)) {
+      choices.any(spot => @is_free(spot))
+    }
+  }
+
   choices.retain(spot => spot.x.abs() <= @reach() and @spots.all(taken => spot.is_clear_of(taken)))
   choices.min_by(spot => (spot.x - aim.x).abs())
     else panic("no clear sand in a jar that isn't full")

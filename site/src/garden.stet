@@ -28,7 +28,30 @@ pub type Garden {
 }
   claim @walls.size == @pressures.size == @plumbing.inlets.size == @salt.built.size
   claim @families.inlets.size == @walls.size
+  // Salt only goes one way, and only a new grain brings more.
+  claim every method { @salt.follows(old @salt) }
+  claim every method except [add_grain] {
+    @salt.grains.size == old @salt.grains.size and @salt.total() == (old @salt).total()
+  }
+  // Apart from a grain's skin, every segment comes from a burst.
+  claim every method except [add_grain, burst] { @walls.size == old @walls.size }
+  // Walls all age by one clock, and nothing else changes one but a burst or a needle.
   claim every wall in @walls { wall.formed_at <= @now }
+  claim every method except [tick] { @now == old @now }
+  claim every method except [burst, prick] { @walls[..old @walls.size] == old @walls }
+  claim every method {
+    every segment, wall in @walls {
+      wall.formed_at
+        == (if segment < old @walls.size { (old @walls)[segment].formed_at } else { @now })
+    }
+  }
+  // Only osmosis, a burst or a join changes a pressure.
+  claim every method except [tick, burst, join] {
+    every segment in 0..old @walls.size { @pressure_at(segment) == (old self).pressure_at(segment) }
+  }
+  // Only a pinch closes an opening, and only a join adds one between tubes.
+  claim every method except [pinch] { @plumbing.inlets[..old @walls.size] == old @plumbing.inlets }
+  claim every method except [join] { @plumbing.joins == old @plumbing.joins }
   // The families have the plumbing's openings, and any others are inlets that have been pinched.
   claim @families.joins == @plumbing.joins
   claim every segment, inlet in @plumbing.inlets {
@@ -41,7 +64,10 @@ pub type Garden {
   }
   claim every method { @families.inlets[..old @walls.size] == old @families.inlets }
   claim every method { @keeps_relatives(old self) }
-  // Relatives never join, so there's just one way between any two, and a pinch always parts them.
+  // A section is all of one family, and a grain's salt stays in its own.
+  claim every segment, section in @plumbing.sections { @are_related(segment, section) }
+  claim every mote in @salt.motes { @are_related(mote.at, @salt.grains[mote.grain].home) }
+  // Relatives never join, so there's just one way between any two, and a pinch parts them for good.
   claim @families.has_no_loops()
   claim every method {
     every a in 0..old @walls.size {
@@ -50,11 +76,6 @@ pub type Garden {
       }
     }
   }
-  // Only a pinch closes an opening, and only a join adds one between tubes.
-  claim every method except [pinch] { @plumbing.inlets[..old @walls.size] == old @plumbing.inlets }
-  claim every method except [join] { @plumbing.joins == old @plumbing.joins }
-  claim every segment, section in @plumbing.sections { @are_related(segment, section) }
-  claim every mote in @salt.motes { @are_related(mote.at, @salt.grains[mote.grain].home) }
   // Whatever happens, a section that's pinched off from a grain stays so, and gets no more of its
   // salt.
   claim every method {
@@ -65,25 +86,6 @@ pub type Garden {
             and @salt_from(grain, segment) <= (old self).salt_from(grain, segment)
         }
       }
-    }
-  }
-  claim every method { @salt.follows(old @salt) }
-  claim every method except [add_grain] {
-    @salt.grains.size == old @salt.grains.size and @salt.total() == (old @salt).total()
-  }
-  // Apart from a grain's skin, every segment comes from a burst.
-  claim every method except [add_grain, burst] { @walls.size == old @walls.size }
-  // Only osmosis, a burst or a join changes a pressure.
-  claim every method except [tick, burst, join] {
-    every segment in 0..old @walls.size { @pressure_at(segment) == (old self).pressure_at(segment) }
-  }
-  // Walls all age by one clock, and nothing else changes one but a burst or a needle.
-  claim every method except [tick] { @now == old @now }
-  claim every method except [burst, prick] { @walls[..old @walls.size] == old @walls }
-  claim every method {
-    every segment, wall in @walls {
-      wall.formed_at
-        == (if segment < old @walls.size { (old @walls)[segment].formed_at } else { @now })
     }
   }
 
@@ -147,13 +149,14 @@ spec fn Garden.salt_from(self, grain: Size, segment: Size) -> Int {
   @salt.motes.count(mote => mote.grain == grain and @section_of(mote.at) == @section_of(segment))
 }
 
-// Whether nothing has happened since `earlier` but that tubes have joined.
+// Whether the salt and the inlets are as they were, as they are after any number of joins.
 pub spec fn Garden.differs_only_by_joins(self, earlier: Garden) -> Bool {
   identical(@salt, earlier.salt)
     and @plumbing.inlets == earlier.plumbing.inlets
     and @keeps_relatives(earlier)
 }
 
+// Whether all the segments that were related still are.
 pub spec fn Garden.keeps_relatives(self, earlier: Garden) -> Bool {
   @walls.size >= earlier.walls.size and every a in 0..earlier.walls.size {
     every b in 0..earlier.walls.size {
@@ -396,7 +399,7 @@ pub fn Garden.prick(edit self, segment: Size) {
 // Closes a segment off from the one that it grew from.
 pub fn Garden.pinch(edit self, segment: Size) {
   claim @plumbing.inlets == (old @plumbing.inlets).with_item_at(segment, none)
-  claim identical(@families, old @families)
+  claim identical(@families, old @families) and identical(@salt, old @salt)
   claim if old @plumbing.inlets[segment] is some(stump) { @are_parted(segment, stump) }
 
   // Whatever loses its way through to a grain counts as pinched from it, and so gets no more salt.

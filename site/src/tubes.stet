@@ -38,6 +38,7 @@ pub type Tubes {
       if shape.touches(@shapes[earlier]) { @garden.are_related(later, earlier) }
     }
   }
+  // Salt only goes one way, and only planting brings more.
   claim every method { @garden.salt.follows(old @garden.salt) }
   claim every method except [plant] {
     @garden.salt.grains.size == old @garden.salt.grains.size

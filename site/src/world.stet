@@ -30,6 +30,7 @@ pub type World {
   // Every grain that has been dropped is sinking or has been planted, with all of its salt.
   claim @drops.landed_count() == @tubes.garden.salt.grains.size
   claim @drops.landed_salt() == @tubes.garden.salt.total()
+  // Nothing that happens in the jar takes salt back out of a wall, or changes a grain's total.
   claim every method { @tubes.garden.salt.follows(old @tubes.garden.salt) }
 
 pub fn World.new(glass: Jar, seed: Int) -> World {
