@@ -24,22 +24,33 @@ Left alone, the jar adds its own grains until it's half full, and starts over on
 ## What's proved
 These hold for any order of drops, bursts, joins, pricks and pinches. A *section* is all the tube that liquid can pass between.
 
-- **Each grain's salt is undissolved, inside the tubes or built into walls,** and the three always add up to what it began with (salt.stet).
-- **A tube bursts where pressure most exceeds wall strength.** A wall only splits if the pressure is over its strength, and by no less than anywhere else in its section. The search finds that wall whenever there is one. Apart from a grain's skin, new tube only forms at such a split (garden.stet).
-- **Tubes that join share their pressure.** It's the same on both sides of every opening, and a join leaves it between the two that they had (garden.stet). The sections are exactly the parts that openings connect (plumbing.stet).
-- **A pinched-off section gets no more salt from its grain.** Once a pinch has parted them, they stay parted, and the amount of that grain's salt dissolved in the section never rises (garden.stet).
-- **Young skin is weakest,** of walls that are equally thick and have no bubble or hole, until it has fully hardened. A bubble weakens its wall, and a pricked wall holds nothing (walls.stet).
-- **No grain is given a spot on top of another, or outside the glass,** and none is refused until the jar is full (drops.stet). Each drop checks its spot, and would panic if it found no clear sand. That there always is some is only tested.
+- **Each grain's salt is undissolved, inside the tubes or built into walls,** and the three always add up to what it began with. That total never changes, dissolved salt never turns back into crystal, and salt in a wall stays in that wall (salt.stet, and again for the whole jar in world.stet).
+  - The panel's three figures for the jar add up to the salt of all the grains that it counts, sinking or landed (readings.stet). Showing them, and which grain a probe reads, are only tested.
+- **A tube bursts where pressure most exceeds wall strength.** A wall only splits if the pressure is over its strength, and by no less than anywhere else in its section. The search finds that wall whenever there is one. Apart from a grain's skin, new tube only forms at such a split, and from that section's own salt. A burst lowers its section's pressure, and changes no other pressure and no other wall (garden.stet).
+  - That every section is searched on every tick is only tested.
+- **Tubes that join share their pressure.** It's the same on both sides of every opening. A join sets it to the mean of the two by volume (counted in segments, and rounded down), and leaves every other section's alone. Besides that and a burst, only osmosis changes a pressure: it rises to its limit in a section that has salt, and falls to nothing in one that has none (garden.stet). The sections are exactly the parts that openings connect (plumbing.stet).
+  - Tubes only join where they touch, and any two that touch are one section unless a pinch has parted them (tubes.stet). How near counts as touching is only tested.
+- **A pinched-off section gets no more salt from its grain.** A pinch always parts its two sides, since tubes never form a loop, and they stay parted. In whatever it cuts off from a grain, the amount of that grain's dissolved salt never rises again. That goes for the grain that it grew from, and for any that it had joined. A pinch moves no salt, and leaves other sections as they were (garden.stet, with the longer proofs in dyes.stet).
+  - That the tweezers pinch the segment that was touched is only tested.
+- **Young skin is weakest,** of walls that are equally thick and have no bubble or hole, until it has fully hardened. A bubble weakens its wall, and a pricked wall holds nothing (walls.stet). A wall's age counts from when it formed, so of two such walls in a section the older doesn't burst first (garden.stet). Thickness is partly chance, so an old, thin wall can burst before a young, thick one.
+- **A bubble sets its tip's course upward,** even if the tip was heading straight down, unless the wall has been pricked (shapes.stet).
+  - The new segment wanders from that course by chance, and to get around things. So that tips with bubbles really do climb is only tested, as is the proof's premise that a heading is about one unit long at most.
+- **No grain is given a spot on top of another, or outside the glass,** and none is refused until the jar is full. A jar that isn't full always has clear sand, so a drop never panics (drops.stet, with the longer proof in clear_sand.stet).
+  - That a grain's skin forms at its spot is only tested.
+
+Two things are checked at run time, and would panic: that a jar's width is within its limits, and that a drop's place is a number. So are indexes and overflow, where the compiler hasn't ruled them out. A claim is about calls that return, apart from the one that a drop never panics.
 
 ## What's only tested
-- That tubes do grow: grains dissolve, pressure builds, ready sections are burst, and a lone grain ends up as a tower.
+Besides what's named above:
+
+- That tubes do grow: grains dissolve, salt flows along the tubes and through joins, and a lone grain ends up as a tower.
+- That a bubble turns a tip further upward than it would go alone, at every degree of heading. In growing towers of each mineral, bubbles ride on from tip to tip, and those tips climb more steeply.
 - That every grain with open water above it gets a tube, its own or a joined one, at any pace of dropping, and that grains from one spot build at least nine tenths of their salt into walls.
 - That a grain lands under the touch if the sand there is clear, and otherwise drifts to its spot without a jump.
-- That a pinch always parts its two sides, with no other way round.
-- All of the geometry: tubes stay in the water, join where they touch, and branch on the needle's side.
-- The page. Tests with a GPU look in the picture for the jar, each mineral's tubes, grains, dissolved salt, swelling, bursts, bubbles, joins, holes and clips, read back the panel's figures, and measure its bars against them.
+- The rest of the geometry: tubes stay in the water and branch on the needle's side, a prick starts a tube that was too narrow, and a touch lands on the tube in front.
+- The page. Tests with a GPU look in the picture for the jar, each mineral's tubes, grains, dissolved salt, swelling, bursts, bubbles, joins, holes and clips, read back the panel's figures, and measure its bars against them. They also drag, zoom by two fingers and turn the wheel.
 
-The lighting was only judged by eye. Dragging and two-finger zoom have no test, and it has only been run on a software GPU.
+The lighting was only judged by eye. It has only been run on a software GPU, and with simulated fingers.
 
 ## The code
 It's all in site/src.
@@ -47,6 +58,7 @@ It's all in site/src.
 | Part | Modules |
 |-|-|
 | The rules, in whole numbers | garden, which is built on salt, plumbing and walls |
+| Longer proofs | dyes, clear_sand |
 | Shape and growth | tubes, shapes, flow, minerals, jar |
 | Time and play | world, drops, effects, tools, readings, caretaker |
 | What to draw | picture, strokes, props |

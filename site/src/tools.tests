@@ -84,6 +84,9 @@ test "whatever people do, openings are only where tubes touch, and there's no wa
 
   (placed, pipes) = (world.tubes.shapes, world.tubes.garden.plumbing)
   expect placed.size == pipes.inlets.size
+
+  // The proof about bubbles takes this for granted.
+  expect placed.all(shape => shape.heading.length() <= 1.01)
   expect pipes.joins.all(join => placed[join.a].touches(placed[join.b]))
   for segment, inlet in pipes.inlets {
     if inlet is some(from) { expect placed[segment].touches(placed[from]) }
