@@ -291,6 +291,15 @@ test "a jar that's left alone starts over, and one that has been touched is kept
   expect becomes_true(60s, () => not tab.is_visible("14 of 28 grains")) == not is_touched
 }
 
+test "a garden that someone has zoomed in on with two fingers is kept" {
+  set_time_limit(20m)
+  tab = open_jar()
+  tab.click("Fast")
+  wait(30s)
+  spread_fingers(tab, vec2(0, -40), 4, 12)
+  expect not becomes_true(60s, () => not tab.is_visible("14 of 28 grains"))
+}
+
 test "a grain's skin swells before it first bursts" {
   set_time_limit(20m)
   tab = open_empty_jar()
