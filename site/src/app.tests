@@ -279,25 +279,32 @@ test "a touch that's interrupted drops no grain, and the next tap does" {
   expect tab.is_visible("1 of 28 grains")
 }
 
-test "a jar that's left alone starts over, and one that has been touched is kept" {
+type Handling = left_alone | tap | pause | drag | two_fingers | wheel | zoom_button
+
+test "a jar that's left alone starts over, and one that has been handled in any way is kept" {
   set_time_limit(20m)
   tab = open_jar()
-  is_touched = each(false, true)
+  handling = each(Handling.all)
   tab.click("Look")
-  if is_touched { touch(tab, vec2(0, -50)) }
+  match handling {
+    :left_alone => {}
+    :tap => touch(tab, vec2(0, -50))
+    :pause => {
+      tab.click("Pause")
+      wait(500ms)
+      tab.click("Pause")
+    }
+    :drag => drag(tab, vec2(0, -40), vec2(10, -30))
+    :two_fingers => spread_fingers(tab, vec2(0, -40), 4, 12)
+    :wheel => tab.scroll_by(css("canvas"), 0, -300)
+    :zoom_button => tab.click("Zoom in")
+  }
+
   tab.click("Fast")
   wait(30s)
   expect tab.is_visible("14 of 28 grains")
-  expect becomes_true(60s, () => not tab.is_visible("14 of 28 grains")) == not is_touched
-}
-
-test "a garden that someone has zoomed in on with two fingers is kept" {
-  set_time_limit(20m)
-  tab = open_jar()
-  tab.click("Fast")
-  wait(30s)
-  spread_fingers(tab, vec2(0, -40), 4, 12)
-  expect not becomes_true(60s, () => not tab.is_visible("14 of 28 grains"))
+  has_started_over = becomes_true(60s, () => not tab.is_visible("14 of 28 grains"))
+  expect has_started_over == (handling == :left_alone)
 }
 
 test "a grain's skin swells before it first bursts" {
