@@ -80,6 +80,7 @@ fn show(world: World, canvas: HTMLCanvasElement, camera: Camera2d, lamp: F32) {
 fn answer(request: Request, edit world: World, aspect: F32) {
   match request {
     :empty_jar => world = World(Jar.fitting(aspect), any_seed())
+    :keep_garden => {}
     :touch(place) => {
       at = point_in(camera_on(world, aspect), place)
       if controls.tool.apply(edit world, at) is some(notice) { toasts.show(notice) }

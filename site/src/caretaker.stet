@@ -1,6 +1,6 @@
 // Keeps a jar that's only being watched from standing still. Some time after the garden has
-// finished, the lamp goes down, and it comes up on a new one. A garden that anyone has touched or
-// paused is left alone.
+// finished, the lamp goes down, and it comes up on a new one. A garden that anyone has touched,
+// zoomed or paused is left alone.
 import shading { saturate }
 import ./world { World }
 

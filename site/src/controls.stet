@@ -4,8 +4,9 @@ import widgets/shortcuts { Command }
 import ./minerals { Mineral }
 import ./tools { Tool }
 
-// A touch, like the pointer, runs from (0, 0) to (1, 1) across the picture.
-pub type Request = touch(Vec2) | empty_jar
+// A touch, like the pointer, runs from (0, 0) to (1, 1) across the picture. `keep_garden` asks for
+// nothing but to be left with the garden that's there.
+pub type Request = touch(Vec2) | keep_garden | empty_jar
 
 pub type Action = choose(Tool) | pause | hurry | sprinkle | empty_jar
 
@@ -58,6 +59,8 @@ pub fn touch(event: PointerEvent) {
   @pointer = place_of(event)
   @requests.push(:touch(place_of(event)))
 }
+
+pub fn keep_garden() { @requests.push(:keep_garden) }
 
 fn place_of(event: PointerEvent) -> Vec2 {
   vec2(F32(event.x / max(event.width, 1.0)), F32(event.y / max(event.height, 1.0)))

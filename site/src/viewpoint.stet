@@ -2,6 +2,7 @@
 import shading { Camera2d, vec2 }
 import extra/gestures { Motion, Pointers }
 import extra/zoomable/zoom { Extent, Zoom }
+import ./controls
 
 pub const greatest_scale = 5.0
 
@@ -33,6 +34,8 @@ pub fn turn_wheel(event: PointerEvent) {
 // Zooms about the middle of the picture, for which a frame of any size will do.
 pub fn scale_by(scale: F64) { follow(Motion { x: 50.0, y: 50.0, scale }, 100.0, 100.0) }
 
+// Whoever moves the view is looking at this garden, and doesn't want it changed for another.
 fn follow(motion: Motion, width: F64, height: F64) {
+  controls.keep_garden()
   @magnified.follow(motion, Extent(width, width), Extent(height, height), greatest_scale)
 }
