@@ -70,6 +70,21 @@ test "a pinch says so if the part above it still has another grain to draw on" {
     == "That part has joined another grain's tubes, so it now draws on those alone."
 }
 
+test "a second pinch on the same place leaves the tube behind it alone" {
+  var world = World(Jar { half_width: 30 }, 1)
+  for _ in 0..2 { expect world.drop(:calcium, 0) }
+  world.step(18)
+  placed = copy world.tubes.shapes
+  crossing = placed.last_where(
+    front => front.row == 0 and placed.any(back => back.row == 1 and back.gap_to(front.at) < 0)
+  ) else panic("they don't cross")
+  expect Tool.tweezers.apply(edit world, crossing.at) is none
+  once = copy world.tubes.garden.plumbing.sections
+  notice = Tool.tweezers.apply(edit world, crossing.at)
+  expect world.tubes.garden.plumbing.sections == once
+  expect notice == "That tube is already pinched there."
+}
+
 data Touch { tool: Tool, x: i8, height: u8, tenths_later: u8 }
 
 test "whatever people do, openings are only where tubes touch, and there's no way around a pinch" (
