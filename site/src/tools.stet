@@ -12,6 +12,19 @@ pub type Tool = grain(Mineral) | needle | tweezers | probe
 
 // Returns what to tell the person, if it won't do what they expect.
 pub fn Tool.apply(self, edit world: World, at: Vec2) -> Text? {
+  // The tweezers and the needle act on the segment that a probe reads there, and on no other.
+  spec touched = Tool.probe.target(old world.tubes, at)
+  spec before = old world.tubes.garden
+  claim every segment, inlet in before.plumbing.inlets {
+    world.tubes.garden.plumbing.inlets[segment]
+      == (if self == :tweezers and touched == segment { none } else { inlet })
+  }
+
+  claim every segment, wall in before.walls {
+    world.tubes.garden.walls[segment].is_pricked
+      == (wall.is_pricked or (self == :needle and touched == segment))
+  }
+
   if self == :probe { return none }
   if self is :grain(mineral) {
     if world.drop(mineral, at.x) { return none }
