@@ -17,6 +17,7 @@ import ./panel
 import ./picture
 import ./readings { Readings }
 import ./stage
+import ./tools
 import ./viewpoint
 import ./world { World }
 
@@ -68,7 +69,7 @@ task play {
 
 fn show(world: World, canvas: HTMLCanvasElement, camera: Camera2d, lamp: F32) {
   probed = if controls.pointer is some(place) {
-    controls.tool.target(world.tubes, point_in(camera, place))
+    tools.target(world.tubes, point_in(camera, place))
   } else {
     none
   }

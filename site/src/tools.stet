@@ -13,7 +13,7 @@ pub type Tool = grain(Mineral) | needle | tweezers | probe
 // Returns what to tell the person, if it won't do what they expect.
 pub fn Tool.apply(self, edit world: World, at: Vec2) -> Text? {
   // The tweezers and the needle act on the segment that a probe reads there, and on no other.
-  spec touched = Tool.probe.target(old world.tubes, at)
+  spec touched = target(old world.tubes, at)
   spec before = old world.tubes.garden
   claim every segment, inlet in before.plumbing.inlets {
     world.tubes.garden.plumbing.inlets[segment]
@@ -31,8 +31,16 @@ pub fn Tool.apply(self, edit world: World, at: Vec2) -> Text? {
     return "The jar is full. Start a new one to grow more."
   }
 
-  segment = @target(world.tubes, at) else return "Touch a tube to use this tool."
+  segment = target(world.tubes, at) else return "Touch a tube to use this tool."
   if self == :tweezers {
+    if world.tubes.garden.plumbing.inlets[segment] is none {
+      return if world.tubes.shapes[segment].parent is none {
+        "That's a grain's skin. Pinch the tube that grows from it."
+      } else {
+        "That tube is already pinched there."
+      }
+    }
+
     world.pinch(segment)
     if world.tubes.garden.is_cut_off(segment) { return none }
     return "That part has joined another grain's tubes, so it now draws on those alone."
@@ -45,11 +53,10 @@ pub fn Tool.apply(self, edit world: World, at: Vec2) -> Text? {
 
 // The segment that a touch would land on: the one in front, or else the nearest that it just
 // missed.
-pub fn Tool.target(self, grown: Tubes, at: Vec2) -> Size? {
+pub fn target(grown: Tubes, at: Vec2) -> Size? {
   var near = List<Size>()
   for segment, shape in grown.shapes {
-    suits_tool = self != :tweezers or grown.garden.plumbing.inlets[segment] is not none
-    if suits_tool and shape.gap_to(at) < leeway { near.push(segment) }
+    if shape.gap_to(at) < leeway { near.push(segment) }
   }
 
   near.min_by(segment => {

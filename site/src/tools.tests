@@ -36,6 +36,8 @@ test "a pinched tip only uses up the salt that it had, and the rest grows from t
 test "a touch that comes to nothing says why" {
   var world = one_tube(1)
   expect Tool.needle.apply(edit world, vec2(28, -90)) == "Touch a tube to use this tool."
+  expect Tool.tweezers.apply(edit world, world.tubes.shapes[0].at)
+    == "That's a grain's skin. Pinch the tube that grows from it."
   world.step(150)
   at = world.tubes.shapes[5].at
   expect Tool.needle.apply(edit world, at) == "That tube has no salt left to leak."
@@ -52,10 +54,7 @@ test "a touch lands on the tube in front, or else on the nearest that it just mi
   expect grown.shapes[0].gap_to(overlap) < grown.shapes[1].gap_to(overlap) < 0
   places = [overlap, behind, behind + vec2(5.5, 0), in_front + vec2(5.5, 0), in_front + vec2(6, 0)]
   expected: List<Size?> = [1, 0, 0, 1, none]
-  expect places.map(at => Tool.needle.target(grown, at)) == expected
-
-  // A skin grew from nothing, so there's nothing to pinch it from.
-  expect Tool.tweezers.target(grown, in_front) is none
+  expect places.map(at => target(grown, at)) == expected
 }
 
 test "a pinch says so if the part above it still has another grain to draw on" {
