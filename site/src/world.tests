@@ -24,6 +24,19 @@ test "a jar of any width adds its own grains until it's half full" {
   expect world.drops.count() == world.drops.capacity().ceil_div(2)
 }
 
+test "two grains that are dropped side by side usually join" {
+  gap = F32(each(4, 5, 6, 7))
+  var joined = 0
+  for seed in 0..10 {
+    var world = World(Jar.fitting(1), seed)
+    expect world.drop(:copper, 0) and world.drop(:iron, gap)
+    world.step(120)
+    joined += world.tubes.garden.plumbing.joins.size
+  }
+
+  expect joined > 5
+}
+
 // ## Grains that are dropped on one spot
 
 // A new jar, 30 seconds after the first of some grains that came `seconds_apart`.
