@@ -5,6 +5,17 @@ test "a grain lands at the front if there's space, and otherwise further back" {
   expect drops.spots.map(spot => spot.row) == [0, 1, 0, 2, 0] and drops.spots[4].x == 23.5
 }
 
+test "a grain only goes behind another that it would have landed on" (touches: [i8; 16]) {
+  var drops = Drops(Jar { half_width: 28 }, 1)
+  for nth, touch in touches {
+    x = F32(touch) / 6
+    expect drops.add(:iron, x)
+    expect every row in 0..drops.spots[nth].row {
+      drops.spots[..nth].any(taken => taken.row == row and (taken.x - x).abs() < 4)
+    }
+  }
+}
+
 test "a full jar takes no more, and every grain that it took lands once" {
   var drops = Drops(Jar { half_width: 30 }, 1), taken = 0, landed = 0
   for _ in 0..25 { taken += Int(drops.add(:iron, 0)) }
