@@ -14,7 +14,7 @@ Left alone, the jar adds its own grains until it's half full, and starts over on
 
 ## Where the brief was silent
 - Grains settle in three rows, one behind another. Tubes only meet others in their own row.
-- A grain lands under the touch if any row has clear sand there, which is about three quarters of a skin's width or more from the middle of every other grain, landed or sinking. Otherwise it drifts as it sinks, to the nearest clear sand, and joins the grain beside it. So grains that are dropped on one spot all grow, however fast they come.
+- A grain lands under the touch, in the frontmost row that has clear sand there. That is about three quarters of a skin's width or more from the middle of every other grain, landed or sinking. If no row has any, it drifts as it sinks, to the nearest clear sand, and joins the grain beside it. So grains that are dropped on one spot all grow, however fast they come.
 - A grain is in the panel from the moment that it's dropped, and its salt counts as undissolved while it sinks.
 - A pinch is for good: what it has parted never joins again, even where it touches. A pinched-off part may still join an unrelated tube, and live on that one's salt.
 - A split with no room to grow into, no salt to harden or too narrow a tube just scars over. A tube with no salt goes slack.
@@ -46,7 +46,7 @@ Besides what's named above:
 - That tubes do grow: grains dissolve, salt flows along the tubes and through joins, and a lone grain ends up as a tower.
 - That a bubble turns a tip further upward than it would go alone, at every degree of heading. In growing towers of each mineral, bubbles ride on from tip to tip, and those tips climb more steeply.
 - That every grain with open water above it gets a tube, its own or a joined one, at any pace of dropping, and that grains from one spot build at least nine tenths of their salt into walls.
-- That a grain lands under the touch if the sand there is clear, and otherwise drifts to its spot without a jump.
+- That a grain lands under the touch if the sand there is clear, as far forward as it can, and otherwise drifts to its spot without a jump. Two that are dropped side by side usually join.
 - The rest of the geometry: tubes stay in the water and branch on the needle's side, a prick starts a tube that was too narrow, and a touch lands on the tube in front.
 - The page. Tests with a GPU look in the picture for the jar, each mineral's tubes, grains, dissolved salt, swelling, bursts, bubbles, joins, holes and clips, read back the panel's figures, and measure its bars against them. They also drag, zoom by two fingers and turn the wheel.
 

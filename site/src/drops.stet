@@ -11,7 +11,6 @@ part clear_sand
 const gravity: F32 = 160
 const sinking_speed: F32 = 30
 const glass_margin: F32 = 6.5
-const ample_spacing: F32 = 7
 
 // Two grains in a row that are any closer than this may leave each other's tubes no way out.
 const room_to_grow: F32 = 4
@@ -78,15 +77,14 @@ pub spec fn Drops.landed_salt(self) -> Int { @totals.sum() - @falling.sum(drop =
 
 pub fn Drops.capacity(self) -> Int { (@jar.half_width * 0.6).to_int_clamped() }
 
-// Drops a grain above `x`, and returns false if the jar is full. It heads for the nearest row that
-// has ample space, or else for the one with the most.
+// Drops a grain above `x`, and returns false if the jar is full. It lands as far forward as it
+// can, so that grains which are dropped side by side share a row, where their tubes can meet.
 pub fn Drops.add(edit self, mineral: Mineral, x: F32) -> Bool {
   require not x.is_nan()
   claim never panics
   claim result == (old @count() < @capacity()) and @count() == old @count() + Int(result)
 
-  choices = spots_under(@within_reach(x))
-  @release(mineral, choices.min_by(spot => -min(@space_at(spot), ample_spacing)) else return false)
+  @release(mineral, Spot { x: @within_reach(x), row: 0 })
 }
 
 // Drops a grain on one of the barer patches of sand.
@@ -131,8 +129,9 @@ fn Drops.release(edit self, mineral: Mineral, aim: Spot) -> Bool {
   true
 }
 
-// `aim` itself if it's clear, and otherwise the nearest clear sand in any row. A jar that isn't
-// full has too few grains in its emptiest row to cover it.
+// `aim` itself if it's clear, and otherwise the nearest clear sand in any row, which is the
+// frontmost if several are right under it. A jar that isn't full has too few grains in its emptiest
+// row to cover it.
 fn Drops.clear_spot_near(self, aim: Spot) -> Spot {
   require not aim.x.is_nan() and @count() < @capacity()
   claim never panics

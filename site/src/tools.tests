@@ -59,8 +59,7 @@ test "a touch lands on the tube in front, or else on the nearest that it just mi
 
 test "a pinch says so if the part above it still has another grain to draw on" {
   var world = World(Jar { half_width: 30 }, 1)
-  places: List<F32> = [-3.2, 3.2, 3.2, 3.2]
-  for x in places { expect world.drop(:iron, x) }
+  expect world.drop(:iron, -3.2) and world.drop(:iron, 3.2)
   world.step(40)
   pipes = world.tubes.garden.plumbing
   joined = pipes.joins.first_where(join => pipes.inlets[join.a] is not none) else panic("no join")
