@@ -12,3 +12,15 @@ test "motes glide from one segment to the next without a jump" {
     expect motes(world, 0).all(mote => starts.any(start => (start - mote.at).length() < 0.4))
   }
 }
+
+test "a pinched tip grows by as many lengths as there are specks above its clip" {
+  var world = World(Jar { half_width: 30 }, each(0..10))
+  expect world.drop(:calcium, 0)
+  world.step(20)
+  world.pinch(8)
+  clip = wounds(world, 0)[0]
+  specks = motes(world, 0).count(mote => mote.at.y < clip.at.y)
+  length = world.tubes.garden.plumbing.sections.count(section => section == 8)
+  world.step(60)
+  expect world.tubes.garden.plumbing.sections.count(section => section == 8) == length + specks
+}
