@@ -47,7 +47,7 @@ Besides what's named above:
 - That a bubble turns a tip further upward than it would go alone, at every degree of heading. In growing towers of each mineral, bubbles ride on from tip to tip, and those tips climb more steeply.
 - That every grain with open water above it gets a tube, its own or a joined one, at any pace of dropping, and that grains from one spot build at least nine tenths of their salt into walls.
 - That a grain lands under the touch if the sand there is clear, as far forward as it can, and otherwise drifts to its spot without a jump. Two that are dropped side by side usually join.
-- The rest of the geometry: tubes stay in the water and branch on the needle's side, a prick starts a tube that was too narrow, and a touch lands on the tube in front.
+- The rest of the geometry: tubes stay in the water and branch on the needle's side, a prick starts a tube that was too narrow, a touch lands on the tube in front, and no speck is drawn passing a clip.
 - The page. Tests with a GPU look in the picture for the jar, each mineral's tubes, grains, dissolved salt, swelling, bursts, bubbles, joins, holes and clips, read back the panel's figures, and measure its bars against them. They also drag, zoom by two fingers and turn the wheel.
 
 The lighting was only judged by eye. It has only been run on a software GPU, and with simulated fingers.

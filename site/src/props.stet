@@ -3,6 +3,7 @@ import shading { Vec2, sqrt }
 import ./effects
 import ./jar { Row }
 import ./minerals { Mineral }
+import ./salt { Mote }
 import ./shapes { Shape }
 import ./sprites { Sprite }
 import ./strokes
@@ -56,10 +57,18 @@ fn motes(world: World, row: Row) -> List<Sprite> {
   placed = world.tubes.shapes
   world.tubes.garden.salt.motes.filter(mote => placed[mote.at].row == row).map(mote => Sprite {
     kind: :mote,
-    at: placed[mote.came_from].at.mix(placed[mote.at].at, world.hop_progress()),
+    at: place_of(mote, world),
     radius: 0.62,
     color: world.tubes.minerals[mote.grain].pale,
   })
+}
+
+// A mote glides on from the segment that it was in, unless a pinch has just closed the way. That
+// squeezes it through, so that no salt is seen to pass a clip.
+fn place_of(mote: Mote, world: World) -> Vec2 {
+  (placed, garden) = (world.tubes.shapes, world.tubes.garden)
+  if garden.section_of(mote.came_from) != garden.section_of(mote.at) { return placed[mote.at].at }
+  placed[mote.came_from].at.mix(placed[mote.at].at, world.hop_progress())
 }
 
 // A clip stays where a tube was pinched, and a needle's hole stays until something leaks from it.

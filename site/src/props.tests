@@ -18,8 +18,7 @@ test "a pinched tip grows by as many lengths as there are specks above its clip"
   expect world.drop(:calcium, 0)
   world.step(20)
   world.pinch(8)
-  clip = wounds(world, 0)[0]
-  specks = motes(world, 0).count(mote => mote.at.y < clip.at.y)
+  specks = motes(world, 0).count(mote => section_under(world, mote.at) == 8)
   length = world.tubes.garden.plumbing.sections.count(section => section == 8)
   world.step(60)
   expect world.tubes.garden.plumbing.sections.count(section => section == 8) == length + specks
