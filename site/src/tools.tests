@@ -33,6 +33,15 @@ test "a pinched tip only uses up the salt that it had, and the rest grows from t
   expect after.walls.size == after.salt.grains[0].total
 }
 
+test "a stump that's pricked as soon as it's pinched grows a branch from its grain's salt" {
+  var world = one_tube(each(0..8))
+  (stump, branch) = (world.tubes.shapes[1].at, world.tubes.shapes.size)
+  world.pinch(2)
+  expect Tool.needle.apply(edit world, stump) is none
+  world.step(0.06)
+  expect world.tubes.shapes[branch..].any(shape => shape.parent == 1)
+}
+
 test "a touch that comes to nothing says why" {
   var world = one_tube(1)
   expect Tool.needle.apply(edit world, vec2(28, -90)) == "Touch a tube to use this tool."
