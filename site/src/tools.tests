@@ -42,6 +42,34 @@ test "a stump that's pricked as soon as it's pinched grows a branch from its gra
   expect world.tubes.shapes[branch..].any(shape => shape.parent == 1)
 }
 
+test "after any pinches, a prick branches if there's salt left of either kind, and else says so" (
+  pinches: [u8; 2],
+  pricked: u8,
+  tenths: u8,
+  seed: u8,
+) {
+  var world = World(Jar { half_width: 30 }, seed)
+  expect world.drop(:calcium, 0)
+  world.step(5 + F32(tenths) / 4)
+  count = world.tubes.shapes.size
+  for nth in pinches { world.pinch(nth % count) }
+
+  at = world.tubes.shapes[pricked % count].at
+  hole = target(world.tubes, at) else panic("no tube")
+  (salt, sections) = (copy world.tubes.garden.salt, copy world.tubes.garden.plumbing.sections)
+  has_salt = salt.motes.any(mote => sections[mote.at] == sections[hole])
+    or (sections[hole] == 0 and salt.grains[0].undissolved > 0)
+  expect (Tool.needle.apply(edit world, at) is none) == has_salt
+
+  // In a thicket, at the surface or by the glass, a hole may have no room whatever salt there is.
+  may_be_hemmed_in = world.tubes.shapes.count(shape => shape.gap_to(at) < 2.5) > 7
+    or at.y < jar.surface_y + 4
+    or at.x.abs() > 26
+  world.step(0.5)
+  has_branched = world.tubes.shapes[count..].any(shape => shape.parent == hole)
+  expect has_branched == has_salt or (has_salt and may_be_hemmed_in)
+}
+
 test "a touch that comes to nothing says why" {
   var world = one_tube(1)
   expect Tool.needle.apply(edit world, vec2(28, -90)) == "Touch a tube to use this tool."
