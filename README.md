@@ -17,7 +17,7 @@ Left alone, the jar adds its own grains until it's half full, and starts over on
 - A grain lands under the touch, in the frontmost row that has clear sand there. That is about three quarters of a skin's width or more from the middle of every other grain, landed or sinking. If no row has any, it drifts as it sinks, to the nearest clear sand, and joins the grain beside it. So grains that are dropped on one spot all grow, however fast they come.
 - A grain is in the panel from the moment that it's dropped, and its salt counts as undissolved while it sinks.
 - A pinch is for good: what it has parted never joins again, even where it touches. A pinched-off part may still join an unrelated tube, and live on that one's salt.
-- A split with no room to grow into, no salt to harden or too narrow a tube just scars over. A tube with no salt goes slack.
+- A split with no room to grow into, no salt to harden or too narrow a tube just scars over. If its section has a grain but nothing dissolved, it draws straight on the grain. A tube with no dissolved salt goes slack.
 - **A garden can stop with salt left.** Pressure never passes 2,400, and each scar makes its wall stronger. So a section stops if every wall is hemmed in, by other tubes, the glass, the sand or the surface, or is too narrow to leak. That goes for a grain that lands just under another tube, too. A tube is too narrow once it has tapered to about a quarter of a skin's width. A prick starts a stopped section again, if there's room on the needle's side.
 - A jar holds 16 to 40 grains, depending on its width.
 

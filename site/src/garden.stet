@@ -122,6 +122,20 @@ pub fn Garden.salt_around(self, segment: Size) -> Int {
   @salt.motes.count(mote => @section_of(mote.at) == section)
 }
 
+// Whether the section that a segment is part of has any salt to build with, dissolved or not.
+pub fn Garden.has_salt_left(self, segment: Size) -> Bool {
+  require segment < @walls.size
+  claim never panics
+
+  @salt_around(segment) > 0 or @crystal_around(segment) is not none
+}
+
+// A grain in a segment's section that hasn't all dissolved.
+fn Garden.crystal_around(self, segment: Size) -> Size? {
+  section = @section_of(segment)
+  @salt.grains.find_where(grain => grain.undissolved > 0 and @section_of(grain.home) == section)
+}
+
 // Whether a pinch has left a segment with no way through to any grain.
 pub fn Garden.is_cut_off(self, segment: Size) -> Bool {
   @salt.grains.all(grain => @section_of(grain.home) != @section_of(segment))
@@ -263,6 +277,15 @@ pub fn Garden.dissolve(edit self, grain: Size) {
   home = @salt.grains[grain].home
   saturation = least_saturation + @volume_around(home) / segments_per_measure
   if @salt_around(home) < saturation { @salt.dissolve(grain) }
+}
+
+// A pinch or a run of pricks can leave a section with a grain, but nothing dissolved. A leak then
+// draws a measure straight from that grain.
+pub fn Garden.supply(edit self, leak: Size) {
+  require leak < @walls.size
+  claim (@salt_around(leak) > 0) == (old self).has_salt_left(leak)
+
+  if @salt_around(leak) == 0 and @crystal_around(leak) is some(grain) { @salt.dissolve(grain) }
 }
 
 // Moves a mote to another segment, unless that's in another section.

@@ -47,7 +47,7 @@ pub fn Tool.apply(self, edit world: World, at: Vec2) -> Text? {
   }
 
   world.prick(segment, at)
-  if world.tubes.garden.salt_around(segment) > 0 { return none }
+  if world.tubes.garden.has_salt_left(segment) { return none }
   "That tube has no salt left to leak."
 }
 

@@ -95,6 +95,7 @@ fn Tubes.burst_if_ready(edit self, section: Size) {
   }
 
   skin = new_skin(wall, mineral, shape, edit @rng)
+  @garden.supply(leak)
   @garden.burst(leak, skin)
   has_grown = @garden.walls.size > @shapes.size
   if wall.has_bubble and not (has_grown and skin.has_bubble) { @events.push(:lost_bubble(leak)) }
