@@ -279,6 +279,21 @@ test "a touch that's interrupted drops no grain, and the next tap does" {
   expect tab.is_visible("1 of 28 grains")
 }
 
+test "a right click uses no tool" {
+  set_time_limit(20m)
+  tab = open_jar()
+  wall = front_tower(twin(0).tubes, 4)
+  tab.click("Pause")
+  reading = reading_at(tab, wall)
+  for tool in ["Copper", "Prick", "Pinch"] {
+    tab.click(tool)
+    point_at(tab, wall)
+    tab.right_click(css("canvas"))
+    expect reading.size == 5 and reading_at(tab, wall) == reading
+    expect tab.is_visible("6 of 28 grains") and tab.is_visible("Drawing in water")
+  }
+}
+
 type Handling = left_alone | tap | pause | drag | two_fingers | wheel | zoom_button
 
 test "a jar that's left alone starts over, and one that has been handled in any way is kept" {
