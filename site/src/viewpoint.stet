@@ -16,7 +16,10 @@ pub fn within(whole: Camera2d) -> Camera2d {
   Camera2d { top_left: middle - size / 2, size }
 }
 
-pub fn press(event: PointerEvent) { @pointers.press(event) }
+// Only the main button taps or drags, as a finger does. The others belong to the browser.
+pub fn press(event: PointerEvent) {
+  if event.button == 0 { @pointers.press(event) }
+}
 
 pub fn move(event: PointerEvent) {
   if @pointers.move(event) is some(motion) { follow(motion, event.width, event.height) }
