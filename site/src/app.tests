@@ -421,3 +421,13 @@ test "the explanation opens, lists the keys and closes" {
   expect tab.texts(css("[aria-pressed=true]")) == ["Pinch"]
   expect tab.has_text(css(".hint"), "seal off its tip")
 }
+
+test "a key that's held down only acts once" {
+  tab = open_tab("/")
+  (key, label) = each(("k", "Pause"), ("f", "Fast"))
+  tab.key_down(key)
+  for _ in 0..3 {
+    tab.key_repeat(key)
+    expect tab.texts(css("[aria-pressed=true]")) == ["Copper", label]
+  }
+}
