@@ -111,6 +111,7 @@ view Page() {
   <main
     class="dark"
     on.keydown={
+      if event.repeat { return }
       if @keys.press(event, controls.commands()) is some(chosen) { controls.perform(chosen) }
     }
   >
