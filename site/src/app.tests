@@ -180,6 +180,14 @@ test "the bars for a strong wall, and for the salt, are in proportion to their f
   }
 }
 
+test "an address opens on the same garden in a larger window of the same shape" {
+  set_time_limit(20m)
+  (small, large) = (open_jar(), open_jar(width: 1290, height: 840))
+  wait(500ms)
+  expect small.texts(css("#jar small")) == ["6 of 28 grains"]
+  expect large.texts(css("#jar small")) == ["6 of 28 grains"]
+}
+
 test "a new jar is empty, and stays so until grains are added" {
   set_time_limit(20m)
   tab = open_empty_jar()

@@ -8,12 +8,12 @@ import ./world { World }
 
 // ## Steps
 
-// The canvas is 560 pixels square. That's five to each of the world's units, with the middle of the
-// jar's floor at (280, 500).
-pub fn open_jar() -> BrowserTab {
+// In a window of the default size, the canvas is 560 pixels square. That's five to each of the
+// world's units, with the middle of the jar's floor at (280, 500).
+pub fn open_jar(width: Int = 860, height: Int = 560) -> BrowserTab {
   tab = open_blank_tab()
   tab.add_gpu()
-  tab.resize(860, 560)
+  tab.resize(width, height)
   tab.set_frame_rate(4)
   tab.visit("/?jar=1")
   tab.set_gpu_drawing(false)
