@@ -7,6 +7,7 @@ import ./helpers {
 import ./jar { Jar }
 import ./minerals { Mineral }
 import ./props
+import ./readings { Readings }
 import ./salt { Tally }
 import ./shapes
 import ./strokes
@@ -180,12 +181,14 @@ test "the bars for a strong wall, and for the salt, are in proportion to their f
   }
 }
 
-test "an address opens on the same garden in a larger window of the same shape" {
+test "an address opens on the same garden in a window of any size or shape" {
   set_time_limit(20m)
-  (small, large) = (open_jar(), open_jar(width: 1290, height: 840))
+  (width, height) = each((860, 560), (1290, 840), (390, 800), (1400, 500))
+  tab = open_jar(width: width, height: height)
+  tab.press("k")
   wait(500ms)
-  expect small.texts(css("#jar small")) == ["6 of 28 grains"]
-  expect large.texts(css("#jar small")) == ["6 of 28 grains"]
+  expect tab.texts(css("#jar small")) == ["6 of 28 grains"]
+  expect tab.texts(css("#jar dd")) == figures(Readings.of(twin(0), none).salt)
 }
 
 test "a new jar is empty, and stays so until grains are added" {
