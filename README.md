@@ -6,7 +6,7 @@ The classic crystal garden, without the wait or the cleanup. Each grain of salt 
 - **Point** at a tube to read its pressure, its wall's strength and where its grain's salt is. All that shares its pressure lights up. The bars for pressure and strength share one scale, which runs to 1,500, or to the larger figure if that's more.
 - Zoom by the wheel or two fingers, and drag to move. Pause, hurry or start a new jar. **Explain** has the chemistry and the keys.
 
-Left alone, the jar adds its own grains until it's half full, and starts over once they've grown. A garden that anyone has touched, zoomed or paused is kept. `/?jar=7` always opens on the same garden, in a window of the same shape.
+Left alone, the jar adds its own grains until it's half full, and starts over once they've grown. A garden that anyone has touched, zoomed or paused is kept. `/?jar=7` opens on the same garden in any window, though how it grows from there can vary.
 
     stet run      # serves it at http://127.0.0.1:8080
     stet prove    # proves the claims

@@ -43,7 +43,7 @@ task play {
   run while @screen is some(canvas)
 
   var last_frame = await Window.next_frame()
-  var world = World.started(Jar.fitting(aspect_of(canvas)), first_seed())
+  var world = first_world(aspect_of(canvas))
   var caretaker = Caretaker {}
   loop {
     now = await Window.next_frame()
@@ -95,8 +95,14 @@ fn camera_on(world: World, aspect: F32) -> Camera2d {
 
 fn point_in(camera: Camera2d, place: Vec2) -> Vec2 { camera.top_left + place * camera.size }
 
-// An address such as /?jar=7 opens on the same garden each time, in a window of the same shape.
-fn first_seed() -> Int { (router.query("jar") else "").to_int() else any_seed() }
+// An address such as /?jar=7 opens on the same garden for everyone, so its jar can't depend on the
+// window.
+fn first_world(aspect: F32) -> World {
+  match (router.query("jar") else "").to_int() {
+    some(seed) => World.started(Jar.fitting(1), seed)
+    none => World.started(Jar.fitting(aspect), any_seed())
+  }
+}
 
 fn any_seed() -> Int { Random.below(1_000_000) }
 

@@ -191,6 +191,15 @@ test "an address opens on the same garden in a window of any size or shape" {
   expect tab.texts(css("#jar dd")) == figures(Readings.of(twin(0), none).salt)
 }
 
+test "with no jar in the address, the jar is made to fit the window" {
+  set_time_limit(20m)
+  tab = open_jar(width: 1400, height: 500)
+  tab.visit("/")
+  tab.set_gpu_drawing(false)
+  wait(500ms)
+  expect tab.is_visible("8 of 40 grains")
+}
+
 test "a new jar is empty, and stays so until grains are added" {
   set_time_limit(20m)
   tab = open_empty_jar()
