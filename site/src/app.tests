@@ -2,7 +2,7 @@ import shading { vec2 }
 import test_tabs { becomes_true, css, open_tab, wait }
 import ./helpers {
   blueness, brightness, color_at, drag, figures, front_tower, hue, in_view, open_empty_jar,
-  open_jar, point_at, reading_at, redraw, spread_fingers, touch, twin,
+  open_jar, point_at, reading_at, redraw, spread_fingers, steer, touch, twin,
 }
 import ./jar { Jar }
 import ./minerals { Mineral }
@@ -297,6 +297,24 @@ test "a touch that's interrupted drops no grain, and the next tap does" {
   tab.tap(css("canvas"))
   wait(500ms)
   expect tab.is_visible("1 of 28 grains")
+}
+
+test "a grain can be dropped with the keyboard alone" {
+  set_time_limit(20m)
+  tab = open_empty_jar()
+  tab.focus("Explain")
+  tab.press("tab")
+  expect tab.is_focused("Crosshair")
+  tab.press("3")
+  steer(tab, 3, 0)
+  for _ in 0..3 { tab.press("shift+right") }
+  tab.key_down("enter")
+  tab.key_repeat("enter")
+  tab.key_up("enter")
+  wait(3s)
+  expect tab.is_visible("1 of 28 grains")
+  expect reading_at(tab, shapes.resting_place(20, 0)).size == 5
+  expect tab.has_text(css("#probe h2"), "Iron tube")
 }
 
 test "a right click uses no tool" {

@@ -68,6 +68,12 @@ pub fn touch(tab: BrowserTab, at: Vec2) {
   tab.hover(css("h1"))
 }
 
+// Moves the crosshair by this many hundredths of the picture, to the right and down.
+pub fn steer(tab: BrowserTab, across: Int, down: Int) {
+  for _ in 0..across.abs() { tab.press(if across < 0 { "left" } else { "right" }) }
+  for _ in 0..down.abs() { tab.press(if down < 0 { "up" } else { "down" }) }
+}
+
 // ## Where to look
 
 // The world that `open_jar` shows after this long, which says where to look for things.
