@@ -317,6 +317,51 @@ test "a grain can be dropped with the keyboard alone" {
   expect tab.has_text(css("#probe h2"), "Iron tube")
 }
 
+// What the panel says once a tool has been used on a tube, by the keys or else by the mouse.
+fn panel_after(tool_key: Str, by_keys: Bool) -> List<Text> {
+  tab = open_jar()
+  tab.press("k")
+  tab.press(tool_key)
+
+  // A step of the crosshair is 1.12 of the world's units.
+  middle = vec2(0, -44)
+  steps = ((front_tower(twin(0).tubes, 4) - middle) / 1.12).map(step => step.round())
+  if by_keys {
+    tab.focus("Crosshair")
+    steer(tab, steps.x.to_int_clamped(), steps.y.to_int_clamped())
+    tab.press("space")
+  } else {
+    touch(tab, middle + steps * 1.12)
+    point_at(tab, middle + steps * 1.12)
+  }
+
+  wait(500ms)
+  texts = tab.texts(css("aside h2")) + tab.texts(css("aside dd"))
+  tab.close()
+  texts
+}
+
+test "each tool does the same by the keyboard as by the mouse" {
+  set_time_limit(20m)
+  tool_key = each("1", "n", "p", "l")
+  by_keys = panel_after(tool_key, true)
+  expect by_keys.size == 10 and by_keys == panel_after(tool_key, false)
+}
+
+test "the keyboard moves a magnified jar, by pushing the crosshair against the picture's edge" {
+  set_time_limit(20m)
+  tab = open_jar()
+  wall = front_tower(twin(0).tubes, 7)
+  tab.click("Pause")
+  reading = reading_at(tab, wall)
+  tab.click("Zoom in")
+  tab.focus("Crosshair")
+  for _ in 0..25 { tab.press("shift+down") }
+
+  // The bottom of the whole view, which is at 12, stops at the bottom of the picture.
+  expect reading.size == 5 and reading_at(tab, vec2(wall.x * 2, 12 + (wall.y - 12) * 2)) == reading
+}
+
 test "a right click uses no tool" {
   set_time_limit(20m)
   tab = open_jar()
