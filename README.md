@@ -4,6 +4,7 @@ The classic crystal garden, without the wait or the cleanup. Each grain of salt 
 - **Drop** a grain of any of five salts, each with its own color and habit.
 - **Prick** a wall to start a branch, or **pinch** off a tip to send its grain's salt elsewhere.
 - **Point** at a tube to read its pressure, its wall's strength and where its grain's salt is. All that shares its pressure lights up. The bars for pressure and strength share one scale, which runs to 1,500, or to the larger figure if that's more.
+- With just a keyboard, Tab to the jar for a **crosshair**. The arrow keys move it, and the view too at the picture's edge, and Enter uses the tool.
 - Zoom by the wheel or two fingers, and drag to move. Pause, hurry or start a new jar. **Explain** has the chemistry and the keys.
 
 Left alone, the jar adds its own grains until it's half full, and starts over once they've grown. A garden that anyone has touched, zoomed or paused is kept. `/?jar=7` opens on the same garden in any window, though how it grows from there can vary.
@@ -48,7 +49,7 @@ Besides what's named above:
 - That every grain with open water above it gets a tube, its own or a joined one, at any pace of dropping, and that grains from one spot build at least nine tenths of their salt into walls.
 - That a grain lands under the touch if the sand there is clear, as far forward as it can, and otherwise drifts to its spot without a jump. Two that are dropped side by side usually join.
 - The rest of the geometry: tubes stay in the water and branch on the needle's side, a prick starts a tube that was too narrow, a touch lands on the tube in front, and no speck is drawn passing a clip.
-- The page. Tests with a GPU look in the picture for the jar, each mineral's tubes, grains, dissolved salt, swelling, bursts, bubbles, joins, holes and clips, read back the panel's figures, and measure its bars against them. They also drag, zoom by two fingers and turn the wheel.
+- The page. Tests with a GPU look in the picture for the jar, each mineral's tubes, grains, dissolved salt, swelling, bursts, bubbles, joins, holes and clips, read back the panel's figures, and measure its bars against them. They also drag, zoom by two fingers, turn the wheel, and use each tool by the keyboard.
 
 The lighting was only judged by eye. It has only been run on a software GPU, and with simulated fingers.
 
@@ -63,6 +64,6 @@ It's all in site/src.
 | Time and play | world, drops, effects, tools, readings, caretaker |
 | What to draw | picture, strokes, props |
 | Shaders | crust, sprites, scenery, finish, stage |
-| The page | app, controls, viewpoint, panel, gauges, lesson |
+| The page | app, controls, viewpoint, crosshair, panel, gauges, lesson |
 
 The page uses Stet's look, icons, dialog, toasts, tooltips and shortcuts, and extra/zoomable's rules and buttons. It leaves out the `Zoomable` frame, since moving the camera keeps the tubes sharp where enlarging the canvas wouldn't, and extra/data_table, since the gauges are a few labeled bars and not rows to sort.

@@ -5,9 +5,25 @@
 html, body { margin: 0; height: 100%; background: #0a1016; }
 
 main { display: grid; grid-template: 100dvh / 300px minmax(0, 1fr); }
-.picture { position: relative; min-height: 0; }
+.picture { position: relative; min-height: 0; overflow: clip; }
 .picture canvas { position: absolute; width: 100%; height: 100%; touch-action: none; cursor: crosshair; }
 .picture .alert { position: absolute; inset: 1rem 1rem auto; }
+
+/* The crosshair only shows while it has the focus, and never gets in a pointer's way. */
+.crosshair, #crosshair-keys { position: absolute; opacity: 0; pointer-events: none; }
+.crosshair:focus, .crosshair:focus + #crosshair-keys { opacity: 1; }
+.crosshair {
+  width: 1.75rem;
+  height: 1.75rem;
+  min-height: 0;
+  padding: 0;
+  translate: -50% -50%;
+  border-radius: 50%;
+  background: radial-gradient(white 1.5px, transparent 2.5px);
+  outline: 2px solid white;
+  transition: none;
+}
+#crosshair-keys { inset: auto 8rem 0.6rem 0.6rem; width: fit-content; margin: 0; padding: 0.3rem 0.6rem; border-radius: 0.4rem; background: #0c131a; font-size: 0.8rem; }
 
 aside {
   display: flex;

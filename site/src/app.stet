@@ -10,7 +10,8 @@ import widgets/shortcuts
 import widgets/toasts
 import widgets/tooltips
 import ./caretaker { Caretaker }
-import ./controls { Request }
+import ./controls { Request, place_of }
+import ./crosshair { Crosshair }
 import ./gauges { Gauges }
 import ./jar { Jar }
 import ./panel
@@ -145,14 +146,15 @@ view Picture() {
       on.mount={@screen = element}
       on.pointerdown={viewpoint.press(event)}
       on.pointermove={
-        controls.point(event)
+        controls.point(place_of(event))
         viewpoint.move(event)
       }
-      on.pointerup={if viewpoint.lift(event) { controls.touch(event) }}
+      on.pointerup={if viewpoint.lift(event) { controls.touch(place_of(event)) }}
       on.pointercancel={viewpoint.cancel(event)}
       on.pointerleave={controls.leave(event)}
       on.wheel.prevent={viewpoint.turn_wheel(event)}
     ></canvas>
+    <Crosshair/>
     <buttons.Buttons
       can_zoom_in={viewpoint.magnified.scale < viewpoint.greatest_scale}
       can_zoom_out={viewpoint.magnified.scale > 1.0}

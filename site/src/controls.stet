@@ -48,21 +48,23 @@ pub fn perform(chosen: Action) {
   }
 }
 
-pub fn point(event: PointerEvent) { @pointer = place_of(event) }
+pub fn point(place: Vec2) { @pointer = place }
+
+pub fn stop_pointing() { @pointer = none }
 
 // A finger leaves whenever it's lifted, but what it touched should still be read.
 pub fn leave(event: PointerEvent) {
-  if not event.touch { @pointer = none }
+  if not event.touch { stop_pointing() }
 }
 
-pub fn touch(event: PointerEvent) {
-  @pointer = place_of(event)
-  @requests.push(:touch(place_of(event)))
+pub fn touch(place: Vec2) {
+  point(place)
+  @requests.push(:touch(place))
 }
 
 pub fn keep_garden() { @requests.push(:keep_garden) }
 
-fn place_of(event: PointerEvent) -> Vec2 {
+pub fn place_of(event: PointerEvent) -> Vec2 {
   vec2(F32(event.x / max(event.width, 1.0)), F32(event.y / max(event.height, 1.0)))
 }
 

@@ -36,6 +36,7 @@ pub view Lesson() {
       </ul>
       <details>
         <summary>"Keys"</summary>
+        <p>"Tab to the jar for a crosshair. The arrow keys move it, and Enter uses the tool."</p>
         <shortcuts.Sheet commands={controls.commands()}/>
       </details>
       <footer><button on.click={@is_open = false}>"Close"</button></footer>

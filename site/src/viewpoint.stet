@@ -1,4 +1,4 @@
-// Which part of the jar is in the picture. It follows drags, two fingers and the wheel.
+// Which part of the jar is in the picture. It follows drags, two fingers, the wheel and keys.
 import shading { Camera2d, vec2 }
 import extra/gestures { Motion, Pointers }
 import extra/zoomable/zoom { Extent, Zoom }
@@ -36,6 +36,11 @@ pub fn turn_wheel(event: PointerEvent) {
 
 // Zooms about the middle of the picture, for which a frame of any size will do.
 pub fn scale_by(scale: F64) { follow(Motion { x: 50.0, y: 50.0, scale }, 100.0, 100.0) }
+
+// Looks further to the right and down, by hundredths of the picture.
+pub fn pan_by(across: Int, down: Int) {
+  follow(Motion { x: 50.0, y: 50.0, dx: F64(-across), dy: F64(-down) }, 100.0, 100.0)
+}
 
 // Whoever moves the view is looking at this garden, and doesn't want it changed for another.
 fn follow(motion: Motion, width: F64, height: F64) {
