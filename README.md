@@ -13,13 +13,22 @@ Left alone, the jar adds its own grains until it's half full, and starts over on
     stet prove    # proves the claims
     stet test     # runs the tests, which takes minutes since they draw in software
 
+## Questions for the owner
+1. **Should a garden survive a reload?** Nothing is saved, and the page doesn't warn before it's closed.
+2. **Should a stopped tube say so?** One that's hemmed in keeps its salt for good, and its reading is still "Drawing in water". That wasn't seen in a jar that was left alone, but after 40 pinches it was in three jars of eight. A prick on the right wall started each again.
+3. **Should tubes that cross in different rows join?** They look as if they touch, but pass one behind the other.
+4. **Should a dead tip keep two living tubes apart?** A tube that joins a pinched-off part can never join that part's stump, or the part would get its grain's salt again. The ban spreads to all that either has joined or been pinched from, which is more than the brief needs. The alternative is that nothing ever joins a pinched-off part.
+5. **Should the youngest skin always be the one to burst?** Thickness is partly chance, so in a lone tower about one new length in sixteen grows from an older wall. That's what makes branches.
+6. **Should the panel count a pinched-off part's salt?** Explain has students count its specks, and in about one pause in fifteen, two of them overlap.
+7. **Should pointing at a garden keep it?** One that's only been read with a resting mouse still starts over, so that a mouse left on a display doesn't stop it.
+
 ## Where the brief was silent
 - Grains settle in three rows, one behind another. Tubes only meet others in their own row.
 - A grain lands under the touch, in the frontmost row that has clear sand there. That is about three quarters of a skin's width or more from the middle of every other grain, landed or sinking. If no row has any, it drifts as it sinks, to the nearest clear sand, and joins the grain beside it. So grains that are dropped on one spot all grow, however fast they come.
 - A grain is in the panel from the moment that it's dropped, and its salt counts as undissolved while it sinks.
 - A pinch is for good: what it has parted never joins again, even where it touches. A pinched-off part may still join an unrelated tube, and live on that one's salt.
 - A split with no room to grow into, no salt to harden or too narrow a tube just scars over. If its section has a grain but nothing dissolved, it draws straight on the grain. A tube with no dissolved salt goes slack.
-- **A garden can stop with salt left.** Pressure never passes 2,400, and each scar makes its wall stronger. So a section stops if every wall is hemmed in, by other tubes, the glass, the sand or the surface, or is too narrow to leak. That goes for a grain that lands just under another tube, too. A tube is too narrow once it has tapered to about a quarter of a skin's width. A prick starts a stopped section again, if there's room on the needle's side.
+- **A garden can stop with salt left.** Pressure never passes 2,400, and each scar makes its wall stronger. So a section stops if every wall is hemmed in, or nearly so, by other tubes, the glass, the sand or the surface, or is too narrow to leak. That goes for a grain that lands just under another tube, too. A tube is too narrow once it has tapered to about a quarter of a skin's width. A prick starts a stopped section again, if there's room around the hole. The branch grows on the needle's side, unless that's blocked.
 - A jar holds 16 to 40 grains, depending on its width.
 
 ## What's proved
@@ -28,9 +37,9 @@ These hold for any order of drops, bursts, joins, pricks and pinches. A *section
 - **Each grain's salt is undissolved, inside the tubes or built into walls,** and the three always add up to what it began with. That total never changes, dissolved salt never turns back into crystal, and salt in a wall stays in that wall (salt.stet, and again for the whole jar in world.stet).
   - The panel's three figures for the jar add up to the salt of all the grains that it counts, sinking or landed (readings.stet). Showing them, and which grain a probe reads, are only tested.
 - **A tube bursts where pressure most exceeds wall strength.** A wall only splits if the pressure is over its strength, and by no less than anywhere else in its section. The search finds that wall whenever there is one. Apart from a grain's skin, new tube only forms at such a split, and from that section's own salt. A burst lowers its section's pressure, and changes no other pressure and no other wall (garden.stet).
-  - That every section is searched on every tick is only tested.
-- **Tubes that join share their pressure.** It's the same on both sides of every opening. A join sets it to the mean of the two by volume (counted in segments, and rounded down), and leaves every other section's alone. Besides that and a burst, only osmosis changes a pressure: it rises to its limit in a section that has salt, and falls to nothing in one that has none (garden.stet). The sections are exactly the parts that openings connect (plumbing.stet).
-  - Tubes only join where they touch, and any two that touch are one section unless a pinch has parted them (tubes.stet). How near counts as touching is only tested.
+  - That every section is searched on every tick, and that a split with room and salt does grow, are only tested.
+- **Tubes that join share their pressure.** It's the same on both sides of every opening. A join sets it to the mean of the two by volume (counted in segments, and rounded down), and leaves every other section's alone. Besides that and a burst, only osmosis changes a pressure: it rises to its limit in a section that has dissolved salt, and falls to nothing in one that has none (garden.stet). The sections are exactly the parts that openings connect (plumbing.stet).
+  - Tubes only join where they touch. Any two that touch are one section, or would be if nothing had been pinched (tubes.stet), so a pinch elsewhere can keep them apart. How near counts as touching is only tested.
 - **A pinched-off section gets no more salt from its grain.** A pinch always parts its two sides, since tubes never form a loop, and they stay parted. In whatever it cuts off from a grain, the amount of that grain's dissolved salt never rises again. That goes for the grain that it grew from, and for any that it had joined. A pinch moves no salt, and leaves other sections as they were (garden.stet, with the longer proofs in dyes.stet).
   - The tweezers and the needle act on the segment that a probe reads there, and on no other (tools.stet). That this is the one in front is only tested.
 - **Young skin is weakest,** of walls that are equally thick and have no bubble or hole, until it has fully hardened. A bubble weakens its wall, and a pricked wall holds nothing (walls.stet). A wall's age counts from when it formed, so of two such walls in a section the older doesn't burst first (garden.stet). Thickness is partly chance, so an old, thin wall can burst before a young, thick one.
