@@ -70,8 +70,13 @@ pub fn touch(tab: BrowserTab, at: Vec2) {
 
 // Moves the crosshair by this many hundredths of the picture, to the right and down.
 pub fn steer(tab: BrowserTab, across: Int, down: Int) {
-  for _ in 0..across.abs() { tab.press(if across < 0 { "left" } else { "right" }) }
-  for _ in 0..down.abs() { tab.press(if down < 0 { "up" } else { "down" }) }
+  for _ in 0..across.abs() {
+    tab.press(if across < 0 { "left" } else { "right" })
+  }
+
+  for _ in 0..down.abs() {
+    tab.press(if down < 0 { "up" } else { "down" })
+  }
 }
 
 // ## Where to look
