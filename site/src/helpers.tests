@@ -1,10 +1,36 @@
-// Helpers for the tests that open the page and look at its picture.
+// Helpers for the tests, most of which open the page and look at its picture.
 import shading { Vec2 }
 import test_tabs { BrowserTab, TestColor, css, open_blank_tab, wait }
 import ./jar { Jar }
+import ./minerals { Mineral }
 import ./salt { Tally }
 import ./tubes { Tubes }
 import ./world { World }
+
+// ## Gardens
+
+// Every five seconds for a minute, pinches any new shoot from the oldest skins at its foot, and then
+// waits for another minute.
+pub fn stifle(edit world: World, skins: Int = 1) {
+  for _ in 0..12 {
+    world.step(5)
+    for segment in 0..world.tubes.shapes.size {
+      if world.tubes.garden.plumbing.inlets[segment] is some(from) and from < skins {
+        world.pinch(segment)
+      }
+    }
+  }
+
+  world.step(60)
+}
+
+// A jar with one grain, whose skin is segment 0 and is hemmed in by its own shoots.
+pub fn stifled_grain(mineral: Mineral, seed: Int) -> World {
+  var world = World(Jar.fitting(1), seed)
+  expect world.drop(mineral, 0)
+  stifle(edit world)
+  world
+}
 
 // ## Steps
 

@@ -1,3 +1,4 @@
+import ./helpers { stifled_grain }
 import ./jar { Jar }
 
 test "a probe says whether a tube is alone, joined, pinched off or spent" {
@@ -13,6 +14,13 @@ test "a probe says whether a tube is alone, joined, pinched off or spent" {
 
   for _ in 0..2000 { grown.tick() }
   expect status(grown, 0) == "No salt inside"
+}
+
+test "a skin whose shoots have all been pinched reads as stopped, with salt left" {
+  world = stifled_grain(each(Mineral.all), each(0..4))
+  found = probe(world.tubes, 0)
+  expect found.pressure == 2400 and found.salt.undissolved > 0
+  expect found.status == "Stopped"
 }
 
 test "a probe reads the salt of the grain that built the wall, even where tubes have joined" {
