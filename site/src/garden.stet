@@ -88,9 +88,26 @@ pub type Garden {
       }
     }
   }
+  // A bubble is all that weakens a wall as it ages, and it's never in one that holds the limit.
+  claim every wall in @walls {
+    if wall.has_bubble { wall.thickness <= greatest_pressure }
+  }
+  // A section that has stopped stays so, unless it's pricked, joined or pinched.
+  claim every method except [prick, join, pinch] {
+    every segment in 0..old @walls.size {
+      if (old self).is_stopped(segment) { @is_stopped(segment) }
+    }
+  }
+  // A pinch may take its salt away, but only a prick or a join can make it burst again.
+  claim every method except [prick, join] {
+    every segment in 0..old @walls.size {
+      if (old self).holds_the_limit(segment) { @holds_the_limit(segment) }
+    }
+  }
 
-// What's left to chance about a new wall.
+// What's left to chance about a new wall. Only scars make one thicker than any pressure.
 pub data Skin { thickness: Thickness, has_bubble: Bool = false }
+  where thickness <= greatest_pressure
 
 pub fn Garden.new() -> Garden { Garden {} }
 
@@ -141,6 +158,21 @@ pub fn Garden.is_cut_off(self, segment: Size) -> Bool {
   @salt.grains.all(grain => @section_of(grain.home) != @section_of(segment))
 }
 
+// Whether the section that a segment is part of has drawn in all the water that it can, and still
+// can't burst.
+pub fn Garden.is_stopped(self, segment: Size) -> Bool {
+  @pressure_at(segment) == greatest_pressure
+    and @salt_around(segment) > 0
+    and @holds_the_limit(segment)
+}
+
+// Whether every wall in a segment's section can hold the greatest pressure that there is.
+fn Garden.holds_the_limit(self, segment: Size) -> Bool {
+  every other in 0..@walls.size {
+    @section_of(other) != @section_of(segment) or @strength_at(other) >= greatest_pressure
+  }
+}
+
 // Whether two segments are in one section, or would be but for a pinch.
 pub fn Garden.are_related(self, a: Size, b: Size) -> Bool {
   require a < @walls.size and b < @walls.size
@@ -185,6 +217,16 @@ spec fn Garden.differs_only_around(self, a: Size, b: Size, earlier: Garden) -> B
     section = earlier.section_of(other)
     if section != earlier.section_of(a) and section != earlier.section_of(b) {
       @section_of(other) == section and @pressure_at(other) == earlier.pressure_at(other)
+    }
+  }
+}
+
+// Whether the same sections hold the limit as before, but for those that `a` and `b` were in.
+spec fn Garden.weakens_only_around(self, a: Size, b: Size, earlier: Garden) -> Bool {
+  every other in 0..earlier.walls.size {
+    section = earlier.section_of(other)
+    if section != earlier.section_of(a) and section != earlier.section_of(b) {
+      @holds_the_limit(other) == earlier.holds_the_limit(other)
     }
   }
 }
@@ -244,6 +286,15 @@ pub proof fn young_skin_bursts_first(garden: Garden, older: Size, younger: Size)
     and garden.now < second.formed_at + walls.ticks_to_harden
 
   claim not garden.is_weak_spot(older)
+}
+
+// Only a weak spot can burst, and there's none anywhere in a section that holds the limit.
+pub proof fn a_stopped_section_never_bursts(garden: Garden, segment: Size, spot: Size) {
+  require segment < garden.walls.size and spot < garden.walls.size
+  require garden.section_of(spot) == garden.section_of(segment)
+  claim garden.is_stopped(spot) == garden.is_stopped(segment)
+  claim if garden.is_stopped(segment) { garden.holds_the_limit(segment) }
+  claim if garden.holds_the_limit(segment) { not garden.is_weak_spot(spot) }
 }
 
 // ## Time
@@ -375,7 +426,7 @@ pub fn Garden.join(edit self, a: Size, b: Size) -> Bool {
   }
 
   claim min(first, second) <= @pressure_at(a) <= max(first, second)
-  claim @differs_only_around(a, b, old self)
+  claim @differs_only_around(a, b, old self) and @weakens_only_around(a, b, old self)
   claim if not result { identical(self, old self) }
 
   if @are_related(a, b) { return false }
@@ -415,6 +466,8 @@ pub fn Garden.prick(edit self, segment: Size) {
   claim if @pressure_at(segment) > 0 { @is_weak_spot(segment) }
   claim @walls
     == (old @walls).with_item_at(segment, Wall { ..(old @walls)[segment], is_pricked: true })
+
+  claim not @is_stopped(segment) and @weakens_only_around(segment, segment, old self)
 
   @walls[segment].is_pricked = true
 }

@@ -9,8 +9,8 @@ import ./world { World }
 
 // ## Gardens
 
-// Every five seconds for a minute, pinches any new shoot from the oldest skins at its foot, and then
-// waits for another minute.
+// Every five seconds for a minute, pinches any new shoot from the oldest skins at its foot, and
+// then waits for another minute.
 pub fn stifle(edit world: World, skins: Int = 1) {
   for _ in 0..12 {
     world.step(5)

@@ -41,6 +41,9 @@ fn probe(grown: Tubes, segment: Size) -> Probe {
 }
 
 fn status(grown: Tubes, segment: Size) -> Text {
+  require segment < grown.garden.walls.size
+  claim result.ends_with("Stopped") == grown.garden.is_stopped(segment)
+
   garden = grown.garden
   if garden.is_cut_off(segment) { return "Pinched off" }
   if garden.salt_around(segment) == 0 { return "No salt inside" }

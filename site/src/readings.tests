@@ -1,3 +1,4 @@
+import shading { direction }
 import ./helpers { stifled_grain }
 import ./jar { Jar }
 
@@ -21,6 +22,52 @@ test "a skin whose shoots have all been pinched reads as stopped, with salt left
   found = probe(world.tubes, 0)
   expect found.pressure == 2400 and found.salt.undissolved > 0
   expect found.status == "Stopped"
+}
+
+type Meddling = prick(u8, i8) | pinch(u8) | drop(i8)
+
+fn Meddling.apply(self, edit world: World) {
+  count = world.tubes.shapes.size
+  match self {
+    :prick(nth, turn) => {
+      world.prick(nth % count, world.tubes.shapes[nth % count].at + direction(F32(turn)))
+    }
+    :pinch(nth) => world.pinch(nth % count)
+    :drop(x) => expect world.drop(:iron, F32(x) / 16)
+  }
+}
+
+// Whether a section has dissolved salt, a pressure of 2,400, and no wall that holds less.
+fn should_be_stopped(grown: Tubes, section: Size) -> Bool {
+  (garden, sections) = (grown.garden, grown.garden.plumbing.sections)
+  var weakest = Int.max_value()
+  for segment, wall in garden.walls {
+    if sections[segment] == section { weakest = min(weakest, wall.strength(garden.now)) }
+  }
+
+  garden.salt.motes.any(mote => sections[mote.at] == section)
+    and garden.pressure_at(section) == 2400
+    and weakest >= 2400
+}
+
+test "whatever people do, just the stopped sections read so, from one moment to the next" (
+  meddlings: [Meddling; 4],
+  mineral: Mineral,
+  seed: u8,
+) {
+  set_time_limit(120s)
+  var world = stifled_grain(mineral, seed)
+  for meddling in meddlings {
+    meddling.apply(edit world)
+    for _ in 0..12 {
+      for segment, section in world.tubes.garden.plumbing.sections {
+        expect probe(world.tubes, segment).status.contains("Stopped")
+          == should_be_stopped(world.tubes, section)
+      }
+
+      world.step(0.7)
+    }
+  }
 }
 
 test "a probe reads the salt of the grain that built the wall, even where tubes have joined" {
