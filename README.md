@@ -15,12 +15,11 @@ Left alone, the jar adds its own grains until it's half full, and starts over on
 
 ## Questions for the owner
 1. **Should a garden survive a reload?** Nothing is saved, and the page doesn't warn before it's closed.
-2. **Should a stopped tube say so?** One that's hemmed in keeps its salt for good, and its reading is still "Drawing in water". That wasn't seen in a jar that was left alone, but after 40 pinches it was in three jars of eight. A prick on the right wall started each again.
-3. **Should tubes that cross in different rows join?** They look as if they touch, but pass one behind the other.
-4. **Should a dead tip keep two living tubes apart?** A tube that joins a pinched-off part can never join that part's stump, or the part would get its grain's salt again. The ban spreads to all that either has joined or been pinched from, which is more than the brief needs. The alternative is that nothing ever joins a pinched-off part.
-5. **Should the youngest skin always be the one to burst?** Thickness is partly chance, so in a lone tower about one new length in sixteen grows from an older wall. That's what makes branches.
-6. **Should the panel count a pinched-off part's salt?** Explain has students count its specks, and in about one pause in fifteen, two of them overlap.
-7. **Should pointing at a garden keep it?** One that's only been read with a resting mouse still starts over, so that a mouse left on a display doesn't stop it.
+2. **Should tubes that cross in different rows join?** They look as if they touch, but pass one behind the other.
+3. **Should a dead tip keep two living tubes apart?** A tube that joins a pinched-off part can never join that part's stump, or the part would get its grain's salt again. The ban spreads to all that either has joined or been pinched from, which is more than the brief needs. The alternative is that nothing ever joins a pinched-off part.
+4. **Should the youngest skin always be the one to burst?** Thickness is partly chance, so in a lone tower about one new length in sixteen grows from an older wall. That's what makes branches.
+5. **Should the panel count a pinched-off part's salt?** Explain has students count its specks, and in about one pause in fifteen, two of them overlap.
+6. **Should pointing at a garden keep it?** One that's only been read with a resting mouse still starts over, so that a mouse left on a display doesn't stop it.
 
 ## Where the brief was silent
 - Grains settle in three rows, one behind another. Tubes only meet others in their own row.
@@ -29,6 +28,7 @@ Left alone, the jar adds its own grains until it's half full, and starts over on
 - A pinch is for good: what it has parted never joins again, even where it touches. A pinched-off part may still join an unrelated tube, and live on that one's salt.
 - A split with no room to grow into, no salt to harden or too narrow a tube just scars over. If its section has a grain but nothing dissolved, it draws straight on the grain. A tube with no dissolved salt goes slack.
 - **A garden can stop with salt left.** Pressure never passes 2,400, and each scar makes its wall stronger. So a section stops if every wall is hemmed in, or nearly so, by other tubes, the glass, the sand or the surface, or is too narrow to leak. That goes for a grain that lands just under another tube, too. A tube is too narrow once it has tapered to about a quarter of a skin's width. A prick starts a stopped section again, if there's room around the hole. The branch grows on the needle's side, unless that's blocked.
+- A section is **stopped** when it has dissolved salt, its pressure is 2,400, and every wall in it holds that much. Every segment of it then reads "Stopped", in place of "Drawing in water" or as well as "Pinched off" or "2 grains joined", with a sentence on why and what to try. That goes as soon as it's no longer stopped, even during a pause.
 - A jar holds 16 to 40 grains, depending on its width.
 
 ## What's proved
@@ -42,6 +42,8 @@ These hold for any order of drops, bursts, joins, pricks and pinches. A *section
   - Tubes only join where they touch. Any two that touch are one section, or would be if nothing had been pinched (tubes.stet), so a pinch elsewhere can keep them apart. How near counts as touching is only tested.
 - **A pinched-off section gets no more salt from its grain.** A pinch always parts its two sides, since tubes never form a loop, and they stay parted. In whatever it cuts off from a grain, the amount of that grain's dissolved salt never rises again. That goes for the grain that it grew from, and for any that it had joined. A pinch moves no salt, and leaves other sections as they were (garden.stet, with the longer proofs in dyes.stet).
   - The tweezers and the needle act on the segment that a probe reads there, and on no other (tools.stet). That this is the one in front is only tested.
+- **A section that reads "Stopped" never bursts unless it's pricked or joined,** however long it waits and wherever it's pinched. A prick or a join in another section doesn't start it (garden.stet). Every segment of a stopped section reads so, and no other does (readings.stet).
+  - That the reading is shown, with its sentence and its other words, is only tested. So is the figure of 2,400.
 - **Young skin is weakest,** of walls that are equally thick and have no bubble or hole, until it has fully hardened. A bubble weakens its wall, and a pricked wall holds nothing (walls.stet). A wall's age counts from when it formed, so of two such walls in a section the older doesn't burst first (garden.stet). Thickness is partly chance, so an old, thin wall can burst before a young, thick one.
 - **A bubble sets its tip's course upward,** even if the tip was heading straight down, unless the wall has been pricked (shapes.stet).
   - The new segment wanders from that course by chance, and to get around things. So that tips with bubbles really do climb is only tested, as is the proof's premise that a heading is about one unit long at most.

@@ -2,7 +2,7 @@ import shading { vec2 }
 import test_tabs { becomes_true, css, open_tab, wait }
 import ./helpers {
   blueness, brightness, color_at, drag, figures, front_tower, hue, in_view, open_empty_jar,
-  open_jar, point_at, reading_at, redraw, spread_fingers, steer, touch, twin,
+  open_jar, point_at, reading_at, redraw, spread_fingers, steer, stifle_front_tower, touch, twin,
 }
 import ./jar { Jar }
 import ./minerals { Mineral }
@@ -152,6 +152,22 @@ test "the panel reads the jar and the tube that's pointed at, which lights up" {
     and read[1] == garden.strength_at(wall).with_commas()
   expect read[2..] == figures(garden.salt.tally_of(garden.salt.built[wall]))
   expect brightness(tab, front_tower(tubes, 9)) > unlit + 30
+}
+
+const advice = "Its walls are hemmed in or too narrow, but a prick beside open water may start it."
+
+test "a stopped skin says so and what to try, until the moment that it's pricked" {
+  set_time_limit(20m)
+  tab = open_jar()
+  skin = front_tower(stifle_front_tower(tab).tubes, 0)
+  tab.click("Pause")
+  expect reading_at(tab, skin)[..2] == ["2,400", "2,840"]
+  expect tab.texts(css("#probe small")) == ["Stopped"] and tab.is_visible(advice)
+
+  tab.click("Prick")
+  touch(tab, skin)
+  expect reading_at(tab, skin)[..2] == ["2,400", "0"]
+  expect tab.texts(css("#probe small")) == ["Drawing in water"] and not tab.is_visible(advice)
 }
 
 test "the bars for a strong wall, and for the salt, are in proportion to their figures" {

@@ -161,6 +161,9 @@ pub fn Garden.is_cut_off(self, segment: Size) -> Bool {
 // Whether the section that a segment is part of has drawn in all the water that it can, and still
 // can't burst.
 pub fn Garden.is_stopped(self, segment: Size) -> Bool {
+  require segment < @walls.size
+  claim never panics
+
   @pressure_at(segment) == greatest_pressure
     and @salt_around(segment) > 0
     and @holds_the_limit(segment)
@@ -168,6 +171,9 @@ pub fn Garden.is_stopped(self, segment: Size) -> Bool {
 
 // Whether every wall in a segment's section can hold the greatest pressure that there is.
 fn Garden.holds_the_limit(self, segment: Size) -> Bool {
+  require segment < @walls.size
+  claim never panics
+
   every other in 0..@walls.size {
     @section_of(other) != @section_of(segment) or @strength_at(other) >= greatest_pressure
   }

@@ -24,6 +24,9 @@ view Probed(probe: Probe) {
     <Gauge label="Pressure" amount={probe.pressure} percent={bars.pressure} tone="pressure"/>
     <Gauge label="Wall strength" amount={probe.strength} percent={bars.strength} tone="strength"/>
   </dl>
+  if probe.is_stopped {
+    <p>"Its walls are hemmed in or too narrow, but a prick beside open water may start it."</p>
+  }
   <h3>"Its grain's salt"</h3>
   <Ledger tally={probe.salt}/>
 }

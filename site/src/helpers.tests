@@ -4,6 +4,7 @@ import test_tabs { BrowserTab, TestColor, css, open_blank_tab, wait }
 import ./jar { Jar }
 import ./minerals { Mineral }
 import ./salt { Tally }
+import ./tools { Tool }
 import ./tubes { Tubes }
 import ./world { World }
 
@@ -114,6 +115,35 @@ pub fn twin(seconds: Int) -> World {
   world
 }
 
+// Lets time pass on the page and in its twin.
+pub fn wait_with(edit world: World, seconds: Int) {
+  wait(1s * seconds)
+  for _ in 0..seconds * 4 { world.step(0.25) }
+}
+
+// Uses the tool that's chosen on the page, and the same one in its twin.
+pub fn touch_with(edit world: World, tab: BrowserTab, tool: Tool, at: Vec2) {
+  touch(tab, at)
+  _ = tool.apply(edit world, at)
+}
+
+// Pinches each shoot of the front copper tower at its foot until its skin has stopped, and returns
+// the page's twin.
+pub fn stifle_front_tower(tab: BrowserTab) -> World {
+  var world = twin(0)
+  skin = front_segment(world.tubes, 0)
+  tab.click("Pinch")
+  for _ in 0..8 {
+    if world.tubes.garden.plumbing.inlets.find(skin) is some(foot) {
+      touch_with(edit world, tab, :tweezers, copy world.tubes.shapes[foot].at)
+    }
+
+    wait_with(edit world, 5)
+  }
+
+  world
+}
+
 // Whether a segment is in plain view, with nothing of another mineral or another row near it.
 fn stands_clear(tubes: Tubes, segment: Size) -> Bool {
   shape = tubes.shapes[segment]
@@ -129,15 +159,17 @@ pub fn in_view(tubes: Tubes) -> List<Int> {
     .filter(segment => stands_clear(tubes, segment))
 }
 
-// Where one of the copper tower's segments is, in the front row.
-pub fn front_tower(tubes: Tubes, nth: Int) -> Vec2 {
-  var places = List<Vec2>()
+// One of the copper tower's segments, in the front row.
+pub fn front_segment(tubes: Tubes, nth: Int) -> Size {
+  var segments = List<Size>()
   for segment, shape in tubes.shapes {
-    if shape.row == 0 and tubes.mineral_at(segment) == :copper { places.push(shape.at) }
+    if shape.row == 0 and tubes.mineral_at(segment) == :copper { segments.push(segment) }
   }
 
-  places[nth]
+  segments[nth]
 }
+
+pub fn front_tower(tubes: Tubes, nth: Int) -> Vec2 { tubes.shapes[front_segment(tubes, nth)].at }
 
 // ## What's there
 

@@ -7,7 +7,14 @@ import ./world { World }
 const least_wall_scale = 1500
 
 // What's known about one segment. `salt` is for the grain that its wall was built from.
-pub data Probe { mineral: Mineral, status: Text, pressure: Int, strength: Int, salt: Tally }
+pub data Probe {
+  mineral: Mineral,
+  status: Text,
+  is_stopped: Bool,
+  pressure: Int,
+  strength: Int,
+  salt: Tally,
+}
 
 // `salt` is for the whole jar. A grain that's still sinking is all undissolved.
 pub data Readings { grains: Int, capacity: Int, salt: Tally, probe: Probe? }
@@ -19,6 +26,13 @@ pub fn Readings.of(world: World, probed: Size?) -> Readings {
     == world.drops.totals.sum()
   claim result.salt.in_tubes == world.tubes.garden.salt.motes.size
   claim result.salt.in_walls == world.tubes.garden.walls.size
+
+  // Every segment of a stopped section reads so, and no other does.
+  claim if probed is some(segment) {
+    result.probe is some(found)
+      and found.is_stopped == world.tubes.garden.is_stopped(segment)
+      and found.status.ends_with("Stopped") == found.is_stopped
+  }
 
   landed = world.tubes.garden.salt.tally()
   Readings {
@@ -34,6 +48,7 @@ fn probe(grown: Tubes, segment: Size) -> Probe {
   Probe {
     mineral: grown.mineral_at(segment),
     status: status(grown, segment),
+    is_stopped: garden.is_stopped(segment),
     pressure: garden.pressure_at(segment),
     strength: garden.strength_at(segment),
     salt: garden.salt.tally_of(garden.salt.built[segment]),
@@ -45,11 +60,14 @@ fn status(grown: Tubes, segment: Size) -> Text {
   claim result.ends_with("Stopped") == grown.garden.is_stopped(segment)
 
   garden = grown.garden
-  if garden.is_cut_off(segment) { return "Pinched off" }
+  is_stopped = garden.is_stopped(segment)
+  ending = if is_stopped { " · Stopped" } else { "" }
+  if garden.is_cut_off(segment) { return "Pinched off{ending}" }
   if garden.salt_around(segment) == 0 { return "No salt inside" }
   grains =
     garden.salt.grains.count(grain => garden.section_of(grain.home) == garden.section_of(segment))
-  if grains == 1 { "Drawing in water" } else { "{grains} grains joined" }
+  if grains > 1 { return "{grains} grains joined{ending}" }
+  if is_stopped { "Stopped" } else { "Drawing in water" }
 }
 
 // How long a wall's two bars are, in percent.

@@ -1,6 +1,7 @@
 import shading { direction }
-import ./helpers { stifled_grain }
+import ./helpers { stifle, stifled_grain }
 import ./jar { Jar }
+import ./tubes
 
 test "a probe says whether a tube is alone, joined, pinched off or spent" {
   var grown = Tubes(Jar { half_width: 30 }, 1)
@@ -21,7 +22,25 @@ test "a skin whose shoots have all been pinched reads as stopped, with salt left
   world = stifled_grain(each(Mineral.all), each(0..4))
   found = probe(world.tubes, 0)
   expect found.pressure == 2400 and found.salt.undissolved > 0
-  expect found.status == "Stopped"
+  expect found.status == "Stopped" and found.is_stopped
+}
+
+test "a lone grain that builds all of its salt into a tower never reads as stopped" {
+  var grown = Tubes(Jar { half_width: 30 }, each(1, 2, 3))
+  grown.plant(each(Mineral.all), 0, 0, 120)
+  for _ in 0..150 * tubes.ticks_per_second {
+    grown.tick()
+    expect status(grown, 0) is "Drawing in water" | "No salt inside"
+  }
+
+  expect grown.shapes.size == 120 and status(grown, 0) == "No salt inside"
+}
+
+test "joined grains that stop read as both" {
+  var world = World(Jar.fitting(1), 1)
+  expect world.drop(:copper, 0) and world.drop(:iron, 4.5)
+  stifle(edit world, skins: 2)
+  expect [0, 1].all(skin => status(world.tubes, skin) == "2 grains joined · Stopped")
 }
 
 type Meddling = prick(u8, i8) | pinch(u8) | drop(i8)
