@@ -1,8 +1,9 @@
 import shading { vec2 }
 import test_tabs { becomes_true, css, open_tab, wait }
 import ./helpers {
-  blueness, brightness, color_at, drag, figures, front_tower, hue, in_view, open_empty_jar,
-  open_jar, point_at, reading_at, redraw, spread_fingers, steer, stifle_front_tower, touch, twin,
+  blueness, brightness, color_at, drag, figures, front_segment, front_tower, hue, in_view, notices,
+  open_empty_jar, open_jar, point_at, reading_at, redraw, spread_fingers, steer, stifle_front_tower,
+  touch, touch_with, twin, wait_with,
 }
 import ./jar { Jar }
 import ./minerals { Mineral }
@@ -168,6 +169,35 @@ test "a stopped skin says so and what to try, until the moment that it's pricked
   touch(tab, skin)
   expect reading_at(tab, skin)[..2] == ["2,400", "0"]
   expect tab.texts(css("#probe small")) == ["Drawing in water"] and not tab.is_visible(advice)
+}
+
+test "a prick on a stopped skin grows a branch, or else says once that there's no room for one" {
+  set_time_limit(20m)
+  tab = open_jar()
+  var world = stifle_front_tower(tab), branches = 0
+  skin = front_tower(world.tubes, 0)
+  tab.click("Prick")
+  for _ in 0..6 {
+    count = world.tubes.shapes.size
+    tab.click("Pause")
+    touch_with(edit world, tab, :needle, skin)
+    wait(1s)
+    expect notices(tab).is_empty()
+
+    tab.click("Pause")
+    wait_with(edit world, 1)
+    if not world.tubes.shapes[count..].any(shape => shape.parent == front_segment(world.tubes, 0)) {
+      break
+    }
+
+    branches += 1
+    expect notices(tab).is_empty()
+  }
+
+  expect 0 < branches < 6
+  expect notices(tab) == ["There's no room for a branch there. Try another wall."]
+  wait(6s)
+  expect notices(tab).is_empty()
 }
 
 test "the bars for a strong wall, and for the salt, are in proportion to their figures" {

@@ -185,6 +185,10 @@ pub fn reading_at(tab: BrowserTab, at: Vec2) -> List<Text> {
   tab.texts(css("#probe dd"))
 }
 
+pub fn notices(tab: BrowserTab) -> List<Text> {
+  tab.texts(css(".toast")).map(text => text.replace(" ×", ""))
+}
+
 pub fn hue(color: TestColor) -> Str {
   (r, g, b) = (Int(color.r), Int(color.g), Int(color.b))
   if max(r, max(g, b)) < 105 { return "dark" }
