@@ -1,4 +1,5 @@
 import shading { vec2 }
+import ./helpers { stifled_grain }
 import ./jar { Jar }
 
 // A jar with one young tube, whose segment 5 is part of the way up.
@@ -68,6 +69,27 @@ test "after any pinches, a prick branches if there's salt left of either kind, a
   world.step(0.5)
   has_branched = world.tubes.shapes[count..].any(shape => shape.parent == hole)
   expect has_branched == has_salt or (has_salt and may_be_hemmed_in)
+  expect world.tubes.blocked_pricks == Int(has_salt and not has_branched)
+}
+
+test "in a thicket, every prick has just one answer: a branch, no salt or no room" (
+  touches: [(i8, i8); 8],
+  mineral: Mineral,
+  seed: u8,
+) {
+  set_time_limit(120s)
+  var world = stifled_grain(mineral, seed)
+  expect world.tubes.blocked_pricks == 0
+  for (x, y) in touches {
+    at = world.tubes.shapes[0].at + vec2(F32(x), F32(y)) / 40
+    hole = target(world.tubes, at) else panic("no tube")
+    (count, blocked) = (world.tubes.shapes.size, world.tubes.blocked_pricks)
+    has_no_salt = Tool.needle.apply(edit world, at) == "That tube has no salt left to leak."
+    world.step(0.06)
+    has_branched = world.tubes.shapes[count..].any(shape => shape.parent == hole)
+    world.step(1)
+    expect Int(has_branched) + Int(has_no_salt) + world.tubes.blocked_pricks - blocked == 1
+  }
 }
 
 test "a touch that comes to nothing says why" {

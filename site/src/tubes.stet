@@ -18,11 +18,13 @@ const ticks_per_measure = 5
 pub type Event = grew(Size) | joined(Size) | lost_bubble(Size) | touched(Size)
 
 // `shapes` has an item for each of the garden's segments, and `minerals` for each of its grains.
+// `blocked_pricks` counts the needle's holes that had salt to build with, but no room for a branch.
 pub type Tubes {
   pub readonly jar: Jar,
   pub readonly garden: Garden = Garden(),
   pub readonly shapes: List<Shape> = [],
   pub readonly minerals: List<Mineral> = [],
+  pub readonly blocked_pricks: Size = 0,
   events: List<Event> = [],
   rng: Rng,
 }
@@ -86,6 +88,11 @@ pub fn Tubes.tick(edit self) {
 }
 
 fn Tubes.burst_if_ready(edit self, section: Size) {
+  // A hole that had salt to build with never closes unnoticed: it grows a branch, or it's counted.
+  // No other split is counted.
+  claim @blocked_pricks
+    == old @blocked_pricks + Int(@has_closed_a_hole(old self) and @shapes.size == old @shapes.size)
+
   leak = @garden.weak_spot(section) else return
   (wall, mineral) = (@garden.walls[leak], @mineral_at(leak))
   some(shape) = shapes.sprout(@shapes, leak, wall, mineral, @jar, edit @rng) else {
@@ -103,6 +110,13 @@ fn Tubes.burst_if_ready(edit self, section: Size) {
     @shapes[leak].has_child = true
     @events.push(:grew(@shapes.size))
     place(shape, edit @shapes, edit @garden, edit @events)
+  }
+}
+
+// Whether a needle's hole that had salt to build with has closed.
+spec fn Tubes.has_closed_a_hole(self, earlier: Tubes) -> Bool {
+  any hole, wall in earlier.garden.walls {
+    wall.is_pricked and earlier.garden.has_salt_left(hole) and not @garden.walls[hole].is_pricked
   }
 }
 
