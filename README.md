@@ -29,6 +29,7 @@ Left alone, the jar adds its own grains until it's half full, and starts over on
 - A split with no room to grow into, no salt to harden or too narrow a tube just scars over. If its section has a grain but nothing dissolved, it draws straight on the grain. A tube with no dissolved salt goes slack.
 - **A garden can stop with salt left.** Pressure never passes 2,400, and each scar makes its wall stronger. So a section stops if every wall is hemmed in, or nearly so, by other tubes, the glass, the sand or the surface, or is too narrow to leak. That goes for a grain that lands just under another tube, too. A tube is too narrow once it has tapered to about a quarter of a skin's width. A prick starts a stopped section again, if there's room around the hole. The branch grows on the needle's side, unless that's blocked.
 - A section is **stopped** when it has dissolved salt, its pressure is 2,400, and every wall in it holds that much. Every segment of it then reads "Stopped", in place of "Drawing in water" or as well as "Pinched off" or "2 grains joined", with a sentence on why and what to try. That goes as soon as it's no longer stopped, even during a pause.
+- When a pricked wall has salt to build with, but scars over for lack of room, a notice says so once, as it happens. A prick on a tube with no salt only says that there's none. If that tube has gone slack, the hole stays open, and is like any other once a join brings it salt.
 - A jar holds 16 to 40 grains, depending on its width.
 
 ## What's proved
@@ -44,6 +45,8 @@ These hold for any order of drops, bursts, joins, pricks and pinches. A *section
   - The tweezers and the needle act on the segment that a probe reads there, and on no other (tools.stet). That this is the one in front is only tested.
 - **A section that reads "Stopped" never bursts unless it's pricked or joined,** however long it waits and wherever it's pinched. A prick or a join in another section doesn't start it (garden.stet). Every segment of a stopped section reads so, and no other does (readings.stet).
   - That the reading is shown, with its sentence and its other words, is only tested. So is the figure of 2,400.
+- **When a pricked wall that has salt splits, it grows a branch or is counted as having no room,** and no other split is counted (tubes.stet).
+  - That each one counted gives one notice is only tested, as is what counts as room.
 - **Young skin is weakest,** of walls that are equally thick and have no bubble or hole, until it has fully hardened. A bubble weakens its wall, and a pricked wall holds nothing (walls.stet). A wall's age counts from when it formed, so of two such walls in a section the older doesn't burst first (garden.stet). Thickness is partly chance, so an old, thin wall can burst before a young, thick one.
 - **A bubble sets its tip's course upward,** even if the tip was heading straight down, unless the wall has been pricked (shapes.stet).
   - The new segment wanders from that course by chance, and to get around things. So that tips with bubbles really do climb is only tested, as is the proof's premise that a heading is about one unit long at most.

@@ -63,8 +63,17 @@ task play {
     if controls.is_paused { caretaker.is_on_duty = false }
     if caretaker.watch(world, seconds) { world = World.sown(Jar.fitting(aspect), any_seed()) }
     world.is_sprinkling = controls.is_sprinkling
-    world.step(seconds * controls.speed)
+    pass_time(edit world, seconds * controls.speed)
     show(world, canvas, camera_on(world, aspect), caretaker.lamp)
+  }
+}
+
+// Whether a prick has room isn't known until its wall splits, which may be after a pause.
+fn pass_time(edit world: World, seconds: F32) {
+  already_blocked = world.tubes.blocked_pricks
+  world.step(seconds)
+  for _ in already_blocked..world.tubes.blocked_pricks {
+    toasts.show("There's no room for a branch there. Try another wall.")
   }
 }
 

@@ -92,6 +92,26 @@ test "in a thicket, every prick has just one answer: a branch, no salt or no roo
   }
 }
 
+test "a stopped skin that's pricked grows a branch, or is blocked once and soon stops again" {
+  var branches = 0
+  for seed in 0..6 {
+    for mineral in Mineral.all {
+      var world = stifled_grain(mineral, seed)
+      count = world.tubes.shapes.size
+      expect Tool.needle.apply(edit world, world.tubes.shapes[0].at) is none
+      expect not world.tubes.garden.is_stopped(0) and world.tubes.blocked_pricks == 0
+
+      world.step(10)
+      has_branched = world.tubes.shapes[count..].any(shape => shape.parent == 0)
+      expect world.tubes.blocked_pricks == Int(not has_branched)
+      expect has_branched or world.tubes.garden.is_stopped(0)
+      branches += Int(has_branched)
+    }
+  }
+
+  expect 0 < branches < 30
+}
+
 test "a touch that comes to nothing says why" {
   var world = one_tube(1)
   expect Tool.needle.apply(edit world, vec2(28, -90)) == "Touch a tube to use this tool."
@@ -100,6 +120,8 @@ test "a touch that comes to nothing says why" {
   world.step(150)
   at = world.tubes.shapes[5].at
   expect Tool.needle.apply(edit world, at) == "That tube has no salt left to leak."
+  world.step(10)
+  expect world.tubes.blocked_pricks == 0
   for _ in 1..18 { expect Tool.grain(:iron).apply(edit world, at) is none }
   expect Tool.grain(:iron).apply(edit world, at) == "The jar is full. Start a new one to grow more."
 }

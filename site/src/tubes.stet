@@ -96,6 +96,7 @@ fn Tubes.burst_if_ready(edit self, section: Size) {
   leak = @garden.weak_spot(section) else return
   (wall, mineral) = (@garden.walls[leak], @mineral_at(leak))
   some(shape) = shapes.sprout(@shapes, leak, wall, mineral, @jar, edit @rng) else {
+    if wall.is_pricked and @garden.has_salt_left(leak) { @blocked_pricks += 1 }
     @garden.burst(leak, none)
     if wall.has_bubble { @events.push(:lost_bubble(leak)) }
     return
