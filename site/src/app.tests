@@ -1,9 +1,9 @@
 import shading { vec2 }
 import test_tabs { becomes_true, css, open_tab, wait }
 import ./helpers {
-  blueness, brightness, color_at, drag, figures, front_segment, front_tower, hue, in_view, notices,
-  open_empty_jar, open_jar, point_at, reading_at, redraw, spread_fingers, steer, stifle_front_tower,
-  touch, touch_with, twin, wait_with,
+  blueness, brightness, color_at, drag, figures, figures_named, front_segment, front_tower, hue,
+  in_view, notices, open_empty_jar, open_jar, point_at, reading_at, redraw, spread_fingers, steer,
+  stifle_front_tower, touch, touch_with, twin, wait_with,
 }
 import ./jar { Jar }
 import ./minerals { Mineral }
@@ -198,6 +198,20 @@ test "a prick on a stopped skin grows a branch, or else says once that there's n
   expect notices(tab) == ["There's no room for a branch there. Try another wall."]
   wait(6s)
   expect notices(tab).is_empty()
+}
+
+test "the reading counts the salt on each side of a clip, and its grain's on both" {
+  set_time_limit(20m)
+  tab = open_jar()
+  var world = twin(0)
+  tab.click("Pause")
+  tab.click("Pinch")
+  touch_with(edit world, tab, :tweezers, front_tower(world.tubes, 12))
+  for (nth, dissolved) in [(4, "3"), (15, "5")] {
+    _ = reading_at(tab, front_tower(world.tubes, nth))
+    expect figures_named(tab, "In tubes") == ["8"]
+    expect figures_named(tab, "Dissolved here") == [dissolved]
+  }
 }
 
 test "the bars for a strong wall, and for the salt, are in proportion to their figures" {

@@ -185,6 +185,17 @@ pub fn reading_at(tab: BrowserTab, at: Vec2) -> List<Text> {
   tab.texts(css("#probe dd"))
 }
 
+// The figures with this label in the reading that's showing.
+pub fn figures_named(tab: BrowserTab, label: Str) -> List<Text> {
+  var found = List<Text>()
+  amounts = tab.texts(css("#probe dd"))
+  for nth, name in tab.texts(css("#probe dt")) {
+    if name == label { found.push(amounts[nth]) }
+  }
+
+  found
+}
+
 pub fn notices(tab: BrowserTab) -> List<Text> {
   tab.texts(css(".toast")).map(text => text.replace(" ×", ""))
 }
