@@ -88,6 +88,16 @@ pub type Garden {
       }
     }
   }
+  // A section with no grain grows a length for each measure that it uses, and never gains one.
+  claim every method except [join, pinch] {
+    every segment in 0..old @walls.size {
+      if (old self).is_cut_off(segment) {
+        @is_cut_off(segment)
+          and @volume_around(segment) + @salt_around(segment)
+            == (old self).volume_around(segment) + (old self).salt_around(segment)
+      }
+    }
+  }
   // A bubble is all that weakens a wall as it ages, and it's never in one that holds the limit.
   claim every wall in @walls {
     if wall.has_bubble { wall.thickness <= greatest_pressure }
@@ -126,6 +136,9 @@ pub fn Garden.strength_at(self, segment: Size) -> Int { @walls[segment].strength
 
 // How many segments there are in the section that a segment is part of.
 fn Garden.volume_around(self, segment: Size) -> Size {
+  require segment < @walls.size
+  claim never panics
+
   section = @section_of(segment)
   @plumbing.sections.count(other => other == section)
 }
@@ -155,6 +168,9 @@ fn Garden.crystal_around(self, segment: Size) -> Size? {
 
 // Whether a pinch has left a segment with no way through to any grain.
 pub fn Garden.is_cut_off(self, segment: Size) -> Bool {
+  require segment < @walls.size
+  claim never panics
+
   @salt.grains.all(grain => @section_of(grain.home) != @section_of(segment))
 }
 
@@ -301,6 +317,21 @@ pub proof fn a_stopped_section_never_bursts(garden: Garden, segment: Size, spot:
   claim garden.is_stopped(spot) == garden.is_stopped(segment)
   claim if garden.is_stopped(segment) { garden.holds_the_limit(segment) }
   claim if garden.holds_the_limit(segment) { not garden.is_weak_spot(spot) }
+}
+
+// The salt around each section, taken once at its oldest segment, adds up to all that's dissolved.
+pub proof fn sections_share_out_the_salt(garden: Garden, figures: [Int]) {
+  require figures.size <= garden.walls.size
+  require every segment, figure in figures {
+    figure == (if garden.section_of(segment) == segment { garden.salt_around(segment) } else { 0 })
+  }
+
+  claim figures.sum() == garden.salt.motes.count(mote => garden.section_of(mote.at) < figures.size)
+  claim if figures.size == garden.walls.size { figures.sum() == garden.salt.motes.size }
+
+  if figures.size > 0 {
+    sections_share_out_the_salt(garden, figures[..figures.size - 1])
+  }
 }
 
 // ## Time
