@@ -3,7 +3,7 @@ The classic crystal garden, without the wait or the cleanup. Each grain of salt 
 
 - **Drop** a grain of any of five salts, each with its own color and habit.
 - **Prick** a wall to start a branch, or **pinch** off a tip to send its grain's salt elsewhere.
-- **Point** at a tube to read its pressure, its wall's strength and where its grain's salt is. All that shares its pressure lights up. The bars for pressure and strength share one scale, which runs to 1,500, or to the larger figure if that's more.
+- **Point** at a tube to read its pressure, its wall's strength, the salt that's dissolved there and where its grain's salt is. All that shares its pressure lights up. The bars for pressure and strength share one scale, which runs to 1,500, or to the larger figure if that's more.
 - With just a keyboard, Tab to the jar for a **crosshair**. The arrow keys move it, and the view too at the picture's edge, and Enter uses the tool.
 - Zoom by the wheel or two fingers, and drag to move. Pause, hurry or start a new jar. **Explain** has the chemistry and the keys.
 
@@ -18,8 +18,7 @@ Left alone, the jar adds its own grains until it's half full, and starts over on
 2. **Should tubes that cross in different rows join?** They look as if they touch, but pass one behind the other.
 3. **Should a dead tip keep two living tubes apart?** A tube that joins a pinched-off part can never join that part's stump, or the part would get its grain's salt again. The ban spreads to all that either has joined or been pinched from, which is more than the brief needs. The alternative is that nothing ever joins a pinched-off part.
 4. **Should the youngest skin always be the one to burst?** Thickness is partly chance, so in a lone tower about one new length in sixteen grows from an older wall. That's what makes branches.
-5. **Should the panel count a pinched-off part's salt?** Explain has students count its specks, and in about one pause in fifteen, two of them overlap.
-6. **Should pointing at a garden keep it?** One that's only been read with a resting mouse still starts over, so that a mouse left on a display doesn't stop it.
+5. **Should pointing at a garden keep it?** One that's only been read with a resting mouse still starts over, so that a mouse left on a display doesn't stop it.
 
 ## Where the brief was silent
 - Grains settle in three rows, one behind another. Tubes only meet others in their own row.
@@ -30,6 +29,7 @@ Left alone, the jar adds its own grains until it's half full, and starts over on
 - **A garden can stop with salt left.** Pressure never passes 2,400, and each scar makes its wall stronger. So a section stops if every wall is hemmed in, or nearly so, by other tubes, the glass, the sand or the surface, or is too narrow to leak. That goes for a grain that lands just under another tube, too. A tube is too narrow once it has tapered to about a quarter of a skin's width. A prick starts a stopped section again, if there's room around the hole. The branch grows on the needle's side, unless that's blocked.
 - A section is **stopped** when it has dissolved salt, its pressure is 2,400, and every wall in it holds that much. Every segment of it then reads "Stopped", in place of "Drawing in water" or as well as "Pinched off" or "2 grains joined", with a sentence on why and what to try. That goes as soon as it's no longer stopped, even during a pause.
 - When a pricked wall has salt to build with, but scars over for lack of room, a notice says so once, as it happens. A prick on a tube with no salt only says that there's none. If that tube has gone slack, the hole stays open, and is like any other once a join brings it salt.
+- "Dissolved here" is all the measures dissolved in the section that's pointed at, from whichever grains. The reading's "In tubes" is one grain's, on both sides of any clip. Explain's exercise uses the first, since specks can overlap.
 - A jar holds 16 to 40 grains, depending on its width.
 
 ## What's proved
@@ -47,6 +47,8 @@ These hold for any order of drops, bursts, joins, pricks and pinches. A *section
   - That the reading is shown, with its sentence and its other words, is only tested. So is the figure of 2,400.
 - **When a pricked wall that has salt splits, it grows a branch or is counted as having no room,** and no other split is counted (tubes.stet).
   - That each one counted gives one notice is only tested, as is what counts as room.
+- **"Dissolved here", taken once for each section, adds up to the jar's "In tubes"** (readings.stet and garden.stet). Until it's joined or pinched again, a section with no grain loses a measure for each length that it grows, and gains none, so the figure is the most that it can grow (garden.stet).
+  - Showing the figure is only tested.
 - **Young skin is weakest,** of walls that are equally thick and have no bubble or hole, until it has fully hardened. A bubble weakens its wall, and a pricked wall holds nothing (walls.stet). A wall's age counts from when it formed, so of two such walls in a section the older doesn't burst first (garden.stet). Thickness is partly chance, so an old, thin wall can burst before a young, thick one.
 - **A bubble sets its tip's course upward,** even if the tip was heading straight down, unless the wall has been pricked (shapes.stet).
   - The new segment wanders from that course by chance, and to get around things. So that tips with bubbles really do climb is only tested, as is the proof's premise that a heading is about one unit long at most.

@@ -62,9 +62,10 @@ aside h3 { font-size: 0.95rem; }
 aside h2 small { font: 0.75rem var(--font-sans); color: var(--muted-foreground); }
 #jar, #probe { padding-top: 0.8rem; border-top: 1px solid var(--border); }
 
-.figures { display: grid; grid-template-columns: 5.4rem 1fr; gap: 0.1rem 0; margin: 0; font-size: 0.8rem; }
+.figures { display: grid; grid-template-columns: 6rem 1fr; gap: 0.1rem 0; margin: 0; font-size: 0.8rem; }
 .figures dt { color: var(--muted-foreground); }
 .figures dd { display: grid; grid-template-columns: 1fr 2.8rem; align-items: center; margin: 0; text-align: right; font-variant-numeric: tabular-nums; }
+.figures dd.plain { display: block; }
 .bar, .bar span { display: block; height: 5px; border-radius: 3px; background: #1c2730; }
 .bar .salt { background: #5fc8d8; }
 .bar .pressure { background: #ff9c4a; }

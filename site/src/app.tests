@@ -147,11 +147,12 @@ test "the panel reads the jar and the tube that's pointed at, which lights up" {
   point_at(tab, tubes.shapes[wall].at)
   redraw(tab)
   expect tab.has_text(css("#probe h2"), "Copper tube") and tab.is_visible("Drawing in water")
-  expect tab.texts(css("#probe dt"))[..2] == ["Pressure", "Wall strength"]
+  expect tab.texts(css("#probe dt"))[..3] == ["Pressure", "Wall strength", "Dissolved here"]
   read = tab.texts(css("#probe dd"))
   expect read[0] == "{garden.pressure_at(wall)}"
     and read[1] == garden.strength_at(wall).with_commas()
-  expect read[2..] == figures(garden.salt.tally_of(garden.salt.built[wall]))
+  expect read[2] == "{garden.salt_around(wall)}"
+  expect read[3..] == figures(garden.salt.tally_of(garden.salt.built[wall]))
   expect brightness(tab, front_tower(tubes, 9)) > unlit + 30
 }
 
@@ -302,7 +303,7 @@ test "a drag moves a magnified jar with the pointer, as far as its edge, and dro
   tab.click("Pause")
   reading = reading_at(tab, wall)
   drag(tab, middle, middle + shift)
-  expect reading.size == 5 and reading_at(tab, wall) == reading
+  expect reading.size == 6 and reading_at(tab, wall) == reading
 
   tab.click("Zoom in")
   moved = middle + (wall - middle) * 2 + shift
@@ -327,7 +328,7 @@ test "two fingers zoom about the point between them, within limits, and drop no 
   tab.click("Pause")
   reading = reading_at(tab, wall)
   spread_fingers(tab, between, 4, 12)
-  expect reading.size == 5 and reading_at(tab, between + (wall - between) * 3) == reading
+  expect reading.size == 6 and reading_at(tab, between + (wall - between) * 3) == reading
   expect reading_at(tab, wall) != reading
 
   spread_fingers(tab, between, 4, 12)
@@ -373,7 +374,7 @@ test "a grain can be dropped with the keyboard alone" {
   tab.key_up("enter")
   wait(3s)
   expect tab.is_visible("1 of 28 grains")
-  expect reading_at(tab, shapes.resting_place(20, 0)).size == 5
+  expect reading_at(tab, shapes.resting_place(20, 0)).size == 6
   expect tab.has_text(css("#probe h2"), "Iron tube")
 }
 
@@ -405,7 +406,7 @@ test "each tool does the same by the keyboard as by the mouse" {
   set_time_limit(20m)
   tool_key = each("1", "n", "p", "l")
   by_keys = panel_after(tool_key, true)
-  expect by_keys.size == 10 and by_keys == panel_after(tool_key, false)
+  expect by_keys.size == 11 and by_keys == panel_after(tool_key, false)
 }
 
 test "the keyboard moves a magnified jar, by pushing the crosshair against the picture's edge" {
@@ -419,7 +420,7 @@ test "the keyboard moves a magnified jar, by pushing the crosshair against the p
   for _ in 0..25 { tab.press("shift+down") }
 
   // The bottom of the whole view, which is at 12, stops at the bottom of the picture.
-  expect reading.size == 5 and reading_at(tab, vec2(wall.x * 2, 12 + (wall.y - 12) * 2)) == reading
+  expect reading.size == 6 and reading_at(tab, vec2(wall.x * 2, 12 + (wall.y - 12) * 2)) == reading
 }
 
 test "a right click uses no tool" {
@@ -432,7 +433,7 @@ test "a right click uses no tool" {
     tab.click(tool)
     point_at(tab, wall)
     tab.right_click(css("canvas"))
-    expect reading.size == 5 and reading_at(tab, wall) == reading
+    expect reading.size == 6 and reading_at(tab, wall) == reading
     expect tab.is_visible("6 of 28 grains") and tab.is_visible("Drawing in water")
   }
 }
@@ -557,6 +558,9 @@ test "the explanation opens, lists the keys and closes" {
   tab.click("Explain")
   tab.click("Keys")
   expect tab.is_visible("How the garden grows") and tab.has_text(css("dl.shortcuts"), "Pinch")
+  expect [
+    "Dissolved here", "the most lengths", "joins another tube", "hemmed in", "too narrow",
+  ].all(words => tab.has_text(css(".lesson li"), words))
   tab.click("Close")
   expect not tab.is_visible("How the garden grows")
 

@@ -23,6 +23,8 @@ view Probed(probe: Probe) {
   <dl class="figures">
     <Gauge label="Pressure" amount={probe.pressure} percent={bars.pressure} tone="pressure"/>
     <Gauge label="Wall strength" amount={probe.strength} percent={bars.strength} tone="strength"/>
+    <dt>"Dissolved here"</dt>
+    <dd class="plain">{probe.dissolved.with_commas()}</dd>
   </dl>
   if probe.is_stopped {
     <p>"Its walls are hemmed in or too narrow, but a prick beside open water may start it."</p>

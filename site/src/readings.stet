@@ -6,13 +6,15 @@ import ./world { World }
 
 const least_wall_scale = 1500
 
-// What's known about one segment. `salt` is for the grain that its wall was built from.
+// What's known about one segment. `dissolved` is for its section, whichever grains that salt came
+// from, and `salt` is for the grain that its wall was built from.
 pub data Probe {
   mineral: Mineral,
   status: Text,
   is_stopped: Bool,
   pressure: Int,
   strength: Int,
+  dissolved: Int,
   salt: Tally,
 }
 
@@ -27,9 +29,10 @@ pub fn Readings.of(world: World, probed: Size?) -> Readings {
   claim result.salt.in_tubes == world.tubes.garden.salt.motes.size
   claim result.salt.in_walls == world.tubes.garden.walls.size
 
-  // Every segment of a stopped section reads so, and no other does.
+  // Every segment reads its own section's salt, and reads as stopped just if that section is.
   claim if probed is some(segment) {
     result.probe is some(found)
+      and found.dissolved == world.tubes.garden.salt_around(segment)
       and found.is_stopped == world.tubes.garden.is_stopped(segment)
       and found.status.ends_with("Stopped") == found.is_stopped
   }
@@ -51,6 +54,7 @@ fn probe(grown: Tubes, segment: Size) -> Probe {
     is_stopped: garden.is_stopped(segment),
     pressure: garden.pressure_at(segment),
     strength: garden.strength_at(segment),
+    dissolved: garden.salt_around(segment),
     salt: garden.salt.tally_of(garden.salt.built[segment]),
   }
 }

@@ -3,6 +3,10 @@ import ./helpers { stifle, stifled_grain }
 import ./jar { Jar }
 import ./tubes
 
+fn probes(grown: Tubes) -> List<Probe> {
+  List.filled_by(grown.shapes.size, segment => probe(grown, segment))
+}
+
 test "a probe says whether a tube is alone, joined, pinched off or spent" {
   var grown = Tubes(Jar { half_width: 30 }, 1)
   grown.plant(:iron, -20, 0, 30)
@@ -34,6 +38,42 @@ test "a lone grain that builds all of its salt into a tower never reads as stopp
   }
 
   expect grown.shapes.size == 120 and status(grown, 0) == "No salt inside"
+  expect probes(grown).all(found => found.dissolved == 0)
+}
+
+test "a pinched-off part reads its own salt, and may be too narrow to use it all" {
+  var grown = Tubes(Jar { half_width: 30 }, 8)
+  grown.plant(:iron, 0, 0, 110)
+  for _ in 0..580 { grown.tick() }
+  expect probes(grown).all(found => found.dissolved == 12)
+
+  grown.pinch(35)
+  lengths = grown.garden.plumbing.sections.count(section => section == 35)
+  for segment, found in probes(grown) {
+    expect found.dissolved == (if grown.garden.section_of(segment) == 35 { 5 } else { 7 })
+    expect found.salt.in_tubes == 12
+  }
+
+  for _ in 0..1200 { grown.tick() }
+  above = probes(grown).filter(found => found.status == "Pinched off · Stopped")
+  expect above.size == lengths + 3
+  expect above.all(found => found.is_stopped and found.pressure == 2400 and found.dissolved == 2)
+}
+
+test "joined tubes read the salt of both of their grains" {
+  for seed in 0..20 {
+    var grown = Tubes(Jar { half_width: 30 }, seed)
+    grown.plant(:copper, 10, 0, 80)
+    grown.plant(:nickel, 14, 0, 80)
+    for _ in 0..2000 {
+      grown.tick()
+      if [0, 1].map(grain => grown.garden.salt.tally_of(grain).in_tubes) != [6, 9] { continue }
+      expect probes(grown).all(found => found.status == "2 grains joined" and found.dissolved == 15)
+      return
+    }
+  }
+
+  panic("they never had 6 and 9 measures")
 }
 
 test "joined grains that stop read as both" {
@@ -69,7 +109,7 @@ fn should_be_stopped(grown: Tubes, section: Size) -> Bool {
     and weakest >= 2400
 }
 
-test "whatever people do, just the stopped sections read so, from one moment to the next" (
+test "whatever people do, just the stopped sections read so, and the sections' salt adds up" (
   meddlings: [Meddling; 4],
   mineral: Mineral,
   seed: u8,
@@ -79,11 +119,15 @@ test "whatever people do, just the stopped sections read so, from one moment to 
   for meddling in meddlings {
     meddling.apply(edit world)
     for _ in 0..12 {
+      found = probes(world.tubes)
+      var dissolved = 0
       for segment, section in world.tubes.garden.plumbing.sections {
-        expect probe(world.tubes, segment).status.contains("Stopped")
-          == should_be_stopped(world.tubes, section)
+        expect found[segment].status.contains("Stopped") == should_be_stopped(world.tubes, section)
+        expect found[segment].dissolved == found[section].dissolved
+        if segment == section { dissolved += found[segment].dissolved }
       }
 
+      expect dissolved == Readings.of(world, none).salt.in_tubes
       world.step(0.7)
     }
   }
@@ -94,9 +138,8 @@ test "a probe reads the salt of the grain that built the wall, even where tubes 
   grown.plant(:copper, 10, 0, 30)
   grown.plant(:nickel, 14, 0, 45)
   for _ in 0..2000 { grown.tick() }
-  probes = List.filled_by(grown.shapes.size, segment => probe(grown, segment))
   for (mineral, total) in [(Mineral.copper, 30), (:nickel, 45)] {
-    of_mineral = probes.filter(found => found.mineral == mineral)
+    of_mineral = probes(grown).filter(found => found.mineral == mineral)
     expect of_mineral.size == total
     expect of_mineral.all(
       found => found.salt == Tally { undissolved: 0, in_tubes: 0, in_walls: total }
