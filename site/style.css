@@ -35,6 +35,7 @@ aside {
 }
 h1 { font-size: 1.65rem; font-weight: normal; }
 aside p { margin: 0; font-size: 0.85rem; }
+aside .advice { font-size: 0.8rem; line-height: 1.3; }
 aside .stack { --gap: 0.5rem; }
 aside > footer { display: flex; flex-wrap: wrap; gap: 0.5rem 0; justify-content: space-between; align-items: center; margin-top: auto; }
 aside button[aria-pressed="true"] { background: #16343e; border-color: #5fc8d8; }
@@ -75,10 +76,18 @@ aside h2 small { font: 0.75rem var(--font-sans); color: var(--muted-foreground);
 .lesson h2 { font-size: 1.4rem; outline: none; }
 .lesson h3 { font-size: 1.1rem; }
 
+/* A short window or a phone has less air in the panel, which leaves room for the longest reading. */
+@media (max-height: 740px), (orientation: portrait) {
+  aside { gap: 0.5rem; padding-block: 0.5rem; }
+  aside .stack { --gap: 0.3rem; }
+  .salts button { padding-block: 0.35rem 0.25rem; }
+  #jar, #probe { padding-top: 0.4rem; }
+}
+
 /* In an upright window, the controls go under the jar. */
 @media (orientation: portrait) {
   main { grid-template: 60dvh 40dvh / minmax(0, 1fr); }
-  aside { order: 1; gap: 0.7rem; padding: 0.7rem; }
+  aside { order: 1; padding-inline: 0.7rem; }
   aside > hgroup { order: 2; }
   aside > footer { margin-top: 0; }
   #jar { order: 1; }

@@ -1,9 +1,9 @@
 import shading { vec2 }
 import test_tabs { becomes_true, css, open_tab, wait }
 import ./helpers {
-  blueness, brightness, color_at, drag, figures, figures_named, front_segment, front_tower, hue,
-  in_view, notices, open_empty_jar, open_jar, point_at, reading_at, redraw, spread_fingers, steer,
-  stifle_front_tower, touch, touch_with, twin, wait_with,
+  blueness, bottom_of, brightness, color_at, drag, figures, figures_named, front_segment,
+  front_tower, hue, in_view, notices, open_empty_jar, open_jar, point_at, reading_at, redraw,
+  spread_fingers, steer, stifle_front_tower, tap, touch, touch_with, twin, wait_with,
 }
 import ./jar { Jar }
 import ./minerals { Mineral }
@@ -212,6 +212,22 @@ test "the reading counts the salt on each side of a clip, and its grain's on bot
     _ = reading_at(tab, front_tower(world.tubes, nth))
     expect figures_named(tab, "In tubes") == ["8"]
     expect figures_named(tab, "Dissolved here") == [dissolved]
+  }
+}
+
+test "a stopped tube's reading needs no scrolling on a laptop, nor its advice on a phone" {
+  set_time_limit(20m)
+  tab = open_jar()
+  skin = front_tower(stifle_front_tower(tab).tubes, 0)
+  tab.click("Pause")
+  tab.click("Look")
+  for (width, height, lowest) in [(1366, 650, "aside > footer"), (390, 700, ".advice")] {
+    tab.resize(width, height)
+    tap(tab, skin)
+    wait(500ms)
+
+    expect tab.is_visible(advice) and bottom_of(tab, lowest) <= F64(height)
+    expect not tab.overflows_horizontally(css("aside"))
   }
 }
 

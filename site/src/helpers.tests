@@ -4,6 +4,7 @@ import test_tabs { BrowserTab, TestColor, css, open_blank_tab, wait }
 import ./jar { Jar }
 import ./minerals { Mineral }
 import ./salt { Tally }
+import ./stage
 import ./tools { Tool }
 import ./tubes { Tubes }
 import ./world { World }
@@ -93,6 +94,15 @@ pub fn touch(tab: BrowserTab, at: Vec2) {
   tab.pointer_down()
   tab.pointer_up()
   tab.hover(css("h1"))
+}
+
+// Taps a place with a finger, in a window of any size.
+pub fn tap(tab: BrowserTab, at: Vec2) {
+  canvas = tab.bounding_box(css("canvas"))
+  camera = stage.framing(Jar.fitting(1), F32(canvas.width / canvas.height))
+  place = (at - camera.top_left) / camera.size
+  tab.finger_down(css("canvas"), F64(place.x) * canvas.width, F64(place.y) * canvas.height)
+  tab.finger_up()
 }
 
 // Moves the crosshair by this many hundredths of the picture, to the right and down.
@@ -194,6 +204,12 @@ pub fn figures_named(tab: BrowserTab, label: Str) -> List<Text> {
   }
 
   found
+}
+
+// How far down the window an element reaches.
+pub fn bottom_of(tab: BrowserTab, selector: Str) -> F64 {
+  box = tab.bounding_box(css(selector))
+  box.y + box.height
 }
 
 pub fn notices(tab: BrowserTab) -> List<Text> {

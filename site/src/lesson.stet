@@ -25,7 +25,7 @@ pub view Lesson() {
       <h3>"Things to try"</h3>
       <ul>
         <li>
-          "Pause, pinch a tube, and point above the clip. “Dissolved here” is the most lengths "
+          "Pause, pinch a tube, and use Look above the clip. “Dissolved here” is the most lengths "
           "that this part can grow, unless it joins another tube or already has. It may grow less, "
           "if it gets hemmed in or too narrow. Resume. Does it use all of its salt?"
         </li>
