@@ -1,10 +1,14 @@
 #!/usr/bin/env python3
-"""Reads a tube with a pen in the built page. A page test has no pen, so this drives Chromium."""
-import functools, http.server, json, os, shutil, signal, subprocess, sys, tempfile, threading, time
+"""Reads a tube with a pen and a mouse in the built page.
+
+A page test has no pen, so this drives Chromium.
+"""
+import functools, http.server, itertools, json, os, shutil, signal, subprocess, sys, tempfile, threading, time
 
 # In a window of this size, the picture has two pixels to each of the world's units.
 WIDTH, HEIGHT = 524, 224
-SKIN, PANEL = (375, 186), (150, 100)
+SKIN, AIR, PANEL = (375, 186), (412, 20), (150, 100)
+TUBES = {SKIN: "Copper tube", AIR: None}
 
 
 class Files(http.server.SimpleHTTPRequestHandler):
@@ -54,10 +58,21 @@ class Tab:
 
 
 def check(tab):
-    tab.tap("pen", SKIN)
-    assert tab.reading() == "Copper tube"
-    tab.move("pen", PANEL)
-    assert tab.reading() == "Copper tube", "a pen's tap lost its reading"
+    """Either one reads what it hovers over. Once it has left, only a pen's last tap is still read."""
+    for device in ["pen", "mouse"]:
+        kept = None
+        for tapped, hovered in itertools.product([None, SKIN, None, AIR, SKIN], [None, SKIN, AIR]):
+            case = f"a {device} that tapped {tapped} and then hovered over {hovered}"
+            if tapped:
+                tab.tap(device, tapped)
+                kept = TUBES[tapped] if device == "pen" else None
+                assert tab.reading() == TUBES[tapped], case
+            if hovered:
+                tab.move(device, hovered)
+                assert tab.reading() == TUBES[hovered], case
+            if tapped or hovered:
+                tab.move(device, PANEL)
+                assert tab.reading() == kept, f"{case} and left"
 
 
 def open_jar(tab, port):
