@@ -376,6 +376,26 @@ test "a touch that's interrupted drops no grain, and the next tap does" {
   expect tab.is_visible("1 of 28 grains")
 }
 
+test "a finger's tap leaves its reading, even if the crosshair had the focus" {
+  set_time_limit(20m)
+  tab = open_jar()
+  tab.click("Pause")
+  tab.click("Look")
+  tab.focus(each("Look", "Crosshair"))
+  tap(tab, front_tower(twin(0).tubes, 4))
+  wait(500ms)
+  expect tab.has_text(css("#probe h2"), "Copper tube")
+
+  // The crosshair's own reading goes with its focus, and the finger's doesn't come back.
+  tab.focus("Crosshair")
+  steer(tab, -17, 30)
+  wait(500ms)
+  expect tab.has_text(css("#probe h2"), "Copper tube")
+  tab.focus("Look")
+  wait(500ms)
+  expect tab.count(css("#probe h2")) == 0
+}
+
 test "a grain can be dropped with the keyboard alone" {
   set_time_limit(20m)
   tab = open_empty_jar()

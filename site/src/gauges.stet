@@ -27,7 +27,9 @@ view Probed(probe: Probe) {
     <dd class="plain">{probe.dissolved.with_commas()}</dd>
   </dl>
   if probe.is_stopped {
-    <p class="advice">"Its walls are hemmed in or too narrow, but a prick beside open water may start it."</p>
+    <p class="advice">
+      "Its walls are hemmed in or too narrow, but a prick beside open water may start it."
+    </p>
   }
   <h3>"Its grain's salt"</h3>
   <Ledger tally={probe.salt}/>
