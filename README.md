@@ -30,6 +30,7 @@ Left alone, the jar adds its own grains until it's half full, and starts over on
 - A section is **stopped** when it has dissolved salt, its pressure is 2,400, and every wall in it holds that much. Every segment of it then reads "Stopped", in place of "Drawing in water" or as well as "Pinched off" or "2 grains joined", with a sentence on why and what to try. That goes as soon as it's no longer stopped, even during a pause.
 - When a pricked wall has salt to build with, but scars over for lack of room, a notice says so once, as it happens. A prick on a tube with no salt only says that there's none. If that tube has gone slack, the hole stays open, and is like any other once a join brings it salt.
 - "Dissolved here" is all the measures dissolved in the section that's pointed at, from whichever grains. The reading's "In tubes" is one grain's, on both sides of any clip. Explain's exercise uses the first, since specks can overlap.
+- A finger's or a pen's tap leaves its reading in place. A pen that hovers reads what's under it, and the reading goes back to where it last touched once it has left. A mouse that leaves the picture clears the reading.
 - A jar holds 16 to 40 grains, depending on its width.
 
 ## What's proved
@@ -65,9 +66,9 @@ Besides what's named above:
 - That every grain with open water above it gets a tube, its own or a joined one, at any pace of dropping, and that grains from one spot build at least nine tenths of their salt into walls.
 - That a grain lands under the touch if the sand there is clear, as far forward as it can, and otherwise drifts to its spot without a jump. Two that are dropped side by side usually join.
 - The rest of the geometry: tubes stay in the water and branch on the needle's side, a prick starts a tube that was too narrow, a touch lands on the tube in front, and no speck is drawn passing a clip.
-- The page. Tests with a GPU look in the picture for the jar, each mineral's tubes, grains, dissolved salt, swelling, bursts, bubbles, joins, holes and clips, read back the panel's figures, and measure its bars against them. They also drag, zoom by two fingers, turn the wheel, and use each tool by the keyboard.
+- The page. Tests with a GPU look in the picture for the jar, each mineral's tubes, grains, dissolved salt, swelling, bursts, bubbles, joins, holes and clips, read back the panel's figures, and measure its bars against them. They also drag, zoom by two fingers, turn the wheel, and use each tool by the keyboard. A stopped tube's reading has to fit a laptop's window, and its first figures and advice a phone's. With `--scripts`, test/pointers.py reads a tube with a pen.
 
-The lighting was only judged by eye. It has only been run on a software GPU, and with simulated fingers.
+The lighting was only judged by eye. It has only been run on a software GPU, and with simulated fingers and a simulated pen.
 
 ## The code
 It's all in site/src.

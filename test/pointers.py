@@ -76,7 +76,9 @@ def check(tab):
 
 
 def open_jar(tab, port):
-    tab.call("Emulation.setDeviceMetricsOverride", width=WIDTH, height=HEIGHT, deviceScaleFactor=1, mobile=False)
+    # Coarse pixels are quicker to draw in software.
+    tab.call("Emulation.setDeviceMetricsOverride", width=WIDTH, height=HEIGHT, mobile=False,
+             deviceScaleFactor=0.25)
     tab.call("Page.navigate", url=f"http://127.0.0.1:{port}/?jar=1")
     while not tab.evaluate("document.querySelector('#jar') !== null"):
         time.sleep(0.2)

@@ -155,12 +155,15 @@ view Picture() {
       on.mount={@screen = element}
       on.pointerdown={viewpoint.press(event)}
       on.pointermove={
-        controls.point(place_of(event))
+        controls.move(event)
         viewpoint.move(event)
       }
-      on.pointerup={if viewpoint.lift(event) { controls.touch(place_of(event)) }}
+      on.pointerup={
+        if viewpoint.lift(event) { controls.touch(place_of(event)) }
+        controls.lift(event)
+      }
       on.pointercancel={viewpoint.cancel(event)}
-      on.pointerleave={controls.leave(event)}
+      on.pointerleave={controls.stop_pointing()}
       on.wheel.prevent={viewpoint.turn_wheel(event)}
     ></canvas>
     <Crosshair/>

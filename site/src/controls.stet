@@ -15,6 +15,7 @@ pub var is_paused = false
 pub var is_hurried = false
 pub var is_sprinkling = true
 pub var pointer: Vec2? = none
+var lifted_at: Vec2? = none
 var requests: List<Request> = []
 
 // How many of the jar's seconds pass in one of ours.
@@ -48,14 +49,19 @@ pub fn perform(chosen: Action) {
   }
 }
 
-pub fn point(place: Vec2) { @pointer = place }
+// A mouse or the crosshair takes the reading over from whatever was tapped before.
+pub fn point(place: Vec2) { (@pointer, @lifted_at) = (place, none) }
 
-pub fn stop_pointing() { @pointer = none }
-
-// A finger leaves whenever it's lifted, but what it touched should still be read.
-pub fn leave(event: PointerEvent) {
-  if not event.touch { stop_pointing() }
+pub fn move(event: PointerEvent) {
+  if event.touch or event.pen { @pointer = place_of(event) } else { point(place_of(event)) }
 }
+
+pub fn lift(event: PointerEvent) {
+  if event.touch or event.pen { @lifted_at = place_of(event) }
+}
+
+// What a finger or a pen last touched is still read, whatever has left. A pen may hover elsewhere on its way out, and Chromium has a mouse that never moved leave along with it.
+pub fn stop_pointing() { @pointer = @lifted_at }
 
 pub fn touch(place: Vec2) {
   point(place)
