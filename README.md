@@ -13,18 +13,15 @@ Left alone, the jar adds its own grains until it's half full, and starts over on
     stet prove    # proves the claims
     stet test     # runs the tests, which takes minutes since they draw in software
 
-## Questions for the owner
-1. **Should a garden survive a reload?** Nothing is saved, and the page doesn't warn before it's closed.
-2. **Should tubes that cross in different rows join?** They look as if they touch, but pass one behind the other.
-3. **Should a dead tip keep two living tubes apart?** A tube that joins a pinched-off part can never join that part's stump, or the part would get its grain's salt again. The ban spreads to all that either has joined or been pinched from, which is more than the brief needs. The alternative is that nothing ever joins a pinched-off part.
-4. **Should the youngest skin always be the one to burst?** Thickness is partly chance, so in a lone tower about one new length in sixteen grows from an older wall. That's what makes branches.
-5. **Should pointing at a garden keep it?** One that's only been read with a resting mouse still starts over, so that a mouse left on a display doesn't stop it.
-
 ## Where the brief was silent
-- Grains settle in three rows, one behind another. Tubes only meet others in their own row.
+- A garden isn't saved, and the page doesn't warn before it's closed.
+- Pointing alone doesn't keep a garden, so a mouse that's left on a display doesn't stop it from starting over.
+- Grains settle in three rows, one behind another. Tubes in different rows never join, even where they look as if they touch.
 - A grain lands under the touch, in the frontmost row that has clear sand there. That is about three quarters of a skin's width or more from the middle of every other grain, landed or sinking. If no row has any, it drifts as it sinks, to the nearest clear sand, and joins the grain beside it. So grains that are dropped on one spot all grow, however fast they come.
 - A grain is in the panel from the moment that it's dropped, and its salt counts as undissolved while it sinks.
 - A pinch is for good: what it has parted never joins again, even where it touches. A pinched-off part may still join an unrelated tube, and live on that one's salt.
+- A dead tip may keep two living tubes apart. A tube that joins a pinched-off part can never join that part's stump, or the part would get its grain's salt again. The ban spreads to all that either has joined or been pinched from.
+- An older, thinner wall may burst before a younger one, since thickness is partly chance. That's what makes branches.
 - A split with no room to grow into, no salt to harden or too narrow a tube just scars over. If its section has a grain but nothing dissolved, it draws straight on the grain. A tube with no dissolved salt goes slack.
 - **A garden can stop with salt left.** Pressure never passes 2,400, and each scar makes its wall stronger. So a section stops if every wall is hemmed in, or nearly so, by other tubes, the glass, the sand or the surface, or is too narrow to leak. That goes for a grain that lands just under another tube, too. A tube is too narrow once it has tapered to about a quarter of a skin's width. A prick starts a stopped section again, if there's room around the hole. The branch grows on the needle's side, unless that's blocked.
 - A section is **stopped** when it has dissolved salt, its pressure is 2,400, and every wall in it holds that much. Every segment of it then reads "Stopped", in place of "Drawing in water" or as well as "Pinched off" or "2 grains joined", with a sentence on why and what to try. That goes as soon as it's no longer stopped, even during a pause.
