@@ -60,7 +60,8 @@ pub fn lift(event: PointerEvent) {
   if event.touch or event.pen { @lifted_at = place_of(event) }
 }
 
-// What a finger or a pen last touched is still read, whatever has left. A pen may hover elsewhere on its way out, and Chromium has a mouse that never moved leave along with it.
+// What a finger or a pen last touched is still read, whatever has left. A pen may hover elsewhere
+// on its way out, and Chromium reports that a mouse has left along with it.
 pub fn stop_pointing() { @pointer = @lifted_at }
 
 pub fn touch(place: Vec2) {

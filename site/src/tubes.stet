@@ -40,6 +40,8 @@ pub type Tubes {
       if shape.touches(@shapes[earlier]) { @garden.are_related(later, earlier) }
     }
   }
+  // Only a split is ever counted as a blocked prick.
+  claim every method except [tick, burst_if_ready] { @blocked_pricks == old @blocked_pricks }
   // Salt only goes one way, and only planting brings more.
   claim every method { @garden.salt.follows(old @garden.salt) }
   claim every method except [plant] {
