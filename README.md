@@ -13,6 +13,21 @@ Left alone, the jar adds its own grains until it's half full, and starts over on
     stet prove    # proves the claims
     stet test     # runs the tests, which takes minutes since they draw in software
 
+## Running an experiment
+- **Grain size.** Small, Medium and Large grains hold exactly 40, 70 and 100 measures, wherever they land. Any leaves it to chance, as the jar's own grains always do.
+- **Solution.** New jar asks for Weak, Normal or Strong water glass, starting from the present choice. It's fixed for that jar, and kept if the jar starts over by itself. In each twentieth of a second, a section with salt gains 7 in pressure in Normal, and 1 more for each measure that's dissolved. Weak doubles that, and Strong halves it, rounded down.
+- **Clock and ruler.** The jar's solution and its age in jar time always show. The marks on the glass are in millimeters, from 0 at the floor to 80 at the surface.
+- **Towers.** A grain's *tower* is its skin and all the tube that grew from it, whichever salt built it, and pinched-off parts too. Its *height* is from the middle of its skin to the middle of its highest segment, to the nearest millimeter. Its *time* is from landing to its newest length, to a tenth of a second. Halves round up. Pointing at a tube gives its tower's height, and its number if it has one.
+- **Results** has a row for each grain that a person drops, numbered from 1 across all jars, until the page is closed. **Download** saves them all as CSV.
+  - A row is "Sinking" until its grain lands. Then it's "Finished" if no section that the tower is part of has salt left, "Stopped" if all those with salt are stopped, and otherwise "Growing". One that was sinking or growing when its jar went reads "Poured away".
+  - Its notes say whether the tower has ever been "Pricked", "Pinched" or "Joined". A refused pinch doesn't count.
+  - A *fair* tower is Finished or Stopped, and has no note. Each mix of salt, size and solution that has any gets a line, with their numbers, their count and the means of their listed heights and times.
+
+These always hold:
+- A tower with no note is built only of its own grain's salt. Once it's Finished, it has one segment for each measure.
+- A tower's height never falls, and a row never changes once its jar is gone.
+- Every other rule holds at every size and in every solution.
+
 ## Where the brief was silent
 - A garden isn't saved, and the page doesn't warn before it's closed.
 - Pointing alone doesn't keep a garden, so a mouse that's left on a display doesn't stop it from starting over.
