@@ -43,6 +43,15 @@ aside button[aria-pressed="true"] { background: #16343e; border-color: #5fc8d8; 
 .salts { display: grid; grid-template-columns: repeat(5, minmax(0, 1fr)); gap: 3px; }
 .salts button { flex-direction: column; gap: 0.3rem; height: auto; padding: 0.55rem 0 0.4rem; font-size: 0.68rem; }
 
+/* A row of radio buttons, each of which is invisible and covers its label. */
+.choices { display: grid; grid-auto-flow: column; grid-auto-columns: minmax(0, 1fr); gap: 3px; align-items: center; text-align: center; }
+.choices label { position: relative; display: grid; place-content: center; min-height: 2rem; border: 1px solid transparent; border-radius: 0.4rem; background: #2a2d30; font: inherit; }
+.choices input { position: absolute; inset: 0; width: 100%; height: 100%; margin: 0; opacity: 0; cursor: pointer; }
+.choices label:has(:checked) { background: #16343e; border-color: #5fc8d8; }
+.choices label:has(:focus-visible) { outline: 2px solid white; }
+aside .choices { font-size: 0.72rem; }
+aside .choices label { min-height: 1.65rem; }
+
 .instruments { display: grid; grid-template-columns: repeat(3, 1fr); gap: 3px; }
 .hint { min-height: 2lh; }
 

@@ -94,7 +94,7 @@ fn answer(request: Request, edit world: World, aspect: F32) {
     :keep_garden => {}
     :touch(place) => {
       at = point_in(camera_on(world, aspect), place)
-      if controls.tool.apply(edit world, at) is some(notice) { toasts.show(notice) }
+      if controls.tool.apply(edit world, at, controls.size) is some(notice) { toasts.show(notice) }
     }
   }
 }

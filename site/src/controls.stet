@@ -2,15 +2,17 @@
 import shading { Vec2, vec2 }
 import widgets/shortcuts { Command }
 import ./minerals { Mineral }
+import ./sizes { GrainSize }
 import ./tools { Tool }
 
 // A touch, like the pointer, runs from (0, 0) to (1, 1) across the picture. `keep_garden` asks for
 // nothing but to be left with the garden that's there.
 pub type Request = touch(Vec2) | keep_garden | empty_jar
 
-pub type Action = choose(Tool) | pause | hurry | sprinkle | empty_jar
+pub type Action = choose(Tool) | choose_size(GrainSize) | pause | hurry | sprinkle | empty_jar
 
 pub var tool = Tool.grain(:copper)
+pub var size = GrainSize.by_chance
 pub var is_paused = false
 pub var is_hurried = false
 pub var is_sprinkling = true
@@ -39,6 +41,7 @@ pub fn commands() -> List<Command<Action>> {
 pub fn perform(chosen: Action) {
   match chosen {
     :choose(choice) => @tool = choice
+    :choose_size(choice) => @size = choice
     :pause => @is_paused = not @is_paused
     :hurry => @is_hurried = not @is_hurried
     :sprinkle => @is_sprinkling = not @is_sprinkling

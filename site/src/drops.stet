@@ -5,6 +5,7 @@ import ./jar { Jar, Row }
 import ./minerals { Mineral }
 import ./salt { Measures }
 import ./shapes { Shape }
+import ./sizes { GrainSize }
 
 part clear_sand
 
@@ -79,12 +80,15 @@ pub fn Drops.capacity(self) -> Int { (@jar.half_width * 0.6).to_int_clamped() }
 
 // Drops a grain above `x`, and returns false if the jar is full. It lands as far forward as it
 // can, so that grains which are dropped side by side share a row, where their tubes can meet.
-pub fn Drops.add(edit self, mineral: Mineral, x: F32) -> Bool {
+pub fn Drops.add(edit self, mineral: Mineral, x: F32, size: GrainSize = :by_chance) -> Bool {
   require not x.is_nan()
   claim never panics
   claim result == (old @count() < @capacity()) and @count() == old @count() + Int(result)
 
-  @release(mineral, Spot { x: @within_reach(x), row: 0 })
+  // A grain of a chosen size holds just that much, wherever it lands.
+  claim if result and size.measures is some(measures) { @totals == old @totals + [measures] }
+
+  @release(mineral, Spot { x: @within_reach(x), row: 0 }, size)
 }
 
 // Drops a grain on one of the barer patches of sand.
@@ -119,10 +123,10 @@ fn Drops.bareness_at(self, spot: Spot) -> F32 {
   min(@space_at(spot), @spots.map(other => (other.x - spot.x).abs() * 2.5).min() else 1000)
 }
 
-fn Drops.release(edit self, mineral: Mineral, aim: Spot) -> Bool {
+fn Drops.release(edit self, mineral: Mineral, aim: Spot, size: GrainSize = :by_chance) -> Bool {
   if @count() >= @capacity() { return false }
   spot = @clear_spot_near(aim)
-  total = @rng.between(50, 110) + spot.row * 20
+  total = size.measures else (@rng.between(50, 110) + spot.row * 20)
   @spots.push(spot)
   @totals = proof_only(@totals + [total])
   @falling.push(Drop { mineral, total, start_x: aim.x, spot })

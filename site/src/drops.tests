@@ -78,3 +78,14 @@ test "a grain is seen all the way from the touch to its spot, and only moves asi
     expect path.all(at => at.x.abs() + shapes.skin_radius < 28)
   }
 }
+
+test "a grain of a chosen size holds just that much in any row, and one of any size is as before" {
+  (size, measures) = each((GrainSize.small, 40), (:medium, 70), (:large, 100))
+  var drops = Drops(Jar { half_width: 30 }, each(0..5))
+  for _ in 0..3 { expect drops.add(:iron, 0, size) }
+  for _ in 0..3 { expect drops.add(:iron, 10) }
+  for _ in 0..3 { drops.sprinkle(:iron) }
+  expect drops.falling[..3].map(drop => (Int(drop.spot.row), Int(drop.total)))
+    == [(0, measures), (1, measures), (2, measures)]
+  expect drops.falling[3..].all(drop => 50 <= drop.total - drop.spot.row * 20 <= 110)
+}

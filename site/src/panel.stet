@@ -4,6 +4,7 @@ import widgets/dialog
 import ./controls { perform }
 import ./lesson { Lesson }
 import ./minerals { Mineral }
+import ./sizes { GrainSize }
 import ./tools { Tool }
 
 pub view Tools() {
@@ -14,6 +15,20 @@ pub view Tools() {
           <span class="grain {mineral.name}"></span>
           {mineral.label}
         </ToolButton>
+      }
+    </div>
+    <div class="choices" role="radiogroup" aria-label="Grain size">
+      <span class="muted" aria-hidden="true">"Size"</span>
+      for size in GrainSize.all {
+        <label>
+          <input
+            type="radio"
+            name="size"
+            checked={controls.size == size}
+            on.change={perform(:choose_size(size))}
+          />
+          {size.label}
+        </label>
       }
     </div>
     <div class="instruments" role="group" aria-label="Instruments">

@@ -2,6 +2,7 @@
 import shading { Vec2 }
 import ./jar
 import ./minerals { Mineral }
+import ./sizes { GrainSize }
 import ./tubes { Tubes }
 import ./world { World }
 
@@ -10,8 +11,8 @@ const leeway: F32 = 3
 
 pub type Tool = grain(Mineral) | needle | tweezers | probe
 
-// Returns what to tell the person, if it won't do what they expect.
-pub fn Tool.apply(self, edit world: World, at: Vec2) -> Text? {
+// Returns what to tell the person, if it won't do what they expect. `size` is for a grain.
+pub fn Tool.apply(self, edit world: World, at: Vec2, size: GrainSize = :by_chance) -> Text? {
   // The tweezers and the needle act on the segment that a probe reads there, and on no other.
   spec touched = target(old world.tubes, at)
   spec before = old world.tubes.garden
@@ -27,7 +28,7 @@ pub fn Tool.apply(self, edit world: World, at: Vec2) -> Text? {
 
   if self == :probe { return none }
   if self is :grain(mineral) {
-    if world.drop(mineral, at.x) { return none }
+    if world.drop(mineral, at.x, size) { return none }
     return "The jar is full. Start a new one to grow more."
   }
 

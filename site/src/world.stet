@@ -4,6 +4,7 @@ import ./drops { Drops }
 import ./effects { Effect }
 import ./jar { Jar }
 import ./minerals { Mineral }
+import ./sizes { GrainSize }
 import ./tubes { Tubes }
 
 const tick_seconds: F32 = 1 / F32(tubes.ticks_per_second)
@@ -53,7 +54,9 @@ pub fn World.started(glass: Jar, seed: Int) -> World {
 }
 
 // Returns false if the jar is full.
-pub fn World.drop(edit self, mineral: Mineral, x: F32) -> Bool { @drops.add(mineral, x) }
+pub fn World.drop(edit self, mineral: Mineral, x: F32, size: GrainSize = :by_chance) -> Bool {
+  @drops.add(mineral, x, size)
+}
 
 pub fn World.prick(edit self, segment: Size, needle: Vec2) { @tubes.prick(segment, needle) }
 

@@ -1,0 +1,35 @@
+// The page, as a class uses it for an experiment.
+import shading { vec2 }
+import test_tabs { css, open_tab, wait }
+import ./helpers { open_empty_jar, touch }
+
+with test_tabs
+
+test "grains hold the size that's chosen, though they'll land in different rows" {
+  set_time_limit(20m)
+  tab = open_empty_jar()
+  expect tab.is_checked("Any")
+  tab.click("Pause")
+  tab.click("Small")
+  for _ in 0..3 { touch(tab, vec2(0, -50)) }
+  wait(500ms)
+  expect tab.texts(css("#jar dd")) == ["120", "0", "0"]
+
+  for size in ["Medium", "Large"] {
+    tab.click(size)
+    touch(tab, vec2(0, -50))
+  }
+
+  wait(500ms)
+  expect tab.texts(css("#jar dd")) == ["290", "0", "0"]
+}
+
+test "the arrow keys choose a size, and the other keys still work from there" {
+  tab = open_tab("/")
+  tab.focus("Calcium")
+  tab.press("tab")
+  tab.press("right")
+  expect tab.is_checked("Small")
+  tab.press("2")
+  expect tab.texts(css("[aria-pressed=true]")) == ["Nickel"] and tab.is_checked("Small")
+}
