@@ -81,6 +81,8 @@ aside h2 small { font: 0.75rem var(--font-sans); color: var(--muted-foreground);
 .bar .pressure { background: #ff9c4a; }
 .bar .strength { background: #c5ced6; }
 
+.new-jar p { margin-bottom: -0.6rem; }
+
 .lesson p, .lesson ul { margin-top: 0.6rem; font-size: 0.9rem; color: inherit; }
 .lesson h2 { font-size: 1.4rem; outline: none; }
 .lesson h3 { font-size: 1.1rem; }

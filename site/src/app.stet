@@ -5,7 +5,6 @@ import graphics
 import router
 import shading { Camera2d, Vec2 }
 import extra/zoomable/buttons
-import widgets/dialog
 import widgets/shortcuts
 import widgets/toasts
 import widgets/tooltips
@@ -57,11 +56,14 @@ task play {
     aspect = aspect_of(canvas)
     for request in controls.take_requests() {
       answer(request, edit world, aspect)
-      caretaker.is_on_duty = request == :empty_jar
+      caretaker.is_on_duty = request is :empty_jar(_)
     }
 
     if controls.is_paused { caretaker.is_on_duty = false }
-    if caretaker.watch(world, seconds) { world = World.sown(Jar.fitting(aspect), any_seed()) }
+    if caretaker.watch(world, seconds) {
+      world = World.sown(Jar.fitting(aspect), any_seed(), world.tubes.garden.solution)
+    }
+
     world.is_sprinkling = controls.is_sprinkling
     pass_time(edit world, seconds * controls.speed)
     show(world, canvas, camera_on(world, aspect), caretaker.lamp)
@@ -90,7 +92,7 @@ fn show(world: World, canvas: HTMLCanvasElement, camera: Camera2d, lamp: F32) {
 
 fn answer(request: Request, edit world: World, aspect: F32) {
   match request {
-    :empty_jar => world = World(Jar.fitting(aspect), any_seed())
+    :empty_jar(solution) => world = World(Jar.fitting(aspect), any_seed(), solution)
     :keep_garden => {}
     :touch(place) => {
       at = point_in(camera_on(world, aspect), place)
@@ -141,7 +143,6 @@ view Page() {
       <panel.JarControls/>
     </aside>
     <Picture/>
-    <dialog.ConfirmDialog/>
     <toasts.ToastList/>
     <tooltips.Tooltips/>
   </main>

@@ -3,16 +3,18 @@ import shading { Vec2, vec2 }
 import widgets/shortcuts { Command }
 import ./minerals { Mineral }
 import ./sizes { GrainSize }
+import ./solutions { Solution }
 import ./tools { Tool }
 
 // A touch, like the pointer, runs from (0, 0) to (1, 1) across the picture. `keep_garden` asks for
 // nothing but to be left with the garden that's there.
-pub type Request = touch(Vec2) | keep_garden | empty_jar
+pub type Request = touch(Vec2) | keep_garden | empty_jar(Solution)
 
-pub type Action = choose(Tool) | choose_size(GrainSize) | pause | hurry | sprinkle | empty_jar
+pub type Action = choose(Tool) | choose_size(GrainSize) | pause | hurry | sprinkle | empty_jar(Solution)
 
 pub var tool = Tool.grain(:copper)
 pub var size = GrainSize.by_chance
+pub var solution = Solution.normal
 pub var is_paused = false
 pub var is_hurried = false
 pub var is_sprinkling = true
@@ -45,8 +47,9 @@ pub fn perform(chosen: Action) {
     :pause => @is_paused = not @is_paused
     :hurry => @is_hurried = not @is_hurried
     :sprinkle => @is_sprinkling = not @is_sprinkling
-    :empty_jar => {
-      @requests.push(:empty_jar)
+    :empty_jar(choice) => {
+      @requests.push(:empty_jar(choice))
+      @solution = choice
       @is_sprinkling = false
     }
   }

@@ -33,3 +33,20 @@ test "the arrow keys choose a size, and the other keys still work from there" {
   tab.press("2")
   expect tab.texts(css("[aria-pressed=true]")) == ["Nickel"] and tab.is_checked("Small")
 }
+
+test "a new jar's solution starts from the present choice, which cancelling leaves alone" {
+  tab = open_tab("/")
+  tab.click("New jar")
+  expect tab.is_checked("Normal")
+  tab.click("Strong")
+  tab.click("Cancel")
+
+  tab.click("New jar")
+  expect tab.is_checked("Normal") and tab.is_focused("Normal")
+  tab.press("left")
+  tab.press("enter")
+  expect not tab.is_visible("Pour this garden away?")
+
+  tab.click("New jar")
+  expect tab.is_checked("Weak") and tab.is_focused("Weak")
+}

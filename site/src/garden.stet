@@ -2,6 +2,7 @@
 // through these methods, so the rules hold whatever they do.
 import ./plumbing { Plumbing }
 import ./salt { Grain, Measures, Salt }
+import ./solutions { Solution }
 import ./walls { Thickness, Wall }
 
 const greatest_pressure = 2400
@@ -19,6 +20,7 @@ pub type Pressure = Int where 0 <= it <= greatest_pressure
 // kept under the section's number. `families` is the plumbing as it would be if nothing had been
 // pinched.
 pub type Garden {
+  pub readonly solution: Solution,
   pub readonly salt: Salt = Salt(),
   pub readonly plumbing: Plumbing = Plumbing(),
   families: Plumbing = Plumbing(),
@@ -28,6 +30,8 @@ pub type Garden {
 }
   claim @walls.size == @pressures.size == @plumbing.inlets.size == @salt.built.size
   claim @families.inlets.size == @walls.size
+  // A garden keeps the solution that it began with.
+  claim every method { @solution == old @solution }
   // Salt only goes one way, and only a new grain brings more.
   claim every method { @salt.follows(old @salt) }
   claim every method except [add_grain] {
@@ -119,7 +123,7 @@ pub type Garden {
 pub data Skin { thickness: Thickness, has_bubble: Bool = false }
   where thickness <= greatest_pressure
 
-pub fn Garden.new() -> Garden { Garden {} }
+pub fn Garden.new(solution: Solution = :normal) -> Garden { Garden { solution } }
 
 // ## Questions
 
@@ -341,23 +345,43 @@ pub fn Garden.tick(edit self) {
   claim @now == old @now + 1
   claim every segment in 0..@walls.size {
     @pressure_at(segment)
-      == after_osmosis((old self).pressure_at(segment), (old self).salt_around(segment))
+      == after_osmosis((old self).pressure_at(segment), (old self).salt_around(segment), @solution)
   }
 
   @now += 1
   for section in 0..@walls.size {
     if @section_of(section) != section { continue }
-    @pressures[section] = after_osmosis(@pressures[section], @salt_around(section))
+    @pressures[section] = after_osmosis(@pressures[section], @salt_around(section), @solution)
   }
 }
 
-// The more salt a section has, the faster it draws in water. With none, it goes slack.
-fn after_osmosis(pressure: Pressure, measures: Int) -> Pressure {
+// The more salt a section has, and the weaker the solution outside, the faster it draws in water.
+// With no salt, it goes slack.
+fn after_osmosis(pressure: Pressure, measures: Int, solution: Solution) -> Pressure {
   claim if measures > 0 { result > pressure or result == greatest_pressure }
   claim if measures == 0 { result < pressure or result == 0 }
 
   if measures == 0 { return max(pressure - seepage, 0) }
-  min(pressure + least_intake + measures, greatest_pressure)
+  intake = least_intake + measures
+  gain = match solution {
+    :weak => intake * 2
+    :normal => intake
+    :strong => intake / 2
+  }
+
+  min(pressure + gain, greatest_pressure)
+}
+
+// Short of the limit, Weak doubles what a section with salt gains, and Strong halves it. A section
+// with none goes slack as fast in any solution.
+pub proof fn the_solution_sets_the_pace(pressure: Pressure, measures: Size) {
+  spec weak = after_osmosis(pressure, measures, :weak) - pressure
+  spec normal = after_osmosis(pressure, measures, :normal) - pressure
+  spec strong = after_osmosis(pressure, measures, :strong) - pressure
+  claim if measures > 0 { weak == min(normal * 2, 2400 - pressure) }
+  claim if measures > 0 and pressure + normal < 2400 { strong == normal / 2 }
+  claim if measures == 0 { weak == normal == strong }
+  claim strong <= normal <= weak
 }
 
 // Dissolves a measure of a grain, unless the liquid around it is saturated.

@@ -122,3 +122,21 @@ test "a pinched tip can live on another grain's salt, but that gives its own gra
   expect not garden.is_cut_off(2)
   expect not garden.join(1, 2) and not garden.join(0, 3)
 }
+
+test "a weak solution doubles what a section gains in a tick, and a strong one halves it" {
+  (solution, before, measures, after) = each(
+    (Solution.weak, 300, 4, 322),
+    (:normal, 300, 4, 311),
+    (:strong, 300, 4, 305),
+    (:weak, 2390, 4, 2400),
+    (:weak, 300, 0, 288),
+    (:normal, 300, 0, 288),
+    (:strong, 300, 0, 288),
+  )
+  var garden = Garden(solution)
+  garden.add_grain(50, Skin { thickness: 2400 })
+  for _ in 0..measures { garden.salt.dissolve(0) }
+  garden.pressures[0] = before
+  garden.tick()
+  expect garden.pressure_at(0) == after
+}

@@ -5,6 +5,7 @@ import ./controls { perform }
 import ./lesson { Lesson }
 import ./minerals { Mineral }
 import ./sizes { GrainSize }
+import ./solutions { Solution }
 import ./tools { Tool }
 
 pub view Tools() {
@@ -20,15 +21,12 @@ pub view Tools() {
     <div class="choices" role="radiogroup" aria-label="Grain size">
       <span class="muted" aria-hidden="true">"Size"</span>
       for size in GrainSize.all {
-        <label>
-          <input
-            type="radio"
-            name="size"
-            checked={controls.size == size}
-            on.change={perform(:choose_size(size))}
-          />
-          {size.label}
-        </label>
+        <Choice
+          group="size"
+          label={size.label}
+          is_chosen={controls.size == size}
+          on.choose={perform(:choose_size(size))}
+        />
       }
     </div>
     <div class="instruments" role="group" aria-label="Instruments">
@@ -44,6 +42,13 @@ view ToolButton(tool: Tool, children: view(), ...button) {
   <button aria-pressed={controls.tool == tool} on.click={perform(:choose(tool))} ...>
     children()
   </button>
+}
+
+view Choice(group: Literal, label: Str, is_chosen: Bool, on.choose, ...input) {
+  <label>
+    <input type="radio" name={group} checked={is_chosen} on.change={on.choose()} .../>
+    {label}
+  </label>
 }
 
 table hint(tool: Tool) -> Str {
@@ -69,16 +74,7 @@ pub view JarControls() {
     <button class="ghost small" aria-pressed={controls.is_hurried} on.click={perform(:hurry)}>
       <Icon name={icons.fast_forward}/>"Fast"
     </button>
-    <button
-      class="ghost small"
-      on.click={
-        if await dialog.confirm("Pour this garden away?", accept: "Pour it away") {
-          perform(:empty_jar)
-        }
-      }
-    >
-      <Icon name={icons.rotate_ccw}/>"New jar"
-    </button>
+    <NewJar/>
     <label>
       <input
         type="checkbox"
@@ -90,4 +86,41 @@ pub view JarControls() {
     </label>
     <Lesson/>
   </footer>
+}
+
+view NewJar() {
+  // The solution that's chosen in the dialog, while that's open.
+  var draft: Solution? = none
+
+  <button class="ghost small" on.click={@draft = controls.solution}>
+    <Icon name={icons.rotate_ccw}/>"New jar"
+  </button>
+  if @draft is some(chosen) {
+    <dialog.AlertDialog aria-label="Pour this garden away?" class="new-jar" on.close={@draft = none}>
+      <form
+        on.submit={
+          perform(:empty_jar(chosen))
+          @draft = none
+        }
+      >
+        <h2>"Pour this garden away?"</h2>
+        <p id="water-glass">"Water glass for the new jar"</p>
+        <div class="choices" role="radiogroup" aria-labelledby="water-glass">
+          for solution in Solution.all {
+            <Choice
+              group="solution"
+              label={solution.label}
+              is_chosen={chosen == solution}
+              autofocus={chosen == solution}
+              on.choose={@draft = solution}
+            />
+          }
+        </div>
+        <footer>
+          <button type="button" on.click={@draft = none}>"Cancel"</button>
+          <button class="primary">"Pour it away"</button>
+        </footer>
+      </form>
+    </dialog.AlertDialog>
+  }
 }

@@ -8,6 +8,7 @@ import ./jar { Jar, Row }
 import ./minerals { Mineral }
 import ./salt { Measures }
 import ./shapes { Shape }
+import ./solutions { Solution }
 import ./walls { Wall }
 
 pub const ticks_per_second = 20
@@ -21,7 +22,7 @@ pub type Event = grew(Size) | joined(Size) | lost_bubble(Size) | touched(Size)
 // `blocked_pricks` counts the needle's holes that had salt to build with, but no room for a branch.
 pub type Tubes {
   pub readonly jar: Jar,
-  pub readonly garden: Garden = Garden(),
+  pub readonly garden: Garden,
   pub readonly shapes: List<Shape> = [],
   pub readonly minerals: List<Mineral> = [],
   pub readonly blocked_pricks: Size = 0,
@@ -49,7 +50,9 @@ pub type Tubes {
       and @garden.salt.total() == (old @garden.salt).total()
   }
 
-pub fn Tubes.new(glass: Jar, seed: Int) -> Tubes { Tubes { jar: glass, rng: random.new(seed) } }
+pub fn Tubes.new(glass: Jar, seed: Int, solution: Solution = :normal) -> Tubes {
+  Tubes { jar: glass, garden: Garden(solution), rng: random.new(seed) }
+}
 
 // The mineral that a segment's wall is built of.
 pub fn Tubes.mineral_at(self, segment: Size) -> Mineral { @minerals[@garden.salt.built[segment]] }

@@ -5,6 +5,7 @@ import ./effects { Effect }
 import ./jar { Jar }
 import ./minerals { Mineral }
 import ./sizes { GrainSize }
+import ./solutions { Solution }
 import ./tubes { Tubes }
 
 const tick_seconds: F32 = 1 / F32(tubes.ticks_per_second)
@@ -34,13 +35,13 @@ pub type World {
   // Nothing that happens in the jar takes salt back out of a wall, or changes a grain's total.
   claim every method { @tubes.garden.salt.follows(old @tubes.garden.salt) }
 
-pub fn World.new(glass: Jar, seed: Int) -> World {
-  World { tubes: Tubes(glass, seed), drops: Drops(glass, seed) }
+pub fn World.new(glass: Jar, seed: Int, solution: Solution = :normal) -> World {
+  World { tubes: Tubes(glass, seed, solution), drops: Drops(glass, seed) }
 }
 
 // A jar whose first few grains have just been let go.
-pub fn World.sown(glass: Jar, seed: Int) -> World {
-  var world = World(glass, seed)
+pub fn World.sown(glass: Jar, seed: Int, solution: Solution = :normal) -> World {
+  var world = World(glass, seed, solution)
   for _ in 0..max(world.drops.capacity() / 6, 3) { world.sprinkle() }
   world.is_sprinkling = true
   world
