@@ -12,7 +12,11 @@ pub data Caretaker { is_on_duty: Bool = true, lamp: F32 = 1 }
 
 // Returns true when it's dark, and time to change the jar.
 pub fn Caretaker.watch(edit self, world: World, seconds: F32) -> Bool {
-  wants_change = @is_on_duty and world.is_sprinkling and world.seconds_at_rest() > seconds_to_admire
+  // In a strong solution, a tube can rest for longer than it's admired, and then grow again.
+  wants_change = @is_on_duty
+    and world.is_sprinkling
+    and world.seconds_at_rest() > seconds_to_admire
+    and not world.tubes.garden.is_growing_anywhere()
   @lamp = saturate(@lamp + (if wants_change { -seconds } else { seconds }) / seconds_to_dim)
   wants_change and @lamp == 0
 }

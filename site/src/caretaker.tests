@@ -15,3 +15,19 @@ test "only a finished garden is changed, and only if it grew by itself and nobod
   expect has_changed == (keeper.is_on_duty and world.is_sprinkling)
   expect has_changed or keeper.lamp == 1
 }
+
+test "a strong solution's garden isn't changed in a long wait between two lengths" {
+  var world = World.sown(Jar { half_width: 28 }, 46, :strong), keeper = Caretaker {}
+  var longest_wait: F32 = 0
+  for _ in 0..400 {
+    if keeper.watch(world, 1) { break }
+    (count, waited) = (world.tubes.shapes.size, world.seconds_at_rest())
+    world.step(1)
+    if world.tubes.shapes.size > count { longest_wait = max(longest_wait, waited) }
+  }
+
+  count = world.tubes.shapes.size
+  world.step(100)
+  expect world.tubes.shapes.size == count
+  expect keeper.lamp == 0 and longest_wait > seconds_to_admire
+}

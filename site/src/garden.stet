@@ -189,6 +189,18 @@ pub fn Garden.is_stopped(self, segment: Size) -> Bool {
     and @holds_the_limit(segment)
 }
 
+// Whether the section that a segment is part of has salt left, and hasn't stopped.
+pub fn Garden.is_growing(self, segment: Size) -> Bool {
+  require segment < @walls.size
+  claim never panics
+
+  @has_salt_left(segment) and not @is_stopped(segment)
+}
+
+pub fn Garden.is_growing_anywhere(self) -> Bool {
+  any section in 0..@walls.size { @section_of(section) == section and @is_growing(section) }
+}
+
 // Whether every wall in a segment's section can hold the greatest pressure that there is.
 fn Garden.holds_the_limit(self, segment: Size) -> Bool {
   require segment < @walls.size
