@@ -9,6 +9,11 @@ main { display: grid; grid-template: 100dvh / 300px minmax(0, 1fr); }
 .picture canvas { position: absolute; width: 100%; height: 100%; touch-action: none; cursor: crosshair; }
 .picture .alert { position: absolute; inset: 1rem 1rem auto; }
 
+.clock, .ruler span { position: absolute; font-variant-numeric: tabular-nums; white-space: nowrap; pointer-events: none; }
+.clock { inset: 0.5rem auto auto 0.5rem; display: flex; gap: 0.6rem; margin: 0; padding: 0.2rem 0.6rem; border-radius: 0.4rem; background: #0c131ad0; font-size: 0.9rem; }
+.ruler span { translate: -100% -50%; padding: 0.05rem 0.2rem; border-radius: 0.25rem; background: #0c131a99; color: #d4f1f1; font-size: 0.8rem; line-height: 1; }
+.ruler span::after { content: ""; position: absolute; left: 100%; top: calc(50% - 0.5px); width: 0.6rem; border-top: 1px solid; }
+
 /* The crosshair only shows while it has the focus, and never gets in a pointer's way. */
 .crosshair, #crosshair-keys { position: absolute; opacity: 0; pointer-events: none; }
 .crosshair:focus, .crosshair:focus + #crosshair-keys { opacity: 1; }
@@ -45,12 +50,12 @@ aside button[aria-pressed="true"] { background: #16343e; border-color: #5fc8d8; 
 
 /* A row of radio buttons, each of which is invisible and covers its label. */
 .choices { display: grid; grid-auto-flow: column; grid-auto-columns: minmax(0, 1fr); gap: 3px; align-items: center; text-align: center; }
-.choices label { position: relative; display: grid; place-content: center; min-height: 2rem; border: 1px solid transparent; border-radius: 0.4rem; background: #2a2d30; font: inherit; }
+.choices label { position: relative; display: flex; justify-content: center; align-items: center; min-height: 2.5rem; border: 1px solid transparent; border-radius: 0.4rem; background: #2a2d30; font: inherit; }
 .choices input { position: absolute; inset: 0; width: 100%; height: 100%; margin: 0; opacity: 0; cursor: pointer; }
 .choices label:has(:checked) { background: #16343e; border-color: #5fc8d8; }
 .choices label:has(:focus-visible) { outline: 2px solid white; }
-aside .choices { font-size: 0.72rem; }
-aside .choices label { min-height: 1.65rem; }
+.sizes { font-size: 0.72rem; }
+.sizes label { min-height: 1.65rem; }
 
 .instruments { display: grid; grid-template-columns: repeat(3, 1fr); gap: 3px; }
 .hint { min-height: 2lh; }
@@ -93,6 +98,12 @@ aside h2 small { font: 0.75rem var(--font-sans); color: var(--muted-foreground);
   aside .stack { --gap: 0.3rem; }
   .salts button { padding-block: 0.35rem 0.25rem; }
   #jar, #probe { padding-top: 0.4rem; }
+}
+
+/* In a small picture, the zoom buttons would cover the foot of the ruler. */
+@media (max-height: 540px), (orientation: portrait) {
+  .picture .zoomable-buttons { right: auto; left: 0.5rem; }
+  #crosshair-keys { inset: auto 0.6rem 0.6rem 8rem; }
 }
 
 /* In an upright window, the controls go under the jar. */

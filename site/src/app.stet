@@ -11,11 +11,12 @@ import widgets/tooltips
 import ./caretaker { Caretaker }
 import ./controls { Request, place_of }
 import ./crosshair { Crosshair }
-import ./gauges { Gauges }
+import ./gauges { Gauges, JarClock }
 import ./jar { Jar }
 import ./panel
 import ./picture
 import ./readings { Readings }
+import ./ruler { Mark, Ruler }
 import ./stage
 import ./tools
 import ./viewpoint
@@ -24,6 +25,7 @@ import ./world { World }
 var screen: HTMLCanvasElement? = none
 var has_gpu: Bool? = none
 var shown: Readings? = none
+var marks: List<Mark> = []
 
 // A browser may take its GPU away, as after a long sleep, and then have none for a while.
 task find_gpu {
@@ -87,6 +89,7 @@ fn show(world: World, canvas: HTMLCanvasElement, camera: Camera2d, lamp: F32) {
   }
 
   @shown = Readings.of(world, probed)
+  @marks = ruler.marks(world.tubes.jar, camera)
   picture.draw(canvas, world, camera, probed, lamp)
 }
 
@@ -167,6 +170,10 @@ view Picture() {
       on.pointerleave={controls.stop_pointing()}
       on.wheel.prevent={viewpoint.turn_wheel(event)}
     ></canvas>
+    if @shown is some(shown) {
+      <Ruler shown={@marks}/>
+      <JarClock shown={shown}/>
+    }
     <Crosshair/>
     <buttons.Buttons
       can_zoom_in={viewpoint.magnified.scale < viewpoint.greatest_scale}

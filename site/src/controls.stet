@@ -10,7 +10,13 @@ import ./tools { Tool }
 // nothing but to be left with the garden that's there.
 pub type Request = touch(Vec2) | keep_garden | empty_jar(Solution)
 
-pub type Action = choose(Tool) | choose_size(GrainSize) | pause | hurry | sprinkle | empty_jar(Solution)
+pub type Action =
+  | choose(Tool)
+  | choose_size(GrainSize)
+  | pause
+  | hurry
+  | sprinkle
+  | empty_jar(Solution)
 
 pub var tool = Tool.grain(:copper)
 pub var size = GrainSize.by_chance

@@ -16,6 +16,15 @@ pub view Gauges(shown: Readings) {
   </section>
 }
 
+pub view JarClock(shown: Readings) {
+  <p class="clock">
+    <span>{shown.solution.label}</span>
+    <span role="timer" aria-label="The jar's age">
+      "{shown.age / 60}:{(shown.age % 60).zero_pad(2)}"
+    </span>
+  </p>
+}
+
 view Probed(probe: Probe) {
   bars = readings.wall_bars(probe.pressure, probe.strength)
 

@@ -55,6 +55,12 @@ pub fn open_empty_jar() -> BrowserTab {
   tab
 }
 
+pub fn pour_away(tab: BrowserTab, solution: Str) {
+  tab.click("New jar")
+  tab.click(solution)
+  tab.click("Pour it away")
+}
+
 // Drawing is slow in a test, so it's only on for the frames that are looked at.
 pub fn redraw(tab: BrowserTab) {
   tab.set_gpu_drawing(true)

@@ -1,4 +1,5 @@
-// The jar's measurements. x is 0 in its middle, and y is 0 on its floor and runs downward.
+// The jar's measurements, in millimeters. x is 0 in its middle, and y is 0 on its floor and runs
+// downward.
 import shading { Vec2, clamp, sin }
 
 pub const surface_y: F32 = -80

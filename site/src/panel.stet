@@ -18,7 +18,7 @@ pub view Tools() {
         </ToolButton>
       }
     </div>
-    <div class="choices" role="radiogroup" aria-label="Grain size">
+    <div class="choices sizes" role="radiogroup" aria-label="Grain size">
       <span class="muted" aria-hidden="true">"Size"</span>
       for size in GrainSize.all {
         <Choice
@@ -96,7 +96,11 @@ view NewJar() {
     <Icon name={icons.rotate_ccw}/>"New jar"
   </button>
   if @draft is some(chosen) {
-    <dialog.AlertDialog aria-label="Pour this garden away?" class="new-jar" on.close={@draft = none}>
+    <dialog.AlertDialog
+      aria-label="Pour this garden away?"
+      class="new-jar"
+      on.close={@draft = none}
+    >
       <form
         on.submit={
           perform(:empty_jar(chosen))

@@ -1,6 +1,7 @@
 // The figures that the panel shows.
 import ./minerals { Mineral }
 import ./salt { Tally }
+import ./solutions { Solution }
 import ./tubes { Tubes }
 import ./world { World }
 
@@ -18,8 +19,16 @@ pub data Probe {
   salt: Tally,
 }
 
-// `salt` is for the whole jar. A grain that's still sinking is all undissolved.
-pub data Readings { grains: Int, capacity: Int, salt: Tally, probe: Probe? }
+// `salt` is for the whole jar. A grain that's still sinking is all undissolved. `age` is in whole
+// seconds of the jar's time.
+pub data Readings {
+  solution: Solution,
+  age: Int,
+  grains: Int,
+  capacity: Int,
+  salt: Tally,
+  probe: Probe?,
+}
 
 pub fn Readings.of(world: World, probed: Size?) -> Readings {
   // The three figures account for all the salt of all the grains that are counted.
@@ -39,6 +48,8 @@ pub fn Readings.of(world: World, probed: Size?) -> Readings {
 
   landed = world.tubes.garden.salt.tally()
   Readings {
+    solution: world.tubes.garden.solution,
+    age: world.tubes.garden.now / tubes.ticks_per_second,
     grains: world.drops.count(),
     capacity: world.drops.capacity(),
     salt: Tally { ..landed, undissolved: landed.undissolved + world.drops.sinking_salt() },

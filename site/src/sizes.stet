@@ -3,8 +3,8 @@ import ./salt { Measures }
 
 // `measures` is none if it's left to chance.
 pub table GrainSize | label: Str | measures: Measures? {
-  by_chance | "Any"    | none
-  small     | "Small"  | 40
-  medium    | "Medium" | 70
-  large     | "Large"  | 100
+  by_chance         | "Any"      | none
+  small             | "Small"    | 40
+  medium            | "Medium"   | 70
+  large             | "Large"    | 100
 }

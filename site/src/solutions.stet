@@ -1,7 +1,7 @@
 // How concentrated a jar's water glass is.
 
 pub table Solution | label: Str {
-  weak   | "Weak"
-  normal | "Normal"
-  strong | "Strong"
+  weak             | "Weak"
+  normal           | "Normal"
+  strong           | "Strong"
 }
