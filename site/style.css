@@ -58,7 +58,7 @@ aside button[aria-pressed="true"] { background: #16343e; border-color: #5fc8d8; 
 .sizes label { min-height: 1.65rem; }
 
 .instruments { display: grid; grid-template-columns: repeat(3, 1fr); gap: 3px; }
-.hint { min-height: 2lh; }
+.hint { flex: none; min-height: 2lh; }
 
 .grain {
   width: 1.35rem;
@@ -74,6 +74,7 @@ aside button[aria-pressed="true"] { background: #16343e; border-color: #5fc8d8; 
 
 aside h2, aside h3 { display: flex; justify-content: space-between; align-items: baseline; font-size: 1.05rem; font-weight: normal; }
 aside h3 { font-size: 0.95rem; }
+#tower span { font: 0.8rem var(--font-sans); }
 aside h2 small { font: 0.75rem var(--font-sans); color: var(--muted-foreground); }
 #jar, #probe { padding-top: 0.8rem; border-top: 1px solid var(--border); }
 
@@ -98,6 +99,9 @@ aside h2 small { font: 0.75rem var(--font-sans); color: var(--muted-foreground);
   aside .stack { --gap: 0.3rem; }
   .salts button { padding-block: 0.35rem 0.25rem; }
   #jar, #probe { padding-top: 0.4rem; }
+  aside .hint { font-size: 0.8rem; line-height: 1.3; }
+  .figures { row-gap: 0; line-height: 1.4; }
+  aside > footer { row-gap: 0.15rem; }
 }
 
 /* In a small picture, the zoom buttons would cover the foot of the ruler. */
@@ -109,8 +113,15 @@ aside h2 small { font: 0.75rem var(--font-sans); color: var(--muted-foreground);
 /* In an upright window, the controls go under the jar. */
 @media (orientation: portrait) {
   main { grid-template: 60dvh 40dvh / minmax(0, 1fr); }
-  aside { order: 1; padding-inline: 0.7rem; }
-  aside > hgroup { order: 2; }
-  aside > footer { margin-top: 0; }
-  #jar { order: 1; }
+  aside { order: 1; gap: 0.3rem; padding-inline: 0.7rem; }
+  aside > hgroup { order: 3; }
+  aside > footer { order: 1; margin-top: 0; }
+  #jar { order: 2; }
+  .salts button { flex-direction: row; gap: 0.2rem; min-height: 2.4rem; padding-block: 0; }
+  .grain { width: 0.9rem; height: 0.9rem; }
+  .sizes label { min-height: 2rem; }
+
+  /* The tool's hint makes way for a reading. */
+  #tools { display: contents; }
+  aside:has(#tower) .hint { order: 1; }
 }

@@ -215,13 +215,13 @@ test "the reading counts the salt on each side of a clip, and its grain's on bot
   }
 }
 
-test "a stopped tube's reading needs no scrolling on a laptop, nor its advice on a phone" {
+test "a stopped tube's reading needs no scrolling on a laptop, nor its advice and height on a phone" {
   set_time_limit(20m)
   tab = open_jar()
   skin = front_tower(stifle_front_tower(tab).tubes, 0)
   tab.click("Pause")
   tab.click("Look")
-  for (width, height, lowest) in [(1366, 650, "aside > footer"), (390, 700, ".advice")] {
+  for (width, height, lowest) in [(1366, 650, "aside > footer"), (390, 700, "#tower")] {
     tab.resize(width, height)
     tap(tab, skin)
     wait(500ms)

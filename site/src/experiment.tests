@@ -1,7 +1,9 @@
 // The page, as a class uses it for an experiment.
 import shading { vec2 }
 import test_tabs { BrowserTab, becomes_true, css, open_tab, wait }
-import ./helpers { brightness, open_empty_jar, open_jar, pour_away, redraw, touch }
+import ./helpers {
+  brightness, front_tower, open_empty_jar, open_jar, pour_away, reading_at, redraw, touch, twin,
+}
 
 with test_tabs
 
@@ -129,5 +131,16 @@ test "on a phone, the clock and all of the ruler's numbers can be read" {
     expect box.height >= 12 and boxes[..nth].all(other => not box.overlaps(other))
     expect picture.x <= box.x and box.x + box.width <= picture.x + picture.width
     expect picture.y <= box.y and box.y + box.height <= picture.y + picture.height
+  }
+}
+
+test "pointing anywhere on a tube gives its tower's height, and no number for the jar's own" {
+  set_time_limit(20m)
+  tab = open_jar()
+  tab.click("Pause")
+  for nth in [0, 9] {
+    _ = reading_at(tab, front_tower(twin(0).tubes, nth))
+    expect tab.has_text(css("#tower"), "Its tower")
+      and tab.texts(css("#tower span")) == ["54 mm tall"]
   }
 }

@@ -18,7 +18,8 @@ pub type Pressure = Int where 0 <= it <= greatest_pressure
 
 // `walls` and `pressures` have an item for each segment. A section has just one pressure, which is
 // kept under the section's number. `families` is the plumbing as it would be if nothing had been
-// pinched.
+// pinched. A *tower* is a grain's skin and all that grew from it, and goes by that grain's number.
+// `towers` says which one each segment is part of, and `notes` has an item for each.
 pub type Garden {
   pub readonly solution: Solution,
   pub readonly salt: Salt = Salt(),
@@ -27,6 +28,8 @@ pub type Garden {
   pub readonly walls: List<Wall> = [],
   pressures: List<Pressure> = [],
   pub readonly now: Size = 0,
+  pub readonly towers: List<Size> = [],
+  pub readonly notes: List<Notes> = [],
 }
   claim @walls.size == @pressures.size == @plumbing.inlets.size == @salt.built.size
   claim @families.inlets.size == @walls.size
@@ -118,6 +121,25 @@ pub type Garden {
       if (old self).holds_the_limit(segment) { @holds_the_limit(segment) }
     }
   }
+  // A skin starts a tower, and any other segment is part of the one that it grew from, for good.
+  claim @towers.size == @walls.size and @notes.size == @salt.grains.size
+  claim every tower in @towers { tower < @notes.size }
+  claim every id, grain in @salt.grains { @towers[grain.home] == id }
+  claim every segment, parent in @families.inlets {
+    @towers[segment] == (if parent is some(from) { @towers[from] } else { @salt.built[segment] })
+  }
+  claim every method { @towers[..old @walls.size] == old @towers }
+  claim every method except [prick, pinch, join] { @notes[..old @notes.size] == old @notes }
+  // Until a tower is joined, it has no relatives outside it, and no salt passes in or out.
+  claim every a in 0..@walls.size {
+    every b in 0..@walls.size {
+      if @are_related(a, b) { @may_share_salt(@towers[a], @towers[b]) }
+    }
+  }
+  claim every segment, tower in @towers { @may_share_salt(tower, @salt.built[segment]) }
+
+// What has ever happened to a tower.
+pub data Notes { is_pricked: Bool = false, is_pinched: Bool = false, is_joined: Bool = false }
 
 // What's left to chance about a new wall. Only scars make one thicker than any pressure.
 pub data Skin { thickness: Thickness, has_bubble: Bool = false }
@@ -219,6 +241,10 @@ pub fn Garden.are_related(self, a: Size, b: Size) -> Bool {
   @families.sections[a] == @families.sections[b]
 }
 
+spec fn Garden.may_share_salt(self, tower: Size, other: Size) -> Bool {
+  tower == other or (@notes[tower].is_joined and @notes[other].is_joined)
+}
+
 // Whether two segments would be in one section but for a pinch.
 spec fn Garden.are_parted(self, a: Size, b: Size) -> Bool {
   @are_related(a, b) and @section_of(a) != @section_of(b)
@@ -233,10 +259,12 @@ spec fn Garden.salt_from(self, grain: Size, segment: Size) -> Int {
   @salt.motes.count(mote => mote.grain == grain and @section_of(mote.at) == @section_of(segment))
 }
 
-// Whether the salt and the inlets are as they were, as they are after any number of joins.
+// Whether the salt, the inlets and the towers are as they were, as they are after any number of
+// joins.
 pub spec fn Garden.differs_only_by_joins(self, earlier: Garden) -> Bool {
   identical(@salt, earlier.salt)
     and @plumbing.inlets == earlier.plumbing.inlets
+    and @towers == earlier.towers
     and @keeps_relatives(earlier)
 }
 
@@ -422,7 +450,10 @@ pub fn Garden.carry(edit self, mote: Size, to: Size) {
 pub fn Garden.add_grain(edit self, total: Measures, skin: Skin) {
   claim @salt.grains
     == old @salt.grains + [Grain { home: old @walls.size, total, undissolved: total - 1 }]
+  claim @notes == old @notes + [Notes {}]
 
+  @towers.push(@notes.size)
+  @notes.push(Notes {})
   @salt.add_grain(total)
   @plumbing.add_segment(none)
   @families.add_segment(none)
@@ -458,6 +489,7 @@ pub fn Garden.burst(edit self, leak: Size, skin: Skin?) {
     @salt.build(mote)
     @plumbing.add_segment(leak)
     @families.add_segment(leak)
+    @towers.push(@towers[leak])
     @walls.push(fresh.formed_at(@now))
     @pressures.push(0)
     @walls[leak] = @walls[leak].healed()
@@ -501,12 +533,22 @@ pub fn Garden.join(edit self, a: Size, b: Size) -> Bool {
   claim min(first, second) <= @pressure_at(a) <= max(first, second)
   claim @differs_only_around(a, b, old self) and @weakens_only_around(a, b, old self)
   claim if not result { identical(self, old self) }
+  claim every tower, was in old @notes {
+    @notes[tower]
+      == (if result and (tower == @towers[a] or tower == @towers[b]) {
+        Notes { ..was, is_joined: true }
+      } else {
+        was
+      })
+  }
 
   if @are_related(a, b) { return false }
   shared = evened_out(@pressure_at(a), @volume_around(a), @pressure_at(b), @volume_around(b))
   @plumbing.join(a, b)
   @families.join(a, b)
   @pressures[@section_of(a)] = shared
+  @notes[@towers[a]].is_joined = true
+  @notes[@towers[b]].is_joined = true
   true
 }
 
@@ -541,8 +583,12 @@ pub fn Garden.prick(edit self, segment: Size) {
     == (old @walls).with_item_at(segment, Wall { ..(old @walls)[segment], is_pricked: true })
 
   claim not @is_stopped(segment) and @weakens_only_around(segment, segment, old self)
+  claim every tower, was in old @notes {
+    @notes[tower] == Notes { ..was, is_pricked: was.is_pricked or tower == @towers[segment] }
+  }
 
   @walls[segment].is_pricked = true
+  @notes[@towers[segment]].is_pricked = true
 }
 
 // Closes a segment off from the one that it grew from.
@@ -562,6 +608,14 @@ pub fn Garden.pinch(edit self, segment: Size) {
 
   claim @differs_only_around(segment, segment, old self)
 
+  // It's only noted if it closed something.
+  spec was_open = old @plumbing.inlets[segment] is not none
+  claim every tower, was in old @notes {
+    @notes[tower]
+      == Notes { ..was, is_pinched: was.is_pinched or (was_open and tower == @towers[segment]) }
+  }
+
+  if @plumbing.inlets[segment] is not none { @notes[@towers[segment]].is_pinched = true }
   @pressures = @plumbing.sections.map(section => @pressures[section])
   @plumbing.pinch(segment)
 }

@@ -9,7 +9,7 @@ import ./solutions { Solution }
 import ./tools { Tool }
 
 pub view Tools() {
-  <section class="stack">
+  <section class="stack" id="tools">
     <div class="salts" role="group" aria-label="Salts">
       for mineral in Mineral.all {
         <ToolButton tool={:grain(mineral)} data-tip={formula(mineral)}>

@@ -8,7 +8,7 @@ import ./world { World }
 const least_wall_scale = 1500
 
 // What's known about one segment. `dissolved` is for its section, whichever grains that salt came
-// from, and `salt` is for the grain that its wall was built from.
+// from, and `salt` is for the grain that its wall was built from. `height` is its tower's.
 pub data Probe {
   mineral: Mineral,
   status: Text,
@@ -17,6 +17,7 @@ pub data Probe {
   strength: Int,
   dissolved: Int,
   salt: Tally,
+  height: Int,
 }
 
 // `salt` is for the whole jar. A grain that's still sinking is all undissolved. `age` is in whole
@@ -67,6 +68,7 @@ fn probe(grown: Tubes, segment: Size) -> Probe {
     strength: garden.strength_at(segment),
     dissolved: garden.salt_around(segment),
     salt: garden.salt.tally_of(garden.salt.built[segment]),
+    height: grown.heights[garden.towers[segment]],
   }
 }
 

@@ -44,6 +44,11 @@ pub fn Shape.skin(x: F32, row: Row, mineral: Mineral, measures: Int) -> Shape {
 // How far a point is outside the segment.
 pub fn Shape.gap_to(self, point: Vec2) -> F32 { (@at - point).length() - @radius }
 
+// How far its middle is above a skin's, to the nearest millimeter. Halves round up.
+pub fn Shape.height_above(self, skin: Shape) -> Int {
+  (F64(skin.at.y) - F64(@at.y) + 0.5).floor().to_int_clamped()
+}
+
 pub fn Shape.touches(self, other: Shape) -> Bool { @is_within(reach, other) }
 
 fn Shape.is_within(self, part: F32, other: Shape) -> Bool {

@@ -19,12 +19,14 @@ const ticks_per_measure = 5
 pub type Event = grew(Size) | joined(Size) | lost_bubble(Size) | touched(Size)
 
 // `shapes` has an item for each of the garden's segments, and `minerals` for each of its grains.
-// `blocked_pricks` counts the needle's holes that had salt to build with, but no room for a branch.
+// `heights` has each tower's, in millimeters. `blocked_pricks` counts the needle's holes that had
+// salt to build with, but no room for a branch.
 pub type Tubes {
   pub readonly jar: Jar,
   pub readonly garden: Garden,
   pub readonly shapes: List<Shape> = [],
   pub readonly minerals: List<Mineral> = [],
+  pub readonly heights: List<Size> = [],
   pub readonly blocked_pricks: Size = 0,
   events: List<Event> = [],
   rng: Rng,
@@ -40,6 +42,16 @@ pub type Tubes {
     every earlier in 0..later {
       if shape.touches(@shapes[earlier]) { @garden.are_related(later, earlier) }
     }
+  }
+  // A tower's height is that of its highest segment, and never falls.
+  claim @heights.size == @minerals.size
+  claim every segment, tower in @garden.towers { @height_at(segment) <= @heights[tower] }
+  claim every tower, height in @heights {
+    height == 0
+      or any segment, owner in @garden.towers { owner == tower and @height_at(segment) == height }
+  }
+  claim every method {
+    every tower, height in old @heights { @heights[tower] >= height }
   }
   // Only a split is ever counted as a blocked prick.
   claim every method except [tick, burst_if_ready] { @blocked_pricks == old @blocked_pricks }
@@ -57,6 +69,12 @@ pub fn Tubes.new(glass: Jar, seed: Int, solution: Solution = :normal) -> Tubes {
 // The mineral that a segment's wall is built of.
 pub fn Tubes.mineral_at(self, segment: Size) -> Mineral { @minerals[@garden.salt.built[segment]] }
 
+// How far a segment is above the skin of its tower.
+spec fn Tubes.height_at(self, segment: Size) -> Int {
+  skin = @garden.salt.grains[@garden.towers[segment]].home
+  @shapes[segment].height_above(@shapes[skin])
+}
+
 // What has happened since this was last called.
 pub fn Tubes.take_events(edit self) -> List<Event> { replace(edit @events, []) }
 
@@ -66,6 +84,7 @@ pub fn Tubes.plant(edit self, mineral: Mineral, x: F32, row: Row, total: Measure
 
   @garden.add_grain(total, Skin { thickness: 620, has_bubble: true })
   @minerals.push(mineral)
+  @heights.push(0)
   place(Shape.skin(x, row, mineral, total), edit @shapes, edit @garden, edit @events)
 }
 
@@ -113,6 +132,9 @@ fn Tubes.burst_if_ready(edit self, section: Size) {
   has_grown = @garden.walls.size > @shapes.size
   if wall.has_bubble and not (has_grown and skin.has_bubble) { @events.push(:lost_bubble(leak)) }
   if has_grown {
+    tower = @garden.towers[leak]
+    height = shape.height_above(@shapes[@garden.salt.grains[tower].home])
+    @heights[tower] = max(@heights[tower], height)
     @shapes[leak].has_child = true
     @events.push(:grew(@shapes.size))
     place(shape, edit @shapes, edit @garden, edit @events)
