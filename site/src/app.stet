@@ -16,6 +16,7 @@ import ./jar { Jar }
 import ./panel
 import ./picture
 import ./readings { Readings }
+import ./results { Results }
 import ./ruler { Mark, Ruler }
 import ./stage
 import ./tools
@@ -25,6 +26,7 @@ import ./world { World }
 var screen: HTMLCanvasElement? = none
 var has_gpu: Bool? = none
 var shown: Readings? = none
+var recorded = Results()
 var marks: List<Mark> = []
 
 // A browser may take its GPU away, as after a long sleep, and then have none for a while.
@@ -63,7 +65,10 @@ task play {
 
     if controls.is_paused { caretaker.is_on_duty = false }
     if caretaker.watch(world, seconds) {
-      world = World.sown(Jar.fitting(aspect), any_seed(), world.tubes.garden.solution)
+      change_jar(
+        edit world,
+        World.sown(Jar.fitting(aspect), any_seed(), world.tubes.garden.solution),
+      )
     }
 
     world.is_sprinkling = controls.is_sprinkling
@@ -88,20 +93,26 @@ fn show(world: World, canvas: HTMLCanvasElement, camera: Camera2d, lamp: F32) {
     none
   }
 
-  @shown = Readings.of(world, probed)
+  @recorded.follow(world)
+  @shown = Readings.of(world, probed, @recorded.settled)
   @marks = ruler.marks(world.tubes.jar, camera)
   picture.draw(canvas, world, camera, probed, lamp)
 }
 
 fn answer(request: Request, edit world: World, aspect: F32) {
   match request {
-    :empty_jar(solution) => world = World(Jar.fitting(aspect), any_seed(), solution)
+    :empty_jar(solution) => change_jar(edit world, World(Jar.fitting(aspect), any_seed(), solution))
     :keep_garden => {}
     :touch(place) => {
       at = point_in(camera_on(world, aspect), place)
       if controls.tool.apply(edit world, at, controls.size) is some(notice) { toasts.show(notice) }
     }
   }
+}
+
+fn change_jar(edit world: World, take next: World) {
+  @recorded.pour_away(world)
+  world = next
 }
 
 fn camera_on(world: World, aspect: F32) -> Camera2d {

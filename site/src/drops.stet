@@ -26,8 +26,10 @@ fn Spot.is_clear_of(self, other: Spot) -> Bool {
   @row != other.row or (@x - other.x).abs() >= room_to_grow
 }
 
-// `start_x` is where it was let go, and `spot` is where it will land.
+// `serial` is how many grains were dropped before it, `start_x` is where it was let go, and `spot`
+// is where it will land.
 pub data Drop {
+  serial: Size,
   mineral: Mineral,
   total: Measures,
   start_x: F32,
@@ -129,7 +131,7 @@ fn Drops.release(edit self, mineral: Mineral, aim: Spot, size: GrainSize = :by_c
   total = size.measures else (@rng.between(50, 110) + spot.row * 20)
   @spots.push(spot)
   @totals = proof_only(@totals + [total])
-  @falling.push(Drop { mineral, total, start_x: aim.x, spot })
+  @falling.push(Drop { serial: @spots.size - 1, mineral, total, start_x: aim.x, spot })
   true
 }
 

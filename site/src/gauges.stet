@@ -40,7 +40,10 @@ view Probed(probe: Probe) {
       "Its walls are hemmed in or too narrow, but a prick beside open water may start it."
     </p>
   }
-  <h3 id="tower">"Its tower" <span>"{probe.height} mm tall"</span></h3>
+  <h3 id="tower">
+    if probe.number is some(number) { "Tower {number}" } else { "Its tower" }
+    <span>"{probe.height} mm tall"</span>
+  </h3>
   <h3>"Its grain's salt"</h3>
   <Ledger tally={probe.salt}/>
 }

@@ -8,7 +8,8 @@ import ./world { World }
 const least_wall_scale = 1500
 
 // What's known about one segment. `dissolved` is for its section, whichever grains that salt came
-// from, and `salt` is for the grain that its wall was built from. `height` is its tower's.
+// from, and `salt` is for the grain that its wall was built from. `height` is its tower's, and so
+// is `number`, which only those in the results have.
 pub data Probe {
   mineral: Mineral,
   status: Text,
@@ -18,6 +19,7 @@ pub data Probe {
   dissolved: Int,
   salt: Tally,
   height: Int,
+  number: Int? = none,
 }
 
 // `salt` is for the whole jar. A grain that's still sinking is all undissolved. `age` is in whole
@@ -31,7 +33,8 @@ pub data Readings {
   probe: Probe?,
 }
 
-pub fn Readings.of(world: World, probed: Size?) -> Readings {
+// `earlier_rows` is how many rows in the results are from other jars.
+pub fn Readings.of(world: World, probed: Size?, earlier_rows: Size = 0) -> Readings {
   // The three figures account for all the salt of all the grains that are counted.
   claim result.grains == world.drops.totals.size
   claim result.salt.undissolved + result.salt.in_tubes + result.salt.in_walls
@@ -54,7 +57,11 @@ pub fn Readings.of(world: World, probed: Size?) -> Readings {
     grains: world.drops.count(),
     capacity: world.drops.capacity(),
     salt: Tally { ..landed, undissolved: landed.undissolved + world.drops.sinking_salt() },
-    probe: probed.map(segment => probe(world.tubes, segment)),
+    probe: probed.map(segment => Probe {
+      ..probe(world.tubes, segment),
+      number: world.sample_of(world.tubes.garden.towers[segment])
+        .map(nth => earlier_rows + nth + 1),
+    }),
   }
 }
 

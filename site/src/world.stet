@@ -4,6 +4,7 @@ import ./drops { Drops }
 import ./effects { Effect }
 import ./jar { Jar }
 import ./minerals { Mineral }
+import ./salt { Measures }
 import ./sizes { GrainSize }
 import ./solutions { Solution }
 import ./tubes { Tubes }
@@ -19,10 +20,16 @@ const sprinkled: List<Mineral> = [
 // `pallor` is how far it has faded since it was cut off.
 pub data Look { strain: F32 = 0, pallor: F32 = 0 }
 
+// A grain that a person dropped, with its Drop's serial.
+pub data Sample { serial: Size, mineral: Mineral, size: GrainSize, measures: Measures }
+
+// Grains don't land in the order that they were dropped, so `serials` has the one for each tower.
 // `unspent` is the time since the garden's last tick.
 pub type World {
   pub readonly tubes: Tubes,
   pub readonly drops: Drops,
+  pub readonly samples: List<Sample> = [],
+  serials: List<Size> = [],
   pub is_sprinkling: Bool = false,
   pub readonly effects: List<Effect> = [],
   pub readonly looks: List<Look> = [],
@@ -34,6 +41,14 @@ pub type World {
   claim @drops.landed_salt() == @tubes.garden.salt.total()
   // Nothing that happens in the jar takes salt back out of a wall, or changes a grain's total.
   claim every method { @tubes.garden.salt.follows(old @tubes.garden.salt) }
+  // Only a person's drop adds a sample, and no sample's height ever falls.
+  claim @serials.size == @tubes.heights.size
+  claim every method except [drop] { @samples == old @samples }
+  claim every method {
+    every sample in old @samples {
+      sample.height(@serials, @tubes) >= sample.height(old @serials, old @tubes)
+    }
+  }
 
 pub fn World.new(glass: Jar, seed: Int, solution: Solution = :normal) -> World {
   World { tubes: Tubes(glass, seed, solution), drops: Drops(glass, seed) }
@@ -56,7 +71,27 @@ pub fn World.started(glass: Jar, seed: Int) -> World {
 
 // Returns false if the jar is full.
 pub fn World.drop(edit self, mineral: Mineral, x: F32, size: GrainSize = :by_chance) -> Bool {
-  @drops.add(mineral, x, size)
+  claim @samples.size == old @samples.size + Int(result)
+  claim @samples[..old @samples.size] == old @samples
+
+  if not @drops.add(mineral, x, size) { return false }
+  drop = @drops.falling[@drops.falling.size - 1]
+  @samples.push(Sample { serial: drop.serial, mineral, size, measures: drop.total })
+  true
+}
+
+// A sample has no tower while it's sinking.
+pub fn World.tower_of(self, sample: Size) -> Size? { @serials.find(@samples[sample].serial) }
+
+// The jar's own grains aren't samples.
+pub fn World.sample_of(self, tower: Size) -> Size? {
+  @samples.find_where(sample => sample.serial == @serials[tower])
+}
+
+pub spec fn World.height_of(self, sample: Size) -> Int { @samples[sample].height(@serials, @tubes) }
+
+spec fn Sample.height(self, serials: [Size], grown: Tubes) -> Int {
+  if serials.find(@serial) is some(tower) { grown.heights[tower] } else { 0 }
 }
 
 pub fn World.prick(edit self, segment: Size, needle: Vec2) { @tubes.prick(segment, needle) }
@@ -98,6 +133,7 @@ fn World.advance(edit self, seconds: F32) {
   @time += seconds
   for drop in @drops.step(seconds) {
     @tubes.plant(drop.mineral, drop.spot.x, drop.spot.row, drop.total)
+    @serials.push(drop.serial)
   }
 
   @unspent += seconds

@@ -1,0 +1,85 @@
+// A row for each grain that a person has dropped, in this jar and the ones before it.
+import ./garden { Notes }
+import ./minerals { Mineral }
+import ./sizes { GrainSize }
+import ./solutions { Solution }
+import ./towers { State, Tenths }
+import ./world { World }
+
+// `height` is in millimeters, and `time` in the jar's seconds.
+pub data Row {
+  number: Int,
+  mineral: Mineral,
+  size: GrainSize,
+  measures: Int,
+  solution: Solution,
+  height: Int = 0,
+  time: Tenths = 0,
+  state: State = :sinking,
+  notes: Notes = Notes {},
+}
+
+// The first `settled` rows are from jars that are gone.
+pub type Results { pub readonly rows: List<Row> = [], pub readonly settled: Size = 0 }
+  claim every nth, row in @rows { row.number == nth + 1 }
+  // A row never changes once its jar is gone, and isn't left sinking or growing.
+  claim @settled <= @rows.size
+  claim every method {
+    @settled >= old @settled and @rows[..old @settled] == (old @rows)[..old @settled]
+  }
+  claim every nth in 0..@settled { @rows[nth].state is :finished | :stopped | :poured_away }
+
+pub fn Results.new() -> Results { Results {} }
+
+// Brings the present jar's rows up to date.
+pub fn Results.follow(edit self, world: World) {
+  claim @settled == old @settled and @rows.size == @settled + world.samples.size
+  claim every nth in 0..world.samples.size { @rows[@settled + nth].describes(world, nth) }
+
+  @rows.truncate(@settled)
+  if world.samples.is_empty() { return }
+  garden = world.tubes.garden
+  states = towers.states(garden)
+  for nth, sample in world.samples {
+    var row = Row {
+      number: @settled + nth + 1,
+      mineral: sample.mineral,
+      size: sample.size,
+      measures: sample.measures,
+      solution: garden.solution,
+    }
+
+    if world.tower_of(nth) is some(tower) {
+      row.height = world.tubes.heights[tower]
+      row.time = towers.time(garden, tower)
+      row.state = states[tower]
+      row.notes = garden.notes[tower]
+    }
+
+    @rows.push(row)
+  }
+}
+
+// Takes a last look at a jar that's about to go.
+pub fn Results.pour_away(edit self, world: World) {
+  claim @settled == @rows.size == old @settled + world.samples.size
+
+  @follow(world)
+  for nth in @settled..@rows.size {
+    if @rows[nth].state is :sinking | :growing { @rows[nth].state = :poured_away }
+  }
+
+  @settled = @rows.size
+}
+
+// Whether a row has the height, state and notes that one of a jar's samples has now.
+spec fn Row.describes(self, world: World, nth: Size) -> Bool {
+  garden = world.tubes.garden
+  @measures == world.samples[nth].measures
+    and @height == world.height_of(nth)
+    and match world.tower_of(nth) {
+      some(tower) => @notes == garden.notes[tower]
+        and @state == towers.state_among(garden, tower, garden.walls.size)
+      none => @notes == Notes {} and @state == :sinking
+    }
+}
