@@ -7,11 +7,13 @@ html, body { margin: 0; height: 100%; background: #0a1016; }
 main { display: grid; grid-template: 100dvh / 300px minmax(0, 1fr); }
 .picture { position: relative; min-height: 0; overflow: clip; }
 .picture canvas { position: absolute; width: 100%; height: 100%; touch-action: none; cursor: crosshair; }
-.picture .alert { position: absolute; inset: 1rem 1rem auto; }
+.picture .alert { position: absolute; inset: 3.5rem 1rem auto; }
 
-.clock, .ruler span { position: absolute; font-variant-numeric: tabular-nums; white-space: nowrap; pointer-events: none; }
-.clock { inset: 0.5rem auto auto 0.5rem; display: flex; gap: 0.6rem; margin: 0; padding: 0.2rem 0.6rem; border-radius: 0.4rem; background: #0c131ad0; font-size: 0.9rem; }
-.ruler span { translate: -100% -50%; padding: 0.05rem 0.2rem; border-radius: 0.25rem; background: #0c131a99; color: #d4f1f1; font-size: 0.8rem; line-height: 1; }
+.corner { position: absolute; inset: 0.5rem auto auto 0.5rem; display: flex; gap: 0.4rem; pointer-events: none; }
+.corner > :not(.clock) { pointer-events: auto; }
+.clock, .ruler span { font-variant-numeric: tabular-nums; white-space: nowrap; pointer-events: none; }
+.clock { display: flex; align-items: center; gap: 0.6rem; margin: 0; padding: 0.2rem 0.6rem; border-radius: 0.4rem; background: #0c131ad0; font-size: 0.9rem; }
+.ruler span { position: absolute; translate: -100% -50%; padding: 0.05rem 0.2rem; border-radius: 0.25rem; background: #0c131a99; color: #d4f1f1; font-size: 0.8rem; line-height: 1; }
 .ruler span::after { content: ""; position: absolute; left: 100%; top: calc(50% - 0.5px); width: 0.6rem; border-top: 1px solid; }
 
 /* The crosshair only shows while it has the focus, and never gets in a pointer's way. */
@@ -88,6 +90,10 @@ aside h2 small { font: 0.75rem var(--font-sans); color: var(--muted-foreground);
 .bar .strength { background: #c5ced6; }
 
 .new-jar p { margin-bottom: -0.6rem; }
+
+.notebook { width: 60rem; max-width: calc(100vw - 1rem); }
+.notebook > header { display: flex; flex-direction: row; gap: 0.5rem; align-items: center; }
+.notebook h2 { flex: 1; font-size: 1.4rem; outline: none; }
 
 .lesson p, .lesson ul { margin-top: 0.6rem; font-size: 0.9rem; color: inherit; }
 .lesson h2 { font-size: 1.4rem; outline: none; }

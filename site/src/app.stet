@@ -13,6 +13,7 @@ import ./controls { Request, place_of }
 import ./crosshair { Crosshair }
 import ./gauges { Gauges, JarClock }
 import ./jar { Jar }
+import ./notebook { Notebook }
 import ./panel
 import ./picture
 import ./readings { Readings }
@@ -181,16 +182,17 @@ view Picture() {
       on.pointerleave={controls.stop_pointing()}
       on.wheel.prevent={viewpoint.turn_wheel(event)}
     ></canvas>
-    if @shown is some(shown) {
-      <Ruler shown={@marks}/>
-      <JarClock shown={shown}/>
-    }
+    if not @marks.is_empty() { <Ruler shown={@marks}/> }
     <Crosshair/>
     <buttons.Buttons
       can_zoom_in={viewpoint.magnified.scale < viewpoint.greatest_scale}
       can_zoom_out={viewpoint.magnified.scale > 1.0}
       on.zoom={viewpoint.scale_by(value)}
     />
+    <div class="corner">
+      if @shown is some(shown) { <JarClock shown={shown}/> }
+      <Notebook rows={@recorded.rows}/>
+    </div>
     if @has_gpu == false { <p class="alert">"This page needs WebGPU."</p> }
   </div>
 }

@@ -1,13 +1,15 @@
 // The page, as a class uses it for an experiment.
 import shading { vec2 }
 import test_tabs { BrowserTab, becomes_true, css, open_tab, wait }
+import ./shapes
 import ./helpers {
-  brightness, front_tower, open_empty_jar, open_jar, pour_away, reading_at, redraw, touch, twin,
+  brightness, front_tower, open_empty_jar, open_jar, lines_in, point_at, result_rows, pour_away,
+  reading_at, redraw, touch, twin,
 }
 
 with test_tabs
 
-test "grains hold the size that's chosen, though they'll land in different rows" {
+test "grains hold the size that's chosen wherever they'll land, and each gets a row at once" {
   set_time_limit(20m)
   tab = open_empty_jar()
   expect tab.is_checked("Any")
@@ -16,6 +18,7 @@ test "grains hold the size that's chosen, though they'll land in different rows"
   for _ in 0..3 { touch(tab, vec2(0, -50)) }
   wait(500ms)
   expect tab.texts(css("#jar dd")) == ["120", "0", "0"]
+  expect result_rows(tab) == [1, 2, 3].map(nth => "{nth},Copper,Small,40,Normal,0,0.0,Sinking,")
 
   for size in ["Medium", "Large"] {
     tab.click(size)
@@ -24,6 +27,12 @@ test "grains hold the size that's chosen, though they'll land in different rows"
 
   wait(500ms)
   expect tab.texts(css("#jar dd")) == ["290", "0", "0"]
+
+  // The jar's own grain gets no row.
+  tab.click("Pause")
+  tab.click("Add grains for me")
+  wait(12s)
+  expect tab.is_visible("6 of 28 grains") and result_rows(tab).size == 5
 }
 
 test "the arrow keys choose a size, and the other keys still work from there" {
@@ -143,4 +152,66 @@ test "pointing anywhere on a tube gives its tower's height, and no number for th
     expect tab.has_text(css("#tower"), "Its tower")
       and tab.texts(css("#tower span")) == ["54 mm tall"]
   }
+}
+
+test "empty results say how to begin, and open and close by the keyboard" {
+  tab = open_tab("/")
+  tab.press_in("Results", "enter")
+  expect tab.has_text(css("dialog"), "To begin") and tab.is_disabled("Download")
+  tab.press("escape")
+  expect tab.count(css("dialog")) == 0 and tab.is_focused("Results")
+}
+
+const headings = "Tower,Salt,Size,Measures,Solution,Height (mm),Time (s),State,Notes"
+
+test "the results stay current, outlast their jar, and are downloaded as they're shown" {
+  set_time_limit(20m)
+  tab = open_empty_jar()
+  tab.click("Medium")
+  touch(tab, vec2(-20, -50))
+  tab.click("Fast")
+  tab.click("Results")
+  wait(2s)
+  expect tab.texts(css("#rows thead th")).join(",") == headings
+  expect lines_in(tab, "#rows")[0].ends_with(",Growing,")
+  wait(20s)
+  first = lines_in(tab, "#rows")[0]
+  [.., height, time, _, _] = first.split(',').list() else panic("too few cells")
+  expect first == "1,Copper,Medium,70,Normal,{height},{time},Finished,"
+  tab.click("Close")
+  expect reading_at(tab, shapes.resting_place(-20, 0))[3..] == ["0", "0", "70"]
+  expect tab.has_text(css("#tower"), "Tower 1")
+    and tab.texts(css("#tower span")) == ["{height} mm tall"]
+
+  tab.click("Nickel")
+  touch(tab, vec2(20, -50))
+  wait(4s)
+  tab.click("Pause")
+  second = result_rows(tab)[1]
+  expect second.starts_with("2,Nickel,Medium,70,Normal,") and second.ends_with(",Growing,")
+  expect not second.contains(",0,0.0,")
+  tab.click("New jar")
+  tab.click("Strong")
+  tab.click("Cancel")
+  wait(250ms)
+  expect clock(tab)[0] == "Normal"
+
+  pour_away(tab, "Strong")
+  touch(tab, vec2(0, -50))
+  rows: List<Text> = [
+    first,
+    second.replace("Growing", "Poured away"),
+    "3,Nickel,Medium,70,Strong,0,0.0,Sinking,",
+  ]
+  expect result_rows(tab) == rows and clock(tab) == ["Strong", "0:00"]
+  tab.click("Results")
+  tab.click("Download")
+  expect tab.downloads()[0].name == "garden-results.csv"
+  expect tab.downloads()[0].text() == "{headings}\r\n{rows.join("\r\n")}\r\n"
+  tab.click("Close")
+
+  tab.click("Pause")
+  wait(1s)
+  _ = reading_at(tab, shapes.resting_place(0, 0))
+  expect tab.has_text(css("#tower"), "Tower 3")
 }

@@ -218,6 +218,22 @@ pub fn bottom_of(tab: BrowserTab, selector: Str) -> F64 {
   box.y + box.height
 }
 
+// The rows of one of the tables in Results, each with commas between its cells.
+pub fn lines_in(tab: BrowserTab, table: Str) -> List<Text> {
+  width = tab.count(css("{table} thead th"))
+  if width == 0 { return [] }
+  tab.texts(css("{table} tbody :is(th, td)")).chunks(width).map(cells => cells.join(","))
+}
+
+// Opens Results to read its rows, and closes it.
+pub fn result_rows(tab: BrowserTab) -> List<Text> {
+  wait(250ms)
+  tab.click("Results")
+  lines = lines_in(tab, "#rows")
+  tab.click("Close")
+  lines
+}
+
 pub fn notices(tab: BrowserTab) -> List<Text> {
   tab.texts(css(".toast")).map(text => text.replace(" ×", ""))
 }

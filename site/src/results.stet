@@ -1,4 +1,5 @@
 // A row for each grain that a person has dropped, in this jar and the ones before it.
+import fields
 import ./garden { Notes }
 import ./minerals { Mineral }
 import ./sizes { GrainSize }
@@ -18,6 +19,8 @@ pub data Row {
   state: State = :sinking,
   notes: Notes = Notes {},
 }
+
+pub Row is fields.Fields
 
 // The first `settled` rows are from jars that are gone.
 pub type Results { pub readonly rows: List<Row> = [], pub readonly settled: Size = 0 }
