@@ -91,9 +91,29 @@ aside h2 small { font: 0.75rem var(--font-sans); color: var(--muted-foreground);
 
 .new-jar p { margin-bottom: -0.6rem; }
 
-.notebook { width: 60rem; max-width: calc(100vw - 1rem); }
-.notebook > header { display: flex; flex-direction: row; gap: 0.5rem; align-items: center; }
+.notebook { width: 60rem; max-width: calc(100vw - 1rem); padding-top: 0; scroll-padding-top: 4.5rem; }
+.notebook > header { position: sticky; top: 0; z-index: 3; display: flex; flex-direction: row; gap: 0.5rem; align-items: center; margin: 0; padding-block: 0.8rem; background: inherit; }
+.notebook > header + * { margin-top: 0; }
 .notebook h2 { flex: 1; font-size: 1.4rem; outline: none; }
+.notebook h3 { font-size: 1.1rem; }
+.notebook h3 + * { margin-top: 0.4rem; }
+.notebook td { height: auto; padding-block: 0.3rem; }
+
+/* In a narrow window, a tower's row and its headings each take two lines, so that nothing is off to the side. */
+@media (max-width: 56rem) {
+  .notebook { padding-inline: 0.7rem; }
+  .notebook :is(#means, #rows) { margin-inline: 0; padding-inline: 0; }
+  .notebook :is(#means, #rows) :is(th, td) { min-width: 0; height: auto; padding: 0.15rem 0.2rem; font-size: 0.8rem; text-align: left; white-space: normal; }
+  .notebook, #rows thead { background: #1c2022; }
+  #rows { overflow: visible; }
+  #rows :is(table, thead, tbody) { display: block; }
+  #rows thead { position: sticky; top: 3.5rem; z-index: 2; }
+  #rows th { position: static; display: flex; align-items: center; }
+  #rows tr { display: grid; grid-template-columns: 3fr 4fr 4fr 5fr 4fr; padding-block: 0.2rem; border-bottom: 1px solid var(--border); }
+  #rows :is(th, td) { border: 0; box-shadow: none; }
+  #rows th button { flex-direction: row; margin: 0; padding: 0; white-space: normal; text-align: left; }
+  #rows tr > :first-child { grid-row: span 2; }
+}
 
 .lesson p, .lesson ul { margin-top: 0.6rem; font-size: 0.9rem; color: inherit; }
 .lesson h2 { font-size: 1.4rem; outline: none; }

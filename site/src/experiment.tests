@@ -174,10 +174,12 @@ test "the results stay current, outlast their jar, and are downloaded as they're
   wait(2s)
   expect tab.texts(css("#rows thead th")).join(",") == headings
   expect lines_in(tab, "#rows")[0].ends_with(",Growing,")
+  expect tab.has_text(css("dialog"), "None does yet") and lines_in(tab, "#means").is_empty()
   wait(20s)
   first = lines_in(tab, "#rows")[0]
   [.., height, time, _, _] = first.split(',').list() else panic("too few cells")
   expect first == "1,Copper,Medium,70,Normal,{height},{time},Finished,"
+  expect lines_in(tab, "#means") == ["Copper, Medium, Normal,1,{height}.0,{time},1"]
   tab.click("Close")
   expect reading_at(tab, shapes.resting_place(-20, 0))[3..] == ["0", "0", "70"]
   expect tab.has_text(css("#tower"), "Tower 1")
@@ -205,6 +207,7 @@ test "the results stay current, outlast their jar, and are downloaded as they're
   ]
   expect result_rows(tab) == rows and clock(tab) == ["Strong", "0:00"]
   tab.click("Results")
+  expect lines_in(tab, "#means") == ["Copper, Medium, Normal,1,{height}.0,{time},1"]
   tab.click("Download")
   expect tab.downloads()[0].name == "garden-results.csv"
   expect tab.downloads()[0].text() == "{headings}\r\n{rows.join("\r\n")}\r\n"
@@ -214,4 +217,37 @@ test "the results stay current, outlast their jar, and are downloaded as they're
   wait(1s)
   _ = reading_at(tab, shapes.resting_place(0, 0))
   expect tab.has_text(css("#tower"), "Tower 3")
+}
+
+test "200 rows can be made, paged, sorted and downloaded by the keyboard, and fit a phone" {
+  set_time_limit(20m)
+  tab = open_jar(width: 1400, height: 500)
+  tab.press("k")
+  tab.click("Large")
+  for _ in 0..5 {
+    tab.press_in("New jar", "enter")
+    tab.press("enter")
+    tab.focus("Crosshair")
+
+    // The jar holds 40, so the last is refused.
+    for _ in 0..41 { tab.press("enter") }
+    wait(500ms)
+  }
+
+  tab.resize(360, 640)
+  tab.press_in("Results", "enter")
+  expect lines_in(tab, "#rows")[0] == "1,Copper,Large,100,Normal,0,0.0,Poured away,"
+  expect not tab.overflows_horizontally(css("dialog"))
+  expect tab.bounding_boxes(css("#rows td")).all(box => box.x + box.width <= 360)
+
+  for _ in 0..7 { tab.press_in("Next page", "enter") }
+  expect lines_in(tab, "#rows").last() == "200,Copper,Large,100,Normal,0,0.0,Sinking,"
+  expect tab.bounding_box("Close").y > 0 and tab.bounding_box(css("#rows thead")).y > 0
+
+  for _ in 0..2 { tab.press_in(css("#rows button", text: "Tower"), "enter") }
+  expect lines_in(tab, "#rows")[0].starts_with("200,")
+  tab.press_in("Download", "enter")
+  saved = tab.downloads()[0].text()
+  expect saved.lines().size == 201
+  expect every nth in 1..=200 { saved.lines()[nth].starts_with("{nth},Copper,Large,100,") }
 }
