@@ -115,7 +115,7 @@ aside h2 small { font: 0.75rem var(--font-sans); color: var(--muted-foreground);
   #rows tr > :first-child { grid-row: span 2; }
 }
 
-.lesson p, .lesson ul { margin-top: 0.6rem; font-size: 0.9rem; color: inherit; }
+.lesson p, .lesson ul, .lesson ol { margin-top: 0.6rem; font-size: 0.9rem; color: inherit; }
 .lesson h2 { font-size: 1.4rem; outline: none; }
 .lesson h3 { font-size: 1.1rem; }
 

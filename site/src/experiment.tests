@@ -1,7 +1,12 @@
 // The page, as a class uses it for an experiment.
 import shading { vec2 }
 import test_tabs { BrowserTab, becomes_true, css, open_tab, wait }
+import ./jar { Jar }
+import ./means
+import ./minerals { Mineral }
+import ./results { Results }
 import ./shapes
+import ./world { World }
 import ./helpers {
   brightness, front_tower, open_empty_jar, open_jar, lines_in, point_at, result_rows, pour_away,
   reading_at, redraw, touch, twin,
@@ -250,4 +255,23 @@ test "200 rows can be made, paged, sorted and downloaded by the keyboard, and fi
   saved = tab.downloads()[0].text()
   expect saved.lines().size == 201
   expect every nth in 1..=200 { saved.lines()[nth].starts_with("{nth},Copper,Large,100,") }
+}
+
+test "the worked experiment's figures are from a real run, and it explains the ruler and the pace" {
+  tab = open_tab("/")
+  tab.click("Explain")
+  for mineral in [Mineral.copper, :cobalt, :calcium] {
+    var world = World(Jar.fitting(1), 20 + Int(mineral)), recorded = Results()
+    for x in [F32(-32), 0, 32] { expect world.drop(mineral, x, :medium) }
+    world.step(150)
+    recorded.follow(world)
+    [a, b, c] = recorded.rows.map(row => row.height) else panic("not three rows")
+    line = means.lines(recorded.rows)[0]
+    expect line.numbers == [1, 2, 3]
+    expect tab.has_text(css("#experiment"), "{mineral.label[1..]} reached {a}, {b} and {c} mm")
+    expect tab.has_text(css("#experiment"), " {line.height} mm.")
+  }
+
+  expect tab.has_text(css("#experiment"), "the ruler starts at the floor")
+  expect tab.has_text(css("#experiment"), "drawn in more slowly")
 }

@@ -22,6 +22,7 @@ pub view Lesson() {
       <p>
         "Each bright speck in a tube is one measure of salt, which is enough for one length of wall."
       </p>
+      <Experiment/>
       <h3>"Things to try"</h3>
       <ul>
         <li>
@@ -44,4 +45,40 @@ pub view Lesson() {
       <footer><button on.click={@is_open = false}>"Close"</button></footer>
     </dialog.Dialog>
   }
+}
+
+view Experiment() {
+  <section id="experiment">
+    <h3>"An experiment: which salt grows tallest?"</h3>
+    <p>"Change one thing, the salt, and keep the size and the solution the same."</p>
+    <ol>
+      <li>"Press New jar, and choose Normal. Then choose Copper and Medium."</li>
+      <li>
+        "Drop three grains as far apart as you can, and leave them to grow. Fast saves waiting. "
+        "Towers vary by chance, so one isn't enough."
+      </li>
+      <li>"Do the same in a new jar with Cobalt, and in another with Calcium."</li>
+      <li>
+        "Open Results, and compare the mean heights. A tower that was pricked, pinched or joined "
+        "doesn't count, so grow another in its place."
+      </li>
+    </ol>
+    <p>
+      "In one run, copper reached 55, 55 and 41 mm, for a mean of (55 + 55 + 41) ÷ 3 = 50.3 mm. "
+      "Cobalt reached 36, 18 and 35 mm, for a mean of 29.7 mm. "
+      "Calcium reached 58, 57 and 57 mm, for a mean of 57.3 mm. "
+      "So calcium grew tallest. Your figures will differ, and if two salts' heights overlap, repeat "
+      "some more before you decide."
+    </p>
+    <p>
+      "A height is less than the ruler's reading, because the ruler starts at the floor of the jar "
+      "and the grain lies on the sand. If the middle of its skin is at 7 on the ruler, and the "
+      "middle of the highest length is at 53, the tower is 46 mm tall."
+    </p>
+    <p>
+      "Next, change only the solution, and compare the times. Water crosses a skin toward the more "
+      "concentrated side, and the greater the difference, the faster it goes. Stronger water glass "
+      "is nearer to the concentration inside the tube, so water is drawn in more slowly."
+    </p>
+  </section>
 }
