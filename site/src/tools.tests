@@ -1,6 +1,7 @@
 import shading { vec2 }
 import ./helpers { stifled_grain }
 import ./jar { Jar }
+import ./solutions { Solution }
 
 // A jar with one young tube, whose segment 5 is part of the way up.
 fn one_tube(seed: Int, mineral: Mineral = :calcium) -> World {
@@ -47,10 +48,12 @@ test "after any pinches, a prick branches if there's salt left of either kind, a
   pinches: [u8; 2],
   pricked: u8,
   tenths: u8,
+  size: GrainSize,
+  solution: Solution,
   seed: u8,
 ) {
-  var world = World(Jar { half_width: 30 }, seed)
-  expect world.drop(:calcium, 0)
+  var world = World(Jar { half_width: 30 }, seed, solution)
+  expect world.drop(:calcium, 0, size)
   world.step(5 + F32(tenths) / 4)
   count = world.tubes.shapes.size
   for nth in pinches { world.pinch(nth % count) }

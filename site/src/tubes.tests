@@ -88,15 +88,19 @@ type Meddling = prick(u8) | pinch(u8) | leave_alone
 
 test "whatever is pricked or pinched, each section bursts as soon as it's ready, and only then" (
   meddlings: [Meddling; 6],
+  solution: Solution,
   seed: u8,
 ) {
   set_time_limit(120s)
-  var tubes = Tubes(small_jar, seed), splits = 0
+  var tubes = Tubes(small_jar, seed, solution), splits = 0
   tubes.plant(:iron, -3.2, 0, 40)
   tubes.plant(:cobalt, 3.2, 0, 40)
   tubes.plant(:copper, 0, 1, 12)
   for meddling in meddlings {
-    for _ in 0..3 * ticks_per_second { splits += expect_splits(edit tubes) }
+    for _ in 0..(if solution == :strong { 6 } else { 3 }) * ticks_per_second {
+      splits += expect_splits(edit tubes)
+    }
+
     match meddling {
       :prick(nth) => tubes.prick(nth % tubes.shapes.size, vec2(0, -50))
       :pinch(nth) => tubes.pinch(nth % tubes.shapes.size)
@@ -111,10 +115,10 @@ test "whatever is pricked or pinched, each section bursts as soon as it's ready,
 data Burst { split: Wall, fresh: Wall, climb: F32 }
 
 // All the growth of twenty lone grains, in a minute each.
-fn bursts_of(mineral: Mineral) -> List<Burst> {
+fn bursts_of(mineral: Mineral, solution: Solution) -> List<Burst> {
   var bursts = List<Burst>()
   for seed in 0..20 {
-    var tubes = Tubes(small_jar, seed)
+    var tubes = Tubes(small_jar, seed, solution)
     tubes.plant(mineral, 0, 0, 120)
     for _ in 0..60 * ticks_per_second {
       before = copy tubes.garden.walls
@@ -139,7 +143,7 @@ fn mean_climb(bursts: [Burst]) -> F32 {
 }
 
 test "as a tower grows, a bubble rides on from tip to tip, and those tips climb more steeply" {
-  bursts = bursts_of(each(Mineral.all))
+  bursts = bursts_of(each(Mineral.all), each(Solution.all))
   lifted = bursts.filter(burst => burst.split.has_bubble)
   others = bursts.filter(burst => not burst.split.has_bubble)
   expect mean_climb(lifted) > mean_climb(others) + 0.25

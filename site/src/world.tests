@@ -159,3 +159,32 @@ test "the narrowest and the widest jar can be filled from one spot, and all of i
   world.step(570)
   expect percent_in_walls(world) >= 90
 }
+
+// ## Every size and solution
+
+test "at every size and in every solution, quick grains all grow, and build their salt into walls" {
+  var world = World(Jar.fitting(1), 1, each(Solution.all))
+  (size, mineral) = (each(GrainSize.all), each(Mineral.all))
+  for _ in 0..4 {
+    expect world.drop(mineral, 0, size)
+    world.step(0.3)
+  }
+
+  world.step(30 - F32(world.time))
+  expect grains_with_tubes(world) == 4
+  world.step(570)
+  expect percent_in_walls(world) >= 90
+}
+
+test "at every size and in every solution, two grains side by side usually join" {
+  (solution, size) = (each(Solution.all), each(GrainSize.all))
+  var joined = 0
+  for seed in 0..20 {
+    var world = World(Jar.fitting(1), seed, solution)
+    expect world.drop(:copper, 0, size) and world.drop(:iron, F32(4 + seed % 4), size)
+    world.step(240)
+    joined += world.tubes.garden.plumbing.joins.size
+  }
+
+  expect joined > 10
+}
