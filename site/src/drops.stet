@@ -62,6 +62,7 @@ pub type Drops {
   claim every spot in @spots { spot.x.abs() <= @jar.half_width - glass_margin }
   // A grain sinks to the spot that it was given, which is never given up.
   claim every drop in @falling { @spots.has(drop.spot) }
+  claim every drop in @falling { @totals.get(drop.serial) == drop.total }
   claim every method {
     @spots.size >= old @spots.size and @spots[..old @spots.size] == old @spots
   }
@@ -175,6 +176,7 @@ fn Drops.clear_spot_near(self, aim: Spot) -> Spot {
 pub fn Drops.step(edit self, seconds: F32) -> List<Drop> {
   claim @landed_count() == (old self).landed_count() + result.size
   claim @landed_salt() == (old self).landed_salt() + result.sum(drop => drop.total)
+  claim every drop in result { @totals.get(drop.serial) == drop.total }
 
   for edit drop in @falling {
     is_wet = drop.y > jar.surface_y

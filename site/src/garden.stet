@@ -131,10 +131,8 @@ pub type Garden {
   claim every method { @towers[..old @walls.size] == old @towers }
   claim every method except [prick, pinch, join] { @notes[..old @notes.size] == old @notes }
   // Until a tower is joined, it has no relatives outside it, and no salt passes in or out.
-  claim every a in 0..@walls.size {
-    every b in 0..@walls.size {
-      if @are_related(a, b) { @may_share_salt(@towers[a], @towers[b]) }
-    }
+  claim every segment, eldest in @families.sections {
+    @may_share_salt(@towers[segment], @towers[eldest])
   }
   claim every segment, tower in @towers { @may_share_salt(tower, @salt.built[segment]) }
 
@@ -378,6 +376,35 @@ pub proof fn sections_share_out_the_salt(garden: Garden, figures: [Int]) {
   }
 }
 
+// A tower that has never been joined is built of its own grain's salt alone. Once none of its
+// sections has any left, it has a segment for each measure.
+pub proof fn an_unjoined_tower_is_its_own_salt(garden: Garden, tower: Size) {
+  require tower < garden.notes.size and not garden.notes[tower].is_joined
+  claim every segment, owner in garden.towers {
+    (owner == tower) == (garden.salt.built[segment] == tower)
+  }
+
+  spec is_spent = every segment, owner in garden.towers {
+    if owner == tower { not garden.has_salt_left(segment) }
+  }
+
+  claim if is_spent {
+    garden.towers.count(owner => owner == tower) == garden.salt.grains[tower].total
+  }
+
+  prove every mote in garden.salt.motes {
+    if mote.grain == tower {
+      garden.towers[mote.at] == tower and garden.has_salt_left(mote.at)
+    }
+  }
+
+  prove if is_spent { garden.salt.motes.count(mote => mote.grain == tower) == 0 }
+  prove if is_spent { not garden.has_salt_left(garden.salt.grains[tower].home) }
+  prove if is_spent { garden.salt.grains[tower].undissolved == 0 }
+  prove garden.towers.count(owner => owner == tower)
+    == garden.salt.built.count(owner => owner == tower)
+}
+
 // ## Time
 
 // Walls age, and salt draws in water.
@@ -544,11 +571,11 @@ pub fn Garden.join(edit self, a: Size, b: Size) -> Bool {
 
   if @are_related(a, b) { return false }
   shared = evened_out(@pressure_at(a), @volume_around(a), @pressure_at(b), @volume_around(b))
+  @notes[@towers[a]].is_joined = true
+  @notes[@towers[b]].is_joined = true
   @plumbing.join(a, b)
   @families.join(a, b)
   @pressures[@section_of(a)] = shared
-  @notes[@towers[a]].is_joined = true
-  @notes[@towers[b]].is_joined = true
   true
 }
 

@@ -37,7 +37,13 @@ pub fn lines(rows: [Row]) -> List<Line> {
   }
 
   var mixes = List<Mix>()
-  for row in rows {
+  for done, row in rows {
+    invariant every seen in rows[..done] {
+      if is_fair(seen) { mixes.count(mix => mix == mix_of(seen)) == 1 }
+    }
+
+    invariant every mix in mixes { mixes.count(other => other == mix) == 1 }
+
     if is_fair(row) and not mixes.has(mix_of(row)) { mixes.push(mix_of(row)) }
   }
 

@@ -41,22 +41,22 @@ pub fn Results.follow(edit self, world: World) {
 
   @rows.truncate(@settled)
   if world.samples.is_empty() { return }
-  garden = world.tubes.garden
-  states = towers.states(garden)
+  grown = world.tubes.garden
+  states = towers.states(grown)
   for nth, sample in world.samples {
     var row = Row {
       number: @settled + nth + 1,
       mineral: sample.mineral,
       size: sample.size,
       measures: sample.measures,
-      solution: garden.solution,
+      solution: grown.solution,
     }
 
     if world.tower_of(nth) is some(tower) {
       row.height = world.tubes.heights[tower]
-      row.time = towers.time(garden, tower)
+      row.time = towers.time(grown, tower)
       row.state = states[tower]
-      row.notes = garden.notes[tower]
+      row.notes = grown.notes[tower]
     }
 
     @rows.push(row)
@@ -67,6 +67,10 @@ pub fn Results.follow(edit self, world: World) {
 pub fn Results.pour_away(edit self, world: World) {
   claim @settled == @rows.size == old @settled + world.samples.size
 
+  claim every nth in 0..world.samples.size {
+    @rows[old @settled + nth].height == world.height_of(nth)
+  }
+
   @follow(world)
   for nth in @settled..@rows.size {
     if @rows[nth].state is :sinking | :growing { @rows[nth].state = :poured_away }
@@ -75,14 +79,26 @@ pub fn Results.pour_away(edit self, world: World) {
   @settled = @rows.size
 }
 
+// A Finished row with no note has a tower of one segment for each of the measures that it lists.
+pub proof fn a_finished_row_is_all_built(row: Row, world: World, nth: Size) {
+  require nth < world.samples.size and row.describes(world, nth)
+  require row.state == :finished and row.notes == Notes {}
+  claim world.tower_of(nth) is some(tower)
+    and world.tubes.garden.towers.count(owner => owner == tower) == row.measures
+
+  if world.tower_of(nth) is some(tower) {
+    garden.an_unjoined_tower_is_its_own_salt(world.tubes.garden, tower)
+  }
+}
+
 // Whether a row has the height, state and notes that one of a jar's samples has now.
 spec fn Row.describes(self, world: World, nth: Size) -> Bool {
-  garden = world.tubes.garden
+  grown = world.tubes.garden
   @measures == world.samples[nth].measures
     and @height == world.height_of(nth)
     and match world.tower_of(nth) {
-      some(tower) => @notes == garden.notes[tower]
-        and @state == towers.state_among(garden, tower, garden.walls.size)
+      some(tower) => @notes == grown.notes[tower]
+        and @state == towers.state_among(grown, tower, grown.walls.size)
       none => @notes == Notes {} and @state == :sinking
     }
 }

@@ -46,6 +46,8 @@ pub fn Shape.gap_to(self, point: Vec2) -> F32 { (@at - point).length() - @radius
 
 // How far its middle is above a skin's, to the nearest millimeter. Halves round up.
 pub fn Shape.height_above(self, skin: Shape) -> Int {
+  claim if identical(self, skin) { result <= 0 }
+
   (F64(skin.at.y) - F64(@at.y) + 0.5).floor().to_int_clamped()
 }
 

@@ -137,6 +137,16 @@ fn Tubes.burst_if_ready(edit self, section: Size) {
     @heights[tower] = max(@heights[tower], height)
     @shapes[leak].has_child = true
     @events.push(:grew(@shapes.size))
+    prove every join in @garden.plumbing.joins {
+      join.a < @shapes.size and join.b < @shapes.size and @shapes[join.a].touches(@shapes[join.b])
+    }
+
+    prove every later, other in @shapes {
+      every earlier in 0..later {
+        if other.touches(@shapes[earlier]) { @garden.are_related(later, earlier) }
+      }
+    }
+
     place(shape, edit @shapes, edit @garden, edit @events)
   }
 }

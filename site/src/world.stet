@@ -41,8 +41,13 @@ pub type World {
   claim @drops.landed_salt() == @tubes.garden.salt.total()
   // Nothing that happens in the jar takes salt back out of a wall, or changes a grain's total.
   claim every method { @tubes.garden.salt.follows(old @tubes.garden.salt) }
-  // Only a person's drop adds a sample, and no sample's height ever falls.
+  // A sample and its tower have the salt of the grain that was dropped.
   claim @serials.size == @tubes.heights.size
+  claim every sample in @samples { @drops.totals.get(sample.serial) == sample.measures }
+  claim every tower, serial in @serials {
+    @drops.totals.get(serial) == @tubes.garden.salt.grains[tower].total
+  }
+  // Only a person's drop adds a sample, and no sample's height ever falls.
   claim every method except [drop] { @samples == old @samples }
   claim every method {
     every sample in old @samples {
