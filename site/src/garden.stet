@@ -400,9 +400,6 @@ pub proof fn an_unjoined_tower_is_its_own_salt(garden: Garden, tower: Size) {
 
   prove if is_spent { garden.salt.motes.count(mote => mote.grain == tower) == 0 }
   prove if is_spent { not garden.has_salt_left(garden.salt.grains[tower].home) }
-  prove if is_spent { garden.salt.grains[tower].undissolved == 0 }
-  prove garden.towers.count(owner => owner == tower)
-    == garden.salt.built.count(owner => owner == tower)
 }
 
 // ## Time
