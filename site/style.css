@@ -118,6 +118,7 @@ aside h2 small { font: 0.75rem var(--font-sans); color: var(--muted-foreground);
 .lesson p, .lesson ul, .lesson ol { margin-top: 0.6rem; font-size: 0.9rem; color: inherit; }
 .lesson h2 { font-size: 1.4rem; outline: none; }
 .lesson h3 { font-size: 1.1rem; }
+#experiment { margin-top: 1.5rem; }
 
 /* A short window or a phone has less air in the panel, which leaves room for the longest reading. */
 @media (max-height: 740px), (orientation: portrait) {

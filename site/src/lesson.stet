@@ -54,8 +54,8 @@ view Experiment() {
     <ol>
       <li>"Press New jar, and choose Normal. Then choose Copper and Medium."</li>
       <li>
-        "Drop three grains as far apart as you can, and leave them to grow. Fast saves waiting. "
-        "Towers vary by chance, so one isn't enough."
+        "Drop three grains well apart, and leave them to grow. Fast saves waiting. Towers vary by "
+        "chance, so one isn't enough."
       </li>
       <li>"Do the same in a new jar with Cobalt, and in another with Calcium."</li>
       <li>
