@@ -94,7 +94,11 @@ fn show(world: World, canvas: HTMLCanvasElement, camera: Camera2d, lamp: F32) {
     none
   }
 
-  @recorded.follow(world)
+  // Most frames change no row, and a long table is slow to draw again.
+  var latest = copy @recorded
+  latest.follow(world)
+  if latest != @recorded { @recorded = latest }
+
   @shown = Readings.of(world, probed, @recorded.settled)
   @marks = ruler.marks(world.tubes.jar, camera)
   picture.draw(canvas, world, camera, probed, lamp)

@@ -222,6 +222,12 @@ test "the results stay current, outlast their jar, and are downloaded as they're
   wait(1s)
   _ = reading_at(tab, shapes.resting_place(0, 0))
   expect tab.has_text(css("#tower"), "Tower 3")
+
+  // A prick is noted at once, even in a pause.
+  tab.click("Pause")
+  tab.click("Prick")
+  touch(tab, shapes.resting_place(0, 0))
+  expect result_rows(tab)[2].ends_with(",Growing,Pricked")
 }
 
 test "200 rows can be made, paged, sorted and downloaded by the keyboard, and fit a phone" {
