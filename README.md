@@ -5,9 +5,10 @@ The classic crystal garden, without the wait or the cleanup. Each grain of salt 
 - **Prick** a wall to start a branch, or **pinch** off a tip to send its grain's salt elsewhere.
 - **Point** at a tube to read its pressure, its wall's strength, the salt that's dissolved there and where its grain's salt is. All that shares its pressure lights up. The bars for pressure and strength share one scale, which runs to 1,500, or to the larger figure if that's more.
 - With just a keyboard, Tab to the jar for a **crosshair**. The arrow keys move it, and the view too at the picture's edge, and Enter uses the tool.
-- Zoom by the wheel or two fingers, and drag to move. Pause, hurry or start a new jar. **Explain** has the chemistry and the keys.
+- Zoom by the wheel or two fingers, and drag to move. Pause, hurry or start a new jar. **Explain** has the chemistry, a worked experiment and the keys.
+- **Results**, beside the clock, records every grain that you drop.
 
-Left alone, the jar adds its own grains until it's half full, and starts over once they've grown. A garden that anyone has touched, zoomed or paused is kept. `/?jar=7` opens on the same garden in any window, though how it grows from there can vary.
+Left alone, the jar adds its own grains until it's half full, and starts over once they've all finished or stopped. A garden that anyone has touched, zoomed or paused is kept. `/?jar=7` opens on the same garden in any window, though how it grows from there can vary.
 
     stet run      # serves it at http://127.0.0.1:8080
     stet prove    # proves the claims
@@ -29,7 +30,7 @@ These always hold:
 - Every other rule holds at every size and in every solution.
 
 ## Where the brief was silent
-- A garden isn't saved, and the page doesn't warn before it's closed.
+- Neither a garden nor the results are saved, and the page doesn't warn before it's closed or reloaded.
 - Pointing alone doesn't keep a garden, so a mouse that's left on a display doesn't stop it from starting over.
 - Grains settle in three rows, one behind another. Tubes in different rows never join, even where they look as if they touch.
 - A grain lands under the touch, in the frontmost row that has clear sand there. That is about three quarters of a skin's width or more from the middle of every other grain, landed or sinking. If no row has any, it drifts as it sinks, to the nearest clear sand, and joins the grain beside it. So grains that are dropped on one spot all grow, however fast they come.
@@ -44,6 +45,12 @@ These always hold:
 - "Dissolved here" is all the measures dissolved in the section that's pointed at, from whichever grains. The reading's "In tubes" is one grain's, on both sides of any clip. Explain's exercise uses the first, since specks can overlap.
 - A finger's or a pen's tap leaves its reading in place. A pen that hovers reads what's under it, and the reading goes back to where it last touched once it has left. A mouse that leaves the picture clears the reading.
 - A jar holds 16 to 40 grains, depending on its width.
+- The size is only for the grains that a person drops, and choosing one doesn't change the tool. It stays chosen from jar to jar.
+- The page's first garden is already under way, so its clock starts at 0:22. The clock shows whole seconds, and its minutes go on past 59.
+- Every 10 mm has a number. If zooming takes the marks out of the picture, their numbers stay at its edge, at the right levels.
+- A prick is noted even on a tube with no salt or no room. A join is noted on the two towers that touched, and can take a Finished tower out of the fair ones while its jar lasts.
+- "Any" is a size like the others for the means, though its grains differ. A mean's half rounds up too.
+- The results come 25 to a page, and can be sorted. The download is always every row, in order of number.
 
 ## What's proved
 These hold for any order of drops, bursts, joins, pricks and pinches. A *section* is all the tube that liquid can pass between.
@@ -67,6 +74,16 @@ These hold for any order of drops, bursts, joins, pricks and pinches. A *section
   - The new segment wanders from that course by chance, and to get around things. So that tips with bubbles really do climb is only tested, as is the proof's premise that a heading is about one unit long at most.
 - **No grain is given a spot on top of another, or outside the glass,** and none is refused until the jar is full. A jar that isn't full always has clear sand, so a drop never panics (drops.stet, with the longer proof in clear_sand.stet).
   - That a grain's skin forms at its spot is only tested.
+- **A Small, Medium or Large grain holds just its size's measures,** wherever it lands (drops.stet). The figures of 40, 70 and 100, and that the panel's choice reaches the drop, are only tested.
+- **Weak doubles what a section with salt gains, and Strong halves it,** short of the limit. A section with none goes slack as fast in each, and a garden's solution never changes (garden.stet). Everything in this list is proved for every size and solution.
+  - That a new jar gets the solution that was chosen, and keeps it when it starts over, is only tested.
+- **A tower that has never been joined is built only of its own grain's salt,** and none of that salt is in another's walls (garden.stet). A Finished row with no note has a tower of one segment for each measure that it lists (results.stet).
+  - A prick, a pinch that closes something and a join each note just the towers that they happen to, and a note is never removed (garden.stet).
+- **A tower's height is that of its highest segment, and never falls** (tubes.stet, and again for each dropped grain in world.stet). How a segment's height is worked out and rounded is only tested, and so are times.
+- **Each grain that a person drops gets one row, and no other grain does** (world.stet). Rows are numbered from 1 with no gaps, and each has its tower's height and notes (results.stet), and the state that the rules above give it (towers.stet).
+  - That a row is matched to the right tower when its grain lands, its salt, size and solution, and the number in a reading are only tested.
+- **A row never changes once its jar is gone,** and isn't left sinking or growing (results.stet). That the page reports each jar's going, and which rows then read "Poured away", are only tested.
+- **Each mix that has fair towers has just one line,** which lists just those rows, with their means to the nearest tenth (means.stet). Writing the table and the CSV file is only tested.
 
 Two things are checked at run time, and would panic: that a jar's width is within its limits, and that a drop's place is a number. So are indexes and overflow, where the compiler hasn't ruled them out. A claim is about calls that return, apart from the one that a drop never panics.
 
@@ -77,8 +94,10 @@ Besides what's named above:
 - That a bubble turns a tip further upward than it would go alone, at every degree of heading. In growing towers of each mineral, bubbles ride on from tip to tip, and those tips climb more steeply.
 - That every grain with open water above it gets a tube, its own or a joined one, at any pace of dropping, and that grains from one spot build at least nine tenths of their salt into walls.
 - That a grain lands under the touch if the sand there is clear, as far forward as it can, and otherwise drifts to its spot without a jump. Two that are dropped side by side usually join.
+- That a larger grain grows taller on average, and a weaker solution is quicker. At every size and in every solution, grains from one spot all grow, neighbors usually join and pricks start branches.
+- That a jar doesn't start over while a slow tube is still growing, and that the figures in Explain's experiment come from a real run.
 - The rest of the geometry: tubes stay in the water and branch on the needle's side, a prick starts a tube that was too narrow, a touch lands on the tube in front, and no speck is drawn passing a clip.
-- The page. Tests with a GPU look in the picture for the jar, each mineral's tubes, grains, dissolved salt, swelling, bursts, bubbles, joins, holes and clips, read back the panel's figures, and measure its bars against them. They also drag, zoom by two fingers, turn the wheel, and use each tool by the keyboard. A stopped tube's reading has to fit a laptop's window, and its first figures and advice a phone's. With `--scripts`, test/pointers.py reads a tube with a pen.
+- The page. Tests with a GPU look in the picture for the jar, each mineral's tubes, grains, dissolved salt, swelling, bursts, bubbles, joins, holes and clips, read back the panel's figures, and measure its bars against them. They also drag, zoom by two fingers, turn the wheel, and use each tool by the keyboard. A stopped tube's reading has to fit a laptop's window, and its first figures, advice and height a phone's. They read back the clock, the ruler at three zooms, the results and the download, and work through 200 rows by the keyboard in a phone's window. With `--scripts`, test/pointers.py reads a tube with a pen.
 
 The lighting was only judged by eye. It has only been run on a software GPU, and with simulated fingers and a simulated pen.
 
@@ -87,12 +106,13 @@ It's all in site/src.
 
 | Part | Modules |
 |-|-|
-| The rules, in whole numbers | garden, which is built on salt, plumbing and walls |
+| The rules, in whole numbers | garden, which is built on salt, plumbing, walls and solutions |
 | Longer proofs | dyes, clear_sand |
 | Shape and growth | tubes, shapes, flow, minerals, jar |
 | Time and play | world, drops, effects, tools, readings, caretaker |
+| Experiments | sizes, towers, results, means, columns |
 | What to draw | picture, strokes, props |
 | Shaders | crust, sprites, scenery, finish, stage |
-| The page | app, controls, viewpoint, crosshair, panel, gauges, lesson |
+| The page | app, controls, viewpoint, crosshair, panel, gauges, ruler, notebook, lesson |
 
-The page uses Stet's look, icons, dialog, toasts, tooltips and shortcuts, and extra/zoomable's rules and buttons. It leaves out the `Zoomable` frame, since moving the camera keeps the tubes sharp where enlarging the canvas wouldn't, and extra/data_table, since the gauges are a few labeled bars and not rows to sort.
+The page uses Stet's look, icons, dialog, toasts, tooltips and shortcuts, extra/zoomable's rules and buttons, and extra/data_table for the results. It leaves out the `Zoomable` frame, since moving the camera keeps the tubes sharp where enlarging the canvas wouldn't. The gauges aren't a data table, since they're a few labeled bars and not rows to sort. On a phone, a result takes two lines in place of the table's cards, so that towers can still be compared.
