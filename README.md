@@ -47,7 +47,7 @@ These always hold:
 - A jar holds 16 to 40 grains, depending on its width.
 - The size is only for the grains that a person drops, and choosing one doesn't change the tool. It stays chosen from jar to jar.
 - The page's first garden is already under way, so its clock starts at 0:22. The clock shows whole seconds, and its minutes go on past 59.
-- Every 10 mm has a number. If zooming takes the marks out of the picture, their numbers stay at its edge, at the right levels.
+- The ruler is on the left, clear of the buttons, and every 10 mm has a number. If zooming takes the marks out of the picture, their numbers stay at its edge, at the right levels.
 - A prick is noted even on a tube with no salt or no room. A join is noted on the two towers that touched, and can take a Finished tower out of the fair ones while its jar lasts.
 - "Any" is a size like the others for the means, though its grains differ. A mean's half rounds up too.
 - The results come 25 to a page, and can be sorted. The download is always every row, in order of number.

@@ -9,12 +9,12 @@ main { display: grid; grid-template: 100dvh / 300px minmax(0, 1fr); }
 .picture canvas { position: absolute; width: 100%; height: 100%; touch-action: none; cursor: crosshair; }
 .picture .alert { position: absolute; inset: 3.5rem 1rem auto; }
 
-.corner { position: absolute; inset: 0.5rem auto auto 0.5rem; display: flex; gap: 0.4rem; pointer-events: none; }
+.corner { position: absolute; inset: 0.5rem 0.5rem auto auto; display: flex; gap: 0.4rem; pointer-events: none; }
 .corner > :not(.clock) { pointer-events: auto; }
 .clock, .ruler span { font-variant-numeric: tabular-nums; white-space: nowrap; pointer-events: none; }
 .clock { display: flex; align-items: center; gap: 0.6rem; margin: 0; padding: 0.2rem 0.6rem; border-radius: 0.4rem; background: #0c131ad0; font-size: 0.9rem; }
-.ruler span { position: absolute; translate: -100% -50%; padding: 0.05rem 0.2rem; border-radius: 0.25rem; background: #0c131a99; color: #d4f1f1; font-size: 0.8rem; line-height: 1; }
-.ruler span::after { content: ""; position: absolute; left: 100%; top: calc(50% - 0.5px); width: 0.6rem; border-top: 1px solid; }
+.ruler span { position: absolute; translate: 0 -50%; padding: 0.05rem 0.2rem; border-radius: 0.25rem; background: #0c131a99; color: #d4f1f1; font-size: 0.8rem; line-height: 1; }
+.ruler span::after { content: ""; position: absolute; right: 100%; top: calc(50% - 0.5px); width: 0.6rem; border-top: 1px solid; }
 
 /* The crosshair only shows while it has the focus, and never gets in a pointer's way. */
 .crosshair, #crosshair-keys { position: absolute; opacity: 0; pointer-events: none; }
@@ -129,12 +129,6 @@ aside h2 small { font: 0.75rem var(--font-sans); color: var(--muted-foreground);
   aside .hint { font-size: 0.8rem; line-height: 1.3; }
   .figures { row-gap: 0; line-height: 1.4; }
   aside > footer { row-gap: 0.15rem; }
-}
-
-/* In a small picture, the zoom buttons would cover the foot of the ruler. */
-@media (max-height: 540px), (orientation: portrait) {
-  .picture .zoomable-buttons { right: auto; left: 0.5rem; }
-  #crosshair-keys { inset: auto 0.6rem 0.6rem 8rem; }
 }
 
 /* In an upright window, the controls go under the jar. */

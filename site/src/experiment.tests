@@ -118,7 +118,7 @@ test "the ruler's numbers are level with the marks on the glass, and stay in vie
     ("60", 200.0), ("70", 150.0), ("80 mm", 100.0),
   ]
   for level in [F32(-15), -40, -75] {
-    expect brightness(tab, vec2(41.4, level)) > brightness(tab, vec2(41.4, level + 2)) + 40
+    expect brightness(tab, vec2(-40.8, level)) > brightness(tab, vec2(-40.8, level + 2)) + 40
   }
 
   // The middle of the picture is at 44 mm, and now has 10 pixels to a millimeter.
@@ -126,7 +126,7 @@ test "the ruler's numbers are level with the marks on the glass, and stay in vie
   wait(500ms)
   expect ruler(tab)
     == [("20", 520.0), ("30", 420.0), ("40", 320.0), ("50", 220.0), ("60", 120.0), ("70 mm", 20.0)]
-  expect tab.bounding_boxes(css(".ruler span")).all(box => box.x + box.width <= 860)
+  expect tab.bounding_boxes(css(".ruler span")).all(box => 300 < box.x < 320)
 
   for _ in 0..2 { tab.click("Zoom in") }
   wait(500ms)
@@ -139,7 +139,7 @@ test "on a phone, the clock and all of the ruler's numbers can be read" {
   tab = open_jar(width: width, height: height)
   wait(500ms)
   picture = tab.bounding_box(css("canvas"))
-  boxes = tab.bounding_boxes(css(".ruler span, .clock, .zoomable-buttons"))
+  boxes = tab.bounding_boxes(css(".ruler span, .corner, .zoomable-buttons"))
   expect boxes.size == 11
   for nth, box in boxes {
     expect box.height >= 12 and boxes[..nth].all(other => not box.overlaps(other))

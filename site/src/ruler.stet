@@ -6,14 +6,14 @@ import ./scenery
 
 const top_millimeters = 80
 
-// `place` runs from (0, 0) to (1, 1) across the picture, and is at the left end of the mark.
+// `place` runs from (0, 0) to (1, 1) across the picture, and is at the right end of the mark.
 pub data Mark { key millimeters: Int, place: Vec2 }
 
 // The long marks whose level is in the picture.
 pub fn marks(glass: Jar, camera: Camera2d) -> List<Mark> {
   var found = List<Mark>()
   for millimeters in 0..=top_millimeters by 10 {
-    at = vec2(glass.half_width - scenery.mark_inset - scenery.long_mark, -F32(millimeters))
+    at = vec2(scenery.mark_inset + scenery.long_mark - glass.half_width, -F32(millimeters))
     place = (at - camera.top_left) / camera.size
     if 0 <= place.y <= 1 { found.push(Mark { millimeters, place }) }
   }
@@ -26,7 +26,7 @@ pub view Ruler(shown: List<Mark>) {
   <div class="ruler" role="img" aria-label="A ruler, from 0 mm at the floor to 80 at the surface">
     for nth, mark in shown {
       <span
-        style.left="clamp(3.6rem, {mark.place.x * 100}%, 100% - 0.6rem)"
+        style.left="clamp(0.6rem, {mark.place.x * 100}%, 100% - 3.6rem)"
         style.top="{mark.place.y * 100}%"
       >
         if nth == shown.size - 1 { "{mark.millimeters} mm" } else { "{mark.millimeters}" }

@@ -7,7 +7,8 @@ const glass_thickness: F32 = 1.5
 pub const bench_y = glass_thickness
 const corner_radius: F32 = 5
 
-// The marks on the glass are 5 apart, and every other one is long. They end this far from the side.
+// The marks on the glass are 5 apart, and every other one is long. They start this far from the
+// left side, where no button covers them.
 pub const mark_inset: F32 = 5
 pub const long_mark: F32 = 3.6
 
@@ -94,7 +95,7 @@ fn streaks(stage: Stage, at: Vec2) -> F32 {
 fn graduations(stage: Stage, at: Vec2) -> F32 {
   from_mark = abs(fract(at.y / 5 + 0.5) - 0.5) * 5
   length: F32 = if fract(at.y / 10 + 0.25) < 0.5 { long_mark } else { long_mark / 2 }
-  from_middle = abs(stage.jar.half_width - mark_inset - length / 2 - at.x)
+  from_middle = abs(stage.jar.half_width - mark_inset - length / 2 + at.x)
   beyond_ends = abs(at.y - surface_y / 2) + surface_y / 2 - 1
   stage.coverage(max(max(from_mark - 0.09, from_middle - length / 2), beyond_ends)) * 0.3
 }
