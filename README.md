@@ -3,6 +3,7 @@ The classic crystal garden, without the wait or the cleanup. Each grain of salt 
 
 - **Drop** a grain of any of five salts, each with its own color and habit.
 - **Prick** a wall to start a branch, or **pinch** off a tip to send its grain's salt elsewhere.
+- **Stir** a tower to dissolve more of its grain, so that it draws in water faster.
 - **Point** at a tube to read its pressure, its wall's strength, the salt that's dissolved there and where its grain's salt is. All that shares its pressure lights up. The bars for pressure and strength share one scale, which runs to 1,500, or to the larger figure if that's more.
 - With just a keyboard, Tab to the jar for a **crosshair**. The arrow keys move it, and the view too at the picture's edge, and Enter uses the tool.
 - Zoom by the wheel or two fingers, and drag to move. Pause, hurry or start a new jar. **Explain** has the chemistry, a worked experiment and the keys.
@@ -21,13 +22,25 @@ Left alone, the jar adds its own grains until it's half full, and starts over on
 - **Towers.** A grain's *tower* is its skin and all the tube that grew from it, whichever salt built it, and pinched-off parts too. Its *height* is from the middle of its skin to the middle of its highest segment, to the nearest millimeter. Its *time* is from landing to its newest length, to a tenth of a second. Halves round up. Pointing at a tube gives its tower's height, and its number if it has one.
 - **Results** has a row for each grain that a person drops, numbered from 1 across all jars, until the page is closed. **Download** saves them all as CSV.
   - A row is "Sinking" until its grain lands. Then it's "Finished" if no section that the tower is part of has salt left, "Stopped" if all those with salt are stopped, and otherwise "Growing". One that was sinking or growing when its jar went reads "Poured away".
-  - Its notes say whether the tower has ever been "Pricked", "Pinched" or "Joined". A refused pinch doesn't count.
+  - Its notes say whether the tower has ever been "Pricked", "Pinched", "Joined" or "Stirred", in that order. A refused pinch doesn't count, nor does a stir that dissolves nothing.
   - A *fair* tower is Finished or Stopped, and has no note. Each mix of salt, size and solution that has any gets a line, with their numbers, their count and the means of their listed heights and times.
 
 These always hold:
 - A tower with no note is built only of its own grain's salt. Once it's Finished, it has one segment for each measure.
 - A tower's height never falls, and a row never changes once its jar is gone.
 - Every other rule holds at every size and in every solution.
+
+## Stirring
+Stir, or the key S, dissolves 10 measures of a tower's grain at once, or all that's left if that's less. They start in the segment that Look reads there, and then travel like any others.
+
+- It uses the grain that the tower grew from, whichever salt built the touched wall. The reading's "Its grain's salt" is still that of the wall's salt, so after a join the two may differ.
+- It works in a pause, on the jar's own towers, however much is dissolved already, and as often as there's grain left.
+- A stir that dissolves something notes that tower alone as "Stirred". One that dissolves nothing changes nothing, and a notice says why.
+- **A pinched-off part can't be stirred,** even if it has joined another tube. The ticket says "any part of a tower", but the brief says that a pinched-off section gets no more salt from its grain, and that comes first. The notice says to stir below the clip, unless the grain has all dissolved.
+
+These always hold:
+- What a stir adds to "In tubes" is exactly what it takes from "Undissolved".
+- A stir itself changes no pressure and no wall.
 
 ## Where the brief was silent
 - Neither a garden nor the results are saved, and the page doesn't warn before it's closed or reloaded.
