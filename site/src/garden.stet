@@ -8,6 +8,7 @@ import ./walls { Thickness, Wall }
 const greatest_pressure = 2400
 const least_intake = 7
 const seepage = 12
+const measures_per_stir = 10
 
 // A grain stops dissolving once its section has this much salt, and a measure more for each few
 // segments.
@@ -196,6 +197,14 @@ pub fn Garden.is_cut_off(self, segment: Size) -> Bool {
   claim never panics
 
   @salt.grains.all(grain => @section_of(grain.home) != @section_of(segment))
+}
+
+// Whether there's still a way through from a segment to the grain that its tower grew from.
+pub fn Garden.reaches_its_grain(self, segment: Size) -> Bool {
+  require segment < @walls.size
+  claim never panics
+
+  @section_of(segment) == @section_of(@salt.grains[@towers[segment]].home)
 }
 
 // Whether the section that a segment is part of has drawn in all the water that it can, and still
@@ -642,4 +651,15 @@ pub fn Garden.pinch(edit self, segment: Size) {
   if @plumbing.inlets[segment] is not none { @notes[@towers[segment]].is_pinched = true }
   @pressures = @plumbing.sections.map(section => @pressures[section])
   @plumbing.pinch(segment)
+}
+
+// Dissolves some of a tower's grain into one of its segments, however much is dissolved already.
+// A part that's pinched off from that grain gets none.
+pub fn Garden.stir(edit self, segment: Size) {
+  require segment < @walls.size
+
+  tower = @towers[segment]
+  measures = min(measures_per_stir, @salt.grains[tower].undissolved)
+  if measures == 0 or not @reaches_its_grain(segment) { return }
+  @salt.stir_in(tower, measures, segment)
 }

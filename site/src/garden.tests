@@ -110,6 +110,7 @@ test "a pinched tip keeps the salt that it has, and can't get more by any route"
 
   expect not garden.join(1, 2)
   garden.dissolve(0)
+  garden.stir(2)
   for mote in 0..garden.salt.motes.size { garden.carry(mote, 2) }
   expect garden.salt_around(2) == 1 and garden.salt_around(0) == 3
 }
@@ -137,6 +138,18 @@ test "a weak solution doubles what a section gains in a tick, and a strong one h
   garden.add_grain(50, Skin { thickness: 2400 })
   for _ in 0..measures { garden.salt.dissolve(0) }
   garden.pressures[0] = before
+  garden.tick()
+  expect garden.pressure_at(0) == after
+}
+
+test "a stir changes no pressure, but the next tick draws in water for ten more measures" {
+  (solution, after) = each((Solution.normal, 321), (:weak, 342), (:strong, 310))
+  var garden = Garden(solution)
+  garden.add_grain(35, Skin { thickness: 2400 })
+  for _ in 0..4 { garden.salt.dissolve(0) }
+  garden.pressures[0] = 300
+  garden.stir(0)
+  expect garden.pressure_at(0) == 300 and garden.salt.grains[0].undissolved == 20
   garden.tick()
   expect garden.pressure_at(0) == after
 }

@@ -55,6 +55,7 @@ table hint(tool: Tool) -> Str {
   :grain(_) => "Touch the jar to drop a grain. Drop two side by side, and their tubes may join."
   :needle   => "Touch the side of a growing tube, and a branch starts from the hole."
   :tweezers => "Touch a tube to seal off its tip. The grain's salt has to find another way out."
+  :stirrer  => "Touch a tube to dissolve more of its grain. More salt draws in water faster."
   :probe    => "Touch a tube to read it. Everything that shares its pressure lights up."
 }
 

@@ -91,6 +91,14 @@ pub fn Salt.dissolve(edit self, grain: Size) {
   @motes.push(Mote { grain, at: home, came_from: home })
 }
 
+// Dissolves several measures of a grain at once, into any segment.
+pub fn Salt.stir_in(edit self, grain: Size, measures: Size, at: Size) {
+  require grain < @grains.size and measures <= @grains[grain].undissolved and at < @built.size
+
+  @grains[grain].undissolved -= measures
+  @motes.grow_by(measures, Mote { grain, at, came_from: at })
+}
+
 pub fn Salt.carry(edit self, mote: Size, to: Size) {
   require mote < @motes.size and to < @built.size
 

@@ -9,7 +9,7 @@ import ./world { World }
 // A touch can miss a tube by this much.
 const leeway: F32 = 3
 
-pub type Tool = grain(Mineral) | needle | tweezers | probe
+pub type Tool = grain(Mineral) | needle | tweezers | stirrer | probe
 
 // Returns what to tell the person, if it won't do what they expect. `size` is for a grain.
 pub fn Tool.apply(self, edit world: World, at: Vec2, size: GrainSize = :by_chance) -> Text? {
@@ -33,6 +33,7 @@ pub fn Tool.apply(self, edit world: World, at: Vec2, size: GrainSize = :by_chanc
   }
 
   segment = target(world.tubes, at) else return "Touch a tube to use this tool."
+  if self == :stirrer { return stir(edit world, segment) }
   if self == :tweezers {
     if world.tubes.garden.plumbing.inlets[segment] is none {
       return if world.tubes.shapes[segment].parent is none {
@@ -50,6 +51,22 @@ pub fn Tool.apply(self, edit world: World, at: Vec2, size: GrainSize = :by_chanc
   world.prick(segment, at)
   if world.tubes.garden.has_salt_left(segment) { return none }
   "That tube has no salt left to leak."
+}
+
+fn stir(edit world: World, segment: Size) -> Text? {
+  // The notice names the salt, since the touched wall may be built of another that has some left.
+  tower = world.tubes.garden.towers[segment]
+  if world.tubes.garden.salt.grains[tower].undissolved == 0 {
+    salt = world.tubes.minerals[tower].name
+    return "That tower grew from {salt}, and its grain has all dissolved."
+  }
+
+  if not world.tubes.garden.reaches_its_grain(segment) {
+    return "That part is pinched off from its grain. Stir below the clip."
+  }
+
+  world.stir(segment)
+  none
 }
 
 // The segment that a touch would land on: the one in front, or else the nearest that it just

@@ -99,6 +99,11 @@ pub fn Tubes.pinch(edit self, segment: Size) {
   @events.push(:touched(segment))
 }
 
+pub fn Tubes.stir(edit self, segment: Size) {
+  @garden.stir(segment)
+  @events.push(:touched(segment))
+}
+
 pub fn Tubes.tick(edit self) {
   @garden.tick()
   if @garden.now % ticks_per_hop == 0 { flow.circulate(edit @garden, edit @rng) }

@@ -103,6 +103,8 @@ pub fn World.prick(edit self, segment: Size, needle: Vec2) { @tubes.prick(segmen
 
 pub fn World.pinch(edit self, segment: Size) { @tubes.pinch(segment) }
 
+pub fn World.stir(edit self, segment: Size) { @tubes.stir(segment) }
+
 // Sprinkling stops when the jar is half full, which leaves the rest for people's own grains.
 fn World.is_half_full(self) -> Bool { @drops.count() * 2 >= @drops.capacity() }
 
