@@ -35,6 +35,7 @@ fn words_for(notes: Notes) -> Text {
   if notes.is_pricked { words.push("Pricked") }
   if notes.is_pinched { words.push("Pinched") }
   if notes.is_joined { words.push("Joined") }
+  if notes.is_stirred { words.push("Stirred") }
   words.join(" ")
 }
 

@@ -20,14 +20,14 @@ test "the download has the headings, and then every row" {
     solution: :weak,
     time: 1200,
     state: :poured_away,
-    notes: Notes { is_pricked: true, is_pinched: true, is_joined: true },
+    notes: Notes { is_pricked: true, is_pinched: true, is_joined: true, is_stirred: true },
   }
 
   expect as_csv([]) == headings
   expect as_csv([first, second])
     == headings
       + "1,Copper,Medium,70,Normal,46,58.3,Finished,\r\n"
-      + "1000,Iron,Any,93,Weak,0,1200.0,Poured away,Pricked Pinched Joined\r\n"
+      + "1000,Iron,Any,93,Weak,0,1200.0,Poured away,Pricked Pinched Joined Stirred\r\n"
 }
 
 expect words_for(Notes { is_joined: true }) == "Joined"

@@ -130,7 +130,7 @@ pub type Garden {
     @towers[segment] == (if parent is some(from) { @towers[from] } else { @salt.built[segment] })
   }
   claim every method { @towers[..old @walls.size] == old @towers }
-  claim every method except [prick, pinch, join] { @notes[..old @notes.size] == old @notes }
+  claim every method except [prick, pinch, join, stir] { @notes[..old @notes.size] == old @notes }
   // Until a tower is joined, it has no relatives outside it, and no salt passes in or out.
   claim every segment, eldest in @families.sections {
     @may_share_salt(@towers[segment], @towers[eldest])
@@ -138,7 +138,12 @@ pub type Garden {
   claim every segment, tower in @towers { @may_share_salt(tower, @salt.built[segment]) }
 
 // What has ever happened to a tower.
-pub data Notes { is_pricked: Bool = false, is_pinched: Bool = false, is_joined: Bool = false }
+pub data Notes {
+  is_pricked: Bool = false,
+  is_pinched: Bool = false,
+  is_joined: Bool = false,
+  is_stirred: Bool = false,
+}
 
 // What's left to chance about a new wall. Only scars make one thicker than any pressure.
 pub data Skin { thickness: Thickness, has_bubble: Bool = false }
@@ -662,4 +667,5 @@ pub fn Garden.stir(edit self, segment: Size) {
   measures = min(measures_per_stir, @salt.grains[tower].undissolved)
   if measures == 0 or not @reaches_its_grain(segment) { return }
   @salt.stir_in(tower, measures, segment)
+  @notes[tower].is_stirred = true
 }

@@ -59,8 +59,8 @@ view Experiment() {
       </li>
       <li>"Do the same in a new jar with Cobalt, and in another with Calcium."</li>
       <li>
-        "Open Results, and compare the mean heights. A tower that was pricked, pinched or joined "
-        "doesn't count, so grow another in its place."
+        "Open Results, and compare the mean heights. A tower that was pricked, pinched, joined or "
+        "stirred doesn't count, so grow another in its place."
       </li>
     </ol>
     <p>

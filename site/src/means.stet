@@ -21,7 +21,10 @@ fn mix_of(row: Row) -> Mix {
 fn is_fair(row: Row) -> Bool {
   claim result
     == ((row.state == :finished or row.state == :stopped)
-      and not (row.notes.is_pricked or row.notes.is_pinched or row.notes.is_joined))
+      and not (row.notes.is_pricked
+        or row.notes.is_pinched
+        or row.notes.is_joined
+        or row.notes.is_stirred))
 
   row.state is :finished | :stopped and row.notes == Notes {}
 }

@@ -1,9 +1,14 @@
 // What a stir does to a jar.
+import ./columns { Column }
+import ./garden { Garden }
 import ./helpers { stifle }
 import ./jar { Jar }
+import ./means
 import ./minerals { Mineral }
 import ./readings { Probe, Readings }
-import ./salt { Tally }
+import ./results { Results, Row }
+import ./salt { Mote, Tally }
+import ./solutions { Solution }
 import ./tools { Tool }
 import ./towers { Tenths }
 import ./world { World }
@@ -32,6 +37,14 @@ fn undissolved(world: World) -> List<Int> {
   world.tubes.garden.salt.grains.map(grain => Int(grain.undissolved))
 }
 
+fn rows_of(world: World) -> List<Row> {
+  var results = Results()
+  results.follow(world)
+  results.rows
+}
+
+fn notes(world: World) -> List<Text> { rows_of(world).map(row => Column.notes.text_of(row)) }
+
 fn tip_of(world: World, tower: Size) -> Size {
   world.tubes.garden.towers.find_last_where(other => other == tower) else panic("no such tower")
 }
@@ -57,7 +70,7 @@ fn joined_towers() -> World {
   world.step(3)
   expect world.drop(:nickel, 4.5, :large)
   world.step(15)
-  expect world.tubes.garden.notes.all(notes => notes.is_joined)
+  expect notes(world) == ["Joined", "Joined"]
   world
 }
 
@@ -76,6 +89,7 @@ test "each stir dissolves ten measures in the touched segment, and changes no pr
   expect reading(world, 11) == Probe { ..before, dissolved: 25, salt: twice }
   expect Readings.of(world, none).salt == twice
   expect world.tubes.garden.salt.motes[15..].all(mote => mote.at == 0)
+  expect notes(world) == ["Stirred"]
 
   // They move on with the next hop.
   world.step(0.16)
@@ -89,12 +103,31 @@ test "a stir dissolves all that's left if that's less than ten, and the next one
   expect_refused(edit world, 20, copper_is_spent)
 }
 
+test "a stirred tower isn't fair, and a fair one stays so if its stir dissolves nothing" {
+  var world = World(Jar.fitting(1), each(0..4))
+  for x in [F32(-25), 25] { expect world.drop(:copper, x, :medium) }
+  world.step(12)
+  (some(first), some(second)) = (world.tower_of(0), world.tower_of(1)) else panic("still sinking")
+  expect stir(edit world, tip_of(world, second)) is none
+  world.step(150)
+  rows = rows_of(world)
+  expect rows.all(row => row.state == :finished) and notes(world) == ["", "Stirred"]
+  expect [first, second].all(
+    tower => world.tubes.garden.towers.count(other => other == tower) == 70
+  )
+  expect means.lines(rows).map(line => line.listing()) == ["1"]
+
+  expect_refused(edit world, tip_of(world, first), copper_is_spent)
+  expect rows_of(world) == rows
+}
+
 test "a joined tower is stirred from its own grain, whichever salt built the touched wall" {
   var world = joined_towers()
   (before, dissolved) = (undissolved(world), reading(world, 0).dissolved)
   expect stir(edit world, tip_of(world, 0)) is none
   expect undissolved(world) == [before[0] - 10, before[1]]
   expect [0, 1].all(tower => reading(world, tip_of(world, tower)).dissolved == dissolved + 10)
+  expect notes(world) == ["Joined Stirred", "Joined"]
 
   // With no salt of its own left, the copper tower goes on in nickel.
   while undissolved(world)[0] > 0 { expect stir(edit world, 0) is none }
@@ -145,6 +178,47 @@ test "a pinched-off part can't be stirred even if it lives on another grain" {
   }
 
   expect tried > 0
+}
+
+// A slow model of the specks that a stir adds. The way down a tube ends at a skin or at a clip.
+fn stirred_in(grown: Garden, segment: Size) -> List<Mote> {
+  var below = segment
+  while grown.plumbing.inlets[below] is some(inlet) { below = inlet }
+  grain = grown.salt.grains.find_where(other => other.home == below) else return []
+  measures = min(grown.salt.grains[grain].undissolved, 10)
+  List.filled(measures, Mote { grain, at: segment, came_from: segment })
+}
+
+data Round { pinched: u8?, stirred: u8, twentieths_later: u8 }
+
+test "after any pinches, a stir adds the model's specks or gives a notice, and does nothing else" (
+  rounds: [Round; 6],
+  solution: Solution,
+  seed: u8,
+) {
+  set_time_limit(5m)
+  var world = World(Jar { half_width: 30 }, seed, solution)
+  expect world.drop(:copper, -3.2, :small) and world.drop(:iron, 3.2, :medium)
+  world.step(12)
+  for round in rounds {
+    count = world.tubes.shapes.size
+    if round.pinched is some(nth) { world.pinch(nth % count) }
+    at = world.tubes.shapes[round.stirred % count].at
+    before = copy world.tubes.garden
+    added = stirred_in(before, tools.target(world.tubes, at) else panic("no tube"))
+    expect (Tool.stirrer.apply(edit world, at) is none) == not added.is_empty()
+
+    after = world.tubes.garden
+    expect after.salt.motes == before.salt.motes + added and after.walls == before.walls
+    expect every segment in 0..count { after.pressure_at(segment) == before.pressure_at(segment) }
+    for id, grain in before.salt.grains {
+      taken = added.count(mote => mote.grain == id)
+      expect after.salt.grains[id].undissolved == grain.undissolved - taken
+      expect after.notes[id].is_stirred == (before.notes[id].is_stirred or taken > 0)
+    }
+
+    world.step(F32(round.twentieths_later) / 20)
+  }
 }
 
 // The times of 20 lone Medium towers, added up.
