@@ -59,7 +59,8 @@ aside button[aria-pressed="true"] { background: #16343e; border-color: #5fc8d8; 
 .sizes { font-size: 0.72rem; }
 .sizes label { min-height: 1.65rem; }
 
-.instruments { display: grid; grid-template-columns: repeat(3, 1fr); gap: 3px; }
+.instruments { display: grid; grid-template-columns: repeat(4, minmax(0, 1fr)); gap: 3px; }
+.instruments button { gap: 0.25rem; padding-inline: 0; }
 .hint { flex: none; min-height: 2lh; }
 
 .grain {

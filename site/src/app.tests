@@ -440,7 +440,7 @@ fn panel_after(tool_key: Str, by_keys: Bool) -> List<Text> {
 
 test "each tool does the same by the keyboard as by the mouse" {
   set_time_limit(20m)
-  tool_key = each("1", "n", "p", "l")
+  tool_key = each("1", "n", "p", "l", "s")
   by_keys = panel_after(tool_key, true)
   expect by_keys.size == 11 and by_keys == panel_after(tool_key, false)
 }
@@ -465,7 +465,7 @@ test "a right click uses no tool" {
   wall = front_tower(twin(0).tubes, 4)
   tab.click("Pause")
   reading = reading_at(tab, wall)
-  for tool in ["Copper", "Prick", "Pinch"] {
+  for tool in ["Copper", "Prick", "Pinch", "Stir"] {
     tab.click(tool)
     point_at(tab, wall)
     tab.right_click(css("canvas"))
@@ -603,6 +603,19 @@ test "the explanation opens, lists the keys and closes" {
   tab.press("p")
   expect tab.texts(css("[aria-pressed=true]")) == ["Pinch"]
   expect tab.has_text(css(".hint"), "seal off its tip")
+}
+
+test "Stir has a key, a hint and one thing to try" {
+  tab = open_tab("/")
+  tab.press("s")
+  expect tab.texts(css("[aria-pressed=true]")) == ["Stir"]
+  expect tab.has_text(css(".hint"), "dissolve more of its grain")
+
+  tab.click("Explain")
+  tab.click("Keys")
+  expect tab.has_text(css("dl.shortcuts"), "Stir")
+  expect tab.texts(css(".lesson ul li")).count(entry => entry.contains("stir")) == 1
+  expect tab.has_text(css("#experiment"), "joined or stirred doesn't count")
 }
 
 test "a key that's held down only acts once" {

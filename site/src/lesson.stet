@@ -36,6 +36,10 @@ pub view Lesson() {
         <li>
           "Grow two colors side by side. A gold ring marks a join. Where does each salt go next?"
         </li>
+        <li>
+          "Watch the pressure in a growing tower. Then stir it, and see “Dissolved here” rise. How "
+          "much faster does the pressure climb? Does it finish sooner than one that's left alone?"
+        </li>
       </ul>
       <details>
         <summary>"Keys"</summary>

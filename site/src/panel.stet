@@ -33,6 +33,7 @@ pub view Tools() {
       <ToolButton tool={:needle}><Icon name={icons.syringe}/>"Prick"</ToolButton>
       <ToolButton tool={:tweezers}><Icon name={icons.fold_horizontal}/>"Pinch"</ToolButton>
       <ToolButton tool={:probe}><Icon name={icons.gauge}/>"Look"</ToolButton>
+      <ToolButton tool={:stirrer}><Icon name={icons.tornado}/>"Stir"</ToolButton>
     </div>
     <p class="muted hint">{hint(controls.tool)}</p>
   </section>
