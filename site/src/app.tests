@@ -126,6 +126,20 @@ test "a prick leaves a hole, and then a ring spreads from it" {
   expect brightness(tab, wall) > 200 and brightness(tab, wall - vec2(4, 0)) > 300
 }
 
+test "a stir fills the touched segment with specks, even in a pause" {
+  set_time_limit(20m)
+  tab = open_jar()
+  var world = twin(0)
+  tab.click("Pause")
+  tab.click("Stir")
+  redraw(tab)
+  touch_with(edit world, tab, :stirrer, front_tower(world.tubes, 4))
+  specks = props.in_row(world, 0).filter(prop => prop.kind == :mote).reversed()[..10]
+  expect specks.count(speck => brightness(tab, speck.at) > 600) < 5
+  redraw(tab)
+  expect specks.all(speck => brightness(tab, speck.at) > 600)
+}
+
 test "the panel reads the jar and the tube that's pointed at, which lights up" {
   set_time_limit(20m)
   tab = open_jar()

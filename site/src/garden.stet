@@ -8,7 +8,7 @@ import ./walls { Thickness, Wall }
 const greatest_pressure = 2400
 const least_intake = 7
 const seepage = 12
-const measures_per_stir = 10
+pub const measures_per_stir = 10
 
 // A grain stops dissolving once its section has this much salt, and a measure more for each few
 // segments.

@@ -1,6 +1,7 @@
 // Which small things there are to draw, and where.
-import shading { Vec2, sqrt }
+import shading { Vec2, direction, sqrt }
 import ./effects
+import ./garden { measures_per_stir }
 import ./jar { Row }
 import ./minerals { Mineral }
 import ./salt { Mote }
@@ -8,6 +9,8 @@ import ./shapes { Shape }
 import ./sprites { Sprite }
 import ./strokes
 import ./world { World }
+
+const golden_angle: F32 = 2.4
 
 pub fn in_row(world: World, row: Row) -> List<Sprite> {
   var props =
@@ -54,21 +57,40 @@ fn crystal(mineral: Mineral, measures: Int, at: Vec2) -> Sprite {
 
 // Each measure of dissolved salt shines through the wall, in its grain's color.
 fn motes(world: World, row: Row) -> List<Sprite> {
-  placed = world.tubes.shapes
+  (placed, room) = (world.tubes.shapes, room_for_motes(world))
   world.tubes.garden.salt.motes.filter(mote => placed[mote.at].row == row).map(mote => Sprite {
     kind: :mote,
-    at: place_of(mote, world),
+    at: place_of(mote, world, room),
     radius: 0.62,
     color: world.tubes.minerals[mote.grain].pale,
   })
 }
 
+// How far from each segment's middle a mote may be, and still be inside its wall and short of any
+// clip.
+fn room_for_motes(world: World) -> List<F32> {
+  placed = world.tubes.shapes
+  var room = placed.map(shape => shape.radius * 0.8)
+  for segment, shape in placed {
+    if shape.parent is some(parent) and world.tubes.garden.plumbing.inlets[segment] is none {
+      short_of_clip = (shape.at - placed[parent].at).length() * 0.3
+      for side in [segment, parent] { room[side] = min(room[side], short_of_clip) }
+    }
+  }
+
+  room
+}
+
 // A mote glides on from the segment that it was in, unless a pinch has just closed the way. That
 // squeezes it through, so that no salt is seen to pass a clip.
-fn place_of(mote: Mote, world: World) -> Vec2 {
+fn place_of(mote: Mote, world: World, room: [F32]) -> Vec2 {
   (placed, garden) = (world.tubes.shapes, world.tubes.garden)
-  if garden.section_of(mote.came_from) != garden.section_of(mote.at) { return placed[mote.at].at }
-  placed[mote.came_from].at.mix(placed[mote.at].at, world.hop_progress())
+
+  // A stir's lanes spiral out from the middle like a sunflower's seeds, so that none hides another.
+  offset = direction(F32(mote.lane) * golden_angle) * sqrt(F32(mote.lane) / F32(measures_per_stir))
+  to = placed[mote.at].at + offset * room[mote.at]
+  if garden.section_of(mote.came_from) != garden.section_of(mote.at) { return to }
+  (placed[mote.came_from].at + offset * room[mote.came_from]).mix(to, world.hop_progress())
 }
 
 // A clip stays where a tube was pinched, and a needle's hole stays until something leaks from it.

@@ -52,3 +52,40 @@ test "wherever and whenever a tube is pinched, each speck is seen in the section
     }
   }
 }
+
+test "a stir's ten specks are seen apart, inside the touched segment, and then glide like any others" {
+  var world = World(Jar { half_width: 30 }, 1)
+  expect world.drop(each(Mineral.all), 0, :large)
+  world.step(15)
+  (segment, before) = (each(0, 5, world.tubes.shapes.size - 1), motes(world, 0).size)
+  world.stir(segment)
+  specks = motes(world, 0)[before..].map(speck => speck.at)
+  expect specks.size == 10 and specks.all(at => world.tubes.shapes[segment].gap_to(at) < 0)
+  expect every nth, at in specks { specks[..nth].all(other => (other - at).length() > 0.15) }
+
+  for _ in 0..100 {
+    starts = motes(world, 0).map(mote => mote.at) + [world.tubes.shapes[0].at]
+    world.step(0.01)
+    expect motes(world, 0).all(mote => starts.any(start => (start - mote.at).length() < 0.4))
+  }
+}
+
+test "specks that are stirred in beside a clip are seen on their own side of it" (
+  mineral: Mineral,
+  nth: u8,
+  is_above: Bool,
+  seed: u8,
+) {
+  var world = World(Jar { half_width: 30 }, seed)
+  expect world.drop(mineral, 0, :large)
+  world.step(20)
+  above = 1 + nth % (world.tubes.shapes.size - 1)
+  below = world.tubes.shapes[above].parent else panic("a second skin")
+  (own, other) = if is_above { (above, below) } else { (below, above) }
+  (placed, before) = (copy world.tubes.shapes, motes(world, 0).size)
+  world.stir(own)
+  world.pinch(above)
+  specks = motes(world, 0)[before..].map(speck => speck.at)
+  expect specks.size == 10
+  expect specks.all(at => (at - placed[own].at).length() < (at - placed[other].at).length())
+}

@@ -7,7 +7,8 @@ pub type Measures = Int where 1 <= it <= 1000
 pub data Grain { home: Size, total: Measures, undissolved: Size }
 
 // One dissolved measure of a grain's salt, with the segment that it's in and the one before that.
-pub data Mote { grain: Size, at: Size, came_from: Size }
+// Those from one stir each have their own `lane`, which only says where they're drawn.
+pub data Mote { grain: Size, at: Size, came_from: Size, lane: Size = 0 }
 
 // `built` has an item for each segment, which is the grain whose salt is in its wall.
 pub type Salt {
@@ -96,7 +97,7 @@ pub fn Salt.stir_in(edit self, grain: Size, measures: Size, at: Size) {
   require grain < @grains.size and measures <= @grains[grain].undissolved and at < @built.size
 
   @grains[grain].undissolved -= measures
-  @motes.grow_by(measures, Mote { grain, at, came_from: at })
+  @motes.append(List.filled_by(measures, lane => Mote { grain, at, came_from: at, lane }))
 }
 
 pub fn Salt.carry(edit self, mote: Size, to: Size) {

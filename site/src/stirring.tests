@@ -186,7 +186,7 @@ fn stirred_in(grown: Garden, segment: Size) -> List<Mote> {
   while grown.plumbing.inlets[below] is some(inlet) { below = inlet }
   grain = grown.salt.grains.find_where(other => other.home == below) else return []
   measures = min(grown.salt.grains[grain].undissolved, 10)
-  List.filled(measures, Mote { grain, at: segment, came_from: segment })
+  List.filled_by(measures, lane => Mote { grain, at: segment, came_from: segment, lane })
 }
 
 data Round { pinched: u8?, stirred: u8, twentieths_later: u8 }
