@@ -129,6 +129,7 @@ pub type Garden {
   claim every segment, parent in @families.inlets {
     @towers[segment] == (if parent is some(from) { @towers[from] } else { @salt.built[segment] })
   }
+  claim every segment, tower in @towers { @are_related(segment, @salt.grains[tower].home) }
   claim every method { @towers[..old @walls.size] == old @towers }
   claim every method except [prick, pinch, join, stir] { @notes[..old @notes.size] == old @notes }
   // Until a tower is joined, it has no relatives outside it, and no salt passes in or out.
@@ -662,10 +663,44 @@ pub fn Garden.pinch(edit self, segment: Size) {
 // A part that's pinched off from that grain gets none.
 pub fn Garden.stir(edit self, segment: Size) {
   require segment < @walls.size
+  spec due = (old self).due_from_a_stir(segment)
+  claim @has_stirred_in(due, segment, old self)
+  claim if due == 0 { identical(self, old self) }
+
+  // What it adds to the tubes is just what it takes from the grains, and no tube is the better or
+  // the worse off for salt to build with.
+  claim @salt.motes.size - old @salt.motes.size
+    == old @salt.grains.sum(grain => grain.undissolved)
+      - @salt.grains.sum(grain => grain.undissolved)
+  claim every other in 0..@walls.size { @has_salt_left(other) == (old self).has_salt_left(other) }
 
   tower = @towers[segment]
   measures = min(measures_per_stir, @salt.grains[tower].undissolved)
   if measures == 0 or not @reaches_its_grain(segment) { return }
   @salt.stir_in(tower, measures, segment)
   @notes[tower].is_stirred = true
+}
+
+// How many measures a stir should dissolve in a segment.
+pub spec fn Garden.due_from_a_stir(self, segment: Size) -> Int {
+  tower = @towers[segment]
+  if @is_pinched_from(segment, tower) { 0 } else { min(10, @salt.grains[tower].undissolved) }
+}
+
+// Whether this many measures have gone from a tower's own grain into one of its segments, and been
+// noted on that tower alone, with all other salt and every wall and pressure as they were.
+pub spec fn Garden.has_stirred_in(self, measures: Int, segment: Size, earlier: Garden) -> Bool {
+  (tower, count) = (earlier.towers[segment], earlier.salt.motes.size)
+  @salt.motes.size == count + measures
+    and @salt.motes[..count] == earlier.salt.motes
+    and (every mote in @salt.motes[count..] { mote.grain == tower and mote.at == segment })
+    and @salt.grains.size == earlier.salt.grains.size
+    and (every id, was in earlier.salt.grains {
+      @salt.grains[id].undissolved == was.undissolved - (if id == tower { measures } else { 0 })
+    })
+    and (every id, was in earlier.notes {
+      @notes[id] == Notes { ..was, is_stirred: was.is_stirred or (id == tower and measures > 0) }
+    })
+    and @walls == earlier.walls
+    and (every other in 0..@walls.size { @pressure_at(other) == earlier.pressure_at(other) })
 }

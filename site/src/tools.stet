@@ -26,6 +26,20 @@ pub fn Tool.apply(self, edit world: World, at: Vec2, size: GrainSize = :by_chanc
       == (wall.is_pricked or (self == :needle and touched == segment))
   }
 
+  // So does a stir. It gives a notice just if it dissolves nothing, and then nothing has changed.
+  claim if self == :stirrer {
+    match touched {
+      some(segment) => world.tubes.garden.has_stirred_in(
+        before.due_from_a_stir(segment),
+        segment,
+        before,
+      ) and (result is none) == (before.due_from_a_stir(segment) > 0)
+      none => result is not none
+    }
+  }
+
+  claim if self == :stirrer and result is not none { identical(world, old world) }
+
   if self == :probe { return none }
   if self is :grain(mineral) {
     if world.drop(mineral, at.x, size) { return none }
