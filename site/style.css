@@ -99,6 +99,7 @@ aside h2 small { font: 0.75rem var(--font-sans); color: var(--muted-foreground);
 .notebook h3 { font-size: 1.1rem; }
 .notebook h3 + * { margin-top: 0.4rem; }
 .notebook td { height: auto; padding-block: 0.3rem; }
+#rows td:last-child { white-space: normal; }
 
 /* In a narrow window, a tower's row and its headings each take two lines, so that nothing is off to the side. */
 @media (max-width: 56rem) {

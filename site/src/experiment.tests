@@ -360,3 +360,26 @@ test "a finger stirs a tower, and neither Stir's button nor its hint makes the p
   expect tab.texts(css("#jar dd")) == stirred(jar)
   expect figures_named(tab, "Dissolved here") == ["18"]
 }
+
+test "all four notes can be read without scrolling sideways" {
+  set_time_limit(20m)
+  tab = open_empty_jar()
+  skin = shapes.resting_place(0, 0)
+  for x in [F32(0), 4.5] { touch(tab, vec2(x, -50)) }
+  wait(10s)
+  tab.click("Pause")
+  for (tool, at) in [("Stir", skin), ("Prick", skin), ("Pinch", skin - vec2(1, 5))] {
+    tab.click(tool)
+    touch(tab, at)
+  }
+
+  expect result_rows(tab)[0].ends_with(",Pricked Pinched Joined Stirred")
+  tab.click("Results")
+  for (width, height) in [(1366, 650), (360, 640)] {
+    tab.resize(width, height)
+    frame = tab.bounding_box(css("#rows"))
+    expect tab.bounding_boxes(css("#rows td"))
+      .all(cell => cell.x + cell.width < frame.x + frame.width + 1)
+    expect not tab.overflows_horizontally(css("dialog"))
+  }
+}
