@@ -31,7 +31,7 @@ These always hold:
 - Every other rule holds at every size and in every solution.
 
 ## Stirring
-Stir, or the key S, dissolves 10 measures of a tower's grain at once, or all that's left if that's less. They start in the segment that Look reads there, and then travel like any others.
+Stir, or the key S, dissolves 10 measures of a tower's grain at once, or all that's left if that's less. They start as a cluster of specks in the segment that Look reads there, and then travel like any others.
 
 - It uses the grain that the tower grew from, whichever salt built the touched wall. The reading's "Its grain's salt" is still that of the wall's salt, so after a join the two may differ.
 - It works in a pause, on the jar's own towers, however much is dissolved already, and as often as there's grain left.
@@ -66,7 +66,7 @@ These always hold:
 - The results come 25 to a page, and can be sorted. The download is always every row, in order of number.
 
 ## What's proved
-These hold for any order of drops, bursts, joins, pricks and pinches. A *section* is all the tube that liquid can pass between.
+These hold for any order of drops, bursts, joins, pricks, pinches and stirs. A *section* is all the tube that liquid can pass between.
 
 - **Each grain's salt is undissolved, inside the tubes or built into walls,** and the three always add up to what it began with. That total never changes, dissolved salt never turns back into crystal, and salt in a wall stays in that wall (salt.stet, and again for the whole jar in world.stet).
   - The panel's three figures for the jar add up to the salt of all the grains that it counts, sinking or landed (readings.stet). Showing them, and which grain a probe reads, are only tested.
@@ -76,7 +76,9 @@ These hold for any order of drops, bursts, joins, pricks and pinches. A *section
   - Tubes only join where they touch. Any two that touch are one section, or would be if nothing had been pinched (tubes.stet), so a pinch elsewhere can keep them apart. How near counts as touching is only tested.
 - **A pinched-off section gets no more salt from its grain.** A pinch always parts its two sides, since tubes never form a loop, and they stay parted. In whatever it cuts off from a grain, the amount of that grain's dissolved salt never rises again. That goes for the grain that it grew from, and for any that it had joined. A pinch moves no salt, and leaves other sections as they were (garden.stet, with the longer proofs in dyes.stet).
   - The tweezers and the needle act on the segment that a probe reads there, and on no other (tools.stet). That this is the one in front is only tested.
-- **A section that reads "Stopped" never bursts unless it's pricked or joined,** however long it waits and wherever it's pinched. A prick or a join in another section doesn't start it (garden.stet). Every segment of a stopped section reads so, and no other does (readings.stet).
+- **A stir dissolves 10 measures of its tower's own grain, or all that's left, into the segment that a probe reads there,** unless that part is pinched off from the grain, when it dissolves none. The tubes gain exactly what the grain loses. It changes no pressure, no wall and no other salt, and notes that tower alone (garden.stet and tools.stet). It gives a notice just if it dissolves nothing, and then the jar is as it was (tools.stet).
+  - Which notice it gives, how its specks are drawn and travel, and that stirred towers finish sooner on average are only tested.
+- **A section that reads "Stopped" never bursts unless it's pricked or joined,** however long it waits and wherever it's pinched or stirred. A prick or a join in another section doesn't start it (garden.stet). Every segment of a stopped section reads so, and no other does (readings.stet).
   - That the reading is shown, with its sentence and its other words, is only tested. So is the figure of 2,400.
 - **When a pricked wall that has salt splits, it grows a branch or is counted as having no room,** and no other split is counted (tubes.stet).
   - That each one counted gives one notice is only tested, as is what counts as room.
@@ -91,7 +93,7 @@ These hold for any order of drops, bursts, joins, pricks and pinches. A *section
 - **Weak doubles what a section with salt gains, and Strong halves it,** short of the limit. A section with none goes slack as fast in each, and a garden's solution never changes (garden.stet). Everything in this list is proved for every size and solution.
   - That a new jar gets the solution that was chosen, and keeps it when it starts over, is only tested.
 - **A tower that has never been joined is built only of its own grain's salt,** and none of that salt is in another's walls (garden.stet). A Finished row with no note has a tower of one segment for each measure that it lists (results.stet).
-  - A prick, a pinch that closes something and a join each note just the towers that they happen to, and a note is never removed (garden.stet).
+  - A prick, a pinch that closes something, a join and a stir that dissolves something each note just the towers that they happen to, and a note is never removed (garden.stet).
 - **A tower's height is that of its highest segment, and never falls** (tubes.stet, and again for each dropped grain in world.stet). How a segment's height is worked out and rounded is only tested, and so are times.
 - **Each grain that a person drops gets one row, and no other grain does** (world.stet). Rows are numbered from 1 with no gaps, and each has its tower's height and notes (results.stet), and the state that the rules above give it (towers.stet).
   - That a row is matched to the right tower when its grain lands, its salt, size and solution, and the number in a reading are only tested.
@@ -110,7 +112,7 @@ Besides what's named above:
 - That a larger grain grows taller on average, and a weaker solution is quicker. At every size and in every solution, grains from one spot all grow, neighbors usually join and pricks start branches.
 - That a jar doesn't start over while a slow tube is still growing, and that the figures in Explain's experiment come from a real run.
 - The rest of the geometry: tubes stay in the water and branch on the needle's side, a prick starts a tube that was too narrow, a touch lands on the tube in front, and no speck is drawn passing a clip.
-- The page. Tests with a GPU look in the picture for the jar, each mineral's tubes, grains, dissolved salt, swelling, bursts, bubbles, joins, holes and clips, read back the panel's figures, and measure its bars against them. They also drag, zoom by two fingers, turn the wheel, and use each tool by the keyboard. A stopped tube's reading has to fit a laptop's window, and its first figures, advice and height a phone's. They read back the clock, the ruler at three zooms, the results and the download, and work through 200 rows by the keyboard in a phone's window. With `--scripts`, test/pointers.py reads a tube with a pen.
+- The page. Tests with a GPU look in the picture for the jar, each mineral's tubes, grains, dissolved salt, a stir's specks, swelling, bursts, bubbles, joins, holes and clips, read back the panel's figures, and measure its bars against them. They also drag, zoom by two fingers, turn the wheel, and use each tool by the keyboard. A stopped tube's reading has to fit a laptop's window, and its first figures, advice and height a phone's. Stir's button and hint have to add nothing to the panel's length. They read back the clock, the ruler at three zooms, the results and the download, and work through 200 rows by the keyboard in a phone's window. With `--scripts`, test/pointers.py reads a tube with a pen.
 
 The lighting was only judged by eye. It has only been run on a software GPU, and with simulated fingers and a simulated pen.
 
