@@ -66,41 +66,44 @@ These always hold:
 - The results come 25 to a page, and can be sorted. The download is always every row, in order of number.
 
 ## What's proved
-These hold for any order of drops, bursts, joins, pricks, pinches and stirs. A *section* is all the tube that liquid can pass between.
+These hold for any order of drops, bursts, joins, pricks, pinches and stirs. A *section* is all the tube that liquid can pass between, and a *segment* is one length of it.
+
+The proofs cover the jar's rules, and not the page. What's drawn, shown or downloaded is only tested. So is which segment a touch lands on, and that the chosen tool, salt, size and solution are the ones used. On a slow or lost GPU, a touch can use a choice that was made after it (see REVIEWS.md).
 
 - **Each grain's salt is undissolved, inside the tubes or built into walls,** and the three always add up to what it began with. That total never changes, dissolved salt never turns back into crystal, and salt in a wall stays in that wall (salt.stet, and again for the whole jar in world.stet).
-  - The panel's three figures for the jar add up to the salt of all the grains that it counts, sinking or landed (readings.stet). Showing them, and which grain a probe reads, are only tested.
-- **A tube bursts where pressure most exceeds wall strength.** A wall only splits if the pressure is over its strength, and by no less than anywhere else in its section. The search finds that wall whenever there is one. Apart from a grain's skin, new tube only forms at such a split, and from that section's own salt. A burst lowers its section's pressure, and changes no other pressure and no other wall (garden.stet).
+  - The panel's three figures for the jar add up to the salt of all the grains that it counts, sinking or landed (readings.stet). Which grain's figures a reading gives is only tested.
+- **A tube bursts where pressure most exceeds wall strength.** A wall only splits if the pressure is over its strength and no wall in its section is weaker. A search of the section finds such a wall whenever there is one. Apart from a grain's skin, new tube only forms at such a split, and from that section's own salt. A burst lowers its section's pressure, and changes no other pressure and no other wall (garden.stet).
   - That every section is searched on every tick, and that a split with room and salt does grow, are only tested.
 - **Tubes that join share their pressure.** It's the same on both sides of every opening. A join sets it to the mean of the two by volume (counted in segments, and rounded down), and leaves every other section's alone. Besides that and a burst, only osmosis changes a pressure: it rises to its limit in a section that has dissolved salt, and falls to nothing in one that has none (garden.stet). The sections are exactly the parts that openings connect (plumbing.stet).
   - Tubes only join where they touch. Any two that touch are one section, or would be if nothing had been pinched (tubes.stet), so a pinch elsewhere can keep them apart. How near counts as touching is only tested.
 - **A pinched-off section gets no more salt from its grain.** A pinch always parts its two sides, since tubes never form a loop, and they stay parted. In whatever it cuts off from a grain, the amount of that grain's dissolved salt never rises again. That goes for the grain that it grew from, and for any that it had joined. A pinch moves no salt, and leaves other sections as they were (garden.stet, with the longer proofs in dyes.stet).
-  - The tweezers and the needle act on the segment that a probe reads there, and on no other (tools.stet). That this is the one in front is only tested.
-- **A stir dissolves 10 measures of its tower's own grain, or all that's left, into the segment that a probe reads there,** unless that part is pinched off from the grain, when it dissolves none. The tubes gain exactly what the grain loses. It changes no pressure, no wall and no other salt, and notes that tower alone (garden.stet and tools.stet). It gives a notice just if it dissolves nothing, and then the jar is as it was (tools.stet).
-  - Which notice it gives, how its specks are drawn and travel, and that stirred towers finish sooner on average are only tested.
-- **A section that reads "Stopped" never bursts unless it's pricked or joined,** however long it waits and wherever it's pinched or stirred. A prick or a join in another section doesn't start it (garden.stet). Every segment of a stopped section reads so, and no other does (readings.stet).
-  - That the reading is shown, with its sentence and its other words, is only tested. So is the figure of 2,400.
-- **When a pricked wall that has salt splits, it grows a branch or is counted as having no room,** and no other split is counted (tubes.stet).
-  - That each one counted gives one notice is only tested, as is what counts as room.
+- **Pinch and Prick act on the touched segment,** and on no other (tools.stet).
+- **A stir dissolves 10 measures of its tower's own grain, or all that's left, into the touched segment.** It dissolves none in a part that's pinched off from that grain. The tubes gain exactly what the grain loses. It changes no pressure, no wall and no other salt, and notes that tower alone (garden.stet and tools.stet). A stir that dissolves nothing leaves the jar as it was and gives a notice, and no other stir gives one (tools.stet).
+  - Which notice it gives, how its specks travel, and that stirred towers finish sooner on average are only tested.
+- **A section that reads "Stopped" never bursts unless it's pricked or joined,** however long it waits and wherever it's pinched or stirred. A prick or a join in another section doesn't start it (garden.stet). All of a section's segments agree on whether it's stopped (garden.stet and readings.stet).
+  - That a section which is stuck at 2,400 does read "Stopped" is only tested.
+- **When a pricked wall that has salt splits, it grows a branch or is reported as having no room.** No other split is reported (tubes.stet).
+  - What counts as room is only tested, as is the notice.
 - **"Dissolved here", taken once for each section, adds up to the jar's "In tubes"** (readings.stet and garden.stet). Until it's joined or pinched again, a section with no grain loses a measure for each length that it grows, and gains none, so the figure is the most that it can grow (garden.stet).
-  - Showing the figure is only tested.
 - **Young skin is weakest,** of walls that are equally thick and have no bubble or hole, until it has fully hardened. A bubble weakens its wall, and a pricked wall holds nothing (walls.stet). A wall's age counts from when it formed, so of two such walls in a section the older doesn't burst first (garden.stet). Thickness is partly chance, so an old, thin wall can burst before a young, thick one.
 - **A bubble sets its tip's course upward,** even if the tip was heading straight down, unless the wall has been pricked (shapes.stet).
   - The new segment wanders from that course by chance, and to get around things. So that tips with bubbles really do climb is only tested, as is the proof's premise that a heading is about one unit long at most.
-- **No grain is given a spot on top of another, or outside the glass,** and none is refused until the jar is full. A jar that isn't full always has clear sand, so a drop never panics (drops.stet, with the longer proof in clear_sand.stet).
-  - That a grain's skin forms at its spot is only tested.
-- **A Small, Medium or Large grain holds just its size's measures,** wherever it lands (drops.stet). The figures of 40, 70 and 100, and that the panel's choice reaches the drop, are only tested.
+- **No grain is given a spot on top of another in its row, or outside the glass,** and none is refused until the jar is full. A jar that isn't full always has clear sand, so finding a spot never panics (drops.stet, with the longer proof in clear_sand.stet).
+  - How far apart the spots are, how many grains fill a jar, and that a grain's skin forms at its spot are only tested.
+- **A Small, Medium or Large grain holds just its size's measures,** wherever it lands (drops.stet). The figures of 40, 70 and 100 are only tested.
 - **Weak doubles what a section with salt gains, and Strong halves it,** short of the limit. A section with none goes slack as fast in each, and a garden's solution never changes (garden.stet). Everything in this list is proved for every size and solution.
-  - That a new jar gets the solution that was chosen, and keeps it when it starts over, is only tested.
+  - That a jar keeps its solution when it starts over is only tested.
 - **A tower that has never been joined is built only of its own grain's salt,** and none of that salt is in another's walls (garden.stet). A Finished row with no note has a tower of one segment for each measure that it lists (results.stet).
-  - A prick, a pinch that closes something, a join and a stir that dissolves something each note just the towers that they happen to, and a note is never removed (garden.stet).
+  - A prick, a pinch, a join or a stir is noted on just the towers that it happens to, unless it's refused. A note is never removed (garden.stet).
 - **A tower's height is that of its highest segment, and never falls** (tubes.stet, and again for each dropped grain in world.stet). How a segment's height is worked out and rounded is only tested, and so are times.
-- **Each grain that a person drops gets one row, and no other grain does** (world.stet). Rows are numbered from 1 with no gaps, and each has its tower's height and notes (results.stet), and the state that the rules above give it (towers.stet).
+- **Each grain that a person drops gets one row, and no other grain does** (world.stet). Rows are numbered from 1 with no gaps. While its jar lasts, each has its tower's height, notes and state (results.stet and towers.stet).
   - That a row is matched to the right tower when its grain lands, its salt, size and solution, and the number in a reading are only tested.
-- **A row never changes once its jar is gone,** and isn't left sinking or growing (results.stet). That the page reports each jar's going, and which rows then read "Poured away", are only tested.
-- **Each mix that has fair towers has just one line,** which lists just those rows, with their means to the nearest tenth (means.stet). Writing the table and the CSV file is only tested.
+- **A row never changes once its jar is gone,** and isn't left sinking or growing. It keeps its tower's last height (results.stet).
+  - That it keeps its notes and its other figures as the jar goes, and which rows then read "Poured away", are only tested. Those decide whether it still counts as fair.
+- **Each fair row counts in just one line of means, and no other row counts.** A line's means are those of its rows, to the nearest tenth (means.stet).
+  - That the lines go by salt, size and solution is only tested.
 
-Two things are checked at run time, and would panic: that a jar's width is within its limits, and that a drop's place is a number. So are indexes and overflow, where the compiler hasn't ruled them out. A claim is about calls that return, apart from the one that a drop never panics.
+Apart from finding a grain its spot, the proofs don't rule out a panic. A jar's width, that a drop's place is a number, and any index or sum that the compiler couldn't prove safe are checked as the page runs.
 
 ## What's only tested
 Besides what's named above:
