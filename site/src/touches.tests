@@ -1,9 +1,15 @@
 // A touch is carried out as it was made, however long it waits for a frame. A test's tab has a
 // frame after every step, so these take the GPU away to make touches wait.
-import shading { vec2 }
-import test_tabs { css, wait }
-import ./helpers { lines_in, open_empty_jar, reading_at, result_rows, touch }
+import random
+import shading { Vec2, vec2 }
+import test_tabs { BrowserTab, css, wait }
+import ./helpers {
+  drag, lines_in, open_empty_jar, open_jar, pour_away, reading_at, result_rows, touch, twin,
+}
+import ./minerals { Mineral }
 import ./shapes
+import ./sizes { GrainSize }
+import ./tools { Tool }
 
 with test_tabs
 
@@ -75,4 +81,83 @@ test "grains that are dropped with the GPU away keep their sizes and places, des
       expect tab.has_text(css("#tower"), tower)
     }
   }
+}
+
+// A touch, and what the person does next.
+data Move { tool: Tool, size: GrainSize, at: Vec2, next: Sequel }
+type Sequel = enter | zoom | drag | wheel | resize | new_jar
+
+// Touches on the first garden's tubes, which an odd seed pours away halfway through.
+fn any_moves(seed: Int) -> List<Move> {
+  var rng = random.new(seed), sequels = List<Sequel>()
+  for _ in 0..2 { sequels.extend([:enter, :zoom, :drag, :wheel, :resize]) }
+  rng.shuffle(edit sequels)
+  if seed % 2 == 1 { sequels.insert(5, :new_jar) }
+  tubes = twin(0).tubes.shapes
+  sequels.map(next => Move {
+    tool: [Tool.needle, :tweezers, :stirrer, :probe].get(rng.below(7))
+      else :grain(Mineral.all[rng.below(5)]),
+    size: GrainSize.all[rng.below(4)],
+    at: tubes[rng.below(tubes.size)].at,
+    next,
+  })
+}
+
+// What the page says of the jar after these moves, and of its towers once the grains have landed.
+// The view only changes while the GPU is away, when the picture doesn't follow it.
+fn outcome(moves: [Move], has_gpu: Bool) -> List<Text> {
+  tab = open_jar()
+  tab.press("k")
+  if not has_gpu { tab.lose_gpu(missing_for: 6s * moves.size) }
+  for move in moves {
+    choose(tab, move.tool, move.size)
+    stretch = tab.bounding_box(css("canvas")).width / 560
+    tab.point_at(css("canvas"), F64(280 + move.at.x * 5) * stretch, F64(500 + move.at.y * 5))
+    tab.click(css("canvas"))
+    match move.next {
+      :enter => tab.press_in("Crosshair", "enter")
+      :new_jar => pour_away(tab, "Weak")
+      :zoom if not has_gpu and tab.is_enabled("Zoom in") => tab.click("Zoom in")
+      :drag if not has_gpu => drag(tab, vec2(0, -40), vec2(20, -60))
+      :wheel if not has_gpu => tab.scroll_by(css("canvas"), 0, -200)
+      :resize if not has_gpu => tab.resize(1300, 560)
+      else => {}
+    }
+
+    // Any notice goes before the next touch.
+    wait(5500ms)
+  }
+
+  choose(tab, :tweezers, :small)
+  tab.resize(860, 560)
+  wait(10s)
+  var said = result_rows(tab) + tab.texts(css("#jar dd"))
+  while tab.is_enabled("Zoom out") { tab.click("Zoom out") }
+  tab.press("k")
+  wait(4s)
+  tab.press("k")
+  for x in 0..=10 {
+    said.append(reading_at(tab, shapes.resting_place(F32(x) * 8 - 40, 0)))
+    said.append(tab.texts(css("#tower")))
+  }
+
+  tab.close()
+  said
+}
+
+fn choose(tab: BrowserTab, tool: Tool, size: GrainSize) {
+  tab.click(size.label)
+  tab.press(match tool {
+    :grain(mineral) => "{Int(mineral) + 1}"
+    :needle => "n"
+    :tweezers => "p"
+    :stirrer => "s"
+    :probe => "l"
+  })
+}
+
+test "touches that wait for the GPU do just what they'd have done at once, whatever comes after" {
+  set_time_limit(20m)
+  moves = any_moves(each(0..3))
+  expect outcome(moves, false) == outcome(moves, true)
 }
