@@ -42,6 +42,13 @@ These always hold:
 - What a stir adds to "In tubes" is exactly what it takes from "Undissolved".
 - A stir itself changes no pressure and no wall.
 
+## Touches
+- A touch uses the tool, salt and size that were chosen when it was made, which is when the finger or the button lifts. It lands on the place in the jar that the latest picture had there, so a zoom or a resize doesn't move it until it has been drawn.
+- While the GPU is slow or away, touches wait in order, and none is lost.
+
+This always holds:
+- The jar changes only by the touches that were made on it, each as it was when it was made, and by its own growth and grains.
+
 ## Where the brief was silent
 - Neither a garden nor the results are saved, and the page doesn't warn before it's closed or reloaded.
 - Pointing alone doesn't keep a garden, so a mouse that's left on a display doesn't stop it from starting over.
@@ -68,7 +75,7 @@ These always hold:
 ## What's proved
 These hold for any order of drops, bursts, joins, pricks, pinches and stirs. A *section* is all the tube that liquid can pass between, and a *segment* is one length of it.
 
-The proofs cover the jar's rules, and not the page. What's drawn, shown or downloaded is only tested. So is which segment a touch lands on, and that the chosen tool, salt, size and solution are the ones used. On a slow or lost GPU, a touch can use a choice that was made after it (see REVIEWS.md).
+The proofs cover the jar's rules, and not the page. What's drawn, shown or downloaded is only tested. So is which segment a touch lands on, and that the chosen tool, salt, size and solution are the ones used.
 
 - **Each grain's salt is undissolved, inside the tubes or built into walls,** and the three always add up to what it began with. That total never changes, dissolved salt never turns back into crystal, and salt in a wall stays in that wall (salt.stet, and again for the whole jar in world.stet).
   - The panel's three figures for the jar add up to the salt of all the grains that it counts, sinking or landed (readings.stet). Which grain's figures a reading gives is only tested.
@@ -115,6 +122,7 @@ Besides what's named above:
 - That a larger grain grows taller on average, and a weaker solution is quicker. At every size and in every solution, grains from one spot all grow, neighbors usually join and pricks start branches.
 - That a jar doesn't start over while a slow tube is still growing, and that the figures in Explain's experiment come from a real run.
 - The rest of the geometry: tubes stay in the water and branch on the needle's side, a prick starts a tube that was too narrow, a touch lands on the tube in front, and no speck is drawn passing a clip.
+- That touches which wait for the GPU do just what they'd have done at once, whatever is chosen, zoomed or resized after them.
 - The page. Tests with a GPU look in the picture for the jar, each mineral's tubes, grains, dissolved salt, a stir's specks, swelling, bursts, bubbles, joins, holes and clips, read back the panel's figures, and measure its bars against them. They also drag, zoom by two fingers, turn the wheel, and use each tool by the keyboard. A stopped tube's reading has to fit a laptop's window, and its first figures, advice and height a phone's. Stir's button and hint have to add nothing to the panel's length. They read back the clock, the ruler at three zooms, the results and the download, and work through 200 rows by the keyboard in a phone's window. With `--scripts`, test/pointers.py reads a tube with a pen.
 
 The lighting was only judged by eye. It has only been run on a software GPU, and with simulated fingers and a simulated pen.

@@ -3,7 +3,6 @@ import browser
 import gpu
 import graphics
 import router
-import shading { Camera2d, Vec2 }
 import extra/zoomable/buttons
 import widgets/shortcuts
 import widgets/toasts
@@ -19,7 +18,6 @@ import ./picture
 import ./readings { Readings }
 import ./results { Results }
 import ./ruler { Mark, Ruler }
-import ./stage
 import ./tools
 import ./viewpoint
 import ./world { World }
@@ -49,6 +47,7 @@ task play {
 
   var last_frame = await Window.next_frame()
   var world = first_world(aspect_of(canvas))
+  viewpoint.aim(world.tubes.jar, aspect_of(canvas))
   var caretaker = Caretaker {}
   loop {
     now = await Window.next_frame()
@@ -74,7 +73,8 @@ task play {
 
     world.is_sprinkling = controls.is_sprinkling
     pass_time(edit world, seconds * controls.speed)
-    show(world, canvas, camera_on(world, aspect), caretaker.lamp)
+    viewpoint.aim(world.tubes.jar, aspect)
+    show(world, canvas, caretaker.lamp)
   }
 }
 
@@ -87,9 +87,9 @@ fn pass_time(edit world: World, seconds: F32) {
   }
 }
 
-fn show(world: World, canvas: HTMLCanvasElement, camera: Camera2d, lamp: F32) {
+fn show(world: World, canvas: HTMLCanvasElement, lamp: F32) {
   probed = if controls.pointer is some(place) {
-    tools.target(world.tubes, point_in(camera, place))
+    tools.target(world.tubes, viewpoint.point_at(place))
   } else {
     none
   }
@@ -100,17 +100,16 @@ fn show(world: World, canvas: HTMLCanvasElement, camera: Camera2d, lamp: F32) {
   if latest != @recorded { @recorded = latest }
 
   @shown = Readings.of(world, probed, @recorded.settled)
-  @marks = ruler.marks(world.tubes.jar, camera)
-  picture.draw(canvas, world, camera, probed, lamp)
+  @marks = ruler.marks(world.tubes.jar, viewpoint.camera)
+  picture.draw(canvas, world, viewpoint.camera, probed, lamp)
 }
 
 fn answer(request: Request, edit world: World, aspect: F32) {
   match request {
     :empty_jar(solution) => change_jar(edit world, World(Jar.fitting(aspect), any_seed(), solution))
     :keep_garden => {}
-    :touch(place) => {
-      at = point_in(camera_on(world, aspect), place)
-      if controls.tool.apply(edit world, at, controls.size) is some(notice) { toasts.show(notice) }
+    :touch(tool, size, at) => {
+      if tool.apply(edit world, at, size) is some(notice) { toasts.show(notice) }
     }
   }
 }
@@ -119,12 +118,6 @@ fn change_jar(edit world: World, take next: World) {
   @recorded.pour_away(world)
   world = next
 }
-
-fn camera_on(world: World, aspect: F32) -> Camera2d {
-  viewpoint.within(stage.framing(world.tubes.jar, aspect))
-}
-
-fn point_in(camera: Camera2d, place: Vec2) -> Vec2 { camera.top_left + place * camera.size }
 
 // An address such as /?jar=7 opens on the same garden for everyone, so its jar can't depend on the
 // window.

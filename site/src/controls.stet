@@ -5,10 +5,11 @@ import ./minerals { Mineral }
 import ./sizes { GrainSize }
 import ./solutions { Solution }
 import ./tools { Tool }
+import ./viewpoint
 
-// A touch, like the pointer, runs from (0, 0) to (1, 1) across the picture. `keep_garden` asks for
-// nothing but to be left with the garden that's there.
-pub type Request = touch(Vec2) | keep_garden | empty_jar(Solution)
+// A request may wait long for its frame, so it holds every choice that it depends on. `at` is a point
+// in the jar. `keep_garden` asks for nothing but to be left with the garden that's there.
+pub type Request = touch(tool: Tool, size: GrainSize, at: Vec2) | keep_garden | empty_jar(Solution)
 
 pub type Action =
   | choose(Tool)
@@ -24,6 +25,8 @@ pub var solution = Solution.normal
 pub var is_paused = false
 pub var is_hurried = false
 pub var is_sprinkling = true
+
+// A place runs from (0, 0) to (1, 1) across the picture.
 pub var pointer: Vec2? = none
 var lifted_at: Vec2? = none
 var requests: List<Request> = []
@@ -79,7 +82,7 @@ pub fn stop_pointing() { @pointer = @lifted_at }
 
 pub fn touch(place: Vec2) {
   point(place)
-  @requests.push(:touch(place))
+  @requests.push(:touch(@tool, @size, viewpoint.point_at(place)))
 }
 
 pub fn keep_garden() { @requests.push(:keep_garden) }

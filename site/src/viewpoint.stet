@@ -1,20 +1,29 @@
 // Which part of the jar is in the picture. It follows drags, two fingers, the wheel and keys.
-import shading { Camera2d, vec2 }
+import shading { Camera2d, Vec2, vec2 }
 import extra/gestures { Motion, Pointers }
 import extra/zoomable/zoom { Extent, Zoom }
 import ./controls
+import ./jar { Jar }
+import ./stage
 
 pub const greatest_scale = 5.0
 
 pub var magnified = Zoom()
 var pointers = Pointers()
 
-// The part of the whole view that's showing.
-pub fn within(whole: Camera2d) -> Camera2d {
+// What the latest frame shows. A zoom or a resize only moves it at the next one.
+pub var camera = stage.framing(Jar.fitting(1), 1)
+
+// Sets the camera for a frame whose width over its height is `aspect`.
+pub fn aim(glass: Jar, aspect: F32) {
+  whole = stage.framing(glass, aspect)
   size = whole.size / F32(@magnified.scale)
   middle = whole.top_left + whole.size * vec2(F32(@magnified.x), F32(@magnified.y))
-  Camera2d { top_left: middle - size / 2, size }
+  @camera = Camera2d { top_left: middle - size / 2, size }
 }
+
+// The point of the jar that's seen at a place in the picture.
+pub fn point_at(place: Vec2) -> Vec2 { @camera.top_left + place * @camera.size }
 
 // Only the main button taps or drags, as a finger does. The others belong to the browser.
 pub fn press(event: PointerEvent) {
