@@ -1,0 +1,96 @@
+// The second half of a double click, when the first has closed a dialog.
+import test_tabs { BrowserTab, css, wait }
+import ./helpers { open_jar, pour_away, result_rows }
+
+with test_tabs
+
+type Device = mouse | finger
+
+// Clicks whatever is at a point of the window.
+fn Device.click(self, tab: BrowserTab, at: (F64, F64)) {
+  top = css(if tab.count(css("dialog")) > 0 { "dialog" } else { "main" })
+  box = tab.bounding_box(top)
+  match self {
+    :mouse => {
+      tab.point_at(top, at.0 - box.x, at.1 - box.y)
+      tab.pointer_down()
+      tab.pointer_up()
+    }
+    :finger => {
+      tab.finger_down(top, at.0 - box.x, at.1 - box.y)
+      tab.finger_up()
+    }
+  }
+}
+
+fn Device.double_click(self, tab: BrowserTab, at: (F64, F64)) {
+  @click(tab, at)
+  wait(125ms)
+  @click(tab, at)
+}
+
+// Opens a dialog, and returns the middle of one of its buttons.
+fn button_in(tab: BrowserTab, dialog: Str, button: Str) -> (F64, F64) {
+  tab.click(dialog)
+  wait(1s)
+  tab.focus(button)
+  box = tab.bounding_box(button)
+  (box.x + box.width / 2, box.y + box.height / 2)
+}
+
+fn open_laptop() -> BrowserTab {
+  tab = open_jar(width: 1280, height: 720)
+  pour_away(tab, "Normal")
+  wait(1s)
+  tab
+}
+
+test "a double click on a dialog's button does its job, and drops no grain" {
+  set_time_limit(20m)
+  device = each(Device.all)
+  tab = open_laptop()
+  for (dialog, button) in [
+    ("New jar", "Pour it away"), ("New jar", "Cancel"), ("Results", "Close"), ("Explain", "Close"),
+  ] {
+    device.double_click(tab, button_in(tab, dialog, button))
+    expect tab.count(css("dialog")) == 0 and result_rows(tab).is_empty()
+    expect tab.has_text(css(".clock"), "0:00") == (button == "Pour it away")
+  }
+}
+
+test "a double click on Cancel doesn't prick the fair tower that's under it" {
+  set_time_limit(20m)
+  device = each(Device.all)
+  tab = open_laptop()
+  cancel = button_in(tab, "New jar", "Cancel")
+  tab.press("escape")
+  tab.click("Calcium")
+  tab.click("Medium")
+  device.click(tab, cancel)
+  tab.click("Fast")
+  wait(25s)
+  fair = result_rows(tab)[0]
+  expect fair.ends_with(",Finished,")
+
+  tab.click("Prick")
+  device.double_click(tab, button_in(tab, "New jar", "Cancel"))
+  wait(1s)
+  expect result_rows(tab) == [fair]
+
+  device.click(tab, cancel)
+  expect result_rows(tab) == [fair + "Pricked"]
+}
+
+test "a click a second after Cancel drops a grain, and a double click on the jar drops two" {
+  set_time_limit(20m)
+  device = each(Device.all)
+  tab = open_laptop()
+  cancel = button_in(tab, "New jar", "Cancel")
+  device.click(tab, cancel)
+  wait(1s)
+  device.click(tab, cancel)
+  wait(250ms)
+  expect tab.texts(css("#jar small")) == ["1 of 39 grains"]
+  device.double_click(tab, cancel)
+  expect result_rows(tab).size == 3
+}
