@@ -1,4 +1,5 @@
 // The second half of a double click, when the first has closed a dialog.
+import random
 import test_tabs { BrowserTab, css, wait }
 import ./helpers { open_jar, pour_away, result_rows }
 
@@ -34,6 +35,10 @@ fn button_in(tab: BrowserTab, dialog: Str, button: Str) -> (F64, F64) {
   tab.click(dialog)
   wait(1s)
   tab.focus(button)
+  middle_of(tab, button)
+}
+
+fn middle_of(tab: BrowserTab, button: Str) -> (F64, F64) {
   box = tab.bounding_box(button)
   (box.x + box.width / 2, box.y + box.height / 2)
 }
@@ -93,4 +98,62 @@ test "a click a second after Cancel drops a grain, and a double click on the jar
   expect tab.texts(css("#jar small")) == ["1 of 39 grains"]
   device.double_click(tab, cancel)
   expect result_rows(tab).size == 3
+}
+
+// Everything on the page that goes away when it's clicked.
+type Closer =
+  | pour
+  | cancel
+  | close_results
+  | close_lesson
+  | beside_results
+  | beside_lesson
+  | dismiss
+
+// Brings it up, and returns where to click.
+fn Closer.open(self, tab: BrowserTab) -> (F64, F64) {
+  match self {
+    :pour => button_in(tab, "New jar", "Pour it away")
+    :cancel => button_in(tab, "New jar", "Cancel")
+    :close_results => button_in(tab, "Results", "Close")
+    :close_lesson => button_in(tab, "Explain", "Close")
+    :beside_results | :beside_lesson => {
+      _ = button_in(tab, if self == :beside_results { "Results" } else { "Explain" }, "Close")
+      box = tab.bounding_box(css("dialog"))
+      (box.x + box.width * 0.6, box.y - 4)
+    }
+    :dismiss => {
+      tab.press("s")
+      tab.press_in("Crosshair", "enter")
+      tab.press("1")
+      wait(1s)
+      middle_of(tab, "Dismiss")
+    }
+  }
+}
+
+// The jar, the view, the choices and whatever is open.
+fn state(tab: BrowserTab) -> List<Text> {
+  tab.texts(css("#jar small, .ruler, [aria-pressed=true], label:has(:checked), dialog, .toast"))
+}
+
+test "whatever the first click closes, and whatever was under it, the second click does nothing" {
+  set_time_limit(20m)
+  (width, height) = each((860, 560), (360, 640), (740, 360))
+  var rng = random.new(width)
+  tab = open_jar(width: width, height: height)
+  tab.press("k")
+  pour_away(tab, "Normal")
+  wait(1s)
+  untouched = state(tab)
+  for device in Device.all {
+    for closer in Closer.all {
+      (x, y) = closer.open(tab)
+      device.click(tab, (x, y))
+      wait(1ms * rng.between(0, 480))
+      device.click(tab, (x + F64(rng.between(-20, 20)), y + F64(rng.between(0, 15))))
+      wait(1s)
+      expect state(tab) == untouched
+    }
+  }
 }
