@@ -10,6 +10,7 @@ import widgets/tooltips
 import ./caretaker { Caretaker }
 import ./controls { Request, place_of }
 import ./crosshair { Crosshair }
+import ./double_clicks
 import ./gauges { Gauges, JarClock }
 import ./jar { Jar }
 import ./notebook { Notebook }
@@ -140,6 +141,9 @@ view Page() {
 
   <main
     class="dark"
+    on.mount={double_clicks.guard_controls()}
+    on.pointerdown={double_clicks.press(event)}
+    on.pointerup={double_clicks.lift(event)}
     on.keydown={
       if event.repeat { return }
       if @keys.press(event, controls.commands()) is some(chosen) { controls.perform(chosen) }
@@ -166,7 +170,7 @@ view Picture() {
       role="img"
       aria-label="A jar in which colored tubes grow from grains of salt"
       on.mount={@screen = element}
-      on.pointerdown={viewpoint.press(event)}
+      on.pointerdown={if not double_clicks.is_stray(event) { viewpoint.press(event) }}
       on.pointermove={
         controls.move(event)
         viewpoint.move(event)

@@ -7,8 +7,8 @@ import ./solutions { Solution }
 import ./tools { Tool }
 import ./viewpoint
 
-// A request may wait long for its frame, so it holds every choice that it depends on. `at` is a point
-// in the jar. `keep_garden` asks for nothing but to be left with the garden that's there.
+// A request may wait long for its frame, so it holds every choice that it depends on. `at` is a
+// point in the jar. `keep_garden` asks for nothing but to be left with the garden that's there.
 pub type Request = touch(tool: Tool, size: GrainSize, at: Vec2) | keep_garden | empty_jar(Solution)
 
 pub type Action =
