@@ -1,15 +1,17 @@
 // The page, as a class uses it for an experiment.
-import shading { vec2 }
+import shading { Vec2, vec2 }
 import test_tabs { BrowserTab, becomes_true, css, open_tab, wait }
 import ./jar { Jar }
 import ./means
 import ./minerals { Mineral }
 import ./results { Results }
 import ./shapes
+import ./sizes { GrainSize }
+import ./tools
 import ./world { World }
 import ./helpers {
   brightness, figures_named, front_tower, notices, open_empty_jar, open_jar, lines_in, point_at,
-  result_rows, pour_away, reading_at, redraw, steer, tap, touch, twin,
+  result_rows, pour_away, reading_at, redraw, steer, tap, touch, touch_with, twin, wait_with,
 }
 
 with test_tabs
@@ -382,4 +384,55 @@ test "all four notes can be read without scrolling sideways" {
       .all(cell => cell.x + cell.width < frame.x + frame.width + 1)
     expect not tab.overflows_horizontally(css("dialog"))
   }
+}
+
+test "a joined tower's reading names its wall's salt, and its own grain's above that grain's figures" {
+  set_time_limit(20m)
+  tab = open_jar()
+  var world = twin(0)
+  for (mineral, size, x) in [(Mineral.copper, GrainSize.small, F32(2)), (:nickel, :large, 7)] {
+    tab.click(mineral.label)
+    tab.click(size.label)
+    touch(tab, vec2(x, -50))
+    expect world.drop(mineral, x, size)
+  }
+
+  wait_with(edit world, 8)
+  (some(copper), some(nickel)) = (world.tower_of(0), world.tower_of(1)) else panic("still sinking")
+  tab.click("Stir")
+  for _ in 0..4 {
+    touch_with(edit world, tab, :stirrer, skin_of(world, copper))
+  }
+
+  wait_with(edit world, 6)
+  tab.click("Pause")
+
+  var nickel_walls = 0
+  for segment, tower in world.tubes.garden.towers {
+    at = world.tubes.shapes[segment].at
+    if (tower != copper and tower != nickel) or tools.target(world.tubes, at) != segment {
+      continue
+    }
+
+    salt = reading_at(tab, at)[3..].filter_map(figure => figure.to_int())
+    titles = tab.texts(css("#probe h3"))
+    expect tab.has_text(css("#probe h2"), "{world.tubes.mineral_at(segment).label} tube")
+    if tower == copper {
+      expect salt[0] == 0 and salt.sum() == 40
+      expect titles[0].starts_with("Tower 1") and titles[1] == "Its copper grain's salt"
+      if world.tubes.mineral_at(segment) == :nickel { nickel_walls += 1 }
+    } else {
+      expect salt[0] >= 10 and salt.sum() == 100
+      expect titles[0].starts_with("Tower 2") and titles[1] == "Its nickel grain's salt"
+    }
+  }
+
+  expect nickel_walls > 0
+  before = reading_at(tab, skin_of(world, nickel))
+  touch(tab, skin_of(world, nickel))
+  expect reading_at(tab, skin_of(world, nickel))[3..] == stirred(before[3..])
+}
+
+fn skin_of(world: World, tower: Size) -> Vec2 {
+  world.tubes.shapes[world.tubes.garden.salt.grains[tower].home].at
 }
