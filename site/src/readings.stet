@@ -1,4 +1,5 @@
 // The figures that the panel shows.
+import ./garden { measures_per_stir }
 import ./minerals { Mineral }
 import ./salt { Tally }
 import ./solutions { Solution }
@@ -48,6 +49,21 @@ pub fn Readings.of(world: World, probed: Size?, earlier_rows: Size = 0) -> Readi
       and found.dissolved == world.tubes.garden.salt_around(segment)
       and found.is_stopped == world.tubes.garden.is_stopped(segment)
       and found.status.ends_with("Stopped") == found.is_stopped
+  }
+
+  // Every wall of a tower reads the grain that the tower grew from, and accounts for all of it.
+  spec grown = world.tubes.garden
+  claim if probed is some(segment) and result.probe is some(found) {
+    found.salt == grown.salt.tally_of(grown.towers[segment])
+      and found.salt.undissolved + found.salt.in_tubes + found.salt.in_walls
+        == grown.salt.grains[grown.towers[segment]].total
+  }
+
+  // A reading never shows salt that a stir there would find gone, nor hides any that it would use.
+  claim if probed is some(segment) and result.probe is some(found) {
+    if grown.reaches_its_grain(segment) {
+      grown.due_from_a_stir(segment) == min(found.salt.undissolved, measures_per_stir)
+    }
   }
 
   landed = world.tubes.garden.salt.tally()
