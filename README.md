@@ -33,7 +33,7 @@ These always hold:
 ## Stirring
 Stir, or the key S, dissolves 10 measures of a tower's grain at once, or all that's left if that's less. They start as a cluster of specks in the segment that Look reads there, and then travel like any others.
 
-- It uses the grain that the tower grew from, whichever salt built the touched wall. The reading's "Its grain's salt" is still that of the wall's salt, so after a join the two may differ.
+- It uses the grain that the tower grew from, whichever salt built the touched wall. A reading's three figures are for that grain too, under a heading such as "Its copper grain's salt". The reading's title names the wall's salt, so after a join the two may differ.
 - It works in a pause, on the jar's own towers, however much is dissolved already, and as often as there's grain left.
 - A stir that dissolves something notes that tower alone as "Stirred". One that dissolves nothing changes nothing, and a notice says why.
 - **A pinched-off part can't be stirred,** even if it has joined another tube. The ticket says "any part of a tower", but the brief says that a pinched-off section gets no more salt from its grain, and that comes first. The notice says to stir below the clip, unless the grain has all dissolved.
@@ -41,6 +41,7 @@ Stir, or the key S, dissolves 10 measures of a tower's grain at once, or all tha
 These always hold:
 - What a stir adds to "In tubes" is exactly what it takes from "Undissolved".
 - A stir itself changes no pressure and no wall.
+- Every wall of a tower reads the same three figures for its grain, and they add up to that grain's measures.
 
 ## Touches
 - A touch uses the tool, salt and size that were chosen when it was made, which is when the finger or the button lifts. It lands on the place in the jar that the latest picture had there, so a zoom or a resize doesn't move it until it has been drawn.
@@ -79,7 +80,8 @@ These hold for any order of drops, bursts, joins, pricks, pinches and stirs. A *
 The proofs cover the jar's rules, and not the page. What's drawn, shown or downloaded is only tested. So is which segment a touch lands on, and that the chosen tool, salt, size and solution are the ones used.
 
 - **Each grain's salt is undissolved, inside the tubes or built into walls,** and the three always add up to what it began with. That total never changes, dissolved salt never turns back into crystal, and salt in a wall stays in that wall (salt.stet, and again for the whole jar in world.stet).
-  - The panel's three figures for the jar add up to the salt of all the grains that it counts, sinking or landed (readings.stet). Which grain's figures a reading gives is only tested.
+  - The panel's three figures for the jar add up to the salt of all the grains that it counts, sinking or landed (readings.stet).
+  - Every wall of a tower reads the salt and the three figures of the grain that the tower grew from, and they add up to that grain's measures. Unless the wall is pinched off, a stir there is due just the "Undissolved" that it reads, up to 10 (readings.stet).
 - **A tube bursts where pressure most exceeds wall strength.** A wall only splits if the pressure is over its strength and no wall in its section is weaker. A search of the section finds such a wall whenever there is one. Apart from a grain's skin, new tube only forms at such a split, and from that section's own salt. A burst lowers its section's pressure, and changes no other pressure and no other wall (garden.stet).
   - That every section is searched on every tick, and that a split with room and salt does grow, are only tested.
 - **Tubes that join share their pressure.** It's the same on both sides of every opening. A join sets it to the mean of the two by volume (counted in segments, and rounded down), and leaves every other section's alone. Besides that and a burst, only osmosis changes a pressure: it rises to its limit in a section that has dissolved salt, and falls to nothing in one that has none (garden.stet). The sections are exactly the parts that openings connect (plumbing.stet).

@@ -166,7 +166,7 @@ test "the panel reads the jar and the tube that's pointed at, which lights up" {
   expect read[0] == "{garden.pressure_at(wall)}"
     and read[1] == garden.strength_at(wall).with_commas()
   expect read[2] == "{garden.salt_around(wall)}"
-  expect read[3..] == figures(garden.salt.tally_of(garden.salt.built[wall]))
+  expect read[3..] == figures(garden.salt.tally_of(garden.towers[wall]))
   expect brightness(tab, front_tower(tubes, 9)) > unlit + 30
 }
 

@@ -44,7 +44,7 @@ view Probed(probe: Probe) {
     if probe.number is some(number) { "Tower {number}" } else { "Its tower" }
     <span>"{probe.height} mm tall"</span>
   </h3>
-  <h3>"Its grain's salt"</h3>
+  <h3>"Its {probe.grain.name} grain's salt"</h3>
   <Ledger tally={probe.salt}/>
 }
 

@@ -8,9 +8,9 @@ import ./world { World }
 
 const least_wall_scale = 1500
 
-// What's known about one segment. `dissolved` is for its section, whichever grains that salt came
-// from, and `salt` is for the grain that its wall was built from. `height` is its tower's, and so
-// is `number`, which only those in the results have.
+// What's known about one segment, whose wall is built of `mineral`. `dissolved` is for its section,
+// whichever grains that salt came from. `grain` and `salt` are for the grain that its tower grew
+// from. `height` is its tower's, and so is `number`, which only those in the results have.
 pub data Probe {
   mineral: Mineral,
   status: Text,
@@ -18,6 +18,7 @@ pub data Probe {
   pressure: Int,
   strength: Int,
   dissolved: Int,
+  grain: Mineral,
   salt: Tally,
   height: Int,
   number: Int? = none,
@@ -54,7 +55,8 @@ pub fn Readings.of(world: World, probed: Size?, earlier_rows: Size = 0) -> Readi
   // Every wall of a tower reads the grain that the tower grew from, and accounts for all of it.
   spec grown = world.tubes.garden
   claim if probed is some(segment) and result.probe is some(found) {
-    found.salt == grown.salt.tally_of(grown.towers[segment])
+    found.grain == world.tubes.minerals[grown.towers[segment]]
+      and found.salt == grown.salt.tally_of(grown.towers[segment])
       and found.salt.undissolved + found.salt.in_tubes + found.salt.in_walls
         == grown.salt.grains[grown.towers[segment]].total
   }
@@ -83,6 +85,7 @@ pub fn Readings.of(world: World, probed: Size?, earlier_rows: Size = 0) -> Readi
 
 fn probe(grown: Tubes, segment: Size) -> Probe {
   garden = grown.garden
+  tower = garden.towers[segment]
   Probe {
     mineral: grown.mineral_at(segment),
     status: status(grown, segment),
@@ -90,8 +93,9 @@ fn probe(grown: Tubes, segment: Size) -> Probe {
     pressure: garden.pressure_at(segment),
     strength: garden.strength_at(segment),
     dissolved: garden.salt_around(segment),
-    salt: garden.salt.tally_of(garden.salt.built[segment]),
-    height: grown.heights[garden.towers[segment]],
+    grain: grown.minerals[tower],
+    salt: garden.salt.tally_of(tower),
+    height: grown.heights[tower],
   }
 }
 

@@ -133,17 +133,20 @@ test "whatever people do, just the stopped sections read so, and the sections' s
   }
 }
 
-test "a probe reads the salt of the grain that built the wall, even where tubes have joined" {
+test "where tubes have joined, a probe names its wall's salt, and reads its own tower's grain" {
   var grown = Tubes(Jar { half_width: 30 }, 1)
   grown.plant(:copper, 10, 0, 30)
   grown.plant(:nickel, 14, 0, 45)
   for _ in 0..2000 { grown.tick() }
-  for (mineral, total) in [(Mineral.copper, 30), (:nickel, 45)] {
-    of_mineral = probes(grown).filter(found => found.mineral == mineral)
-    expect of_mineral.size == total
-    expect of_mineral.all(
-      found => found.salt == Tally { undissolved: 0, in_tubes: 0, in_walls: total }
-    )
+  read = probes(grown)
+  expect read.any(found => found.mineral != found.grain)
+  for tower, (mineral, total) in [(Mineral.copper, 30), (:nickel, 45)] {
+    expect read.count(found => found.mineral == mineral) == total
+    for segment, found in read {
+      if grown.garden.towers[segment] != tower { continue }
+      expect found.grain == mineral
+      expect found.salt == Tally { undissolved: 0, in_tubes: 0, in_walls: total }
+    }
   }
 }
 
