@@ -11,7 +11,7 @@ SALTS = {"copper": (0x15, 0x60, 0xf0), "nickel": (0x12, 0xa0, 0x4c), "iron": (0x
 
 # A tiny picture is quicker to draw in software. In this one, a pixel is two of the world's units.
 SHRINK = "Object.assign(document.querySelector('canvas').style, {width: '56px', height: '56px'})"
-SKIN = (319, 46)
+SKIN, AIR = (319, 46), (328, 3)
 
 TOOLS = """
     async function look(png) {
@@ -30,6 +30,12 @@ TOOLS = """
         range.selectNode(node)
         const {x, y, width, height} = range.getClientRects()[0]
         return {x, y: y + 2, width, height: height - 4}
+    }
+    function is_in_view(node) {
+        const element = node.parentElement
+        if (!element.checkVisibility() || element.closest(':disabled, .sr-only')) return false
+        const {y, height} = words(node), frame = box(element.closest('dialog, main'))
+        return height > 0 && frame.top < y && y + height < frame.bottom
     }
     function label(control) { return [...control.childNodes].find(node => node.data?.trim()) }
 """
@@ -106,6 +112,49 @@ def check_choices(tab):
     tab.press("Cancel")
 
 
+def check_every_choice(tab):
+    """Whichever control is chosen, the page marks what it says is on, with the focus and the pointer too."""
+    def choose_each(scope):
+        selector = f"{scope} [aria-pressed], {scope} label:has([type=radio])"
+        tab.call("Input.dispatchKeyEvent", type="rawKeyDown", key="ArrowUp")  # The focus shows after a key.
+        for nth in range(ask(tab, f"all('{selector}').length")):
+            tab.evaluate(f"window.it = all('{selector}')[{nth}]; it.click(); (it.control ?? it).focus()")
+            tab.move("mouse", ask(tab, "[box(it).x + 9, box(it).y + 9]"))
+            look(tab)
+            expect_marked(tab, selector, ask(tab, f"""all('{selector}')
+                .filter(c => c.ariaPressed == 'true' || c.control?.checked).map(c => c.innerText)"""))
+            if scope == "aside":
+                expect_salts(tab)
+
+    choose_each("aside")
+    tab.press("New jar")
+    choose_each("dialog")
+    tab.press("Cancel")
+
+
+def check_every_word(tab):
+    """All the words in view can be read, in the panel, in a notice and in each dialog."""
+    def read(scope):
+        look(tab)
+        texts = ask(tab, f"""all('{scope}').flatMap(element => [...element.childNodes])
+            .filter(node => /\\w/.test(node.data ?? '') && is_in_view(node))
+            .map(node => [node.data, pixels(words(node))])""")
+        assert texts, f"there are no words in {scope}"
+        for text, pixels in texts:
+            expect_readable(text, pixels)
+
+    for tool in ["Copper", "Stir"]:
+        tab.press(tool)
+        tab.tap("mouse", AIR)
+    read(".toast *")
+    tab.move("mouse", SKIN)
+    read("aside *, .corner *")
+    for dialog, closer in [("New jar", "Cancel"), ("Results", "Close"), ("Explain", "Close")]:
+        tab.press(dialog)
+        read("dialog *")
+        tab.press(closer)
+
+
 def check(tab):
     tab.resize(1000, 700, 1)
     for scheme in ["dark", "light"]:
@@ -115,6 +164,8 @@ def check(tab):
         tab.evaluate(SHRINK)
         tab.evaluate(TOOLS)
         check_choices(tab)
+        check_every_word(tab)
+        check_every_choice(tab)
 
 
 chromium.run(check)
