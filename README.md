@@ -8,6 +8,7 @@ The classic crystal garden, without the wait or the cleanup. Each grain of salt 
 - With just a keyboard, Tab to the jar for a **crosshair**. The arrow keys move it, and the view too at the picture's edge, and Enter uses the tool.
 - Zoom by the wheel or two fingers, and drag to move. Pause, hurry or start a new jar. **Explain** has the chemistry, a worked experiment and the keys.
 - **Results**, beside the clock, records every grain that you drop.
+- In a high-contrast theme, every choice that's on has the theme's highlight, and the salts keep their colors.
 
 Left alone, the jar adds its own grains until it's half full, and starts over once they've all finished or stopped. A garden that anyone has touched, zoomed or paused is kept. `/?jar=7` opens on the same garden in any window, though how it grows from there can vary.
 
@@ -127,9 +128,9 @@ Besides what's named above:
 - The rest of the geometry: tubes stay in the water and branch on the needle's side, a prick starts a tube that was too narrow, a touch lands on the tube in front, and no speck is drawn passing a clip.
 - That touches which wait for the GPU do just what they'd have done at once, whatever is chosen, zoomed or resized after them.
 - That the second half of a double click or tap does nothing, after each way of closing a dialog or a notice.
-- The page. Tests with a GPU look in the picture for the jar, each mineral's tubes, grains, dissolved salt, a stir's specks, swelling, bursts, bubbles, joins, holes and clips, read back the panel's figures, and measure its bars against them. They also drag, zoom by two fingers, turn the wheel, and use each tool by the keyboard. A stopped tube's reading has to fit a laptop's window, and its first figures, advice and height a phone's. Stir's button and hint have to add nothing to the panel's length. They read back the clock, the ruler at three zooms, the results and the download, and work through 200 rows by the keyboard in a phone's window. With `--scripts`, test/pointers.py reads a tube with a pen.
+- The page. Tests with a GPU look in the picture for the jar, each mineral's tubes, grains, dissolved salt, a stir's specks, swelling, bursts, bubbles, joins, holes and clips, read back the panel's figures, and measure its bars against them. They also drag, zoom by two fingers, turn the wheel, and use each tool by the keyboard. A stopped tube's reading has to fit a laptop's window, and its first figures, advice and height a phone's. Stir's button and hint have to add nothing to the panel's length. They read back the clock, the ruler at three zooms, the results and the download, and work through 200 rows by the keyboard in a phone's window. With `--scripts`, test/pointers.py reads a tube with a pen, and test/contrast.py looks for every choice, word, salt and bar in a dark and a light high-contrast theme.
 
-The lighting was only judged by eye. It has only been run on a software GPU, and with simulated fingers and a simulated pen.
+The lighting was only judged by eye. It has only been run on a software GPU, and with simulated fingers, pen and high-contrast themes.
 
 ## The code
 It's all in site/src.

@@ -148,3 +148,20 @@ aside h2 small { font: 0.75rem var(--font-sans); color: var(--muted-foreground);
   #tools { display: contents; }
   aside:has(#tower) .hint { order: 1; }
 }
+
+/* A high-contrast theme drops backgrounds, so those that mean something are put back, in its colors where they can be. */
+@media (forced-colors: active) {
+  .grain, .bar, .crosshair { forced-color-adjust: none; }
+  aside button[aria-pressed="true"], .choices label:has(:checked), .notebook [aria-current="page"] {
+    forced-color-adjust: none;
+    background: Highlight;
+    border-color: Highlight;
+    color: HighlightText;
+  }
+  :is([aria-pressed="true"], [aria-current="page"]):focus-visible, .choices label:has(:focus-visible) { outline: 2px solid CanvasText; outline-offset: 1px; }
+
+  /* An edge shows a salt against a background of its own color, and a clip would cut that off. */
+  .grain { clip-path: none; border: 1px solid CanvasText; border-radius: 0.25rem; }
+  .bar { background: Canvas; outline: 1px solid CanvasText; }
+  .figures .bar span { background: CanvasText; }
+}

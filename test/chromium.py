@@ -11,7 +11,7 @@ class Tab:
     """Chromium's debugging protocol, which is JSON over its descriptors 3 and 4."""
 
     def __init__(self, chromium, port):
-        self.chromium, self.port, self.session = chromium, port, {}
+        self.chromium, self.port, self.session, self.unread = chromium, port, {}, b""
         target = self.call("Target.createTarget", url="about:blank")
         self.session = self.call("Target.attachToTarget", flatten=True, **target)
 
@@ -20,10 +20,11 @@ class Tab:
         self.chromium.stdin.write(json.dumps(request).encode() + b"\0")
         self.chromium.stdin.flush()
         while True:
-            message = b""
-            while (byte := self.chromium.stdout.read(1)) != b"\0":
-                assert byte, "Chromium has gone"
-                message += byte
+            while b"\0" not in self.unread:
+                more = self.chromium.stdout.read1()
+                assert more, "Chromium has gone"
+                self.unread += more
+            message, self.unread = self.unread.split(b"\0", 1)
             reply = json.loads(message)
             assert "error" not in reply, reply
             if "id" in reply:

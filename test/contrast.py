@@ -9,8 +9,11 @@ import chromium
 SALTS = {"copper": (0x15, 0x60, 0xf0), "nickel": (0x12, 0xa0, 0x4c), "iron": (0xc2, 0x40, 0x0e),
          "cobalt": (0x8a, 0x2f, 0xd0), "calcium": (0xb8, 0xb4, 0xb0)}
 
-# A tiny picture is quicker to draw in software. In this one, a pixel is two of the world's units.
-SHRINK = "Object.assign(document.querySelector('canvas').style, {width: '56px', height: '56px'})"
+# Drawing in software is slow, so the picture is blank and tiny. A pixel is two of the world's units.
+SHRINK = """
+    Object.assign(document.querySelector('canvas').style, {width: '56px', height: '56px'})
+    Object.assign(GPURenderPassEncoder.prototype, {draw() {}, drawIndexed() {}})
+"""
 SKIN, AIR = (319, 46), (328, 3)
 
 TOOLS = """
@@ -126,6 +129,8 @@ def check_every_choice(tab):
             if scope == "aside":
                 expect_salts(tab)
 
+    # A salt's tooltip would lie over the sizes.
+    tab.evaluate("all('[data-tip]').forEach(salt => delete salt.dataset.tip)")
     choose_each("aside")
     tab.press("New jar")
     choose_each("dialog")
@@ -152,6 +157,8 @@ def check_every_word(tab):
     for dialog, closer in [("New jar", "Cancel"), ("Results", "Close"), ("Explain", "Close")]:
         tab.press(dialog)
         read("dialog *")
+        if dialog == "Results":
+            expect_marked(tab, "dialog [aria-current]", ["1"])
         tab.press(closer)
 
 
