@@ -38,8 +38,9 @@ pub fn stifled_grain(mineral: Mineral, seed: Int) -> World {
 
 // In a window of the default size, the canvas is 560 pixels square. That's five to each of the
 // world's units, with the middle of the jar's floor at (280, 500).
-pub fn open_jar(width: Int = 860, height: Int = 560) -> BrowserTab {
+pub fn open_jar(width: Int = 860, height: Int = 560, has_touch_screen: Bool = false) -> BrowserTab {
   tab = open_blank_tab()
+  if has_touch_screen { tab.add_touch_screen() }
   tab.add_gpu()
   tab.resize(width, height)
   tab.set_frame_rate(4)

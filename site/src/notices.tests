@@ -1,10 +1,14 @@
 // Where notices show.
-import shading { vec2 }
+import random
+import shading { Vec2, vec2 }
 import test_tabs { BoundingBox, BrowserTab, css, wait }
-import ./helpers { notices, open_jar, pour_away, result_rows, tap }
+import ./helpers {
+  notices, open_jar, pour_away, result_rows, tap, touch, touch_with, twin, wait_with,
+}
 import ./jar { Jar }
 import ./shapes
 import ./stage
+import ./tools { Tool }
 
 with test_tabs
 
@@ -46,4 +50,51 @@ test "on a phone, three notices leave the skins and the controls clear, and a ta
 
   tap(tab, shapes.resting_place(10, 0))
   expect notices(tab).size == 1 and result_rows(tab)[0].ends_with(",Stirred")
+}
+
+const longest = "That part has joined another grain's tubes, so it now draws on those alone."
+
+// Grows two towers until they've joined, and returns where a pinch gives the longest notice.
+fn grow_joined_towers(tab: BrowserTab) -> Vec2 {
+  var world = twin(0)
+  tab.press("3")
+  for x in [F32(-3.2), 3.2] { touch_with(edit world, tab, :grain(:iron), vec2(x, -50)) }
+  wait_with(edit world, 20)
+  for shape in world.tubes.shapes {
+    var tried = copy world
+    if Tool.tweezers.apply(edit tried, shape.at) == longest { return shape.at }
+  }
+
+  panic("no towers joined")
+}
+
+test "in any window, the longest notice is in the clear after many others, and none is over Results" {
+  set_time_limit(20m)
+  tab = open_jar(has_touch_screen: each(false, true))
+  join = grow_joined_towers(tab)
+  tab.press("k")
+  tab.press("p")
+  for _ in 0..8 { touch(tab, vec2(-30, -78)) }
+  touch(tab, join)
+  wait(500ms)
+
+  var rng = random.new(1)
+  var windows: List<(Int, Int)> = [(740, 360), (360, 640), (640, 360), (320, 568), (1280, 720)]
+  for _ in 0..6 {
+    windows.push((rng.between(640, 1400), rng.between(360, 640)))
+  }
+
+  for _ in 0..6 {
+    windows.push((rng.between(320, 640), rng.between(640, 1100)))
+  }
+
+  for (width, height) in windows {
+    tab.resize(width, height)
+    expect_in_the_clear(tab, longest)
+  }
+
+  tab.click("Results")
+  expect notices(tab).is_empty()
+  tab.click("Close")
+  expect_in_the_clear(tab, longest)
 }
