@@ -4,7 +4,7 @@
 :root { --font-heading: Georgia, "Times New Roman", serif; }
 html, body { margin: 0; height: 100%; background: #0a1016; }
 
-main { display: grid; grid-template: 100dvh / 300px minmax(0, 1fr); }
+main { --beside: 300px; display: grid; grid-template: 100dvh / var(--beside) minmax(0, 1fr); }
 .picture { position: relative; min-height: 0; overflow: clip; }
 .picture canvas { position: absolute; width: 100%; height: 100%; touch-action: none; cursor: crosshair; }
 .picture .alert { position: absolute; inset: 3.5rem 1rem auto; }
@@ -15,6 +15,11 @@ main { display: grid; grid-template: 100dvh / 300px minmax(0, 1fr); }
 .clock { display: flex; align-items: center; gap: 0.6rem; margin: 0; padding: 0.2rem 0.6rem; border-radius: 0.4rem; background: #0c131ad0; font-size: 0.9rem; }
 .ruler span { position: absolute; translate: 0 -50%; padding: 0.05rem 0.2rem; border-radius: 0.25rem; background: #0c131a99; color: #d4f1f1; font-size: 0.8rem; line-height: 1; }
 .ruler span::after { content: ""; position: absolute; right: 100%; top: calc(50% - 0.5px); width: 0.6rem; border-top: 1px solid; }
+
+/* The newest notice hangs under the clock, far from the skins. A dialog's buttons may be there too. */
+.toasts { --toasts-inset: 3.25rem 0.5rem auto auto; width: max-content; max-width: calc(100vw - var(--beside) - 1rem); }
+.toast { margin: 0; padding-block: 0.25rem; font-size: 0.875rem; line-height: 1.25; }
+.toast ~ .toast, main:has(:modal) .toast { display: none; }
 
 /* The crosshair only shows while it has the focus, and never gets in a pointer's way. */
 .crosshair, #crosshair-keys { position: absolute; opacity: 0; pointer-events: none; }
@@ -135,7 +140,7 @@ aside h2 small { font: 0.75rem var(--font-sans); color: var(--muted-foreground);
 
 /* In an upright window, the controls go under the jar. */
 @media (orientation: portrait) {
-  main { grid-template: 60dvh 40dvh / minmax(0, 1fr); }
+  main { --beside: 0px; grid-template: 60dvh 40dvh / minmax(0, 1fr); }
   aside { order: 1; gap: 0.3rem; padding-inline: 0.7rem; }
   aside > hgroup { order: 3; }
   aside > footer { order: 1; margin-top: 0; }

@@ -211,6 +211,7 @@ test "a prick on a stopped skin grows a branch, or else says once that there's n
 
   expect 0 < branches < 6
   expect notices(tab) == ["There's no room for a branch there. Try another wall."]
+  expect tab.count(css(".toast")) == 1
   wait(6s)
   expect notices(tab).is_empty()
 }

@@ -313,7 +313,7 @@ test "the keyboard alone stirs one of the jar's own towers, which gets no row" {
   steer(tab, 0, -70)
   tab.press("enter")
   wait(500ms)
-  expect notices(tab) == ["Touch a tube to use this tool."]
+  expect notices(tab) == ["Touch a tube to use this tool."] and tab.count(css(".toast")) == 1
   expect tab.texts(css("#jar dd")) == stirred(jar) and result_rows(tab).is_empty()
 }
 
@@ -331,6 +331,7 @@ test "a stir is noted in the table and the download, and one too many gets a not
   touch(tab, skin)
   wait(500ms)
   expect notices(tab) == ["That tower grew from copper, and its grain has all dissolved."]
+  expect tab.count(css(".toast")) == 1
 
   tab.click("Pause")
   tab.click("Fast")
