@@ -1,5 +1,5 @@
 # Garden in a Jar
-The classic crystal garden, without the wait or the cleanup. Each grain of salt forms a skin, draws in water and swells until its weakest wall splits, and a new length of tube hardens around the leak. Bubbles pull the tips upward, and the bright specks inside are the dissolved salt. It needs a browser with WebGPU.
+The classic crystal garden, without the wait or the cleanup. Each grain of salt forms a skin, draws in water and swells until its weakest wall splits, and a new length of tube hardens around the leak. Bubbles pull the tips upward, and the bright specks inside are the dissolved salt. It needs a browser with WebGPU. A wide window needs about 640 by 360 pixels, after the browser's zoom.
 
 - **Drop** a grain of any of five salts, each with its own color and habit.
 - **Prick** a wall to start a branch, or **pinch** off a tip to send its grain's salt elsewhere.
@@ -18,7 +18,8 @@ Left alone, the jar adds its own grains until it's half full, and starts over on
 
 ## Running an experiment
 - **Grain size.** Small, Medium and Large grains hold exactly 40, 70 and 100 measures, wherever they land. Any leaves it to chance, as the jar's own grains always do.
-- **Solution.** New jar asks for Weak, Normal or Strong water glass, starting from the present choice. It's fixed for that jar, and kept if the jar starts over by itself. In each twentieth of a second, a section with salt gains 7 in pressure in Normal, and 1 more for each measure that's dissolved. Weak doubles that, and Strong halves it, rounded down.
+- **Front and back.** A grain further back lies higher on the sand, so its tower has less room. An "Any" grain also holds more there, on average. Results doesn't show which row of the sand a grain is in.
+- **Solution.** New jar asks for Weak, Normal or Strong water glass, starting from the present choice, and Enter accepts its question. The solution is fixed for that jar, and kept if the jar starts over by itself. In each twentieth of a second, a section with salt gains 7 in pressure in Normal, and 1 more for each measure that's dissolved. Weak doubles that, and Strong halves it, rounded down.
 - **Clock and ruler.** The jar's solution and its age in jar time always show. The marks on the glass are in millimeters, from 0 at the floor to 80 at the surface.
 - **Towers.** A grain's *tower* is its skin and all the tube that grew from it, whichever salt built it, and pinched-off parts too. Its *height* is from the middle of its skin to the middle of its highest segment, to the nearest millimeter. Its *time* is from landing to its newest length, to a tenth of a second. Halves round up. Pointing at a tube gives its tower's height, and its number if it has one.
 - **Results** has a row for each grain that a person drops, numbered from 1 across all jars, until the page is closed. **Download** saves them all as CSV.
@@ -37,7 +38,8 @@ Stir, or the key S, dissolves 10 measures of a tower's grain at once, or all tha
 - It uses the grain that the tower grew from, whichever salt built the touched wall. A reading's three figures are for that grain too, under a heading such as "Its copper grain's salt". The reading's title names the wall's salt, so after a join the two may differ.
 - It works in a pause, on the jar's own towers, however much is dissolved already, and as often as there's grain left.
 - A stir that dissolves something notes that tower alone as "Stirred". One that dissolves nothing changes nothing, and a notice says why.
-- **A pinched-off part can't be stirred,** even if it has joined another tube. The ticket says "any part of a tower", but the brief says that a pinched-off section gets no more salt from its grain, and that comes first. The notice says to stir below the clip, unless the grain has all dissolved.
+- **A pinched-off part can't be stirred,** even once it has joined another tube, since it gets no more salt from its grain. The notice says to stir below the clip, unless the grain has all dissolved.
+- Repeated stirs' specks may overlap, so go by the figures.
 
 These always hold:
 - What a stir adds to "In tubes" is exactly what it takes from "Undissolved".
@@ -83,7 +85,7 @@ The proofs cover the jar's rules, and not the page. What's drawn, shown or downl
 
 - **Each grain's salt is undissolved, inside the tubes or built into walls,** and the three always add up to what it began with. That total never changes, dissolved salt never turns back into crystal, and salt in a wall stays in that wall (salt.stet, and again for the whole jar in world.stet).
   - The panel's three figures for the jar add up to the salt of all the grains that it counts, sinking or landed (readings.stet).
-  - Every wall of a tower reads the salt and the three figures of the grain that the tower grew from, and they add up to that grain's measures. Unless the wall is pinched off, a stir there is due just the "Undissolved" that it reads, up to 10 (readings.stet).
+  - Every wall of a tower gives the name and the three figures of the grain that the tower grew from, and they add up to that grain's measures. Where the wall still opens into that grain, a stir dissolves just the "Undissolved" that it reads, up to 10 (readings.stet and tools.stet).
 - **A tube bursts where pressure most exceeds wall strength.** A wall only splits if the pressure is over its strength and no wall in its section is weaker. A search of the section finds such a wall whenever there is one. Apart from a grain's skin, new tube only forms at such a split, and from that section's own salt. A burst lowers its section's pressure, and changes no other pressure and no other wall (garden.stet).
   - That every section is searched on every tick, and that a split with room and salt does grow, are only tested.
 - **Tubes that join share their pressure.** It's the same on both sides of every opening. A join sets it to the mean of the two by volume (counted in segments, and rounded down), and leaves every other section's alone. Besides that and a burst, only osmosis changes a pressure: it rises to its limit in a section that has dissolved salt, and falls to nothing in one that has none (garden.stet). The sections are exactly the parts that openings connect (plumbing.stet).

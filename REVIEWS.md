@@ -1,4 +1,5 @@
 # Reviews
+Both reviews' bugs have since been fixed, and their questions settled. README.md has the rules as they are today.
 
 ## 2027-01-08, second review, at 6cac9ab
 This one looked where the review below didn't, mostly at the built page in Chromium. One bug was found, and it needs a high-contrast theme. The code hasn't changed, so that review's bug and questions are still open.
