@@ -157,3 +157,18 @@ test "whatever the first click closes, and whatever was under it, the second cli
     }
   }
 }
+
+test "after a double click, the next click works, even in a dialog that a key has opened" {
+  set_time_limit(20m)
+  tab = open_jar()
+  for device in Device.all {
+    for (dialog, button) in [("Results", "Close"), ("Explain", "Close"), ("New jar", "Cancel")] {
+      device.double_click(tab, button_in(tab, "New jar", "Cancel"))
+      tab.press_in(dialog, "enter")
+      wait(1s)
+      tab.focus(button)
+      device.click(tab, middle_of(tab, button))
+      expect tab.count(css("dialog")) == 0
+    }
+  }
+}
