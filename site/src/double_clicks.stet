@@ -21,7 +21,7 @@ pub fn is_stray(event: PointerEvent) -> Bool {
     and (event.client_x - click.x).hypot(event.client_y - click.y) <= widest_gap
 }
 
-// These two have to hear every pointer on the page.
+// These two are for the page's outermost element.
 pub fn press(event: PointerEvent) { @is_straying = is_stray(event) }
 
 pub fn lift(event: PointerEvent) {
@@ -33,6 +33,8 @@ pub fn lift(event: PointerEvent) {
 // Keeps a stray's click from every control. Stet does that by itself only if the finger has hardly
 // slipped. A key's click has a `detail` of 0.
 pub fn guard_controls() {
+  // A dialog may keep its presses from `press`, and none of those is a stray.
+  document.on_pointerdown(_ => @is_straying = false, capture: true)
   document.on_click(click => {
     if not @is_straying or click.detail == 0 { return }
     click.stop_propagation()
