@@ -49,7 +49,7 @@ These always hold:
 ## Touches
 - A touch uses the tool, salt and size that were chosen when it was made, which is when the finger or the button lifts. It lands on the place in the jar that the latest picture had there, so a zoom or a resize doesn't move it until it has been drawn.
 - While the GPU is slow or away, touches wait in order, and none is lost.
-- **A double click doesn't reach what was under a dialog.** Once a click or a tap has closed a dialog or a notice, a press within half a second and 50 pixels of it uses no tool and no control. A later or further one works as usual, and so do quick touches on the jar itself.
+- **A double click on a dialog doesn't reach the jar.** Once a click or a tap has closed a dialog or a notice, a press on the jar within half a second and 50 pixels of it uses no tool. A later or further one works as usual, and so do quick touches on the jar itself.
 - **Notices** hang under the clock. With the whole jar in view, they cover no skin, none of the panel, and neither the clock, Results nor the zoom buttons. Only the newest shows, and none while a dialog is open. A tap on one doesn't reach the jar.
 
 This always holds:
@@ -130,7 +130,7 @@ Besides what's named above:
 - That a jar doesn't start over while a slow tube is still growing, and that the figures in Explain's experiment come from a real run.
 - The rest of the geometry: tubes stay in the water and branch on the needle's side, a prick starts a tube that was too narrow, a touch lands on the tube in front, and no speck is drawn passing a clip.
 - That touches which wait for the GPU do just what they'd have done at once, whatever is chosen, zoomed or resized after them.
-- That the second half of a double click or tap does nothing, after each way of closing a dialog or a notice.
+- That the second half of a double click or tap does nothing to the jar, or to a control in the same spot, after each way of closing a dialog or a notice.
 - That notices keep clear of the skins and the controls, in windows of many shapes.
 - The page. Tests with a GPU look in the picture for the jar, each mineral's tubes, grains, dissolved salt, a stir's specks, swelling, bursts, bubbles, joins, holes and clips, read back the panel's figures, and measure its bars against them. They also drag, zoom by two fingers, turn the wheel, and use each tool by the keyboard. A stopped tube's reading has to fit a laptop's window, and its first figures, advice and height a phone's. Stir's button and hint have to add nothing to the panel's length. They read back the clock, the ruler at three zooms, the results and the download, and work through 200 rows by the keyboard in a phone's window. With `--scripts`, test/pointers.py reads a tube with a pen, and test/contrast.py looks for every choice, word, salt and bar in a dark and a light high-contrast theme.
 

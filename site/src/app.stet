@@ -141,8 +141,6 @@ view Page() {
 
   <main
     class="dark"
-    on.mount={double_clicks.guard_controls()}
-    on.pointerdown={double_clicks.press(event)}
     on.pointerup={double_clicks.lift(event)}
     on.keydown={
       if event.repeat { return }

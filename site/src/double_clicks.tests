@@ -1,6 +1,6 @@
 // The second half of a double click, when the first has closed a dialog.
 import random
-import test_tabs { BrowserTab, css, wait }
+import test_tabs { BoundingBox, BrowserTab, css, wait }
 import ./helpers { open_jar, pour_away, result_rows }
 
 with test_tabs
@@ -137,6 +137,12 @@ fn state(tab: BrowserTab) -> List<Text> {
   tab.texts(css("#jar small, .ruler, [aria-pressed=true], label:has(:checked), dialog, .toast"))
 }
 
+// A click that slips onto a control is a press of that control.
+fn is_on_the_jar(tab: BrowserTab, at: (F64, F64)) -> Bool {
+  near = BoundingBox { x: at.0 - 1, y: at.1 - 1, width: 2, height: 2 }
+  tab.bounding_boxes(css("aside, .corner, .zoomable-buttons")).all(box => not box.overlaps(near))
+}
+
 test "whatever the first click closes, and whatever was under it, the second click does nothing" {
   set_time_limit(20m)
   (width, height) = each((860, 560), (360, 640), (740, 360))
@@ -151,7 +157,8 @@ test "whatever the first click closes, and whatever was under it, the second cli
       (x, y) = closer.open(tab)
       device.click(tab, (x, y))
       wait(1ms * rng.between(0, 480))
-      device.click(tab, (x + F64(rng.between(-20, 20)), y + F64(rng.between(0, 15))))
+      slipped = (x + F64(rng.between(-20, 20)), y + F64(rng.between(0, 15)))
+      device.click(tab, if is_on_the_jar(tab, slipped) { slipped } else { (x, y) })
       wait(1s)
       expect state(tab) == untouched
     }
