@@ -49,8 +49,8 @@ These always hold:
 ## Touches
 - A touch uses the tool, salt and size that were chosen when it was made, which is when the finger or the button lifts. It lands on the place in the jar that the latest picture had there, so a zoom or a resize doesn't move it until it has been drawn.
 - While the GPU is slow or away, touches wait in order, and none is lost.
-- **A double click on a dialog doesn't reach the jar.** Once a click or a tap has closed a dialog or a notice, a press on the jar within half a second and 50 pixels of it uses no tool. A later or further one works as usual, and so do quick touches on the jar itself.
-- **Notices** hang under the clock. With the whole jar in view, they cover no skin, none of the panel, and neither the clock, Results nor the zoom buttons. Only the newest shows, and none while a dialog is open. A tap on one doesn't reach the jar.
+- **A double click on a dialog doesn't reach the jar.** Once a click or a tap has closed a dialog or a notice, a press on the jar within half a second and 50 pixels of it uses no tool. A later or further one works as usual, and so do quick touches on the jar itself. The rule guards only the jar, so a second tap that slips onto a control presses it.
+- **Notices** hang under the clock. With the whole jar in view, they cover no skin, none of the panel, and neither the clock, Results nor the zoom buttons. Only the newest shows, and none while a dialog is open. Dismissing a notice shows the one before, if that hasn't run out. A tap on one doesn't reach the jar.
 
 This always holds:
 - The jar changes only by the touches that were made on it, each as it was when it was made, and by its own growth and grains.
