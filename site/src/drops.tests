@@ -79,7 +79,7 @@ test "a grain is seen all the way from the touch to its spot, and only moves asi
   }
 }
 
-test "a grain of a chosen size holds just that much in any row, and one of any size is as before" {
+test "a grain of a set size holds just that much, and any other 50 to 110, and 20 more for each row back" {
   (size, measures) = each((GrainSize.small, 40), (:medium, 70), (:large, 100))
   var drops = Drops(Jar { half_width: 30 }, each(0..5))
   for _ in 0..3 { expect drops.add(:iron, 0, size) }

@@ -3,9 +3,13 @@ import shading { Vec2 }
 import test_tabs { BrowserTab, TestColor, css, open_blank_tab, wait }
 import ./jar { Jar }
 import ./minerals { Mineral }
+import ./results { Results, Row }
 import ./salt { Tally }
+import ./sizes { GrainSize }
+import ./solutions { Solution }
 import ./stage
 import ./tools { Tool }
+import ./towers
 import ./tubes { Tubes }
 import ./world { World }
 
@@ -33,6 +37,60 @@ pub fn stifled_grain(mineral: Mineral, seed: Int) -> World {
   stifle(edit world)
   world
 }
+
+// Lets time pass for tubes that have no world around them.
+pub fn run(edit grown: Tubes, seconds: Int) {
+  for _ in 0..seconds * tubes.ticks_per_second { grown.tick() }
+}
+
+// Twenty jars, in each of which a lone grain has grown as far as it will. A stirred one is all
+// dissolved as soon as it has a skin.
+pub fn twenty_towers(
+  mineral: Mineral,
+  size: GrainSize,
+  solution: Solution = :normal,
+  is_stirred: Bool = false,
+) -> List<World> {
+  List.filled_by(20, seed => {
+    var world = World(Jar.fitting(1), seed, solution)
+    expect world.drop(mineral, 0, size)
+    world.step(5)
+    while is_stirred and world.tubes.garden.salt.grains[0].undissolved > 0 {
+      expect stir(edit world, 0) is none
+    }
+
+    while world.tubes.garden.is_growing_anywhere() { world.step(5) }
+    world
+  })
+}
+
+// Touches the middle of a segment with Stir, and returns any notice.
+pub fn stir(edit world: World, segment: Size) -> Text? {
+  at = world.tubes.shapes[segment].at
+  expect tools.target(world.tubes, at) == segment
+  Tool.stirrer.apply(edit world, at)
+}
+
+// The rows that Results would have for this jar alone.
+pub fn rows_of(world: World) -> List<Row> {
+  var results = Results()
+  results.follow(world)
+  results.rows
+}
+
+// The time that each jar's first tower has taken, added up, in tenths of a second.
+pub fn total_time(jars: [World]) -> Int {
+  jars.sum(world => towers.time(world.tubes.garden, 0).units)
+}
+
+// ## What people might do
+
+// A touch anywhere with any tool, and the wait after it. Each test scales the numbers to its jar.
+pub data Touch { tool: Tool, size: GrainSize, x: i8, height: u8, wait: u8 }
+
+// Unlike a Touch, this never misses. `nth` goes round and round the segments, and `turn` is the
+// direction that a prick comes from.
+pub type Meddling = prick(nth: u8, turn: i8) | pinch(nth: u8) | drop(x: i8) | leave_alone
 
 // ## Steps
 

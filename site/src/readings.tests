@@ -1,5 +1,5 @@
 import shading { direction }
-import ./helpers { stifle, stifled_grain }
+import ./helpers { Meddling, stifle, stifled_grain }
 import ./jar { Jar }
 import ./tubes
 
@@ -83,19 +83,6 @@ test "joined grains that stop read as both" {
   expect [0, 1].all(skin => status(world.tubes, skin) == "2 grains joined · Stopped")
 }
 
-type Meddling = prick(u8, i8) | pinch(u8) | drop(i8)
-
-fn Meddling.apply(self, edit world: World) {
-  count = world.tubes.shapes.size
-  match self {
-    :prick(nth, turn) => {
-      world.prick(nth % count, world.tubes.shapes[nth % count].at + direction(F32(turn)))
-    }
-    :pinch(nth) => world.pinch(nth % count)
-    :drop(x) => expect world.drop(:iron, F32(x) / 16)
-  }
-}
-
 // Whether a section has dissolved salt, a pressure of 2,400, and no wall that holds less.
 fn should_be_stopped(grown: Tubes, section: Size) -> Bool {
   (garden, sections) = (grown.garden, grown.garden.plumbing.sections)
@@ -110,14 +97,23 @@ fn should_be_stopped(grown: Tubes, section: Size) -> Bool {
 }
 
 test "whatever people do, just the stopped sections read so, and the sections' salt adds up" (
-  meddlings: [Meddling; 4],
+  meddlings: [Meddling; 6],
   mineral: Mineral,
   seed: u8,
 ) {
   set_time_limit(120s)
   var world = stifled_grain(mineral, seed)
   for meddling in meddlings {
-    meddling.apply(edit world)
+    count = world.tubes.shapes.size
+    match meddling {
+      :prick(nth, turn) => {
+        world.prick(nth % count, world.tubes.shapes[nth % count].at + direction(F32(turn)))
+      }
+      :pinch(nth) => world.pinch(nth % count)
+      :drop(x) => expect world.drop(:iron, F32(x) / 16)
+      :leave_alone => {}
+    }
+
     for _ in 0..12 {
       found = probes(world.tubes)
       var dissolved = 0

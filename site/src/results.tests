@@ -1,13 +1,7 @@
-import ./helpers
+import ./helpers { rows_of, stifle }
 import ./jar { Jar }
 import ./readings { Readings }
 import ./tools { Tool }
-
-fn rows_of(world: World) -> List<Row> {
-  var results = Results()
-  results.follow(world)
-  results.rows
-}
 
 test "each grain that a person drops gets a row at once, and the jar's own and refused ones get none" {
   var world = World.sown(Jar { half_width: 28 }, 1)
@@ -69,7 +63,7 @@ test "a finished row stays as it is, even if a pinch is refused" {
 test "rows outlast their jar, and those that were sinking or growing are poured away" {
   var world = World(Jar.fitting(1), 1), results = Results()
   expect world.drop(:calcium, -30, :large)
-  helpers.stifle(edit world)
+  stifle(edit world)
   expect world.drop(:copper, 30, :small)
   world.step(90)
   expect world.drop(:nickel, 0)

@@ -1,7 +1,7 @@
 // What a stir does to a jar.
 import ./columns { Column }
 import ./garden { Garden }
-import ./helpers { stifle }
+import ./helpers { rows_of, stifle, stir, total_time, twenty_towers }
 import ./jar { Jar }
 import ./means
 import ./minerals { Mineral }
@@ -16,13 +16,6 @@ import ./world { World }
 const copper_is_spent = "That tower grew from copper, and its grain has all dissolved."
 const pinched_off = "That part is pinched off from its grain. Stir below the clip."
 
-// Touches the middle of a segment with the stirrer, and returns any notice.
-fn stir(edit world: World, segment: Size) -> Text? {
-  at = world.tubes.shapes[segment].at
-  expect tools.target(world.tubes, at) == segment
-  Tool.stirrer.apply(edit world, at)
-}
-
 fn expect_refused(edit world: World, segment: Size, notice: Str) {
   before = copy world.tubes.garden
   expect stir(edit world, segment) == notice
@@ -35,12 +28,6 @@ fn reading(world: World, segment: Size) -> Probe {
 
 fn undissolved(world: World) -> List<Int> {
   world.tubes.garden.salt.grains.map(grain => Int(grain.undissolved))
-}
-
-fn rows_of(world: World) -> List<Row> {
-  var results = Results()
-  results.follow(world)
-  results.rows
 }
 
 fn notes(world: World) -> List<Text> { rows_of(world).map(row => Column.notes.text_of(row)) }
@@ -221,25 +208,11 @@ test "after any pinches, a stir adds the model's specks or gives a notice, and d
   }
 }
 
-// The times of 20 lone Medium towers, added up.
-fn twenty_times(mineral: Mineral, is_stirred: Bool) -> Tenths {
-  var times: Tenths = 0
-  for seed in 0..20 {
-    var world = World(Jar.fitting(1), seed)
-    expect world.drop(mineral, 0, :medium)
-    world.step(5)
-    while is_stirred and undissolved(world)[0] > 0 { expect stir(edit world, 0) is none }
-    while world.tubes.garden.is_growing_anywhere() { world.step(5) }
-    times += towers.time(world.tubes.garden, 0)
-  }
-
-  times
-}
-
 test "on average, towers that are stirred take less time" {
   set_time_limit(5m)
   mineral = each(Mineral.all)
-  expect twenty_times(mineral, true) < twenty_times(mineral, false)
+  expect total_time(twenty_towers(mineral, :medium, is_stirred: true))
+    < total_time(twenty_towers(mineral, :medium))
 }
 
 // A Small copper tower that has been stirred to its end, and has since built its tip of the salt of

@@ -1,5 +1,5 @@
 import shading { vec2 }
-import ./helpers { stifled_grain }
+import ./helpers { Touch, stifled_grain }
 import ./jar { Jar }
 import ./solutions { Solution }
 
@@ -167,16 +167,14 @@ test "a second pinch on the same place leaves the tube behind it alone" {
   expect notice == "That tube is already pinched there."
 }
 
-data Touch { tool: Tool, x: i8, height: u8, tenths_later: u8 }
-
 test "whatever people do, openings are only where tubes touch, and there's no way around a pinch" (
   touches: [Touch; 6],
 ) {
   set_time_limit(120s)
   var world = one_tube(1, :iron)
   for touch in touches {
-    _ = touch.tool.apply(edit world, vec2(F32(touch.x) / 8, F32(touch.height) / -5))
-    world.step(F32(touch.tenths_later) / 10)
+    _ = touch.tool.apply(edit world, vec2(F32(touch.x) / 8, F32(touch.height) / -5), touch.size)
+    world.step(F32(touch.wait) / 10)
   }
 
   (placed, pipes) = (world.tubes.shapes, world.tubes.garden.plumbing)

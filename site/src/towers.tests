@@ -1,6 +1,6 @@
 import shading { vec2 }
 import ./garden { Notes, Skin }
-import ./helpers { stifle }
+import ./helpers { Touch, run, stifle, total_time, twenty_towers }
 import ./jar { Jar }
 import ./minerals { Mineral }
 import ./shapes { Shape }
@@ -69,8 +69,6 @@ fn expect_true_to_the_model(grown: Tubes, tower: Size) {
   }
 }
 
-data Touch { tool: Tool, size: GrainSize, x: i8, height: u8, fifths_later: u8 }
-
 test "whatever people do, in any solution, each tower is as the model says and never shrinks" (
   touches: [Touch; 5],
   solution: Solution,
@@ -87,7 +85,7 @@ test "whatever people do, in any solution, each tower is as the model says and n
     }
 
     _ = touch.tool.apply(edit world, at, touch.size)
-    world.step(F32(touch.fifths_later) / 5)
+    world.step(F32(touch.wait) / 5)
     expect every tower, height in heights { world.tubes.heights[tower] >= height }
     for tower, grain in world.tubes.garden.salt.grains {
       expect_true_to_the_model(world.tubes, tower)
@@ -96,11 +94,7 @@ test "whatever people do, in any solution, each tower is as the model says and n
   }
 }
 
-// ## The ticket's cases
-
-fn run(edit grown: Tubes, seconds: Int) {
-  for _ in 0..seconds * tubes.ticks_per_second { grown.tick() }
-}
+// ## Towers that are joined, pricked or pinched
 
 test "nickel salt that builds on top of a copper tower raises the copper one's height alone" {
   var raised = 0
@@ -152,28 +146,21 @@ test "a tower whose shoots have all been pinched is stopped, until the moment th
   expect world.tubes.garden.notes == [Notes { is_pricked: true, is_pinched: true }]
 }
 
-// The heights and the times of 20 lone towers, each added up.
-fn twenty_towers(mineral: Mineral, size: GrainSize, solution: Solution) -> (Int, Tenths) {
-  var heights = 0, times: Tenths = 0
-  for seed in 0..20 {
-    var world = World(Jar.fitting(1), seed, solution)
-    expect world.drop(mineral, 0, size)
-    world.step(5)
-    while world.tubes.garden.is_growing_anywhere() { world.step(5) }
-    expect_true_to_the_model(world.tubes, 0)
-    heights += world.tubes.heights[0]
-    times += time(world.tubes.garden, 0)
-  }
+// ## Towers on average
 
-  (heights, times)
+// The heights and the times of 20 lone towers, each added up.
+fn totals(mineral: Mineral, size: GrainSize, solution: Solution) -> (Int, Int) {
+  jars = twenty_towers(mineral, size, solution)
+  for world in jars { expect_true_to_the_model(world.tubes, 0) }
+  (jars.sum(world => world.tubes.heights[0]), total_time(jars))
 }
 
 test "on average, a larger grain grows taller, and a weaker solution is quicker" {
   set_time_limit(5m)
   mineral = each(Mineral.all)
-  (medium, normal) = twenty_towers(mineral, :medium, :normal)
-  expect twenty_towers(mineral, :small, :normal).0 < medium
-  expect twenty_towers(mineral, :large, :normal).0 > medium
-  expect twenty_towers(mineral, :medium, :weak).1 < normal
-  expect twenty_towers(mineral, :medium, :strong).1 > normal
+  (medium, normal) = totals(mineral, :medium, :normal)
+  expect totals(mineral, :small, :normal).0 < medium
+  expect totals(mineral, :large, :normal).0 > medium
+  expect totals(mineral, :medium, :weak).1 < normal
+  expect totals(mineral, :medium, :strong).1 > normal
 }

@@ -1,10 +1,7 @@
-import shading { vec2 }
+import shading { direction, vec2 }
+import ./helpers { Meddling, run }
 
 const small_jar = Jar { half_width: 30 }
-
-fn run(edit tubes: Tubes, seconds: Int) {
-  for _ in 0..seconds * ticks_per_second { tubes.tick() }
-}
 
 fn height(tubes: Tubes) -> F32 {
   var highest: F32 = 0
@@ -84,10 +81,8 @@ fn expect_splits(edit tubes: Tubes) -> Int {
   worst.count(excess => excess > 0)
 }
 
-type Meddling = prick(u8) | pinch(u8) | leave_alone
-
-test "whatever is pricked or pinched, each section bursts as soon as it's ready, and only then" (
-  meddlings: [Meddling; 6],
+test "whatever people do, each section bursts as soon as it's ready, and only then" (
+  meddlings: [Meddling; 8],
   solution: Solution,
   seed: u8,
 ) {
@@ -101,9 +96,13 @@ test "whatever is pricked or pinched, each section bursts as soon as it's ready,
       splits += expect_splits(edit tubes)
     }
 
+    count = tubes.shapes.size
     match meddling {
-      :prick(nth) => tubes.prick(nth % tubes.shapes.size, vec2(0, -50))
-      :pinch(nth) => tubes.pinch(nth % tubes.shapes.size)
+      :prick(nth, turn) => {
+        tubes.prick(nth % count, tubes.shapes[nth % count].at + direction(F32(turn)))
+      }
+      :pinch(nth) => tubes.pinch(nth % count)
+      :drop(x) => tubes.plant(:iron, F32(x) / 16, 2, 12)
       :leave_alone => {}
     }
   }
