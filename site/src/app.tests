@@ -1,6 +1,6 @@
 import shading { vec2 }
 import test_tabs { becomes_true, css, open_tab, wait }
-import ./helpers {
+import ./page_tests/page {
   blueness, bottom_of, brightness, color_at, drag, figures, figures_named, front_segment,
   front_tower, hue, in_view, notices, open_empty_jar, open_jar, point_at, reading_at, redraw,
   spread_fingers, steer, stifle_front_tower, tap, touch, touch_with, twin, wait_with,

@@ -1,7 +1,7 @@
 // The second half of a double click, when the first has closed a dialog.
 import random
 import test_tabs { BoundingBox, BrowserTab, css, wait }
-import ./helpers { open_jar, pour_away, result_rows }
+import ./page_tests/page { open_empty_jar, open_jar, pour_away, result_rows }
 
 with test_tabs
 
@@ -43,17 +43,10 @@ fn middle_of(tab: BrowserTab, button: Str) -> (F64, F64) {
   (box.x + box.width / 2, box.y + box.height / 2)
 }
 
-fn open_laptop() -> BrowserTab {
-  tab = open_jar(width: 1280, height: 720)
-  pour_away(tab, "Normal")
-  wait(1s)
-  tab
-}
-
 test "a double click on a dialog's button does its job, and drops no grain" {
   set_time_limit(20m)
   device = each(Device.all)
-  tab = open_laptop()
+  tab = open_empty_jar(width: 1280, height: 720)
   for (dialog, button) in [
     ("New jar", "Pour it away"), ("New jar", "Cancel"), ("Results", "Close"), ("Explain", "Close"),
   ] {
@@ -66,7 +59,7 @@ test "a double click on a dialog's button does its job, and drops no grain" {
 test "a double click on Cancel doesn't prick the fair tower that's under it" {
   set_time_limit(20m)
   device = each(Device.all)
-  tab = open_laptop()
+  tab = open_empty_jar(width: 1280, height: 720)
   cancel = button_in(tab, "New jar", "Cancel")
   tab.press("escape")
   tab.click("Calcium")
@@ -89,7 +82,7 @@ test "a double click on Cancel doesn't prick the fair tower that's under it" {
 test "a click a second after Cancel drops a grain, and a double click on the jar drops two" {
   set_time_limit(20m)
   device = each(Device.all)
-  tab = open_laptop()
+  tab = open_empty_jar(width: 1280, height: 720)
   cancel = button_in(tab, "New jar", "Cancel")
   device.click(tab, cancel)
   wait(1s)
@@ -149,7 +142,7 @@ test "whatever the first click closes, and whatever was under it, the second cli
   var rng = random.new(width)
   tab = open_jar(width: width, height: height)
   tab.press("k")
-  pour_away(tab, "Normal")
+  pour_away(tab)
   wait(1s)
   untouched = state(tab)
   for device in Device.all {

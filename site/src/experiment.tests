@@ -9,7 +9,7 @@ import ./shapes
 import ./sizes { GrainSize }
 import ./tools
 import ./world { World }
-import ./helpers {
+import ./page_tests/page {
   brightness, figures_named, front_tower, notices, open_empty_jar, open_jar, lines_in, point_at,
   result_rows, pour_away, reading_at, redraw, steer, tap, touch, touch_with, twin, wait_with,
 }

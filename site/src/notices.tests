@@ -2,12 +2,10 @@
 import random
 import shading { Vec2, vec2 }
 import test_tabs { BoundingBox, BrowserTab, css, wait }
-import ./helpers {
-  notices, open_jar, pour_away, result_rows, tap, touch, touch_with, twin, wait_with,
+import ./page_tests/page {
+  notices, open_empty_jar, open_jar, pixel_of, result_rows, tap, touch, touch_with, twin, wait_with,
 }
-import ./jar { Jar }
 import ./shapes
-import ./stage
 import ./tools { Tool }
 
 with test_tabs
@@ -15,9 +13,8 @@ with test_tabs
 // The band of the picture that a skin in any row can lie in.
 fn skins(tab: BrowserTab) -> BoundingBox {
   picture = tab.bounding_box(css("canvas"))
-  camera = stage.framing(Jar.fitting(1), F32(picture.width / picture.height))
-  scale = picture.height / F64(camera.size.y)
-  BoundingBox { ..picture, y: picture.y + F64(-18 - camera.top_left.y) * scale, height: 18 * scale }
+  (top, floor) = (pixel_of(tab, vec2(0, -18)).1, pixel_of(tab, vec2(0, 0)).1)
+  BoundingBox { ..picture, y: picture.y + top, height: floor - top }
 }
 
 // The newest notice can be read in full, and no notice covers anything that's needed next.
@@ -36,8 +33,7 @@ fn expect_in_the_clear(tab: BrowserTab, newest: Str) {
 test "on a phone, three notices leave the skins and the controls clear, and a tap still stirs" {
   set_time_limit(20m)
   (width, height) = each((740, 360), (360, 640))
-  tab = open_jar(width: width, height: height)
-  pour_away(tab, "Normal")
+  tab = open_empty_jar(width: width, height: height)
   wait(1s)
   tab.click("Large")
   tap(tab, vec2(10, -50))

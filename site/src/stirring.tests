@@ -6,11 +6,9 @@ import ./jar { Jar }
 import ./means
 import ./minerals { Mineral }
 import ./readings { Probe, Readings }
-import ./results { Results, Row }
 import ./salt { Mote, Tally }
 import ./solutions { Solution }
 import ./tools { Tool }
-import ./towers { Tenths }
 import ./world { World }
 
 const copper_is_spent = "That tower grew from copper, and its grain has all dissolved."

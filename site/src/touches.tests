@@ -3,8 +3,9 @@
 import random
 import shading { Vec2, vec2 }
 import test_tabs { BrowserTab, css, wait }
-import ./helpers {
-  drag, lines_in, open_empty_jar, open_jar, pour_away, reading_at, result_rows, touch, twin,
+import ./page_tests/page {
+  drag, lines_in, open_empty_jar, open_jar, pixel_of, pour_away, reading_at, result_rows, touch,
+  twin,
 }
 import ./minerals { Mineral }
 import ./shapes
@@ -112,8 +113,8 @@ fn outcome(moves: [Move], has_gpu: Bool) -> List<Text> {
   if not has_gpu { tab.lose_gpu(missing_for: 6s * moves.size) }
   for move in moves {
     choose(tab, move.tool, move.size)
-    stretch = tab.bounding_box(css("canvas")).width / 560
-    tab.point_at(css("canvas"), F64(280 + move.at.x * 5) * stretch, F64(500 + move.at.y * 5))
+    (x, y) = pixel_of(tab, move.at, drawn_at: 560)
+    tab.point_at(css("canvas"), x, y)
     tab.click(css("canvas"))
     match move.next {
       :enter => tab.press_in("Crosshair", "enter")

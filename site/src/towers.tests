@@ -6,7 +6,7 @@ import ./minerals { Mineral }
 import ./shapes { Shape }
 import ./sizes { GrainSize }
 import ./solutions { Solution }
-import ./tools { Tool }
+import ./tools
 import ./tubes { Tubes }
 import ./world { World }
 
