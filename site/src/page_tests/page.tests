@@ -2,6 +2,7 @@
 import shading { Vec2, vec2 }
 import test_tabs { BrowserTab, TestColor, css, open_blank_tab, wait }
 import ../jar { Jar }
+import ../minerals { Mineral }
 import ../salt { Tally }
 import ../tools { Tool }
 import ../tubes { Tubes }
@@ -245,4 +246,15 @@ pub fn blueness(tab: BrowserTab, at: Vec2) -> Int {
 
 pub fn figures(tally: Tally) -> List<Text> {
   ["{tally.undissolved}", "{tally.in_tubes}", "{tally.in_walls}"]
+}
+
+// The hue that a mineral's grains and tubes should have.
+pub fn hue_of(mineral: Mineral) -> Str {
+  match mineral {
+    :copper => "blue"
+    :nickel => "green"
+    :iron => "rust"
+    :cobalt => "violet"
+    :calcium => "white"
+  }
 }

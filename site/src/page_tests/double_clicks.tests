@@ -1,7 +1,7 @@
 // The second half of a double click, when the first has closed a dialog.
 import random
 import test_tabs { BoundingBox, BrowserTab, css, wait }
-import ./page_tests/page { open_empty_jar, open_jar, pour_away, result_rows }
+import ./page { open_empty_jar, open_jar, pour_away, result_rows }
 
 with test_tabs
 

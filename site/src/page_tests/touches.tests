@@ -1,18 +1,48 @@
-// A touch is carried out as it was made, however long it waits for a frame. A test's tab has a
-// frame after every step, so these take the GPU away to make touches wait.
+// What counts as a touch, and that it's carried out as it was made.
 import random
 import shading { Vec2, vec2 }
 import test_tabs { BrowserTab, css, wait }
-import ./page_tests/page {
-  drag, lines_in, open_empty_jar, open_jar, pixel_of, pour_away, reading_at, result_rows, touch,
-  twin,
+import ../minerals { Mineral }
+import ../shapes
+import ../sizes { GrainSize }
+import ../tools { Tool }
+import ./page {
+  drag, front_tower, lines_in, open_empty_jar, open_jar, pixel_of, point_at, pour_away, reading_at,
+  result_rows, touch, twin,
 }
-import ./minerals { Mineral }
-import ./shapes
-import ./sizes { GrainSize }
-import ./tools { Tool }
 
 with test_tabs
+
+test "a right click uses no tool" {
+  set_time_limit(20m)
+  tab = open_jar()
+  wall = front_tower(twin(0).tubes, 4)
+  tab.click("Pause")
+  reading = reading_at(tab, wall)
+  for tool in ["Copper", "Prick", "Pinch", "Stir"] {
+    tab.click(tool)
+    point_at(tab, wall)
+    tab.right_click(css("canvas"))
+    expect reading.size == 6 and reading_at(tab, wall) == reading
+    expect tab.is_visible("6 of 28 grains") and tab.is_visible("Drawing in water")
+  }
+}
+
+test "a touch that's interrupted drops no grain, and the next tap does" {
+  set_time_limit(20m)
+  tab = open_empty_jar()
+  tab.finger_down(css("canvas"), 280, 250, finger: 2)
+  tab.cancel_touch()
+  wait(500ms)
+  expect tab.is_visible("0 of 28 grains")
+  tab.tap(css("canvas"))
+  wait(500ms)
+  expect tab.is_visible("1 of 28 grains")
+}
+
+// ## Touches that wait for a frame
+
+// A test's tab has a frame after every step, so these take the GPU away to make touches wait.
 
 test "a touch uses the tool that was chosen before it, and not one that was chosen after" {
   set_time_limit(20m)

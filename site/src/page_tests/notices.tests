@@ -2,11 +2,11 @@
 import random
 import shading { Vec2, vec2 }
 import test_tabs { BoundingBox, BrowserTab, css, wait }
-import ./page_tests/page {
+import ../shapes
+import ../tools { Tool }
+import ./page {
   notices, open_empty_jar, open_jar, pixel_of, result_rows, tap, touch, touch_with, twin, wait_with,
 }
-import ./shapes
-import ./tools { Tool }
 
 with test_tabs
 

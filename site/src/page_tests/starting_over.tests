@@ -1,0 +1,52 @@
+// New jars, whether a person asks for one or a jar starts over by itself.
+import shading { vec2 }
+import test_tabs { becomes_true, css, wait }
+import ./page { drag, open_empty_jar, open_jar, spread_fingers, touch }
+
+with test_tabs
+
+test "a new jar is empty, and stays so until grains are added" {
+  set_time_limit(20m)
+  tab = open_empty_jar()
+  tab.click("Look")
+  touch(tab, vec2(0, -50))
+  wait(12s)
+  expect tab.is_visible("0 of 28 grains") and tab.texts(css("#jar dd")) == ["0", "0", "0"]
+
+  tab.click("Add grains for me")
+  wait(12s)
+  expect tab.is_visible("1 of 28 grains")
+
+  tab.click("Prick")
+  touch(tab, vec2(0, -90))
+  wait(500ms)
+  expect tab.is_visible("Touch a tube to use this tool.")
+}
+
+type Handling = left_alone | tap | pause | drag | two_fingers | wheel | zoom_button
+
+test "a jar that's left alone starts over, and one that has been handled in any way is kept" {
+  set_time_limit(20m)
+  tab = open_jar()
+  handling = each(Handling.all)
+  tab.click("Look")
+  match handling {
+    :left_alone => {}
+    :tap => touch(tab, vec2(0, -50))
+    :pause => {
+      tab.click("Pause")
+      wait(500ms)
+      tab.click("Pause")
+    }
+    :drag => drag(tab, vec2(0, -40), vec2(10, -30))
+    :two_fingers => spread_fingers(tab, vec2(0, -40), 4, 12)
+    :wheel => tab.scroll_by(css("canvas"), 0, -300)
+    :zoom_button => tab.click("Zoom in")
+  }
+
+  tab.click("Fast")
+  wait(30s)
+  expect tab.is_visible("14 of 28 grains")
+  has_started_over = becomes_true(60s, () => not tab.is_visible("14 of 28 grains"))
+  expect has_started_over == (handling == :left_alone)
+}
