@@ -4,7 +4,7 @@ import test_tabs { css, wait }
 import ../jar { Jar }
 import ../shapes
 import ../world { World }
-import ./page { color_at, hue, hue_of, open_empty_jar, open_jar, redraw, touch, twin }
+import ./page { color_at, hue, hue_of, open_empty_jar, open_jar, redraw, result_rows, touch, twin }
 
 with test_tabs
 
@@ -60,4 +60,30 @@ test "grains that are dropped on one spot during a pause are seen to drift apart
   tab.click("Fast")
   wait(75s)
   expect tab.texts(css("#jar dd")) == ["0", "0", while_sinking[0]]
+}
+
+test "grains hold the size that's chosen wherever they'll land, and each gets a row at once" {
+  set_time_limit(20m)
+  tab = open_empty_jar()
+  expect tab.is_checked("Any")
+  tab.click("Pause")
+  tab.click("Small")
+  for _ in 0..3 { touch(tab, vec2(0, -50)) }
+  wait(500ms)
+  expect tab.texts(css("#jar dd")) == ["120", "0", "0"]
+  expect result_rows(tab) == [1, 2, 3].map(nth => "{nth},Copper,Small,40,Normal,0,0.0,Sinking,")
+
+  for size in ["Medium", "Large"] {
+    tab.click(size)
+    touch(tab, vec2(0, -50))
+  }
+
+  wait(500ms)
+  expect tab.texts(css("#jar dd")) == ["290", "0", "0"]
+
+  // The jar's own grain gets no row.
+  tab.click("Pause")
+  tab.click("Add grains for me")
+  wait(12s)
+  expect tab.is_visible("6 of 28 grains") and result_rows(tab).size == 5
 }

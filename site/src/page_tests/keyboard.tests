@@ -64,3 +64,13 @@ test "a key that's held down only acts once" {
     expect tab.texts(css("[aria-pressed=true]")) == ["Copper", label]
   }
 }
+
+test "the arrow keys choose a size, and the other keys still work from there" {
+  tab = open_tab("/")
+  tab.focus("Calcium")
+  tab.press("tab")
+  tab.press("right")
+  expect tab.is_checked("Small")
+  tab.press("2")
+  expect tab.texts(css("[aria-pressed=true]")) == ["Nickel"] and tab.is_checked("Small")
+}

@@ -206,6 +206,9 @@ pub fn bottom_of(tab: BrowserTab, selector: Str) -> F64 {
   box.y + box.height
 }
 
+// The first line of the download.
+pub const headings = "Tower,Salt,Size,Measures,Solution,Height (mm),Time (s),State,Notes"
+
 // The rows of one of the tables in Results, each with commas between its cells.
 pub fn lines_in(tab: BrowserTab, table: Str) -> List<Text> {
   width = tab.count(css("{table} thead th"))
@@ -221,6 +224,9 @@ pub fn result_rows(tab: BrowserTab) -> List<Text> {
   tab.click("Close")
   lines
 }
+
+// The jar's solution and its age.
+pub fn clock(tab: BrowserTab) -> List<Text> { tab.texts(css(".clock span")) }
 
 pub fn notices(tab: BrowserTab) -> List<Text> {
   tab.texts(css(".toast")).map(text => text.replace(" ×", ""))
@@ -257,4 +263,11 @@ pub fn hue_of(mineral: Mineral) -> Str {
     :cobalt => "violet"
     :calcium => "white"
   }
+}
+
+// Some salt's three figures once a stir has dissolved ten measures of it.
+pub fn stirred(before: [Text]) -> List<Text> {
+  [undissolved, in_tubes, in_walls] =
+    before.filter_map(figure => figure.to_int()) else panic("not three figures")
+  ["{undissolved - 10}", "{in_tubes + 10}", "{in_walls}"]
 }

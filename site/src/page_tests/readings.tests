@@ -1,9 +1,14 @@
 // The panel's figures, for the jar and for the tube that's pointed at.
+import shading { Vec2, vec2 }
 import test_tabs { css, wait }
+import ../minerals { Mineral }
 import ../salt { Tally }
+import ../sizes { GrainSize }
+import ../tools
+import ../world { World }
 import ./page {
   bottom_of, brightness, figures, figures_named, front_tower, in_view, open_jar, point_at,
-  reading_at, redraw, steer, stifle_front_tower, tap, touch, touch_with, twin,
+  reading_at, redraw, steer, stifle_front_tower, stirred, tap, touch, touch_with, twin, wait_with,
 }
 
 with test_tabs
@@ -129,4 +134,66 @@ test "a stopped tube's reading needs no scrolling on a laptop, nor its advice an
     expect tab.is_visible(advice) and bottom_of(tab, lowest) <= F64(height)
     expect not tab.overflows_horizontally(css("aside"))
   }
+}
+
+test "pointing anywhere on a tube gives its tower's height, and no number for the jar's own" {
+  set_time_limit(20m)
+  tab = open_jar()
+  tab.click("Pause")
+  for nth in [0, 9] {
+    _ = reading_at(tab, front_tower(twin(0).tubes, nth))
+    expect tab.has_text(css("#tower"), "Its tower")
+      and tab.texts(css("#tower span")) == ["54 mm tall"]
+  }
+}
+
+test "a joined tower's reading names its wall's salt, and its own grain's above that grain's figures" {
+  set_time_limit(20m)
+  tab = open_jar()
+  var world = twin(0)
+  for (mineral, size, x) in [(Mineral.copper, GrainSize.small, F32(2)), (:nickel, :large, 7)] {
+    tab.click(mineral.label)
+    tab.click(size.label)
+    touch(tab, vec2(x, -50))
+    expect world.drop(mineral, x, size)
+  }
+
+  wait_with(edit world, 8)
+  (some(copper), some(nickel)) = (world.tower_of(0), world.tower_of(1)) else panic("still sinking")
+  tab.click("Stir")
+  for _ in 0..4 {
+    touch_with(edit world, tab, :stirrer, skin_of(world, copper))
+  }
+
+  wait_with(edit world, 6)
+  tab.click("Pause")
+
+  var nickel_walls = 0
+  for segment, tower in world.tubes.garden.towers {
+    at = world.tubes.shapes[segment].at
+    if (tower != copper and tower != nickel) or tools.target(world.tubes, at) != segment {
+      continue
+    }
+
+    salt = reading_at(tab, at)[3..].filter_map(figure => figure.to_int())
+    titles = tab.texts(css("#probe h3"))
+    expect tab.has_text(css("#probe h2"), "{world.tubes.mineral_at(segment).label} tube")
+    if tower == copper {
+      expect salt[0] == 0 and salt.sum() == 40
+      expect titles[0].starts_with("Tower 1") and titles[1] == "Its copper grain's salt"
+      if world.tubes.mineral_at(segment) == :nickel { nickel_walls += 1 }
+    } else {
+      expect salt[0] >= 10 and salt.sum() == 100
+      expect titles[0].starts_with("Tower 2") and titles[1] == "Its nickel grain's salt"
+    }
+  }
+
+  expect nickel_walls > 0
+  before = reading_at(tab, skin_of(world, nickel))
+  touch(tab, skin_of(world, nickel))
+  expect reading_at(tab, skin_of(world, nickel))[3..] == stirred(before[3..])
+}
+
+fn skin_of(world: World, tower: Size) -> Vec2 {
+  world.tubes.shapes[world.tubes.garden.salt.grains[tower].home].at
 }

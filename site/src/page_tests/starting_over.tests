@@ -1,7 +1,7 @@
 // New jars, whether a person asks for one or a jar starts over by itself.
 import shading { vec2 }
-import test_tabs { becomes_true, css, wait }
-import ./page { drag, open_empty_jar, open_jar, spread_fingers, touch }
+import test_tabs { becomes_true, css, open_tab, wait }
+import ./page { clock, drag, open_empty_jar, open_jar, pour_away, spread_fingers, touch }
 
 with test_tabs
 
@@ -49,4 +49,33 @@ test "a jar that's left alone starts over, and one that has been handled in any 
   expect tab.is_visible("14 of 28 grains")
   has_started_over = becomes_true(60s, () => not tab.is_visible("14 of 28 grains"))
   expect has_started_over == (handling == :left_alone)
+}
+
+test "a new jar's solution starts from the present choice, which cancelling leaves alone" {
+  tab = open_tab("/")
+  tab.click("New jar")
+  expect tab.is_checked("Normal")
+  tab.click("Strong")
+  tab.click("Cancel")
+
+  tab.click("New jar")
+  expect tab.is_checked("Normal") and tab.is_focused("Normal")
+  tab.press("left")
+  tab.press("enter")
+  expect not tab.is_visible("Pour this garden away?")
+
+  tab.click("New jar")
+  expect tab.is_checked("Weak") and tab.is_focused("Weak")
+}
+
+test "a jar that starts over by itself keeps its solution" {
+  set_time_limit(20m)
+  tab = open_jar(width: 390, height: 800)
+  pour_away(tab, "Weak")
+  tab.click("Add grains for me")
+  tab.click("Fast")
+  wait(30s)
+  expect clock(tab) == ["Weak", "2:00"]
+  expect becomes_true(60s, () => clock(tab)[1].starts_with("0:"))
+  expect clock(tab)[0] == "Weak"
 }
