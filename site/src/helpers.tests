@@ -1,6 +1,7 @@
 // Helpers for the tests of the rules. Those for the page are in page_tests/page.tests.
 import ./jar { Jar }
 import ./minerals { Mineral }
+import ./readings { Probe, Readings }
 import ./results { Results, Row }
 import ./sizes { GrainSize }
 import ./solutions { Solution }
@@ -51,7 +52,7 @@ pub fn twenty_towers(
     var world = World(Jar.fitting(1), seed, solution)
     expect world.drop(mineral, 0, size)
     world.step(5)
-    while is_stirred and world.tubes.garden.salt.grains[0].undissolved > 0 {
+    while is_stirred and undissolved(world)[0] > 0 {
       expect stir(edit world, 0) is none
     }
 
@@ -65,6 +66,20 @@ pub fn stir(edit world: World, segment: Size) -> Text? {
   at = world.tubes.shapes[segment].at
   expect tools.target(world.tubes, at) == segment
   Tool.stirrer.apply(edit world, at)
+}
+
+// ## What's there
+
+pub fn reading(world: World, segment: Size) -> Probe {
+  Readings.of(world, segment).probe else panic("no reading")
+}
+
+pub fn undissolved(world: World) -> List<Int> {
+  world.tubes.garden.salt.grains.map(grain => Int(grain.undissolved))
+}
+
+pub fn tip_of(world: World, tower: Size) -> Size {
+  world.tubes.garden.towers.find_last_where(other => other == tower) else panic("no such tower")
 }
 
 // The rows that Results would have for this jar alone.

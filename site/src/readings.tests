@@ -1,5 +1,5 @@
 import shading { direction }
-import ./helpers { Meddling, stifle, stifled_grain }
+import ./helpers { Meddling, reading, stifle, stifled_grain, stir, tip_of, undissolved }
 import ./jar { Jar }
 import ./tubes
 
@@ -144,6 +144,39 @@ test "where tubes have joined, a probe names its wall's salt, and reads its own 
       expect found.salt == Tally { undissolved: 0, in_tubes: 0, in_walls: total }
     }
   }
+}
+
+// A Small copper tower that has been stirred to its end, and has since built its tip of the salt of
+// a Large nickel grain, which has some left. They're towers 0 and 1.
+fn copper_tipped_with_nickel() -> World {
+  for seed in 0..20 {
+    var world = World(Jar.fitting(1), seed)
+    expect world.drop(:copper, 0, :small)
+    world.step(1)
+    expect world.drop(:nickel, 5, :large)
+    world.step(8)
+    while undissolved(world)[0] > 0 { expect stir(edit world, 0) is none }
+    for _ in 0..20 {
+      world.step(0.5)
+      if reading(world, tip_of(world, 0)).mineral == :nickel and undissolved(world)[1] >= 10 {
+        return world
+      }
+    }
+  }
+
+  panic("no copper tower went on in nickel")
+}
+
+test "a wall that's built of a neighbor's salt reads the grain that its own tower is stirred from" {
+  var world = copper_tipped_with_nickel()
+  found = reading(world, tip_of(world, 0))
+  expect found.number == 1 and found.salt.undissolved == 0
+  expect found.salt.in_tubes + found.salt.in_walls == 40
+
+  before = reading(world, tip_of(world, 1)).salt
+  expect before.undissolved + before.in_tubes + before.in_walls == 100
+  expect stir(edit world, tip_of(world, 1)) is none
+  expect reading(world, tip_of(world, 1)).salt.undissolved == before.undissolved - 10
 }
 
 test "a grain's salt counts as undissolved from the moment that it's dropped" {

@@ -1,7 +1,7 @@
 // What a stir does to a jar.
 import ./columns { Column }
 import ./garden { Garden }
-import ./helpers { rows_of, stifle, stir, total_time, twenty_towers }
+import ./helpers { reading, rows_of, stifle, stir, tip_of, total_time, twenty_towers, undissolved }
 import ./jar { Jar }
 import ./means
 import ./minerals { Mineral }
@@ -20,19 +20,7 @@ fn expect_refused(edit world: World, segment: Size, notice: Str) {
   expect world.tubes.garden == before
 }
 
-fn reading(world: World, segment: Size) -> Probe {
-  Readings.of(world, segment).probe else panic("no reading")
-}
-
-fn undissolved(world: World) -> List<Int> {
-  world.tubes.garden.salt.grains.map(grain => Int(grain.undissolved))
-}
-
 fn notes(world: World) -> List<Text> { rows_of(world).map(row => Column.notes.text_of(row)) }
-
-fn tip_of(world: World, tower: Size) -> Size {
-  world.tubes.garden.towers.find_last_where(other => other == tower) else panic("no such tower")
-}
 
 // A lone Medium copper tower, at a moment when its grain reads just so.
 fn tower_reading(tally: Tally) -> World {
@@ -211,37 +199,4 @@ test "on average, towers that are stirred take less time" {
   mineral = each(Mineral.all)
   expect total_time(twenty_towers(mineral, :medium, is_stirred: true))
     < total_time(twenty_towers(mineral, :medium))
-}
-
-// A Small copper tower that has been stirred to its end, and has since built its tip of the salt of
-// a Large nickel grain, which has some left. They're towers 0 and 1.
-fn copper_tipped_with_nickel() -> World {
-  for seed in 0..20 {
-    var world = World(Jar.fitting(1), seed)
-    expect world.drop(:copper, 0, :small)
-    world.step(1)
-    expect world.drop(:nickel, 5, :large)
-    world.step(8)
-    while undissolved(world)[0] > 0 { expect stir(edit world, 0) is none }
-    for _ in 0..20 {
-      world.step(0.5)
-      if reading(world, tip_of(world, 0)).mineral == :nickel and undissolved(world)[1] >= 10 {
-        return world
-      }
-    }
-  }
-
-  panic("no copper tower went on in nickel")
-}
-
-test "a wall that's built of a neighbor's salt reads the grain that its own tower is stirred from" {
-  var world = copper_tipped_with_nickel()
-  found = reading(world, tip_of(world, 0))
-  expect found.number == 1 and found.salt.undissolved == 0
-  expect found.salt.in_tubes + found.salt.in_walls == 40
-
-  before = reading(world, tip_of(world, 1)).salt
-  expect before.undissolved + before.in_tubes + before.in_walls == 100
-  expect stir(edit world, tip_of(world, 1)) is none
-  expect reading(world, tip_of(world, 1)).salt.undissolved == before.undissolved - 10
 }
