@@ -24,6 +24,17 @@ test "the clock starts with each jar, stands still in a pause, and gains 40 seco
   expect clock(tab) == ["Strong", "1:05"]
 }
 
+test "the clock's minutes go on past 59" {
+  set_time_limit(20m)
+  tab = open_jar()
+  tab.click("Pause")
+  pour_away(tab)
+  tab.click("Fast")
+  tab.click("Pause")
+  wait(915s)
+  expect clock(tab) == ["Normal", "61:00"]
+}
+
 // The ruler's numbers, each with how far down the window its middle is, to the nearest pixel.
 fn ruler(tab: BrowserTab) -> List<(Text, F64)> {
   (numbers, boxes) = (tab.texts(css(".ruler span")), tab.bounding_boxes(css(".ruler span")))

@@ -93,6 +93,19 @@ test "a click a second after Cancel drops a grain, and a double click on the jar
   expect result_rows(tab).size == 3
 }
 
+test "a second click is ignored 40 pixels from the first, and drops a grain at 60" {
+  set_time_limit(20m)
+  tab = open_empty_jar()
+  for (slip, grains) in [(40.0, "0 of 28 grains"), (60.0, "1 of 28 grains")] {
+    (x, y) = button_in(tab, "New jar", "Cancel")
+    Device.mouse.click(tab, (x, y))
+    wait(125ms)
+    Device.mouse.click(tab, (x + slip, y))
+    wait(1s)
+    expect tab.texts(css("#jar small")) == [grains]
+  }
+}
+
 // Everything on the page that goes away when it's clicked.
 type Closer =
   | pour

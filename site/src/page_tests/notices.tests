@@ -1,4 +1,4 @@
-// Where notices show.
+// Which notice shows, and where.
 import random
 import shading { Vec2, vec2 }
 import test_tabs { BoundingBox, BrowserTab, css, wait }
@@ -9,6 +9,42 @@ import ./page {
 }
 
 with test_tabs
+
+test "dismissing a notice shows the one before, until that runs out" {
+  set_time_limit(20m)
+  tab = open_empty_jar()
+  touch(tab, vec2(0, -50))
+  wait(10s)
+  tab.click("Pause")
+  tab.click("Pinch")
+  touch(tab, vec2(-30, -50))
+  wait(250ms)
+  touch(tab, shapes.resting_place(0, 0))
+  wait(250ms)
+  expect notices(tab) == ["That's a grain's skin. Pinch the tube that grows from it."]
+
+  tab.click("Dismiss")
+  tab.hover(css("h1"))
+  wait(500ms)
+  expect notices(tab) == ["Touch a tube to use this tool."]
+  wait(6s)
+  expect notices(tab).is_empty()
+}
+
+test "a click on a notice's words leaves it there, and doesn't reach the jar" {
+  set_time_limit(20m)
+  tab = open_empty_jar()
+  tab.click("Prick")
+  touch(tab, vec2(0, -50))
+  wait(500ms)
+  tab.click("Copper")
+  words = css(".toast span", text: "Touch a tube to use this tool.")
+  expect tab.bounding_box(words).overlaps(tab.bounding_box(css("canvas")))
+  tab.click(words)
+  wait(500ms)
+  expect notices(tab) == ["Touch a tube to use this tool."]
+  expect tab.texts(css("#jar small")) == ["0 of 28 grains"]
+}
 
 // The band of the picture that a skin in any row can lie in.
 fn skins(tab: BrowserTab) -> BoundingBox {

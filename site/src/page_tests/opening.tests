@@ -2,7 +2,7 @@
 import test_tabs { css, open_tab, wait }
 import ../props
 import ../readings { Readings }
-import ./page { color_at, figures, hue, open_jar, redraw, twin }
+import ./page { clock, color_at, figures, hue, open_jar, redraw, twin }
 
 with test_tabs
 
@@ -16,13 +16,13 @@ test "an address opens on the same garden in a window of any size or shape" {
   expect tab.texts(css("#jar dd")) == figures(Readings.of(twin(0), none).salt)
 }
 
-test "with no jar in the address, the jar is made to fit the window" {
+test "with no jar's number in the address, the jar is made to fit the window" {
   set_time_limit(20m)
   tab = open_jar(width: 1400, height: 500)
-  tab.visit("/")
+  tab.visit(each("/", "/?jar=abc"))
   tab.set_gpu_drawing(false)
   wait(500ms)
-  expect tab.is_visible("8 of 40 grains")
+  expect tab.is_visible("8 of 40 grains") and clock(tab) == ["Normal", "0:22"]
 }
 
 test "a browser with no GPU is told so" {

@@ -36,6 +36,13 @@ pub fn pour_away(tab: BrowserTab, solution: Str? = none) {
   tab.click("Pour it away")
 }
 
+// Lets this much of the jar's time pass with Fast on, which takes a quarter of the frames.
+pub fn hurry(tab: BrowserTab, time: Duration) {
+  tab.click("Fast")
+  wait(time / 4)
+  tab.click("Fast")
+}
+
 // Drawing is slow in a test, so it's only on for the frames that are looked at.
 pub fn redraw(tab: BrowserTab) {
   tab.set_gpu_drawing(true)

@@ -1,9 +1,11 @@
 // What Prick and Pinch show and say.
 import shading { vec2 }
 import test_tabs { css, wait }
+import ../shapes
 import ./page {
-  blueness, brightness, color_at, front_segment, front_tower, hue, notices, open_jar, redraw,
-  stifle_front_tower, touch, touch_with, twin, wait_with,
+  blueness, brightness, color_at, figures_named, front_segment, front_tower, hue, hurry, notices,
+  open_empty_jar, open_jar, point_at, reading_at, redraw, result_rows, stifle_front_tower, touch,
+  touch_with, twin, wait_with,
 }
 
 with test_tabs
@@ -51,6 +53,33 @@ test "a prick on a stopped skin grows a branch, or else says once that there's n
   expect tab.count(css(".toast")) == 1
   wait(6s)
   expect notices(tab).is_empty()
+}
+
+test "a hole in a spent tube stays open, and grows a branch once a join brings it salt" {
+  set_time_limit(20m)
+  tab = open_empty_jar()
+  skin = shapes.resting_place(0, 0)
+  (hole, branch) = (skin - vec2(2, 0), skin - vec2(4, 0))
+  tab.click("Small")
+  touch(tab, vec2(0, -50))
+  hurry(tab, 2m)
+  tab.click("Prick")
+  touch(tab, hole)
+  wait(250ms)
+  expect notices(tab) == ["That tube has no salt left to leak."]
+
+  hurry(tab, 30s)
+  _ = reading_at(tab, hole)
+  expect figures_named(tab, "Wall strength") == ["0"] and figures_named(tab, "In walls") == ["40"]
+  _ = reading_at(tab, branch)
+  expect tab.has_text(css("#probe h2"), "Copper tube")
+
+  tab.click("Nickel")
+  touch(tab, vec2(4.5, -50))
+  point_at(tab, branch)
+  wait(5s)
+  expect tab.has_text(css("#probe h2"), "Nickel tube") and tab.has_text(css("#tower"), "Tower 1")
+  expect result_rows(tab)[0].ends_with(",Pricked Joined")
 }
 
 test "a pinch leaves a clip, and the tube above it turns chalky" {

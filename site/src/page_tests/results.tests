@@ -3,7 +3,8 @@ import shading { vec2 }
 import test_tabs { css, open_tab, wait }
 import ../shapes
 import ./page {
-  clock, headings, lines_in, open_empty_jar, open_jar, pour_away, reading_at, result_rows, touch,
+  clock, headings, hurry, lines_in, open_empty_jar, open_jar, pour_away, reading_at, result_rows,
+  touch,
 }
 
 with test_tabs
@@ -75,6 +76,51 @@ test "the results stay current, outlast their jar, and are downloaded as they're
   tab.click("Prick")
   touch(tab, shapes.resting_place(0, 0))
   expect result_rows(tab)[2].ends_with(",Growing,Pricked")
+}
+
+test "a late join takes a finished tower out of the means, for good" {
+  set_time_limit(20m)
+  tab = open_empty_jar()
+  tab.click("Small")
+  touch(tab, vec2(0, -50))
+  hurry(tab, 1m)
+  tab.click("Results")
+  expect lines_in(tab, "#rows")[0].ends_with(",Finished,")
+  expect tab.texts(css("#means tbody td:last-child")) == ["1"]
+  tab.click("Close")
+
+  tab.click("Nickel")
+  touch(tab, vec2(4.5, -50))
+  tab.click("Results")
+  wait(5s)
+  expect lines_in(tab, "#rows").map(row => row.ends_with(",Growing,Joined")) == [true, true]
+  expect lines_in(tab, "#means").is_empty()
+  tab.click("Close")
+
+  hurry(tab, 2m)
+  tab.click("Results")
+  expect lines_in(tab, "#rows").map(row => row.ends_with(",Finished,Joined")) == [true, true]
+  expect lines_in(tab, "#means").is_empty()
+}
+
+test "the rows can be sorted either way, and the download stays in order of number" {
+  set_time_limit(20m)
+  tab = open_empty_jar()
+  tab.click("Pause")
+  for size in ["Medium", "Large", "Small"] {
+    tab.click(size)
+    touch(tab, vec2(0, -50))
+  }
+
+  wait(250ms)
+  tab.click("Results")
+  tab.click(css("#rows button", text: "Measures"))
+  expect tab.texts(css("#rows tbody tr > :first-child")) == ["3", "1", "2"]
+  tab.click(css("#rows button", text: "Measures"))
+  expect tab.texts(css("#rows tbody tr > :first-child")) == ["2", "1", "3"]
+  tab.click("Download")
+  expect tab.downloads()[0].text().lines().map(line => "{line.cut(',').0}")
+    == ["Tower", "1", "2", "3"]
 }
 
 test "200 rows can be made, paged, sorted and downloaded by the keyboard, and fit a phone" {

@@ -1,7 +1,10 @@
 // New jars, whether a person asks for one or a jar starts over by itself.
 import shading { vec2 }
 import test_tabs { becomes_true, css, open_tab, wait }
-import ./page { clock, drag, open_empty_jar, open_jar, pour_away, spread_fingers, touch }
+import ./page {
+  clock, drag, front_tower, open_empty_jar, open_jar, point_at, pour_away, spread_fingers, touch,
+  twin,
+}
 
 with test_tabs
 
@@ -66,6 +69,23 @@ test "a new jar's solution starts from the present choice, which cancelling leav
 
   tab.click("New jar")
   expect tab.is_checked("Weak") and tab.is_focused("Weak")
+}
+
+test "pointing alone doesn't keep a garden" {
+  set_time_limit(20m)
+  tab = open_jar()
+  tubes = twin(0).tubes
+  tab.click("Fast")
+  for second in 0..120 {
+    point_at(tab, front_tower(tubes, second % 10))
+    wait(1s)
+
+    // The first garden's clock passes a minute within ten seconds.
+    if second > 10 and clock(tab)[1].starts_with("0:") { return }
+    expect second > 10 or tab.has_text(css("#probe h2"), "Copper tube")
+  }
+
+  panic("the jar never started over")
 }
 
 test "a jar that starts over by itself keeps its solution" {
