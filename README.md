@@ -65,7 +65,7 @@ This always holds:
 - A dead tip may keep two living tubes apart. A tube that joins a pinched-off part can never join that part's stump, or the part would get its grain's salt again. The ban spreads to all that either has joined or been pinched from.
 - An older, thinner wall may burst before a younger one, since thickness is partly chance. That's what makes branches.
 - A split with no room to grow into, no salt to harden or too narrow a tube just scars over. If its section has a grain but nothing dissolved, it draws straight on the grain. A tube with no dissolved salt goes slack.
-- **A garden can stop with salt left.** Pressure never passes 2,400, and each scar makes its wall stronger. So a section stops if every wall is hemmed in, or nearly so, by other tubes, the glass, the sand or the surface, or is too narrow to leak. That goes for a grain that lands just under another tube, too. A tube is too narrow once it has tapered to about a quarter of a skin's width. A prick starts a stopped section again, if there's room around the hole. The branch grows on the needle's side, unless that's blocked.
+- **A garden can stop with salt left.** Pressure never passes 2,400, and each scar makes its wall stronger. So a section stops if every wall is hemmed in, or nearly so, by other tubes, the glass, the sand or the surface, or is too narrow to leak. That goes for a grain that lands just under another tube, too. A tube is too narrow once it has tapered to about a quarter of a skin's width. A prick starts a stopped section again, if there's room around the hole. The branch grows on the side that was touched, unless that's blocked.
 - A section is **stopped** when it has dissolved salt, its pressure is 2,400, and every wall in it holds that much. Every segment of it then reads "Stopped", in place of "Drawing in water" or as well as "Pinched off" or "2 grains joined", with a sentence on why and what to try. That goes as soon as it's no longer stopped, even during a pause.
 - When a pricked wall has salt to build with, but scars over for lack of room, a notice says so once, as it happens. A prick on a tube with no salt only says that there's none. If that tube has gone slack, the hole stays open, and is like any other once a join brings it salt.
 - "Dissolved here" is all the measures dissolved in the section that's pointed at, from whichever grains. The reading's "In tubes" is one grain's, on both sides of any clip. Explain's exercise uses the first, since specks can overlap.
@@ -128,7 +128,7 @@ Besides what's named above:
 - That a grain lands under the touch if the sand there is clear, as far forward as it can, and otherwise drifts to its spot without a jump. Two that are dropped side by side usually join.
 - That a larger grain grows taller on average, and a weaker solution is quicker. At every size and in every solution, grains from one spot all grow, neighbors usually join and pricks start branches.
 - That a jar doesn't start over while a slow tube is still growing, and that the figures in Explain's experiment come from a real run.
-- The rest of the geometry: tubes stay in the water and branch on the needle's side, a prick starts a tube that was too narrow, a touch lands on the tube in front, and no speck is drawn passing a clip.
+- The rest of the geometry: tubes stay in the water and branch on the side that was touched, a prick starts a tube that was too narrow, a touch lands on the tube in front, and no speck is drawn passing a clip.
 - That touches which wait for the GPU do just what they'd have done at once, whatever is chosen, zoomed or resized after them.
 - That the second half of a double click or tap does nothing to the jar, or to a control in the same spot, after each way of closing a dialog or a notice.
 - That notices keep clear of the skins and the controls, in windows of many shapes.

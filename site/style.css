@@ -84,7 +84,7 @@ aside h2, aside h3 { display: flex; justify-content: space-between; align-items:
 aside h3 { font-size: 0.95rem; }
 #tower span { font: 0.8rem var(--font-sans); }
 aside h2 small { font: 0.75rem var(--font-sans); color: var(--muted-foreground); }
-#jar, #probe { padding-top: 0.8rem; border-top: 1px solid var(--border); }
+#jar, #reading { padding-top: 0.8rem; border-top: 1px solid var(--border); }
 
 .figures { display: grid; grid-template-columns: 6rem 1fr; gap: 0.1rem 0; margin: 0; font-size: 0.8rem; }
 .figures dt { color: var(--muted-foreground); }
@@ -132,7 +132,7 @@ aside h2 small { font: 0.75rem var(--font-sans); color: var(--muted-foreground);
   aside { gap: 0.5rem; padding-block: 0.5rem; }
   aside .stack { --gap: 0.3rem; }
   .salts button { padding-block: 0.35rem 0.25rem; }
-  #jar, #probe { padding-top: 0.4rem; }
+  #jar, #reading { padding-top: 0.4rem; }
   aside .hint { font-size: 0.8rem; line-height: 1.3; }
   .figures { row-gap: 0; line-height: 1.4; }
   aside > footer { row-gap: 0.15rem; }

@@ -23,7 +23,7 @@ def open_jar(tab):
 def reading(tab):
     """The name of the tube that's being read."""
     tab.settle()
-    return tab.evaluate("document.querySelector('#probe h2')?.firstChild.textContent")
+    return tab.evaluate("document.querySelector('#reading h2')?.firstChild.textContent")
 
 
 def check(tab):

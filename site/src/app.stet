@@ -89,7 +89,7 @@ fn pass_time(edit world: World, seconds: F32) {
 }
 
 fn show(world: World, canvas: HTMLCanvasElement, lamp: F32) {
-  probed = if controls.pointer is some(place) {
+  pointed_at = if controls.pointer is some(place) {
     tools.target(world.tubes, viewpoint.point_at(place))
   } else {
     none
@@ -100,9 +100,9 @@ fn show(world: World, canvas: HTMLCanvasElement, lamp: F32) {
   latest.follow(world)
   if latest != @recorded { @recorded = latest }
 
-  @shown = Readings.of(world, probed, @recorded.settled)
+  @shown = Readings.of(world, pointed_at, @recorded.settled)
   @marks = ruler.marks(world.tubes.jar, viewpoint.camera)
-  picture.draw(canvas, world, viewpoint.camera, probed, lamp)
+  picture.draw(canvas, world, viewpoint.camera, pointed_at, lamp)
 }
 
 fn answer(request: Request, edit world: World, aspect: F32) {

@@ -41,10 +41,10 @@ pub fn commands() -> List<Command<Action>> {
     keys: "{Int(choice) + 1}",
   })
 
-  all.push(Command { id: :choose(:needle), label: "Prick", keys: "n" })
-  all.push(Command { id: :choose(:tweezers), label: "Pinch", keys: "p" })
-  all.push(Command { id: :choose(:probe), label: "Look", keys: "l" })
-  all.push(Command { id: :choose(:stirrer), label: "Stir", keys: "s" })
+  all.push(Command { id: :choose(:prick), label: "Prick", keys: "n" })
+  all.push(Command { id: :choose(:pinch), label: "Pinch", keys: "p" })
+  all.push(Command { id: :choose(:look), label: "Look", keys: "l" })
+  all.push(Command { id: :choose(:stir), label: "Stir", keys: "s" })
   all.push(Command { id: :pause, label: "Pause", keys: "k" })
   all.push(Command { id: :hurry, label: "Fast", keys: "f" })
   all

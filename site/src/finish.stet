@@ -29,7 +29,7 @@ pub fn color_at(stage: Stage, scene: Texture, glow: Texture, at: Vec2) -> Rgb {
   light.map(amount => 1 - exp(amount * -1.5))
 }
 
-// The glow spares whatever is black, or it would fill in a needle's hole.
+// The glow spares whatever is black, or it would fill in a pricked hole.
 fn halo(sharp: Rgb, soft: Rgb) -> Rgb {
   soft * min((soft.r + soft.g + soft.b) * 0.7, 0.3) * min((sharp.r + sharp.g + sharp.b) * 60, 1)
 }

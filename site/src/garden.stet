@@ -43,7 +43,7 @@ pub type Garden {
   }
   // Apart from a grain's skin, every segment comes from a burst.
   claim every method except [add_grain, burst] { @walls.size == old @walls.size }
-  // Walls all age by one clock, and nothing else changes one but a burst or a needle.
+  // Walls all age by one clock, and nothing else changes one but a burst or a prick.
   claim every wall in @walls { wall.formed_at <= @now }
   claim every method except [tick] { @now == old @now }
   claim every method except [burst, prick] { @walls[..old @walls.size] == old @walls }

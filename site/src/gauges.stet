@@ -1,5 +1,5 @@
 // Shows the readings.
-import ./readings { Probe, Readings, percent_of }
+import ./readings { Readings, TubeReading, percent_of }
 import ./salt { Tally }
 
 pub view Gauges(shown: Readings) {
@@ -7,9 +7,9 @@ pub view Gauges(shown: Readings) {
     <h2>"Salt in the jar" <small>"{shown.grains} of {shown.capacity} grains"</small></h2>
     <Ledger tally={shown.salt}/>
   </section>
-  <section class="stack" id="probe">
-    if shown.probe is some(probe) {
-      <Probed probe={probe}/>
+  <section class="stack" id="reading">
+    if shown.tube is some(tube) {
+      <TubeGauges tube={tube}/>
     } else {
       <p class="muted">"Point at a tube to compare its pressure with the strength of its wall."</p>
     }
@@ -25,27 +25,27 @@ pub view JarClock(shown: Readings) {
   </p>
 }
 
-view Probed(probe: Probe) {
-  bars = readings.wall_bars(probe.pressure, probe.strength)
+view TubeGauges(tube: TubeReading) {
+  bars = readings.wall_bars(tube.pressure, tube.strength)
 
-  <h2>"{probe.mineral.label} tube" <small>{probe.status}</small></h2>
+  <h2>"{tube.mineral.label} tube" <small>{tube.status}</small></h2>
   <dl class="figures">
-    <Gauge label="Pressure" amount={probe.pressure} percent={bars.pressure} tone="pressure"/>
-    <Gauge label="Wall strength" amount={probe.strength} percent={bars.strength} tone="strength"/>
+    <Gauge label="Pressure" amount={tube.pressure} percent={bars.pressure} tone="pressure"/>
+    <Gauge label="Wall strength" amount={tube.strength} percent={bars.strength} tone="strength"/>
     <dt>"Dissolved here"</dt>
-    <dd class="plain">{probe.dissolved.with_commas()}</dd>
+    <dd class="plain">{tube.dissolved.with_commas()}</dd>
   </dl>
-  if probe.is_stopped {
+  if tube.is_stopped {
     <p class="advice">
       "Its walls are hemmed in or too narrow, but a prick beside open water may start it."
     </p>
   }
   <h3 id="tower">
-    if probe.number is some(number) { "Tower {number}" } else { "Its tower" }
-    <span>"{probe.height} mm tall"</span>
+    if tube.number is some(number) { "Tower {number}" } else { "Its tower" }
+    <span>"{tube.height} mm tall"</span>
   </h3>
-  <h3>"Its {probe.grain.name} grain's salt"</h3>
-  <Ledger tally={probe.salt}/>
+  <h3>"Its {tube.grain.name} grain's salt"</h3>
+  <Ledger tally={tube.salt}/>
 }
 
 view Ledger(tally: Tally) {

@@ -1,7 +1,7 @@
 // Helpers for the tests of the rules. Those for the page are in page_tests/page.tests.
 import ./jar { Jar }
 import ./minerals { Mineral }
-import ./readings { Probe, Readings }
+import ./readings { Readings, TubeReading }
 import ./results { Results, Row }
 import ./sizes { GrainSize }
 import ./solutions { Solution }
@@ -63,13 +63,13 @@ pub fn twenty_towers(
 pub fn stir(edit world: World, segment: Size) -> Text? {
   at = world.tubes.shapes[segment].at
   expect tools.target(world.tubes, at) == segment
-  Tool.stirrer.apply(edit world, at)
+  Tool.stir.apply(edit world, at)
 }
 
 // ## What's there
 
-pub fn reading(world: World, segment: Size) -> Probe {
-  Readings.of(world, segment).probe else panic("no reading")
+pub fn reading(world: World, segment: Size) -> TubeReading {
+  Readings.of(world, segment).tube else panic("no reading")
 }
 
 pub fn undissolved(world: World) -> List<Int> {

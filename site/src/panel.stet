@@ -30,10 +30,10 @@ pub view Tools() {
       }
     </div>
     <div class="instruments" role="group" aria-label="Instruments">
-      <ToolButton tool={:needle}><Icon name={icons.syringe}/>"Prick"</ToolButton>
-      <ToolButton tool={:tweezers}><Icon name={icons.fold_horizontal}/>"Pinch"</ToolButton>
-      <ToolButton tool={:probe}><Icon name={icons.gauge}/>"Look"</ToolButton>
-      <ToolButton tool={:stirrer}><Icon name={icons.tornado}/>"Stir"</ToolButton>
+      <ToolButton tool={:prick}><Icon name={icons.syringe}/>"Prick"</ToolButton>
+      <ToolButton tool={:pinch}><Icon name={icons.fold_horizontal}/>"Pinch"</ToolButton>
+      <ToolButton tool={:look}><Icon name={icons.gauge}/>"Look"</ToolButton>
+      <ToolButton tool={:stir}><Icon name={icons.tornado}/>"Stir"</ToolButton>
     </div>
     <p class="muted hint">{hint(controls.tool)}</p>
   </section>
@@ -54,10 +54,10 @@ view Choice(group: Literal, label: Str, is_chosen: Bool, on.choose, ...input) {
 
 table hint(tool: Tool) -> Str {
   :grain(_) => "Touch the jar to drop a grain. Drop two side by side, and their tubes may join."
-  :needle   => "Touch the side of a growing tube, and a branch starts from the hole."
-  :tweezers => "Touch a tube to seal off its tip. The grain's salt has to find another way out."
-  :stirrer  => "Touch a tube to dissolve more of its grain. More salt draws in water faster."
-  :probe    => "Touch a tube to read it. Everything that shares its pressure lights up."
+  :prick    => "Touch the side of a growing tube, and a branch starts from the hole."
+  :pinch    => "Touch a tube to seal off its tip. The grain's salt has to find another way out."
+  :stir     => "Touch a tube to dissolve more of its grain. More salt draws in water faster."
+  :look     => "Touch a tube to read it. Everything that shares its pressure lights up."
 }
 
 table formula(mineral: Mineral) -> Str {

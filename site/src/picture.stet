@@ -13,8 +13,14 @@ import ./stage { Stage }
 import ./strokes
 import ./world { World }
 
-// `probed` is the segment that's being pointed at, and `lamp` dims the whole picture.
-pub fn draw(canvas: HTMLCanvasElement, world: World, camera: Camera2d, probed: Size?, lamp: F32) {
+// `pointed_at` is the segment that's being pointed at, and `lamp` dims the whole picture.
+pub fn draw(
+  canvas: HTMLCanvasElement,
+  world: World,
+  camera: Camera2d,
+  pointed_at: Size?,
+  lamp: F32,
+) {
   var frame = Frame.new(canvas)
   stage = Stage {
     jar: world.tubes.jar,
@@ -25,7 +31,7 @@ pub fn draw(canvas: HTMLCanvasElement, world: World, camera: Camera2d, probed: S
 
   var fields = List<List<Texture>>()
   for row in 0..jar.row_count {
-    fields.push(draw_field(edit frame, camera, strokes.in_row(world, row, probed)))
+    fields.push(draw_field(edit frame, camera, strokes.in_row(world, row, pointed_at)))
   }
 
   scene = frame.render_to_texture(frame.width, frame.height, transparent, (edit pass) => {
@@ -37,7 +43,7 @@ pub fn draw(canvas: HTMLCanvasElement, world: World, camera: Camera2d, probed: S
       pass.fill_with_alpha(:alpha, pixel => scenery.sand(stage, pixel.position_2d(), F32(row)))
     }
 
-    draw_sprites(edit pass, stage, props.cursor(world, probed))
+    draw_sprites(edit pass, stage, props.cursor(world, pointed_at))
   })
 
   // A second blur smooths away the pattern that the first one's samples leave.

@@ -23,8 +23,8 @@ pub fn in_row(world: World, row: Row) -> List<Sprite> {
   props
 }
 
-pub fn cursor(world: World, probed: Size?) -> List<Sprite> {
-  shape = world.tubes.shapes[probed else return []]
+pub fn cursor(world: World, pointed_at: Size?) -> List<Sprite> {
+  shape = world.tubes.shapes[pointed_at else return []]
   [Sprite { kind: :ring, at: shape.at, radius: shape.radius + 1.3, opacity: 0.8 }]
 }
 
@@ -93,7 +93,7 @@ fn place_of(mote: Mote, world: World, room: [F32]) -> Vec2 {
   (placed[mote.came_from].at + offset * room[mote.came_from]).mix(to, world.hop_progress())
 }
 
-// A clip stays where a tube was pinched, and a needle's hole stays until something leaks from it.
+// A clip stays where a tube was pinched, and a pricked hole stays until something leaks from it.
 fn wounds(world: World, row: Row) -> List<Sprite> {
   (placed, garden) = (world.tubes.shapes, world.tubes.garden)
   var marks = List<Sprite>()

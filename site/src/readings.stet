@@ -11,7 +11,7 @@ const least_wall_scale = 1500
 // What's known about one segment, whose wall is built of `mineral`. `dissolved` is for its section,
 // whichever grains that salt came from. `grain` and `salt` are for the grain that its tower grew
 // from. `height` is its tower's, and so is `number`, which only those in the results have.
-pub data Probe {
+pub data TubeReading {
   mineral: Mineral,
   status: Text,
   is_stopped: Bool,
@@ -32,11 +32,11 @@ pub data Readings {
   grains: Int,
   capacity: Int,
   salt: Tally,
-  probe: Probe?,
+  tube: TubeReading?,
 }
 
 // `earlier_rows` is how many rows in the results are from other jars.
-pub fn Readings.of(world: World, probed: Size?, earlier_rows: Size = 0) -> Readings {
+pub fn Readings.of(world: World, pointed_at: Size?, earlier_rows: Size = 0) -> Readings {
   // The three figures account for all the salt of all the grains that are counted.
   claim result.grains == world.drops.totals.size
   claim result.salt.undissolved + result.salt.in_tubes + result.salt.in_walls
@@ -45,8 +45,8 @@ pub fn Readings.of(world: World, probed: Size?, earlier_rows: Size = 0) -> Readi
   claim result.salt.in_walls == world.tubes.garden.walls.size
 
   // Every segment reads its own section's salt, and reads as stopped just if that section is.
-  claim if probed is some(segment) {
-    result.probe is some(found)
+  claim if pointed_at is some(segment) {
+    result.tube is some(found)
       and found.dissolved == world.tubes.garden.salt_around(segment)
       and found.is_stopped == world.tubes.garden.is_stopped(segment)
       and found.status.ends_with("Stopped") == found.is_stopped
@@ -54,7 +54,7 @@ pub fn Readings.of(world: World, probed: Size?, earlier_rows: Size = 0) -> Readi
 
   // Every wall of a tower reads the grain that the tower grew from, and accounts for all of it.
   spec grown = world.tubes.garden
-  claim if probed is some(segment) and result.probe is some(found) {
+  claim if pointed_at is some(segment) and result.tube is some(found) {
     found.grain == world.tubes.minerals[grown.towers[segment]]
       and found.salt == grown.salt.tally_of(grown.towers[segment])
       and found.salt.undissolved + found.salt.in_tubes + found.salt.in_walls
@@ -62,7 +62,7 @@ pub fn Readings.of(world: World, probed: Size?, earlier_rows: Size = 0) -> Readi
   }
 
   // A reading never shows salt that a stir there would find gone, nor hides any that it would use.
-  claim if probed is some(segment) and result.probe is some(found) {
+  claim if pointed_at is some(segment) and result.tube is some(found) {
     if grown.reaches_its_grain(segment) {
       grown.due_from_a_stir(segment) == min(found.salt.undissolved, measures_per_stir)
     }
@@ -75,18 +75,18 @@ pub fn Readings.of(world: World, probed: Size?, earlier_rows: Size = 0) -> Readi
     grains: world.drops.count(),
     capacity: world.drops.capacity(),
     salt: Tally { ..landed, undissolved: landed.undissolved + world.drops.sinking_salt() },
-    probe: probed.map(segment => Probe {
-      ..probe(world.tubes, segment),
+    tube: pointed_at.map(segment => TubeReading {
+      ..read_tube(world.tubes, segment),
       number: world.sample_of(world.tubes.garden.towers[segment])
         .map(nth => earlier_rows + nth + 1),
     }),
   }
 }
 
-fn probe(grown: Tubes, segment: Size) -> Probe {
+fn read_tube(grown: Tubes, segment: Size) -> TubeReading {
   garden = grown.garden
   tower = garden.towers[segment]
-  Probe {
+  TubeReading {
     mineral: grown.mineral_at(segment),
     status: status(grown, segment),
     is_stopped: garden.is_stopped(segment),

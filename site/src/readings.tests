@@ -3,11 +3,11 @@ import ./helpers { Meddling, reading, stifle, stifled_grain, stir, tip_of, undis
 import ./jar { Jar }
 import ./tubes
 
-fn probes(grown: Tubes) -> List<Probe> {
-  List.filled_by(grown.shapes.size, segment => probe(grown, segment))
+fn every_reading(grown: Tubes) -> List<TubeReading> {
+  List.filled_by(grown.shapes.size, segment => read_tube(grown, segment))
 }
 
-test "a probe says whether a tube is alone, joined, pinched off or spent" {
+test "a reading says whether a tube is alone, joined, pinched off or spent" {
   var grown = Tubes(Jar { half_width: 30 }, 1)
   grown.plant(:iron, -20, 0, 30)
   grown.plant(:copper, 10, 0, 30)
@@ -16,7 +16,7 @@ test "a probe says whether a tube is alone, joined, pinched off or spent" {
   grown.pinch(3)
   expect [0, 1, 3].map(segment => status(grown, segment))
     == ["Drawing in water", "2 grains joined", "Pinched off"]
-  expect probe(grown, 1).pressure == probe(grown, 2).pressure
+  expect read_tube(grown, 1).pressure == read_tube(grown, 2).pressure
 
   for _ in 0..2000 { grown.tick() }
   expect status(grown, 0) == "No salt inside"
@@ -24,7 +24,7 @@ test "a probe says whether a tube is alone, joined, pinched off or spent" {
 
 test "a skin whose shoots have all been pinched reads as stopped, with salt left" {
   world = stifled_grain(each(Mineral.all), each(0..4))
-  found = probe(world.tubes, 0)
+  found = read_tube(world.tubes, 0)
   expect found.pressure == 2400 and found.salt.undissolved > 0
   expect found.status == "Stopped" and found.is_stopped
 }
@@ -38,24 +38,24 @@ test "a lone grain that builds all of its salt into a tower never reads as stopp
   }
 
   expect grown.shapes.size == 120 and status(grown, 0) == "No salt inside"
-  expect probes(grown).all(found => found.dissolved == 0)
+  expect every_reading(grown).all(found => found.dissolved == 0)
 }
 
 test "a pinched-off part reads its own salt, and may be too narrow to use it all" {
   var grown = Tubes(Jar { half_width: 30 }, 8)
   grown.plant(:iron, 0, 0, 110)
   for _ in 0..580 { grown.tick() }
-  expect probes(grown).all(found => found.dissolved == 12)
+  expect every_reading(grown).all(found => found.dissolved == 12)
 
   grown.pinch(35)
   lengths = grown.garden.plumbing.sections.count(section => section == 35)
-  for segment, found in probes(grown) {
+  for segment, found in every_reading(grown) {
     expect found.dissolved == (if grown.garden.section_of(segment) == 35 { 5 } else { 7 })
     expect found.salt.in_tubes == 12
   }
 
   for _ in 0..1200 { grown.tick() }
-  above = probes(grown).filter(found => found.status == "Pinched off · Stopped")
+  above = every_reading(grown).filter(found => found.status == "Pinched off · Stopped")
   expect above.size == lengths + 3
   expect above.all(found => found.is_stopped and found.pressure == 2400 and found.dissolved == 2)
 }
@@ -68,7 +68,8 @@ test "joined tubes read the salt of both of their grains" {
     for _ in 0..2000 {
       grown.tick()
       if [0, 1].map(grain => grown.garden.salt.tally_of(grain).in_tubes) != [6, 9] { continue }
-      expect probes(grown).all(found => found.status == "2 grains joined" and found.dissolved == 15)
+      expect every_reading(grown)
+        .all(found => found.status == "2 grains joined" and found.dissolved == 15)
       return
     }
   }
@@ -115,7 +116,7 @@ test "whatever people do, just the stopped sections read so, and the sections' s
     }
 
     for _ in 0..12 {
-      found = probes(world.tubes)
+      found = every_reading(world.tubes)
       var dissolved = 0
       for segment, section in world.tubes.garden.plumbing.sections {
         expect found[segment].status.contains("Stopped") == should_be_stopped(world.tubes, section)
@@ -129,12 +130,12 @@ test "whatever people do, just the stopped sections read so, and the sections' s
   }
 }
 
-test "where tubes have joined, a probe names its wall's salt, and reads its own tower's grain" {
+test "where tubes have joined, a reading names its wall's salt, and reads its own tower's grain" {
   var grown = Tubes(Jar { half_width: 30 }, 1)
   grown.plant(:copper, 10, 0, 30)
   grown.plant(:nickel, 14, 0, 45)
   for _ in 0..2000 { grown.tick() }
-  read = probes(grown)
+  read = every_reading(grown)
   expect read.any(found => found.mineral != found.grain)
   for tower, (mineral, total) in [(Mineral.copper, 30), (:nickel, 45)] {
     expect read.count(found => found.mineral == mineral) == total

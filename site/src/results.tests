@@ -37,7 +37,7 @@ test "a row follows its own grain, though the ones behind it land first" {
 
   world.step(200)
   for segment in 0..world.tubes.shapes.size {
-    found = Readings.of(world, segment, 10).probe else panic("no reading")
+    found = Readings.of(world, segment, 10).tube else panic("no reading")
     row = rows_of(world)[(found.number else panic("no number")) - 11]
     expect row.mineral == found.mineral and row.height == found.height
     expect row.measures == found.salt.in_walls and row.state == :finished
@@ -51,12 +51,12 @@ test "a finished row stays as it is, even if a pinch is refused" {
   before = rows_of(world)
   expect before[0].state == :finished and world.tubes.shapes.size == 70
 
-  expect Tool.tweezers.apply(edit world, world.tubes.shapes[0].at)
+  expect Tool.pinch.apply(edit world, world.tubes.shapes[0].at)
     == "That's a grain's skin. Pinch the tube that grows from it."
   world.step(300)
   expect rows_of(world) == before
 
-  expect Tool.needle.apply(edit world, world.tubes.shapes[0].at) is not none
+  expect Tool.prick.apply(edit world, world.tubes.shapes[0].at) is not none
   expect rows_of(world) == [Row { ..before[0], notes: Notes { is_pricked: true } }]
 }
 

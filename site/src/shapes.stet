@@ -82,7 +82,7 @@ pub fn sprout(
   radius = girth * (1 + mineral.knobs * (spread(edit rng) + F32(rng.float()).powi(8) * 1.5))
   course = parent.course(wall)
 
-  // The jet from a needle's hole carries further, which gets it out from the inside of a bend.
+  // The jet from a pricked hole carries further, which gets it out from the inside of a bend.
   (attempts, carry) = if wall.is_pricked { (40, jet_stride) } else { (10, stride) }
   for attempt in 0..attempts {
     heading = course.rotate(direction(spread(edit rng) * (mineral.wander + F32(attempt) * 0.16)))
@@ -94,7 +94,7 @@ pub fn sprout(
   none
 }
 
-// A tube tapers as it goes, and a branch is thinner than its trunk. A needle's hole is always wide
+// A tube tapers as it goes, and a branch is thinner than its trunk. A pricked hole is always wide
 // enough to grow from.
 fn Shape.next_girth(self, wall: Wall, mineral: Mineral) -> F32? {
   is_branch = @has_child and @parent is not none

@@ -5,7 +5,7 @@ import ./helpers { reading, rows_of, stifle, stir, tip_of, total_time, twenty_to
 import ./jar { Jar }
 import ./means
 import ./minerals { Mineral }
-import ./readings { Probe, Readings }
+import ./readings { Readings, TubeReading }
 import ./salt { Mote, Tally }
 import ./solutions { Solution }
 import ./tools { Tool }
@@ -52,14 +52,14 @@ test "each stir dissolves ten measures in the touched segment, and changes no pr
   (before, motes) = (reading(world, 11), copy world.tubes.garden.salt.motes)
   expect stir(edit world, 11) is none
   once = Tally { undissolved: 43, in_tubes: 15, in_walls: 12 }
-  expect reading(world, 11) == Probe { ..before, dissolved: 15, salt: once }
+  expect reading(world, 11) == TubeReading { ..before, dissolved: 15, salt: once }
   expect Readings.of(world, none).salt == once
   expect world.tubes.garden.salt.motes[..5] == motes
   expect world.tubes.garden.salt.motes[5..].all(mote => mote.at == 11)
 
   expect stir(edit world, 0) is none
   twice = Tally { undissolved: 33, in_tubes: 25, in_walls: 12 }
-  expect reading(world, 11) == Probe { ..before, dissolved: 25, salt: twice }
+  expect reading(world, 11) == TubeReading { ..before, dissolved: 25, salt: twice }
   expect Readings.of(world, none).salt == twice
   expect world.tubes.garden.salt.motes[15..].all(mote => mote.at == 0)
   expect notes(world) == ["Stirred"]
@@ -179,7 +179,7 @@ test "after any pinches, a stir adds the model's specks or gives a notice, and d
     at = world.tubes.shapes[round.stirred % count].at
     before = copy world.tubes.garden
     added = stirred_in(before, tools.target(world.tubes, at) else panic("no tube"))
-    expect (Tool.stirrer.apply(edit world, at) is none) == not added.is_empty()
+    expect (Tool.stir.apply(edit world, at) is none) == not added.is_empty()
 
     after = world.tubes.garden
     expect after.salt.motes == before.salt.motes + added and after.walls == before.walls

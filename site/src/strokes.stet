@@ -8,10 +8,10 @@ const chalk = gray(0.2)
 const highlight: F32 = 0.6
 const seconds_to_emerge: F32 = 0.35
 
-// The whole section around a probed segment lights up.
-pub fn in_row(world: World, row: Row, probed: Size?) -> List<Stroke> {
+// The whole section around the segment that's pointed at lights up.
+pub fn in_row(world: World, row: Row, pointed_at: Size?) -> List<Stroke> {
   garden = world.tubes.garden
-  lit_section = probed.map(segment => garden.section_of(segment))
+  lit_section = pointed_at.map(segment => garden.section_of(segment))
   var strokes = List<Stroke>()
   for segment, shape in world.tubes.shapes {
     if shape.row != row { continue }
@@ -42,7 +42,7 @@ pub fn stroke_to(world: World, segment: Size) -> Stroke {
 
 fn knot_at(world: World, segment: Size) -> Knot {
   shape = world.tubes.shapes[segment]
-  swelling = world.looks[segment].strain.powi(3)
+  swelling = world.appearances[segment].strain.powi(3)
   Knot {
     at: shape.at,
     radius: shape.radius * (0.95 + swelling * 0.35),
@@ -58,5 +58,5 @@ fn color_of(world: World, segment: Size) -> Rgb {
   banding = noise(at * vec2(0.1, 0.25)) * 0.6 + shading.random(segment) * 0.2 - at.y * 0.005
   youth = smoothstep(6, 0, world.age_of(segment))
   color = mineral.deep.mix(mineral.pale, max(smoothstep(0.35, 1.15, banding), youth * 0.7))
-  color.mix(chalk, world.looks[segment].pallor * 0.72)
+  color.mix(chalk, world.appearances[segment].pallor * 0.72)
 }

@@ -9,25 +9,25 @@ import ./world { World }
 // A touch can miss a tube by this much.
 const leeway: F32 = 3
 
-pub type Tool = grain(Mineral) | needle | tweezers | stirrer | probe
+pub type Tool = grain(Mineral) | prick | pinch | look | stir
 
 // Returns what to tell the person, if it won't do what they expect. `size` is for a grain.
 pub fn Tool.apply(self, edit world: World, at: Vec2, size: GrainSize = :by_chance) -> Text? {
-  // The tweezers and the needle act on the segment that a probe reads there, and on no other.
+  // Pinch and Prick act on the segment that Look reads there, and on no other.
   spec touched = target(old world.tubes, at)
   spec before = old world.tubes.garden
   claim every segment, inlet in before.plumbing.inlets {
     world.tubes.garden.plumbing.inlets[segment]
-      == (if self == :tweezers and touched == segment { none } else { inlet })
+      == (if self == :pinch and touched == segment { none } else { inlet })
   }
 
   claim every segment, wall in before.walls {
     world.tubes.garden.walls[segment].is_pricked
-      == (wall.is_pricked or (self == :needle and touched == segment))
+      == (wall.is_pricked or (self == :prick and touched == segment))
   }
 
   // So does a stir. It gives a notice just if it dissolves nothing, and then nothing has changed.
-  claim if self == :stirrer {
+  claim if self == :stir {
     match touched {
       some(segment) => world.tubes.garden.has_stirred_in(
         before.due_from_a_stir(segment),
@@ -38,17 +38,17 @@ pub fn Tool.apply(self, edit world: World, at: Vec2, size: GrainSize = :by_chanc
     }
   }
 
-  claim if self == :stirrer and result is not none { identical(world, old world) }
+  claim if self == :stir and result is not none { identical(world, old world) }
 
-  if self == :probe { return none }
+  if self == :look { return none }
   if self is :grain(mineral) {
     if world.drop(mineral, at.x, size) { return none }
     return "The jar is full. Start a new one to grow more."
   }
 
   segment = target(world.tubes, at) else return "Touch a tube to use this tool."
-  if self == :stirrer { return stir(edit world, segment) }
-  if self == :tweezers {
+  if self == :stir { return stir(edit world, segment) }
+  if self == :pinch {
     if world.tubes.garden.plumbing.inlets[segment] is none {
       return if world.tubes.shapes[segment].parent is none {
         "That's a grain's skin. Pinch the tube that grows from it."

@@ -11,11 +11,11 @@ fn one_tube(seed: Int, mineral: Mineral = :calcium) -> World {
   world
 }
 
-test "a prick starts a branch on the needle's side, with a bubble to lift it" {
+test "a prick starts a branch on the side that was touched, with a bubble to lift it" {
   var world = one_tube(each(0..8))
   side = F32(each(-1, 1))
   (wall, branch) = (world.tubes.shapes[5].at, world.tubes.shapes.size)
-  expect Tool.needle.apply(edit world, wall + vec2(side * 0.5, 0)) is none
+  expect Tool.prick.apply(edit world, wall + vec2(side * 0.5, 0)) is none
   world.step(0.06)
   expect world.tubes.shapes[branch].parent == 5 and world.tubes.garden.walls[branch].has_bubble
   expect (world.tubes.shapes[branch].at.x - wall.x) * side > 0
@@ -24,7 +24,7 @@ test "a prick starts a branch on the needle's side, with a bubble to lift it" {
 test "a pinched tip only uses up the salt that it had, and the rest grows from the stump" {
   var world = one_tube(each(0..8))
   at = world.tubes.shapes[5].at
-  expect Tool.tweezers.apply(edit world, at) is none
+  expect Tool.pinch.apply(edit world, at) is none
   before = copy world.tubes.garden
   expect before.is_cut_off(5) and not before.is_cut_off(0)
 
@@ -39,7 +39,7 @@ test "a stump that's pricked as soon as it's pinched grows a branch from its gra
   var world = one_tube(each(0..8))
   (stump, branch) = (world.tubes.shapes[1].at, world.tubes.shapes.size)
   world.pinch(2)
-  expect Tool.needle.apply(edit world, stump) is none
+  expect Tool.prick.apply(edit world, stump) is none
   world.step(0.06)
   expect world.tubes.shapes[branch..].any(shape => shape.parent == 1)
 }
@@ -63,7 +63,7 @@ test "after any pinches, a prick branches if there's salt left of either kind, a
   (salt, sections) = (copy world.tubes.garden.salt, copy world.tubes.garden.plumbing.sections)
   has_salt = salt.motes.any(mote => sections[mote.at] == sections[hole])
     or (sections[hole] == 0 and salt.grains[0].undissolved > 0)
-  expect (Tool.needle.apply(edit world, at) is none) == has_salt
+  expect (Tool.prick.apply(edit world, at) is none) == has_salt
 
   // In a thicket, at the surface or by the glass, a hole may have no room whatever salt there is.
   may_be_hemmed_in = world.tubes.shapes.count(shape => shape.gap_to(at) < 2.5) > 7
@@ -87,7 +87,7 @@ test "in a thicket, every prick has just one answer: a branch, no salt or no roo
     at = world.tubes.shapes[0].at + vec2(F32(x), F32(y)) / 40
     hole = target(world.tubes, at) else panic("no tube")
     (count, blocked) = (world.tubes.shapes.size, world.tubes.blocked_pricks)
-    has_no_salt = Tool.needle.apply(edit world, at) == "That tube has no salt left to leak."
+    has_no_salt = Tool.prick.apply(edit world, at) == "That tube has no salt left to leak."
     world.step(0.06)
     has_branched = world.tubes.shapes[count..].any(shape => shape.parent == hole)
     world.step(1)
@@ -101,7 +101,7 @@ test "a stopped skin that's pricked grows a branch, or is blocked once and soon 
     for mineral in Mineral.all {
       var world = stifled_grain(mineral, seed)
       count = world.tubes.shapes.size
-      expect Tool.needle.apply(edit world, world.tubes.shapes[0].at) is none
+      expect Tool.prick.apply(edit world, world.tubes.shapes[0].at) is none
       expect not world.tubes.garden.is_stopped(0) and world.tubes.blocked_pricks == 0
 
       world.step(10)
@@ -117,12 +117,12 @@ test "a stopped skin that's pricked grows a branch, or is blocked once and soon 
 
 test "a touch that comes to nothing says why" {
   var world = one_tube(1)
-  expect Tool.needle.apply(edit world, vec2(28, -90)) == "Touch a tube to use this tool."
-  expect Tool.tweezers.apply(edit world, world.tubes.shapes[0].at)
+  expect Tool.prick.apply(edit world, vec2(28, -90)) == "Touch a tube to use this tool."
+  expect Tool.pinch.apply(edit world, world.tubes.shapes[0].at)
     == "That's a grain's skin. Pinch the tube that grows from it."
   world.step(150)
   at = world.tubes.shapes[5].at
-  expect Tool.needle.apply(edit world, at) == "That tube has no salt left to leak."
+  expect Tool.prick.apply(edit world, at) == "That tube has no salt left to leak."
   world.step(10)
   expect world.tubes.blocked_pricks == 0
   for _ in 1..18 { expect Tool.grain(:iron).apply(edit world, at) is none }
@@ -148,7 +148,7 @@ test "a pinch says so if the part above it still has another grain to draw on" {
   pipes = world.tubes.garden.plumbing
   joined = pipes.joins.first_where(join => pipes.inlets[join.a] is not none) else panic("no join")
   at = world.tubes.shapes[joined.a].at
-  expect Tool.tweezers.apply(edit world, at)
+  expect Tool.pinch.apply(edit world, at)
     == "That part has joined another grain's tubes, so it now draws on those alone."
 }
 
@@ -160,9 +160,9 @@ test "a second pinch on the same place leaves the tube behind it alone" {
   crossing = placed.last_where(
     front => front.row == 0 and placed.any(back => back.row == 1 and back.gap_to(front.at) < 0)
   ) else panic("they don't cross")
-  expect Tool.tweezers.apply(edit world, crossing.at) is none
+  expect Tool.pinch.apply(edit world, crossing.at) is none
   once = copy world.tubes.garden.plumbing.sections
-  notice = Tool.tweezers.apply(edit world, crossing.at)
+  notice = Tool.pinch.apply(edit world, crossing.at)
   expect world.tubes.garden.plumbing.sections == once
   expect notice == "That tube is already pinched there."
 }

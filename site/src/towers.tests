@@ -80,7 +80,7 @@ test "whatever people do, in any solution, each tower is as the model says and n
   world.step(15)
   for touch in touches {
     (at, heights) = (vec2(F32(touch.x) / 16, F32(touch.height) / -8), copy world.tubes.heights)
-    if touch.tool == :needle and tools.target(world.tubes, at) is some(hole) {
+    if touch.tool == :prick and tools.target(world.tubes, at) is some(hole) {
       pricked.push(skin_under(world.tubes, hole))
     }
 

@@ -19,7 +19,7 @@ const ticks_per_measure = 5
 pub type Event = grew(Size) | joined(Size) | lost_bubble(Size) | touched(Size)
 
 // `shapes` has an item for each of the garden's segments, and `minerals` for each of its grains.
-// `heights` has each tower's, in millimeters. `blocked_pricks` counts the needle's holes that had
+// `heights` has each tower's, in millimeters. `blocked_pricks` counts the pricked holes that had
 // salt to build with, but no room for a branch.
 pub type Tubes {
   pub readonly jar: Jar,
@@ -88,9 +88,10 @@ pub fn Tubes.plant(edit self, mineral: Mineral, x: F32, row: Row, total: Measure
   place(Shape.skin(x, row, mineral, total), edit @shapes, edit @garden, edit @events)
 }
 
-pub fn Tubes.prick(edit self, segment: Size, needle: Vec2) {
+// The hole is on the side that the prick comes `from`.
+pub fn Tubes.prick(edit self, segment: Size, from: Vec2) {
   @garden.prick(segment)
-  @shapes[segment].heading = shapes.side_facing(@shapes, segment, needle)
+  @shapes[segment].heading = shapes.side_facing(@shapes, segment, from)
   @events.push(:touched(segment))
 }
 
@@ -156,14 +157,14 @@ fn Tubes.burst_if_ready(edit self, section: Size) {
   }
 }
 
-// Whether a needle's hole that had salt to build with has closed.
+// Whether a pricked hole that had salt to build with has closed.
 spec fn Tubes.has_closed_a_hole(self, earlier: Tubes) -> Bool {
   any hole, wall in earlier.garden.walls {
     wall.is_pricked and earlier.garden.has_salt_left(hole) and not @garden.walls[hole].is_pricked
   }
 }
 
-// A bubble usually rides on to the new tip, and a needle always lets one in. The same salt makes a
+// A bubble usually rides on to the new tip, and a prick always lets one in. The same salt makes a
 // thinner wall around a wider tube.
 fn new_skin(split: Wall, mineral: Mineral, shape: Shape, edit rng: Rng) -> Skin {
   bubble_chance = if split.has_bubble { 1.0 - mineral.slip } else { mineral.fizz }

@@ -18,7 +18,7 @@ const sprinkled: List<Mineral> = [
 
 // These run from 0 to 1, and follow a segment smoothly. `strain` is how near it is to bursting, and
 // `pallor` is how far it has faded since it was cut off.
-pub data Look { strain: F32 = 0, pallor: F32 = 0 }
+pub data Appearance { strain: F32 = 0, pallor: F32 = 0 }
 
 // A grain that a person dropped, with its Drop's serial.
 pub data Sample { serial: Size, mineral: Mineral, size: GrainSize, measures: Measures }
@@ -32,7 +32,7 @@ pub type World {
   serials: List<Size> = [],
   pub is_sprinkling: Bool = false,
   pub readonly effects: List<Effect> = [],
-  pub readonly looks: List<Look> = [],
+  pub readonly appearances: List<Appearance> = [],
   pub readonly time: F64 = 0.0,
   unspent: F32 = 0,
 }
@@ -99,7 +99,7 @@ spec fn Sample.height(self, serials: [Size], grown: Tubes) -> Int {
   if serials.find(@serial) is some(tower) { grown.heights[tower] } else { 0 }
 }
 
-pub fn World.prick(edit self, segment: Size, needle: Vec2) { @tubes.prick(segment, needle) }
+pub fn World.prick(edit self, segment: Size, from: Vec2) { @tubes.prick(segment, from) }
 
 pub fn World.pinch(edit self, segment: Size) { @tubes.pinch(segment) }
 
@@ -133,7 +133,7 @@ pub fn World.hop_progress(self) -> F32 {
 pub fn World.step(edit self, seconds: F32) {
   parts = (seconds / tick_seconds).ceil().to_int_clamped()
   for _ in 0..parts { @advance(seconds / F32(parts)) }
-  @ease_looks(seconds)
+  @ease_appearances(seconds)
 }
 
 fn World.advance(edit self, seconds: F32) {
@@ -159,18 +159,18 @@ fn World.age_effects(edit self, seconds: F32) {
   for event in @tubes.take_events() { @effects.push(Effect.of(event, @tubes)) }
 }
 
-fn World.ease_looks(edit self, seconds: F32) {
+fn World.ease_appearances(edit self, seconds: F32) {
   garden = @tubes.garden
   count = garden.walls.size
   cut_off = List.filled_by(
     count,
     section => garden.section_of(section) == section and garden.is_cut_off(section),
   )
-  @looks.grow_by(count - @looks.size, Look {})
-  for segment, edit look in @looks {
+  @appearances.grow_by(count - @appearances.size, Appearance {})
+  for segment, edit appearance in @appearances {
     strain = F32(garden.pressure_at(segment)) / F32(garden.strength_at(segment) + 1)
-    look.strain = mix(look.strain, min(strain, 1), min(seconds * 16, 1))
+    appearance.strain = mix(appearance.strain, min(strain, 1), min(seconds * 16, 1))
     fading = if cut_off[garden.section_of(segment)] { seconds } else { -seconds }
-    look.pallor = saturate(look.pallor + fading)
+    appearance.pallor = saturate(appearance.pallor + fading)
   }
 }

@@ -11,7 +11,7 @@ test "a bubble that gets away rises to the surface, and in the end the water is 
   }
 
   expect has_seen_one_rise and world.effects.is_empty()
-  expect world.looks.all(look => look.strain < 0.01)
+  expect world.appearances.all(appearance => appearance.strain < 0.01)
 }
 
 test "a jar of any width adds its own grains until it's half full" {

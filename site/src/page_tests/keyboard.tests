@@ -21,7 +21,7 @@ test "a grain can be dropped with the keyboard alone" {
   wait(3s)
   expect tab.is_visible("1 of 28 grains")
   expect reading_at(tab, shapes.resting_place(20, 0)).size == 6
-  expect tab.has_text(css("#probe h2"), "Iron tube")
+  expect tab.has_text(css("#reading h2"), "Iron tube")
 }
 
 // What the panel says once a tool has been used on a tube, by the keys or else by the mouse.

@@ -94,7 +94,7 @@ fn grow_joined_towers(tab: BrowserTab) -> Vec2 {
   wait_with(edit world, 20)
   for shape in world.tubes.shapes {
     var tried = copy world
-    if Tool.tweezers.apply(edit tried, shape.at) == longest { return shape.at }
+    if Tool.pinch.apply(edit tried, shape.at) == longest { return shape.at }
   }
 
   panic("no towers joined")

@@ -146,7 +146,7 @@ pub fn stifle_front_tower(tab: BrowserTab) -> World {
   tab.click("Pinch")
   for _ in 0..8 {
     if world.tubes.garden.plumbing.inlets.find(skin) is some(foot) {
-      touch_with(edit world, tab, :tweezers, copy world.tubes.shapes[foot].at)
+      touch_with(edit world, tab, :pinch, copy world.tubes.shapes[foot].at)
     }
 
     wait_with(edit world, 5)
@@ -193,14 +193,14 @@ pub fn color_at(tab: BrowserTab, at: Vec2) -> TestColor {
 pub fn reading_at(tab: BrowserTab, at: Vec2) -> List<Text> {
   point_at(tab, at)
   wait(500ms)
-  tab.texts(css("#probe dd"))
+  tab.texts(css("#reading dd"))
 }
 
 // The figures with this label in the reading that's showing.
 pub fn figures_named(tab: BrowserTab, label: Str) -> List<Text> {
   var found = List<Text>()
-  amounts = tab.texts(css("#probe dd"))
-  for nth, name in tab.texts(css("#probe dt")) {
+  amounts = tab.texts(css("#reading dd"))
+  for nth, name in tab.texts(css("#reading dt")) {
     if name == label { found.push(amounts[nth]) }
   }
 

@@ -34,7 +34,7 @@ test "a prick on a stopped skin grows a branch, or else says once that there's n
   for _ in 0..6 {
     count = world.tubes.shapes.size
     tab.click("Pause")
-    touch_with(edit world, tab, :needle, skin)
+    touch_with(edit world, tab, :prick, skin)
     wait(1s)
     expect notices(tab).is_empty()
 
@@ -72,13 +72,13 @@ test "a hole in a spent tube stays open, and grows a branch once a join brings i
   _ = reading_at(tab, hole)
   expect figures_named(tab, "Wall strength") == ["0"] and figures_named(tab, "In walls") == ["40"]
   _ = reading_at(tab, branch)
-  expect tab.has_text(css("#probe h2"), "Copper tube")
+  expect tab.has_text(css("#reading h2"), "Copper tube")
 
   tab.click("Nickel")
   touch(tab, vec2(4.5, -50))
   point_at(tab, branch)
   wait(5s)
-  expect tab.has_text(css("#probe h2"), "Nickel tube") and tab.has_text(css("#tower"), "Tower 1")
+  expect tab.has_text(css("#reading h2"), "Nickel tube") and tab.has_text(css("#tower"), "Tower 1")
   expect result_rows(tab)[0].ends_with(",Pricked Joined")
 }
 

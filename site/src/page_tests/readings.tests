@@ -28,14 +28,14 @@ test "the panel reads the jar and the tube that's pointed at, which lights up" {
   (landed, sinking) = (garden.salt.tally(), twin(0).drops.falling[0].total)
   expect tab.texts(css("#jar dd"))
     == figures(Tally { ..landed, undissolved: landed.undissolved + sinking })
-  expect tab.count(css("#probe dd")) == 0
+  expect tab.count(css("#reading dd")) == 0
 
   wall = tubes.shapes.find_where(shape => shape.at == front_tower(tubes, 4)) else panic("no wall")
   point_at(tab, tubes.shapes[wall].at)
   redraw(tab)
-  expect tab.has_text(css("#probe h2"), "Copper tube") and tab.is_visible("Drawing in water")
-  expect tab.texts(css("#probe dt"))[..3] == ["Pressure", "Wall strength", "Dissolved here"]
-  read = tab.texts(css("#probe dd"))
+  expect tab.has_text(css("#reading h2"), "Copper tube") and tab.is_visible("Drawing in water")
+  expect tab.texts(css("#reading dt"))[..3] == ["Pressure", "Wall strength", "Dissolved here"]
+  read = tab.texts(css("#reading dd"))
   expect read[0] == "{garden.pressure_at(wall)}"
     and read[1] == garden.strength_at(wall).with_commas()
   expect read[2] == "{garden.salt_around(wall)}"
@@ -58,7 +58,7 @@ test "the bars for a strong wall, and for the salt, are in proportion to their f
   wait(500ms)
 
   (pressure, strength) = (garden.pressure_at(wall), garden.strength_at(wall))
-  expect tab.texts(css("#probe dd"))[..2] == [pressure.with_commas(), strength.with_commas()]
+  expect tab.texts(css("#reading dd"))[..2] == [pressure.with_commas(), strength.with_commas()]
   ratio = tab.bounding_box(css(".pressure")).width / tab.bounding_box(css(".strength")).width
   expect strength > 1700 and (ratio - F64(pressure) / F64(strength)).abs() < 0.002
 
@@ -76,7 +76,7 @@ test "the reading counts the salt on each side of a clip, and its grain's on bot
   var world = twin(0)
   tab.click("Pause")
   tab.click("Pinch")
-  touch_with(edit world, tab, :tweezers, front_tower(world.tubes, 12))
+  touch_with(edit world, tab, :pinch, front_tower(world.tubes, 12))
   for (nth, dissolved) in [(4, "3"), (15, "5")] {
     _ = reading_at(tab, front_tower(world.tubes, nth))
     expect figures_named(tab, "In tubes") == ["8"]
@@ -92,16 +92,16 @@ test "a finger's tap leaves its reading, even if the crosshair had the focus" {
   tab.focus(each("Look", "Crosshair"))
   tap(tab, front_tower(twin(0).tubes, 4))
   wait(500ms)
-  expect tab.has_text(css("#probe h2"), "Copper tube")
+  expect tab.has_text(css("#reading h2"), "Copper tube")
 
   // The crosshair's own reading goes with its focus, and the finger's doesn't come back.
   tab.focus("Crosshair")
   steer(tab, -17, 30)
   wait(500ms)
-  expect tab.has_text(css("#probe h2"), "Copper tube")
+  expect tab.has_text(css("#reading h2"), "Copper tube")
   tab.focus("Look")
   wait(500ms)
-  expect tab.count(css("#probe h2")) == 0
+  expect tab.count(css("#reading h2")) == 0
 }
 
 const advice = "Its walls are hemmed in or too narrow, but a prick beside open water may start it."
@@ -112,12 +112,12 @@ test "a stopped skin says so and what to try, until the moment that it's pricked
   skin = front_tower(stifle_front_tower(tab).tubes, 0)
   tab.click("Pause")
   expect reading_at(tab, skin)[..2] == ["2,400", "2,840"]
-  expect tab.texts(css("#probe small")) == ["Stopped"] and tab.is_visible(advice)
+  expect tab.texts(css("#reading small")) == ["Stopped"] and tab.is_visible(advice)
 
   tab.click("Prick")
   touch(tab, skin)
   expect reading_at(tab, skin)[..2] == ["2,400", "0"]
-  expect tab.texts(css("#probe small")) == ["Drawing in water"] and not tab.is_visible(advice)
+  expect tab.texts(css("#reading small")) == ["Drawing in water"] and not tab.is_visible(advice)
 }
 
 test "a stopped tube's reading needs no scrolling on a laptop, nor its advice and height on a phone" {
@@ -161,9 +161,7 @@ test "a joined tower's reading names its wall's salt, and its own grain's above 
   wait_with(edit world, 8)
   (some(copper), some(nickel)) = (world.tower_of(0), world.tower_of(1)) else panic("still sinking")
   tab.click("Stir")
-  for _ in 0..4 {
-    touch_with(edit world, tab, :stirrer, skin_of(world, copper))
-  }
+  for _ in 0..4 { touch_with(edit world, tab, :stir, skin_of(world, copper)) }
 
   wait_with(edit world, 6)
   tab.click("Pause")
@@ -176,8 +174,8 @@ test "a joined tower's reading names its wall's salt, and its own grain's above 
     }
 
     salt = reading_at(tab, at)[3..].filter_map(figure => figure.to_int())
-    titles = tab.texts(css("#probe h3"))
-    expect tab.has_text(css("#probe h2"), "{world.tubes.mineral_at(segment).label} tube")
+    titles = tab.texts(css("#reading h3"))
+    expect tab.has_text(css("#reading h2"), "{world.tubes.mineral_at(segment).label} tube")
     if tower == copper {
       expect salt[0] == 0 and salt.sum() == 40
       expect titles[0].starts_with("Tower 1") and titles[1] == "Its copper grain's salt"

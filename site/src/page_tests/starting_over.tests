@@ -82,7 +82,7 @@ test "pointing alone doesn't keep a garden" {
 
     // The first garden's clock passes a minute within ten seconds.
     if second > 10 and clock(tab)[1].starts_with("0:") { return }
-    expect second > 10 or tab.has_text(css("#probe h2"), "Copper tube")
+    expect second > 10 or tab.has_text(css("#reading h2"), "Copper tube")
   }
 
   panic("the jar never started over")

@@ -30,7 +30,7 @@ test "a stir fills the touched segment with specks, even in a pause" {
   tab.click("Pause")
   tab.click("Stir")
   redraw(tab)
-  touch_with(edit world, tab, :stirrer, front_tower(world.tubes, 4))
+  touch_with(edit world, tab, :stir, front_tower(world.tubes, 4))
   specks = props.in_row(world, 0).filter(prop => prop.kind == :mote).reversed()[..10]
   expect specks.count(speck => brightness(tab, speck.at) > 600) < 5
   redraw(tab)
@@ -48,12 +48,12 @@ test "the keyboard alone stirs one of the jar's own towers, which gets no row" {
 
   steer(tab, -17, 30)
   wait(500ms)
-  (jar, tube) = (tab.texts(css("#jar dd")), tab.texts(css("#probe dd")))
+  (jar, tube) = (tab.texts(css("#jar dd")), tab.texts(css("#reading dd")))
   expect tab.is_visible("Drawing in water") and tube[2] == "8"
   tab.press("enter")
   wait(500ms)
   expect tab.texts(css("#jar dd")) == stirred(jar)
-  expect tab.texts(css("#probe dd")) == tube[..2] + ["18"] + stirred(tube[3..])
+  expect tab.texts(css("#reading dd")) == tube[..2] + ["18"] + stirred(tube[3..])
   expect notices(tab).is_empty()
 
   steer(tab, 0, -70)

@@ -127,7 +127,7 @@ fn any_moves(seed: Int) -> List<Move> {
   if seed % 2 == 1 { sequels.insert(5, :new_jar) }
   tubes = twin(0).tubes.shapes
   sequels.map(next => Move {
-    tool: [Tool.needle, :tweezers, :stirrer, :probe].get(rng.below(7))
+    tool: [Tool.prick, :pinch, :stir, :look].get(rng.below(7))
       else :grain(Mineral.all[rng.below(5)]),
     size: GrainSize.all[rng.between(seed % 2, 3)],
     at: tubes[rng.below(tubes.size)].at,
@@ -160,7 +160,7 @@ fn outcome(moves: [Move], has_gpu: Bool) -> List<Text> {
     wait(5500ms)
   }
 
-  choose(tab, :tweezers, :small)
+  choose(tab, :pinch, :small)
   tab.resize(860, 560)
   wait(10s)
   var said = result_rows(tab) + tab.texts(css("#jar dd"))
@@ -184,10 +184,10 @@ fn choose(tab: BrowserTab, tool: Tool, size: GrainSize) {
   tab.click(size.label)
   tab.press(match tool {
     :grain(mineral) => "{Int(mineral) + 1}"
-    :needle => "n"
-    :tweezers => "p"
-    :stirrer => "s"
-    :probe => "l"
+    :prick => "n"
+    :pinch => "p"
+    :stir => "s"
+    :look => "l"
   })
 }
 
