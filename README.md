@@ -18,7 +18,7 @@ Left alone, the jar adds its own grains until it's half full, and starts over on
 
 ## Running an experiment
 - **Grain size.** Small, Medium and Large grains hold exactly 40, 70 and 100 measures, wherever they land. Any leaves it to chance, as the jar's own grains always do.
-- **Front and back.** A grain further back lies higher on the sand, so its tower has less room. An "Any" grain also holds more there, on average. Results doesn't show which row of the sand a grain is in.
+- **Front and back.** A grain further back lies higher on the sand, so its tower has less room. An "Any" grain also holds more there, on average. Results doesn't show which tier of the sand a grain is in.
 - **Solution.** New jar asks for Weak, Normal or Strong water glass, starting from the present choice, and Enter accepts its question. The solution is fixed for that jar, and kept if the jar starts over by itself. In each twentieth of a second, a section with salt gains 7 in pressure in Normal, and 1 more for each measure that's dissolved. Weak doubles that, and Strong halves it, rounded down.
 - **Clock and ruler.** The jar's solution and its age in jar time always show. The marks on the glass are in millimeters, from 0 at the floor to 80 at the surface.
 - **Towers.** A grain's *tower* is its skin and all the tube that grew from it, whichever salt built it, and pinched-off parts too. Its *height* is from the middle of its skin to the middle of its highest segment, to the nearest millimeter. Its *time* is from landing to its newest length, to a tenth of a second. Halves round up. Pointing at a tube gives its tower's height, and its number if it has one.
@@ -58,8 +58,8 @@ This always holds:
 ## Where the brief was silent
 - Neither a garden nor the results are saved, and the page doesn't warn before it's closed or reloaded.
 - Pointing alone doesn't keep a garden, so a mouse that's left on a display doesn't stop it from starting over.
-- Grains settle in three rows, one behind another. Tubes in different rows never join, even where they look as if they touch.
-- A grain lands under the touch, in the frontmost row that has clear sand there. That is about three quarters of a skin's width or more from the middle of every other grain, landed or sinking. If no row has any, it drifts as it sinks, to the nearest clear sand, and joins the grain beside it. So grains that are dropped on one spot all grow, however fast they come.
+- Grains settle in three tiers, one behind another. Tubes in different tiers never join, even where they look as if they touch.
+- A grain lands under the touch, in the frontmost tier that has clear sand there. That is about three quarters of a skin's width or more from the middle of every other grain, landed or sinking. If no tier has any, it drifts as it sinks, to the nearest clear sand, and joins the grain beside it. So grains that are dropped on one spot all grow, however fast they come.
 - A grain is in the panel from the moment that it's dropped, and its salt counts as undissolved while it sinks.
 - A pinch is for good: what it has parted never joins again, even where it touches. A pinched-off part may still join an unrelated tube, and live on that one's salt.
 - A dead tip may keep two living tubes apart. A tube that joins a pinched-off part can never join that part's stump, or the part would get its grain's salt again. The ban spreads to all that either has joined or been pinched from.
@@ -102,7 +102,7 @@ The proofs cover the jar's rules, and not the page. What's drawn, shown or downl
 - **Young skin is weakest,** of walls that are equally thick and have no bubble or hole, until it has fully hardened. A bubble weakens its wall, and a pricked wall holds nothing (walls.stet). A wall's age counts from when it formed, so of two such walls in a section the older doesn't burst first (garden.stet). Thickness is partly chance, so an old, thin wall can burst before a young, thick one.
 - **A bubble sets its tip's course upward,** even if the tip was heading straight down, unless the wall has been pricked (shapes.stet).
   - The new segment wanders from that course by chance, and to get around things. So that tips with bubbles really do climb is only tested, as is the proof's premise that a heading is about one unit long at most.
-- **No grain is given a spot on top of another in its row, or outside the glass,** and none is refused until the jar is full. A jar that isn't full always has clear sand, so finding a spot never panics (drops.stet, with the longer proof in clear_sand.stet).
+- **No grain is given a spot on top of another in its tier, or outside the glass,** and none is refused until the jar is full. A jar that isn't full always has clear sand, so finding a spot never panics (drops.stet, with the longer proof in clear_sand.stet).
   - How far apart the spots are, how many grains fill a jar, and that a grain's skin forms at its spot are only tested.
 - **A Small, Medium or Large grain holds just its size's measures,** wherever it lands (drops.stet). The figures of 40, 70 and 100 are only tested.
 - **Weak doubles what a section with salt gains, and Strong halves it,** short of the limit. A section with none goes slack as fast in each, and a garden's solution never changes (garden.stet). Everything in this list is proved for every size and solution.

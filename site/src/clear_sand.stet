@@ -1,6 +1,6 @@
-// Why a jar that isn't full has clear sand. Start at any grain in the emptiest row, and step aside
-// from it. If another grain is in the way, step aside from that one, and so on. The row has too few
-// grains for that to reach the glass in both directions.
+// Why a jar that isn't full has clear sand. Start at any grain in the emptiest tier, and step aside
+// from it. If another grain is in the way, step aside from that one, and so on. The tier has too
+// few grains for that to reach the glass in both directions.
 part of drops
 
 // The most that a step aside, and a step on to the next grain, can cover once they're rounded.
@@ -16,7 +16,7 @@ spec fn Spot.aside(self, is_rightward: Bool) -> Spot {
 }
 
 spec fn Spot.is_beyond(self, other: Spot, is_rightward: Bool) -> Bool {
-  @row == other.row and if is_rightward { @x > other.x } else { @x < other.x }
+  @tier == other.tier and if is_rightward { @x > other.x } else { @x < other.x }
 }
 
 // Whether there's room to step past every grain that's on one side of `from`.
@@ -59,18 +59,18 @@ proof fn a_walk_finds_sand(drops: Drops, from: Size, is_rightward: Bool, grains:
   }
 }
 
-proof fn a_sparse_row_has_sand(drops: Drops, row: Row, x: F32) {
+proof fn a_sparse_tier_has_sand(drops: Drops, tier: Tier, x: F32) {
   require x.abs() <= drops.reach()
-  require drops.spots.count(spot => spot.row == row) * jar.row_count < drops.capacity()
-  claim drops.is_free(Spot { x, row }) or any taken in drops.spots {
+  require drops.spots.count(spot => spot.tier == tier) * jar.tier_count < drops.capacity()
+  claim drops.is_free(Spot { x, tier }) or any taken in drops.spots {
     drops.is_free(taken.aside(false)) or drops.is_free(taken.aside(true))
   }
 
-  if drops.spots.find_where(spot => spot.row == row) is some(from) {
+  if drops.spots.find_where(spot => spot.tier == tier) is some(from) {
     spec start = drops.spots[from]
     spec left = drops.spots.count(spot => spot.is_beyond(start, false))
     spec right = drops.spots.count(spot => spot.is_beyond(start, true))
-    prove left + right < drops.spots.count(spot => spot.row == row)
+    prove left + right < drops.spots.count(spot => spot.tier == tier)
     prove drops.capacity() <= 40
     prove F64(drops.capacity()) <= F64(drops.jar.half_width) * 0.6001
     prove drops.has_room_beyond(start, false, left) or drops.has_room_beyond(start, true, right)
@@ -84,16 +84,16 @@ proof fn a_sparse_row_has_sand(drops: Drops, row: Row, x: F32) {
 
 proof fn an_unfilled_jar_has_sand(drops: Drops, x: F32) {
   require x.abs() <= drops.reach() and drops.count() < drops.capacity()
-  claim (any row in 0..jar.row_count { drops.is_free(Spot { x, row }) })
+  claim (any tier in 0..jar.tier_count { drops.is_free(Spot { x, tier }) })
     or any taken in drops.spots {
       drops.is_free(taken.aside(false)) or drops.is_free(taken.aside(true))
     }
 
-  spec front = drops.spots.count(spot => spot.row == 0)
-  spec middle = drops.spots.count(spot => spot.row == 1)
-  spec back = drops.spots.count(spot => spot.row == 2)
+  spec front = drops.spots.count(spot => spot.tier == 0)
+  spec middle = drops.spots.count(spot => spot.tier == 1)
+  spec back = drops.spots.count(spot => spot.tier == 2)
   prove front + middle + back == drops.spots.size
-  a_sparse_row_has_sand(
+  a_sparse_tier_has_sand(
     drops,
     if front <= min(middle, back) { 0 } else if middle <= back { 1 } else { 2 },
     x,

@@ -42,12 +42,12 @@ pub fn Stroke.blob(self, at: Vec2) -> Output {
   }
 }
 
-// A row's tubes at a point, over the shadow that they cast on whatever is behind. It's
+// A tier's tubes at a point, over the shadow that they cast on whatever is behind. It's
 // premultiplied.
-pub fn shade(stage: Stage, at: Vec2, row: F32, colors: Texture, slopes: Texture) -> Rgba {
+pub fn shade(stage: Stage, at: Vec2, tier: F32, colors: Texture, slopes: Texture) -> Rgba {
   uv = stage.uv_of(at)
-  wall = wall_at(stage, at, row, colors.sample(uv), slopes.sample(uv))
-  shadow = black.with_alpha(shadow_at(stage, at, colors) * (0.6 - row * 0.2))
+  wall = wall_at(stage, at, tier, colors.sample(uv), slopes.sample(uv))
+  shadow = black.with_alpha(shadow_at(stage, at, colors) * (0.6 - tier * 0.2))
   (wall + shadow * (1 - wall.a)) * stage.coverage(scenery.hollow_distance(stage, at))
 }
 
@@ -60,7 +60,7 @@ fn shadow_at(stage: Stage, at: Vec2, colors: Texture) -> F32 {
   cover / 5
 }
 
-fn wall_at(stage: Stage, at: Vec2, row: F32, colors: Rgba, slopes: Rgba) -> Rgba {
+fn wall_at(stage: Stage, at: Vec2, tier: F32, colors: Rgba, slopes: Rgba) -> Rgba {
   weight = colors.a
   if weight < 0.02 { return transparent }
 
@@ -72,7 +72,7 @@ fn wall_at(stage: Stage, at: Vec2, row: F32, colors: Rgba, slopes: Rgba) -> Rgba
   normal = Vec3.of(slope, sqrt(max(1 - slope.length_squared(), 0.02))).normalize_or_zero()
   color = lit(colors.rgb() / weight, normal, slopes.b / weight) * dapple(stage, at)
     + lamplight * sparkle(stage, at)
-  hazed(color, row).opaque() * stage.coverage(-depth)
+  hazed(color, tier).opaque() * stage.coverage(-depth)
 }
 
 fn bumps(at: Vec2) -> Vec2 { vec2(noise(at), noise(at.perpendicular() + 31)) - 0.5 }

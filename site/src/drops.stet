@@ -1,7 +1,7 @@
 // Grains on their way down to the sand.
 import random { Rng }
 import shading { Vec2, clamp, saturate, sin, smoothstep, vec2 }
-import ./jar { Jar, Row }
+import ./jar { Jar, Tier }
 import ./minerals { Mineral }
 import ./salt { Measures }
 import ./shapes { Shape }
@@ -13,17 +13,17 @@ const gravity: F32 = 160
 const sinking_speed: F32 = 30
 const glass_margin: F32 = 6.5
 
-// Two grains in a row that are any closer than this may leave each other's tubes no way out.
+// Two grains in a tier that are any closer than this may leave each other's tubes no way out.
 const room_to_grow: F32 = 4
 
 // A grain that makes way for another settles this far from it, which allows for rounding. Their
 // skins still touch, so they join.
 const sidestep: F32 = room_to_grow + 0.1
 
-pub data Spot { x: F32, row: Row }
+pub data Spot { x: F32, tier: Tier }
 
 fn Spot.is_clear_of(self, other: Spot) -> Bool {
-  @row != other.row or (@x - other.x).abs() >= room_to_grow
+  @tier != other.tier or (@x - other.x).abs() >= room_to_grow
 }
 
 // `serial` is how many grains were dropped before it, `start_x` is where it was let go, and `spot`
@@ -82,7 +82,7 @@ pub spec fn Drops.landed_salt(self) -> Int { @totals.sum() - @falling.sum(drop =
 pub fn Drops.capacity(self) -> Int { (@jar.half_width * 0.6).to_int_clamped() }
 
 // Drops a grain above `x`, and returns false if the jar is full. It lands as far forward as it
-// can, so that grains which are dropped side by side share a row, where their tubes can meet.
+// can, so that grains which are dropped side by side share a tier, where their tubes can meet.
 pub fn Drops.add(edit self, mineral: Mineral, x: F32, size: GrainSize = :by_chance) -> Bool {
   require not x.is_nan()
   claim never panics
@@ -91,7 +91,7 @@ pub fn Drops.add(edit self, mineral: Mineral, x: F32, size: GrainSize = :by_chan
   // A grain of a chosen size holds just that much, wherever it lands.
   claim if result and size.measures is some(measures) { @totals == old @totals + [measures] }
 
-  @release(mineral, Spot { x: @within_reach(x), row: 0 }, size)
+  @release(mineral, Spot { x: @within_reach(x), tier: 0 }, size)
 }
 
 // Drops a grain on one of the barer patches of sand.
@@ -103,25 +103,25 @@ pub fn Drops.sprinkle(edit self, mineral: Mineral) {
   for _ in 0..7 {
     invariant every spot in choices { spot.x.abs() <= @reach() }
 
-    choices.push(Spot { x: shapes.spread(edit @rng) * @reach(), row: @count() % jar.row_count })
+    choices.push(Spot { x: shapes.spread(edit @rng) * @reach(), tier: @count() % jar.tier_count })
   }
 
   _ = @release(mineral, choices.max_by(spot => @bareness_at(spot)) else return)
 }
 
-fn spots_under(x: F32) -> List<Spot> { List.filled_by(jar.row_count, row => Spot { x, row }) }
+fn spots_under(x: F32) -> List<Spot> { List.filled_by(jar.tier_count, tier => Spot { x, tier }) }
 
 fn Drops.reach(self) -> F32 { @jar.half_width - glass_margin }
 
 fn Drops.within_reach(self, x: F32) -> F32 { clamp(x, -@reach(), @reach()) }
 
-// How far it is to the nearest grain in the same row.
+// How far it is to the nearest grain in the same tier.
 fn Drops.space_at(self, spot: Spot) -> F32 {
-  @spots.filter(other => other.row == spot.row).map(other => (other.x - spot.x).abs()).min()
+  @spots.filter(other => other.tier == spot.tier).map(other => (other.x - spot.x).abs()).min()
     else 1000
 }
 
-// The same, but a grain in another row counts for something too, since it would hide this one.
+// The same, but a grain in another tier counts for something too, since it would hide this one.
 fn Drops.bareness_at(self, spot: Spot) -> F32 {
   min(@space_at(spot), @spots.map(other => (other.x - spot.x).abs() * 2.5).min() else 1000)
 }
@@ -129,16 +129,16 @@ fn Drops.bareness_at(self, spot: Spot) -> F32 {
 fn Drops.release(edit self, mineral: Mineral, aim: Spot, size: GrainSize = :by_chance) -> Bool {
   if @count() >= @capacity() { return false }
   spot = @clear_spot_near(aim)
-  total = size.measures else (@rng.between(50, 110) + spot.row * 20)
+  total = size.measures else (@rng.between(50, 110) + spot.tier * 20)
   @spots.push(spot)
   @totals = proof_only(@totals + [total])
   @falling.push(Drop { serial: @spots.size - 1, mineral, total, start_x: aim.x, spot })
   true
 }
 
-// `aim` itself if it's clear, and otherwise the nearest clear sand in any row, which is the
+// `aim` itself if it's clear, and otherwise the nearest clear sand in any tier, which is the
 // frontmost if several are right under it. A jar that isn't full has too few grains in its emptiest
-// row to cover it.
+// tier to cover it.
 fn Drops.clear_spot_near(self, aim: Spot) -> Spot {
   require not aim.x.is_nan() and @count() < @capacity()
   claim never panics
@@ -147,7 +147,7 @@ fn Drops.clear_spot_near(self, aim: Spot) -> Spot {
   x = @within_reach(aim.x)
   var choices = [aim] + spots_under(x)
   for done, taken in @spots {
-    invariant every row in 0..jar.row_count { choices.has(Spot { x, row }) }
+    invariant every tier in 0..jar.tier_count { choices.has(Spot { x, tier }) }
     invariant every earlier in @spots[..done] {
       choices.has(earlier.aside(false)) and choices.has(earlier.aside(true))
     }
@@ -157,8 +157,8 @@ fn Drops.clear_spot_near(self, aim: Spot) -> Spot {
   }
 
   proof an_unfilled_jar_has_sand(self, x)
-  prove every row in 0..jar.row_count {
-    if @is_free(Spot { x, row }) { choices.any(spot => @is_free(spot)) }
+  prove every tier in 0..jar.tier_count {
+    if @is_free(Spot { x, tier }) { choices.any(spot => @is_free(spot)) }
   }
 
   prove every taken in @spots {
@@ -191,7 +191,7 @@ pub fn Drops.step(edit self, seconds: F32) -> List<Drop> {
 
 fn Drop.has_landed(self) -> Bool { @height() <= 0 }
 
-fn Drop.height(self) -> F32 { shapes.resting_place(@spot.x, @spot.row).y - @y }
+fn Drop.height(self) -> F32 { shapes.resting_place(@spot.x, @spot.tier).y - @y }
 
 // A grain flutters as it sinks, and drifts across to its spot, where it steadies.
 pub fn Drop.at(self) -> Vec2 {

@@ -9,7 +9,7 @@ test "a grain lands at the front if there's space, and otherwise further back" {
   var drops = Drops(Jar { half_width: 30 }, 1)
   places: List<F32> = [0, 3, 10, 1, 500]
   for x in places { expect drops.add(:iron, x) }
-  expect drops.spots.map(spot => spot.row) == [0, 1, 0, 2, 0] and drops.spots[4].x == 23.5
+  expect drops.spots.map(spot => spot.tier) == [0, 1, 0, 2, 0] and drops.spots[4].x == 23.5
 }
 
 test "a grain only goes behind another that it would have landed on" (touches: [i8; 16]) {
@@ -17,8 +17,8 @@ test "a grain only goes behind another that it would have landed on" (touches: [
   for nth, touch in touches {
     x = F32(touch) / 6
     expect drops.add(:iron, x)
-    expect every row in 0..drops.spots[nth].row {
-      drops.spots[..nth].any(taken => taken.row == row and (taken.x - x).abs() < 4)
+    expect every tier in 0..drops.spots[nth].tier {
+      drops.spots[..nth].any(taken => taken.tier == tier and (taken.x - x).abs() < 4)
     }
   }
 }
@@ -36,11 +36,11 @@ test "a grain with no clear sand under it settles beside the others, as near as 
   expect drops.spots.map(spot => spot.x) == [0, 0, 0, -4.1, 4.1, -4.1, 4.1, -4.1, 4.1, -8.2]
 }
 
-test "the jar's own grain finds clear sand, even if people have covered the row whose turn it is" {
+test "the jar's own grain finds clear sand, even if people have covered the tier whose turn it is" {
   var drops = Drops(Jar { half_width: 30 }, each(0..20))
   for nth in 0..6 { expect drops.add(:iron, F32(nth) * 7.9 - 19.75) }
   drops.sprinkle(:copper)
-  expect drops.spots.map(spot => spot.row) == [0, 0, 0, 0, 0, 0, 1]
+  expect drops.spots.map(spot => spot.tier) == [0, 0, 0, 0, 0, 0, 1]
 }
 
 test "a jar of any size has sand for its last grain, even if the others waste all that they can" {
@@ -48,8 +48,8 @@ test "a jar of any size has sand for its last grain, even if the others waste al
   var drops = Drops(Jar { half_width: max(F32(capacity) / 0.6 + 0.001, 28) }, 1)
   gap = each(room_to_grow * 2, room_to_grow + sidestep) - 0.01
   for nth in 0..capacity - 1 {
-    x = (F32(nth / jar.row_count) + 0.5) * gap - drops.reach()
-    expect drops.release(:iron, Spot { x, row: nth % jar.row_count })
+    x = (F32(nth / jar.tier_count) + 0.5) * gap - drops.reach()
+    expect drops.release(:iron, Spot { x, tier: nth % jar.tier_count })
   }
 
   expect drops.add(:iron, -100) and not drops.add(:iron, 100)
@@ -60,7 +60,7 @@ fn watch_it_fall(edit drops: Drops) -> List<Vec2> {
   var path = List<Vec2>()
   while not drops.falling.is_empty() {
     path.push(drops.falling[0].at())
-    for drop in drops.step(0.016) { path.push(shapes.resting_place(drop.spot.x, drop.spot.row)) }
+    for drop in drops.step(0.016) { path.push(shapes.resting_place(drop.spot.x, drop.spot.tier)) }
   }
 
   path
@@ -74,8 +74,8 @@ test "a grain is seen all the way from the touch to its spot, and only moves asi
   var drops = Drops(Jar { half_width: 28 }, 1)
   for touch in touches {
     x = clamp(F32(middle) / 5 + F32(touch) * F32(spread) / 1000, -21.5, 21.5)
-    is_clear = any row in 0..jar.row_count {
-      drops.spots.all(taken => taken.row != row or (taken.x - x).abs() >= 4)
+    is_clear = any tier in 0..jar.tier_count {
+      drops.spots.all(taken => taken.tier != tier or (taken.x - x).abs() >= 4)
     }
 
     expect drops.add(:iron, x)
@@ -86,15 +86,15 @@ test "a grain is seen all the way from the touch to its spot, and only moves asi
   }
 }
 
-test "a grain of a set size holds just that much, and any other 50 to 110, and 20 more for each row back" {
+test "a grain of a set size holds just that much, and any other 50 to 110, and 20 more for each tier back" {
   (size, measures) = each((GrainSize.small, 40), (:medium, 70), (:large, 100))
   var drops = Drops(Jar { half_width: 30 }, each(0..5))
   for _ in 0..3 { expect drops.add(:iron, 0, size) }
   for _ in 0..3 { expect drops.add(:iron, 10) }
   for _ in 0..3 { drops.sprinkle(:iron) }
-  expect drops.falling[..3].map(drop => (Int(drop.spot.row), Int(drop.total)))
+  expect drops.falling[..3].map(drop => (Int(drop.spot.tier), Int(drop.total)))
     == [(0, measures), (1, measures), (2, measures)]
-  expect drops.falling[3..].all(drop => 50 <= drop.total - drop.spot.row * 20 <= 110)
+  expect drops.falling[3..].all(drop => 50 <= drop.total - drop.spot.tier * 20 <= 110)
 }
 
 // ## Grains that are dropped side by side
@@ -188,11 +188,11 @@ test "a grain on clear sand lands under the touch, and builds all of its salt in
 // Some taps around one place, and then a rest. `place` runs from one side's glass to the other's.
 data Flurry { mineral: Mineral, taps: u8, place: i8, wobble: u8, hundredths_apart: u8, rest: u8 }
 
-// Whether a tube of its own row passes just over a grain's skin.
+// Whether a tube of its own tier passes just over a grain's skin.
 fn is_roofed(grown: Tubes, skin: Size) -> Bool {
-  (overhead, row) = (grown.shapes[skin].at - vec2(0, 5), grown.shapes[skin].row)
+  (overhead, tier) = (grown.shapes[skin].at - vec2(0, 5), grown.shapes[skin].tier)
   grown.shapes.any(
-    tube => tube.parent is not none and tube.row == row and tube.gap_to(overhead) < 2
+    tube => tube.parent is not none and tube.tier == tier and tube.gap_to(overhead) < 2
   )
 }
 

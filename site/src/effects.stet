@@ -1,7 +1,7 @@
 // Things that last a moment and change nothing: the spurt from a burst, a bubble that has got away,
 // and the ring that marks a join or a touch.
 import shading { Rgb, Vec2, rgb, sin, sqrt, vec2, white }
-import ./jar { Row }
+import ./jar { Tier }
 import ./shapes { Shape }
 import ./sprites { Sprite }
 import ./tubes { Event, Tubes }

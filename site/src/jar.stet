@@ -7,9 +7,10 @@ pub const rim_y: F32 = -94
 const least_half_width: F32 = 28
 const greatest_half_width: F32 = 68
 
-// Grains settle in rows, from 0 at the front. Tubes only meet others in their own row.
-pub const row_count = 3
-pub type Row = Int where 0 <= it < row_count
+// The sand is in tiers, one behind another, from 0 at the front. Tubes only meet others in their
+// own tier.
+pub const tier_count = 3
+pub type Tier = Int where 0 <= it < tier_count
 
 // A narrower jar wouldn't have sand for all of its grains.
 pub data Jar { half_width: F32 } where least_half_width <= half_width <= greatest_half_width
@@ -19,14 +20,14 @@ pub fn Jar.fitting(aspect: F32) -> Jar {
   Jar { half_width: clamp(aspect * 52 - 5, least_half_width, greatest_half_width) }
 }
 
-// The sand banks up toward the back, so that every row can be seen.
-pub fn sand_y(x: F32, row: F32) -> F32 {
-  -5 - row * 3.2 + sin(x * 0.07 + row * 2.3) * 0.9 + sin(x * 0.19 + row * 4.1) * 0.35
+// The sand banks up toward the back, so that every tier can be seen.
+pub fn sand_y(x: F32, tier: F32) -> F32 {
+  -5 - tier * 3.2 + sin(x * 0.07 + tier * 2.3) * 0.9 + sin(x * 0.19 + tier * 4.1) * 0.35
 }
 
-// Whether a ball is in the water, clear of the glass and of a row's sand.
-pub fn Jar.holds(self, at: Vec2, radius: F32, row: Row) -> Bool {
+// Whether a ball is in the water, clear of the glass and of a tier's sand.
+pub fn Jar.holds(self, at: Vec2, radius: F32, tier: Tier) -> Bool {
   at.x.abs() + radius <= @half_width
     and surface_y <= at.y - radius * 0.5
-    and at.y + radius <= sand_y(at.x, F32(row))
+    and at.y + radius <= sand_y(at.x, F32(tier))
 }

@@ -30,17 +30,17 @@ pub fn draw(
   }
 
   var fields = List<List<Texture>>()
-  for row in 0..jar.row_count {
-    fields.push(draw_field(edit frame, camera, strokes.in_row(world, row, pointed_at)))
+  for tier in 0..jar.tier_count {
+    fields.push(draw_field(edit frame, camera, strokes.in_tier(world, tier, pointed_at)))
   }
 
   scene = frame.render_to_texture(frame.width, frame.height, transparent, (edit pass) => {
     pass.camera = camera
     pass.fill(pixel => scenery.backdrop(stage, pixel.position_2d()))
-    for row in reverse 0..jar.row_count {
-      draw_tubes(edit pass, stage, F32(row), fields[row])
-      draw_sprites(edit pass, stage, props.in_row(world, row))
-      pass.fill_with_alpha(:alpha, pixel => scenery.sand(stage, pixel.position_2d(), F32(row)))
+    for tier in reverse 0..jar.tier_count {
+      draw_tubes(edit pass, stage, F32(tier), fields[tier])
+      draw_sprites(edit pass, stage, props.in_tier(world, tier))
+      pass.fill_with_alpha(:alpha, pixel => scenery.sand(stage, pixel.position_2d(), F32(tier)))
     }
 
     draw_sprites(edit pass, stage, props.cursor(world, pointed_at))
@@ -62,15 +62,15 @@ fn blur(edit frame: Frame, stage: Stage, picture: Texture, radius: F32) -> Textu
   })
 }
 
-// Adds up one row's blobs. It takes `draw_indexed` to draw on two textures at once.
-fn draw_field(edit frame: Frame, camera: Camera2d, row_strokes: [Stroke]) -> List<Texture> {
-  buffer = gpu.Buffer.of(row_strokes)
+// Adds up one tier's blobs. It takes `draw_indexed` to draw on two textures at once.
+fn draw_field(edit frame: Frame, camera: Camera2d, tier_strokes: [Stroke]) -> List<Texture> {
+  buffer = gpu.Buffer.of(tier_strokes)
   options = PipelineOptions { blend: :sum, depth: :ignore, cull: :neither, smooth_edges: false }
   (width, height) = (frame.width, frame.height)
   frame.render_to_textures(width, height, [:rgba16_float, :rgba16_float], (edit pass) => {
     pass.draw_indexed(
       gpu.Buffer.of([0, 1, 2, 2, 1, 3]),
-      row_strokes.size,
+      tier_strokes.size,
       options,
       (corner, index) => {
         quad = (try buffer.items().get(index)).quad()
@@ -84,11 +84,11 @@ fn draw_field(edit frame: Frame, camera: Camera2d, row_strokes: [Stroke]) -> Lis
   })
 }
 
-fn draw_tubes(edit pass: RenderPass, stage: Stage, row: F32, field: [Texture]) {
+fn draw_tubes(edit pass: RenderPass, stage: Stage, tier: F32, field: [Texture]) {
   (colors, slopes) = (field[0], field[1])
   pass.fill_with_alpha(
     :premultiplied,
-    pixel => crust.shade(stage, pixel.position_2d(), row, colors, slopes),
+    pixel => crust.shade(stage, pixel.position_2d(), tier, colors, slopes),
   )
 }
 

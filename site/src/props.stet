@@ -2,7 +2,7 @@
 import shading { Vec2, direction, sqrt }
 import ./effects
 import ./garden { measures_per_stir }
-import ./jar { Row }
+import ./jar { Tier }
 import ./minerals { Mineral }
 import ./salt { Mote }
 import ./shapes { Shape }
@@ -12,14 +12,14 @@ import ./world { World }
 
 const golden_angle: F32 = 2.4
 
-pub fn in_row(world: World, row: Row) -> List<Sprite> {
+pub fn in_tier(world: World, tier: Tier) -> List<Sprite> {
   var props =
-    grains(world, row) + motes(world, row) + wounds(world, row) + trapped_bubbles(world, row)
+    grains(world, tier) + motes(world, tier) + wounds(world, tier) + trapped_bubbles(world, tier)
   for effect in world.effects {
-    if effect.source.row == row { props.push(effect.sprite()) }
+    if effect.source.tier == tier { props.push(effect.sprite()) }
   }
 
-  for edit prop in props { prop.opacity *= 1 - F32(row) * 0.2 }
+  for edit prop in props { prop.opacity *= 1 - F32(tier) * 0.2 }
   props
 }
 
@@ -29,17 +29,17 @@ pub fn cursor(world: World, pointed_at: Size?) -> List<Sprite> {
 }
 
 // A grain shows through its skin, and shrinks as it dissolves.
-fn grains(world: World, row: Row) -> List<Sprite> {
+fn grains(world: World, tier: Tier) -> List<Sprite> {
   var crystals = List<Sprite>()
   for id, grain in world.tubes.garden.salt.grains {
     skin = world.tubes.shapes[grain.home]
-    if skin.row == row and grain.undissolved > 0 {
+    if skin.tier == tier and grain.undissolved > 0 {
       crystals.push(crystal(world.tubes.minerals[id], grain.undissolved, skin.at))
     }
   }
 
   for drop in world.drops.falling {
-    if drop.spot.row == row { crystals.push(crystal(drop.mineral, drop.total, drop.at())) }
+    if drop.spot.tier == tier { crystals.push(crystal(drop.mineral, drop.total, drop.at())) }
   }
 
   crystals
@@ -56,9 +56,9 @@ fn crystal(mineral: Mineral, measures: Int, at: Vec2) -> Sprite {
 }
 
 // Each measure of dissolved salt shines through the wall, in its grain's color.
-fn motes(world: World, row: Row) -> List<Sprite> {
+fn motes(world: World, tier: Tier) -> List<Sprite> {
   (placed, room) = (world.tubes.shapes, room_for_motes(world))
-  world.tubes.garden.salt.motes.filter(mote => placed[mote.at].row == row).map(mote => Sprite {
+  world.tubes.garden.salt.motes.filter(mote => placed[mote.at].tier == tier).map(mote => Sprite {
     kind: :mote,
     at: place_of(mote, world, room),
     radius: 0.62,
@@ -94,11 +94,11 @@ fn place_of(mote: Mote, world: World, room: [F32]) -> Vec2 {
 }
 
 // A clip stays where a tube was pinched, and a pricked hole stays until something leaks from it.
-fn wounds(world: World, row: Row) -> List<Sprite> {
+fn wounds(world: World, tier: Tier) -> List<Sprite> {
   (placed, garden) = (world.tubes.shapes, world.tubes.garden)
   var marks = List<Sprite>()
   for segment, shape in placed {
-    if shape.row != row { continue }
+    if shape.tier != tier { continue }
     if garden.walls[segment].is_pricked {
       marks.push(Sprite { kind: :hole, at: shape.at, radius: 0.6 })
     }
@@ -118,10 +118,10 @@ fn wounds(world: World, row: Row) -> List<Sprite> {
 }
 
 // A bubble rides on its segment as that emerges and swells.
-fn trapped_bubbles(world: World, row: Row) -> List<Sprite> {
+fn trapped_bubbles(world: World, tier: Tier) -> List<Sprite> {
   var bubbles = List<Sprite>()
   for segment, shape in world.tubes.shapes {
-    if shape.row != row or not world.tubes.garden.walls[segment].has_bubble { continue }
+    if shape.tier != tier or not world.tubes.garden.walls[segment].has_bubble { continue }
     tip = strokes.stroke_to(world, segment).to
     bubbles.push(effects.bubble_on(Shape { ..shape, at: tip.at, radius: tip.radius }))
   }

@@ -60,13 +60,13 @@ fn fizz(stage: Stage, at: Vec2) -> F32 {
   smoothstep(0.04, 0.01, distance) * size.powi(3)
 }
 
-// One row's bank of sand.
-pub fn sand(stage: Stage, at: Vec2, row: F32) -> Rgba {
-  grit = noise(at * 2.6 + row * 17) * 0.6 + noise(at.rotate(vec2(0.8, 0.6)) * 5.9) * 0.4
-  depth = at.y - jar.sand_y(at.x, row) + (grit - 0.5) * 0.4
+// One tier's bank of sand.
+pub fn sand(stage: Stage, at: Vec2, tier: F32) -> Rgba {
+  grit = noise(at * 2.6 + tier * 17) * 0.6 + noise(at.rotate(vec2(0.8, 0.6)) * 5.9) * 0.4
+  depth = at.y - jar.sand_y(at.x, tier) + (grit - 0.5) * 0.4
   light = (0.1 + exp(max(depth, 0) * -0.55)) * (0.4 + band(at.x + 8, stage.jar.half_width) * 0.6)
   color = rgb(0.27, 0.22, 0.15) * light * (0.45 + grit)
-  hazed(color, row).with_alpha(stage.coverage(max(-depth, hollow_distance(stage, at))))
+  hazed(color, tier).with_alpha(stage.coverage(max(-depth, hollow_distance(stage, at))))
 }
 
 // The light that the glass and the water's surface add in front of everything else.

@@ -1,7 +1,7 @@
 // Where each segment lies, and where the next one goes when it bursts.
 import random { Rng }
 import shading { Vec2, direction, vec2 }
-import ./jar { Jar, Row }
+import ./jar { Jar, Tier }
 import ./minerals { Mineral }
 import ./walls { Wall }
 
@@ -25,20 +25,20 @@ pub data Shape {
   radius: F32,
   girth: F32,
   heading: Vec2,
-  row: Row,
+  tier: Tier,
   parent: Size? = none,
   has_child: Bool = false,
 }
 
 // Where a grain comes to rest, a little sunk in the sand.
-pub fn resting_place(x: F32, row: Row) -> Vec2 {
-  vec2(x, jar.sand_y(x, F32(row)) - skin_radius * 0.55)
+pub fn resting_place(x: F32, tier: Tier) -> Vec2 {
+  vec2(x, jar.sand_y(x, F32(tier)) - skin_radius * 0.55)
 }
 
 // The skin around a grain that has landed. A larger grain starts a wider tube, which gets taller.
-pub fn Shape.skin(x: F32, row: Row, mineral: Mineral, measures: Int) -> Shape {
+pub fn Shape.skin(x: F32, tier: Tier, mineral: Mineral, measures: Int) -> Shape {
   girth = mineral.girth * min(0.6 + F32(measures) * 0.004, 1.15)
-  Shape { at: resting_place(x, row), radius: skin_radius, girth, heading: up, row }
+  Shape { at: resting_place(x, tier), radius: skin_radius, girth, heading: up, tier }
 }
 
 // How far a point is outside the segment.
@@ -54,7 +54,7 @@ pub fn Shape.height_above(self, skin: Shape) -> Int {
 pub fn Shape.touches(self, other: Shape) -> Bool { @is_within(reach, other) }
 
 fn Shape.is_within(self, part: F32, other: Shape) -> Bool {
-  @row == other.row and (@at - other.at).length() < (@radius + other.radius) * part
+  @tier == other.tier and (@at - other.at).length() < (@radius + other.radius) * part
 }
 
 // The way straight out of a tube, on the side that a point is on.
@@ -75,7 +75,7 @@ pub fn sprout(
   glass: Jar,
   edit rng: Rng,
 ) -> Shape? {
-  claim if result is some(shape) { shape.parent == leak and shape.row == shapes[leak].row }
+  claim if result is some(shape) { shape.parent == leak and shape.tier == shapes[leak].tier }
 
   parent = shapes[leak]
   girth = try parent.next_girth(wall, mineral)
@@ -87,8 +87,8 @@ pub fn sprout(
   for attempt in 0..attempts {
     heading = course.rotate(direction(spread(edit rng) * (mineral.wander + F32(attempt) * 0.16)))
     at = parent.at + heading * ((parent.radius + radius) * carry)
-    shape = Shape { at, radius, girth, heading, row: parent.row, parent: leak }
-    if glass.holds(at, radius, shape.row) and not shape.is_crowded(shapes) { return shape }
+    shape = Shape { at, radius, girth, heading, tier: parent.tier, parent: leak }
+    if glass.holds(at, radius, shape.tier) and not shape.is_crowded(shapes) { return shape }
   }
 
   none

@@ -4,7 +4,7 @@ const bubbled = Wall { thickness: 400, has_bubble: true }
 // A tip in open water, heading this far clockwise from straight up.
 fn tip(degrees: Int) -> Shape {
   heading = up.rotate(direction(F32(degrees) * 3.14159265 / 180))
-  Shape { at: vec2(0, -40), radius: 1.5, girth: 1.5, heading, row: 0 }
+  Shape { at: vec2(0, -40), radius: 1.5, girth: 1.5, heading, tier: 0 }
 }
 
 test "a bubble turns a tip further upward than it would go alone, unless it's upright already" {
@@ -34,11 +34,11 @@ test "a leaning tip of any mineral climbs faster with a bubble, and a drooping o
   expect mean_rise(drooping, bubbled, mineral) > 0 and mean_rise(drooping, plain, mineral) < 0
 }
 
-test "two segments touch if they're in one row, and at most a hair apart" {
+test "two segments touch if they're in one tier, and at most a hair apart" {
   first = Shape { ..tip(0), radius: 2 }
   offsets = [vec2(0, 0), vec2(3, 0), vec2(0, -3.2), vec2(0, -3.3), vec2(-2.4, 2.4)]
   others = offsets.map(offset => Shape { ..first, at: first.at + offset, radius: 1 })
   expect others.map(other => first.touches(other)) == [true, true, true, false, false]
   expect others.all(other => other.touches(first) == first.touches(other))
-  expect not first.touches(Shape { ..first, row: 1 })
+  expect not first.touches(Shape { ..first, tier: 1 })
 }

@@ -23,8 +23,8 @@ pub fn Stage.coverage(self, distance: F32) -> F32 {
   smoothstep(@pixel * 0.7, @pixel * -0.7, distance)
 }
 
-// A color as it looks through the water that's in front of its row.
-pub fn hazed(color: Rgb, row: F32) -> Rgb { color.mix(haze, row * 0.3) }
+// A color as it looks through the water that's in front of its tier.
+pub fn hazed(color: Rgb, tier: F32) -> Rgb { color.mix(haze, tier * 0.3) }
 
 // Specks are strewn about 1 apart. This gives the distance to the one nearby, and a random number
 // from 0 to 1 that's its own.

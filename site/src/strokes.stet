@@ -1,7 +1,7 @@
 // How each segment looks just now: its size as it swells, and its color as it ages.
 import shading { Rgb, gray, noise, smoothstep, vec2 }
 import ./crust { Knot, Stroke }
-import ./jar { Row }
+import ./jar { Tier }
 import ./world { World }
 
 const chalk = gray(0.2)
@@ -9,12 +9,12 @@ const highlight: F32 = 0.6
 const seconds_to_emerge: F32 = 0.35
 
 // The whole section around the segment that's pointed at lights up.
-pub fn in_row(world: World, row: Row, pointed_at: Size?) -> List<Stroke> {
+pub fn in_tier(world: World, tier: Tier, pointed_at: Size?) -> List<Stroke> {
   garden = world.tubes.garden
   lit_section = pointed_at.map(segment => garden.section_of(segment))
   var strokes = List<Stroke>()
   for segment, shape in world.tubes.shapes {
-    if shape.row != row { continue }
+    if shape.tier != tier { continue }
     var stroke = stroke_to(world, segment)
     if lit_section == garden.section_of(segment) {
       stroke.from.glow += highlight

@@ -93,6 +93,6 @@ pub fn target(grown: Tubes, at: Vec2) -> Size? {
 
   near.min_by(segment => {
     shape = grown.shapes[segment]
-    (if shape.gap_to(at) < 0 { Int(shape.row) } else { jar.row_count }, shape.gap_to(at))
+    (if shape.gap_to(at) < 0 { Int(shape.tier) } else { jar.tier_count }, shape.gap_to(at))
   })
 }

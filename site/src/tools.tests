@@ -158,7 +158,7 @@ test "a second pinch on the same place leaves the tube behind it alone" {
   world.step(18)
   placed = copy world.tubes.shapes
   crossing = placed.last_where(
-    front => front.row == 0 and placed.any(back => back.row == 1 and back.gap_to(front.at) < 0)
+    front => front.tier == 0 and placed.any(back => back.tier == 1 and back.gap_to(front.at) < 0)
   ) else panic("they don't cross")
   expect Tool.pinch.apply(edit world, crossing.at) is none
   once = copy world.tubes.garden.plumbing.sections

@@ -4,7 +4,7 @@ import random { Rng }
 import shading { Vec2 }
 import ./flow
 import ./garden { Garden, Skin }
-import ./jar { Jar, Row }
+import ./jar { Jar, Tier }
 import ./minerals { Mineral }
 import ./salt { Measures }
 import ./shapes { Shape }
@@ -78,14 +78,14 @@ spec fn Tubes.height_at(self, segment: Size) -> Int {
 // What has happened since this was last called.
 pub fn Tubes.take_events(edit self) -> List<Event> { replace(edit @events, []) }
 
-pub fn Tubes.plant(edit self, mineral: Mineral, x: F32, row: Row, total: Measures) {
+pub fn Tubes.plant(edit self, mineral: Mineral, x: F32, tier: Tier, total: Measures) {
   claim @garden.salt.grains.size == old @garden.salt.grains.size + 1
   claim @garden.salt.total() == (old @garden.salt).total() + total
 
   @garden.add_grain(total, Skin { thickness: 620, has_bubble: true })
   @minerals.push(mineral)
   @heights.push(0)
-  place(Shape.skin(x, row, mineral, total), edit @shapes, edit @garden, edit @events)
+  place(Shape.skin(x, tier, mineral, total), edit @shapes, edit @garden, edit @events)
 }
 
 // The hole is on the side that the prick comes `from`.

@@ -35,7 +35,7 @@ test "a prick starts a tube that's too narrow to leak by itself" {
   expect tubes.shapes.size > 10
 }
 
-test "tubes that touch join, but only within a row" {
+test "tubes that touch join, but only within a tier" {
   var tubes = Tubes(small_jar, 1)
   tubes.plant(:iron, -3.2, 0, 150)
   tubes.plant(:cobalt, 3.2, 0, 150)

@@ -139,7 +139,7 @@ pub fn World.step(edit self, seconds: F32) {
 fn World.advance(edit self, seconds: F32) {
   @time += seconds
   for drop in @drops.step(seconds) {
-    @tubes.plant(drop.mineral, drop.spot.x, drop.spot.row, drop.total)
+    @tubes.plant(drop.mineral, drop.spot.x, drop.spot.tier, drop.total)
     @serials.push(drop.serial)
   }
 

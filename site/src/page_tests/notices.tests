@@ -46,7 +46,7 @@ test "a click on a notice's words leaves it there, and doesn't reach the jar" {
   expect tab.texts(css("#jar small")) == ["0 of 28 grains"]
 }
 
-// The band of the picture that a skin in any row can lie in.
+// The band of the picture that a skin in any tier can lie in.
 fn skins(tab: BrowserTab) -> BoundingBox {
   picture = tab.bounding_box(css("canvas"))
   (top, floor) = (pixel_of(tab, vec2(0, -18)).1, pixel_of(tab, vec2(0, 0)).1)

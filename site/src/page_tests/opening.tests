@@ -38,5 +38,5 @@ test "the garden is still there after the GPU has been away" {
   tab.lose_gpu(missing_for: 1s)
   wait(3s)
   redraw(tab)
-  expect hue(color_at(tab, props.in_row(twin(1), 0)[0].at)) == "blue"
+  expect hue(color_at(tab, props.in_tier(twin(1), 0)[0].at)) == "blue"
 }

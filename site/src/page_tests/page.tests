@@ -155,12 +155,12 @@ pub fn stifle_front_tower(tab: BrowserTab) -> World {
   world
 }
 
-// Whether a segment is in plain view, with nothing of another mineral or another row near it.
+// Whether a segment is in plain view, with nothing of another mineral or another tier near it.
 fn stands_clear(tubes: Tubes, segment: Size) -> Bool {
   shape = tubes.shapes[segment]
   every other, near in tubes.shapes {
     near.gap_to(shape.at) > 3
-      or (near.row == shape.row and tubes.mineral_at(other) == tubes.mineral_at(segment))
+      or (near.tier == shape.tier and tubes.mineral_at(other) == tubes.mineral_at(segment))
   }
 }
 
@@ -170,11 +170,11 @@ pub fn in_view(tubes: Tubes) -> List<Int> {
     .filter(segment => stands_clear(tubes, segment))
 }
 
-// One of the copper tower's segments, in the front row.
+// One of the copper tower's segments, in the front tier.
 pub fn front_segment(tubes: Tubes, nth: Int) -> Size {
   var segments = List<Size>()
   for segment, shape in tubes.shapes {
-    if shape.row == 0 and tubes.mineral_at(segment) == :copper { segments.push(segment) }
+    if shape.tier == 0 and tubes.mineral_at(segment) == :copper { segments.push(segment) }
   }
 
   segments[nth]

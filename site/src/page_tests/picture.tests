@@ -39,7 +39,7 @@ test "salt shows inside the tubes, as a crystal at each foot and as motes on the
   tab = open_jar()
   wait(500ms)
   redraw(tab)
-  front = props.in_row(twin(1), 0)
+  front = props.in_tier(twin(1), 0)
   motes = front.filter(prop => prop.kind == :mote and prop.at.y < -12)
   expect motes.size > 5 and motes.all(mote => brightness(tab, mote.at) > 600)
 
@@ -99,7 +99,7 @@ test "a gold ring marks a join" {
   set_time_limit(20m)
   tab = open_empty_jar()
 
-  // There's one of these for each row, and the fourth settles against the first one's left side.
+  // There's one of these for each tier, and the fourth settles against the first one's left side.
   for _ in 0..4 { touch(tab, vec2(0, -50)) }
   wait(2500ms)
   redraw(tab)
