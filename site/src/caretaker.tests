@@ -8,7 +8,7 @@ test "only a finished garden is changed, and only if it grew by itself and nobod
     world.step(1)
     if keeper.watch(world, 1) {
       has_changed = true
-      expect world.tubes.garden.salt.motes.is_empty()
+      expect world.tubes.garden.salt.specks.is_empty()
     }
   }
 

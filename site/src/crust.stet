@@ -6,14 +6,14 @@ import shading {
   transparent, vec2, vec3, white,
 }
 import ./scenery
-import ./stage { Stage, hazed, lamplight, speck }
+import ./stage { Stage, hazed, lamplight, nearest_dot }
 
 // A blob fades to almost nothing by `blob_reach` radii from its middle.
 const blob_sharpness: F32 = 3.4
 const blob_reach: F32 = 1.7
 const toward_lamp = vec3(-0.58, -0.55, 0.6)
 
-// One end of a segment. `glow` is how much light shines through soft, stretched skin.
+// One end of a segment. `glow` is how much light shines through a soft, stretched wall.
 pub data Knot { at: Vec2, radius: F32, color: Rgb, glow: F32 }
 
 pub data Stroke { from: Knot, to: Knot }
@@ -96,6 +96,6 @@ fn lit(color: Rgb, normal: Vec3, glow: F32) -> Rgb {
 
 // Tiny crystals in the wall catch the light as the water moves.
 fn sparkle(stage: Stage, at: Vec2) -> F32 {
-  (distance, phase) = speck(at * 0.9)
+  (distance, phase) = nearest_dot(at * 0.9)
   smoothstep(0.14, 0.02, distance) * saturate(sin(stage.time * 0.7 + phase * 200)).powi(60) * 1.5
 }

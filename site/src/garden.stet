@@ -74,7 +74,7 @@ pub type Garden {
   claim every method { @keeps_relatives(old self) }
   // A section is all of one family, and a grain's salt stays in its own.
   claim every segment, section in @plumbing.sections { @are_related(segment, section) }
-  claim every mote in @salt.motes { @are_related(mote.at, @salt.grains[mote.grain].home) }
+  claim every speck in @salt.specks { @are_related(speck.at, @salt.grains[speck.grain].home) }
   // Relatives never join, so there's just one way between any two, and a pinch parts them for good.
   claim @families.has_no_loops()
   claim every method {
@@ -147,7 +147,7 @@ pub data Notes {
 }
 
 // What's left to chance about a new wall. Only scars make one thicker than any pressure.
-pub data Skin { thickness: Thickness, has_bubble: Bool = false }
+pub data NewWall { thickness: Thickness, has_bubble: Bool = false }
   where thickness <= greatest_pressure
 
 pub fn Garden.new(solution: Solution = :normal) -> Garden { Garden { solution } }
@@ -180,7 +180,7 @@ pub fn Garden.salt_around(self, segment: Size) -> Int {
   claim never panics
 
   section = @section_of(segment)
-  @salt.motes.count(mote => @section_of(mote.at) == section)
+  @salt.specks.count(speck => @section_of(speck.at) == section)
 }
 
 // Whether the section that a segment is part of has any salt to build with, dissolved or not.
@@ -269,7 +269,9 @@ spec fn Garden.is_pinched_from(self, segment: Size, grain: Size) -> Bool {
 
 // How many measures of one grain's salt are dissolved in the section that a segment is part of.
 spec fn Garden.salt_from(self, grain: Size, segment: Size) -> Int {
-  @salt.motes.count(mote => mote.grain == grain and @section_of(mote.at) == @section_of(segment))
+  @salt.specks.count(
+    speck => speck.grain == grain and @section_of(speck.at) == @section_of(segment)
+  )
 }
 
 // Whether the salt, the inlets and the towers are as they were, as they are after any number of
@@ -383,8 +385,9 @@ pub proof fn sections_share_out_the_salt(garden: Garden, figures: [Int]) {
     figure == (if garden.section_of(segment) == segment { garden.salt_around(segment) } else { 0 })
   }
 
-  claim figures.sum() == garden.salt.motes.count(mote => garden.section_of(mote.at) < figures.size)
-  claim if figures.size == garden.walls.size { figures.sum() == garden.salt.motes.size }
+  claim figures.sum()
+    == garden.salt.specks.count(speck => garden.section_of(speck.at) < figures.size)
+  claim if figures.size == garden.walls.size { figures.sum() == garden.salt.specks.size }
 
   if figures.size > 0 {
     sections_share_out_the_salt(garden, figures[..figures.size - 1])
@@ -407,13 +410,13 @@ pub proof fn an_unjoined_tower_is_its_own_salt(garden: Garden, tower: Size) {
     garden.towers.count(owner => owner == tower) == garden.salt.grains[tower].total
   }
 
-  prove every mote in garden.salt.motes {
-    if mote.grain == tower {
-      garden.towers[mote.at] == tower and garden.has_salt_left(mote.at)
+  prove every speck in garden.salt.specks {
+    if speck.grain == tower {
+      garden.towers[speck.at] == tower and garden.has_salt_left(speck.at)
     }
   }
 
-  prove if is_spent { garden.salt.motes.count(mote => mote.grain == tower) == 0 }
+  prove if is_spent { garden.salt.specks.count(speck => speck.grain == tower) == 0 }
   prove if is_spent { not garden.has_salt_left(garden.salt.grains[tower].home) }
 }
 
@@ -479,14 +482,14 @@ pub fn Garden.supply(edit self, leak: Size) {
   if @salt_around(leak) == 0 and @crystal_around(leak) is some(grain) { @salt.dissolve(grain) }
 }
 
-// Moves a mote to another segment, unless that's in another section.
-pub fn Garden.carry(edit self, mote: Size, to: Size) {
-  if @section_of(to) == @section_of(@salt.motes[mote].at) { @salt.carry(mote, to) }
+// Moves a speck to another segment, unless that's in another section.
+pub fn Garden.carry(edit self, speck: Size, to: Size) {
+  if @section_of(to) == @section_of(@salt.specks[speck].at) { @salt.carry(speck, to) }
 }
 
 // ## Growth
 
-pub fn Garden.add_grain(edit self, total: Measures, skin: Skin) {
+pub fn Garden.add_grain(edit self, total: Measures, fresh: NewWall) {
   claim @salt.grains
     == old @salt.grains + [Grain { home: old @walls.size, total, undissolved: total - 1 }]
   claim @notes == old @notes + [Notes {}]
@@ -496,19 +499,19 @@ pub fn Garden.add_grain(edit self, total: Measures, skin: Skin) {
   @salt.add_grain(total)
   @plumbing.add_segment(none)
   @families.add_segment(none)
-  @walls.push(skin.formed_at(@now))
+  @walls.push(fresh.formed_at(@now))
   @pressures.push(0)
 }
 
-fn Skin.formed_at(self, now: Size) -> Wall {
+fn NewWall.formed_at(self, now: Size) -> Wall {
   Wall { thickness: @thickness, formed_at: now, has_bubble: @has_bubble }
 }
 
 // Splits the wall at `leak`, and a measure of the section's salt hardens into a new segment there.
-// `skin` is none if there's no room for one. Without room or salt, the split just scars over.
-pub fn Garden.burst(edit self, leak: Size, skin: Skin?) {
+// `fresh` is none if there's no room for one. Without room or salt, the split just scars over.
+pub fn Garden.burst(edit self, leak: Size, fresh: NewWall?) {
   proved require @is_weak_spot(leak)
-  spec grows = skin is not none and old @salt_around(leak) > 0
+  spec grows = fresh is not none and old @salt_around(leak) > 0
   claim @walls.size == old @walls.size + Int(grows)
   claim if grows { @plumbing.inlets[old @walls.size] == leak }
 
@@ -524,12 +527,12 @@ pub fn Garden.burst(edit self, leak: Size, skin: Skin?) {
   claim not @walls[leak].is_pricked and not @walls[leak].has_bubble
 
   section = @section_of(leak)
-  if skin is some(fresh) and @mote_for(leak) is some(mote) {
-    @salt.build(mote)
+  if fresh is some(wall) and @speck_for(leak) is some(speck) {
+    @salt.build(speck)
     @plumbing.add_segment(leak)
     @families.add_segment(leak)
     @towers.push(@towers[leak])
-    @walls.push(fresh.formed_at(@now))
+    @walls.push(wall.formed_at(@now))
     @pressures.push(0)
     @walls[leak] = @walls[leak].healed()
     @pressures[section] /= 2
@@ -539,14 +542,14 @@ pub fn Garden.burst(edit self, leak: Size, skin: Skin?) {
   }
 }
 
-// The mote that hardens at a leak. Salt takes most readily to a wall from its own grain, so joined
+// The speck that hardens at a leak. Salt takes most readily to a wall from its own grain, so joined
 // tubes keep their colors for as long as they can.
-fn Garden.mote_for(self, leak: Size) -> Size? {
+fn Garden.speck_for(self, leak: Size) -> Size? {
   claim (result is none) == (@salt_around(leak) == 0)
 
   (section, grain) = (@section_of(leak), @salt.built[leak])
-  @salt.motes.find_where(mote => @section_of(mote.at) == section and mote.grain == grain)
-    else @salt.motes.find_where(mote => @section_of(mote.at) == section)
+  @salt.specks.find_where(speck => @section_of(speck.at) == section and speck.grain == grain)
+    else @salt.specks.find_where(speck => @section_of(speck.at) == section)
 }
 
 // Opens two tubes into each other, so that their pressures even out. Returns false if they're one
@@ -669,7 +672,7 @@ pub fn Garden.stir(edit self, segment: Size) {
 
   // What it adds to the tubes is just what it takes from the grains, and no tube is the better or
   // the worse off for salt to build with.
-  claim @salt.motes.size - old @salt.motes.size
+  claim @salt.specks.size - old @salt.specks.size
     == old @salt.grains.sum(grain => grain.undissolved)
       - @salt.grains.sum(grain => grain.undissolved)
   claim every other in 0..@walls.size { @has_salt_left(other) == (old self).has_salt_left(other) }
@@ -690,10 +693,10 @@ pub spec fn Garden.due_from_a_stir(self, segment: Size) -> Int {
 // Whether this many measures have gone from a tower's own grain into one of its segments, and been
 // noted on that tower alone, with all other salt and every wall and pressure as they were.
 pub spec fn Garden.has_stirred_in(self, measures: Int, segment: Size, earlier: Garden) -> Bool {
-  (tower, count) = (earlier.towers[segment], earlier.salt.motes.size)
-  @salt.motes.size == count + measures
-    and @salt.motes[..count] == earlier.salt.motes
-    and (every mote in @salt.motes[count..] { mote.grain == tower and mote.at == segment })
+  (tower, count) = (earlier.towers[segment], earlier.salt.specks.size)
+  @salt.specks.size == count + measures
+    and @salt.specks[..count] == earlier.salt.specks
+    and (every speck in @salt.specks[count..] { speck.grain == tower and speck.at == segment })
     and @salt.grains.size == earlier.salt.grains.size
     and (every id, was in earlier.salt.grains {
       @salt.grains[id].undissolved == was.undissolved - (if id == tower { measures } else { 0 })

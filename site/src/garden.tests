@@ -1,15 +1,15 @@
 // Adds a grain with a skin of this thickness, and lets it dissolve as far as it will.
 fn plant(edit garden: Garden, thickness: Thickness) {
-  garden.add_grain(50, Skin { thickness })
+  garden.add_grain(50, NewWall { thickness })
   for _ in 0..9 { garden.dissolve(garden.salt.grains.size - 1) }
 }
 
 // Waits for a section to burst, and returns where it did.
-fn burst_next(edit garden: Garden, section: Size, skin: Skin?) -> Size? {
+fn burst_next(edit garden: Garden, section: Size, fresh: NewWall?) -> Size? {
   for _ in 0..500 {
     garden.tick()
     leak = garden.weak_spot(section) else continue
-    garden.burst(leak, skin)
+    garden.burst(leak, fresh)
     return leak
   }
 
@@ -27,14 +27,14 @@ test "a grain dissolves until its skin is saturated, and draws in water" {
 test "a young tip bursts before the old skin, although it's thicker" {
   var garden = Garden()
   plant(edit garden, 400)
-  expect burst_next(edit garden, 0, Skin { thickness: 450 }) == 0
-  expect burst_next(edit garden, 0, Skin { thickness: 450 }) == 1
+  expect burst_next(edit garden, 0, NewWall { thickness: 450 }) == 0
+  expect burst_next(edit garden, 0, NewWall { thickness: 450 }) == 1
 }
 
 test "a split with no room scars over, and the next burst is elsewhere" {
   var garden = Garden()
   plant(edit garden, 200)
-  expect burst_next(edit garden, 0, Skin { thickness: 200 }) == 0
+  expect burst_next(edit garden, 0, NewWall { thickness: 200 }) == 0
   expect burst_next(edit garden, 0, none) == 1
   expect garden.walls.size == 2 and garden.salt_around(0) == 2
   expect burst_next(edit garden, 0, none) == 0
@@ -43,7 +43,7 @@ test "a split with no room scars over, and the next burst is elsewhere" {
 test "a tube that has used up its salt goes slack" {
   var garden = Garden()
   plant(edit garden, 400)
-  for _ in 0..9 { _ = burst_next(edit garden, 0, Skin { thickness: 400 }) }
+  for _ in 0..9 { _ = burst_next(edit garden, 0, NewWall { thickness: 400 }) }
   expect garden.walls.size == 4 and garden.pressure_at(0) == 0
 }
 
@@ -52,7 +52,7 @@ fn short_tube() -> Garden {
   var garden = Garden()
   plant(edit garden, 400)
   for _ in 0..2 {
-    _ = burst_next(edit garden, 0, Skin { thickness: 400 })
+    _ = burst_next(edit garden, 0, NewWall { thickness: 400 })
     garden.dissolve(0)
   }
 
@@ -80,7 +80,7 @@ test "a join and a burst leave the pressure in another tube alone" {
   expect [0, 1, 2].map(segment => garden.pressure_at(segment)) == [213, 210, 213]
 
   garden.prick(2)
-  expect burst_next(edit garden, 0, Skin { thickness: 400 }) == 2
+  expect burst_next(edit garden, 0, NewWall { thickness: 400 }) == 2
   expect [0, 1, 2, 3].map(segment => garden.pressure_at(segment)) == [113, 220, 113, 113]
 }
 
@@ -90,7 +90,7 @@ test "joined tubes each build with their own grain's salt, for as long as there'
   expect garden.join(0, 1)
   for _ in 0..4 {
     garden.prick(1)
-    expect burst_next(edit garden, 0, Skin { thickness: 400 }) == 1
+    expect burst_next(edit garden, 0, NewWall { thickness: 400 }) == 1
   }
 
   expect garden.salt.built[2..] == [1, 1, 1, 0]
@@ -99,7 +99,7 @@ test "joined tubes each build with their own grain's salt, for as long as there'
 test "a prick diverts the next burst from the tip to an old wall" {
   var garden = short_tube()
   garden.prick(0)
-  expect burst_next(edit garden, 0, Skin { thickness: 400 }) == 0
+  expect burst_next(edit garden, 0, NewWall { thickness: 400 }) == 0
 }
 
 test "a pinched tip keeps the salt that it has, and can't get more by any route" {
@@ -111,7 +111,7 @@ test "a pinched tip keeps the salt that it has, and can't get more by any route"
   expect not garden.join(1, 2)
   garden.dissolve(0)
   garden.stir(2)
-  for mote in 0..garden.salt.motes.size { garden.carry(mote, 2) }
+  for speck in 0..garden.salt.specks.size { garden.carry(speck, 2) }
   expect garden.salt_around(2) == 1 and garden.salt_around(0) == 3
 }
 
@@ -135,7 +135,7 @@ test "a weak solution doubles what a section gains in a tick, and a strong one h
     (:strong, 300, 0, 288),
   )
   var garden = Garden(solution)
-  garden.add_grain(50, Skin { thickness: 2400 })
+  garden.add_grain(50, NewWall { thickness: 2400 })
   for _ in 0..measures { garden.salt.dissolve(0) }
   garden.pressures[0] = before
   garden.tick()
@@ -145,7 +145,7 @@ test "a weak solution doubles what a section gains in a tick, and a strong one h
 test "a stir changes no pressure, but the next tick draws in water for ten more measures" {
   (solution, after) = each((Solution.normal, 321), (:weak, 342), (:strong, 310))
   var garden = Garden(solution)
-  garden.add_grain(35, Skin { thickness: 2400 })
+  garden.add_grain(35, NewWall { thickness: 2400 })
   for _ in 0..4 { garden.salt.dissolve(0) }
   garden.pressures[0] = 300
   garden.stir(0)

@@ -4,7 +4,7 @@ import ./effects
 import ./garden { measures_per_stir }
 import ./jar { Tier }
 import ./minerals { Mineral }
-import ./salt { Mote }
+import ./salt { Speck }
 import ./shapes { Shape }
 import ./sprites { Sprite }
 import ./strokes
@@ -14,7 +14,7 @@ const golden_angle: F32 = 2.4
 
 pub fn in_tier(world: World, tier: Tier) -> List<Sprite> {
   var props =
-    grains(world, tier) + motes(world, tier) + wounds(world, tier) + trapped_bubbles(world, tier)
+    grains(world, tier) + specks(world, tier) + wounds(world, tier) + trapped_bubbles(world, tier)
   for effect in world.effects {
     if effect.source.tier == tier { props.push(effect.sprite()) }
   }
@@ -56,19 +56,21 @@ fn crystal(mineral: Mineral, measures: Int, at: Vec2) -> Sprite {
 }
 
 // Each measure of dissolved salt shines through the wall, in its grain's color.
-fn motes(world: World, tier: Tier) -> List<Sprite> {
-  (placed, room) = (world.tubes.shapes, room_for_motes(world))
-  world.tubes.garden.salt.motes.filter(mote => placed[mote.at].tier == tier).map(mote => Sprite {
-    kind: :mote,
-    at: place_of(mote, world, room),
-    radius: 0.62,
-    color: world.tubes.minerals[mote.grain].pale,
-  })
+fn specks(world: World, tier: Tier) -> List<Sprite> {
+  (placed, room) = (world.tubes.shapes, room_for_specks(world))
+  world.tubes.garden.salt.specks
+    .filter(speck => placed[speck.at].tier == tier)
+    .map(speck => Sprite {
+      kind: :speck,
+      at: place_of(speck, world, room),
+      radius: 0.62,
+      color: world.tubes.minerals[speck.grain].pale,
+    })
 }
 
-// How far from each segment's middle a mote may be, and still be inside its wall and short of any
+// How far from each segment's middle a speck may be, and still be inside its wall and short of any
 // clip.
-fn room_for_motes(world: World) -> List<F32> {
+fn room_for_specks(world: World) -> List<F32> {
   placed = world.tubes.shapes
   var room = placed.map(shape => shape.radius * 0.8)
   for segment, shape in placed {
@@ -81,16 +83,17 @@ fn room_for_motes(world: World) -> List<F32> {
   room
 }
 
-// A mote glides on from the segment that it was in, unless a pinch has just closed the way. That
+// A speck glides on from the segment that it was in, unless a pinch has just closed the way. That
 // squeezes it through, so that no salt is seen to pass a clip.
-fn place_of(mote: Mote, world: World, room: [F32]) -> Vec2 {
+fn place_of(speck: Speck, world: World, room: [F32]) -> Vec2 {
   (placed, garden) = (world.tubes.shapes, world.tubes.garden)
 
   // A stir's lanes spiral out from the middle like a sunflower's seeds, so that none hides another.
-  offset = direction(F32(mote.lane) * golden_angle) * sqrt(F32(mote.lane) / F32(measures_per_stir))
-  to = placed[mote.at].at + offset * room[mote.at]
-  if garden.section_of(mote.came_from) != garden.section_of(mote.at) { return to }
-  (placed[mote.came_from].at + offset * room[mote.came_from]).mix(to, world.hop_progress())
+  offset =
+    direction(F32(speck.lane) * golden_angle) * sqrt(F32(speck.lane) / F32(measures_per_stir))
+  to = placed[speck.at].at + offset * room[speck.at]
+  if garden.section_of(speck.came_from) != garden.section_of(speck.at) { return to }
+  (placed[speck.came_from].at + offset * room[speck.came_from]).mix(to, world.hop_progress())
 }
 
 // A clip stays where a tube was pinched, and a pricked hole stays until something leaks from it.

@@ -1,15 +1,15 @@
 import ./jar { Jar }
 
-test "motes glide from one segment to the next without a jump" {
+test "specks glide from one segment to the next without a jump" {
   var world = World(Jar { half_width: 30 }, 1)
   expect world.drop(:calcium, 0)
   world.step(15)
   home = world.tubes.shapes[0].at
   for _ in 0..100 {
-    starts = motes(world, 0).map(mote => mote.at) + [home]
+    starts = specks(world, 0).map(speck => speck.at) + [home]
     world.step(0.01)
     expect starts.size > 3
-    expect motes(world, 0).all(mote => starts.any(start => (start - mote.at).length() < 0.4))
+    expect specks(world, 0).all(speck => starts.any(start => (start - speck.at).length() < 0.4))
   }
 }
 
@@ -18,10 +18,10 @@ test "a pinched tip grows by as many lengths as there are specks above its clip"
   expect world.drop(:calcium, 0)
   world.step(20)
   world.pinch(8)
-  specks = motes(world, 0).count(mote => section_under(world, mote.at) == 8)
+  above = specks(world, 0).count(speck => section_under(world, speck.at) == 8)
   length = world.tubes.garden.plumbing.sections.count(section => section == 8)
   world.step(60)
-  expect world.tubes.garden.plumbing.sections.count(section => section == 8) == length + specks
+  expect world.tubes.garden.plumbing.sections.count(section => section == 8) == length + above
 }
 
 // The section of the segment that a point is nearest to.
@@ -46,8 +46,8 @@ test "wherever and whenever a tube is pinched, each speck is seen in the section
     world.pinch(nth % world.tubes.shapes.size)
     for _ in 0..=frames % 16 {
       garden = world.tubes.garden
-      expect motes(world, 0).map(speck => section_under(world, speck.at))
-        == garden.salt.motes.map(mote => garden.section_of(mote.at))
+      expect specks(world, 0).map(speck => section_under(world, speck.at))
+        == garden.salt.specks.map(speck => garden.section_of(speck.at))
       world.step(0.016)
     }
   }
@@ -57,16 +57,16 @@ test "a stir's ten specks are seen apart, inside the touched segment, and then g
   var world = World(Jar { half_width: 30 }, 1)
   expect world.drop(each(Mineral.all), 0, :large)
   world.step(15)
-  (segment, before) = (each(0, 5, world.tubes.shapes.size - 1), motes(world, 0).size)
+  (segment, before) = (each(0, 5, world.tubes.shapes.size - 1), specks(world, 0).size)
   world.stir(segment)
-  specks = motes(world, 0)[before..].map(speck => speck.at)
-  expect specks.size == 10 and specks.all(at => world.tubes.shapes[segment].gap_to(at) < 0)
-  expect every nth, at in specks { specks[..nth].all(other => (other - at).length() > 0.15) }
+  stirred = specks(world, 0)[before..].map(speck => speck.at)
+  expect stirred.size == 10 and stirred.all(at => world.tubes.shapes[segment].gap_to(at) < 0)
+  expect every nth, at in stirred { stirred[..nth].all(other => (other - at).length() > 0.15) }
 
   for _ in 0..100 {
-    starts = motes(world, 0).map(mote => mote.at) + [world.tubes.shapes[0].at]
+    starts = specks(world, 0).map(speck => speck.at) + [world.tubes.shapes[0].at]
     world.step(0.01)
-    expect motes(world, 0).all(mote => starts.any(start => (start - mote.at).length() < 0.4))
+    expect specks(world, 0).all(speck => starts.any(start => (start - speck.at).length() < 0.4))
   }
 }
 
@@ -82,10 +82,10 @@ test "specks that are stirred in beside a clip are seen on their own side of it"
   above = 1 + nth % (world.tubes.shapes.size - 1)
   below = world.tubes.shapes[above].parent else panic("a second skin")
   (own, other) = if is_above { (above, below) } else { (below, above) }
-  (placed, before) = (copy world.tubes.shapes, motes(world, 0).size)
+  (placed, before) = (copy world.tubes.shapes, specks(world, 0).size)
   world.stir(own)
   world.pinch(above)
-  specks = motes(world, 0)[before..].map(speck => speck.at)
-  expect specks.size == 10
-  expect specks.all(at => (at - placed[own].at).length() < (at - placed[other].at).length())
+  stirred = specks(world, 0)[before..].map(speck => speck.at)
+  expect stirred.size == 10
+  expect stirred.all(at => (at - placed[own].at).length() < (at - placed[other].at).length())
 }

@@ -41,7 +41,7 @@ pub fn Readings.of(world: World, pointed_at: Size?, earlier_rows: Size = 0) -> R
   claim result.grains == world.drops.totals.size
   claim result.salt.undissolved + result.salt.in_tubes + result.salt.in_walls
     == world.drops.totals.sum()
-  claim result.salt.in_tubes == world.tubes.garden.salt.motes.size
+  claim result.salt.in_tubes == world.tubes.garden.salt.specks.size
   claim result.salt.in_walls == world.tubes.garden.walls.size
 
   // Every segment reads its own section's salt, and reads as stopped just if that section is.

@@ -92,7 +92,7 @@ fn should_be_stopped(grown: Tubes, section: Size) -> Bool {
     if sections[segment] == section { weakest = min(weakest, wall.strength(garden.now)) }
   }
 
-  garden.salt.motes.any(mote => sections[mote.at] == section)
+  garden.salt.specks.any(speck => sections[speck.at] == section)
     and garden.pressure_at(section) == 2400
     and weakest >= 2400
 }

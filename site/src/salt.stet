@@ -8,25 +8,25 @@ pub data Grain { home: Size, total: Measures, undissolved: Size }
 
 // One dissolved measure of a grain's salt, with the segment that it's in and the one before that.
 // Those from one stir each have their own `lane`, which only says where they're drawn.
-pub data Mote { grain: Size, at: Size, came_from: Size, lane: Size = 0 }
+pub data Speck { grain: Size, at: Size, came_from: Size, lane: Size = 0 }
 
 // `built` has an item for each segment, which is the grain whose salt is in its wall.
 pub type Salt {
   pub readonly grains: List<Grain> = [],
-  pub readonly motes: List<Mote> = [],
+  pub readonly specks: List<Speck> = [],
   pub readonly built: List<Size> = [],
 }
   // Each grain's salt is either undissolved, inside the tubes or built into walls.
   claim every id, grain in @grains {
     grain.total
       == grain.undissolved
-        + @motes.count(mote => mote.grain == id)
+        + @specks.count(speck => speck.grain == id)
         + @built.count(owner => owner == id)
   }
   claim @grains.sum(grain => grain.total)
-    == @grains.sum(grain => grain.undissolved) + @motes.size + @built.size
+    == @grains.sum(grain => grain.undissolved) + @specks.size + @built.size
   // There's no salt from anywhere else, and none outside the tubes.
-  claim every mote in @motes { mote.grain < @grains.size and mote.at < @built.size }
+  claim every speck in @specks { speck.grain < @grains.size and speck.at < @built.size }
   claim every owner in @built { owner < @grains.size }
   claim every grain in @grains { grain.home < @built.size }
   claim every method { @follows(old self) }
@@ -59,7 +59,7 @@ pub fn Salt.tally_of(self, grain: Size) -> Tally {
 
   Tally {
     undissolved: @grains[grain].undissolved,
-    in_tubes: @motes.count(mote => mote.grain == grain),
+    in_tubes: @specks.count(speck => speck.grain == grain),
     in_walls: @built.count(owner => owner == grain),
   }
 }
@@ -67,11 +67,11 @@ pub fn Salt.tally_of(self, grain: Size) -> Tally {
 // The same for all of the grains together.
 pub fn Salt.tally(self) -> Tally {
   claim result.undissolved + result.in_tubes + result.in_walls == @grains.sum(grain => grain.total)
-  claim result.in_tubes == @motes.size and result.in_walls == @built.size
+  claim result.in_tubes == @specks.size and result.in_walls == @built.size
 
   Tally {
     undissolved: @grains.sum(grain => grain.undissolved),
-    in_tubes: @motes.size,
+    in_tubes: @specks.size,
     in_walls: @built.size,
   }
 }
@@ -89,7 +89,7 @@ pub fn Salt.dissolve(edit self, grain: Size) {
   if @grains[grain].undissolved == 0 { return }
   @grains[grain].undissolved -= 1
   home = @grains[grain].home
-  @motes.push(Mote { grain, at: home, came_from: home })
+  @specks.push(Speck { grain, at: home, came_from: home })
 }
 
 // Dissolves several measures of a grain at once, into any segment.
@@ -97,18 +97,18 @@ pub fn Salt.stir_in(edit self, grain: Size, measures: Size, at: Size) {
   require grain < @grains.size and measures <= @grains[grain].undissolved and at < @built.size
 
   @grains[grain].undissolved -= measures
-  @motes.append(List.filled_by(measures, lane => Mote { grain, at, came_from: at, lane }))
+  @specks.append(List.filled_by(measures, lane => Speck { grain, at, came_from: at, lane }))
 }
 
-pub fn Salt.carry(edit self, mote: Size, to: Size) {
-  require mote < @motes.size and to < @built.size
+pub fn Salt.carry(edit self, speck: Size, to: Size) {
+  require speck < @specks.size and to < @built.size
 
-  @motes[mote] = Mote { ..@motes[mote], at: to, came_from: @motes[mote].at }
+  @specks[speck] = Speck { ..@specks[speck], at: to, came_from: @specks[speck].at }
 }
 
-// Turns a mote into the wall of the next segment.
-pub fn Salt.build(edit self, mote: Size) {
-  require mote < @motes.size
+// Turns a speck into the wall of the next segment.
+pub fn Salt.build(edit self, speck: Size) {
+  require speck < @specks.size
 
-  @built.push(@motes.remove(mote).grain)
+  @built.push(@specks.remove(speck).grain)
 }

@@ -7,7 +7,7 @@ test "salt goes from its grain to the tubes, and then to a wall" {
 
   expect salt.tally_of(0) == Tally { undissolved: 8, in_tubes: 0, in_walls: 1 }
   expect salt.tally_of(1) == Tally { undissolved: 5, in_tubes: 3, in_walls: 2 }
-  expect salt.motes.all(mote => mote.at == 1)
+  expect salt.specks.all(speck => speck.at == 1)
 }
 
 test "a spent grain gives no more" {

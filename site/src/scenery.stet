@@ -1,7 +1,7 @@
 // Shaders for the room, the glass, the water and the sand.
 import shading { Rgb, Rgba, Vec2, abs, exp, fract, noise, rgb, saturate, sin, smoothstep, vec2 }
 import ./jar { rim_y, surface_y }
-import ./stage { Stage, hazed, lamplight, speck }
+import ./stage { Stage, hazed, lamplight, nearest_dot }
 
 const glass_thickness: F32 = 1.5
 pub const bench_y = glass_thickness
@@ -56,7 +56,7 @@ fn water(stage: Stage, at: Vec2) -> Rgb {
 
 // Bubbles too small to matter drift up through the light.
 fn fizz(stage: Stage, at: Vec2) -> F32 {
-  (distance, size) = speck((at + vec2(sin(at.y * 0.2) * 0.7, stage.time * 1.1)) / 6)
+  (distance, size) = nearest_dot((at + vec2(sin(at.y * 0.2) * 0.7, stage.time * 1.1)) / 6)
   smoothstep(0.04, 0.01, distance) * size.powi(3)
 }
 

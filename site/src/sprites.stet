@@ -6,7 +6,7 @@ import shading {
 import ./jar
 import ./stage { Stage }
 
-pub type Kind = crystal | mote | bubble | cloud | ring | hole | clip
+pub type Kind = crystal | speck | bubble | cloud | ring | hole | clip
 
 // `angle` is the way that it's turned, and `opacity` fades it.
 pub data Sprite {
@@ -26,7 +26,7 @@ pub fn Sprite.shade(self, stage: Stage, at: Vec2) -> Rgba {
   lens = Stage { ..stage, pixel: stage.pixel / @radius }
   color = match @kind {
     :crystal => @crystal(lens, point)
-    :mote => ((@color + 0.2) * exp(point.length_squared() * -6.5) * 3).with_alpha(0)
+    :speck => ((@color + 0.2) * exp(point.length_squared() * -6.5) * 3).with_alpha(0)
     :bubble => bubble(lens, point)
     :cloud => (@color * cloud(point, at, stage.time)).with_alpha(0)
     :ring => @color.opaque() * lens.coverage(abs(point.length() - 1) - 0.13 / @radius)

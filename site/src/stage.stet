@@ -26,9 +26,9 @@ pub fn Stage.coverage(self, distance: F32) -> F32 {
 // A color as it looks through the water that's in front of its tier.
 pub fn hazed(color: Rgb, tier: F32) -> Rgb { color.mix(haze, tier * 0.3) }
 
-// Specks are strewn about 1 apart. This gives the distance to the one nearby, and a random number
+// Dots are strewn about 1 apart. This gives the distance to the one nearby, and a random number
 // from 0 to 1 that's its own.
-pub fn speck(at: Vec2) -> (F32, F32) {
+pub fn nearest_dot(at: Vec2) -> (F32, F32) {
   cell = at.map(floor)
   middle = cell + vec2(noise(cell), noise(cell + 71)) * 0.6 + 0.2
   ((at - middle).length(), noise(cell + 137))

@@ -6,7 +6,7 @@ import ./jar { Jar }
 import ./means
 import ./minerals { Mineral }
 import ./readings { Readings, TubeReading }
-import ./salt { Mote, Tally }
+import ./salt { Speck, Tally }
 import ./solutions { Solution }
 import ./tools { Tool }
 import ./world { World }
@@ -49,24 +49,24 @@ fn joined_towers() -> World {
 
 test "each stir dissolves ten measures in the touched segment, and changes no pressure or wall" {
   var world = tower_reading(Tally { undissolved: 53, in_tubes: 5, in_walls: 12 })
-  (before, motes) = (reading(world, 11), copy world.tubes.garden.salt.motes)
+  (before, specks) = (reading(world, 11), copy world.tubes.garden.salt.specks)
   expect stir(edit world, 11) is none
   once = Tally { undissolved: 43, in_tubes: 15, in_walls: 12 }
   expect reading(world, 11) == TubeReading { ..before, dissolved: 15, salt: once }
   expect Readings.of(world, none).salt == once
-  expect world.tubes.garden.salt.motes[..5] == motes
-  expect world.tubes.garden.salt.motes[5..].all(mote => mote.at == 11)
+  expect world.tubes.garden.salt.specks[..5] == specks
+  expect world.tubes.garden.salt.specks[5..].all(speck => speck.at == 11)
 
   expect stir(edit world, 0) is none
   twice = Tally { undissolved: 33, in_tubes: 25, in_walls: 12 }
   expect reading(world, 11) == TubeReading { ..before, dissolved: 25, salt: twice }
   expect Readings.of(world, none).salt == twice
-  expect world.tubes.garden.salt.motes[15..].all(mote => mote.at == 0)
+  expect world.tubes.garden.salt.specks[15..].all(speck => speck.at == 0)
   expect notes(world) == ["Stirred"]
 
   // They move on with the next hop.
   world.step(0.16)
-  expect world.tubes.garden.salt.motes.last()?.at == 1
+  expect world.tubes.garden.salt.specks.last()?.at == 1
 }
 
 test "a stir dissolves all that's left if that's less than ten, and the next one says so" {
@@ -154,12 +154,12 @@ test "a pinched-off part can't be stirred even if it lives on another grain" {
 }
 
 // A slow model of the specks that a stir adds. The way down a tube ends at a skin or at a clip.
-fn stirred_in(grown: Garden, segment: Size) -> List<Mote> {
+fn stirred_in(grown: Garden, segment: Size) -> List<Speck> {
   var below = segment
   while grown.plumbing.inlets[below] is some(inlet) { below = inlet }
   grain = grown.salt.grains.find_where(other => other.home == below) else return []
   measures = min(grown.salt.grains[grain].undissolved, 10)
-  List.filled_by(measures, lane => Mote { grain, at: segment, came_from: segment, lane })
+  List.filled_by(measures, lane => Speck { grain, at: segment, came_from: segment, lane })
 }
 
 data Round { pinched: u8?, stirred: u8, twentieths_later: u8 }
@@ -182,10 +182,10 @@ test "after any pinches, a stir adds the model's specks or gives a notice, and d
     expect (Tool.stir.apply(edit world, at) is none) == not added.is_empty()
 
     after = world.tubes.garden
-    expect after.salt.motes == before.salt.motes + added and after.walls == before.walls
+    expect after.salt.specks == before.salt.specks + added and after.walls == before.walls
     expect every segment in 0..count { after.pressure_at(segment) == before.pressure_at(segment) }
     for id, grain in before.salt.grains {
-      taken = added.count(mote => mote.grain == id)
+      taken = added.count(speck => speck.grain == id)
       expect after.salt.grains[id].undissolved == grain.undissolved - taken
       expect after.notes[id].is_stirred == (before.notes[id].is_stirred or taken > 0)
     }

@@ -51,7 +51,7 @@ fn knot_at(world: World, segment: Size) -> Knot {
   }
 }
 
-// Young skin is pale. It sets in bands of its mineral's deep and pale colors, and
+// A young wall is pale. It sets in bands of its mineral's deep and pale colors, and
 // turns chalky if it's cut off.
 fn color_of(world: World, segment: Size) -> Rgb {
   (at, mineral) = (world.tubes.shapes[segment].at, world.tubes.mineral_at(segment))

@@ -61,7 +61,7 @@ test "after any pinches, a prick branches if there's salt left of either kind, a
   at = world.tubes.shapes[pricked % count].at
   hole = target(world.tubes, at) else panic("no tube")
   (salt, sections) = (copy world.tubes.garden.salt, copy world.tubes.garden.plumbing.sections)
-  has_salt = salt.motes.any(mote => sections[mote.at] == sections[hole])
+  has_salt = salt.specks.any(speck => sections[speck.at] == sections[hole])
     or (sections[hole] == 0 and salt.grains[0].undissolved > 0)
   expect (Tool.prick.apply(edit world, at) is none) == has_salt
 

@@ -1,5 +1,5 @@
 import shading { vec2 }
-import ./garden { Notes, Skin }
+import ./garden { Notes, NewWall }
 import ./helpers { Touch, run, stifle, total_time, twenty_towers }
 import ./jar { Jar }
 import ./minerals { Mineral }
@@ -20,13 +20,13 @@ test "a time is from landing to the newest length, and a half rounds up" {
   (ticks, seconds) = each((1165, "58.3"), (1166, "58.3"), (1167, "58.4"), (1200, "60.0"))
   var garden = Garden()
   for _ in 0..80 { garden.tick() }
-  garden.add_grain(70, Skin { thickness: 2400 })
+  garden.add_grain(70, NewWall { thickness: 2400 })
   garden.dissolve(0)
   for _ in 0..ticks { garden.tick() }
   expect "{time(garden, 0)}" == "0.0"
 
   garden.prick(0)
-  garden.burst(0, Skin { thickness: 2400 })
+  garden.burst(0, NewWall { thickness: 2400 })
   for _ in 0..100 { garden.tick() }
   expect "{time(garden, 0)}" == seconds
 }

@@ -3,7 +3,7 @@
 import random { Rng }
 import shading { Vec2 }
 import ./flow
-import ./garden { Garden, Skin }
+import ./garden { Garden, NewWall }
 import ./jar { Jar, Tier }
 import ./minerals { Mineral }
 import ./salt { Measures }
@@ -82,7 +82,7 @@ pub fn Tubes.plant(edit self, mineral: Mineral, x: F32, tier: Tier, total: Measu
   claim @garden.salt.grains.size == old @garden.salt.grains.size + 1
   claim @garden.salt.total() == (old @garden.salt).total() + total
 
-  @garden.add_grain(total, Skin { thickness: 620, has_bubble: true })
+  @garden.add_grain(total, NewWall { thickness: 620, has_bubble: true })
   @minerals.push(mineral)
   @heights.push(0)
   place(Shape.skin(x, tier, mineral, total), edit @shapes, edit @garden, edit @events)
@@ -132,11 +132,11 @@ fn Tubes.burst_if_ready(edit self, section: Size) {
     return
   }
 
-  skin = new_skin(wall, mineral, shape, edit @rng)
+  fresh = new_wall(wall, mineral, shape, edit @rng)
   @garden.supply(leak)
-  @garden.burst(leak, skin)
+  @garden.burst(leak, fresh)
   has_grown = @garden.walls.size > @shapes.size
-  if wall.has_bubble and not (has_grown and skin.has_bubble) { @events.push(:lost_bubble(leak)) }
+  if wall.has_bubble and not (has_grown and fresh.has_bubble) { @events.push(:lost_bubble(leak)) }
   if has_grown {
     tower = @garden.towers[leak]
     height = shape.height_above(@shapes[@garden.salt.grains[tower].home])
@@ -166,9 +166,9 @@ spec fn Tubes.has_closed_a_hole(self, earlier: Tubes) -> Bool {
 
 // A bubble usually rides on to the new tip, and a prick always lets one in. The same salt makes a
 // thinner wall around a wider tube.
-fn new_skin(split: Wall, mineral: Mineral, shape: Shape, edit rng: Rng) -> Skin {
+fn new_wall(split: Wall, mineral: Mineral, shape: Shape, edit rng: Rng) -> NewWall {
   bubble_chance = if split.has_bubble { 1.0 - mineral.slip } else { mineral.fizz }
-  Skin {
+  NewWall {
     thickness: rng.between(500, 740) - (shape.girth * 150).to_int_clamped(0, 300),
     has_bubble: split.is_pricked or rng.chance(bubble_chance),
   }

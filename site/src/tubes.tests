@@ -52,8 +52,8 @@ test "salt flows through a join, into the other grain's tubes" {
   tubes.plant(:cobalt, 2.5, 0, 150)
   run(edit tubes, 30)
   salt = tubes.garden.salt
-  expect salt.motes.any(mote => salt.built[mote.at] != mote.grain)
-  expect salt.motes.all(mote => tubes.shapes[mote.at].touches(tubes.shapes[mote.came_from]))
+  expect salt.specks.any(speck => salt.built[speck.at] != speck.grain)
+  expect salt.specks.all(speck => tubes.shapes[speck.at].touches(tubes.shapes[speck.came_from]))
 }
 
 // Runs one tick, and expects one split in each section that's ready, at its most overloaded wall.

@@ -21,7 +21,7 @@ pub data Wall {
 // A wall stops aging once it's fully hard.
 pub fn Wall.age(self, now: Size) -> Int { (now - @formed_at).clamp(0, ticks_to_harden) }
 
-// The most pressure that the wall can hold. Skin hardens as it ages, unless a trapped bubble is
+// The most pressure that the wall can hold. It hardens as it ages, unless a trapped bubble is
 // tugging at it, which stretches it thinner and thinner.
 pub fn Wall.strength(self, now: Size) -> Int {
   claim result >= 0 and (result == 0) == @is_pricked

@@ -1,4 +1,4 @@
-test "skin hardens for a while, and then no more" {
+test "a wall hardens for a while, and then no more" {
   wall = Wall { thickness: 400, formed_at: 100 }
   expect [100, 110, 220, 9000].map(now => wall.strength(now)) == [400, 460, 1120, 1120]
 }

@@ -123,7 +123,7 @@ pub fn World.age_of(self, segment: Size) -> F32 {
   F32(@tubes.garden.now - @tubes.garden.walls[segment].formed_at) * tick_seconds + @unspent
 }
 
-// How far the motes have got from one segment to the next, from 0 to 1.
+// How far the specks have got from one segment to the next, from 0 to 1.
 pub fn World.hop_progress(self) -> F32 {
   (F32(@tubes.garden.now % tubes.ticks_per_hop) + @unspent / tick_seconds)
     / F32(tubes.ticks_per_hop)

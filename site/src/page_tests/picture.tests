@@ -34,14 +34,14 @@ test "each mineral's tubes are drawn where they grew, in its own color" {
   }
 }
 
-test "salt shows inside the tubes, as a crystal at each foot and as motes on the move" {
+test "salt shows inside the tubes, as a crystal at each foot and as specks on the move" {
   set_time_limit(20m)
   tab = open_jar()
   wait(500ms)
   redraw(tab)
   front = props.in_tier(twin(1), 0)
-  motes = front.filter(prop => prop.kind == :mote and prop.at.y < -12)
-  expect motes.size > 5 and motes.all(mote => brightness(tab, mote.at) > 600)
+  specks = front.filter(prop => prop.kind == :speck and prop.at.y < -12)
+  expect specks.size > 5 and specks.all(speck => brightness(tab, speck.at) > 600)
 
   // The first of these is copper, whose skin has hardly any red in it.
   expect front[0].kind == :crystal and color_at(tab, front[0].at).r > 90

@@ -31,7 +31,7 @@ test "a stir fills the touched segment with specks, even in a pause" {
   tab.click("Stir")
   redraw(tab)
   touch_with(edit world, tab, :stir, front_tower(world.tubes, 4))
-  specks = props.in_tier(world, 0).filter(prop => prop.kind == :mote).reversed()[..10]
+  specks = props.in_tier(world, 0).filter(prop => prop.kind == :speck).reversed()[..10]
   expect specks.count(speck => brightness(tab, speck.at) > 600) < 5
   redraw(tab)
   expect specks.all(speck => brightness(tab, speck.at) > 600)
