@@ -8,6 +8,7 @@ import ./world { World }
 
 // A touch can miss a tube by this much.
 const leeway: F32 = 3
+const missed = "Touch a tube to use this tool."
 
 pub type Tool = grain(Mineral) | prick | pinch | look | stir
 
@@ -40,34 +41,47 @@ pub fn Tool.apply(self, edit world: World, at: Vec2, size: GrainSize = :by_chanc
 
   claim if self == :stir and result is not none { identical(world, old world) }
 
-  if self == :look { return none }
-  if self is :grain(mineral) {
-    if world.drop(mineral, at.x, size) { return none }
-    return "The jar is full. Start a new one to grow more."
+  match self {
+    :grain(mineral) => drop(edit world, mineral, at, size)
+    :prick => prick(edit world, at)
+    :pinch => pinch(edit world, at)
+    :stir => stir(edit world, at)
+
+    // Pointing gives a reading with any tool, and this one does nothing else.
+    :look => none
   }
+}
 
-  segment = target(world.tubes, at) else return "Touch a tube to use this tool."
-  if self == :stir { return stir(edit world, segment) }
-  if self == :pinch {
-    if world.tubes.garden.plumbing.inlets[segment] is none {
-      return if world.tubes.shapes[segment].parent is none {
-        "That's a grain's skin. Pinch the tube that grows from it."
-      } else {
-        "That tube is already pinched there."
-      }
-    }
+fn drop(edit world: World, mineral: Mineral, at: Vec2, size: GrainSize) -> Text? {
+  if world.drop(mineral, at.x, size) { return none }
+  "The jar is full. Start a new one to grow more."
+}
 
-    world.pinch(segment)
-    if world.tubes.garden.is_cut_off(segment) { return none }
-    return "That part has joined another grain's tubes, so it now draws on those alone."
-  }
-
+fn prick(edit world: World, at: Vec2) -> Text? {
+  segment = target(world.tubes, at) else return missed
   world.prick(segment, at)
   if world.tubes.garden.has_salt_left(segment) { return none }
   "That tube has no salt left to leak."
 }
 
-fn stir(edit world: World, segment: Size) -> Text? {
+fn pinch(edit world: World, at: Vec2) -> Text? {
+  segment = target(world.tubes, at) else return missed
+  if world.tubes.garden.plumbing.inlets[segment] is none {
+    return if world.tubes.shapes[segment].parent is none {
+      "That's a grain's skin. Pinch the tube that grows from it."
+    } else {
+      "That tube is already pinched there."
+    }
+  }
+
+  world.pinch(segment)
+  if world.tubes.garden.is_cut_off(segment) { return none }
+  "That part has joined another grain's tubes, so it now draws on those alone."
+}
+
+fn stir(edit world: World, at: Vec2) -> Text? {
+  segment = target(world.tubes, at) else return missed
+
   // The notice names the salt, since the touched wall may be built of another that has some left.
   tower = world.tubes.garden.towers[segment]
   if world.tubes.garden.salt.grains[tower].undissolved == 0 {
