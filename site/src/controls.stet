@@ -1,9 +1,9 @@
 // What the person has chosen, and what they've asked for since the last frame.
 import shading { Vec2, vec2 }
 import widgets/shortcuts { Command }
-import ./minerals { Mineral }
 import ./sizes { GrainSize }
 import ./solutions { Solution }
+import ./toolbox
 import ./tools { Tool }
 import ./viewpoint
 
@@ -35,16 +35,11 @@ var requests: List<Request> = []
 pub live speed: F32 = if @is_paused { 0 } else if @is_hurried { 4 } else { 1 }
 
 pub fn commands() -> List<Command<Action>> {
-  var all = Mineral.all.map(choice => Command {
-    id: Action.choose(:grain(choice)),
-    label: choice.label,
-    keys: "{Int(choice) + 1}",
+  var all = (toolbox.salts + toolbox.instruments).map(choice => {
+    about = toolbox.describe(choice)
+    Command { id: Action.choose(choice), label: about.label, keys: about.key }
   })
 
-  all.push(Command { id: :choose(:prick), label: "Prick", keys: "n" })
-  all.push(Command { id: :choose(:pinch), label: "Pinch", keys: "p" })
-  all.push(Command { id: :choose(:look), label: "Look", keys: "l" })
-  all.push(Command { id: :choose(:stir), label: "Stir", keys: "s" })
   all.push(Command { id: :pause, label: "Pause", keys: "k" })
   all.push(Command { id: :hurry, label: "Fast", keys: "f" })
   all

@@ -3,20 +3,15 @@ import icons { Icon }
 import widgets/dialog
 import ./controls { perform }
 import ./lesson { Lesson }
-import ./minerals { Mineral }
 import ./sizes { GrainSize }
 import ./solutions { Solution }
+import ./toolbox
 import ./tools { Tool }
 
 pub view Tools() {
   <section class="stack" id="tools">
     <div class="salts" role="group" aria-label="Salts">
-      for mineral in Mineral.all {
-        <ToolButton tool={:grain(mineral)} data-tip={formula(mineral)}>
-          <span class="grain {mineral.name}"></span>
-          {mineral.label}
-        </ToolButton>
-      }
+      for nth, tool in toolbox.salts key nth { <ToolButton tool={tool}/> }
     </div>
     <div class="choices sizes" role="radiogroup" aria-label="Grain size">
       <span class="muted" aria-hidden="true">"Size"</span>
@@ -30,18 +25,25 @@ pub view Tools() {
       }
     </div>
     <div class="instruments" role="group" aria-label="Instruments">
-      <ToolButton tool={:prick}><Icon name={icons.syringe}/>"Prick"</ToolButton>
-      <ToolButton tool={:pinch}><Icon name={icons.fold_horizontal}/>"Pinch"</ToolButton>
-      <ToolButton tool={:look}><Icon name={icons.gauge}/>"Look"</ToolButton>
-      <ToolButton tool={:stir}><Icon name={icons.tornado}/>"Stir"</ToolButton>
+      for nth, tool in toolbox.instruments key nth { <ToolButton tool={tool}/> }
     </div>
-    <p class="muted hint">{hint(controls.tool)}</p>
+    <p class="muted hint">{toolbox.describe(controls.tool).hint}</p>
   </section>
 }
 
-view ToolButton(tool: Tool, children: view(), ...button) {
-  <button aria-pressed={controls.tool == tool} on.click={perform(:choose(tool))} ...>
-    children()
+view ToolButton(tool: Tool) {
+  about = toolbox.describe(tool)
+
+  <button
+    aria-pressed={controls.tool == tool}
+    on.click={perform(:choose(tool))}
+    data-tip={about.tip}
+  >
+    match about.emblem {
+      :swatch(mineral) => <span class="grain {mineral.name}"></span>
+      :icon(drawing) => <Icon name={drawing}/>
+    }
+    {about.label}
   </button>
 }
 
@@ -50,22 +52,6 @@ view Choice(group: Literal, label: Str, is_chosen: Bool, on.choose, ...input) {
     <input type="radio" name={group} checked={is_chosen} on.change={on.choose()} .../>
     {label}
   </label>
-}
-
-table hint(tool: Tool) -> Str {
-  :grain(_) => "Touch the jar to drop a grain. Drop two side by side, and their tubes may join."
-  :prick    => "Touch the side of a growing tube, and a branch starts from the hole."
-  :pinch    => "Touch a tube to seal off its tip. The grain's salt has to find another way out."
-  :stir     => "Touch a tube to dissolve more of its grain. More salt draws in water faster."
-  :look     => "Touch a tube to read it. Everything that shares its pressure lights up."
-}
-
-table formula(mineral: Mineral) -> Str {
-  :copper  => "Copper sulfate, CuSO₄"
-  :nickel  => "Nickel sulfate, NiSO₄"
-  :iron    => "Iron(III) chloride, FeCl₃"
-  :cobalt  => "Cobalt chloride, CoCl₂"
-  :calcium => "Calcium chloride, CaCl₂"
 }
 
 pub view JarControls() {

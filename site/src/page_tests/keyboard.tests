@@ -6,6 +6,28 @@ import ./page { front_tower, open_empty_jar, open_jar, point_at, reading_at, ste
 
 with test_tabs
 
+test "each tool's key presses its button, and brings up its hint" {
+  tab = open_tab("/")
+  for (key, label, hint) in [
+    ("n", "Prick", "a branch starts from the hole"),
+    ("p", "Pinch", "seal off its tip"),
+    ("l", "Look", "Touch a tube to read it"),
+    ("s", "Stir", "dissolve more of its grain"),
+    ("1", "Copper", "drop a grain"),
+    ("2", "Nickel", "drop a grain"),
+    ("3", "Iron", "drop a grain"),
+    ("4", "Cobalt", "drop a grain"),
+    ("5", "Calcium", "drop a grain"),
+  ] {
+    tab.press(key)
+    expect tab.texts(css("[aria-pressed=true]")) == [label] and tab.has_text(css(".hint"), hint)
+  }
+
+  expect tab.texts(css(".instruments button")) == ["Prick", "Pinch", "Look", "Stir"]
+  expect tab.attribute("Iron", "data-tip") == "Iron(III) chloride, FeCl₃"
+  expect tab.attribute("Prick", "data-tip") is none
+}
+
 test "a grain can be dropped with the keyboard alone" {
   set_time_limit(20m)
   tab = open_empty_jar()
