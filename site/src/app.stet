@@ -1,21 +1,23 @@
-// The page: on each frame it passes requests to the world, steps it and draws it.
+// The page: on each frame it passes inputs to the world, steps it and draws it.
 import browser
 import gpu
 import graphics
 import router
 import extra/zoomable/buttons
-import widgets/shortcuts
 import widgets/toasts
 import widgets/tooltips
 import ./caretaker { Caretaker }
-import ./controls { Request, place_of }
+import ./choices
 import ./crosshair { Crosshair }
 import ./double_clicks
 import ./gauges { Gauges, JarClock }
+import ./inputs { Input }
 import ./jar { Jar }
+import ./keys
 import ./notebook { Notebook }
 import ./panel
 import ./picture
+import ./pointing
 import ./readings { Readings }
 import ./results { Results }
 import ./ruler { Mark, Ruler }
@@ -59,12 +61,12 @@ task play {
     if @has_gpu != true { continue }
 
     aspect = aspect_of(canvas)
-    for request in controls.take_requests() {
-      answer(request, edit world, aspect)
-      caretaker.is_on_duty = request is :empty_jar(_)
+    for input in inputs.take_all() {
+      answer(input, edit world, aspect)
+      caretaker.is_on_duty = input is :new_jar(_)
     }
 
-    if controls.is_paused { caretaker.is_on_duty = false }
+    if choices.is_paused { caretaker.is_on_duty = false }
     if caretaker.watch(world, seconds) {
       change_jar(
         edit world,
@@ -72,8 +74,8 @@ task play {
       )
     }
 
-    world.is_sprinkling = controls.is_sprinkling
-    pass_time(edit world, seconds * controls.speed)
+    world.is_sprinkling = choices.is_sprinkling
+    pass_time(edit world, seconds * choices.speed)
     viewpoint.aim(world.tubes.jar, aspect)
     show(world, canvas, caretaker.lamp)
   }
@@ -89,7 +91,7 @@ fn pass_time(edit world: World, seconds: F32) {
 }
 
 fn show(world: World, canvas: HTMLCanvasElement, lamp: F32) {
-  pointed_at = if controls.pointer is some(place) {
+  pointed_at = if pointing.pointer is some(place) {
     tools.target(world.tubes, viewpoint.point_at(place))
   } else {
     none
@@ -105,10 +107,10 @@ fn show(world: World, canvas: HTMLCanvasElement, lamp: F32) {
   picture.draw(canvas, world, viewpoint.camera, pointed_at, lamp)
 }
 
-fn answer(request: Request, edit world: World, aspect: F32) {
-  match request {
-    :empty_jar(solution) => change_jar(edit world, World(Jar.fitting(aspect), any_seed(), solution))
-    :keep_garden => {}
+fn answer(input: Input, edit world: World, aspect: F32) {
+  match input {
+    :new_jar(solution) => change_jar(edit world, World(Jar.fitting(aspect), any_seed(), solution))
+    :moved_view => {}
     :touch(tool, size, at) => {
       if tool.apply(edit world, at, size) is some(notice) { toasts.show(notice) }
     }
@@ -137,16 +139,7 @@ fn aspect_of(canvas: HTMLCanvasElement) -> F32 {
 }
 
 view Page() {
-  var keys = shortcuts.Listener()
-
-  <main
-    class="dark"
-    on.pointerup={double_clicks.lift(event)}
-    on.keydown={
-      if event.repeat { return }
-      if @keys.press(event, controls.commands()) is some(chosen) { controls.perform(chosen) }
-    }
-  >
+  <main class="dark" on.pointerup={double_clicks.lift(event)} on.keydown={keys.press(event)}>
     <aside>
       <hgroup>
         <h1>"Garden in a Jar"</h1>
@@ -170,15 +163,15 @@ view Picture() {
       on.mount={@screen = element}
       on.pointerdown={if not double_clicks.is_stray(event) { viewpoint.press(event) }}
       on.pointermove={
-        controls.move(event)
+        pointing.move(event)
         viewpoint.move(event)
       }
       on.pointerup={
-        if viewpoint.lift(event) { controls.touch(place_of(event)) }
-        controls.lift(event)
+        if viewpoint.lift(event) { pointing.touch(pointing.place_of(event)) }
+        pointing.lift(event)
       }
       on.pointercancel={viewpoint.cancel(event)}
-      on.pointerleave={controls.stop_pointing()}
+      on.pointerleave={pointing.stop_pointing()}
       on.wheel.prevent={viewpoint.turn_wheel(event)}
     ></canvas>
     if not @marks.is_empty() { <Ruler shown={@marks}/> }

@@ -1,6 +1,6 @@
 // The keyboard's way to point at the jar and touch it.
 import shading { Vec2, vec2 }
-import ./controls
+import ./pointing
 import ./viewpoint
 
 // These are in hundredths of the picture.
@@ -18,7 +18,7 @@ pub view Crosshair() {
     @across = wanted_across.clamp(margin, 100 - margin)
     @down = wanted_down.clamp(margin, 100 - margin)
     viewpoint.pan_by(wanted_across - @across, wanted_down - @down)
-    controls.point(@place)
+    pointing.point(@place)
   }
 
   <button
@@ -27,9 +27,9 @@ pub view Crosshair() {
     aria-describedby="crosshair-keys"
     style.left="{@across}%"
     style.top="{@down}%"
-    on.focus={controls.point(@place)}
-    on.blur={controls.stop_pointing()}
-    on.click={controls.touch(@place)}
+    on.focus={pointing.point(@place)}
+    on.blur={pointing.stop_pointing()}
+    on.click={pointing.touch(@place)}
     on.keydown={
       if event.alt or event.ctrl or event.meta { return }
       step = if event.shift { long_step } else { 1 }

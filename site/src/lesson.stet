@@ -2,7 +2,7 @@
 import icons { Icon }
 import widgets/dialog
 import widgets/shortcuts
-import ./controls
+import ./keys
 
 pub view Lesson() {
   var is_open = false
@@ -44,7 +44,7 @@ pub view Lesson() {
       <details>
         <summary>"Keys"</summary>
         <p>"Tab to the jar for a crosshair. The arrow keys move it, and Enter uses the tool."</p>
-        <shortcuts.Sheet commands={controls.commands()}/>
+        <shortcuts.Sheet commands={keys.commands()}/>
       </details>
       <footer><button on.click={@is_open = false}>"Close"</button></footer>
     </dialog.Dialog>

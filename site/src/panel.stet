@@ -1,7 +1,8 @@
 // The controls beside the jar.
 import icons { Icon }
 import widgets/dialog
-import ./controls { perform }
+import ./choices
+import ./inputs
 import ./lesson { Lesson }
 import ./sizes { GrainSize }
 import ./solutions { Solution }
@@ -19,15 +20,15 @@ pub view Tools() {
         <Choice
           group="size"
           label={size.label}
-          is_chosen={controls.size == size}
-          on.choose={perform(:choose_size(size))}
+          is_chosen={choices.size == size}
+          on.choose={choices.choose_size(size)}
         />
       }
     </div>
     <div class="instruments" role="group" aria-label="Instruments">
       for nth, tool in toolbox.instruments key nth { <ToolButton tool={tool}/> }
     </div>
-    <p class="muted hint">{toolbox.describe(controls.tool).hint}</p>
+    <p class="muted hint">{toolbox.describe(choices.tool).hint}</p>
   </section>
 }
 
@@ -35,8 +36,8 @@ view ToolButton(tool: Tool) {
   about = toolbox.describe(tool)
 
   <button
-    aria-pressed={controls.tool == tool}
-    on.click={perform(:choose(tool))}
+    aria-pressed={choices.tool == tool}
+    on.click={choices.choose_tool(tool)}
     data-tip={about.tip}
   >
     match about.emblem {
@@ -56,10 +57,10 @@ view Choice(group: Literal, label: Str, is_chosen: Bool, on.choose, ...input) {
 
 pub view JarControls() {
   <footer>
-    <button class="ghost small" aria-pressed={controls.is_paused} on.click={perform(:pause)}>
+    <button class="ghost small" aria-pressed={choices.is_paused} on.click={choices.toggle_pause()}>
       <Icon name={icons.pause}/>"Pause"
     </button>
-    <button class="ghost small" aria-pressed={controls.is_hurried} on.click={perform(:hurry)}>
+    <button class="ghost small" aria-pressed={choices.is_hurried} on.click={choices.toggle_hurry()}>
       <Icon name={icons.fast_forward}/>"Fast"
     </button>
     <NewJar/>
@@ -67,8 +68,8 @@ pub view JarControls() {
       <input
         type="checkbox"
         role="switch"
-        checked={controls.is_sprinkling}
-        on.change={perform(:sprinkle)}
+        checked={choices.is_sprinkling}
+        on.change={choices.set_sprinkling(checked)}
       />
       "Add grains for me"
     </label>
@@ -77,10 +78,14 @@ pub view JarControls() {
 }
 
 view NewJar() {
+  // The dialog starts from the last solution that was asked for. The garden's own only changes at
+  // the next frame, which doesn't come while the GPU is away.
+  var last_asked_for = Solution.normal
+
   // The solution that's chosen in the dialog, while that's open.
   var draft: Solution? = none
 
-  <button class="ghost small" on.click={@draft = controls.solution}>
+  <button class="ghost small" on.click={@draft = @last_asked_for}>
     <Icon name={icons.rotate_ccw}/>"New jar"
   </button>
   if @draft is some(chosen) {
@@ -91,7 +96,8 @@ view NewJar() {
     >
       <form
         on.submit={
-          perform(:empty_jar(chosen))
+          inputs.new_jar(chosen)
+          @last_asked_for = chosen
           @draft = none
         }
       >

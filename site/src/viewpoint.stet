@@ -2,7 +2,7 @@
 import shading { Camera2d, Vec2, vec2 }
 import extra/gestures { Motion, Pointers }
 import extra/zoomable/zoom { Extent, Zoom }
-import ./controls
+import ./inputs
 import ./jar { Jar }
 import ./stage
 
@@ -51,8 +51,7 @@ pub fn pan_by(across: Int, down: Int) {
   follow(Motion { x: 50.0, y: 50.0, dx: F64(-across), dy: F64(-down) }, 100.0, 100.0)
 }
 
-// Whoever moves the view is looking at this garden, and doesn't want it changed for another.
 fn follow(motion: Motion, width: F64, height: F64) {
-  controls.keep_garden()
+  inputs.moved_view()
   @magnified.follow(motion, Extent(width, width), Extent(height, height), greatest_scale)
 }
