@@ -51,7 +51,7 @@ task play {
   var last_frame = await Window.next_frame()
   var world = first_world(aspect_of(canvas))
   viewpoint.aim(world.tubes.jar, aspect_of(canvas))
-  var caretaker = Caretaker {}
+  var caretaker = Caretaker()
   loop {
     now = await Window.next_frame()
 
@@ -61,12 +61,9 @@ task play {
     if @has_gpu != true { continue }
 
     aspect = aspect_of(canvas)
-    for input in inputs.take_all() {
-      answer(input, edit world, aspect)
-      caretaker.is_on_duty = input is :new_jar(_)
-    }
-
-    if choices.is_paused { caretaker.is_on_duty = false }
+    done = inputs.take_all()
+    for input in done { answer(input, edit world, aspect) }
+    caretaker.heed(done, choices.is_paused)
     if caretaker.watch(world, seconds) {
       change_jar(
         edit world,
@@ -109,11 +106,13 @@ fn show(world: World, canvas: HTMLCanvasElement, lamp: F32) {
 
 fn answer(input: Input, edit world: World, aspect: F32) {
   match input {
-    :new_jar(solution) => change_jar(edit world, World(Jar.fitting(aspect), any_seed(), solution))
-    :moved_view => {}
     :touch(tool, size, at) => {
       if tool.apply(edit world, at, size) is some(notice) { toasts.show(notice) }
     }
+    :new_jar(solution) => change_jar(edit world, World(Jar.fitting(aspect), any_seed(), solution))
+
+    // The view moves at once, and this only tells the caretaker that it has.
+    :moved_view => {}
   }
 }
 

@@ -1,8 +1,28 @@
+import shading { vec2 }
 import ./jar { Jar }
+
+test "a touch, a move of the view or a pause keeps a garden, until a new jar is asked for" {
+  handling = each(Input.touch(:look, :small, vec2(0, -50)), :moved_view)
+  var keeper = Caretaker()
+  frames: List<(List<Input>, Bool, Bool)> = [
+    ([], false, false),
+    ([handling], false, true),
+    ([], false, true),
+    ([handling, :new_jar(:weak)], false, false),
+    ([:new_jar(:weak), handling], false, true),
+    ([:new_jar(:weak)], false, false),
+    ([:new_jar(:weak)], true, true),
+    ([], false, true),
+  ]
+  for (done, is_paused, is_kept) in frames {
+    keeper.heed(done, is_paused)
+    expect keeper.is_kept == is_kept
+  }
+}
 
 test "only a finished garden is changed, and only if it grew by itself and nobody has touched it" {
   var world = World.started(Jar { half_width: 28 }, 1)
-  var keeper = Caretaker { is_on_duty: each(true, false) }, has_changed = false
+  var keeper = Caretaker { is_kept: each(true, false) }, has_changed = false
   world.is_sprinkling = each(true, false)
   for _ in 0..300 {
     world.step(1)
@@ -12,7 +32,7 @@ test "only a finished garden is changed, and only if it grew by itself and nobod
     }
   }
 
-  expect has_changed == (keeper.is_on_duty and world.is_sprinkling)
+  expect has_changed == (not keeper.is_kept and world.is_sprinkling)
   expect has_changed or keeper.lamp == 1
 }
 
