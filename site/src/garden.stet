@@ -32,15 +32,28 @@ pub type Garden {
   pub readonly towers: List<Size> = [],
   pub readonly notes: List<Notes> = [],
 }
+  // ## The lists agree
   claim @walls.size == @pressures.size == @plumbing.inlets.size == @salt.built.size
   claim @families.inlets.size == @walls.size
-  // A garden keeps the solution that it began with.
-  claim every method { @solution == old @solution }
+  claim @towers.size == @walls.size and @notes.size == @salt.grains.size
+  claim every tower in @towers { tower < @notes.size }
+
+  // ## Salt
   // Salt only goes one way, and only a new grain brings more.
   claim every method { @salt.follows(old @salt) }
   claim every method except [add_grain] {
     @salt.grains.size == old @salt.grains.size and @salt.total() == (old @salt).total()
   }
+
+  // ## Pressure
+  // A garden keeps the solution that it began with.
+  claim every method { @solution == old @solution }
+  // Only osmosis, a burst or a join changes a pressure.
+  claim every method except [tick, burst, join] {
+    every segment in 0..old @walls.size { @pressure_at(segment) == (old self).pressure_at(segment) }
+  }
+
+  // ## Walls and bursts
   // Apart from a grain's skin, every segment comes from a burst.
   claim every method except [add_grain, burst] { @walls.size == old @walls.size }
   // Walls all age by one clock, and nothing else changes one but a burst or a prick.
@@ -53,10 +66,26 @@ pub type Garden {
         == (if segment < old @walls.size { (old @walls)[segment].formed_at } else { @now })
     }
   }
-  // Only osmosis, a burst or a join changes a pressure.
-  claim every method except [tick, burst, join] {
-    every segment in 0..old @walls.size { @pressure_at(segment) == (old self).pressure_at(segment) }
+
+  // ## Stopping
+  // A bubble is all that weakens a wall as it ages, and it's never in one that holds the limit.
+  claim every wall in @walls {
+    if wall.has_bubble { wall.thickness <= greatest_pressure }
   }
+  // A section that has stopped stays so, unless it's pricked, joined or pinched.
+  claim every method except [prick, join, pinch] {
+    every segment in 0..old @walls.size {
+      if (old self).is_stopped(segment) { @is_stopped(segment) }
+    }
+  }
+  // A pinch may take its salt away, but only a prick or a join can make it burst again.
+  claim every method except [prick, join] {
+    every segment in 0..old @walls.size {
+      if (old self).holds_the_limit(segment) { @holds_the_limit(segment) }
+    }
+  }
+
+  // ## Joins and families
   // Only a pinch closes an opening, and only a join adds one between tubes.
   claim every method except [pinch] { @plumbing.inlets[..old @walls.size] == old @plumbing.inlets }
   claim every method except [join] { @plumbing.joins == old @plumbing.joins }
@@ -75,6 +104,8 @@ pub type Garden {
   // A section is all of one family, and a grain's salt stays in its own.
   claim every segment, section in @plumbing.sections { @are_related(segment, section) }
   claim every speck in @salt.specks { @are_related(speck.at, @salt.grains[speck.grain].home) }
+
+  // ## Pinches
   // Relatives never join, so there's just one way between any two, and a pinch parts them for good.
   claim @families.has_no_loops()
   claim every method {
@@ -106,31 +137,16 @@ pub type Garden {
       }
     }
   }
-  // A bubble is all that weakens a wall as it ages, and it's never in one that holds the limit.
-  claim every wall in @walls {
-    if wall.has_bubble { wall.thickness <= greatest_pressure }
-  }
-  // A section that has stopped stays so, unless it's pricked, joined or pinched.
-  claim every method except [prick, join, pinch] {
-    every segment in 0..old @walls.size {
-      if (old self).is_stopped(segment) { @is_stopped(segment) }
-    }
-  }
-  // A pinch may take its salt away, but only a prick or a join can make it burst again.
-  claim every method except [prick, join] {
-    every segment in 0..old @walls.size {
-      if (old self).holds_the_limit(segment) { @holds_the_limit(segment) }
-    }
-  }
+
+  // ## Towers and their notes
   // A skin starts a tower, and any other segment is part of the one that it grew from, for good.
-  claim @towers.size == @walls.size and @notes.size == @salt.grains.size
-  claim every tower in @towers { tower < @notes.size }
   claim every id, grain in @salt.grains { @towers[grain.home] == id }
   claim every segment, parent in @families.inlets {
     @towers[segment] == (if parent is some(from) { @towers[from] } else { @salt.built[segment] })
   }
   claim every segment, tower in @towers { @are_related(segment, @salt.grains[tower].home) }
   claim every method { @towers[..old @walls.size] == old @towers }
+  // Only a prick, a pinch, a join or a stir is noted.
   claim every method except [prick, pinch, join, stir] { @notes[..old @notes.size] == old @notes }
   // Until a tower is joined, it has no relatives outside it, and no salt passes in or out.
   claim every segment, eldest in @families.sections {
