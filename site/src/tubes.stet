@@ -54,7 +54,7 @@ pub type Tubes {
     every tower, height in old @heights { @heights[tower] >= height }
   }
   // Only a split is ever counted as a blocked prick.
-  claim every method except [tick, burst_if_ready] { @blocked_pricks == old @blocked_pricks }
+  claim every method except [tick, burst_if_ready, scar] { @blocked_pricks == old @blocked_pricks }
   // Salt only goes one way, and only planting brings more.
   claim every method { @garden.salt.follows(old @garden.salt) }
   claim every method except [plant] {
@@ -117,6 +117,8 @@ pub fn Tubes.tick(edit self) {
   }
 }
 
+// A section's weakest wall splits if it can't hold. Any bubble there rides on or gets away, and the
+// split either grows or scars over.
 fn Tubes.burst_if_ready(edit self, section: Size) {
   // A hole that had salt to build with never closes unnoticed: it grows a branch, or it's counted.
   // No other split is counted.
@@ -124,37 +126,52 @@ fn Tubes.burst_if_ready(edit self, section: Size) {
     == old @blocked_pricks + Int(@has_closed_a_hole(old self) and @shapes.size == old @shapes.size)
 
   leak = @garden.weak_spot(section) else return
-  (wall, mineral) = (@garden.walls[leak], @mineral_at(leak))
-  some(shape) = shapes.sprout(@shapes, leak, wall, mineral, @jar, edit @rng) else {
-    if wall.is_pricked and @garden.has_salt_left(leak) { @blocked_pricks += 1 }
-    @garden.burst(leak, none)
-    if wall.has_bubble { @events.push(:lost_bubble(leak)) }
-    return
+  shoot = @shoot_from(leak)
+  bubble_rides_on = shoot?.wall.has_bubble else false
+  if @garden.walls[leak].has_bubble and not bubble_rides_on { @events.push(:lost_bubble(leak)) }
+  if shoot is some(next) { @grow(leak, next) } else { @scar(leak) }
+}
+
+// A segment that's about to grow.
+data Shoot { shape: Shape, wall: NewWall }
+
+// Finds room and then salt for a leak to grow with, or returns none if it lacks either. The wall is
+// chosen even with no salt, since how a seed's garden grows depends on every random number.
+fn Tubes.shoot_from(edit self, leak: Size) -> Shoot? {
+  (split, mineral) = (@garden.walls[leak], @mineral_at(leak))
+  shape = try shapes.sprout(@shapes, leak, split, mineral, @jar, edit @rng)
+  wall = new_wall(split, mineral, shape, edit @rng)
+  if @garden.supply(leak) { Shoot { shape, wall } } else { none }
+}
+
+// A measure of salt hardens around the leak, as a new length of its tower.
+fn Tubes.grow(edit self, leak: Size, shoot: Shoot) {
+  proved require @garden.is_weak_spot(leak) and @garden.salt_around(leak) > 0
+  proved require shoot.shape.parent == leak
+
+  @garden.burst(leak, shoot.wall)
+  tower = @garden.towers[leak]
+  skin = @garden.salt.grains[tower].home
+  @heights[tower] = max(@heights[tower], shoot.shape.height_above(@shapes[skin]))
+  @shapes[leak].has_child = true
+  @events.push(:grew(@shapes.size))
+
+  // None of that has moved a segment, or parted two that touch.
+  prove every later, other in @shapes {
+    every earlier in 0..later {
+      if other.touches(@shapes[earlier]) { @garden.are_related(later, earlier) }
+    }
   }
 
-  fresh = new_wall(wall, mineral, shape, edit @rng)
-  @garden.supply(leak)
-  @garden.burst(leak, fresh)
-  has_grown = @garden.walls.size > @shapes.size
-  if wall.has_bubble and not (has_grown and fresh.has_bubble) { @events.push(:lost_bubble(leak)) }
-  if has_grown {
-    tower = @garden.towers[leak]
-    height = shape.height_above(@shapes[@garden.salt.grains[tower].home])
-    @heights[tower] = max(@heights[tower], height)
-    @shapes[leak].has_child = true
-    @events.push(:grew(@shapes.size))
-    prove every join in @garden.plumbing.joins {
-      join.a < @shapes.size and join.b < @shapes.size and @shapes[join.a].touches(@shapes[join.b])
-    }
+  place(shoot.shape, edit @shapes, edit @garden, edit @events)
+}
 
-    prove every later, other in @shapes {
-      every earlier in 0..later {
-        if other.touches(@shapes[earlier]) { @garden.are_related(later, earlier) }
-      }
-    }
+// The split closes with nothing grown. If it was a prick that had salt, it was room that it lacked.
+fn Tubes.scar(edit self, leak: Size) {
+  proved require @garden.is_weak_spot(leak)
 
-    place(shape, edit @shapes, edit @garden, edit @events)
-  }
+  if @garden.walls[leak].is_pricked and @garden.has_salt_left(leak) { @blocked_pricks += 1 }
+  @garden.burst(leak, none)
 }
 
 // Whether a pricked hole that had salt to build with has closed.

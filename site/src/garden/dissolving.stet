@@ -28,13 +28,17 @@ pub fn Garden.dissolve(edit self, grain: Size) {
   if @salt_around(home) < saturation { @salt.dissolve(grain) }
 }
 
-// A pinch or a run of pricks can leave a section with a grain, but nothing dissolved. A leak then
-// draws a measure straight from that grain.
-pub fn Garden.supply(edit self, leak: Size) {
+// Returns whether a leak has dissolved salt to build with. A pinch or a run of pricks can leave a
+// section with a grain, but nothing dissolved, and the leak then draws a measure straight from it.
+pub fn Garden.supply(edit self, leak: Size) -> Bool {
   require leak < @walls.size
   claim (@salt_around(leak) > 0) == (old self).has_salt_left(leak)
+  claim result == (@salt_around(leak) > 0)
 
-  if @salt_around(leak) == 0 and @crystal_around(leak) is some(grain) { @salt.dissolve(grain) }
+  if @salt_around(leak) > 0 { return true }
+  grain = @crystal_around(leak) else return false
+  @salt.dissolve(grain)
+  true
 }
 
 // Moves a speck to another segment, unless that's in another section.
