@@ -86,7 +86,7 @@ test "a grain is seen all the way from the touch to its spot, and only moves asi
   }
 }
 
-test "a grain of a set size holds just that much, and any other 50 to 110, and 20 more for each tier back" {
+test "a set size holds just that much, and Any holds 50 to 110, plus 20 for each tier back" {
   (size, measures) = each((GrainSize.small, 40), (:medium, 70), (:large, 100))
   var drops = Drops(Jar { half_width: 30 }, each(0..5))
   for _ in 0..3 { expect drops.add(:iron, 0, size) }

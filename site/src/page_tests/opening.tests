@@ -18,9 +18,7 @@ test "an address opens on the same garden in a window of any size or shape" {
 
 test "with no jar's number in the address, the jar is made to fit the window" {
   set_time_limit(20m)
-  tab = open_jar(width: 1400, height: 500)
-  tab.visit(each("/", "/?jar=abc"))
-  tab.set_gpu_drawing(false)
+  tab = open_jar(width: 1400, height: 500, address: each("/", "/?jar=abc"))
   wait(500ms)
   expect tab.is_visible("8 of 40 grains") and clock(tab) == ["Normal", "0:22"]
 }

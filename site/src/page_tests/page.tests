@@ -12,13 +12,18 @@ import ../world { World }
 
 // In a window of the default size, the canvas is 560 pixels square. That's five to each
 // millimeter, with the middle of the jar's floor at (280, 500).
-pub fn open_jar(width: Int = 860, height: Int = 560, has_touch_screen: Bool = false) -> BrowserTab {
+pub fn open_jar(
+  width: Int = 860,
+  height: Int = 560,
+  has_touch_screen: Bool = false,
+  address: Str = "/?jar=1",
+) -> BrowserTab {
   tab = open_blank_tab()
   if has_touch_screen { tab.add_touch_screen() }
   tab.add_gpu()
   tab.resize(width, height)
   tab.set_frame_rate(4)
-  tab.visit("/?jar=1")
+  tab.visit(address)
   tab.set_gpu_drawing(false)
   tab
 }

@@ -17,6 +17,21 @@ test "empty results say how to begin, and open and close by the keyboard" {
   expect tab.count(css("dialog")) == 0 and tab.is_focused("Results")
 }
 
+// A test's random numbers are the same on every run, and a person's aren't.
+test "README.md's example grows a tower, and ends with the row that it shows" {
+  set_time_limit(20m)
+  tab = open_jar(width: 1000, height: 600, address: "/")
+  pour_away(tab)
+  tab.click("Copper")
+  tab.click("Small")
+  wait(1s)
+  tab.click(css("canvas"))
+  tab.click("Fast")
+  wait(16s)
+  expect clock(tab) == ["Normal", "1:05"]
+  expect result_rows(tab) == ["1,Copper,Small,40,Normal,42,43.1,Finished,"]
+}
+
 test "the results stay current, outlast their jar, and are downloaded as they're shown" {
   set_time_limit(20m)
   tab = open_empty_jar()
