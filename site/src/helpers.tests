@@ -53,7 +53,6 @@ pub fn twenty_towers(
     expect world.drop(mineral, 0, size)
     world.step(5)
     while is_stirred and undissolved(world)[0] > 0 { expect stir(edit world, 0) is none }
-
     while world.tubes.garden.is_growing_anywhere() { world.step(5) }
     world
   })

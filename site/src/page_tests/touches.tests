@@ -145,7 +145,8 @@ fn outcome(moves: [Move], has_gpu: Bool) -> List<Text> {
     choose(tab, move.tool, move.size)
     (x, y) = pixel_of(tab, move.at, drawn_at: 560)
     tab.point_at(css("canvas"), x, y)
-    tab.click(css("canvas"))
+    tab.pointer_down()
+    tab.pointer_up()
     match move.next {
       :enter => tab.press_in("Crosshair", "enter")
       :new_jar => pour_away(tab, "Weak")
